@@ -25,7 +25,7 @@ pub view Doorway(children: view()) in Layout { <main class="flow narrow">childre
 
 // Goes around the screens that need an account.
 pub view Shell(children: view()) in Layout {
-  live name = await Server.account.my_name()
+  live me = await Server.account.me()
 
   // Shows what the other curators do as they do it.
   task live { await Server.follow_changes() }
@@ -35,11 +35,14 @@ pub view Shell(children: view()) in Layout {
       <a class="brand" href="/"><Icon name={icons.flower_2}/>"Keeping Every Founder"</a>
       <nav>
         <NavLink to="/" section=""><Icon name={icons.sprout}/>"Plants"</NavLink>
+        if @me.role is :geneticist {
+          <NavLink to="/people" section="people"><Icon name={icons.users}/>"People"</NavLink>
+        }
       </nav>
       <div class="row">
         <a class="row account-link" href="/account" aria-label="Your account">
-          <Avatar name={@name}/>
-          <span class="wide-only">{@name}</span>
+          <Avatar name={@me.name}/>
+          <span class="wide-only">{@me.name}</span>
         </a>
         <button
           class="ghost icon"
