@@ -12,4 +12,7 @@ pub type PlantName = Text
 
 pub type Place = Text where it.char_count() <= 60, "Keep the place to 60 characters."
 
+// The seed parent bears the fruit, and the other gives the pollen.
+pub data Parents { seed: PlantId, pollen: PlantId }
+
 pub data Plant { name: PlantName, place: Place = "" }
