@@ -1,0 +1,61 @@
+import ./pedigree { generated_parentage, parentage_of }
+
+// 1 to 4 are founders. 5 and 6 are full siblings, and 7 is their half sibling. 8 and 9 are first
+// cousins, 10 is a great-grandchild of 1 and 2, and 11 and 12 came from selfing 3.
+fn family() -> Pedigree {
+  Pedigree.trace(parentage_of(4, [(1, 2), (2, 1), (1, 3), (5, 3), (6, 4), (8, 4), (3, 3), (3, 3)]))
+}
+
+test "each kind of close pair is flagged, with its nearest common ancestors" {
+  expect flag(family(), 1, 5, 2) == Flag { relation: :parent, ancestors: [1] }
+  expect flag(family(), 8, 5, 2) == Flag { relation: :parent, ancestors: [5] }
+  expect flag(family(), 5, 6, 2) == Flag { relation: :full_siblings, ancestors: [1, 2] }
+  expect flag(family(), 11, 12, 2) == Flag { relation: :full_siblings, ancestors: [3] }
+  expect flag(family(), 5, 7, 2) == Flag { relation: :half_siblings, ancestors: [1] }
+  expect flag(family(), 8, 2, 2) == Flag { relation: :direct_line, ancestors: [2] }
+  expect flag(family(), 8, 6, 2) == Flag { relation: :shared_ancestor, ancestors: [1, 2] }
+  expect flag(family(), 8, 9, 2) == Flag { relation: :shared_ancestor, ancestors: [1, 2] }
+}
+
+test "an ancestor is only close if it's near enough to both plants" {
+  expect flag(family(), 1, 2, 4) is none
+  expect flag(family(), 8, 9, 1) is none
+  expect flag(family(), 10, 6, 2) is none
+  expect flag(family(), 10, 6, 3)?.ancestors == [1, 2]
+}
+
+test "kinship has its textbook values" {
+  var kinships = Kinships()
+  pairs = [(1, 2), (1, 1), (1, 5), (5, 6), (5, 7), (8, 9), (3, 11), (11, 11)]
+  expected = [0.0, 0.5, 0.25, 0.25, 0.125, 0.0625, 0.5, 0.75]
+  for i, (a, b) in pairs { expect kinships.between(family(), a, b) == expected[i] }
+}
+
+// The tabular method fills in every pair, from the oldest plant to the youngest.
+fn kinship_table(pedigree: Pedigree, size: Size) -> List<List<F64>> {
+  var rows = List.filled(size + 1, List.filled(size + 1, 0.0))
+  for id in 1..=size {
+    rows[id][id] = 0.5
+    parents = pedigree.parents(id) else continue
+    rows[id][id] += rows[parents.seed][parents.pollen] / 2.0
+    for older in 1..id {
+      rows[id][older] = (rows[parents.seed][older] + rows[parents.pollen][older]) / 2.0
+      rows[older][id] = rows[id][older]
+    }
+  }
+
+  rows
+}
+
+test "kinship agrees with the tabular method, and only kin are flagged" (picks: List<(u8, u8)>) {
+  parentage = generated_parentage(picks)
+  pedigree = Pedigree.trace(parentage)
+  expected = kinship_table(pedigree, parentage.size)
+  var kinships = Kinships()
+  for a in parentage.keys() {
+    for b in parentage.keys() { expect kinships.between(pedigree, a, b) == expected[a][b] }
+    youngest = parentage.size
+    expect (flag(pedigree, a, youngest, 9) is none) == (expected[a][youngest] == 0.0)
+    expect flag(pedigree, a, youngest, 2) == flag(pedigree, youngest, a, 2)
+  }
+}
