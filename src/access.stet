@@ -1,7 +1,9 @@
 // Who may see and do what. Queries and mutations ask here, and don't test the user themselves.
 import calls
 import server/backend { User }
+import ./records { Plant, PlantId }
 import ./roles { Role }
+import ./state { State }
 
 // A caller who has been let in. Only this module can make one.
 pub check Viewer { pub readonly id: Text, pub readonly is_geneticist: Bool }
@@ -12,4 +14,10 @@ pub fn viewer(user: User) -> Viewer {
   }
 
   Viewer { id: user.id, is_geneticist: user.role >= Role.geneticist.rank }
+}
+
+// ## Plants
+
+pub fn plant(db: State, id: PlantId) -> Plant {
+  db.plants.get(id) else fail calls.not_found("That plant isn't in the studbook.")
 }

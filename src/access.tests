@@ -46,7 +46,7 @@ fn set_up_users(name: Str) -> Customer {
   Customer {
     people: [curator],
     staff: [copy admin],
-    staff_only: ["/_calls/people/*"],
+    staff_only: ["/_calls/people/*", "/_calls/studbook/*"],
     refused: [(signed_out, "/_calls/account/me"), (newcomer, closed_to_newcomers)],
     leavers: [(leaver, admin.new_call(Server.people.set_disabled(leaver_id, true)))],
   }

@@ -12,7 +12,24 @@ pub type PlantName = Text
 
 pub type Place = Text where it.char_count() <= 60, "Keep the place to 60 characters."
 
+pub type Note = Text where it.char_count() <= 500, "Keep the note to 500 characters."
+pub type Limit = Int where 0 <= it <= 999, "Enter a number from 0 to 999."
+
 // The seed parent bears the fruit, and the other gives the pollen.
 pub data Parents { seed: PlantId, pollen: PlantId }
 
-pub data Plant { name: PlantName, place: Place = "" }
+pub fn Parents.has(self, id: PlantId) -> Bool { @seed == id or @pollen == id }
+
+pub data Plant {
+  name: PlantName,
+  parents: Parents? = none,  // A founder has none.
+  curator_id: Text,
+  place: Place = "",
+  note: Note = "",
+  is_living: Bool = true,
+  limit: Limit = 0,  // The number of crosses that it can bear this season.
+}
+
+pub fn Plant.is_child_of(self, id: PlantId) -> Bool {
+  @parents is some(parents) and parents.has(id)
+}

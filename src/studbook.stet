@@ -1,0 +1,121 @@
+// How a geneticist records plants and their parentage.
+import calls { Edit, Seen }
+import unicode
+import server/backend { Staff, Tx }
+import server/members { Member }
+import ./access
+import ./account
+import ./genetics/ancestry { max_generation }
+import ./genetics/pedigree { Flaw }
+import ./records { Note, Parents, Place, Plant, PlantId, PlantName }
+import ./roles { Role }
+import ./state { database, State }
+
+// A plant as its form has it. The parents are ignored for a founder.
+pub data Entry {
+  name: PlantName,
+  is_founder: Bool = false,
+  seed_parent: Text? = none,
+  pollen_parent: Text? = none,
+  curator_id: Text,
+  place: Place = "",
+  note: Note = "",
+}
+
+fn Entry.new(plant: Plant) -> Entry {
+  Entry {
+    name: plant.name,
+    is_founder: plant.parents is none,
+    seed_parent: plant.parents.map(parents => "{parents.seed}"),
+    pollen_parent: plant.parents.map(parents => "{parents.pollen}"),
+    curator_id: plant.curator_id,
+    place: plant.place,
+    note: plant.note,
+  }
+}
+
+fn Entry.plant(self) -> Plant {
+  name = PlantName.of(unicode.trim(@name)) else fail calls.invalid("Enter a name.", field: "name")
+  Plant { name, parents: @parents(), curator_id: @curator_id, place: @place, note: @note }
+}
+
+fn Entry.parents(self) -> Parents? {
+  if @is_founder { return none }
+  (some(seed), some(pollen)) = (@seed_parent?.to_int(), @pollen_parent?.to_int())
+    else fail calls.invalid("Choose both parents, or say that it was collected in the wild.")
+  Parents { seed, pollen }
+}
+
+pub data Curator { key id: Text, name: Text }
+
+export query curators(_: Staff) -> List<Curator> {
+  database.members().list().items.filter(can_keep_plants).map(member => {
+    Curator { id: member.id, name: account.name_of(database.state(), member.id) }
+  })
+}
+
+pub fn can_keep_plants(member: Member) -> Bool {
+  member.role >= Role.curator.rank and not member.disabled
+}
+
+export query entry(_: Staff, db: State, id: PlantId) -> Entry { Entry(access.plant(db, id)) }
+
+export mutation add(_: Staff, edit db: State, edit tx: Tx, typed: Entry) -> PlantId {
+  plant = typed.plant()
+  check_curator(tx, plant.curator_id)
+  check_name_is_free(db, plant.name, none)
+  id = db.new_plant_id()
+  db.plants.insert(id, plant)
+  check_pedigree(db)
+  id
+}
+
+export mutation update(
+  _: Staff,
+  edit db: State,
+  edit tx: Tx,
+  id: PlantId,
+  change: Edit<Entry>,
+) -> Entry {
+  saved = access.plant(db, id)
+  typed = change.over(Entry(saved)).plant()
+  check_name_is_free(db, typed.name, id)
+  if typed.curator_id != saved.curator_id { check_curator(tx, typed.curator_id) }
+
+  db.plants.put(id, Plant { ..typed, is_living: saved.is_living, limit: saved.limit })
+  check_pedigree(db)
+  Entry(typed)
+}
+
+// This is for a record that was made by mistake. A plant that has died stays in the studbook.
+export mutation remove(_: Staff, edit db: State, id: PlantId, seen: Seen<Entry>) {
+  plant = access.plant(db, id)
+  seen.check_unchanged(Entry(plant))
+  if db.plants.all().values().first_where(other => other.is_child_of(id)) is some(child) {
+    fail calls.invalid("{plant.name} can't be deleted, since it's a parent of {child.name}.")
+  }
+
+  db.plants.remove(id)
+}
+
+fn check_curator(tx: Tx, id: Str) {
+  if tx.members.get(id) is some(member) and can_keep_plants(member) { return }
+  fail calls.invalid("Choose a curator who has been let in.", field: "curator_id")
+}
+
+fn check_name_is_free(db: State, name: Str, own_id: PlantId?) {
+  if db.plant_named(name) is some(holder) and own_id != holder {
+    fail calls.invalid("Another plant is already called {name}.", field: "name")
+  }
+}
+
+// This comes after an edit, which is undone if it fails.
+pub fn check_pedigree(db: State) {
+  if pedigree.flaw_in(db.parentage()) is some(flaw) { fail calls.invalid(explain(flaw)) }
+}
+
+table explain(flaw: Flaw) -> Text {
+  :missing_parent       => "One of those parents isn't in the studbook."
+  :own_ancestor         => "That would make a plant its own ancestor."
+  :too_many_generations => "A pedigree can be at most {max_generation} generations deep."
+}

@@ -1,0 +1,72 @@
+import server/scenarios
+import ./main { play }
+import ./test_garden { ada, bea, bred, dov, founder, p1, planted, q }
+import ./people
+
+with scenarios
+
+test "an entry that would spoil the studbook is refused, with the reason" {
+  play(() => {
+    team = planted()
+    mistakes: List<(Entry, Text)> = [
+      (founder(" ADA ", team.ann_id), "Another plant is already called ADA."),
+      (founder("Eli", "nobody"), "Choose a curator who has been let in."),
+      (bred("R", ada, 99, team.ann_id), "One of those parents isn't in the studbook."),
+      (bred("R", ada, 8, team.ann_id), "That would make a plant its own ancestor."),
+      (
+        Entry { ..bred("R", ada, bea, team.ann_id), pollen_parent: none },
+        "Choose both parents, or say that it was collected in the wild.",
+      ),
+    ]
+
+    for (mistake, reason) in mistakes {
+      expect team.geneticist.send(Server.studbook.add(mistake)) fails e and e.message == reason
+    }
+  })
+}
+
+test "parentage can be corrected, but not into a circle" {
+  play(() => {
+    team = planted()
+    team.correct(p1, bred("P1", ada, dov, team.ann_id))
+    expect team.correct(p1, bred("P1", q, dov, team.ann_id)) fails e
+      and e.message == "That would make a plant its own ancestor."
+    expect team.geneticist.send(Server.studbook.entry(p1)) == bred("P1", ada, dov, team.ann_id)
+  })
+}
+
+test "a plant isn't given to someone who has left" {
+  play(() => {
+    team = planted()
+    team.geneticist.send(Server.people.set_disabled(team.bo_id, true))
+    expect team.correct(ada, founder("Ada", team.bo_id)) fails e and e.kind is :invalid
+    expect team.geneticist.send(Server.studbook.curators()).map(it => copy it.name)
+      == ["Geneticist", "ann"]
+  })
+}
+
+test "a mistaken record can be deleted, unless it's a parent or has changed since it was seen" {
+  play(() => {
+    team = planted()
+    geneticist = team.geneticist
+    expect geneticist.send(
+      Server.studbook.remove(ada, Seen.of(founder("Ada", team.ann_id)))
+    ) fails e and e.message == "Ada can't be deleted, since it's a parent of P1."
+    expect geneticist.send(
+      Server.studbook.remove(dov, Seen.of(founder("Dove", team.bo_id)))
+    ) fails e and e.code == "changed_elsewhere"
+    geneticist.send(Server.studbook.remove(dov, Seen.of(founder("Dov", team.bo_id))))
+    expect geneticist.send(Server.studbook.entry(dov)) fails e and e.kind is :not_found
+  })
+}
+
+test "a curator can't write in the studbook, even about their own plant" {
+  play(() => {
+    team = planted()
+    (own, renamed) = (founder("Dov", team.bo_id), founder("Eli", team.bo_id))
+    expect team.bo.send(Server.studbook.add(renamed)) fails e and e.kind is :forbidden
+    expect team.bo.send(Server.studbook.update(dov, Edit.of(own, renamed))) fails e
+      and e.kind is :forbidden
+    expect team.bo.send(Server.studbook.remove(dov, Seen.of(own))) fails e and e.kind is :forbidden
+  })
+}

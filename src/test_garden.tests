@@ -1,0 +1,49 @@
+// The small collection that most scenes begin with.
+//
+//   Ann has Ada, Bea, P1 (Ada × Bea) and Q (P1 × Cai).
+//   Bo has Cai, Dov and P2 (Ada × Bea).
+import calls { Edit, ExportCall }
+import server/scenarios { TestClient }
+import ./account { signed_in }
+import ./people { invited }
+import ./records { PlantId, PlantName }
+import ./studbook { Entry }
+
+pub const ada = 1
+pub const bea = 2
+pub const cai = 3
+pub const dov = 4
+pub const p1 = 5
+pub const p2 = 6
+pub const q = 7
+
+pub data Team { geneticist: TestClient, ann: TestClient, bo: TestClient, ann_id: Text, bo_id: Text }
+
+pub fn planted() -> Team {
+  (geneticist, (ann, ann_id), (bo, bo_id)) = (signed_in("admin"), invited("ann"), invited("bo"))
+  entries = [
+    founder("Ada", ann_id),
+    founder("Bea", ann_id),
+    founder("Cai", bo_id),
+    founder("Dov", bo_id),
+    bred("P1", ada, bea, ann_id),
+    bred("P2", ada, bea, bo_id),
+    bred("Q", p1, cai, ann_id),
+  ]
+
+  for entry in entries { _ = geneticist.send(Server.studbook.add(entry)) }
+  Team { geneticist, ann, bo, ann_id, bo_id }
+}
+
+pub fn founder(name: PlantName, curator_id: Str) -> Entry {
+  Entry { name, is_founder: true, curator_id }
+}
+
+pub fn bred(name: PlantName, seed: PlantId, pollen: PlantId, curator_id: Str) -> Entry {
+  Entry { name, seed_parent: "{seed}", pollen_parent: "{pollen}", curator_id }
+}
+
+pub fn Team.correct(self, id: PlantId, corrected: Entry) {
+  seen = @geneticist.send(Server.studbook.entry(id))
+  _ = @geneticist.send(Server.studbook.update(id, Edit.of(seen, corrected)))
+}
