@@ -18,6 +18,18 @@ pub fn viewer(user: User) -> Viewer {
 
 // ## Plants
 
-pub fn plant(db: State, id: PlantId) -> Plant {
-  db.plants.get(id) else fail calls.not_found("That plant isn't in the studbook.")
+pub fn Viewer.looks_after(self, saved: Plant) -> Bool { saved.curator_id == @id }
+
+// Whether they may set the plant's limit, or say that it has died.
+pub fn Viewer.may_tend(self, saved: Plant) -> Bool { @is_geneticist or @looks_after(saved) }
+
+pub fn no_such_plant() -> calls.CallError { calls.not_found("That plant isn't in the studbook.") }
+
+pub fn plant(db: State, id: PlantId) -> Plant { db.plants.get(id) else fail no_such_plant() }
+
+pub fn plant_to_tend(db: State, user: User, id: PlantId) -> Plant {
+  caller = viewer(user)
+  saved = plant(db, id)
+  if not caller.may_tend(saved) { fail calls.forbidden("You don't look after {saved.name}.") }
+  saved
 }

@@ -1,9 +1,13 @@
+import calls { Edit }
 import server/access_test { Customer }
 import server/scenarios { anonymous }
 import server/two_worlds
 import ./account { joined, signed_in }
 import ./main { play }
 import ./people { invited }
+import ./test_garden { bred, founder }
+import ./studbook
+import ./plants
 
 // This finds each export by itself. The curators share one studbook and one plan, so it mostly
 // shows that visitors, newcomers and leavers are kept out, and that curators can't act as
@@ -42,7 +46,12 @@ const closed_to_newcomers =
 fn set_up_users(name: Str) -> Customer {
   (signed_out, newcomer, admin) = (joined("old-{name}"), joined("new-{name}"), signed_in("admin"))
   expect signed_out.post("/_calls/sign_out", "").status() == 204
-  ((curator, _), (leaver, leaver_id)) = (invited(name), invited("left-{name}", :geneticist))
+  ((curator, curator_id), (leaver, leaver_id)) =
+    (invited(name), invited("left-{name}", :geneticist))
+  wild = admin.send(Server.studbook.add(founder("{name}-wild", curator_id)))
+  selfed = admin.send(Server.studbook.add(bred("{name}-selfed", wild, wild, leaver_id)))
+  _ = curator.send(Server.plants.set_limit(wild, Edit.of(0, 9)))
+  _ = leaver.send(Server.plants.set_limit(selfed, Edit.of(0, 9)))
   Customer {
     people: [curator],
     staff: [copy admin],

@@ -1,17 +1,57 @@
-// Reading the studbook.
+// Reading the studbook, and what curators say about their own plants.
+import calls { Edit }
 import fields
 import server/backend { User }
 import ./access
-import ./records { PlantId }
+import ./garden { Garden, Share }
+import ./records { Limit, Plant, PlantId }
 import ./state { State }
 
-pub data PlantRow { key id: PlantId, name: Text, place: Text }
+pub data PlantRow {
+  key id: PlantId,
+  name: Text,
+  parentage: Text,
+  generation: Int,
+  shares: List<Share>,
+  curator: Text,
+  place: Text,
+  is_living: Bool,
+  limit: Limit,
+  is_mine: Bool,
+  may_tend: Bool,
+}
 
 pub PlantRow is fields.Fields
 
+pub fn PlantRow.new(garden: Garden, id: PlantId) -> PlantRow {
+  plant = garden.plant(id)
+  ancestry = garden.pedigree.ancestry(id)
+  PlantRow {
+    id,
+    name: plant.name,
+    parentage: match plant.parents {
+      some(parents) => "{garden.plant(parents.seed).name} × {garden.plant(parents.pollen).name}"
+      none => "Founder"
+    },
+    generation: ancestry.generation,
+    shares: garden.shares(ancestry),
+    curator: garden.person(plant.curator_id),
+    place: plant.place,
+    is_living: plant.is_living,
+    limit: plant.limit,
+    is_mine: garden.viewer.looks_after(plant),
+    may_tend: garden.viewer.may_tend(plant),
+  }
+}
+
 export query list(user: User, db: State) -> List<PlantRow> {
-  _ = access.viewer(user)
-  db.plants.all()
-    .to_list()
-    .map(((id, plant)) => PlantRow { id, name: plant.name, place: plant.place })
+  garden = Garden(db, user)
+  garden.plants.keys().map(id => PlantRow(garden, id))
+}
+
+export mutation set_limit(user: User, edit db: State, id: PlantId, change: Edit<Limit>) -> Limit {
+  plant = access.plant_to_tend(db, user, id)
+  limit = change.over(plant.limit)
+  db.plants.put(id, Plant { ..plant, limit })
+  limit
 }

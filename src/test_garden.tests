@@ -1,4 +1,4 @@
-// The small collection that most scenes begin with.
+// The small collection that most scenes begin with. Each plant can bear three crosses.
 //
 //   Ann has Ada, Bea, P1 (Ada × Bea) and Q (P1 × Cai).
 //   Bo has Cai, Dov and P2 (Ada × Bea).
@@ -8,6 +8,7 @@ import ./account { signed_in }
 import ./people { invited }
 import ./records { PlantId, PlantName }
 import ./studbook { Entry }
+import ./plants
 
 pub const ada = 1
 pub const bea = 2
@@ -31,7 +32,11 @@ pub fn planted() -> Team {
     bred("Q", p1, cai, ann_id),
   ]
 
-  for entry in entries { _ = geneticist.send(Server.studbook.add(entry)) }
+  for entry in entries {
+    id = geneticist.send(Server.studbook.add(entry))
+    _ = geneticist.send(Server.plants.set_limit(id, Edit.of(0, 3)))
+  }
+
   Team { geneticist, ann, bo, ann_id, bo_id }
 }
 

@@ -1,0 +1,31 @@
+// Small ways to show how much of something comes from each founder.
+import ../../src/garden { Founder, Share }
+
+// Rounding never makes a founder look absent when it's there, or alone when it isn't.
+pub fn percent(value: F64) -> Text {
+  if 0.0 < value < 0.1 { return "<0.1%" }
+  if 99.9 < value < 100.0 { return ">99.9%" }
+  digits = ((value * 10.0).round() / 10.0).to_fixed(1)
+  "{digits.strip_suffix(".0") else digits}%"
+}
+
+expect [0.0, 0.001, 6.25, 50.0, 99.99].map(percent) == ["0%", "<0.1%", "6.3%", "50%", ">99.9%"]
+
+pub fn in_words(shares: [Share]) -> Text {
+  shares.map(share => "{share.founder.name} {percent(share.percent)}").join(", ")
+}
+
+// A bar that's divided among the founders.
+pub view Strip(shares: [Share]) {
+  <span class="strip" role="img" aria-label={in_words(shares)} data-tip={in_words(shares)}>
+    for share in shares key share.founder.id {
+      <span class="tinted" style.--hue="{share.founder.hue}" style.width="{share.percent}%"></span>
+    }
+  </span>
+}
+
+pub view FounderLink(founder: Founder) {
+  <a class="founder tinted" style.--hue="{founder.hue}" href="/plants/{founder.id}">
+    {founder.name}
+  </a>
+}

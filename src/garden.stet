@@ -1,0 +1,55 @@
+// The collection as one person sees it, with its pedigree traced. Queries build their answers from
+// this.
+import server/backend { User }
+import ./access { Viewer }
+import ./genetics/ancestry { Ancestry }
+import ./genetics/pedigree { Pedigree }
+import ./records { Plant, PlantId, UserName }
+import ./state { State }
+
+pub type Garden {
+  pub readonly viewer: Viewer,
+  pub readonly plants: Map<PlantId, Plant>,
+  pub readonly pedigree: Pedigree,
+  pub readonly founders: List<Founder>,
+  names: Map<Text, UserName>,
+}
+
+// Refuses anyone who hasn't been let in.
+pub fn Garden.new(db: State, user: User) -> Garden {
+  viewer = access.viewer(user)
+  plants = db.plants.all().to_map()
+  pedigree = Pedigree.trace(db.parentage()) catch _ { panic("an invariant keeps it traceable") }
+  founder_ids = pedigree.founders()
+  var founders = List<Founder>()
+  for i, id in founder_ids {
+    hue = (first_hue + 360 * i / founder_ids.size) % 360
+    founders.push(Founder { id, name: access.plant(db, id).name, hue })
+  }
+
+  Garden { viewer, plants, pedigree, founders, names: db.names.all().to_map() }
+}
+
+// The founders are spread around the color wheel, starting at red, so that each has one color on
+// every screen.
+const first_hue = 25
+
+pub data Founder { key id: PlantId, name: Text, hue: Int }
+pub data Share { founder: Founder, percent: F64 }
+pub data Named { key id: PlantId, name: Text }
+
+pub fn Garden.plant(self, id: PlantId) -> read Plant {
+  @plants.get(id) else fail access.no_such_plant()
+}
+
+pub fn Garden.named(self, id: PlantId) -> Named { Named { id, name: @plant(id).name } }
+
+pub fn Garden.person(self, id: Str) -> Text { @names.get(id) else "Someone who has left" }
+
+// The founders that an ancestry has, with the largest share first.
+pub fn Garden.shares(self, ancestry: Ancestry) -> List<Share> {
+  @founders
+    .filter(founder => ancestry.part(founder.id) > 0)
+    .sorted_by(founder => -ancestry.part(founder.id))
+    .map(founder => Share { founder, percent: ancestry.percent(founder.id) })
+}
