@@ -2,9 +2,13 @@
 
 @palette { color: #3d6b45; gray: warm }
 
-:root { --font-heading: "Iowan Old Style", "Palatino Linotype", Palatino, Charter, Georgia, serif }
+:root {
+  --font-heading: "Iowan Old Style", "Palatino Linotype", Palatino, Charter, Georgia, serif;
+  --caution: light-dark(#b45309, #fbbf24);
+}
 
 .brand { font-family: var(--font-heading) }
+.note { white-space: pre-line; overflow-wrap: anywhere }
 .account-link { --gap: 0.5rem; color: inherit; text-decoration: none }
 
 /* An element that stands for a founder sets --hue, and then draws in --tint. */

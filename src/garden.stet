@@ -42,6 +42,8 @@ pub fn Garden.plant(self, id: PlantId) -> read Plant {
   @plants.get(id) else fail access.no_such_plant()
 }
 
+pub fn Garden.living(self) -> List<PlantId> { @plants.filter((_, plant) => plant.is_living).keys() }
+
 pub fn Garden.named(self, id: PlantId) -> Named { Named { id, name: @plant(id).name } }
 
 pub fn Garden.person(self, id: Str) -> Text { @names.get(id) else "Someone who has left" }

@@ -4,3 +4,5 @@
 .founder { display: inline-flex; align-items: center; gap: 0.4em; color: inherit; font-weight: 500; text-decoration: none }
 .founder:hover { text-decoration: underline }
 .founder::before { content: ""; flex: none; width: 0.75em; height: 0.75em; border-radius: 70% 0; background: var(--tint) }
+
+.share-list { display: flex; flex-wrap: wrap; gap: 0.1rem 0.9rem }

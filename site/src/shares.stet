@@ -29,3 +29,14 @@ pub view FounderLink(founder: Founder) {
     {founder.name}
   </a>
 }
+
+pub view ShareList(shares: [Share]) {
+  <span class="share-list">
+    for share in shares key share.founder.id {
+      <span>
+        <FounderLink founder={share.founder}/> " "
+        <span class="number muted">{percent(share.percent)}</span>
+      </span>
+    }
+  </span>
+}

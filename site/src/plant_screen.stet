@@ -1,0 +1,97 @@
+// One plant: where it came from, and what has come from it.
+import ../../src/lineage { Carrier, Lineage }
+import ../../src/plants { PlantRow }
+import ./family_tree { FamilyTree }
+import ./layout { Shell }
+import ./limit_form { LimitForm }
+import ./shares { ShareList, Strip, percent }
+
+view PlantScreen(id: Int) at "/plants/{id}" in Shell {
+  live shown = await Server.lineage.of_plant(id)
+  live plant = @shown.plant
+
+  <title>{@plant.name}</title>
+  <header>
+    <hgroup>
+      <h1>{@plant.name}</h1>
+      <p>
+        {@plant.parentage}
+        if @plant.generation > 0 { ", generation {@plant.generation}" }
+        if not @plant.is_living { ", no longer living" }
+      </p>
+    </hgroup>
+  </header>
+  <Facts shown={@shown}/>
+  if not @shown.note.is_blank() { <p class="note">{@shown.note}</p> }
+  <div class="columns">
+    <section class="wide stack">
+      if @plant.generation == 0 {
+        <Carriers carriers={@shown.carriers}/>
+      } else {
+        <Ancestors shown={@shown}/>
+      }
+    </section>
+    <Offspring offspring={@shown.offspring}/>
+  </div>
+}
+
+view Facts(shown: Lineage) {
+  plant = shown.plant
+
+  <dl class="stats">
+    if plant.is_living {
+      <div><dt>"Curator"</dt><dd>{plant.curator}</dd><dd>{plant.place}</dd></div>
+      <div>
+        <dt>"Can bear this season"</dt>
+        <dd>
+          if plant.may_tend { <LimitForm plant={plant}/> } else { "{plant.limit}" }
+        </dd>
+      </div>
+    }
+    if plant.generation > 0 {
+      <div>
+        <dt>"Inbreeding"</dt><dd class="inbreeding">{percent(shown.inbreeding_percent)}</dd>
+      </div>
+    }
+  </dl>
+}
+
+view Ancestors(shown: Lineage) {
+  <h2>"Ancestry"</h2>
+  <ShareList shares={shown.plant.shares}/>
+  <FamilyTree tree={shown.tree}/>
+  <small>"An ancestor that appears more than once is outlined. Open one to go further back."</small>
+}
+
+view Carriers(carriers: [Carrier]) {
+  <h2>"Living plants that carry this founder"</h2>
+  if carriers.is_empty() { <p class="empty">"No living plant carries this founder."</p> }
+  <ul class="list carriers">
+    for carrier in carriers key carrier.plant.id {
+      <li>
+        <div><a href="/plants/{carrier.plant.id}">{carrier.plant.name}</a></div>
+        <span class="number">{percent(carrier.percent)}</span>
+      </li>
+    }
+  </ul>
+}
+
+view Offspring(offspring: [PlantRow]) {
+  <section class="stack">
+    <h2>"Offspring"</h2>
+    if offspring.is_empty() { <p class="muted">"None have been recorded."</p> }
+    <ul class="list offspring">
+      for child in offspring {
+        <li>
+          <div>
+            <a href="/plants/{child.id}">{child.name}</a>
+            <small>
+              {child.parentage} if not child.is_living { " · dead" }
+            </small>
+          </div>
+          <Strip shares={child.shares}/>
+        </li>
+      }
+    </ul>
+  </section>
+}

@@ -1,0 +1,68 @@
+// One plant's place in the pedigree.
+import server/backend { User }
+import ./garden { Garden, Named, Share }
+import ./genetics/kinship { Kinships }
+import ./plants { PlantRow }
+import ./records { PlantId }
+import ./state { State }
+
+pub data Lineage {
+  plant: PlantRow,
+  note: Text,
+  inbreeding_percent: F64,
+  tree: List<Forebear>,
+  offspring: List<PlantRow>,
+  carriers: List<Carrier>,
+  may_edit: Bool,
+}
+
+// The plant itself is in slot 1. The seed parent of slot n is in 2n, and its pollen parent follows.
+pub data Forebear { slot: Int, plant: Named, shares: List<Share>, is_founder: Bool }
+
+// A living plant, and how much of it comes from the founder that's being shown.
+pub data Carrier { plant: Named, percent: F64 }
+
+// The tree goes back to the great-grandparents.
+const last_slot = 15
+
+export query of_plant(user: User, db: State, id: PlantId) -> Lineage {
+  garden = Garden(db, user)
+  plant = garden.plant(id)
+  var kinships = Kinships()
+  inbreeding = plant.parents.map(it => kinships.between(garden.pedigree, it.seed, it.pollen))
+  children = garden.plants.filter((_, other) => other.is_child_of(id))
+  Lineage {
+    plant: PlantRow(garden, id),
+    note: plant.note,
+    inbreeding_percent: 100.0 * (inbreeding else 0.0),
+    tree: forebears(garden, id, 1),
+    offspring: children.keys().map(child => PlantRow(garden, child)),
+    carriers: carriers(garden, id),
+    may_edit: garden.viewer.is_geneticist,
+  }
+}
+
+fn forebears(garden: Garden, id: PlantId, slot: Int) -> List<Forebear> {
+  if slot > last_slot { return [] }
+  parents = garden.pedigree.parents(id)
+  shares = garden.shares(garden.pedigree.ancestry(id))
+  var tree: List<Forebear> = [
+    Forebear { slot, plant: garden.named(id), shares, is_founder: parents is none },
+  ]
+  if parents is some(known) {
+    tree += forebears(garden, known.seed, 2 * slot)
+    tree += forebears(garden, known.pollen, 2 * slot + 1)
+  }
+
+  tree
+}
+
+fn carriers(garden: Garden, founder: PlantId) -> List<Carrier> {
+  garden.living()
+    .filter(id => garden.pedigree.ancestry(id).part(founder) > 0)
+    .sorted_by(id => -garden.pedigree.ancestry(id).part(founder))
+    .map(id => Carrier {
+      plant: garden.named(id),
+      percent: garden.pedigree.ancestry(id).percent(founder),
+    })
+}

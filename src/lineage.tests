@@ -1,0 +1,33 @@
+import test_tabs { css }
+import server/scenarios
+import ./main { play }
+import ./test_garden { ada, bred, p2, planted, q }
+import ./studbook
+
+with scenarios
+
+test "a plant's page has its founders, its inbreeding and its family tree" with test_tabs {
+  play(() => {
+    team = planted()
+    inbred = team.geneticist.send(Server.studbook.add(bred("R", q, p2, team.ann_id)))
+    tab = team.bo.open_tab("/plants/{inbred}")
+    expect tab.texts(css(".share-list a")) == ["Ada", "Bea", "Cai"]
+    expect tab.texts(css(".share-list .number")) == ["37.5%", "37.5%", "25%"]
+    expect tab.texts(css(".inbreeding")) == ["12.5%"]
+    expect tab.texts(css(".forebear strong"))
+      == ["R", "Q", "P1", "Ada", "Bea", "Cai", "P2", "Ada", "Bea"]
+    expect tab.texts(css(".forebear small"))[..3] == ["This plant", "Seed", "Seed"]
+    expect tab.texts(css(".repeated strong")) == ["Ada", "Bea", "Ada", "Bea"]
+  })
+}
+
+test "a founder's page has its offspring, and every living plant that carries it" with test_tabs {
+  play(() => {
+    tab = planted().bo.open_tab("/plants/{ada}")
+    expect tab.texts(css(".offspring a")) == ["P1", "P2"]
+    expect tab.texts(css(".carriers a")) == ["Ada", "P1", "P2", "Q"]
+    expect tab.texts(css(".carriers .number")) == ["100%", "50%", "50%", "25%"]
+    tab.visit("/plants/99")
+    expect tab.is_visible("That plant isn't in the studbook.")
+  })
+}
