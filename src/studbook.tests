@@ -1,3 +1,4 @@
+import test_tabs { css }
 import server/scenarios
 import ./main { play }
 import ./test_garden { ada, bea, bred, dov, founder, p1, planted, q }
@@ -68,5 +69,49 @@ test "a curator can't write in the studbook, even about their own plant" {
     expect team.bo.send(Server.studbook.update(dov, Edit.of(own, renamed))) fails e
       and e.kind is :forbidden
     expect team.bo.send(Server.studbook.remove(dov, Seen.of(own))) fails e and e.kind is :forbidden
+  })
+}
+
+// ## Through the page
+
+test "a geneticist records a founder and its offspring, and corrects a parent" with test_tabs {
+  play(() => {
+    tab = planted().geneticist.open_tab("/plants/new")
+    tab.type("Name or accession number", "Eli")
+    tab.click("It's a founder, collected in the wild")
+    tab.type("Curator", "bo")
+    tab.click("Add to the studbook")
+    expect tab.address() == "/plants/8" and tab.is_visible("Founder")
+
+    tab.visit("/plants/new")
+    tab.type("Name or accession number", "R")
+    tab.type("Seed parent", "Eli")
+    tab.type("Pollen parent", "P1")
+    tab.type("Curator", "ann")
+    tab.click("Add to the studbook")
+    expect tab.texts(css(".share-list a")) == ["Eli", "Ada", "Bea"]
+
+    tab.click("Edit")
+    expect tab.value("Seed parent") == "Eli"
+    tab.type("Pollen parent", "Dov")
+    tab.click("Save")
+    expect tab.is_visible("Eli × Dov, generation 1")
+  })
+}
+
+test "a plant whose curator has left can still be corrected, and deleted" with test_tabs {
+  play(() => {
+    team = planted()
+    team.geneticist.send(Server.people.set_disabled(team.bo_id, true))
+    tab = team.geneticist.open_tab("/plants/{dov}/edit")
+    tab.type("Name or accession number", "ada")
+    tab.click("Save")
+    expect tab.is_visible("Another plant is already called ada.")
+    tab.type("Name or accession number", "Dove")
+    tab.click("Save")
+    tab.click("Edit")
+    tab.click("Delete")
+    tab.click("Delete it")
+    expect tab.is_visible("6 recorded, 6 living")
   })
 }

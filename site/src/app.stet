@@ -4,6 +4,7 @@ import calls { CallError }
 import site
 import ./layout { Doorway }
 import ./account_screen
+import ./entry_screens
 import ./people_screen
 import ./plant_screen
 import ./plants_screen

@@ -20,6 +20,7 @@ view PlantScreen(id: Int) at "/plants/{id}" in Shell {
         if not @plant.is_living { ", no longer living" }
       </p>
     </hgroup>
+    if @shown.may_edit { <a class="button" href="/plants/{id}/edit">"Edit"</a> }
   </header>
   <Facts shown={@shown}/>
   if not @shown.note.is_blank() { <p class="note">{@shown.note}</p> }

@@ -1,5 +1,6 @@
 // The studbook: every plant that the garden has or once had.
 import extra/data_table { DataTable, column }
+import ../../src/account
 import ../../src/plants { PlantRow }
 import ./layout { Shell }
 import ./limit_form { LimitForm }
@@ -18,6 +19,7 @@ table is_shown(showing: Showing, plant: PlantRow) -> Bool {
 }
 
 view PlantsScreen(edit show: Showing = :every) at "/" in Shell {
+  live me = await Server.account.me()
   live all_plants = await Server.plants.list()
   live founders = @all_plants.filter(plant => plant.generation == 0)
   live columns = [
@@ -37,6 +39,9 @@ view PlantsScreen(edit show: Showing = :every) at "/" in Shell {
       <h1>"Plants"</h1>
       <p>"{@all_plants.size} recorded, {@all_plants.count(plant => plant.is_living)} living"</p>
     </hgroup>
+    if @me.role is :geneticist {
+      <a class="button primary" href="/plants/new">"Record a plant"</a>
+    }
   </header>
   <p class="row">
     for founder in @founders { <FounderLink founder={founder.shares[0].founder}/> }
