@@ -8,6 +8,7 @@ import ./people { invited }
 import ./test_garden { bred, founder }
 import ./studbook
 import ./plants
+import ./importing
 
 // This finds each export by itself. The curators share one studbook and one plan, so it mostly
 // shows that visitors, newcomers and leavers are kept out, and that curators can't act as
@@ -49,6 +50,7 @@ fn set_up_users(name: Str) -> Customer {
   expect signed_out.post("/_calls/sign_out", "").status() == 204
   ((curator, curator_id), (leaver, leaver_id)) =
     (invited(name), invited("left-{name}", :geneticist))
+  _ = admin.send(Server.importing.add_sheet("name,seed parent,pollen parent\n{name}-imported,,"))
   wild = admin.send(Server.studbook.add(founder("{name}-wild", curator_id)))
   selfed = admin.send(Server.studbook.add(bred("{name}-selfed", wild, wild, leaver_id)))
   _ = curator.send(Server.plants.set_limit(wild, Edit.of(0, 9)))
@@ -56,7 +58,7 @@ fn set_up_users(name: Str) -> Customer {
   Customer {
     people: [curator],
     staff: [copy admin],
-    staff_only: ["/_calls/people/*", "/_calls/studbook/*"],
+    staff_only: ["/_calls/people/*", "/_calls/studbook/*", "/_calls/importing/*"],
     refused: [(signed_out, "/_calls/account/me"), (newcomer, closed_to_newcomers)],
     leavers: [(leaver, admin.new_call(Server.people.set_disabled(leaver_id, true)))],
   }

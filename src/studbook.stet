@@ -46,11 +46,15 @@ fn Entry.parents(self) -> Parents? {
   Parents { seed, pollen }
 }
 
-pub data Curator { key id: Text, name: Text }
+pub data Curator { key id: Text, name: Text, email: Text }
 
 export query curators(_: Staff) -> List<Curator> {
   database.members().list().items.filter(can_keep_plants).map(member => {
-    Curator { id: member.id, name: account.name_of(database.state(), member.id) }
+    Curator {
+      id: member.id,
+      name: account.name_of(database.state(), member.id),
+      email: member.name,
+    }
   })
 }
 

@@ -5,6 +5,7 @@ import site
 import ./layout { Doorway }
 import ./account_screen
 import ./entry_screens
+import ./import_screen
 import ./people_screen
 import ./plant_screen
 import ./plants_screen

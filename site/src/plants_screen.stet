@@ -40,6 +40,7 @@ view PlantsScreen(edit show: Showing = :every) at "/" in Shell {
       <p>"{@all_plants.size} recorded, {@all_plants.count(plant => plant.is_living)} living"</p>
     </hgroup>
     if @me.role is :geneticist {
+      <a class="button" href="/plants/import">"Import"</a>
       <a class="button primary" href="/plants/new">"Record a plant"</a>
     }
   </header>

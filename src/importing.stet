@@ -1,0 +1,119 @@
+// Adds a spreadsheet of plants to the studbook. If any row is refused, none is saved.
+import calls { CallError }
+import csv
+import unicode
+import server/backend { Staff, Tx }
+import ./account
+import ./records { Limit, Note, Parents, Place, Plant, PlantId, PlantName }
+import ./state { State }
+import ./studbook
+
+// Returns how many plants were added.
+export mutation add_sheet(_: Staff, edit db: State, edit tx: Tx, sheet: Text) -> Int {
+  rows = read_rows(sheet) catch csv.ParseError(e) {
+    fail calls.invalid("That can't be read as a table: {e}.")
+  }
+
+  if rows.is_empty() {
+    fail calls.invalid("There are no plants under the headings.")
+  }
+
+  // A row may come before its parents' rows, so the parents are filled in afterward.
+  var ids = List<PlantId>()
+  for row in rows {
+    plant = row.plant(row.curator_id(db, tx))
+    if db.plant_named(plant.name) is not none {
+      fail row.refusal("another plant is already called {plant.name}")
+    }
+
+    id = db.new_plant_id()
+    db.plants.insert(id, plant)
+    ids.push(id)
+  }
+
+  for i, row in rows {
+    parents = row.parents(db)
+    _ = db.plants.update(ids[i], plant => { plant.parents = parents })
+  }
+
+  studbook.check_pedigree(db)
+  rows.size
+}
+
+// Without the parents' columns, every plant would be taken for a founder.
+const required_columns: List<Text> = ["name", "seed parent", "pollen parent"]
+
+fn read_rows(sheet: Str) -> List<Row> {
+  var reader = csv.named_reader(sheet, csv.guess_separator(sheet))
+  reader.rename_columns(name => name.trim().lower_ascii().replace("_", " "))
+  if required_columns.first_where(column => not reader.names.has(column)) is some(missing) {
+    fail calls.invalid("The first line needs a heading called “{missing}”.")
+  }
+
+  var rows = List<Row>()
+  while reader.next() {
+    if reader.row.all(cell => cell.is_blank()) { continue }
+    cells = Map.of(reader.names, name => (copy name, Text(unicode.trim(reader.get(name) else ""))))
+    rows.push(Row { line: reader.line, cells })
+  }
+
+  rows
+}
+
+type Row { line: Int, cells: Map<Text, Text> }
+
+fn Row.cell(self, column: Str) -> Text { @cells.get(column) else "" }
+
+fn Row.refusal(self, reason: Str) -> CallError {
+  calls.invalid("On line {@line}, {reason}. Nothing was imported.")
+}
+
+fn Row.plant(self, curator_id: Str) -> Plant {
+  Plant {
+    name: PlantName.of(@cell("name")) else fail @refusal("the name needs 1 to 40 characters"),
+    curator_id,
+    place: Place.of(@cell("place")) else fail @refusal("the place is over 60 characters"),
+    note: Note.of(@cell("note")) else fail @refusal("the note is over 500 characters"),
+    is_living: @is_living(),
+    limit: @limit() else fail @refusal("the limit has to be a number from 0 to 999"),
+  }
+}
+
+fn Row.is_living(self) -> Bool {
+  match @cell("living").lower_ascii() {
+    "" | "yes" => true
+    "no" => false
+    else => fail @refusal("“living” has to be yes or no")
+  }
+}
+
+fn Row.limit(self) -> Limit? {
+  if @cell("limit").is_empty() { return 0 }
+  Limit.of(try @cell("limit").to_int())
+}
+
+fn Row.curator_id(self, db: State, tx: Tx) -> Text {
+  written = @cell("curator")
+  if written.is_empty() { return tx.user_id }
+  wanted = unicode.name_key(written)
+  matches = tx.members.list().items.filter(studbook.can_keep_plants).filter(member => {
+    [copy member.name, account.name_of(db, member.id)].any(name => unicode.name_key(name) == wanted)
+  })
+
+  match matches {
+    [only] => only.id
+    [] => fail @refusal("there's no curator called {written}")
+    else => fail @refusal("several curators are called {written}, so give an email address")
+  }
+}
+
+fn Row.parents(self, db: State) -> Parents? {
+  if @cell("seed parent").is_empty() and @cell("pollen parent").is_empty() { return none }
+  Parents { seed: @parent(db, "seed parent"), pollen: @parent(db, "pollen parent") }
+}
+
+fn Row.parent(self, db: State, column: Str) -> PlantId {
+  name = @cell(column)
+  if name.is_empty() { fail @refusal("the {column} is missing") }
+  db.plant_named(name) else fail @refusal("there's no plant called {name}")
+}

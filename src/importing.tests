@@ -1,0 +1,62 @@
+import test_tabs
+import server/scenarios
+import ./account { signed_in }
+import ./main { play }
+import ./plants
+import ./test_garden { planted }
+
+with scenarios
+
+test "rows may come in any order, and may name plants that are already recorded" {
+  play(() => {
+    team = planted()
+    sheet = """
+      Name;Seed_parent; Pollen parent;Curator;Living;Limit;Height
+      R; eli ;Q;BO;;4;12
+      ;;;;;;
+      Eli;;;;No;;30
+      """
+    expect team.ann.send(Server.importing.add_sheet(sheet)) fails e and e.kind is :forbidden
+    expect team.geneticist.send(Server.importing.add_sheet(sheet)) == 2
+    rows = team.bo.send(Server.plants.list())
+    (r, eli) = (rows[7], rows[8])
+    expect r.parentage == "Eli × Q" and r.is_mine and r.is_living and r.limit == 4
+    expect eli.parentage == "Founder" and eli.curator == "Geneticist" and not eli.is_living
+  })
+}
+
+const bad_rows: List<(Text, Text)> = [
+  ("eli,,,,,", "On line 3, another plant is already called eli."),
+  (",Ada,Bea,,,", "On line 3, the name needs 1 to 40 characters."),
+  ("R,Ada,,,,", "On line 3, the pollen parent is missing."),
+  ("R,Ada,Zed,,,", "On line 3, there's no plant called Zed."),
+  ("R,,,cy,,", "On line 3, there's no curator called cy."),
+  ("R,,,,maybe,", "On line 3, “living” has to be yes or no."),
+  ("R,,,,,-1", "On line 3, the limit has to be a number from 0 to 999."),
+  ("R,R,Ada,,,", "That would make a plant its own ancestor."),
+  ("R,Ada", "That can't be read as a table"),
+]
+
+test "one bad row is explained, and nothing is imported" {
+  play(() => {
+    team = planted()
+    for (row, reason) in bad_rows {
+      sheet = "name,seed parent,pollen parent,curator,living,limit\nEli,,,,,\n{row}"
+      expect team.geneticist.send(Server.importing.add_sheet(sheet)) fails e
+        and e.message.starts_with(reason)
+    }
+
+    expect team.geneticist.send(Server.importing.add_sheet("name,mother,father\nR,Ada,Bea")) fails e
+      and e.message == "The first line needs a heading called “seed parent”."
+    expect team.ann.send(Server.plants.list()).size == 7
+  })
+}
+
+test "a geneticist who is alone can try the example" with test_tabs {
+  play(() => {
+    tab = signed_in("admin").open_tab("/plants/import")
+    tab.click("Fill in an example")
+    tab.click("Import")
+    expect tab.is_visible("26 recorded, 18 living")
+  })
+}
