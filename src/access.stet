@@ -1,7 +1,7 @@
 // Who may see and do what. Queries and mutations ask here, and don't test the user themselves.
 import calls
 import server/backend { User }
-import ./records { Plant, PlantId }
+import ./records { Cross, Parents, Plant, PlantId }
 import ./roles { Role }
 import ./state { State }
 
@@ -33,3 +33,27 @@ pub fn plant_to_tend(db: State, user: User, id: PlantId) -> Plant {
   if not caller.may_tend(saved) { fail calls.forbidden("You don't look after {saved.name}.") }
   saved
 }
+
+// ## Crosses
+
+// Being a geneticist doesn't help here.
+pub fn check_may_agree(db: State, user: User, parents: Parents) {
+  caller = viewer(user)
+  if not (caller.looks_after(plant(db, parents.seed))
+      or caller.looks_after(plant(db, parents.pollen))) {
+    fail calls.forbidden(neither_is_theirs)
+  }
+}
+
+pub fn cross_to_change(db: State, user: User, id: Str) -> Cross {
+  caller = viewer(user)
+  cross = db.crosses.get(id) else fail calls.not_found("There's no such cross.")
+  if not (caller.may_tend(plant(db, cross.parents.seed))
+      or caller.may_tend(plant(db, cross.parents.pollen))) {
+    fail calls.forbidden(neither_is_theirs)
+  }
+
+  cross
+}
+
+const neither_is_theirs = "You don't look after either of those plants."

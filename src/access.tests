@@ -5,7 +5,7 @@ import server/two_worlds
 import ./account { joined, signed_in }
 import ./main { play }
 import ./people { invited }
-import ./test_garden { bred, founder }
+import ./test_garden { agreement, bred, founder, proposal, withdrawal }
 import ./studbook
 import ./plants
 import ./importing
@@ -20,6 +20,9 @@ test "each route keeps users apart" with scenarios {
     :shared("/_calls/reset/*"),
     :shared("/_calls/plants/list"),
     :shared("/_calls/lineage/of_plant"),
+    // One of a proposal's two plants may be anyone's.
+    :shared_input("POST /_calls/crosses/propose", "seed"),
+    :shared_input("POST /_calls/crosses/propose", "pollen"),
   ])
 }
 
@@ -35,6 +38,10 @@ test "only a geneticist can tell what a member's email address is" with scenario
       outsiders: [bo, anonymous()],
       () => admin.post_call(Server.people.invite("Ann", "ann@example.com", :curator)),
       () => admin.post_call(Server.people.invite("Ann", "amy@example.com", :curator)),
+    )
+
+    _ = bo.post_call(
+      Server.importing.add_sheet("name,seed parent,pollen parent,curator\nR,,,ann@example.com")
     )
   })
 }
@@ -55,6 +62,8 @@ fn set_up_users(name: Str) -> Customer {
   selfed = admin.send(Server.studbook.add(bred("{name}-selfed", wild, wild, leaver_id)))
   _ = curator.send(Server.plants.set_limit(wild, Edit.of(0, 9)))
   _ = leaver.send(Server.plants.set_limit(selfed, Edit.of(0, 9)))
+  curator.send(withdrawal(leaver.send(proposal(selfed, wild))))
+  curator.send(agreement(curator.send(proposal(wild, selfed))))
   Customer {
     people: [curator],
     staff: [copy admin],

@@ -3,8 +3,9 @@
 import server/backend { User }
 import ./access { Viewer }
 import ./genetics/ancestry { Ancestry }
+import ./genetics/kinship { Flag }
 import ./genetics/pedigree { Pedigree }
-import ./records { Plant, PlantId, UserName }
+import ./records { Parents, Plant, PlantId, UserName }
 import ./state { State }
 
 pub type Garden {
@@ -12,6 +13,7 @@ pub type Garden {
   pub readonly plants: Map<PlantId, Plant>,
   pub readonly pedigree: Pedigree,
   pub readonly founders: List<Founder>,
+  planned_counts: Map<PlantId, Int>,
   names: Map<Text, UserName>,
 }
 
@@ -27,7 +29,8 @@ pub fn Garden.new(db: State, user: User) -> Garden {
     founders.push(Founder { id, name: access.plant(db, id).name, hue })
   }
 
-  Garden { viewer, plants, pedigree, founders, names: db.names.all().to_map() }
+  planned_counts = Map.of(plants.keys(), id => (id, db.planned_count(id)))
+  Garden { viewer, plants, pedigree, founders, planned_counts, names: db.names.all().to_map() }
 }
 
 // The founders are spread around the color wheel, starting at red, so that each has one color on
@@ -54,4 +57,10 @@ pub fn Garden.shares(self, ancestry: Ancestry) -> List<Share> {
     .filter(founder => ancestry.part(founder.id) > 0)
     .sorted_by(founder => -ancestry.part(founder.id))
     .map(founder => Share { founder, percent: ancestry.percent(founder.id) })
+}
+
+pub fn Garden.planned_count(self, id: PlantId) -> Int { @planned_counts.get(id) else 0 }
+
+pub fn Garden.flag(self, parents: Parents) -> Flag? {
+  kinship.flag(@pedigree, parents.seed, parents.pollen, generations: 2)
 }

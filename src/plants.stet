@@ -17,6 +17,7 @@ pub data PlantRow {
   place: Text,
   is_living: Bool,
   limit: Limit,
+  planned: Int,
   is_mine: Bool,
   may_tend: Bool,
 }
@@ -39,6 +40,7 @@ pub fn PlantRow.new(garden: Garden, id: PlantId) -> PlantRow {
     place: plant.place,
     is_living: plant.is_living,
     limit: plant.limit,
+    planned: garden.planned_count(id),
     is_mine: garden.viewer.looks_after(plant),
     may_tend: garden.viewer.may_tend(plant),
   }
@@ -52,6 +54,12 @@ export query list(user: User, db: State) -> List<PlantRow> {
 export mutation set_limit(user: User, edit db: State, id: PlantId, change: Edit<Limit>) -> Limit {
   plant = access.plant_to_tend(db, user, id)
   limit = change.over(plant.limit)
+  planned = db.planned_count(id)
+  if limit < planned {
+    crosses = planned.with_noun("planned cross", "planned crosses")
+    fail calls.invalid("{plant.name} is already in {crosses}. Call one off first.")
+  }
+
   db.plants.put(id, Plant { ..plant, limit })
   limit
 }

@@ -33,3 +33,22 @@ pub data Plant {
 pub fn Plant.is_child_of(self, id: PlantId) -> Bool {
   @parents is some(parents) and parents.has(id)
 }
+
+// ## Crosses
+
+pub data Ending { by: Text, reason: Note }
+pub type Stage = proposed | planned | called_off(Ending)
+
+pub data Cross {
+  season: Int,
+  parents: Parents,
+  proposer_id: Text,
+  proposed_at: Moment,
+  note: Note = "",
+  seed_agreed_by: Text? = none,
+  pollen_agreed_by: Text? = none,
+  stage: Stage = :proposed,
+} where parents.seed != parents.pollen
+
+pub fn Cross.is_planned(self) -> Bool { @stage is :planned }
+pub fn Cross.is_called_off(self) -> Bool { @stage is :called_off(_) }

@@ -30,3 +30,93 @@ fn traces_to_founders(before: State, after: State) -> Bool {
 
   has_same_parentage or pedigree.flaw_in(after.parentage()) is none
 }
+
+// ## Crosses
+
+fn State.curator_of(self, id: PlantId) -> Text? { @plants.get(id)?.curator_id }
+
+// A geneticist may change any cross, but can't propose one for other people's plants.
+fn changes_own_crosses(before: State, after: State, caller: Caller) -> Bool {
+  after.crosses.all_changes(before.crosses, (_, was, new_cross) => {
+    cross = new_cross else return true
+    before.curator_of(cross.parents.seed) == caller.id
+      or before.curator_of(cross.parents.pollen) == caller.id
+      or (caller.is_geneticist and was is not none)
+  })
+}
+
+fn agrees_for_own_plants(before: State, after: State, caller: Caller) -> Bool {
+  for_seed = after.crosses.all_new_values(
+    before.crosses,
+    cross => (cross.parents.seed, cross.seed_agreed_by),
+    ((plant, agreed_by)) => before.may_record(caller, plant, agreed_by),
+  )
+
+  for_pollen = after.crosses.all_new_values(
+    before.crosses,
+    cross => (cross.parents.pollen, cross.pollen_agreed_by),
+    ((plant, agreed_by)) => before.may_record(caller, plant, agreed_by),
+  )
+
+  for_seed and for_pollen
+}
+
+fn State.may_record(self, caller: Caller, plant: PlantId, agreed_by: Text?) -> Bool {
+  agreed_by is none or (agreed_by == caller.id and @curator_of(plant) == caller.id)
+}
+
+fn plans_only_agreed_crosses(before: State, after: State) -> Bool {
+  after.crosses.all_changes(before.crosses, (_, was, new_cross) => {
+    cross = entering_plan(was, new_cross) else return true
+    after.is_agreed(cross.parents.seed, cross.seed_agreed_by)
+      and after.is_agreed(cross.parents.pollen, cross.pollen_agreed_by)
+  })
+}
+
+fn entering_plan(was: Cross?, cross: Cross?) -> Cross? {
+  if cross?.stage == :planned and was?.stage != :planned { cross } else { none }
+}
+
+fn State.is_agreed(self, id: PlantId, agreed_by: Text?) -> Bool {
+  @plants.get(id) is some(plant) and plant.is_living and agreed_by == plant.curator_id
+}
+
+// A plant could go over its limit by gaining a cross, or by having the limit lowered.
+fn stays_within_limits(before: State, after: State) -> Bool {
+  new_crosses_fit = after.crosses.all_changes(before.crosses, (_, was, new_cross) => {
+    cross = entering_plan(was, new_cross) else return true
+    after.is_within_limit(cross.parents.seed) and after.is_within_limit(cross.parents.pollen)
+  })
+
+  new_limits_fit = after.plants.all_changes(before.plants, (id, was, plant) => {
+    was is none or was?.limit == plant?.limit or after.is_within_limit(id)
+  })
+
+  new_crosses_fit and new_limits_fit
+}
+
+fn State.is_within_limit(self, id: PlantId) -> Bool {
+  @planned_count(id) <= (@plants.get(id)?.limit else 0)
+}
+
+fn keeps_history(before: State, after: State) -> Bool {
+  after.season >= before.season
+    and after.crosses.all_changes(before.crosses, (_, old_cross, new_cross) => {
+      cross = new_cross else return false
+      was = old_cross else return cross.season == after.season
+      was.season == after.season and cross.season == was.season and cross.parents == was.parents
+    })
+}
+
+fn crossed_plants_exist(before: State, after: State) -> Bool {
+  after.crosses.all_new_values(
+    before.crosses,
+    cross => cross.parents,
+    parents => {
+      after.plants.has(parents.seed) and after.plants.has(parents.pollen)
+    },
+  )
+    and after.plants.all_changes(before.plants, (id, _, plant) => {
+      plant is not none or not after.was_ever_proposed(id)
+    })
+}

@@ -7,7 +7,7 @@ import server/members
 import server/saved_state
 import server/store
 import ./genetics/pedigree { Parentage }
-import ./records { Plant, PlantId, UserName }
+import ./records { Cross, Parents, Plant, PlantId, UserName }
 import ./roles { Role }
 
 pub type State {
@@ -15,6 +15,8 @@ pub type State {
   pub names: store.Table<Text, UserName> = store.Table(),
   pub plants: store.Table<PlantId, Plant, store.InMemory, PlantIndexes> = store.Table(),
   last_plant_id: PlantId = 0,
+  pub crosses: store.Table<Text, Cross, store.InMemory, CrossIndexes> = store.Table(),
+  pub season: Int = 1,  // The number of the season that's being planned.
 }
 
 pub State is store.Tables
@@ -40,6 +42,40 @@ pub fn State.new_plant_id(edit self) -> PlantId {
   @last_plant_id
 }
 
+pub data CrossIndexes {
+  season: store.Index<Int>,
+  plant: store.Index<PlantId>,
+  planned: store.Index<(Int, PlantId)>,             // By season and plant.
+  open_pair: store.Index<(Int, PlantId, PlantId)>,  // By season, seed parent and pollen parent.
+}
+
+pub CrossIndexes is store.Indexes<Text, Cross> {
+  fn add_keys(edit self, _id: Text, cross: Cross) {
+    Parents { seed, pollen } = cross.parents
+    @season.add(cross.season)
+    @plant.add(seed)
+    @plant.add(pollen)
+    if not cross.is_called_off() { @open_pair.add_unique((cross.season, seed, pollen)) }
+    if cross.is_planned() {
+      @planned.add((cross.season, seed))
+      @planned.add((cross.season, pollen))
+    }
+  }
+}
+
+// The number of this season's planned crosses that a plant is in, as either parent.
+pub fn State.planned_count(self, id: PlantId) -> Int {
+  @crosses.count_by(it => it.planned, (@season, id))
+}
+
+pub fn State.has_open_cross(self, parents: Parents) -> Bool {
+  @crosses.count_by(it => it.open_pair, (@season, parents.seed, parents.pollen)) > 0
+}
+
+pub fn State.was_ever_proposed(self, id: PlantId) -> Bool {
+  @crosses.count_by(it => it.plant, id) > 0
+}
+
 pub const database = saved_state.Database<State>.new()
 
 // Users sign in with an email address that they've shown is theirs. Their session is in a cookie.
@@ -61,7 +97,7 @@ pub State is saved_state.Stored {
   // nothing is saved. A `proved require` has the prover show that no mutation can break that rule.
   fn rules(before: State, after: State, edit tx: saved_state.Tx) {
     // A new table won't compile until it's listed here, which is a reminder to give it a rule.
-    State { names: _, plants: _, last_plant_id: _ } = after
+    State { names: _, plants: _, last_plant_id: _, crosses: _, season: _ } = after
     caller = Caller(tx)
 
     tx.guard_rule(
@@ -72,10 +108,38 @@ pub State is saved_state.Stored {
     kept_studbook =
       tx.keeps_rule("only a geneticist keeps the studbook", keeps_studbook(before, after, caller))
     proved require kept_studbook
+
+    kept_own_crosses = tx.keeps_rule(
+      "only its curators or a geneticist change a cross",
+      changes_own_crosses(before, after, caller),
+    )
+    proved require kept_own_crosses
+
+    kept_own_agreements = tx.keeps_rule(
+      "nobody agrees for someone else's plant",
+      agrees_for_own_plants(before, after, caller),
+    )
+    proved require kept_own_agreements
+
+    kept_both_agree = tx.keeps_rule(
+      "a cross is only planned when the curators of two living plants agree",
+      plans_only_agreed_crosses(before, after),
+    )
+    proved require kept_both_agree
+
+    kept_limits = tx.keeps_rule("no plant goes over its limit", stays_within_limits(before, after))
+    proved require kept_limits
+
+    kept_history = tx.keeps_rule(
+      "a cross keeps its plants, and only changes in its own season",
+      keeps_history(before, after),
+    )
+    proved require kept_history
   }
 
   // These are also tested on all the saved rows when a new release starts.
   fn invariants(before: State, after: State, edit checks: saved_state.Checks) {
     checks.guard_rule("every plant traces back to founders", traces_to_founders(before, after))
+    checks.guard_rule("a cross's plants are in the studbook", crossed_plants_exist(before, after))
   }
 }

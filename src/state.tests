@@ -1,6 +1,5 @@
 // These tests break each rule on purpose. The mutations never do, so nothing else would notice if a
 // rule were weakened or removed.
-import ./records { Parents }
 
 // Ann looks after plant 1, and Bo after plants 2 and 3. Gwen is the geneticist.
 fn sample_state() -> State {
@@ -47,4 +46,100 @@ test "the pedigree" {
   expect broken_by("gwen", db => db.plants.remove(3)) is none
   expect broken_by("gwen", db => db.plants.remove(1)) == rule
   expect broken_by("gwen", db => db.change_plant(1, it => { it.parents = circle })) == rule
+}
+
+// ## Crosses
+
+// Ann has proposed to cross her plant with each of Bo's, though it can only bear one cross.
+fn with_proposals() -> State {
+  var db = sample_state()
+  db.crosses.insert("first", proposal(1, 2))
+  db.crosses.insert("second", Cross {
+    ..proposal(3, 1),
+    seed_agreed_by: none,
+    pollen_agreed_by: "ann",
+  })
+
+  db
+}
+
+fn proposal(seed: PlantId, pollen: PlantId) -> Cross {
+  parents = Parents { seed, pollen }
+  Cross {
+    season: 1,
+    parents,
+    proposer_id: "ann",
+    proposed_at: Moment.epoch(),
+    seed_agreed_by: "ann",
+  }
+}
+
+fn State.change_cross(edit self, id: Str, change: fn(edit Cross)) {
+  _ = @crosses.update(id, change)
+}
+
+fn State.force_into_plan(edit self, id: Str, for_seed: Text?, for_pollen: Text?) {
+  @change_cross(id, it => {
+    it = Cross { ..it, seed_agreed_by: for_seed, pollen_agreed_by: for_pollen, stage: :planned }
+  })
+}
+
+test "agreement" {
+  db = with_proposals()
+  expect broken_by("bo", db, it => it.force_into_plan("first", "ann", "bo")) is none
+  expect broken_by(
+    each("ann", "gwen"),
+    db,
+    it => it.force_into_plan("first", "ann", each("ann", "bo")),
+  ) == "nobody agrees for someone else's plant"
+  expect broken_by("ann", db, it => it.force_into_plan("second", "bo", "ann"))
+    == "nobody agrees for someone else's plant"
+}
+
+test "entering the plan" {
+  rule = "a cross is only planned when the curators of two living plants agree"
+  var db = with_proposals()
+  expect broken_by("ann", db, it => it.force_into_plan("first", "ann", none)) == rule
+  expect broken_by("ann", db, it => it.force_into_plan("second", none, "ann")) == rule
+  db.change_plant(1, it => if each(true, false) {
+    it.curator_id = "cy"
+  } else {
+    it.is_living = false
+  })
+
+  expect broken_by("bo", db, it => it.force_into_plan("first", "ann", "bo")) == rule
+}
+
+test "limits" {
+  rule = "no plant goes over its limit"
+  var db = with_proposals()
+  db.force_into_plan("first", "ann", "bo")
+  expect broken_by("bo", db, it => it.force_into_plan("second", "bo", "ann")) == rule
+  expect broken_by("gwen", db, it => it.change_plant(each(1, 2), plant => { plant.limit = 0 }))
+    == rule
+
+  db = with_proposals()
+  db.force_into_plan("second", "bo", "ann")
+  expect broken_by("bo", db, it => it.force_into_plan("first", "ann", "bo")) == rule
+}
+
+test "other people's crosses" {
+  rule = "only its curators or a geneticist change a cross"
+  expect broken_by("cy", with_proposals(), db => db.change_cross("first", it => { it.note = "No" }))
+    == rule
+  expect broken_by("gwen", db => db.crosses.put("new", Cross {
+    ..proposal(1, 2),
+    seed_agreed_by: none,
+  })) == rule
+}
+
+test "history" {
+  rule = "a cross keeps its plants, and only changes in its own season"
+  var db = with_proposals()
+  expect broken_by("ann", db, it => it.crosses.put("first", proposal(1, 3))) == rule
+  expect broken_by("ann", db, it => it.crosses.remove("first")) == rule
+  expect broken_by("gwen", db, it => it.plants.remove(3)) == "a cross's plants are in the studbook"
+  db.season = 2
+  expect broken_by("bo", db, it => it.force_into_plan("first", "ann", "bo")) == rule
+  expect broken_by("gwen", db, it => { it.season = 1 }) == rule
 }

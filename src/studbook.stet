@@ -99,6 +99,10 @@ export mutation remove(_: Staff, edit db: State, id: PlantId, seen: Seen<Entry>)
     fail calls.invalid("{plant.name} can't be deleted, since it's a parent of {child.name}.")
   }
 
+  if db.was_ever_proposed(id) {
+    fail calls.invalid("{plant.name} can't be deleted, since a cross has been proposed with it.")
+  }
+
   db.plants.remove(id)
 }
 

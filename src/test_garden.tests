@@ -2,11 +2,12 @@
 //
 //   Ann has Ada, Bea, P1 (Ada × Bea) and Q (P1 × Cai).
 //   Bo has Cai, Dov and P2 (Ada × Bea).
-import calls { Edit, ExportCall }
+import calls { Edit, ExportCall, Seen }
 import server/scenarios { TestClient }
 import ./account { signed_in }
+import ./crosses { Terms }
 import ./people { invited }
-import ./records { PlantId, PlantName }
+import ./records { Limit, Note, Parents, PlantId, PlantName }
 import ./studbook { Entry }
 import ./plants
 
@@ -52,3 +53,19 @@ pub fn Team.correct(self, id: PlantId, corrected: Entry) {
   seen = @geneticist.send(Server.studbook.entry(id))
   _ = @geneticist.send(Server.studbook.update(id, Edit.of(seen, corrected)))
 }
+
+pub fn Team.set_limit(self, id: PlantId, limit: Limit) {
+  _ = @geneticist.send(Server.plants.set_limit(id, Edit.of(3, limit)))
+}
+
+// How many planned crosses each plant is in, in the order of the constants above.
+pub fn Team.planned_counts(self) -> List<Int> {
+  @geneticist.send(Server.plants.list()).map(plant => plant.planned)
+}
+
+pub fn proposal(seed: PlantId, pollen: PlantId, note: Note = "") -> ExportCall<Terms> {
+  Server.crosses.propose(Parents { seed, pollen }, note)
+}
+
+pub fn agreement(terms: Terms) -> ExportCall<()> { Server.crosses.agree(Seen.of(terms)) }
+pub fn withdrawal(terms: Terms) -> ExportCall<()> { Server.crosses.call_off(Seen.of(terms), "") }

@@ -49,6 +49,7 @@ view Facts(shown: Lineage) {
         </dd>
       </div>
     }
+    <div><dt>"Planned crosses"</dt><dd class="planned">"{plant.planned}"</dd></div>
     if plant.generation > 0 {
       <div>
         <dt>"Inbreeding"</dt><dd class="inbreeding">{percent(shown.inbreeding_percent)}</dd>

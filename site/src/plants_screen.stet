@@ -28,6 +28,7 @@ view PlantsScreen(edit show: Showing = :every) at "/" in Shell {
     column("ancestry", "Ancestry", has_data: false),
     column("curator", "Curator", filter: true),
     column("place", "Place"),
+    column("planned", "Planned"),
     column("can_bear", "Can bear", has_data: false),
   ]
   live shown = @all_plants.filter(plant => is_shown(@show, plant))

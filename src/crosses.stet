@@ -1,0 +1,98 @@
+// Proposing a cross, agreeing to it, and calling it off.
+import calls { Seen }
+import server/backend { Tx, User }
+import ./access
+import ./account
+import ./garden { Garden }
+import ./genetics/kinship { Flag }
+import ./records { Cross, Ending, Note, Parents, Plant, PlantId }
+import ./state { State }
+
+// What a curator's decision rests on. If it has changed since they saw it, they're asked again.
+pub data Terms { id: Text, is_planned: Bool, flag: Flag? }
+
+pub fn Terms.new(garden: Garden, id: Str, cross: Cross) -> Terms {
+  Terms { id, is_planned: cross.is_planned(), flag: garden.flag(cross.parents) }
+}
+
+// Proposing a cross is agreeing to it, so one between a curator's own plants is planned at once.
+export mutation propose(
+  user: User,
+  edit db: State,
+  edit tx: Tx,
+  parents: Parents,
+  note: Note,
+) -> Terms {
+  access.check_may_agree(db, user, parents)
+  if parents.seed == parents.pollen { fail calls.invalid("Choose two different plants.") }
+  if db.has_open_cross(parents) { fail calls.invalid(already_proposed) }
+
+  id = tx.new_id()
+  proposal = Cross { season: db.season, parents, proposer_id: user.id, proposed_at: tx.now, note }
+  cross = with_agreement(db, proposal, user.id)
+  db.crosses.insert(id, cross)
+  Terms(Garden(db, user), id, cross)
+}
+
+pub const already_proposed = "That cross has already been proposed this season."
+
+export mutation agree(user: User, edit db: State, seen: Seen<Terms>) {
+  id = seen.value.id
+  cross = cross_to_decide(db, user, seen)
+  access.check_may_agree(db, user, cross.parents)
+  if not cross.is_planned() { db.crosses.put(id, with_agreement(db, cross, user.id)) }
+}
+
+// Declines a proposal, withdraws one, or takes a cross out of the plan.
+export mutation call_off(user: User, edit db: State, seen: Seen<Terms>, reason: Note) {
+  cross = cross_to_decide(db, user, seen)
+  db.crosses.put(seen.value.id, Cross {
+    ..cross,
+    stage: :called_off(Ending { by: user.id, reason }),
+  })
+}
+
+fn cross_to_decide(db: State, user: User, seen: Seen<Terms>) -> Cross {
+  cross = access.cross_to_change(db, user, seen.value.id)
+  if cross.stage is :called_off(ending) {
+    fail calls.invalid("{account.name_of(db, ending.by)} has already called off that cross.")
+  }
+
+  seen.check_unchanged(Terms(Garden(db, user), seen.value.id, cross))
+  cross
+}
+
+// Changes are made one at a time, so the places that this finds are still free when it's saved.
+fn with_agreement(db: State, take cross: Cross, curator_id: Str) -> Cross {
+  seed = plant_with_room(db, cross.parents.seed)
+  pollen = plant_with_room(db, cross.parents.pollen)
+  cross.seed_agreed_by = agreement_for(seed, cross.seed_agreed_by, curator_id)
+  cross.pollen_agreed_by = agreement_for(pollen, cross.pollen_agreed_by, curator_id)
+  if cross.seed_agreed_by is not none and cross.pollen_agreed_by is not none {
+    cross.stage = :planned
+  }
+
+  cross
+}
+
+// An earlier agreement lapses if the plant has since been given to someone else.
+fn agreement_for(plant: Plant, earlier: Text?, agreeing: Str) -> Text? {
+  if plant.curator_id == agreeing or earlier == plant.curator_id { plant.curator_id } else { none }
+}
+
+fn plant_with_room(db: State, id: PlantId) -> Plant {
+  plant = access.plant(db, id)
+  if obstacle(plant, db.planned_count(id)) is some(reason) { fail calls.invalid(reason) }
+  plant
+}
+
+// Why a plant that's in `planned` crosses can't take another, or none if it can.
+pub fn obstacle(plant: Plant, planned: Int) -> Text? {
+  // The rules would all hold if every cross were refused, so this says just when one is.
+  claim (result is none) == (plant.is_living and planned + 1 <= plant.limit)
+
+  if not plant.is_living { return "{plant.name} has died." }
+  if planned < plant.limit { return none }
+  if plant.limit == 0 { return "{plant.name} can't bear any crosses this season." }
+  "{plant.name} is at its limit of {plant.limit} for this season."
+}

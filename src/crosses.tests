@@ -1,0 +1,153 @@
+// These call the server directly, as anyone could.
+import calls { Edit }
+import tasks
+import server/scenarios { anonymous, kill, start }
+import ./account { joined }
+import ./main { play }
+import ./people { invited }
+import ./plants
+import ./studbook
+import ./test_garden {
+  ada, agreement, bea, bred, cai, dov, founder, p1, p2, planted, proposal, withdrawal,
+}
+
+with scenarios
+
+test "a cross enters the plan only when the other plant's curator agrees" {
+  play(() => {
+    team = planted()
+    terms = team.ann.send(proposal(ada, cai))
+    team.ann.send(agreement(terms))
+    for outsider in [copy team.geneticist, invited("cy").0, joined("mal")] {
+      expect outsider.send(agreement(terms)) fails e and e.kind is :forbidden
+      expect outsider.send(proposal(bea, dov)) fails e and e.kind is :forbidden
+    }
+
+    expect anonymous().send(agreement(terms)) fails e and e.kind is :signed_out
+    expect team.planned_counts() == [0, 0, 0, 0, 0, 0, 0]
+    team.bo.send(agreement(terms))
+    expect team.planned_counts() == [1, 0, 1, 0, 0, 0, 0]
+  })
+}
+
+test "a proposal that can't work is refused, with the reason" {
+  play(() => {
+    team = planted()
+    team.set_limit(dov, 0)
+    team.set_limit(bea, 1)
+    expect team.ann.send(proposal(ada, bea)).is_planned
+    mistakes = [
+      (ada, ada, "Choose two different plants."),
+      (ada, 99, "That plant isn't in the studbook."),
+      (ada, bea, "That cross has already been proposed this season."),
+      (ada, dov, "Dov can't bear any crosses this season."),
+      (bea, cai, "Bea is at its limit of 1 for this season."),
+    ]
+
+    for (seed, pollen, reason) in mistakes {
+      expect team.ann.send(proposal(seed, pollen)) fails e and e.message == reason
+    }
+  })
+}
+
+test "five agreements race for a plant's two places, and exactly two get them" {
+  play(() => {
+    team = planted()
+    team.set_limit(ada, 2)
+    for_bo = [cai, dov, p2].map(partner => team.ann.send(proposal(ada, partner)))
+    for_ann = [cai, dov].map(partner => team.bo.send(proposal(partner, ada)))
+    simulate(only: [], () => {
+      replies = tasks.map_index(5, i => {
+        if i < 3 {
+          team.bo.post_call(agreement(for_bo[i]))
+        } else {
+          team.ann.post_call(agreement(for_ann[i - 3]))
+        }
+      })
+
+      expect replies.count(reply => reply.status() == 200) == 2
+      expect replies.count(reply => reply.contains("Ada is at its limit of 2")) == 3
+    })
+
+    expect team.planned_counts()[0] == 2
+  })
+}
+
+test "when a limit is lowered just as a cross is agreed, one of the two is refused" {
+  play(() => {
+    team = planted()
+    terms = team.ann.send(proposal(ada, cai))
+    lowering = Server.plants.set_limit(ada, Edit.of(3, 0))
+    simulate(only: [], () => {
+      replies = tasks.map_index(2, i => {
+        if i == 0 { team.bo.post_call(agreement(terms)) } else { team.ann.post_call(lowering) }
+      })
+
+      expect replies.count(reply => reply.status() == 200) == 1
+      expect replies.count(reply => reply.contains("Ada ")) == 1
+    })
+  })
+}
+
+test "calling a cross off frees its places, and an outsider can't do it" {
+  play(() => {
+    team = planted()
+    team.set_limit(ada, 1)
+    (first, second) = (team.ann.send(proposal(ada, cai)), team.ann.send(proposal(ada, dov)))
+    team.bo.send(agreement(first))
+    expect team.ann.send(withdrawal(first)) fails e and e.code == "changed_elsewhere"
+
+    planned = Terms { ..first, is_planned: true }
+    expect invited("cy").0.send(withdrawal(planned)) fails e and e.kind is :forbidden
+    each(copy team.ann, copy team.bo, copy team.geneticist).send(withdrawal(planned))
+    expect team.bo.send(agreement(first)) fails e
+      and e.message.ends_with("has already called off that cross.")
+    team.bo.send(agreement(second))
+    expect team.planned_counts() == [1, 0, 0, 1, 0, 0, 0]
+  })
+}
+
+test "when a plant changes hands, its new curator has to agree" {
+  play(() => {
+    (team, (cy, cy_id)) = (planted(), invited("cy"))
+    terms = team.ann.send(proposal(ada, cai))
+    team.correct(ada, founder("Ada", cy_id))
+    team.bo.send(agreement(terms))
+    expect team.ann.send(agreement(terms)) fails e and e.kind is :forbidden
+    expect team.planned_counts()[0] == 0
+    cy.send(agreement(terms))
+    expect team.planned_counts()[0] == 1
+  })
+}
+
+test "a curator is asked again if a pair has become close kin since they saw it" {
+  play(() => {
+    team = planted()
+    terms = team.ann.send(proposal(p1, dov))
+    team.correct(p1, bred("P1", ada, dov, team.ann_id))
+    expect team.bo.send(agreement(terms)) fails e and e.code == "changed_elsewhere"
+  })
+}
+
+test "a plant that has been in a proposal can't be deleted" {
+  play(() => {
+    team = planted()
+    _ = team.ann.send(proposal(ada, dov))
+    expect team.geneticist.send(
+      Server.studbook.remove(dov, Seen.of(founder("Dov", team.bo_id)))
+    ) fails e and e.message == "Dov can't be deleted, since a cross has been proposed with it."
+  })
+}
+
+test "an agreement is saved once, through a crash, a failing disk and a restart" {
+  play(() => {
+    team = planted()
+    terms = team.ann.send(proposal(ada, cai))
+    same_call = team.bo.with_header("idempotency-key", "agreement")
+    _ = simulate(() => same_call.post_call(agreement(terms)))
+    same_call.send(agreement(terms))
+    kill()
+    start([])
+    expect team.planned_counts() == [1, 0, 1, 0, 0, 0, 0]
+  })
+}
