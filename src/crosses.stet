@@ -54,6 +54,10 @@ export mutation call_off(user: User, edit db: State, seen: Seen<Terms>, reason: 
 
 fn cross_to_decide(db: State, user: User, seen: Seen<Terms>) -> Cross {
   cross = access.cross_to_change(db, user, seen.value.id)
+  if cross.season != db.season {
+    fail calls.invalid("That cross belongs to a season that has ended.")
+  }
+
   if cross.stage is :called_off(ending) {
     fail calls.invalid("{account.name_of(db, ending.by)} has already called off that cross.")
   }

@@ -43,6 +43,9 @@ export query of_plant(user: User, db: State, id: PlantId) -> Lineage {
 }
 
 fn forebears(garden: Garden, id: PlantId, slot: Int) -> List<Forebear> {
+  require slot >= 1
+  claim terminates
+
   if slot > last_slot { return [] }
   parents = garden.pedigree.parents(id)
   shares = garden.shares(garden.pedigree.ancestry(id))

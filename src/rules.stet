@@ -88,8 +88,9 @@ fn stays_within_limits(before: State, after: State) -> Bool {
     after.is_within_limit(cross.parents.seed) and after.is_within_limit(cross.parents.pollen)
   })
 
-  new_limits_fit = after.plants.all_changes(before.plants, (id, was, plant) => {
-    was is none or was?.limit == plant?.limit or after.is_within_limit(id)
+  new_limits_fit = after.plants.all_changes(before.plants, (id, old_plant, new_plant) => {
+    (some(was), some(plant)) = (old_plant, new_plant) else return true
+    plant.limit >= was.limit or after.is_within_limit(id)
   })
 
   new_crosses_fit and new_limits_fit

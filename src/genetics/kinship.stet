@@ -69,6 +69,7 @@ pub fn Kinships.new() -> Kinships { Kinships {} }
 pub fn Kinships.between(edit self, pedigree: Pedigree, a: PlantId, b: PlantId) -> F64 {
   // Only the later plant may be replaced by its parents, since it can't be the other's ancestor.
   if pedigree.ancestry(a).generation < pedigree.ancestry(b).generation {
+    // allow(may-not-terminate): a swap is followed by a step up the pedigree, which has no circles.
     return @between(pedigree, b, a)
   }
 
