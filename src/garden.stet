@@ -2,10 +2,11 @@
 // this.
 import server/backend { User }
 import ./access { Viewer }
+import ./crosses
 import ./genetics/ancestry { Ancestry }
 import ./genetics/kinship { Flag }
 import ./genetics/pedigree { Pedigree }
-import ./records { Parents, Plant, PlantId, UserName }
+import ./records { Cross, Parents, Plant, PlantId, UserName }
 import ./state { State }
 
 pub type Garden {
@@ -13,6 +14,7 @@ pub type Garden {
   pub readonly plants: Map<PlantId, Plant>,
   pub readonly pedigree: Pedigree,
   pub readonly founders: List<Founder>,
+  pub readonly crosses: Map<Text, Cross>,  // Only this season's.
   planned_counts: Map<PlantId, Int>,
   names: Map<Text, UserName>,
 }
@@ -30,7 +32,15 @@ pub fn Garden.new(db: State, user: User) -> Garden {
   }
 
   planned_counts = Map.of(plants.keys(), id => (id, db.planned_count(id)))
-  Garden { viewer, plants, pedigree, founders, planned_counts, names: db.names.all().to_map() }
+  Garden {
+    viewer,
+    plants,
+    pedigree,
+    founders,
+    crosses: db.crosses_in(db.season),
+    planned_counts,
+    names: db.names.all().to_map(),
+  }
 }
 
 // The founders are spread around the color wheel, starting at red, so that each has one color on
@@ -60,6 +70,10 @@ pub fn Garden.shares(self, ancestry: Ancestry) -> List<Share> {
 }
 
 pub fn Garden.planned_count(self, id: PlantId) -> Int { @planned_counts.get(id) else 0 }
+
+pub fn Garden.obstacle(self, id: PlantId) -> Text? {
+  crosses.obstacle(@plant(id), @planned_count(id))
+}
 
 pub fn Garden.flag(self, parents: Parents) -> Flag? {
   kinship.flag(@pedigree, parents.seed, parents.pollen, generations: 2)

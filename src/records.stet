@@ -18,6 +18,7 @@ pub type Limit = Int where 0 <= it <= 999, "Enter a number from 0 to 999."
 // The seed parent bears the fruit, and the other gives the pollen.
 pub data Parents { seed: PlantId, pollen: PlantId }
 
+pub fn Parents.both(self) -> List<PlantId> { [@seed, @pollen] }
 pub fn Parents.has(self, id: PlantId) -> Bool { @seed == id or @pollen == id }
 
 pub data Plant {

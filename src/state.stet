@@ -63,6 +63,10 @@ pub CrossIndexes is store.Indexes<Text, Cross> {
   }
 }
 
+pub fn State.crosses_in(self, season: Int) -> Map<Text, Cross> {
+  @crosses.all_with_key(it => it.season, season).to_map()
+}
+
 // The number of this season's planned crosses that a plant is in, as either parent.
 pub fn State.planned_count(self, id: PlantId) -> Int {
   @crosses.count_by(it => it.planned, (@season, id))

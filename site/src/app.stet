@@ -4,6 +4,7 @@ import calls { CallError }
 import site
 import ./layout { Doorway }
 import ./account_screen
+import ./crosses_screen
 import ./entry_screens
 import ./import_screen
 import ./people_screen

@@ -44,7 +44,7 @@ table relation_of(distance: Int, is_direct: Bool, has_same_parents: Bool) -> Rel
 
 fn parents_of(pedigree: Pedigree, id: PlantId) -> List<PlantId> {
   parents = pedigree.parents(id) else return []
-  [parents.seed, parents.pollen].sorted()
+  parents.both().sorted()
 }
 
 // The plant and its ancestors, each with the fewest steps that lead up to it.

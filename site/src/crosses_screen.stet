@@ -1,0 +1,115 @@
+// This season's crosses, beginning with those that are waiting for the person who is looking.
+import calls
+import extra/data_table { DataTable, column }
+import widgets/relative_time { RelativeTime }
+import ../../src/board { CrossRow }
+import ../../src/crosses
+import ./call_off { CallOffButton }
+import ./layout { Shell }
+import ./pairs { KinNote, PairLinks }
+import ./shares { ShareList, Strip }
+
+view CrossesScreen() at "/crosses" in Shell {
+  live all_crosses = await Server.board.list()
+
+  <title>"Crosses"</title>
+  <header>
+    <hgroup>
+      <h1>"Crosses"</h1>
+      <p>
+        "A cross enters the plan when the curators of both plants agree. The seed parent comes first."
+      </p>
+    </hgroup>
+  </header>
+  <Proposals
+    heading="Waiting for you"
+    proposals={@all_crosses.filter(it => it.status is :awaiting_you)}
+  />
+  <Proposals
+    heading="Waiting for others"
+    proposals={@all_crosses.filter(it => it.status is :awaiting_others)}
+  />
+  <Planned planned={@all_crosses.filter(it => it.status is :planned)}/>
+  <CalledOff called_off={@all_crosses.filter(it => it.status is :called_off)}/>
+}
+
+view Proposals(heading: Str, proposals: [CrossRow]) {
+  if proposals.is_empty() { return }
+  <section class="stack">
+    <h2>{heading}</h2>
+    <div class="proposals">
+      for cross in proposals { <Proposal cross={cross}/> }
+    </div>
+  </section>
+}
+
+view Proposal(cross: CrossRow) {
+  live decision = calls.deciding_on(cross.terms)
+
+  <article class="card stack proposal">
+    <hgroup>
+      <h3><PairLinks cross={cross}/></h3>
+      <p>"Proposed by {cross.proposer} " <RelativeTime at={cross.proposed_at} is_past={true}/></p>
+    </hgroup>
+    if not cross.note.is_blank() { <p class="note">"“{cross.note}”"</p> }
+    <Strip shares={cross.shares}/>
+    <small><ShareList shares={cross.shares}/></small>
+    <KinNote kin={cross.kin}/>
+    if cross.obstacle is some(obstacle) { <p class="alert warning">{obstacle}</p> }
+    <footer class="row">
+      if cross.status is :awaiting_you {
+        <button
+          class="primary"
+          aria-label="Agree to {cross.title}"
+          disabled={cross.obstacle is not none}
+          on.click={await Server.crosses.agree(@decision.seen)}
+        >
+          "Agree"
+        </button>
+      } else {
+        <span class="status">{cross.explanation}</span>
+      }
+      if cross.may_change { <CallOffButton cross={cross} class="ghost end"/> }
+    </footer>
+  </article>
+}
+
+view Planned(planned: List<CrossRow>) {
+  live columns = [
+    column("title", "Cross"),
+    column("offspring", "Offspring", has_data: false),
+    column("kinship", "Kinship", has_data: false),
+    column("curators", "Curators", filter: true),
+    data_table.actions_column("Actions", width: 100),
+  ]
+  live table = data_table.table(planned, cross => cross.id, @columns)
+
+  <section class="stack">
+    <h2>"In the plan"</h2>
+    <DataTable table={@table} label="Planned crosses" empty="No cross has been agreed yet.">
+      view cell(cross, field) {
+        match field {
+          "title" => <PairLinks cross={cross}/>
+          "offspring" => <Strip shares={cross.shares}/>
+          "kinship" => <KinNote kin={cross.kin}/>
+          "actions" => if cross.may_change { <CallOffButton cross={cross} class="small ghost"/> }
+          else => "{@table.cell_text(cross, field)}"
+        }
+      }
+    </DataTable>
+  </section>
+}
+
+view CalledOff(called_off: [CrossRow]) {
+  if called_off.is_empty() { return }
+  <section class="stack">
+    <h2>"Called off"</h2>
+    <ul class="list called-off">
+      for cross in called_off.reversed() {
+        <li>
+          <div><PairLinks cross={cross}/><small class="note">{cross.explanation}</small></div>
+        </li>
+      }
+    </ul>
+  </section>
+}

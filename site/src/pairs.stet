@@ -1,0 +1,28 @@
+// What's shown for a pair of plants, wherever they appear.
+import icons { Icon }
+import ../../src/board { CrossRow, Kin }
+import ./shares { percent }
+
+pub view PairLinks(cross: CrossRow) {
+  <span class="pair">
+    <a href="/plants/{cross.seed.id}">{cross.seed.name}</a>
+    " × "
+    <a href="/plants/{cross.pollen.id}">{cross.pollen.name}</a>
+  </span>
+}
+
+pub view KinNote(kin: Kin) {
+  inbreeding = "{percent(kin.inbreeding_percent)} inbreeding"
+
+  <span class="kin">
+    if kin.warning is some(warning) {
+      <span class="badge warning"><Icon name={icons.flag}/>{warning.relation}</span>
+      " "
+      <small>"through {warning.ancestors}, {inbreeding}"</small>
+    } else if kin.inbreeding_percent > 0.0 {
+      <small>"No close ancestor, {inbreeding}"</small>
+    } else {
+      <small>"Unrelated"</small>
+    }
+  </span>
+}

@@ -1,0 +1,116 @@
+// This season's crosses, as one person sees them.
+import fields
+import server/backend { User }
+import ./crosses { Terms }
+import ./garden { Garden, Named, Share }
+import ./genetics/kinship { Kinships }
+import ./records { Cross, Parents }
+import ./state { State }
+
+pub type Status = awaiting_you | awaiting_others | planned | called_off
+
+pub data CrossRow {
+  key id: Text,
+  terms: Terms,
+  title: Text,
+  seed: Named,
+  pollen: Named,
+  curators: Text,
+  shares: List<Share>,
+  kin: Kin,
+  proposer: Text,
+  proposed_at: Moment,
+  note: Text,
+  status: Status,
+  // Whom it's waiting for, or who called it off and why.
+  explanation: Text,
+  // What would keep a proposal out of the plan.
+  obstacle: Text?,
+  may_change: Bool,
+}
+
+pub CrossRow is fields.Fields
+
+// How a pair is related. `warning` is there if they have a close ancestor in common.
+pub data Kin { inbreeding_percent: F64, warning: Warning? }
+pub data Warning { relation: Text, ancestors: Text }
+
+pub fn Kin.new(garden: Garden, edit kinships: Kinships, pair: Parents) -> Kin {
+  warning = garden.flag(pair).map(flag => Warning {
+    relation: flag.relation.label,
+    ancestors: flag.ancestors.map(id => garden.named(id).name).join(" and "),
+  })
+
+  Kin {
+    inbreeding_percent: 100.0 * kinships.between(garden.pedigree, pair.seed, pair.pollen),
+    warning,
+  }
+}
+
+export query list(user: User, db: State) -> List<CrossRow> {
+  garden = Garden(db, user)
+  var kinships = Kinships(), rows = List<CrossRow>()
+  for id, cross in garden.crosses {
+    rows.push(CrossRow(garden, id, cross, Kin(garden, edit kinships, cross.parents)))
+  }
+
+  rows
+}
+
+fn CrossRow.new(garden: Garden, id: Str, cross: Cross, kin: Kin) -> CrossRow {
+  pair = cross.parents.both()
+  (seed, pollen) = (garden.named(cross.parents.seed), garden.named(cross.parents.pollen))
+  CrossRow {
+    id,
+    terms: Terms(garden, id, cross),
+    title: "{seed.name} × {pollen.name}",
+    seed,
+    pollen,
+    curators: people(garden, pair.map(plant => copy garden.plant(plant).curator_id)),
+    shares: garden.shares(garden.pedigree.offspring(cross.parents)),
+    kin,
+    proposer: garden.person(cross.proposer_id),
+    proposed_at: cross.proposed_at,
+    note: cross.note,
+    status: status_of(garden, cross),
+    explanation: explain(garden, cross),
+    obstacle: pair.filter_map(plant => garden.obstacle(plant)).first(),
+    may_change: pair.any(plant => garden.viewer.may_tend(garden.plant(plant))),
+  }
+}
+
+pub fn status_of(garden: Garden, cross: Cross) -> Status {
+  match cross.stage {
+    :proposed if awaited(garden, cross).has(garden.viewer.id) => :awaiting_you
+    :proposed => :awaiting_others
+    :planned => :planned
+    :called_off(_) => :called_off
+  }
+}
+
+fn explain(garden: Garden, cross: Cross) -> Text {
+  match cross.stage {
+    :proposed => "Waiting for {people(garden, awaited(garden, cross))}"
+    :planned => "Agreed"
+    :called_off(ending) if ending.reason.is_blank() => "Called off by {garden.person(ending.by)}"
+    :called_off(ending) => "Called off by {garden.person(ending.by)}: {ending.reason}"
+  }
+}
+
+// The curators who have yet to agree.
+fn awaited(garden: Garden, cross: Cross) -> List<Text> {
+  sides = [
+    (cross.parents.seed, cross.seed_agreed_by),
+    (cross.parents.pollen, cross.pollen_agreed_by),
+  ]
+  sides.filter_map(((plant, agreed_by)) => {
+    curator_id = garden.plant(plant).curator_id
+    if agreed_by == curator_id { none } else { some(copy curator_id) }
+  })
+}
+
+fn people(garden: Garden, ids: [Text]) -> Text {
+  var names = List<Text>()
+  for id in Set.of(ids) { names.push(garden.person(id)) }
+  names.join(" and ")
+}

@@ -1,0 +1,70 @@
+import test_tabs { css }
+import server/scenarios { becomes_true, wait }
+import ./main { play }
+import ./people { invited }
+import ./test_garden { ada, bea, cai, dov, p1, p2, planted, proposal }
+
+with scenarios
+
+test "a proposal reaches the other curator's screen, flagged, and they agree" with test_tabs {
+  play(() => {
+    team = planted()
+    (ann, bo) = (team.ann.open_tab("/crosses"), team.bo.open_tab("/crosses"))
+    _ = team.ann.send(proposal(p1, p2, "Both flower in May."))
+    expect becomes_true(
+      15s,
+      () => bo.is_visible("Waiting for you") and ann.is_visible("Waiting for bo"),
+    )
+    expect bo.is_visible("“Both flower in May.”") and not ann.is_visible("Agree to P1 × P2")
+    expect bo.texts(css(".kin")) == ["Full siblings through Ada and Bea, 25% inbreeding"]
+
+    outsider = invited("cy").0.open_tab("/crosses")
+    expect outsider.is_visible("Waiting for bo") and outsider.count(css(".proposal button")) == 0
+
+    bo.click("Agree to P1 × P2")
+    expect becomes_true(15s, () => ann.texts(css("td .pair")) == ["P1 × P2"])
+    expect ann.is_visible("ann and bo") and ann.count(css(".proposal")) == 0
+  })
+}
+
+test "a curator declines a proposal, and the proposer reads why" with test_tabs {
+  play(() => {
+    team = planted()
+    _ = team.ann.send(proposal(ada, dov))
+    bo = team.bo.open_tab("/crosses")
+    expect bo.texts(css(".kin")) == ["Unrelated"]
+    bo.click("Decline Ada × Dov")
+    bo.type("Reason (optional)", "Dov flowers too late.")
+    bo.click("Decline the cross")
+    expect team.ann.open_tab("/crosses").is_visible("Called off by bo: Dov flowers too late.")
+    expect not team.ann.send(proposal(ada, dov)).is_planned
+  })
+}
+
+test "of two curators who agree to a plant's last place, the second is told" with test_tabs {
+  play(() => {
+    team = planted()
+    team.set_limit(ada, 1)
+    _ = (team.ann.send(proposal(ada, cai)), team.bo.send(proposal(dov, ada)))
+    (ann, bo) = (team.ann.open_tab("/crosses"), team.bo.open_tab("/crosses"))
+    ann.set_network(:late_request(2s))
+    ann.click("Agree to Dov × Ada")
+    bo.click("Agree to Ada × Cai")
+    wait(10s)
+    expect ann.has_text(css("#notices"), "Ada is at its limit of 1 for this season.")
+    expect ann.is_disabled("Agree to Dov × Ada") and ann.texts(css("td .pair")) == ["Ada × Cai"]
+  })
+}
+
+test "an agreement is saved once, whatever the network does" with test_tabs {
+  play(() => {
+    team = planted()
+    _ = team.ann.send(proposal(bea, cai))
+    bo = team.bo.open_tab("/crosses")
+    bo.set_network(each(:lost_request(1), :lost_reply(1), :repeat(5s)))
+    bo.click("Agree to Bea × Cai")
+    wait(45s)
+    expect bo.texts(css("td .pair")) == ["Bea × Cai"]
+    expect team.planned_counts() == [0, 1, 1, 0, 0, 0, 0]
+  })
+}
