@@ -1,0 +1,67 @@
+// How evenly a set of crosses carries the founders on.
+import ../records { PlantId }
+import ./ancestry { Ancestry, Pool, whole }
+
+pub table Standing | label: Str {
+  lost             | "Lost"     // No living plant or planned cross carries it.
+  missing          | "Missing"  // A living plant carries it, but no planned cross does.
+  fading           | "Fading"   // It has less than half of an even share.
+  kept             | "Kept"
+  dominant         | "Dominant"  // It has more than twice an even share.
+}
+
+pub type Balance {
+  pub readonly living: Pool,
+  pub readonly planned: Pool,
+  // The founders that aren't lost.
+  pub readonly surviving: List<PlantId>,
+}
+
+pub fn Balance.new(founders: [PlantId], take living: Pool, take planned: Pool) -> Balance {
+  surviving = founders.filter(founder => living.part(founder) > 0 or planned.part(founder) > 0)
+  Balance { living, planned, surviving }
+}
+
+pub fn Balance.even_percent(self) -> F64 {
+  if @surviving.is_empty() { 0.0 } else { 100.0 / F64(@surviving.size) }
+}
+
+pub fn Balance.standing(self, founder: PlantId) -> Standing {
+  // A founder that the plan leaves out is never made to look as if it's in it.
+  claim (result is :lost | :missing) == (@planned.part(founder) == 0)
+
+  // Nobody is told to give up on a founder that could still be saved.
+  claim if @living.part(founder) > 0 { result is not :lost }
+
+  if @planned.part(founder) == 0 {
+    return if @living.part(founder) > 0 { :missing } else { :lost }
+  }
+
+  // These two are equal at an even share. They're whole numbers, so a share on a boundary is exact.
+  share = i128(@planned.part(founder)) * @surviving.size
+  even = i128(@planned.size) * whole
+  if 2 * share < even { :fading } else if share > 2 * even { :dominant } else { :kept }
+}
+
+// The number of founders that would give the same diversity if their shares were equal.
+pub fn effective_founders(pool: Pool) -> F64 {
+  if pool.size == 0 { return 0.0 }
+  shares = pool.parts.keys().map(founder => pool.percent(founder) / 100.0)
+  1.0 / shares.sum(share => share * share)
+}
+
+// How much of its even share a founder lacks, from 0 to 1.
+pub fn Balance.neglect(self, founder: PlantId) -> F64 {
+  max(0.0, 1.0 - @planned.percent(founder) * F64(@surviving.size) / 100.0)
+}
+
+// How much the plan needs a plant, from 0 to 100. It's 100 if all its founders are missing.
+pub fn Balance.need_for(self, plant: Ancestry) -> F64 {
+  plant.parts.keys().sum(founder => plant.percent(founder) * @neglect(founder))
+}
+
+// How much of the living collection has this plant's founders. Of two plants that are needed
+// equally, the one with less is harder to replace.
+pub fn Balance.commonness(self, plant: Ancestry) -> F64 {
+  plant.parts.keys().sum(founder => plant.percent(founder) * @living.percent(founder))
+}
