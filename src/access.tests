@@ -21,6 +21,7 @@ test "each route keeps users apart" with scenarios {
     :shared("/_calls/plants/list"),
     :shared("/_calls/lineage/of_plant"),
     :shared("/_calls/board/list"),
+    :shared("/_calls/plan/*"),
     // One of a proposal's two plants may be anyone's.
     :shared_input("POST /_calls/crosses/propose", "seed"),
     :shared_input("POST /_calls/crosses/propose", "pollen"),

@@ -3,7 +3,8 @@
 import server/backend { User }
 import ./access { Viewer }
 import ./crosses
-import ./genetics/ancestry { Ancestry }
+import ./genetics/ancestry { Ancestry, Pool }
+import ./genetics/balance { Balance }
 import ./genetics/kinship { Flag }
 import ./genetics/pedigree { Pedigree }
 import ./records { Cross, Parents, Plant, PlantId, UserName }
@@ -71,10 +72,21 @@ pub fn Garden.shares(self, ancestry: Ancestry) -> List<Share> {
 
 pub fn Garden.planned_count(self, id: PlantId) -> Int { @planned_counts.get(id) else 0 }
 
-pub fn Garden.obstacle(self, id: PlantId) -> Text? {
-  crosses.obstacle(@plant(id), @planned_count(id))
+// Why a plant couldn't take another cross, after `more` had been added to its planned ones.
+pub fn Garden.obstacle(self, id: PlantId, more: Int = 0) -> Text? {
+  crosses.obstacle(@plant(id), @planned_count(id) + more)
 }
 
 pub fn Garden.flag(self, parents: Parents) -> Flag? {
   kinship.flag(@pedigree, parents.seed, parents.pollen, generations: 2)
+}
+
+pub fn Garden.planned_pairs(self) -> List<Parents> {
+  @crosses.values().filter(cross => cross.is_planned()).map(cross => cross.parents)
+}
+
+// Where the founders would stand if these were the planned crosses.
+pub fn Garden.balance(self, pairs: [Parents]) -> Balance {
+  living = Pool.of(@living().map(id => copy @pedigree.ancestry(id)))
+  Balance(@pedigree.founders(), living, Pool.of(pairs.map(pair => @pedigree.offspring(pair))))
 }

@@ -8,6 +8,7 @@ import ./crosses
 import ./importing
 import ./lineage
 import ./people
+import ./plan
 import ./plants
 import ./reset
 import ./state { database }
@@ -28,6 +29,7 @@ pub fn add(edit router: backend.Router) {
   importing.add_routes(edit router)
   lineage.add_routes(edit router)
   people.add_routes(edit router)
+  plan.add_routes(edit router)
   plants.add_routes(edit router)
   reset.add_routes(edit router)
   studbook.add_routes(edit router)

@@ -69,3 +69,10 @@ pub fn proposal(seed: PlantId, pollen: PlantId, note: Note = "") -> ExportCall<T
 
 pub fn agreement(terms: Terms) -> ExportCall<()> { Server.crosses.agree(Seen.of(terms)) }
 pub fn withdrawal(terms: Terms) -> ExportCall<()> { Server.crosses.call_off(Seen.of(terms), "") }
+
+// Ann proposes a cross, and Bo agrees to it if he has to.
+pub fn Team.plan(self, seed: PlantId, pollen: PlantId) -> Terms {
+  terms = @ann.send(proposal(seed, pollen))
+  if not terms.is_planned { @bo.send(agreement(terms)) }
+  Terms { ..terms, is_planned: true }
+}

@@ -8,6 +8,7 @@ import ./crosses_screen
 import ./entry_screens
 import ./import_screen
 import ./people_screen
+import ./plan_screen
 import ./plant_screen
 import ./plants_screen
 import ./reset_screens

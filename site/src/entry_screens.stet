@@ -29,7 +29,7 @@ view NewPlantScreen() at "/plants/new" in Shell {
     <EntryFields entry={edit @draft} curators={@curators} parents={@all_plants}/>
     <footer>
       <button class="primary">"Add to the studbook"</button>
-      <button type="button" on.click={router.push("/")}>"Cancel"</button>
+      <button type="button" on.click={router.push("/plants")}>"Cancel"</button>
     </footer>
   </form>
 }
@@ -50,7 +50,7 @@ view EditPlantScreen(id: Int) at "/plants/{id}/edit" in Shell {
       is_destructive: true,
     ) {
       await Server.studbook.remove(id, @decision.seen)
-      router.replace("/")
+      router.replace("/plants")
     }
   }
 

@@ -22,7 +22,7 @@ view ImportScreen() at "/plants/import" in Shell {
     count = await Server.importing.add_sheet(@sheet)
     @sheet = ""
     toasts.show("Added {count.with_noun("plant", "plants")}.", kind: :success)
-    router.push("/")
+    router.push("/plants")
   }
 
   <title>"Import plants"</title>

@@ -34,8 +34,9 @@ pub view Shell(children: view()) in Layout {
     <header>
       <a class="brand" href="/"><Icon name={icons.flower_2}/>"Keeping Every Founder"</a>
       <nav>
+        <NavLink to="/" section=""><Icon name={icons.flower}/>"Plan"</NavLink>
         <NavLink to="/crosses" section="crosses"><Icon name={icons.git_merge}/>"Crosses"</NavLink>
-        <NavLink to="/" section=""><Icon name={icons.sprout}/>"Plants"</NavLink>
+        <NavLink to="/plants" section="plants"><Icon name={icons.sprout}/>"Plants"</NavLink>
         if @me.role is :geneticist {
           <NavLink to="/people" section="people"><Icon name={icons.users}/>"People"</NavLink>
         }

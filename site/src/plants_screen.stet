@@ -18,7 +18,7 @@ table is_shown(showing: Showing, plant: PlantRow) -> Bool {
   :mine   | _ => plant.is_living and plant.is_mine
 }
 
-view PlantsScreen(edit show: Showing = :every) at "/" in Shell {
+view PlantsScreen(edit show: Showing = :every) at "/plants" in Shell {
   live me = await Server.account.me()
   live all_plants = await Server.plants.list()
   live founders = @all_plants.filter(plant => plant.generation == 0)

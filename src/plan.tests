@@ -1,0 +1,71 @@
+import test_tabs { css }
+import server/scenarios { becomes_true }
+import ./main { play }
+import ./test_garden {
+  Team, ada, agreement, bea, bred, cai, dov, p1, p2, planted, proposal, q, withdrawal,
+}
+
+with scenarios
+
+// Of the three crosses, Ada has 4/8 + 3/8 + 6/8, Bea has 4/8 + 3/8 + 2/8, and Cai has 2/8.
+fn lopsided() -> Team {
+  team = planted()
+  _ = (team.plan(ada, bea), team.plan(q, p2), team.plan(ada, p2))
+  team
+}
+
+test "the chart has every founder's share of the agreed crosses, and of no others" with test_tabs {
+  play(() => {
+    team = lopsided()
+    team.bo.send(withdrawal(team.plan(p1, p2)))
+    _ = team.ann.send(proposal(q, cai))
+    tab = team.bo.open_tab("/")
+    expect tab.texts(css(".bars a")) == ["Ada", "Bea", "Cai", "Dov"]
+    expect tab.texts(css(".bars .share")) == ["54.2%", "37.5%", "8.3%", "0%"]
+    expect tab.texts(css(".standing")) == ["Dominant", "Kept", "Fading", "Missing"]
+    expect tab.texts(css(".stats dt + dd")) == ["3", "3 of 4", "2.27", "2"]
+    expect tab.texts(css(".flagged .pair")) == ["Q × P2", "Ada × P2"]
+    expect tab.has_text(css(".legend"), "an even share, 25%.")
+    expect tab.is_visible("Cai and Dov are fading or missing.")
+    expect tab.is_visible("1 proposal is waiting for you")
+  })
+}
+
+test "a bar's length and a petal's area are in proportion to the share" with test_tabs {
+  play(() => {
+    team = planted()
+    _ = team.plan(q, dov)
+    tab = team.bo.open_tab("/")
+    expect tab.texts(css(".bars .share")) == ["12.5%", "12.5%", "25%", "50%"]
+    expect tab.attribute(css(".bars li:nth-child(1) .fill"), "style") == "width: 25%;"
+    expect tab.attribute(css(".bars li:nth-child(4) .fill"), "style") == "width: 100%;"
+    expect tab.attribute(css(".bars li:nth-child(4) .even"), "style") == "width: 50%;"
+    expect tab.attribute(css(".flower > g:nth-child(1) .petal"), "transform") == "scale(0.5)"
+    expect tab.attribute(css(".flower > g:nth-child(4) .petal"), "transform") == "scale(1)"
+  })
+}
+
+test "the chart follows an agreement, and a corrected parent" with test_tabs {
+  play(() => {
+    team = planted()
+    tab = team.ann.open_tab("/")
+    expect tab.is_visible("No cross has been agreed yet.")
+    expect tab.texts(css(".bars .share")) == ["0%", "0%", "0%", "0%"]
+    _ = team.plan(q, dov)
+    expect becomes_true(15s, () => tab.is_visible("The plan keeps every surviving founder."))
+    team.correct(p1, bred("P1", ada, ada, team.ann_id))
+    expect becomes_true(15s, () => tab.texts(css(".bars .share")) == ["25%", "0%", "25%", "50%"])
+    expect tab.is_visible("Bea is fading or missing.")
+  })
+}
+
+test "the preview adds only the proposals that there's room for" with test_tabs {
+  play(() => {
+    team = planted()
+    team.set_limit(ada, 2)
+    _ = (team.plan(ada, bea), team.ann.send(proposal(ada, dov)), team.ann.send(proposal(ada, cai)))
+    tab = team.ann.open_tab("/")
+    tab.click("Preview with 1 proposal")
+    expect tab.texts(css(".bars .share")) == ["50% → 50%", "50% → 25%", "0% → 0%", "0% → 25%"]
+  })
+}
