@@ -49,12 +49,12 @@ view Proposal(cross: CrossRow) {
   <article class="card stack proposal">
     <hgroup>
       <h3><PairLinks cross={cross}/></h3>
-      <p>"Proposed by {cross.proposer} " <RelativeTime at={cross.proposed_at} is_past={true}/></p>
+      <p>"Proposed by {cross.proposer} · " <RelativeTime at={cross.proposed_at} is_past={true}/></p>
     </hgroup>
-    if not cross.note.is_blank() { <p class="note">"“{cross.note}”"</p> }
     <Strip shares={cross.shares}/>
     <small><ShareList shares={cross.shares}/></small>
     <KinNote kin={cross.kin}/>
+    if not cross.note.is_blank() { <p class="note">"“{cross.note}”"</p> }
     if cross.obstacle is some(obstacle) { <p class="alert warning">{obstacle}</p> }
     <footer class="row">
       if cross.status is :awaiting_you {

@@ -17,7 +17,7 @@
   overflow-wrap: anywhere;
 }
 .forebear:hover { background: var(--muted) }
-.forebear.repeated { border: 2px solid var(--caution) }
+.forebear.repeated { border-color: var(--caution) }
 
 /* Each parent draws its half of the bracket that joins the two to their offspring. */
 .parents { position: relative; display: grid; grid-auto-rows: 1fr; padding-inline-start: var(--twig) }

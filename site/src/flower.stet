@@ -4,8 +4,7 @@ import ../../src/plan { Bar, Chart }
 import ./shares { percent }
 
 // With more founders than this, their names would run into each other.
-const most_names = 20
-const name_radius = 110.0
+const most_names = 16
 const radians_per_degree = 3.141592653589793 / 180.0
 
 pub view Flower(chart: Chart) {
@@ -33,23 +32,25 @@ pub view Flower(chart: Chart) {
             transform="scale({petal_scale(chart.even_percent, @largest)})"
           />
         </g>
-        if chart.bars.size <= most_names { <PetalName bar={bar} angle={angle}/> }
+        if chart.bars.size <= most_names { <PetalName bar={bar} angle={angle} reach={petal_scale(max(bar.percent, chart.even_percent), @largest)}/> }
       </g>
     }
     <circle class="heart" r="7"/>
   </svg>
 }
 
-view PetalName(bar: Bar, angle: F64) {
-  x = name_radius * (angle * radians_per_degree).sin()
-  y = -name_radius * (angle * radians_per_degree).cos()
+// A name goes just beyond its petal's tip, but never so near the middle that the names crowd.
+view PetalName(bar: Bar, angle: F64, reach: F64) {
+  radius = 10.0 + 100.0 * max(reach, 0.7)
+  x = radius * (angle * radians_per_degree).sin()
+  y = -radius * (angle * radians_per_degree).cos()
 
-  <text x={x} y={y} class.leftward={x < -45.0} class.rightward={x > 45.0}>{bar.founder.name}</text>
+  <text x={x} y={y} class.leftward={x < -20.0} class.rightward={x > 20.0}>{bar.founder.name}</text>
 }
 
 // A petal that's 100 long and points up. The more there are, the narrower each is.
 fn petal_outline(count: Int) -> Text {
-  width = min(46.0, 330.0 / F64(max(count, 1)))
+  width = min(46.0, 250.0 / F64(max(count, 1)))
   "M 0 0 C {width * 0.6} -25 {width * 1.3} -72 0 -100 C {-width * 1.3} -72 {-width * 0.6} -25 0 0 Z"
 }
 

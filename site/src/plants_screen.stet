@@ -45,9 +45,9 @@ view PlantsScreen(edit show: Showing = :every) at "/plants" in Shell {
       <a class="button primary" href="/plants/new">"Record a plant"</a>
     }
   </header>
-  <p class="row">
+  <div class="row">
     for founder in @founders { <FounderLink founder={founder.shares[0].founder}/> }
-  </p>
+  </div>
   <DataTable
     table={@table}
     label="Plants"
