@@ -22,6 +22,8 @@ test "each route keeps users apart" with scenarios {
     :shared("/_calls/lineage/of_plant"),
     :shared("/_calls/board/list"),
     :shared("/_calls/plan/*"),
+    :shared("/_calls/plants/one"),
+    :shared("/_calls/matchmaking/*"),
     // One of a proposal's two plants may be anyone's.
     :shared_input("POST /_calls/crosses/propose", "seed"),
     :shared_input("POST /_calls/crosses/propose", "pollen"),

@@ -25,7 +25,9 @@ export mutation propose(
 ) -> Terms {
   access.check_may_agree(db, user, parents)
   if parents.seed == parents.pollen { fail calls.invalid("Choose two different plants.") }
-  if db.has_open_cross(parents) { fail calls.invalid(already_proposed) }
+  if db.has_open_cross(parents) {
+    fail calls.invalid("That cross has already been proposed this season.")
+  }
 
   id = tx.new_id()
   proposal = Cross { season: db.season, parents, proposer_id: user.id, proposed_at: tx.now, note }
@@ -33,8 +35,6 @@ export mutation propose(
   db.crosses.insert(id, cross)
   Terms(Garden(db, user), id, cross)
 }
-
-pub const already_proposed = "That cross has already been proposed this season."
 
 export mutation agree(user: User, edit db: State, seen: Seen<Terms>) {
   id = seen.value.id

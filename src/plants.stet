@@ -18,6 +18,7 @@ pub data PlantRow {
   is_living: Bool,
   limit: Limit,
   planned: Int,
+  obstacle: Text?,  // Why it can't take another cross.
   is_mine: Bool,
   may_tend: Bool,
 }
@@ -41,6 +42,7 @@ pub fn PlantRow.new(garden: Garden, id: PlantId) -> PlantRow {
     is_living: plant.is_living,
     limit: plant.limit,
     planned: garden.planned_count(id),
+    obstacle: garden.obstacle(id),
     is_mine: garden.viewer.looks_after(plant),
     may_tend: garden.viewer.may_tend(plant),
   }
@@ -50,6 +52,8 @@ export query list(user: User, db: State) -> List<PlantRow> {
   garden = Garden(db, user)
   garden.plants.keys().map(id => PlantRow(garden, id))
 }
+
+export query one(user: User, db: State, id: PlantId) -> PlantRow { PlantRow(Garden(db, user), id) }
 
 export mutation set_limit(user: User, edit db: State, id: PlantId, change: Edit<Limit>) -> Limit {
   plant = access.plant_to_tend(db, user, id)

@@ -7,6 +7,7 @@ import ./board
 import ./crosses
 import ./importing
 import ./lineage
+import ./matchmaking
 import ./people
 import ./plan
 import ./plants
@@ -28,6 +29,7 @@ pub fn add(edit router: backend.Router) {
   crosses.add_routes(edit router)
   importing.add_routes(edit router)
   lineage.add_routes(edit router)
+  matchmaking.add_routes(edit router)
   people.add_routes(edit router)
   plan.add_routes(edit router)
   plants.add_routes(edit router)

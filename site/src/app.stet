@@ -7,6 +7,7 @@ import ./account_screen
 import ./crosses_screen
 import ./entry_screens
 import ./import_screen
+import ./partner_screens
 import ./people_screen
 import ./plan_screen
 import ./plant_screen

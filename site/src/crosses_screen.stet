@@ -20,6 +20,7 @@ view CrossesScreen() at "/crosses" in Shell {
         "A cross enters the plan when the curators of both plants agree. The seed parent comes first."
       </p>
     </hgroup>
+    <a class="button primary" href="/crosses/new">"Propose a cross"</a>
   </header>
   <Proposals
     heading="Waiting for you"

@@ -32,7 +32,13 @@ pub view Flower(chart: Chart) {
             transform="scale({petal_scale(chart.even_percent, @largest)})"
           />
         </g>
-        if chart.bars.size <= most_names { <PetalName bar={bar} angle={angle} reach={petal_scale(max(bar.percent, chart.even_percent), @largest)}/> }
+        if chart.bars.size <= most_names {
+          <PetalName
+            bar={bar}
+            angle={angle}
+            reach={petal_scale(max(bar.percent, chart.even_percent), @largest)}
+          />
+        }
       </g>
     }
     <circle class="heart" r="7"/>

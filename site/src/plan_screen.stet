@@ -29,6 +29,7 @@ view PlanScreen() at "/" in Shell {
         "{@waiting_count.with_noun("proposal is", "proposals are")} waiting for you"
       </a>
     }
+    <a class="button primary" href="/crosses/new">"Propose a cross"</a>
   </header>
   <Figures chart={@overview.planned} flagged_count={@flagged.size}/>
   <Shares overview={@overview}/>

@@ -21,6 +21,9 @@ view PlantScreen(id: Int) at "/plants/{id}" in Shell {
       </p>
     </hgroup>
     if @shown.may_edit { <a class="button" href="/plants/{id}/edit">"Edit"</a> }
+    if @plant.is_living {
+      <a class="button primary" href="/crosses/new/{id}">"Find a partner"</a>
+    }
   </header>
   <Facts shown={@shown}/>
   if not @shown.note.is_blank() { <p class="note">{@shown.note}</p> }

@@ -125,6 +125,12 @@ pub fn Pool.of(members: [Ancestry]) -> Pool {
   Pool { parts, size: members.size }
 }
 
+pub fn Pool.plus(self, member: Ancestry) -> Pool {
+  var parts = @parts
+  add(edit parts, member.parts)
+  Pool { parts, size: @size + 1 }
+}
+
 pub fn Pool.part(self, founder: PlantId) -> Int { @parts.get(founder) else 0 }
 
 pub fn Pool.percent(self, founder: PlantId) -> F64 {

@@ -1,0 +1,1 @@
+.proposal-dialog { width: 42rem }

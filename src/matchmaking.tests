@@ -1,0 +1,57 @@
+import test_tabs { css }
+import server/scenarios
+import ./main { play }
+import ./test_garden { ada, bea, cai, dov, p1, planted }
+
+with scenarios
+
+test "a curator compares partners, previews a cross and proposes it" with test_tabs {
+  play(() => {
+    team = planted()
+    _ = team.plan(ada, cai)
+    tab = team.ann.open_tab("/")
+    tab.click("Propose a cross")
+    expect tab.texts(css(".choice strong")) == ["Ada", "Bea", "P1", "Q"]
+    expect tab.texts(css(".choice small"))[..2]
+      == ["Can bear 2 more crosses", "Can bear 3 more crosses"]
+
+    // With Dov, the shares would be 3, 1, 2 and 2 eighths, which is 64/18 effective founders.
+    tab.click("Cross P1")
+    expect tab.texts(css("td a")) == ["Dov", "Cai", "Bea", "Q", "P2", "Ada"]
+    expect tab.texts(css(".gain")) == ["+1.56", "+0.46", "+0.91", "+0.72", "+0.67", "+0.13"]
+    expect tab.texts(css(".kin .badge"))
+      == ["Parent and offspring", "Parent and offspring", "Full siblings", "Parent and offspring"]
+
+    tab.click("Try Dov")
+    expect tab.texts(css(".bars .share")) == ["50% → 37.5%", "0% → 12.5%", "50% → 25%", "0% → 25%"]
+    tab.click(css("dialog label", text: "Dov"))
+    tab.click("Propose to bo")
+    expect tab.texts(css(".proposal .pair")) == ["Dov × P1"] and tab.is_visible("Waiting for bo")
+  })
+}
+
+test "for someone else's plant, only the curator's own are offered, and a full one is last"
+    with test_tabs {
+  play(() => {
+    team = planted()
+    team.set_limit(p1, 0)
+    tab = team.ann.open_tab("/crosses/new/{dov}")
+    expect tab.texts(css("td a")) == ["Q", "Ada", "Bea", "P1"]
+    expect tab.is_visible("No room") and not tab.is_visible("Try P1")
+  })
+}
+
+test "a cross between a curator's own plants goes straight into the plan" with test_tabs {
+  play(() => {
+    team = planted()
+    team.set_limit(bea, 1)
+    tab = team.ann.open_tab("/crosses/new/{bea}")
+    tab.click("Try Ada")
+    tab.click("Add to the plan")
+    expect tab.texts(css("td .pair")) == ["Bea × Ada"]
+
+    tab.visit("/crosses/new/{bea}")
+    expect tab.has_text(css(".alert"), "Bea is at its limit of 1") and tab.is_disabled("Try Dov")
+    expect tab.is_visible("Already paired") and tab.texts(css(".gain")).last() == "−0.12"
+  })
+}
