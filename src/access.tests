@@ -24,6 +24,7 @@ test "each route keeps users apart" with scenarios {
     :shared("/_calls/plan/*"),
     :shared("/_calls/plants/one"),
     :shared("/_calls/matchmaking/*"),
+    :shared("/_calls/unused/list"),
     // One of a proposal's two plants may be anyone's.
     :shared_input("POST /_calls/crosses/propose", "seed"),
     :shared_input("POST /_calls/crosses/propose", "pollen"),

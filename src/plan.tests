@@ -8,7 +8,7 @@ import ./test_garden {
 with scenarios
 
 // Of the three crosses, Ada has 4/8 + 3/8 + 6/8, Bea has 4/8 + 3/8 + 2/8, and Cai has 2/8.
-fn lopsided() -> Team {
+pub fn lopsided() -> Team {
   team = planted()
   _ = (team.plan(ada, bea), team.plan(q, p2), team.plan(ada, p2))
   team

@@ -14,6 +14,7 @@ import ./plants
 import ./reset
 import ./state { database }
 import ./studbook
+import ./unused
 
 // To keep one user from filling the server, add `calls_per_tenant` (`stet doc OVERLOAD`).
 pub fn config() -> http.Config {
@@ -35,6 +36,7 @@ pub fn add(edit router: backend.Router) {
   plants.add_routes(edit router)
   reset.add_routes(edit router)
   studbook.add_routes(edit router)
+  unused.add_routes(edit router)
   backend.add_sign_out(edit router, database)
   router.background(() => account_mail.send_codes(database))
   router.background(() => account_mail.send_links(database))

@@ -2,15 +2,18 @@
 import ../../src/account
 import ../../src/board { CrossRow }
 import ../../src/plan { Chart, Overview }
+import ../../src/unused
 import ./flower { Flower }
 import ./founder_bars { FounderBars }
 import ./layout { Shell }
 import ./pairs { KinNote, PairLinks }
+import ./unused_plants { UnusedPlants }
 
 view PlanScreen() at "/" in Shell {
   live me = await Server.account.me()
   live overview = await Server.plan.overview()
   live crosses = await Server.board.list()
+  live unused_plants = await Server.unused.list()
   live waiting_count = @crosses.count(cross => cross.status is :awaiting_you)
   live flagged =
     @crosses.filter(cross => cross.status is :planned and cross.kin.warning is not none)
@@ -33,6 +36,7 @@ view PlanScreen() at "/" in Shell {
   </header>
   <Figures chart={@overview.planned} flagged_count={@flagged.size}/>
   <Shares overview={@overview}/>
+  <UnusedPlants plants={@unused_plants}/>
   <Flagged flagged={@flagged}/>
 }
 

@@ -37,10 +37,13 @@ pub fn Balance.standing(self, founder: PlantId) -> Standing {
     return if @living.part(founder) > 0 { :missing } else { :lost }
   }
 
-  // These two are equal at an even share. They're whole numbers, so a share on a boundary is exact.
-  share = i128(@planned.part(founder)) * @surviving.size
-  even = i128(@planned.size) * whole
+  (share, even) = @share_and_even(founder)
   if 2 * share < even { :fading } else if share > 2 * even { :dominant } else { :kept }
+}
+
+// A founder's share and an even one, as whole numbers on one scale, so that they compare exactly.
+fn Balance.share_and_even(self, founder: PlantId) -> (i128, i128) {
+  (i128(@planned.part(founder)) * @surviving.size, i128(@planned.size) * whole)
 }
 
 // The number of founders that would give the same diversity if their shares were equal.
@@ -52,7 +55,9 @@ pub fn effective_founders(pool: Pool) -> F64 {
 
 // How much of its even share a founder lacks, from 0 to 1.
 pub fn Balance.neglect(self, founder: PlantId) -> F64 {
-  max(0.0, 1.0 - @planned.percent(founder) * F64(@surviving.size) / 100.0)
+  if @planned.size == 0 { return 1.0 }
+  (share, even) = @share_and_even(founder)
+  F64(max(0, even - share)) / F64(even)
 }
 
 // How much the plan needs a plant, from 0 to 100. It's 100 if all its founders are missing.
