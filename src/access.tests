@@ -9,6 +9,7 @@ import ./test_garden { agreement, bred, founder, proposal, withdrawal }
 import ./studbook
 import ./plants
 import ./importing
+import ./crosses
 
 // This finds each export by itself. The curators share one studbook and one plan, so it mostly
 // shows that visitors, newcomers and leavers are kept out, and that curators can't act as
@@ -68,7 +69,9 @@ fn set_up_users(name: Str) -> Customer {
   _ = curator.send(Server.plants.set_limit(wild, Edit.of(0, 9)))
   _ = leaver.send(Server.plants.set_limit(selfed, Edit.of(0, 9)))
   curator.send(withdrawal(leaver.send(proposal(selfed, wild))))
-  curator.send(agreement(curator.send(proposal(wild, selfed))))
+  terms = leaver.send(proposal(wild, selfed))
+  curator.send(agreement(terms))
+  curator.send(Server.crosses.set_pollinated(terms.id, false))
   Customer {
     people: [curator],
     staff: [copy admin],

@@ -22,6 +22,7 @@ pub data CrossRow {
   proposed_at: Moment,
   note: Text,
   status: Status,
+  is_pollinated: Bool,
   // Whom it's waiting for, or who called it off and why.
   explanation: Text,
   // What would keep a proposal out of the plan.
@@ -73,13 +74,14 @@ fn CrossRow.new(garden: Garden, id: Str, cross: Cross, kin: Kin) -> CrossRow {
     proposed_at: cross.proposed_at,
     note: cross.note,
     status: status_of(garden, cross),
+    is_pollinated: cross.is_pollinated,
     explanation: explain(garden, cross),
     obstacle: pair.filter_map(plant => garden.obstacle(plant)).first(),
     may_change: pair.any(plant => garden.viewer.may_tend(garden.plant(plant))),
   }
 }
 
-pub fn status_of(garden: Garden, cross: Cross) -> Status {
+fn status_of(garden: Garden, cross: Cross) -> Status {
   match cross.stage {
     :proposed if awaited(garden, cross).has(garden.viewer.id) => :awaiting_you
     :proposed => :awaiting_others

@@ -2,7 +2,7 @@ import test_tabs { css }
 import server/scenarios { becomes_true, wait }
 import ./main { play }
 import ./people { invited }
-import ./test_garden { ada, bea, cai, dov, p1, p2, planted, proposal }
+import ./test_garden { ada, bea, cai, dov, p1, p2, planted, proposal, withdrawal }
 
 with scenarios
 
@@ -66,5 +66,26 @@ test "an agreement is saved once, whatever the network does" with test_tabs {
     wait(45s)
     expect bo.texts(css("td .pair")) == ["Bea × Cai"]
     expect team.planned_counts() == [0, 1, 1, 0, 0, 0, 0]
+  })
+}
+
+test "a cross that has been ticked as pollinated can't be called off" with test_tabs {
+  play(() => {
+    team = planted()
+    (terms, unagreed) = (team.plan(ada, cai), team.ann.send(proposal(ada, dov)))
+    bo = team.bo.open_tab("/crosses")
+    bo.click("Ada × Cai has been pollinated")
+    expect not bo.is_visible("Call off Ada × Cai")
+    expect team.ann.send(withdrawal(terms)) fails e
+      and e.message == "That cross has been pollinated, so it stays in the plan."
+    expect team.ann.send(Server.crosses.set_pollinated(unagreed.id, true)) fails e
+      and e.message == "That cross hasn't been agreed yet."
+    expect invited("cy").0.send(Server.crosses.set_pollinated(terms.id, false)) fails e
+      and e.kind is :forbidden
+
+    bo.click("Ada × Cai has been pollinated")
+    bo.click("Call off Ada × Cai")
+    bo.click("Call off the cross")
+    expect bo.is_visible("No cross has been agreed yet.") and bo.is_visible("Called off by bo")
   })
 }

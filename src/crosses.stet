@@ -46,14 +46,28 @@ export mutation agree(user: User, edit db: State, seen: Seen<Terms>) {
 // Declines a proposal, withdraws one, or takes a cross out of the plan.
 export mutation call_off(user: User, edit db: State, seen: Seen<Terms>, reason: Note) {
   cross = cross_to_decide(db, user, seen)
-  db.crosses.put(seen.value.id, Cross {
-    ..cross,
-    stage: :called_off(Ending { by: user.id, reason }),
-  })
+  if cross.is_pollinated {
+    fail calls.invalid("That cross has been pollinated, so it stays in the plan.")
+  }
+
+  ending = Ending { by: user.id, reason }
+  db.crosses.put(seen.value.id, Cross { ..cross, stage: :called_off(ending) })
+}
+
+export mutation set_pollinated(user: User, edit db: State, id: Text, is_pollinated: Bool) {
+  cross = open_cross(db, user, id)
+  if not cross.is_planned() { fail calls.invalid("That cross hasn't been agreed yet.") }
+  db.crosses.put(id, Cross { ..cross, is_pollinated })
 }
 
 fn cross_to_decide(db: State, user: User, seen: Seen<Terms>) -> Cross {
-  cross = access.cross_to_change(db, user, seen.value.id)
+  cross = open_cross(db, user, seen.value.id)
+  seen.check_unchanged(Terms(Garden(db, user), seen.value.id, cross))
+  cross
+}
+
+fn open_cross(db: State, user: User, id: Str) -> Cross {
+  cross = access.cross_to_change(db, user, id)
   if cross.season != db.season {
     fail calls.invalid("That cross belongs to a season that has ended.")
   }
@@ -62,7 +76,6 @@ fn cross_to_decide(db: State, user: User, seen: Seen<Terms>) -> Cross {
     fail calls.invalid("{account.name_of(db, ending.by)} has already called off that cross.")
   }
 
-  seen.check_unchanged(Terms(Garden(db, user), seen.value.id, cross))
   cross
 }
 

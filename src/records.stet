@@ -49,7 +49,8 @@ pub data Cross {
   seed_agreed_by: Text? = none,
   pollen_agreed_by: Text? = none,
   stage: Stage = :proposed,
-} where parents.seed != parents.pollen
+  is_pollinated: Bool = false,
+} where parents.seed != parents.pollen and (stage is :planned or not is_pollinated)
 
 pub fn Cross.is_planned(self) -> Bool { @stage is :planned }
 pub fn Cross.is_called_off(self) -> Bool { @stage is :called_off(_) }

@@ -81,6 +81,7 @@ view Planned(planned: List<CrossRow>) {
     column("offspring", "Offspring", has_data: false),
     column("kinship", "Kinship", has_data: false),
     column("curators", "Curators", filter: true),
+    column("is_pollinated", "Pollinated"),
     data_table.actions_column("Actions", width: 100),
   ]
   live table = data_table.table(planned, cross => cross.id, @columns)
@@ -93,12 +94,29 @@ view Planned(planned: List<CrossRow>) {
           "title" => <PairLinks cross={cross}/>
           "offspring" => <Strip shares={cross.shares}/>
           "kinship" => <KinNote kin={cross.kin}/>
-          "actions" => if cross.may_change { <CallOffButton cross={cross} class="small ghost"/> }
+          "is_pollinated" => <PollinatedBox cross={cross}/>
+          "actions" => if cross.may_change and not cross.is_pollinated {
+            <CallOffButton cross={cross} class="small ghost"/>
+          }
           else => "{@table.cell_text(cross, field)}"
         }
       }
     </DataTable>
   </section>
+}
+
+view PollinatedBox(cross: CrossRow) {
+  // The box shows what's being saved until the server replies, and goes back if that's refused.
+  live is_ticked =
+    Server.crosses.set_pollinated.pending_for(cross.id)?.is_pollinated else cross.is_pollinated
+
+  <input
+    type="checkbox"
+    aria-label="{cross.title} has been pollinated"
+    checked={@is_ticked}
+    disabled={not cross.may_change}
+    on.change={Server.crosses.set_pollinated(cross.id, checked)}
+  />
 }
 
 view CalledOff(called_off: [CrossRow]) {
