@@ -30,7 +30,7 @@ pub fn plant(db: State, id: PlantId) -> Plant { db.plants.get(id) else fail no_s
 pub fn plant_to_tend(db: State, user: User, id: PlantId) -> Plant {
   caller = viewer(user)
   saved = plant(db, id)
-  if not caller.may_tend(saved) { fail calls.forbidden("You don't look after {saved.name}.") }
+  if not caller.may_tend(saved) { fail calls.forbidden("You don't look after that plant.") }
   saved
 }
 

@@ -1,4 +1,4 @@
-import calls { Edit }
+import calls { Edit, Seen }
 import server/access_test { Customer }
 import server/scenarios { anonymous }
 import server/two_worlds
@@ -72,6 +72,8 @@ fn set_up_users(name: Str) -> Customer {
   terms = leaver.send(proposal(wild, selfed))
   curator.send(agreement(terms))
   curator.send(Server.crosses.set_pollinated(terms.id, false))
+  spare = admin.send(Server.studbook.add(founder("{name}-spare", curator_id)))
+  curator.send(Server.plants.mark_dead(spare, Seen.of(0)))
   Customer {
     people: [curator],
     staff: [copy admin],

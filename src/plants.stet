@@ -1,10 +1,10 @@
 // Reading the studbook, and what curators say about their own plants.
-import calls { Edit }
+import calls { Edit, Seen }
 import fields
 import server/backend { User }
 import ./access
 import ./garden { Garden, Share }
-import ./records { Limit, Plant, PlantId }
+import ./records { Cross, Ending, Limit, Plant, PlantId }
 import ./state { State }
 
 pub data PlantRow {
@@ -66,4 +66,25 @@ export mutation set_limit(user: User, edit db: State, id: PlantId, change: Edit<
 
   db.plants.put(id, Plant { ..plant, limit })
   limit
+}
+
+// This calls off the plant's crosses, apart from those that have already been pollinated.
+export mutation mark_dead(user: User, edit db: State, id: PlantId, seen_planned: Seen<Int>) {
+  plant = access.plant_to_tend(db, user, id)
+  seen_planned.check_unchanged(db.planned_count(id))
+  db.plants.put(id, Plant { ..plant, is_living: false })
+
+  ending = Ending { by: user.id, reason: "{plant.name} has died." }
+  for cross_id in db.crosses.all_with_key(it => it.season, db.season).keys() {
+    cross = db.crosses.get(cross_id) else continue
+    if cross.parents.has(id) and not cross.is_called_off() and not cross.is_pollinated {
+      db.crosses.put(cross_id, Cross { ..cross, stage: :called_off(ending) })
+    }
+  }
+}
+
+// Its crosses aren't brought back, since their places may have gone to others.
+export mutation mark_living(user: User, edit db: State, id: PlantId) {
+  plant = access.plant_to_tend(db, user, id)
+  db.plants.put(id, Plant { ..plant, is_living: true })
 }

@@ -2,7 +2,9 @@ import test_tabs { css, open_tab }
 import server/scenarios
 import ./account { sign_in_by_form }
 import ./main { play }
-import ./test_garden { ada, planted }
+import ./test_garden { ada, bea, cai, dov, p1, planted, proposal }
+import ./crosses
+import ./board
 
 test "a new studbook is empty, and signing out clears every tab" with scenarios, test_tabs {
   play(() => {
@@ -40,6 +42,57 @@ test "a curator sets the limit of their own plant, and no other's" with scenario
 
     expect not tab.is_visible("Limit for Ada")
     expect team.bo.send(Server.plants.set_limit(ada, Edit.of(3, 4))) fails e
-      and e.message == "You don't look after Ada."
+      and e.message == "You don't look after that plant."
+  })
+}
+
+test "a death calls off the plant's crosses, unless they've been pollinated"
+    with scenarios, test_tabs {
+  play(() => {
+    team = planted()
+    team.ann.send(Server.crosses.set_pollinated(team.plan(ada, cai).id, true))
+    _ = (team.plan(bea, cai), team.plan(bea, dov), team.ann.send(proposal(cai, p1)))
+    expect team.ann.send(Server.plants.mark_dead(cai, Seen.of(2))) fails e and e.kind is :forbidden
+    expect team.bo.send(Server.plants.mark_dead(cai, Seen.of(1))) fails e
+      and e.code == "changed_elsewhere"
+    expect not team.ann.open_tab("/plants/{cai}").is_visible("It has died")
+
+    tab = team.bo.open_tab("/plants/{cai}")
+    expect tab.texts(css(".planned")) == ["2"]
+    tab.click("It has died")
+    tab.click("Mark it as dead")
+    expect team.planned_counts() == [1, 1, 1, 1, 0, 0, 0]
+    called_off = "Called off by bo: Cai has died."
+    expect team.ann.send(Server.board.list()).map(it => copy it.explanation)
+      == ["Agreed", called_off, "Agreed", called_off]
+    expect team.ann.send(proposal(p1, cai)) fails e and e.message == "Cai has died."
+  })
+}
+
+test "a founder is lost with its last carrier, and a mistake can be undone"
+    with scenarios, test_tabs {
+  play(() => {
+    team = planted()
+    for id in [cai, dov] { team.bo.send(Server.plants.mark_dead(id, Seen.of(0))) }
+    tab = team.bo.open_tab("/")
+    expect tab.texts(css(".standing")) == ["Missing", "Missing", "Missing", "Lost"]
+    expect tab.is_visible("1 already lost") and tab.is_visible("3 if shares were even")
+    expect tab.texts(css(".unused-name")) == ["Q", "Ada", "Bea", "P1", "P2"]
+
+    tab.visit("/plants/{dov}")
+    expect tab.is_visible("No living plant carries this founder.")
+    expect team.ann.send(Server.plants.mark_living(dov)) fails e and e.kind is :forbidden
+    tab.click("It's living after all")
+    expect tab.texts(css(".carriers a")) == ["Dov"]
+  })
+}
+
+test "a limit can be lowered to the crosses that are planned, and no further" with scenarios {
+  play(() => {
+    team = planted()
+    _ = (team.plan(ada, cai), team.plan(dov, ada))
+    expect team.set_limit(ada, 1) fails e
+      and e.message == "Ada is already in 2 planned crosses. Call one off first."
+    team.set_limit(ada, 2)
   })
 }

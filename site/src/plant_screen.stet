@@ -1,4 +1,6 @@
 // One plant: where it came from, and what has come from it.
+import calls
+import widgets/dialog
 import ../../src/lineage { Carrier, Lineage }
 import ../../src/plants { PlantRow }
 import ./family_tree { FamilyTree }
@@ -20,6 +22,7 @@ view PlantScreen(id: Int) at "/plants/{id}" in Shell {
         if not @plant.is_living { ", no longer living" }
       </p>
     </hgroup>
+    if @plant.may_tend { <LifeButton plant={@plant}/> }
     if @shown.may_edit { <a class="button" href="/plants/{id}/edit">"Edit"</a> }
     if @plant.is_living {
       <a class="button primary" href="/crosses/new/{id}">"Find a partner"</a>
@@ -37,6 +40,29 @@ view PlantScreen(id: Int) at "/plants/{id}" in Shell {
     </section>
     <Offspring offspring={@shown.offspring}/>
   </div>
+}
+
+view LifeButton(plant: PlantRow) {
+  live decision = calls.deciding_on(plant.planned)
+
+  fn mark_dead() {
+    detail =
+      "Its proposals will be called off, and so will its crosses that haven't been pollinated."
+    if await dialog.confirm(
+      "Has {plant.name} died?",
+      detail,
+      accept: "Mark it as dead",
+      is_destructive: true,
+    ) {
+      await Server.plants.mark_dead(plant.id, @decision.seen)
+    }
+  }
+
+  if plant.is_living {
+    <button class="ghost" on.click={await mark_dead()}>"It has died"</button>
+  } else {
+    <button on.click={await Server.plants.mark_living(plant.id)}>"It's living after all"</button>
+  }
 }
 
 view Facts(shown: Lineage) {
