@@ -26,6 +26,8 @@ test "each route keeps users apart" with scenarios {
     :shared("/_calls/plants/one"),
     :shared("/_calls/matchmaking/*"),
     :shared("/_calls/unused/list"),
+    :shared("/_calls/seasons/history"),
+    :shared("/_calls/seasons/settings"),
     // One of a proposal's two plants may be anyone's.
     :shared_input("POST /_calls/crosses/propose", "seed"),
     :shared_input("POST /_calls/crosses/propose", "pollen"),
@@ -77,7 +79,10 @@ fn set_up_users(name: Str) -> Customer {
   Customer {
     people: [curator],
     staff: [copy admin],
-    staff_only: ["/_calls/people/*", "/_calls/studbook/*", "/_calls/importing/*"],
+    staff_only: [
+      "/_calls/people/*", "/_calls/studbook/*", "/_calls/importing/*",
+      "/_calls/seasons/change_settings", "/_calls/seasons/start_next",
+    ],
     refused: [(signed_out, "/_calls/account/me"), (newcomer, closed_to_newcomers)],
     leavers: [(leaver, admin.new_call(Server.people.set_disabled(leaver_id, true)))],
   }

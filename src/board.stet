@@ -60,13 +60,12 @@ export query list(user: User, db: State) -> List<CrossRow> {
 
 fn CrossRow.new(garden: Garden, id: Str, cross: Cross, kin: Kin) -> CrossRow {
   pair = cross.parents.both()
-  (seed, pollen) = (garden.named(cross.parents.seed), garden.named(cross.parents.pollen))
   CrossRow {
     id,
     terms: Terms(garden, id, cross),
-    title: "{seed.name} × {pollen.name}",
-    seed,
-    pollen,
+    title: garden.title(cross.parents),
+    seed: garden.named(cross.parents.seed),
+    pollen: garden.named(cross.parents.pollen),
     curators: people(garden, pair.map(plant => copy garden.plant(plant).curator_id)),
     shares: garden.shares(garden.pedigree.offspring(cross.parents)),
     kin,

@@ -1,5 +1,6 @@
 // The collection as one person sees it, with its pedigree traced. Queries build their answers from
 // this.
+import fields
 import server/backend { User }
 import ./access { Viewer }
 import ./crosses
@@ -7,7 +8,7 @@ import ./genetics/ancestry { Ancestry, Pool }
 import ./genetics/balance { Balance }
 import ./genetics/kinship { Flag }
 import ./genetics/pedigree { Pedigree }
-import ./records { Cross, Parents, Plant, PlantId, UserName }
+import ./records { Closeness, Cross, Parents, Plant, PlantId, UserName }
 import ./state { State }
 
 pub type Garden {
@@ -17,6 +18,7 @@ pub type Garden {
   pub readonly founders: List<Founder>,
   pub readonly crosses: Map<Text, Cross>,  // Only this season's.
   planned_counts: Map<PlantId, Int>,
+  closeness: Closeness,
   names: Map<Text, UserName>,
 }
 
@@ -40,6 +42,7 @@ pub fn Garden.new(db: State, user: User) -> Garden {
     founders,
     crosses: db.crosses_in(db.season),
     planned_counts,
+    closeness: db.settings.closeness,
     names: db.names.all().to_map(),
   }
 }
@@ -52,6 +55,8 @@ pub data Founder { key id: PlantId, name: Text, hue: Int }
 pub data Share { founder: Founder, percent: F64 }
 pub data Named { key id: PlantId, name: Text }
 
+pub Founder is fields.Fields
+
 pub fn Garden.plant(self, id: PlantId) -> read Plant {
   @plants.get(id) else fail access.no_such_plant()
 }
@@ -59,6 +64,10 @@ pub fn Garden.plant(self, id: PlantId) -> read Plant {
 pub fn Garden.living(self) -> List<PlantId> { @plants.filter((_, plant) => plant.is_living).keys() }
 
 pub fn Garden.named(self, id: PlantId) -> Named { Named { id, name: @plant(id).name } }
+
+pub fn Garden.title(self, parents: Parents) -> Text {
+  "{@plant(parents.seed).name} × {@plant(parents.pollen).name}"
+}
 
 pub fn Garden.person(self, id: Str) -> Text { @names.get(id) else "Someone who has left" }
 
@@ -78,7 +87,7 @@ pub fn Garden.obstacle(self, id: PlantId, more: Int = 0) -> Text? {
 }
 
 pub fn Garden.flag(self, parents: Parents) -> Flag? {
-  kinship.flag(@pedigree, parents.seed, parents.pollen, generations: 2)
+  kinship.flag(@pedigree, parents.seed, parents.pollen, generations: @closeness)
 }
 
 pub fn Garden.planned_pairs(self) -> List<Parents> {

@@ -31,10 +31,7 @@ pub fn PlantRow.new(garden: Garden, id: PlantId) -> PlantRow {
   PlantRow {
     id,
     name: plant.name,
-    parentage: match plant.parents {
-      some(parents) => "{garden.plant(parents.seed).name} × {garden.plant(parents.pollen).name}"
-      none => "Founder"
-    },
+    parentage: plant.parents.map(parents => garden.title(parents)) else "Founder",
     generation: ancestry.generation,
     shares: garden.shares(ancestry),
     curator: garden.person(plant.curator_id),

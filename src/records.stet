@@ -54,3 +54,19 @@ pub data Cross {
 
 pub fn Cross.is_planned(self) -> Bool { @stage is :planned }
 pub fn Cross.is_called_off(self) -> Bool { @stage is :called_off(_) }
+
+// ## Seasons
+
+pub type Species = Text where it.char_count() <= 80, "Keep the species to 80 characters."
+
+pub type SeasonName = Text
+  where not it.is_blank() and it.char_count() <= 40, "Enter a name of up to 40 characters."
+
+// How many generations back an ancestor still counts as close.
+pub type Closeness = Int where 1 <= it <= 4, "Choose from 1 to 4 generations."
+
+pub data Settings {
+  species: Species = "",
+  season_name: SeasonName = "First season",
+  closeness: Closeness = 2,
+}

@@ -12,6 +12,7 @@ import ./people
 import ./plan
 import ./plants
 import ./reset
+import ./seasons
 import ./state { database }
 import ./studbook
 import ./unused
@@ -35,6 +36,7 @@ pub fn add(edit router: backend.Router) {
   plan.add_routes(edit router)
   plants.add_routes(edit router)
   reset.add_routes(edit router)
+  seasons.add_routes(edit router)
   studbook.add_routes(edit router)
   unused.add_routes(edit router)
   backend.add_sign_out(edit router, database)

@@ -121,3 +121,12 @@ fn crossed_plants_exist(before: State, after: State) -> Bool {
       plant is not none or not after.was_ever_proposed(id)
     })
 }
+
+// ## Seasons
+
+fn keeps_seasons(before: State, after: State, caller: Caller) -> Bool {
+  is_unchanged = after.season == before.season
+    and after.settings == before.settings
+    and after.past_seasons.all_changes(before.past_seasons, (_, _, _) => false)
+  caller.is_geneticist or is_unchanged
+}

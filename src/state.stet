@@ -7,7 +7,7 @@ import server/members
 import server/saved_state
 import server/store
 import ./genetics/pedigree { Parentage }
-import ./records { Cross, Parents, Plant, PlantId, UserName }
+import ./records { Cross, Parents, Plant, PlantId, SeasonName, Settings, UserName }
 import ./roles { Role }
 
 pub type State {
@@ -17,6 +17,8 @@ pub type State {
   last_plant_id: PlantId = 0,
   pub crosses: store.Table<Text, Cross, store.InMemory, CrossIndexes> = store.Table(),
   pub season: Int = 1,  // The number of the season that's being planned.
+  pub past_seasons: store.Table<Int, SeasonName> = store.Table(),
+  pub settings: Settings = Settings {},
 }
 
 pub State is store.Tables
@@ -101,7 +103,16 @@ pub State is saved_state.Stored {
   // nothing is saved. A `proved require` has the prover show that no mutation can break that rule.
   fn rules(before: State, after: State, edit tx: saved_state.Tx) {
     // A new table won't compile until it's listed here, which is a reminder to give it a rule.
-    State { names: _, plants: _, last_plant_id: _, crosses: _, season: _ } = after
+    State {
+      names: _,
+      plants: _,
+      last_plant_id: _,
+      crosses: _,
+      season: _,
+      past_seasons: _,
+      settings: _,
+    } = after
+
     caller = Caller(tx)
 
     tx.guard_rule(
@@ -139,6 +150,12 @@ pub State is saved_state.Stored {
       keeps_history(before, after),
     )
     proved require kept_history
+
+    kept_seasons = tx.keeps_rule(
+      "only a geneticist changes the settings or the season",
+      keeps_seasons(before, after, caller),
+    )
+    proved require kept_seasons
   }
 
   // These are also tested on all the saved rows when a new release starts.

@@ -143,3 +143,11 @@ test "history" {
   expect broken_by("bo", db, it => it.force_into_plan("first", "ann", "bo")) == rule
   expect broken_by("gwen", db, it => { it.season = 1 }) == rule
 }
+
+test "seasons" {
+  rule = "only a geneticist changes the settings or the season"
+  expect broken_by("gwen", db => { db.season = 2 }) is none
+  expect broken_by("ann", db => { db.season = 2 }) == rule
+  expect broken_by("ann", db => { db.settings.closeness = 1 }) == rule
+  expect broken_by("ann", db => db.past_seasons.put(1, "2026")) == rule
+}

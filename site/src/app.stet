@@ -13,6 +13,7 @@ import ./plan_screen
 import ./plant_screen
 import ./plants_screen
 import ./reset_screens
+import ./seasons_screen
 import ./sign_in { SignInForm }
 
 // The page's settings, which an ordinary app leaves as they are.

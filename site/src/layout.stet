@@ -37,6 +37,9 @@ pub view Shell(children: view()) in Layout {
         <NavLink to="/" section=""><Icon name={icons.flower}/>"Plan"</NavLink>
         <NavLink to="/crosses" section="crosses"><Icon name={icons.git_merge}/>"Crosses"</NavLink>
         <NavLink to="/plants" section="plants"><Icon name={icons.sprout}/>"Plants"</NavLink>
+        <NavLink to="/seasons" section="seasons">
+          <Icon name={icons.calendar_range}/>"Seasons"
+        </NavLink>
         if @me.role is :geneticist {
           <NavLink to="/people" section="people"><Icon name={icons.users}/>"People"</NavLink>
         }

@@ -2,6 +2,7 @@
 import ../../src/account
 import ../../src/board { CrossRow }
 import ../../src/plan { Chart, Overview }
+import ../../src/seasons
 import ../../src/unused
 import ./flower { Flower }
 import ./founder_bars { FounderBars }
@@ -12,6 +13,7 @@ import ./unused_plants { UnusedPlants }
 view PlanScreen() at "/" in Shell {
   live me = await Server.account.me()
   live overview = await Server.plan.overview()
+  live settings = await Server.seasons.settings()
   live crosses = await Server.board.list()
   live unused_plants = await Server.unused.list()
   live waiting_count = @crosses.count(cross => cross.status is :awaiting_you)
@@ -25,7 +27,12 @@ view PlanScreen() at "/" in Shell {
   }
   <header>
     <hgroup>
-      <h1>"The next generation"</h1><p class="verdict">{verdict(@overview.planned)}</p>
+      <h1>
+        if not @settings.species.is_blank() { <i>{@settings.species}</i> ", " } {
+          @settings.season_name
+        }
+      </h1>
+      <p class="verdict">{verdict(@overview.planned)}</p>
     </hgroup>
     if @waiting_count > 0 {
       <a class="button" href="/crosses">

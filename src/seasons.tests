@@ -1,0 +1,90 @@
+import test_tabs { css }
+import server/scenarios { wait }
+import ./board
+import ./crosses
+import ./main { play }
+import ./plants
+import ./test_garden { ada, agreement, bea, cai, dov, p2, planted, proposal, q, withdrawal }
+
+with scenarios
+
+test "a new season starts empty, and the old plan is kept beside it" with test_tabs {
+  play(() => {
+    team = planted()
+    team.set_limit(dov, 1)
+    _ = (team.plan(q, dov), team.ann.send(proposal(bea, cai)))
+    tab = team.geneticist.open_tab("/seasons")
+    tab.click("Start the next season")
+    tab.type("The next season's name", "2028")
+    tab.click("Keep each plant's limit")
+    tab.click("End it and start the next")
+    expect team.bo.send(Server.board.list()).is_empty()
+
+    _ = team.plan(ada, dov)
+    tab.reload()
+    expect tab.texts(css("article h2")) == ["2028", "First season"]
+    expect tab.texts(css("summary"))
+      == ["1 cross, 2.00 effective founders", "1 cross, 2.91 effective founders"]
+    expect tab.texts(css(".trend")) == ["50%", "12.5%", "0%", "12.5%", "0%", "25%", "50%", "50%"]
+  })
+}
+
+test "an ended season's crosses can't be changed, and its limits don't carry over unasked" {
+  play(() => {
+    team = planted()
+    (planned, proposed) = (team.plan(q, dov), team.ann.send(proposal(bea, cai)))
+    team.geneticist.send(Server.seasons.start_next(Seen.of(1), "2028", false))
+    for late in [
+      agreement(proposed),
+      withdrawal(planned),
+      Server.crosses.set_pollinated(planned.id, true),
+    ] {
+      expect team.bo.send(late) fails e
+        and e.message == "That cross belongs to a season that has ended."
+    }
+
+    expect team.bo.send(Server.plants.list()).all(plant => plant.limit == 0 and plant.planned == 0)
+  })
+}
+
+test "two geneticists who both end a season only end one" with test_tabs {
+  play(() => {
+    team = planted()
+    tab = team.geneticist.open_tab("/seasons")
+    tab.click("Start the next season")
+    tab.type("The next season's name", "Spring")
+    team.geneticist.send(Server.seasons.start_next(Seen.of(1), "2028", true))
+    wait(20s)
+    tab.click("End it and start the next")
+    expect tab.is_visible("That season has already ended.")
+    expect team.ann.send(Server.seasons.history()).size == 2
+  })
+}
+
+test "a geneticist names the species and chooses how far back to flag" with test_tabs {
+  play(() => {
+    team = planted()
+    _ = team.plan(q, p2)
+    tab = team.geneticist.open_tab("/seasons")
+    tab.click("Settings")
+    tab.type("Species", "Cliff bellflower")
+    tab.type("Flag a common ancestor as far back as", "Parents")
+    tab.click("Save")
+    tab.click("Crosses")
+    expect tab.texts(css(".kin")) == ["No close ancestor, 12.5% inbreeding"]
+    tab.click("Plan")
+    expect tab.texts(css("h1")) == ["Cliff bellflower, First season"]
+  })
+}
+
+test "a curator can't change the settings or end the season" with test_tabs {
+  play(() => {
+    ann = planted().ann
+    expect not ann.open_tab("/seasons").is_visible("Start the next season")
+    seen = ann.send(Server.seasons.settings())
+    change = Edit.of(seen, Choices { ..seen, closeness: 1 })
+    expect ann.send(Server.seasons.change_settings(change)) fails e and e.kind is :forbidden
+    expect ann.send(Server.seasons.start_next(Seen.of(1), "2028", true)) fails e
+      and e.kind is :forbidden
+  })
+}
