@@ -1,7 +1,8 @@
 // Who may see and do what. Queries and mutations ask here, and don't test the user themselves.
 import calls
 import server/backend { User }
-import ./records { Cross, Parents, Plant, PlantId }
+import server/private_rows
+import ./records { Cross, Note, Parents, Plant, PlantId }
 import ./roles { Role }
 import ./state { State }
 
@@ -57,3 +58,21 @@ pub fn cross_to_change(db: State, user: User, id: Str) -> Cross {
 }
 
 const neither_is_theirs = "You don't look after either of those plants."
+
+// ## Wild sites
+
+// The owner of every wild site's row.
+pub const geneticists = "geneticists"
+
+// No other function can look inside those rows, as main.stet claims.
+pub fn wild_site(db: State, user: User, id: PlantId) -> Note {
+  claim if succeeds { user.role >= Role.geneticist.rank }
+
+  if not viewer(user).is_geneticist {
+    fail calls.forbidden("Only a geneticist can see where a founder was collected.")
+  }
+
+  if not db.plants.has(id) { fail no_such_plant() }
+  stored = db.wild_sites.get(id) else return ""
+  stored.read(private_rows.read_as(geneticists))?.description else ""
+}

@@ -80,7 +80,7 @@ fn set_up_users(name: Str) -> Customer {
     people: [curator],
     staff: [copy admin],
     staff_only: [
-      "/_calls/people/*", "/_calls/studbook/*", "/_calls/importing/*",
+      "/_calls/people/*", "/_calls/studbook/*", "/_calls/importing/*", "/_calls/wild_sites/*",
       "/_calls/seasons/change_settings", "/_calls/seasons/start_next",
     ],
     refused: [(signed_out, "/_calls/account/me"), (newcomer, closed_to_newcomers)],

@@ -35,6 +35,8 @@ pub fn Plant.is_child_of(self, id: PlantId) -> Bool {
   @parents is some(parents) and parents.has(id)
 }
 
+pub data WildSite { description: Note }
+
 // ## Crosses
 
 pub data Ending { by: Text, reason: Note }

@@ -16,6 +16,7 @@ import ./seasons
 import ./state { database }
 import ./studbook
 import ./unused
+import ./wild_sites
 
 // To keep one user from filling the server, add `calls_per_tenant` (`stet doc OVERLOAD`).
 pub fn config() -> http.Config {
@@ -39,6 +40,7 @@ pub fn add(edit router: backend.Router) {
   seasons.add_routes(edit router)
   studbook.add_routes(edit router)
   unused.add_routes(edit router)
+  wild_sites.add_routes(edit router)
   backend.add_sign_out(edit router, database)
   router.background(() => account_mail.send_codes(database))
   router.background(() => account_mail.send_links(database))

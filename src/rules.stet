@@ -23,6 +23,10 @@ fn keeps_studbook(before: State, after: State, caller: Caller) -> Bool {
   })
 }
 
+fn keeps_wild_sites(before: State, after: State, caller: Caller) -> Bool {
+  caller.is_geneticist or after.wild_sites.all_changes(before.wild_sites, (_, _, _) => false)
+}
+
 fn traces_to_founders(before: State, after: State) -> Bool {
   has_same_parentage = after.plants.all_changes(before.plants, (_, old_plant, new_plant) => {
     old_plant is some(was) and new_plant is some(plant) and was.parents == plant.parents

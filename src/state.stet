@@ -4,10 +4,11 @@ part rules
 
 import unicode
 import server/members
+import server/private_rows { Private }
 import server/saved_state
 import server/store
 import ./genetics/pedigree { Parentage }
-import ./records { Cross, Parents, Plant, PlantId, SeasonName, Settings, UserName }
+import ./records { Cross, Parents, Plant, PlantId, SeasonName, Settings, UserName, WildSite }
 import ./roles { Role }
 
 pub type State {
@@ -15,6 +16,7 @@ pub type State {
   pub names: store.Table<Text, UserName> = store.Table(),
   pub plants: store.Table<PlantId, Plant, store.InMemory, PlantIndexes> = store.Table(),
   last_plant_id: PlantId = 0,
+  pub wild_sites: store.Table<PlantId, Private<WildSite>> = store.Table(),
   pub crosses: store.Table<Text, Cross, store.InMemory, CrossIndexes> = store.Table(),
   pub season: Int = 1,  // The number of the season that's being planned.
   pub past_seasons: store.Table<Int, SeasonName> = store.Table(),
@@ -107,6 +109,7 @@ pub State is saved_state.Stored {
       names: _,
       plants: _,
       last_plant_id: _,
+      wild_sites: _,
       crosses: _,
       season: _,
       past_seasons: _,
@@ -123,6 +126,12 @@ pub State is saved_state.Stored {
     kept_studbook =
       tx.keeps_rule("only a geneticist keeps the studbook", keeps_studbook(before, after, caller))
     proved require kept_studbook
+
+    kept_sites = tx.keeps_rule(
+      "only a geneticist changes a wild site",
+      keeps_wild_sites(before, after, caller),
+    )
+    proved require kept_sites
 
     kept_own_crosses = tx.keeps_rule(
       "only its curators or a geneticist change a cross",

@@ -151,3 +151,10 @@ test "seasons" {
   expect broken_by("ann", db => { db.settings.closeness = 1 }) == rule
   expect broken_by("ann", db => db.past_seasons.put(1, "2026")) == rule
 }
+
+test "wild sites" {
+  site = Private("geneticists", WildSite { description: "A ledge" })
+  expect broken_by("gwen", db => db.wild_sites.put(1, site)) is none
+  expect broken_by("ann", db => db.wild_sites.put(1, site))
+    == "only a geneticist changes a wild site"
+}

@@ -104,6 +104,7 @@ export mutation remove(_: Staff, edit db: State, id: PlantId, seen: Seen<Entry>)
   }
 
   db.plants.remove(id)
+  db.wild_sites.remove(id)
 }
 
 fn check_curator(tx: Tx, id: Str) {

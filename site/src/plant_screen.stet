@@ -7,6 +7,7 @@ import ./family_tree { FamilyTree }
 import ./layout { Shell }
 import ./limit_form { LimitForm }
 import ./shares { ShareList, Strip, percent }
+import ./wild_site { WildSite }
 
 view PlantScreen(id: Int) at "/plants/{id}" in Shell {
   live shown = await Server.lineage.of_plant(id)
@@ -40,6 +41,7 @@ view PlantScreen(id: Int) at "/plants/{id}" in Shell {
     </section>
     <Offspring offspring={@shown.offspring}/>
   </div>
+  if @shown.may_edit and @plant.generation == 0 { <WildSite founder_id={id}/> }
 }
 
 view LifeButton(plant: PlantRow) {
