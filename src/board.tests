@@ -89,3 +89,18 @@ test "a cross that has been ticked as pollinated can't be called off" with test_
     expect bo.is_visible("No cross has been agreed yet.") and bo.is_visible("Called off by bo")
   })
 }
+
+test "the download has the planned crosses, and no proposals" with test_tabs {
+  play(() => {
+    team = planted()
+    _ = (
+      team.plan(p2, p1),
+      team.ann.send(proposal(ada, bea, "In May")),
+      team.ann.send(proposal(ada, dov)),
+    )
+    tab = team.bo.open_tab("/crosses")
+    tab.click("Download")
+    expect tab.downloads()[0].text().lines()[1..]
+      == ["P2,P1,bo and ann,Full siblings,no,", "Ada,Bea,ann,,no,In May"]
+  })
+}

@@ -8,6 +8,7 @@ import ./call_off { CallOffButton }
 import ./layout { Shell }
 import ./pairs { KinNote, PairLinks }
 import ./shares { ShareList, Strip }
+import ./work_list
 
 view CrossesScreen() at "/crosses" in Shell {
   live all_crosses = await Server.board.list()
@@ -80,7 +81,8 @@ view Planned(planned: List<CrossRow>) {
     column("title", "Cross"),
     column("offspring", "Offspring", has_data: false),
     column("kinship", "Kinship", has_data: false),
-    column("curators", "Curators", filter: true),
+    column("curators", "Curators"),
+    column("note", "Note", hidden: true, cell_class: "wrap"),
     column("is_pollinated", "Pollinated"),
     data_table.actions_column("Actions", width: 100),
   ]
@@ -100,6 +102,9 @@ view Planned(planned: List<CrossRow>) {
           }
           else => "{@table.cell_text(cross, field)}"
         }
+      }
+      view buttons() {
+        <button disabled={planned.is_empty()} on.click={work_list.download(@table.matching_rows())}>"Download"</button>
       }
     </DataTable>
   </section>
