@@ -14,7 +14,7 @@ import ./plant_screen
 import ./plants_screen
 import ./reset_screens
 import ./seasons_screen
-import ./sign_in { SignInForm }
+import ./welcome { Welcome }
 
 // The page's settings, which an ordinary app leaves as they are.
 const config = site.Config {}
@@ -24,9 +24,14 @@ const config = site.Config {}
 view ErrorPage(error: CallError) at else in Doorway {
   // If a session has just ended, the layout is already offering a sign-in.
   if error.kind is :signed_out and not Server.session_ended {
-    <SignInForm/>
+    <Welcome/>
   } else {
     <h1>{error.message}</h1>
-    <a href="/">"Go to the plan"</a>
+    <div class="row">
+      <a class="button" href="/">"Go to the plan"</a>
+      if error.kind is :forbidden {
+        <button class="ghost" on.click={Server.sign_out("/")}>"Sign out"</button>
+      }
+    </div>
   }
 }

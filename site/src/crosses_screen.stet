@@ -104,7 +104,9 @@ view Planned(planned: List<CrossRow>) {
         }
       }
       view buttons() {
-        <button disabled={planned.is_empty()} on.click={work_list.download(@table.matching_rows())}>"Download"</button>
+        <button disabled={planned.is_empty()} on.click={work_list.download(@table.matching_rows())}>
+          "Download"
+        </button>
       }
     </DataTable>
   </section>
