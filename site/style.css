@@ -11,8 +11,11 @@
 .note { white-space: pre-line; overflow-wrap: anywhere }
 .short-form { width: 100%; max-width: 40rem; margin-inline: auto }
 .parent-fields { --column-width: 12rem; --gap: 1rem }
+.parent-fields input { width: 100% }
 .list > li { align-items: center }
-.stats { margin-bottom: 0.75rem }
+.list .strip { flex: none; width: 35% }
+.list small { white-space: normal }
+.stats { padding-bottom: 0.75rem }
 .account-link { --gap: 0.5rem; color: inherit; text-decoration: none }
 
 /* An element that stands for a founder sets --hue, and then draws in --tint. */

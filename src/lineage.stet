@@ -20,7 +20,7 @@ pub data Lineage {
 pub data Forebear { slot: Int, plant: Named, shares: List<Share>, is_founder: Bool }
 
 // A living plant, and how much of it comes from the founder that's being shown.
-pub data Carrier { plant: Named, percent: F64 }
+pub data Carrier { plant: Named, shares: List<Share>, percent: F64 }
 
 // The tree goes back to the great-grandparents.
 const last_slot = 15
@@ -66,6 +66,7 @@ fn carriers(garden: Garden, founder: PlantId) -> List<Carrier> {
     .sorted_by(id => -garden.pedigree.ancestry(id).part(founder))
     .map(id => Carrier {
       plant: garden.named(id),
+      shares: garden.shares(garden.pedigree.ancestry(id)),
       percent: garden.pedigree.ancestry(id).percent(founder),
     })
 }

@@ -55,11 +55,11 @@ test "a death calls off the plant's crosses, unless they've been pollinated"
     expect team.ann.send(Server.plants.mark_dead(cai, Seen.of(2))) fails e and e.kind is :forbidden
     expect team.bo.send(Server.plants.mark_dead(cai, Seen.of(1))) fails e
       and e.code == "changed_elsewhere"
-    expect not team.ann.open_tab("/plants/{cai}").is_visible("It has died")
+    expect not team.ann.open_tab("/plants/{cai}").is_visible("Record its death")
 
     tab = team.bo.open_tab("/plants/{cai}")
     expect tab.texts(css(".planned")) == ["2"]
-    tab.click("It has died")
+    tab.click("Record its death")
     tab.click("Mark it as dead")
     expect team.planned_counts() == [1, 1, 1, 1, 0, 0, 0]
     called_off = "Called off by bo: Cai has died."

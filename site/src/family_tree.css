@@ -27,3 +27,11 @@
 .parents > .branch::before { height: 50%; border-inline-start: var(--line) }
 .parents > .branch:first-child::before { top: 50%; border-top: var(--line); border-start-start-radius: 0.5rem }
 .parents > .branch:last-child::before { top: 0; border-bottom: var(--line); border-end-start-radius: 0.5rem }
+
+/* A phone has no room for four columns, so there the parents are indented under their offspring. */
+@media (max-width: 42rem) {
+  .branch, .parents { display: block }
+  .forebear { width: auto }
+  .parents > .branch { border-inline-start: var(--line) }
+  .parents::before, .parents > .branch::before { content: none }
+}

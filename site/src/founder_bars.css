@@ -15,6 +15,11 @@ li { display: grid; grid-column: 1 / -1; grid-template-columns: subgrid; align-i
 .standing { justify-self: start }
 .is-lost { color: var(--muted-foreground) }
 
+@media (max-width: 42rem) {
+  .share small { display: block; line-height: 1 }
+  li:has(.was) { min-height: 2.75rem }
+}
+
 @media (prefers-reduced-motion: reduce) {
   .track > span { transition: none }
 }

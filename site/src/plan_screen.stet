@@ -113,7 +113,10 @@ view Shares(overview: Overview) {
     </div>
     <div class="charts">
       <Flower chart={@chart}/>
-      <FounderBars chart={@chart} before={if @is_preview { some(overview.planned) } else { none }}/>
+      <FounderBars
+        chart={@chart}
+        before={if @is_preview { some(copy overview.planned) } else { none }}
+      />
     </div>
   </div>
 }

@@ -39,9 +39,11 @@ view PlantScreen(id: Int) at "/plants/{id}" in Shell {
         <Ancestors shown={@shown}/>
       }
     </section>
-    <Offspring offspring={@shown.offspring}/>
+    <section class="stack">
+      <Offspring offspring={@shown.offspring}/>
+      if @shown.may_edit and @plant.generation == 0 { <WildSite founder_id={id}/> }
+    </section>
   </div>
-  if @shown.may_edit and @plant.generation == 0 { <WildSite founder_id={id}/> }
 }
 
 view LifeButton(plant: PlantRow) {
@@ -61,7 +63,7 @@ view LifeButton(plant: PlantRow) {
   }
 
   if plant.is_living {
-    <button class="ghost" on.click={await mark_dead()}>"It has died"</button>
+    <button on.click={await mark_dead()}>"Record its death"</button>
   } else {
     <button on.click={await Server.plants.mark_living(plant.id)}>"It's living after all"</button>
   }
@@ -103,28 +105,27 @@ view Carriers(carriers: [Carrier]) {
     for carrier in carriers key carrier.plant.id {
       <li>
         <div><a href="/plants/{carrier.plant.id}">{carrier.plant.name}</a></div>
-        <span class="number">{percent(carrier.percent)}</span>
+        <Strip shares={carrier.shares}/>
+        <span class="number" style.width="3.5rem">{percent(carrier.percent)}</span>
       </li>
     }
   </ul>
 }
 
 view Offspring(offspring: [PlantRow]) {
-  <section class="stack">
-    <h2>"Offspring"</h2>
-    if offspring.is_empty() { <p class="muted">"None have been recorded."</p> }
-    <ul class="list offspring">
-      for child in offspring {
-        <li>
-          <div>
-            <a href="/plants/{child.id}">{child.name}</a>
-            <small>
-              {child.parentage} if not child.is_living { " · dead" }
-            </small>
-          </div>
-          <Strip shares={child.shares}/>
-        </li>
-      }
-    </ul>
-  </section>
+  <h2>"Offspring"</h2>
+  if offspring.is_empty() { <p class="muted">"None have been recorded."</p> }
+  <ul class="list offspring">
+    for child in offspring {
+      <li>
+        <div>
+          <a href="/plants/{child.id}">{child.name}</a>
+          <small>
+            {child.parentage} if not child.is_living { " · dead" }
+          </small>
+        </div>
+        <Strip shares={child.shares}/>
+      </li>
+    }
+  </ul>
 }

@@ -27,6 +27,7 @@ pub view ProposalDialog(plant: PlantRow, partner: Partner, on.close) {
   }
 
   <dialog.Dialog class="proposal-dialog" aria-label="Propose this cross" on.close={on.close()}>
+    // allow(unchecked-edit): this adds a cross, and replaces nothing.
     <form on.submit={await send(form)}>
       <h2>"{plant.name} with {partner.name}"</h2>
       <KinNote kin={partner.kin}/>

@@ -44,6 +44,7 @@ pub view NextSeasonDialog(current: Season, on.close) {
   <dialog.Dialog aria-label="The next season" on.close={on.close()}>
     <form
       on.submit={
+        // allow(unchecked-edit): `ending` is a var, so a refresh doesn't change it.
         await Server.seasons.start_next(Seen.of(@ending.number), form)
         on.close()
       }

@@ -1,4 +1,4 @@
-.strip { display: flex; gap: 1px; min-width: 7rem; height: 0.6rem; border-radius: 1rem; overflow: hidden }
+.strip { display: inline-flex; gap: 1px; width: 100%; min-width: 7rem; height: 0.6rem; border-radius: 1rem; overflow: hidden }
 .strip > span { min-width: 2px; background: var(--tint) }
 
 .founder { display: inline-flex; align-items: center; gap: 0.4em; color: inherit; font-weight: 500; text-decoration: none }

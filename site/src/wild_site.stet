@@ -23,10 +23,11 @@ view SiteForm(founder_id: Int, saved: Note) {
       toasts.show("The site has been saved.", kind: :success)
     }
   >
-    <label>"Where it was collected" <textarea value={edit @draft}></textarea></label>
-    <footer>
-      <button>"Save the site"</button>
-      <small class="muted">"Only geneticists can see this."</small>
-    </footer>
+    <label>
+      "Where it was collected"
+      <textarea aria-label="Where it was collected" value={edit @draft}></textarea>
+      <small>"Only geneticists can see this."</small>
+    </label>
+    <button>"Save the site"</button>
   </form>
 }
