@@ -3,6 +3,8 @@ import fields
 import server/backend { User }
 import ./crosses { Terms }
 import ./garden { Garden, Named, Share }
+import ./genetics/ancestry { Pool }
+import ./genetics/balance
 import ./genetics/kinship { Kinships }
 import ./records { Cross, Parents }
 import ./state { State }
@@ -27,6 +29,8 @@ pub data CrossRow {
   explanation: Text,
   // What would keep a proposal out of the plan.
   obstacle: Text?,
+  // How many effective founders a proposal would add to the plan.
+  gain: F64,
   may_change: Bool,
 }
 
@@ -50,15 +54,17 @@ pub fn Kin.new(garden: Garden, edit kinships: Kinships, pair: Parents) -> Kin {
 
 export query list(user: User, db: State) -> List<CrossRow> {
   garden = Garden(db, user)
+  planned = garden.balance(garden.planned_pairs()).planned
   var kinships = Kinships(), rows = List<CrossRow>()
   for id, cross in garden.crosses {
-    rows.push(CrossRow(garden, id, cross, Kin(garden, edit kinships, cross.parents)))
+    rows.push(CrossRow(garden, id, cross, Kin(garden, edit kinships, cross.parents), planned))
   }
 
   rows
 }
 
-fn CrossRow.new(garden: Garden, id: Str, cross: Cross, kin: Kin) -> CrossRow {
+fn CrossRow.new(garden: Garden, id: Str, cross: Cross, kin: Kin, planned: Pool) -> CrossRow {
+  offspring = garden.pedigree.offspring(cross.parents)
   pair = cross.parents.both()
   CrossRow {
     id,
@@ -67,7 +73,7 @@ fn CrossRow.new(garden: Garden, id: Str, cross: Cross, kin: Kin) -> CrossRow {
     seed: garden.named(cross.parents.seed),
     pollen: garden.named(cross.parents.pollen),
     curators: people(garden, pair.map(plant => copy garden.plant(plant).curator_id)),
-    shares: garden.shares(garden.pedigree.offspring(cross.parents)),
+    shares: garden.shares(offspring),
     kin,
     proposer: garden.person(cross.proposer_id),
     proposed_at: cross.proposed_at,
@@ -76,6 +82,7 @@ fn CrossRow.new(garden: Garden, id: Str, cross: Cross, kin: Kin) -> CrossRow {
     is_pollinated: cross.is_pollinated,
     explanation: explain(garden, cross),
     obstacle: pair.filter_map(plant => garden.obstacle(plant)).first(),
+    gain: balance.gain(planned, offspring),
     may_change: pair.any(plant => garden.viewer.may_tend(garden.plant(plant))),
   }
 }

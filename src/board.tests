@@ -104,3 +104,13 @@ test "the download has the planned crosses, and no proposals" with test_tabs {
       == ["P2,P1,bo and ann,Full siblings,no,", "Ada,Bea,ann,,no,In May"]
   })
 }
+
+test "a proposal says what it would do for the plan" with test_tabs {
+  play(() => {
+    team = planted()
+    _ = (team.plan(p1, p2), team.ann.send(proposal(ada, dov)), team.ann.send(proposal(ada, p2)))
+    tab = team.bo.open_tab("/crosses")
+    expect tab.texts(css(".proposal .number")) == ["50%", "50%", "75%", "25%"]
+    expect tab.texts(css(".gain")) == ["+0.67", "−0.12"]
+  })
+}

@@ -4,7 +4,7 @@ import server/backend { User }
 import ./access
 import ./board { Kin }
 import ./garden { Garden, Share }
-import ./genetics/balance { effective_founders }
+import ./genetics/balance
 import ./genetics/kinship { Kinships }
 import ./plan { Chart }
 import ./records { Parents, PlantId }
@@ -17,7 +17,7 @@ pub data Partner {
   is_mine: Bool,
   shares: List<Share>,
   kin: Kin,
-  // How much this cross would add to the plan's effective founders. It may be negative.
+  // How much this cross would add to the plan's effective founders.
   gain: F64,
   obstacle: Text?,
   is_already_paired: Bool,
@@ -44,8 +44,7 @@ export query partners(user: User, db: State, id: PlantId) -> List<Partner> {
       is_mine,
       shares: garden.shares(garden.pedigree.ancestry(other)),
       kin: Kin(garden, edit kinships, pair),
-      gain: effective_founders(planned.plus(garden.pedigree.offspring(pair)))
-        - effective_founders(planned),
+      gain: balance.gain(planned, garden.pedigree.offspring(pair)),
       obstacle: garden.obstacle(other),
       is_already_paired: db.has_open_cross(pair)
         or db.has_open_cross(Parents { seed: other, pollen: id }),

@@ -6,7 +6,7 @@ import ../../src/board { CrossRow }
 import ../../src/crosses
 import ./call_off { CallOffButton }
 import ./layout { Shell }
-import ./pairs { KinNote, PairLinks }
+import ./pairs { Gain, KinNote, PairLinks }
 import ./shares { ShareList, Strip }
 import ./work_list
 
@@ -56,6 +56,7 @@ view Proposal(cross: CrossRow) {
     <Strip shares={cross.shares}/>
     <small><ShareList shares={cross.shares}/></small>
     <KinNote kin={cross.kin}/>
+    <small><Gain gain={cross.gain}/> " effective founders if it's agreed"</small>
     if not cross.note.is_blank() { <p class="note">"“{cross.note}”"</p> }
     if cross.obstacle is some(obstacle) { <p class="alert warning">{obstacle}</p> }
     <footer class="row">

@@ -26,3 +26,16 @@ pub view KinNote(kin: Kin) {
     }
   </span>
 }
+
+// A change in the number of effective founders.
+pub view Gain(gain: F64) {
+  amount = gain.abs().to_fixed(2)
+
+  if amount == "0.00" {
+    <span class="gain muted">{amount}</span>
+  } else if gain > 0.0 {
+    <strong class="gain success">"+{amount}"</strong>
+  } else {
+    <span class="gain danger">"−{amount}"</span>
+  }
+}

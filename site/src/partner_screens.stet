@@ -3,7 +3,7 @@ import extra/data_table { DataTable, column }
 import ../../src/matchmaking { Partner }
 import ../../src/plants { PlantRow }
 import ./layout { Shell }
-import ./pairs { KinNote }
+import ./pairs { Gain, KinNote }
 import ./proposal_dialog { ProposalDialog }
 import ./shares { ShareList, Strip }
 
@@ -43,7 +43,7 @@ view ChoosePartnerScreen(id: Int) at "/crosses/new/{id}" in Shell {
       if not @plant.is_mine {
         "{@plant.curator} looks after it, so these are your own plants. "
       }
-      "The best matches come first."
+      "The best matches come first. The more effective founders a cross adds, the more it evens out the plan."
     </p>
   </hgroup>
   <ShareList shares={@plant.shares}/>
@@ -96,16 +96,4 @@ view PartnerTable(partners: List<Partner>, has_room: Bool, on.choose: Int) {
       }
     }
   </DataTable>
-}
-
-view Gain(gain: F64) {
-  amount = gain.abs().to_fixed(2)
-
-  if amount == "0.00" {
-    <span class="gain muted">{amount}</span>
-  } else if gain > 0.0 {
-    <strong class="gain success">"+{amount}"</strong>
-  } else {
-    <span class="gain danger">"−{amount}"</span>
-  }
 }

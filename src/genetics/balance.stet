@@ -53,6 +53,11 @@ pub fn effective_founders(pool: Pool) -> F64 {
   1.0 / shares.sum(share => share * share)
 }
 
+// How many effective founders one more cross would add. It may be negative.
+pub fn gain(planned: Pool, offspring: Ancestry) -> F64 {
+  effective_founders(planned.plus(offspring)) - effective_founders(planned)
+}
+
 // How much of its even share a founder lacks, from 0 to 1.
 pub fn Balance.neglect(self, founder: PlantId) -> F64 {
   if @planned.size == 0 { return 1.0 }
