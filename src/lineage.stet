@@ -35,26 +35,25 @@ export query of_plant(user: User, db: State, id: PlantId) -> Lineage {
     plant: PlantRow(garden, id),
     note: plant.note,
     inbreeding_percent: 100.0 * (inbreeding else 0.0),
-    tree: forebears(garden, id, 1),
+    tree: forebears(garden, id),
     offspring: children.keys().map(child => PlantRow(garden, child)),
     carriers: carriers(garden, id),
     may_edit: garden.viewer.is_geneticist,
   }
 }
 
-fn forebears(garden: Garden, id: PlantId, slot: Int) -> List<Forebear> {
-  require slot >= 1
-  claim terminates
-
-  if slot > last_slot { return [] }
-  parents = garden.pedigree.parents(id)
-  shares = garden.shares(garden.pedigree.ancestry(id))
-  var tree: List<Forebear> = [
-    Forebear { slot, plant: garden.named(id), shares, is_founder: parents is none },
-  ]
-  if parents is some(known) {
-    tree += forebears(garden, known.seed, 2 * slot)
-    tree += forebears(garden, known.pollen, 2 * slot + 1)
+fn forebears(garden: Garden, root: PlantId) -> List<Forebear> {
+  var in_slot = Map<Int, PlantId>(), tree = List<Forebear>()
+  in_slot[1] = root
+  for slot in 1..=last_slot {
+    id = in_slot.get(slot) else continue
+    parents = garden.pedigree.parents(id)
+    shares = garden.shares(garden.pedigree.ancestry(id))
+    tree.push(Forebear { slot, plant: garden.named(id), shares, is_founder: parents is none })
+    if parents is some(known) {
+      in_slot[2 * slot] = known.seed
+      in_slot[2 * slot + 1] = known.pollen
+    }
   }
 
   tree
