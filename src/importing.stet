@@ -18,26 +18,36 @@ export mutation add_sheet(_: Staff, edit db: State, edit tx: Tx, sheet: Text) ->
     fail calls.invalid("There are no plants under the headings.")
   }
 
-  // A row may come before its parents' rows, so the parents are filled in afterward.
-  var ids = List<PlantId>()
+  // A row may come before its parents' rows, so they all get their ids first.
+  var new_ids = NewIds()
   for row in rows {
-    plant = row.plant(row.curator_id(db, tx))
-    if db.plant_named(plant.name) is not none {
-      fail row.refusal("another plant is already called {plant.name}")
+    name = row.name()
+    if find_plant(db, new_ids, name) is not none {
+      fail row.refusal("another plant is already called {name}")
     }
 
-    id = db.new_plant_id()
-    db.plants.insert(id, plant)
-    ids.push(id)
+    new_ids[unicode.name_key(name)] = db.new_plant_id()
   }
 
-  for i, row in rows {
-    parents = row.parents(db)
-    _ = db.plants.update(ids[i], plant => { plant.parents = parents })
+  for i, id in new_ids.values() {
+    // The plants that were already recorded stay as they were.
+    invariant every other: PlantId {
+      if (old db).plants.row(other) is some(plant) { db.plants.row(other) == plant }
+    }
+
+    row = rows[i]
+    db.plants.insert(id, row.plant(row.parents(db, new_ids), row.curator_id(db, tx)))
   }
 
   studbook.check_pedigree(db)
   rows.size
+}
+
+// The ids of the plants that are being added, by their names' keys, in the order of their rows.
+type NewIds = Map<Text, PlantId>
+
+fn find_plant(db: State, new_ids: NewIds, name: Str) -> PlantId? {
+  new_ids.get(unicode.name_key(name)) else db.plant_named(name)
 }
 
 // Without the parents' columns, every plant would be taken for a founder.
@@ -68,9 +78,14 @@ fn Row.refusal(self, reason: Str) -> CallError {
   calls.invalid("On line {@line}, {reason}. Nothing was imported.")
 }
 
-fn Row.plant(self, curator_id: Str) -> Plant {
+fn Row.name(self) -> PlantName {
+  PlantName.of(@cell("name")) else fail @refusal("the name needs 1 to 40 characters")
+}
+
+fn Row.plant(self, parents: Parents?, curator_id: Str) -> Plant {
   Plant {
-    name: PlantName.of(@cell("name")) else fail @refusal("the name needs 1 to 40 characters"),
+    name: @name(),
+    parents,
     curator_id,
     place: Place.of(@cell("place")) else fail @refusal("the place is over 60 characters"),
     note: Note.of(@cell("note")) else fail @refusal("the note is over 500 characters"),
@@ -107,13 +122,16 @@ fn Row.curator_id(self, db: State, tx: Tx) -> Text {
   }
 }
 
-fn Row.parents(self, db: State) -> Parents? {
+fn Row.parents(self, db: State, new_ids: NewIds) -> Parents? {
   if @cell("seed parent").is_empty() and @cell("pollen parent").is_empty() { return none }
-  Parents { seed: @parent(db, "seed parent"), pollen: @parent(db, "pollen parent") }
+  Parents {
+    seed: @parent(db, new_ids, "seed parent"),
+    pollen: @parent(db, new_ids, "pollen parent"),
+  }
 }
 
-fn Row.parent(self, db: State, column: Str) -> PlantId {
+fn Row.parent(self, db: State, new_ids: NewIds, column: Str) -> PlantId {
   name = @cell(column)
   if name.is_empty() { fail @refusal("the {column} is missing") }
-  db.plant_named(name) else fail @refusal("there's no plant called {name}")
+  find_plant(db, new_ids, name) else fail @refusal("there's no plant called {name}")
 }

@@ -73,11 +73,27 @@ export mutation mark_dead(user: User, edit db: State, id: PlantId, seen_planned:
 
   ending = Ending { by: user.id, reason: "{plant.name} has died." }
   for cross_id in db.crosses.all_with_key(it => it.season, db.season).keys() {
+    invariant every other: Text {
+      db.crosses.row(other) == (old db).crosses.row(other)
+        or ((old db).crosses.row(other) is some(was)
+          and db.crosses.row(other) is some(now)
+          and was.season == db.season
+          and was.parents.has(id)
+          and is_only_called_off(was, now))
+    }
+
     cross = db.crosses.get(cross_id) else continue
     if cross.parents.has(id) and not cross.is_called_off() and not cross.is_pollinated {
       db.crosses.put(cross_id, Cross { ..cross, stage: :called_off(ending) })
     }
   }
+}
+
+spec fn is_only_called_off(was: Cross, now: Cross) -> Bool {
+  now.is_called_off()
+    and (now.season, now.parents) == (was.season, was.parents)
+    and now.seed_agreed_by == was.seed_agreed_by
+    and now.pollen_agreed_by == was.pollen_agreed_by
 }
 
 // Its crosses aren't brought back, since their places may have gone to others.
