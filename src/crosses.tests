@@ -1,8 +1,9 @@
 // These call the server directly, as anyone could.
 import calls { Edit }
 import tasks
-import server/scenarios { anonymous, kill, start }
+import server/scenarios { TestClient, anonymous, kill, start }
 import ./account { joined }
+import ./board
 import ./main { play }
 import ./people { invited }
 import ./plants
@@ -149,5 +150,54 @@ test "an agreement is saved once, through a crash, a failing disk and a restart"
     kill()
     start([])
     expect team.planned_counts() == [1, 0, 1, 0, 0, 0, 0]
+  })
+}
+
+// ## Any sequence of steps
+
+// Two founders are Ann's and two are Bo's.
+type FounderId = Int where ada <= it <= dov
+type SmallLimit = Int where 0 <= it <= 2
+
+type Step =
+  | propose(FounderId, FounderId)
+  | agree_to_all
+  | call_off_oldest
+  | set_limit(FounderId, SmallLimit)
+  | mark_dead(FounderId)
+
+fn take_step(curator: TestClient, step: Step) {
+  rows = curator.send(Server.plants.list())
+  open = curator.send(Server.board.list()).filter(cross => cross.status is not :called_off)
+  match step {
+    :propose(seed, pollen) => _ = curator.send(proposal(seed, pollen))
+    :agree_to_all => for cross in open.filter(it => it.status is :awaiting_you) {
+      curator.send(agreement(cross.terms))
+    }
+    :call_off_oldest => if open.first() is some(cross) { curator.send(withdrawal(cross.terms)) }
+    :set_limit(id, limit) =>
+      _ = curator.send(Server.plants.set_limit(id, Edit.of(rows[id - 1].limit, limit)))
+    :mark_dead(id) => curator.send(Server.plants.mark_dead(id, Seen.of(rows[id - 1].planned)))
+  }
+}
+
+// The rules count a plant's crosses by an index. This counts the ones that a curator is shown.
+test "no plant is ever shown in more crosses than it can bear" (steps: List<(Bool, Step)>) {
+  set_time_limit(5m)
+  play(() => {
+    team = planted()
+    for id in [ada, cai] { team.set_limit(id, 1) }
+    for partner in [cai, dov] { _ = team.ann.send(proposal(ada, partner)) }
+    for (is_ann, step) in steps {
+      take_step(if is_ann { team.ann } else { team.bo }, step) catch refusal {
+        expect refusal.kind is :invalid | :forbidden
+      }
+
+      planned = team.ann.send(Server.board.list()).filter(cross => cross.status is :planned)
+      for plant in team.ann.send(Server.plants.list()) {
+        count = planned.count(cross => cross.seed.id == plant.id or cross.pollen.id == plant.id)
+        expect count == plant.planned and count <= if plant.is_living { plant.limit } else { 0 }
+      }
+    }
   })
 }
