@@ -19,16 +19,21 @@ pub data UnusedPlant {
 
 pub UnusedPlant is fields.Fields
 
+// Everyone's first screen reloads this list after each change, so it has to stay small.
+const most_listed = 50
+
 // The most needed come first. In a tie, as when the plan is empty, the rarest come first.
 export query list(user: User, db: State) -> List<UnusedPlant> {
   garden = Garden(db, user)
   balance = garden.balance(garden.planned_pairs())
-  garden.living()
+  var ranked = garden.living()
     .filter(id => garden.planned_count(id) == 0)
     .sorted_by(id => sort_key(balance.commonness(garden.pedigree.ancestry(id))))
     .map(id => UnusedPlant(garden, balance, id))
     .filter(plant => not plant.carries.is_empty())
     .sorted_by(plant => -sort_key(plant.need))
+  ranked.truncate(most_listed)
+  ranked
 }
 
 // Two sums that differ only by the order of their terms have to tie.
