@@ -27,11 +27,6 @@ view ErrorPage(error: CallError) at else in Doorway {
     <Welcome/>
   } else {
     <h1>{error.message}</h1>
-    <div class="row">
-      <a class="button" href="/">"Go to the plan"</a>
-      if error.kind is :forbidden {
-        <button class="ghost" on.click={Server.sign_out("/")}>"Sign out"</button>
-      }
-    </div>
+    <a href="/">"Go to the plan"</a>
   }
 }

@@ -17,7 +17,7 @@ li { display: grid; grid-column: 1 / -1; grid-template-columns: subgrid; align-i
 
 @media (max-width: 42rem) {
   .share small { display: block; line-height: 1 }
-  li:has(.was) { min-height: 2.75rem }
+  li:has(.was) { min-height: 2.4rem }
 }
 
 @media (prefers-reduced-motion: reduce) {
