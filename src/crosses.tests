@@ -113,6 +113,8 @@ test "when a plant changes hands, its new curator has to agree" {
     (team, (cy, cy_id)) = (planted(), invited("cy"))
     terms = team.ann.send(proposal(ada, cai))
     team.correct(ada, founder("Ada", cy_id))
+    shown = cy.send(Server.board.list())
+    expect shown[0].status is :awaiting_you and shown[0].explanation == "Waiting for cy and bo"
     team.bo.send(agreement(terms))
     expect team.ann.send(agreement(terms)) fails e and e.kind is :forbidden
     expect team.planned_counts()[0] == 0

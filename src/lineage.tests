@@ -13,6 +13,8 @@ test "a plant's page has its founders, its inbreeding and its family tree" with 
     tab = team.bo.open_tab("/plants/{inbred}")
     expect tab.texts(css(".share-list a")) == ["Ada", "Bea", "Cai"]
     expect tab.texts(css(".share-list .number")) == ["37.5%", "37.5%", "25%"]
+    cai_stripe = css(".tree > .branch > .forebear .strip > :nth-child(3)")
+    expect tab.attribute(cai_stripe, "style")?.contains("width: 25%") == true
     expect tab.texts(css(".inbreeding")) == ["12.5%"]
     expect tab.texts(css(".forebear strong"))
       == ["R", "Q", "P1", "Ada", "Bea", "Cai", "P2", "Ada", "Bea"]

@@ -2,6 +2,7 @@ import test_tabs { css, open_tab }
 import server/scenarios
 import ./account { sign_in_by_form }
 import ./main { play }
+import ./people { invited }
 import ./test_garden { ada, bea, cai, dov, p1, planted, proposal }
 import ./crosses
 import ./board
@@ -94,5 +95,21 @@ test "a limit can be lowered to the crosses that are planned, and no further" wi
     expect team.set_limit(ada, 1) fails e
       and e.message == "Ada is already in 2 planned crosses. Call one off first."
     team.set_limit(ada, 2)
+  })
+}
+
+test "the list has each plant's crosses and limit, and can leave out the dead"
+    with scenarios, test_tabs {
+  play(() => {
+    team = planted()
+    team.set_limit(bea, 2)
+    _ = team.plan(ada, cai)
+    team.bo.send(Server.plants.mark_dead(dov, Seen.of(0)))
+    tab = invited("cy").0.open_tab("/plants")
+    expect tab.texts(css("td:nth-child(4)")) == ["ann", "ann", "bo", "bo", "ann", "bo", "ann"]
+    expect tab.texts(css("td:nth-child(6)")) == ["1", "0", "1", "0", "0", "0", "0"]
+    expect tab.texts(css("td:nth-child(7)")) == ["3", "2", "3", "Dead", "3", "3", "3"]
+    tab.click("Living")
+    expect tab.texts(css("td a")) == ["Ada", "Bea", "Cai", "P1", "P2", "Q"]
   })
 }

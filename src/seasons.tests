@@ -88,3 +88,15 @@ test "a curator can't change the settings or end the season" with test_tabs {
       and e.kind is :forbidden
   })
 }
+
+test "a season's record says which crosses were pollinated" with test_tabs {
+  play(() => {
+    team = planted()
+    team.ann.send(Server.crosses.set_pollinated(team.plan(q, dov).id, true))
+    _ = team.plan(ada, cai)
+    tab = team.bo.open_tab("/seasons")
+    tab.click(css("summary"))
+    expect tab.texts(css("details li > div")) == ["Q × Dov", "Ada × Cai"]
+    expect tab.texts(css("details li")).map(it => it.contains("Pollinated")) == [true, false]
+  })
+}
