@@ -33,3 +33,34 @@ The brief leaves these open. Each says what the app does today.
 - Each cross takes exactly half its ancestry from each parent.
 - Every planned cross counts equally, and a proposal doesn't count at all.
 - The chart has every founder, including those with no share.
+
+## Other rules that you'd notice
+
+### Crosses
+- Proposing a cross is agreeing to it, so one between a curator's own plants is planned at once.
+- A proposal doesn't hold a place. It's refused if either plant is already full, and waits if one fills up later.
+- A seed parent and a pollen parent have one cross a season, unless it's called off. The reverse cross is a different one.
+- When a plant changes hands, its old curator's agreement to a proposal stops counting. Its planned crosses stay.
+- If a cross has been planned, or its flag has changed, since someone saw it, they're asked to decide again.
+- A pollinated cross can't be called off until its tick is removed.
+- A plant's death calls off its proposals and its unpollinated crosses. Undoing the death doesn't bring them back.
+
+### The chart and the suggestions
+- A founder is fading below half of an even share, and dominant above twice an even share. With no share it's missing, or lost if no living plant carries it.
+- Effective founders is 1 divided by the sum of the squared shares.
+- A plant is unused if it's living and in no planned cross. The 50 most needed are listed. Its need is the sum of its founders' percentages, each weighted by how much of an even share that founder lacks. In a tie, the plant whose founders are rarest among the living comes first.
+- Partners with room come first, then those that aren't flagged, and then those that add the most effective founders.
+- The preview of proposals takes the oldest first, and skips those that wouldn't fit.
+- Founders are taken to be unrelated and not inbred.
+
+### The studbook
+- No two plants have the same name, whatever its case. A pedigree is at most 40 generations deep.
+- A new plant's limit is 0 until someone sets it, and a limit is at most 999.
+- A plant can only be deleted if it has no offspring and has never been in a proposal.
+- An import only adds plants, and adds none if any row is refused.
+- Someone who is disabled keeps their plants until a geneticist gives them to someone else.
+
+### Seasons
+- There's always one season being planned. A geneticist ends it by starting the next, and its proposals lapse.
+- Every limit then goes back to 0, unless the geneticist keeps them.
+- An earlier season's chart follows today's studbook, so it shows corrected parents and founders that have since been lost.
