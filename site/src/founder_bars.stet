@@ -29,7 +29,7 @@ pub view FounderBars(chart: Chart, before: Chart? = none) {
     </ul>
     <small class="muted legend">
       "The dashed line is an even share, {percent(chart.even_percent)}. "
-      "A founder is fading below half of that, and dominant above twice that."
+      "A founder is fading below half an even share, and dominant above double."
       if before is not none { " The thin bars are the plan as it stands." }
     </small>
   </div>
