@@ -3,13 +3,13 @@ import server/access_test { Customer }
 import server/scenarios { anonymous }
 import server/two_worlds
 import ./account { joined, signed_in }
+import ./crosses
+import ./importing
 import ./main { play }
 import ./people { invited }
-import ./test_garden { agreement, bred, founder, proposal, withdrawal }
-import ./studbook
 import ./plants
-import ./importing
-import ./crosses
+import ./studbook
+import ./test_garden { agreement, bred, founder, proposal, withdrawal }
 
 // This finds each export by itself. The curators share one studbook and one plan, so it mostly
 // shows that visitors, newcomers and leavers are kept out, and that curators can't act as
@@ -35,8 +35,7 @@ test "each route keeps users apart" with scenarios {
 }
 
 // The test above lets a `:shared` route send anything. This one plays a scene twice, changing only
-// a secret, and fails if any route then sends an outsider something different. Copy it for each
-// thing that your app hides, such as a private title or a bid.
+// a secret, and fails if any route then sends an outsider something different.
 test "only a geneticist can tell what a member's email address is" with scenarios {
   set_time_limit(5m)
   two_worlds.run(play, worlds => {

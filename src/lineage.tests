@@ -1,8 +1,8 @@
 import test_tabs { css }
 import server/scenarios
 import ./main { play }
-import ./test_garden { ada, bred, p2, planted, q }
 import ./studbook
+import ./test_garden { ada, bred, p2, planted, q }
 
 with scenarios
 

@@ -1,11 +1,11 @@
 import test_tabs { css, open_tab }
 import server/scenarios
 import ./account { sign_in_by_form }
+import ./board
+import ./crosses
 import ./main { play }
 import ./people { invited }
 import ./test_garden { ada, bea, cai, dov, p1, planted, proposal }
-import ./crosses
-import ./board
 
 test "a new studbook is empty, and signing out clears every tab" with scenarios, test_tabs {
   play(() => {

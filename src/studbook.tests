@@ -1,8 +1,8 @@
 import test_tabs { css }
 import server/scenarios
 import ./main { play }
-import ./test_garden { ada, bea, bred, dov, founder, p1, planted, q }
 import ./people
+import ./test_garden { ada, bea, bred, dov, founder, p1, planted, q }
 
 with scenarios
 

@@ -7,9 +7,9 @@ import server/scenarios { TestClient }
 import ./account { signed_in }
 import ./crosses { Terms }
 import ./people { invited }
+import ./plants
 import ./records { Limit, Note, Parents, PlantId, PlantName }
 import ./studbook { Entry }
-import ./plants
 
 pub const ada = 1
 pub const bea = 2
