@@ -26,6 +26,8 @@ The brief leaves these open. Each says what the app does today.
 - No plant is in more planned crosses than it can bear this season, even if agreements arrive at the same moment or its limit is lowered.
 - A dead plant's cross never enters the plan.
 - A cross keeps the two plants that it was proposed with, so nobody's agreement is moved to another pair.
+- A cross only leaves the plan by being called off, and it never changes after that. The pair can be proposed again, which takes two new agreements.
+- A pollinated cross can't be called off until its tick is removed.
 - Once a season has ended, its crosses don't change.
 
 ### Ancestry
@@ -42,7 +44,6 @@ The brief leaves these open. Each says what the app does today.
 - A seed parent and a pollen parent have one cross a season, unless it's called off. The reverse cross is a different one.
 - When a plant changes hands, its old curator's agreement to a proposal stops counting. Its planned crosses stay.
 - If a cross has been planned, or its flag has changed, since someone saw it, they're asked to decide again.
-- A pollinated cross can't be called off until its tick is removed.
 - A plant's death calls off its proposals and its unpollinated crosses. Undoing the death doesn't bring them back.
 
 ### The chart and the suggestions

@@ -91,6 +91,7 @@ export mutation mark_dead(user: User, edit db: State, id: PlantId, seen_planned:
 
 spec fn is_only_called_off(was: Cross, now: Cross) -> Bool {
   now.is_called_off()
+    and not (was.is_called_off() or was.is_pollinated)
     and (now.season, now.parents) == (was.season, was.parents)
     and now.seed_agreed_by == was.seed_agreed_by
     and now.pollen_agreed_by == was.pollen_agreed_by

@@ -113,6 +113,24 @@ fn keeps_history(before: State, after: State) -> Bool {
     })
 }
 
+// A cross keeps both agreements when it leaves the plan, so they mustn't be able to bring it back.
+fn moves_only_forward(before: State, after: State) -> Bool {
+  after.crosses.all_changes(before.crosses, (_, old_cross, new_cross) => {
+    was = old_cross else return true
+    match was.stage {
+      :proposed => true
+      :planned => new_cross?.stage != :proposed
+      :called_off(_) => false
+    }
+  })
+}
+
+fn keeps_pollinated_crosses(before: State, after: State) -> Bool {
+  after.crosses.all_changes(before.crosses, (_, was, cross) => {
+    was?.is_pollinated != true or cross?.stage == :planned
+  })
+}
+
 fn crossed_plants_exist(before: State, after: State) -> Bool {
   after.crosses.all_new_values(
     before.crosses,

@@ -160,6 +160,16 @@ pub State is saved_state.Stored {
     )
     proved require kept_history
 
+    kept_stages = tx.keeps_rule(
+      "a cross only leaves the plan by being called off, which is final",
+      moves_only_forward(before, after),
+    )
+    proved require kept_stages
+
+    kept_pollinated =
+      tx.keeps_rule("a pollinated cross stays in the plan", keeps_pollinated_crosses(before, after))
+    proved require kept_pollinated
+
     kept_seasons = tx.keeps_rule(
       "only a geneticist changes the settings or the season",
       keeps_seasons(before, after, caller),

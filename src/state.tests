@@ -1,5 +1,6 @@
 // These tests break each rule on purpose. The mutations never do, so nothing else would notice if a
 // rule were weakened or removed.
+import ./records { Ending }
 
 // Ann looks after plant 1, and Bo after plants 2 and 3. Gwen is the geneticist.
 fn sample_state() -> State {
@@ -121,6 +122,54 @@ test "limits" {
   db = with_proposals()
   db.force_into_plan("second", "bo", "ann")
   expect broken_by("bo", db, it => it.force_into_plan("first", "ann", "bo")) == rule
+}
+
+fn with_planned_cross() -> State {
+  var db = with_proposals()
+  db.force_into_plan("first", "ann", "bo")
+  db
+}
+
+fn State.call_off(edit self, id: Str, by: Str) {
+  @change_cross(id, it => {
+    it = Cross { ..it, stage: :called_off(Ending { by, reason: "" }), is_pollinated: false }
+  })
+}
+
+fn State.tick(edit self, id: Str, is_pollinated: Bool) {
+  @change_cross(id, it => { it.is_pollinated = is_pollinated })
+}
+
+test "calling off" {
+  rule = "a cross only leaves the plan by being called off, which is final"
+  user = each("ann", "bo", "gwen")
+  var db = with_planned_cross()
+  expect broken_by(user, db, it => it.call_off(each("first", "second"), user)) is none
+  expect broken_by(user, db, it => it.crosses.put("first", proposal(1, 2))) == rule
+
+  db.call_off("first", "bo")
+  expect broken_by(user, db, it => it.force_into_plan("first", "ann", "bo")) == rule
+  expect broken_by(user, db, it => it.crosses.put("first", proposal(1, 2))) == rule
+  expect broken_by(user, db, it => it.call_off("first", "ann")) == rule
+  expect broken_by("ann", db, it => it.crosses.put("again", proposal(1, 2))) is none
+}
+
+test "a called-off cross's agreements can't be copied to a new one" {
+  var db = with_planned_cross()
+  planned = db.crosses.get("first") else panic("it was just planned")
+  db.call_off("first", "bo")
+  expect broken_by("ann", db, it => it.crosses.put("again", planned))
+    == "nobody agrees for someone else's plant"
+}
+
+test "pollinated crosses" {
+  user = each("ann", "bo", "gwen")
+  var db = with_planned_cross()
+  expect broken_by(user, db, it => it.tick("first", true)) is none
+  db.tick("first", true)
+  expect broken_by(user, db, it => it.tick("first", false)) is none
+  expect broken_by(user, db, it => it.call_off("first", user))
+    == "a pollinated cross stays in the plan"
 }
 
 test "other people's crosses" {
