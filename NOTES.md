@@ -8,6 +8,7 @@ The brief leaves these open. Each says what the app does today.
 - **When is a founder neglected?** When it has less than an even share of the planned offspring. The even share is divided among the founders that a living plant or a planned cross still carries.
 - **May a plant be crossed with itself?** Not in the plan. A plant that came from selfing can be recorded, with the same plant as both parents.
 - **What if only one parent is known?** The plant can't be recorded that way. It's either a founder or has both parents in the studbook.
+- **What if a dead plant's cross was ticked by mistake?** The tick can't be removed while the plant is dead. Its curator or a geneticist undoes the death, removes the tick and records the death again, which calls the cross off. Having the tick's removal call it off would be quicker, but a stray click couldn't be undone.
 
 ## Rules that always hold
 
@@ -24,7 +25,7 @@ The brief leaves these open. Each says what the app does today.
 ### The plan
 - A cross enters the plan only when both plants' curators agree.
 - No plant is in more planned crosses than it can bear this season, even if agreements arrive at the same moment or its limit is lowered.
-- A dead plant's cross never enters the plan.
+- A dead plant's cross never enters the plan, and a dead plant is left with no proposal and no unpollinated cross this season.
 - A cross keeps the two plants that it was proposed with, so nobody's agreement is moved to another pair.
 - A cross only leaves the plan by being called off, and it never changes after that. The pair can be proposed again, which takes two new agreements.
 - A pollinated cross can't be called off until its tick is removed.

@@ -57,7 +57,20 @@ export mutation call_off(user: User, edit db: State, seen: Seen<Terms>, reason: 
 export mutation set_pollinated(user: User, edit db: State, id: Text, is_pollinated: Bool) {
   cross = open_cross(db, user, id)
   if not cross.is_planned() { fail calls.invalid("That cross hasn't been agreed yet.") }
+  if not is_pollinated {
+    check_may_untick(access.plant(db, cross.parents.seed))
+    check_may_untick(access.plant(db, cross.parents.pollen))
+  }
+
   db.crosses.put(id, Cross { ..cross, is_pollinated })
+}
+
+// Without its tick, a dead plant's cross would count in the chart, though it could never be made.
+fn check_may_untick(plant: Plant) {
+  if plant.is_living { return }
+  fail calls.invalid(
+    "{plant.name} has died. To remove this tick, undo its death first, and then record it again."
+  )
 }
 
 fn cross_to_decide(db: State, user: User, seen: Seen<Terms>) -> Cross {

@@ -72,7 +72,14 @@ export mutation mark_dead(user: User, edit db: State, id: PlantId, seen_planned:
   db.plants.put(id, Plant { ..plant, is_living: false })
 
   ending = Ending { by: user.id, reason: "{plant.name} has died." }
-  for cross_id in db.crosses.all_with_key(it => it.season, db.season).keys() {
+  cross_ids = db.crosses.all_with_key(it => it.season, db.season).keys()
+  for done, cross_id in cross_ids {
+    invariant every i in 0..done {
+      if db.crosses.row(cross_ids[i]) is some(now) and now.parents.has(id) {
+        now.is_called_off() or now.is_pollinated
+      }
+    }
+
     invariant every other: Text {
       db.crosses.row(other) == (old db).crosses.row(other)
         or ((old db).crosses.row(other) is some(was)

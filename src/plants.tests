@@ -70,6 +70,24 @@ test "a death calls off the plant's crosses, unless they've been pollinated"
   })
 }
 
+test "a dead plant's cross keeps its tick, unless the death is undone" with scenarios, test_tabs {
+  play(() => {
+    team = planted()
+    team.ann.send(Server.crosses.set_pollinated(team.plan(ada, cai).id, true))
+    (dead, name) = each((ada, "Ada"), (cai, "Cai"))
+    team.geneticist.send(Server.plants.mark_dead(dead, Seen.of(1)))
+    (tab, tick) = (team.ann.open_tab("/crosses"), "Ada × Cai has been pollinated")
+    tab.click(tick)
+    expect tab.is_checked(tick)
+    expect tab.has_text(css("#notices"), "{name} has died. To remove this tick")
+
+    team.geneticist.send(Server.plants.mark_living(dead))
+    tab.click(tick)
+    team.geneticist.send(Server.plants.mark_dead(dead, Seen.of(1)))
+    expect team.planned_counts() == [0, 0, 0, 0, 0, 0, 0]
+  })
+}
+
 test "a founder is lost with its last carrier, and a mistake can be undone"
     with scenarios, test_tabs {
   play(() => {

@@ -131,6 +131,39 @@ fn keeps_pollinated_crosses(before: State, after: State) -> Bool {
   })
 }
 
+// This could be broken by a death, or by a change to a cross whose plant has already died.
+fn leaves_nothing_pending_for_the_dead(before: State, after: State) -> Bool {
+  pending_are_living = after.crosses.all_changes(before.crosses, (_, _, new_cross) => {
+    cross = new_cross else return true
+    not is_pending(cross)
+      or (after.is_living(cross.parents.seed) and after.is_living(cross.parents.pollen))
+  })
+
+  deaths_leave_none = after.plants.all_changes(before.plants, (id, was, plant) => {
+    has_just_died = was?.is_living == true and plant?.is_living == false
+    not (has_just_died and after.has_pending_cross(id))
+  })
+
+  pending_are_living and deaths_leave_none
+}
+
+fn is_pending(cross: Cross) -> Bool {
+  cross.stage is :proposed or (cross.stage is :planned and not cross.is_pollinated)
+}
+
+fn State.is_living(self, id: PlantId) -> Bool { @plants.get(id)?.is_living == true }
+
+fn State.has_pending_cross(self, id: PlantId) -> Bool {
+  claim result == any key: Text {
+    @crosses.row(key) is some(cross)
+      and cross.season == @season
+      and (cross.parents.seed == id or cross.parents.pollen == id)
+      and is_pending(cross)
+  }
+
+  @crosses_in(@season).any((_, cross) => cross.parents.has(id) and is_pending(cross))
+}
+
 fn crossed_plants_exist(before: State, after: State) -> Bool {
   after.crosses.all_new_values(
     before.crosses,

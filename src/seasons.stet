@@ -4,7 +4,7 @@ import server/backend { Staff, User }
 import ./access
 import ./garden { Garden }
 import ./plan { Chart }
-import ./records { Closeness, SeasonName, Settings, Species }
+import ./records { Closeness, PlantId, SeasonName, Settings, Species }
 import ./state { State }
 
 // The settings as the page has them.
@@ -39,6 +39,10 @@ export mutation start_next(
   db.settings.season_name = name
   if keeps_limits { return }
   for id in db.plants.all().keys() {
+    invariant every other: PlantId {
+      db.plants.row(other)?.is_living == (old db).plants.row(other)?.is_living
+    }
+
     if db.planned_count(id) > 0 { panic("a new season has no crosses") }
     _ = db.plants.update(id, plant => { plant.limit = 0 })
   }

@@ -170,6 +170,12 @@ pub State is saved_state.Stored {
       tx.keeps_rule("a pollinated cross stays in the plan", keeps_pollinated_crosses(before, after))
     proved require kept_pollinated
 
+    kept_deaths = tx.keeps_rule(
+      "a dead plant is left with no proposal and no unpollinated cross",
+      leaves_nothing_pending_for_the_dead(before, after),
+    )
+    proved require kept_deaths
+
     kept_seasons = tx.keeps_rule(
       "only a geneticist changes the settings or the season",
       keeps_seasons(before, after, caller),

@@ -172,6 +172,32 @@ test "pollinated crosses" {
     == "a pollinated cross stays in the plan"
 }
 
+const deaths_rule = "a dead plant is left with no proposal and no unpollinated cross"
+
+fn State.mark_dead(edit self, id: PlantId) {
+  @change_plant(id, it => { it.is_living = false })
+}
+
+test "a death" {
+  var db = with_planned_cross()
+  expect broken_by("gwen", db, it => it.mark_dead(each(1, 2, 3))) == deaths_rule
+
+  last_season = State { ..with_planned_cross(), season: 2 }
+  db.tick("first", true)
+  db.call_off("second", "bo")
+  expect broken_by("gwen", each(db, last_season), it => it.mark_dead(1)) is none
+}
+
+test "a dead plant's crosses" {
+  var db = with_planned_cross()
+  db.tick("first", true)
+  db.call_off("second", "bo")
+  db.mark_dead(each(1, 2))
+  reverse = Cross { ..proposal(2, 1), seed_agreed_by: "bo" }
+  expect broken_by("bo", db, it => it.tick("first", false)) == deaths_rule
+  expect broken_by("bo", db, it => it.crosses.put("new", reverse)) == deaths_rule
+}
+
 test "other people's crosses" {
   rule = "only its curators or a geneticist change a cross"
   expect broken_by("cy", with_proposals(), db => db.change_cross("first", it => { it.note = "No" }))
