@@ -73,7 +73,18 @@ pub fn State.crosses_in(self, season: Int) -> Map<Text, Cross> {
 
 // The number of this season's planned crosses that a plant is in, as either parent.
 pub fn State.planned_count(self, id: PlantId) -> Int {
+  claim result == min(@planned_crosses_of(id).size(), 1 << 50)  // The store stops counting there.
+
   @crosses.count_by(it => it.planned, (@season, id))
+}
+
+// This reads the rows themselves, so it doesn't share a mistake in the index.
+pub spec fn State.planned_crosses_of(self, id: PlantId) -> SpecMap<Text, Cross> {
+  @crosses.contents().filter((_, cross) => {
+    cross.season == @season
+      and cross.stage is :planned
+      and (cross.parents.seed == id or cross.parents.pollen == id)
+  })
 }
 
 pub fn State.has_open_cross(self, parents: Parents) -> Bool {
@@ -186,6 +197,9 @@ pub State is saved_state.Stored {
   // These are also tested on all the saved rows when a new release starts.
   fn invariants(before: State, after: State, edit checks: saved_state.Checks) {
     checks.guard_rule("every plant traces back to founders", traces_to_founders(before, after))
-    checks.guard_rule("a cross's plants are in the studbook", crossed_plants_exist(before, after))
+
+    kept_crossed_plants =
+      checks.keeps_rule("a cross's plants are in the studbook", crossed_plants_exist(before, after))
+    proved require kept_crossed_plants
   }
 }
