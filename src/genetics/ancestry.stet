@@ -126,6 +126,10 @@ pub fn Pool.of(members: [Ancestry]) -> Pool {
 }
 
 pub fn Pool.plus(self, member: Ancestry) -> Pool {
+  // The newcomer counts for as much as each earlier member.
+  claim result.size == @size + 1
+  claim every id: PlantId { result.part(id) == @part(id) + member.part(id) }
+
   var parts = @parts
   add(edit parts, member.parts)
   Pool { parts, size: @size + 1 }

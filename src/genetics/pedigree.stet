@@ -1,6 +1,6 @@
 // The family tree of a collection, traced back to its founders.
 import ../records { Parents, PlantId }
-import ./ancestry { Ancestry, max_generation }
+import ./ancestry { Ancestry, max_generation, whole }
 
 // Each plant's parents. A founder has none.
 pub type Parentage = Map<PlantId, Parents?>
@@ -8,14 +8,62 @@ pub type Parentage = Map<PlantId, Parents?>
 // Why some plant can't be traced back to founders.
 pub type Flaw = missing_parent | own_ancestor | too_many_generations
 
-pub type Pedigree { parentage: Parentage, ancestries: Map<PlantId, Ancestry> = Map() }
+pub type Pedigree { pub readonly parentage: Parentage, ancestries: Map<PlantId, Ancestry> = Map() }
+  claim every id, ancestry in @ancestries { is_inherited(@parentage, @ancestries, id, ancestry) }
+  // No part of a plant is put down to anything but a founder, where the chart wouldn't show it.
+  claim every _, ancestry in @ancestries {
+    every id: PlantId { ancestry.part(id) == 0 or @parentage.get(id) is some(none) }
+  }
+
+// A founder is wholly itself, and any other plant has half of each of its recorded parents.
+spec fn is_inherited(
+  parentage: Parentage,
+  ancestries: Map<PlantId, Ancestry>,
+  id: PlantId,
+  ancestry: Ancestry,
+) -> Bool {
+  match parentage.get(id) {
+    none => false
+    some(none) => every founder: PlantId {
+      ancestry.part(founder) == if founder == id { whole } else { 0 }
+    }
+    some(some(parents)) => ancestries.get(parents.seed) is some(seed)
+      and ancestries.get(parents.pollen) is some(pollen)
+      and every founder: PlantId {
+        2 * ancestry.part(founder) == seed.part(founder) + pollen.part(founder)
+      }
+  }
+}
+
+// How many of a plant's parts come from this founder.
+pub spec fn Pedigree.part(self, id: PlantId, founder: PlantId) -> Int {
+  @ancestries.get(id)?.part(founder) else 0
+}
 
 // A plant may be listed before its parents, so each pass traces the plants that are ready.
 pub fn Pedigree.trace(parentage: Parentage) -> Pedigree {
+  // Every plant is traced, and from the parents that it was given.
+  claim if succeeds {
+    identical(result.parentage, parentage)
+      and every id, _ in parentage { result.ancestries.has(id) }
+  }
+
   var pedigree = Pedigree { parentage }, waiting = parentage.keys()
   while not waiting.is_empty() {
+    invariant identical(pedigree.parentage, parentage) and waiting.all_distinct(id => id)
+    invariant every id: PlantId {
+      waiting.has(id) == (parentage.has(id) and not pedigree.ancestries.has(id))
+    }
+
     var still_waiting = List<PlantId>()
-    for id in waiting {
+    for done, id in waiting {
+      invariant identical(pedigree.parentage, parentage)
+      invariant (still_waiting + waiting[done..]).all_distinct(other => other)
+      invariant every other: PlantId {
+        (still_waiting.has(other) or waiting[done..].has(other))
+          == (parentage.has(other) and not pedigree.ancestries.has(other))
+      }
+
       match pedigree.ancestry_if_ready(id) {
         some(found) => pedigree.ancestries[id] = found
         none => still_waiting.push(id)
@@ -30,6 +78,9 @@ pub fn Pedigree.trace(parentage: Parentage) -> Pedigree {
 }
 
 fn Pedigree.ancestry_if_ready(self, id: PlantId) -> Ancestry? {
+  proved require @parentage.has(id)
+  claim if succeeds and result is some(found) { is_inherited(@parentage, @ancestries, id, found) }
+
   parents = @parents(id) else return Ancestry.of_founder(id)
   if not (@parentage.has(parents.seed) and @parentage.has(parents.pollen)) {
     fail Flaw.missing_parent
@@ -48,13 +99,22 @@ pub fn flaw_in(parentage: Parentage) -> Flaw? {
 pub fn Pedigree.parents(self, id: PlantId) -> Parents? { try @parentage.get(id) }
 
 pub fn Pedigree.founders(self) -> List<PlantId> {
+  claim every id: PlantId { result.has(id) == (@parentage.get(id) is some(none)) }
+  claim result.all_distinct(id => id)
+
   @parentage.keys().filter(id => @parents(id) is none)
 }
 
 pub fn Pedigree.ancestry(self, id: PlantId) -> read Ancestry {
+  claim every founder: PlantId { result.part(founder) == @part(id, founder) }
+
   @ancestries.get(id) else panic("that plant isn't in the pedigree")
 }
 
 pub fn Pedigree.offspring(self, parents: Parents) -> Ancestry {
+  claim every founder: PlantId {
+    2 * result.part(founder) == @part(parents.seed, founder) + @part(parents.pollen, founder)
+  }
+
   Ancestry.of_cross(@ancestry(parents.seed), @ancestry(parents.pollen))
 }
