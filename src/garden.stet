@@ -21,15 +21,35 @@ pub type Garden {
   closeness: Closeness,
   names: Map<Text, UserName>,
 }
+  claim @founders.map(founder => founder.id) == @pedigree.founders()
+
+// Whether it has the saved plants and their parents, and just this season's crosses.
+pub spec fn Garden.mirrors(self, db: State) -> Bool {
+  has_plants = every id: PlantId {
+    @plants.get(id) == db.plants.row(id)
+      and @pedigree.parentage.get(id) == db.plants.row(id).map(plant => plant.parents)
+  }
+
+  has_crosses = every id: Text {
+    saved = db.crosses.row(id)
+    @crosses.get(id) == if saved?.season == db.season { saved } else { none }
+  }
+
+  has_plants and has_crosses and @closeness == db.settings.closeness
+}
 
 // Refuses anyone who hasn't been let in.
 pub fn Garden.new(db: State, user: User) -> Garden {
+  claim if succeeds { result.mirrors(db) }
+
   viewer = access.viewer(user)
   plants = db.plants.all().to_map()
   pedigree = Pedigree.trace(db.parentage()) catch _ { panic("an invariant keeps it traceable") }
   founder_ids = pedigree.founders()
   var founders = List<Founder>()
   for i, id in founder_ids {
+    invariant founders.map(founder => founder.id) == founder_ids[..i]
+
     hue = (first_hue + 360 * i / founder_ids.size) % 360
     founders.push(Founder { id, name: access.plant(db, id).name, hue })
   }
@@ -61,7 +81,12 @@ pub fn Garden.plant(self, id: PlantId) -> read Plant {
   @plants.get(id) else fail access.no_such_plant()
 }
 
-pub fn Garden.living(self) -> List<PlantId> { @plants.filter((_, plant) => plant.is_living).keys() }
+pub fn Garden.living(self) -> List<PlantId> {
+  claim every id: PlantId { result.has(id) == (@plants.get(id)?.is_living == true) }
+  claim result.all_distinct(id => id)
+
+  @plants.filter((_, plant) => plant.is_living).keys()
+}
 
 pub fn Garden.named(self, id: PlantId) -> Named { Named { id, name: @plant(id).name } }
 
@@ -96,6 +121,19 @@ pub fn Garden.planned_pairs(self) -> List<Parents> {
 
 // Where the founders would stand if these were the planned crosses.
 pub fn Garden.balance(self, pairs: [Parents]) -> Balance {
+  claim result.planned.size == pairs.size
+  claim every founder: PlantId {
+    2 * result.planned.part(founder) == pairs.sum(pair => @pedigree.in_pair(pair, founder))
+  }
+
+  claim every founder: PlantId {
+    (result.living.part(founder) > 0) == @is_carried_by_the_living(founder)
+  }
+
   living = Pool.of(@living().map(id => copy @pedigree.ancestry(id)))
   Balance(@pedigree.founders(), living, Pool.of(pairs.map(pair => @pedigree.offspring(pair))))
+}
+
+pub spec fn Garden.is_carried_by_the_living(self, founder: PlantId) -> Bool {
+  any id, plant in @plants { plant.is_living and @pedigree.part(id, founder) > 0 }
 }

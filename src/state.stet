@@ -38,6 +38,10 @@ pub fn State.plant_named(self, name: Str) -> PlantId? {
 }
 
 pub fn State.parentage(self) -> Parentage {
+  claim every id: PlantId {
+    result.get(id) == @plants.row(id).map(plant => plant.parents)
+  }
+
   Map.of(@plants.all().to_list(), ((id, plant)) => (id, plant.parents))
 }
 
@@ -68,6 +72,10 @@ pub CrossIndexes is store.Indexes<Text, Cross> {
 }
 
 pub fn State.crosses_in(self, season: Int) -> Map<Text, Cross> {
+  claim every id: Text {
+    result.get(id) == if @crosses.row(id)?.season == season { @crosses.row(id) } else { none }
+  }
+
   @crosses.all_with_key(it => it.season, season).to_map()
 }
 

@@ -113,6 +113,9 @@ pub fn Pool.of(members: [Ancestry]) -> Pool {
   // Every member counts equally.
   claim result.size == members.size
   claim every id: PlantId { result.part(id) == members.sum(member => member.part(id)) }
+  claim every id: PlantId {
+    (result.part(id) > 0) == members.any(member => member.part(id) > 0)
+  }
 
   var parts = Map<PlantId, Int>()
   for done, member in members {

@@ -40,6 +40,11 @@ pub spec fn Pedigree.part(self, id: PlantId, founder: PlantId) -> Int {
   @ancestries.get(id)?.part(founder) else 0
 }
 
+// The same for two plants together, which is twice what their offspring gets.
+pub spec fn Pedigree.in_pair(self, pair: Parents, founder: PlantId) -> Int {
+  @part(pair.seed, founder) + @part(pair.pollen, founder)
+}
+
 // A plant may be listed before its parents, so each pass traces the plants that are ready.
 pub fn Pedigree.trace(parentage: Parentage) -> Pedigree {
   // Every plant is traced, and from the parents that it was given.
@@ -112,9 +117,7 @@ pub fn Pedigree.ancestry(self, id: PlantId) -> read Ancestry {
 }
 
 pub fn Pedigree.offspring(self, parents: Parents) -> Ancestry {
-  claim every founder: PlantId {
-    2 * result.part(founder) == @part(parents.seed, founder) + @part(parents.pollen, founder)
-  }
+  claim every founder: PlantId { 2 * result.part(founder) == @in_pair(parents, founder) }
 
   Ancestry.of_cross(@ancestry(parents.seed), @ancestry(parents.pollen))
 }
