@@ -41,6 +41,10 @@ pub data Kin { inbreeding_percent: F64, warning: Warning? }
 pub data Warning { relation: Text, ancestors: Text }
 
 pub fn Kin.new(garden: Garden, edit kinships: Kinships, pair: Parents) -> Kin {
+  claim if succeeds {
+    (result.warning is not none) == garden.are_close(pair.seed, pair.pollen)
+  }
+
   warning = garden.flag(pair).map(flag => Warning {
     relation: flag.relation.label,
     ancestors: flag.ancestors.map(id => garden.named(id).name).join(" and "),

@@ -1,4 +1,5 @@
-import ./pedigree { generated_parentage, parentage_of }
+import ../records { Parents }
+import ./pedigree { Parentage, generated_parentage, parentage_of }
 
 // 1 to 4 are founders. 5 and 6 are full siblings, and 7 is their half sibling. 8 and 9 are first
 // cousins, 10 is a great-grandchild of 1 and 2, and 11 and 12 came from selfing 3.
@@ -22,6 +23,74 @@ test "an ancestor is only close if it's near enough to both plants" {
   expect flag(family(), 8, 9, 1) is none
   expect flag(family(), 10, 6, 2) is none
   expect flag(family(), 10, 6, 3)?.ancestors == [1, 2]
+}
+
+// Adds a line of descent from a plant, with a new founder in each cross, and returns its last
+// plant.
+fn descend(edit parentage: Parentage, from: PlantId, steps: Int, is_by_seed: Bool) -> PlantId {
+  var last = from
+  for _ in 0..steps {
+    (stranger, child) = (parentage.size + 1, parentage.size + 2)
+    (seed, pollen) = if is_by_seed { (last, stranger) } else { (stranger, last) }
+    parentage[stranger] = none
+    parentage[child] = Parents { seed, pollen }
+    last = child
+  }
+
+  last
+}
+
+test "each depth flags the pairs whose one common ancestor is that near, and no others" {
+  (up, down, depth) = (each(1..=5), each(0..=5), each(1..=4))
+  var parentage = parentage_of(1, [])
+  a = descend(edit parentage, 1, up, is_by_seed: true)
+  b = descend(edit parentage, 1, down, is_by_seed: false)
+  found = flag(Pedigree.trace(parentage), a, b, depth)
+  if up <= depth and down <= depth { expect found?.ancestors == [1] } else { expect found is none }
+}
+
+// Where each path of up to `depth` steps leads from a plant, and how long it is.
+fn paths_up(parentage: Parentage, id: PlantId, depth: Int) -> List<(PlantId, Int)> {
+  if depth < 0 { return [] }
+  some(some(parents)) = parentage.get(id) else return [(id, 0)]
+  above = [parents.seed, parents.pollen].flat_map(parent => paths_up(parentage, parent, depth - 1))
+  above.map(((ancestor, steps)) => (ancestor, steps + 1)) + [(id, 0)]
+}
+
+pub fn flag_by_paths(parentage: Parentage, a: PlantId, b: PlantId, depth: Int) -> Flag? {
+  (from_a, from_b) = (paths_up(parentage, a, depth), paths_up(parentage, b, depth))
+  meetings = from_a.flat_map(((ancestor, up)) => {
+    from_b.filter(path => path.0 == ancestor).map(((_, down)) => (ancestor, up + down))
+  })
+
+  shortest = try meetings.map(meeting => meeting.1).min()
+  ancestors = parentage.keys().filter(id => meetings.has((id, shortest)))
+  (a_parents, b_parents) = (from_a.filter(path => path.1 == 1), from_b.filter(path => path.1 == 1))
+  relation: Relation = if a_parents.has((b, 1)) or b_parents.has((a, 1)) {
+    :parent
+  } else if a_parents.sorted() == b_parents.sorted() {
+    :full_siblings
+  } else if ancestors.has(a) or ancestors.has(b) {
+    :direct_line
+  } else if a_parents.any(parent => b_parents.has(parent)) {
+    :half_siblings
+  } else {
+    :shared_ancestor
+  }
+
+  Flag { relation, ancestors }
+}
+
+test "every pair's flag agrees with following every path, at each depth" (picks: List<(u8, u8)>) {
+  parentage = generated_parentage(picks)
+  pedigree = Pedigree.trace(parentage)
+  for depth in 1..=4 {
+    for a in parentage.keys() {
+      for b in parentage.keys().filter(b => b != a) {
+        expect flag(pedigree, a, b, depth) == flag_by_paths(parentage, a, b, depth)
+      }
+    }
+  }
 }
 
 test "kinship has its textbook values" {
