@@ -1,0 +1,173 @@
+// Takes the same steps on the server and in the plain model. The server has to accept just those
+// that the model does, and then show what the model has.
+import calls { Edit, Seen }
+import random
+import server/scenarios { TestClient }
+import ./board { Status }
+import ./crosses { Terms }
+import ./main { play }
+import ./plain_garden {
+  AnyPlant, Person, PlainCross, PlainGarden, Recent, Refusal, SmallLimit, Step, places_taken,
+}
+import ./plants
+import ./seasons
+import ./studbook { Entry }
+import ./test_garden {
+  Team, ada, agreement, bea, cai, dov, p1, p2, planted, proposal, q, withdrawal,
+}
+
+with scenarios
+
+// There's then a cross at each stage, and a proposal whose plant is full.
+const opening: List<(Person, Step)> = [
+  (:ann, :propose(p1, p2)),
+  (:bo, :agree(0)),
+  (:bo, :call_off(0)),
+  (:ann, :propose(ada, bea)),
+  (:ann, :tick(0, true)),
+  (:bo, :propose(cai, ada)),
+  (:ann, :agree(0)),
+  (:ann, :propose(ada, dov)),
+  (:ann, :set_limit(ada, 2)),
+  (:bo, :propose(p2, q)),
+]
+
+test "the server follows the plain model through any steps" (steps: List<(Person, Step)>) {
+  set_time_limit(5m)
+  play(() => {
+    var both = Both.opened()
+    for (who, step) in steps {
+      _ = both.take_step(who, step)
+      both.compare(who)
+    }
+  })
+}
+
+// Generated steps are few, and most are refused. Here each person tries a step until one may.
+test "the server follows the plain model through a long walk" (seed: u32) {
+  set_time_limit(5m)
+  play(() => {
+    var both = Both.opened(), rng = random.new(seed)
+    for _ in 0..40 {
+      step = random_step(edit rng)
+      var people: List<Person> = [:ann, :bo, :geneticist]
+      rng.shuffle(edit people)
+      for who in people {
+        if both.take_step(who, step) { break }
+      }
+
+      both.compare(people[0])
+    }
+  })
+}
+
+fn random_step(edit rng: random.Rng) -> Step {
+  (plant, recent) = (AnyPlant(1 + rng.below(7)), Recent(rng.below(4)))
+  match rng.below(24) {
+    0..=6 => :propose(plant, AnyPlant(1 + rng.below(7)))
+    7..=11 => :agree(recent)
+    12 => :call_off(recent)
+    13..=15 => :tick(recent, rng.below(3) > 0)
+    16 | 17 => :set_limit(plant, SmallLimit(rng.below(4)))
+    18 => :mark_dead(plant)
+    19 | 20 => :mark_living(plant)
+    21 | 22 => :give(plant, Person.all[rng.below(3)])
+    else => :start_season(rng.below(4) > 0)
+  }
+}
+
+// `proposed` has the server's reply for each of the model's crosses.
+type Both { team: Team, model: PlainGarden, proposed: List<Terms> = [] }
+
+fn Both.opened() -> Both {
+  var both = Both { team: planted(), model: PlainGarden.planted() }
+  for (who, step) in opening { expect both.take_step(who, step) }
+  both
+}
+
+fn Both.client(self, who: Person) -> TestClient {
+  match who {
+    :ann => @team.ann
+    :bo => @team.bo
+    :geneticist => @team.geneticist
+  }
+}
+
+// Returns whether the step was accepted.
+fn Both.take_step(edit self, who: Person, step: Step) -> Bool {
+  var refusal: Text? = none, expected: Text? = none
+  @send(who, step) catch e { refusal = e.kind.name }
+  @model.apply(who, step) catch e { expected = e.name }
+  expect refusal == expected
+  refusal is none
+}
+
+fn Both.send(edit self, who: Person, step: Step) {
+  client = @client(who)
+  match step {
+    :propose(seed, pollen) => @proposed.push(client.send(proposal(seed, pollen)))
+    :agree(recent) => client.send(agreement(@terms(recent)))
+    :call_off(recent) => client.send(withdrawal(@terms(recent)))
+    :tick(recent, is_ticked) =>
+      client.send(Server.crosses.set_pollinated(@terms(recent).id, is_ticked))
+    :set_limit(id, limit) =>
+      _ = client.send(Server.plants.set_limit(id, Edit.of(@model.plant(id).limit, limit)))
+    :mark_dead(id) =>
+      client.send(Server.plants.mark_dead(id, Seen.of(places_taken(@model.plan(), id))))
+    :mark_living(id) => client.send(Server.plants.mark_living(id))
+    :give(id, curator) => {
+      seen = @team.geneticist.send(Server.studbook.entry(id))
+      given = Entry { ..seen, curator_id: @id_of(curator) }
+      _ = client.send(Server.studbook.update(id, Edit.of(seen, given)))
+    }
+    :start_season(keeps_limits) =>
+      client.send(Server.seasons.start_next(Seen.of(@model.season), "Next", keeps_limits))
+  }
+}
+
+fn Both.id_of(self, who: Person) -> Text {
+  curators = @team.geneticist.send(Server.studbook.curators())
+  curators.first_where(it => it.name.lower_ascii() == who.name)?.id else panic("they've all joined")
+}
+
+// A cross's terms as they're shown now, or as they were proposed if its season has ended.
+fn Both.terms(self, recent: Recent) -> Terms {
+  proposed = @proposed[@model.position(recent)]
+  @team.ann.send(Server.board.list()).first_where(row => row.id == proposed.id)?.terms else proposed
+}
+
+// ## What's shown
+
+fn Both.compare(self, who: Person) {
+  client = @client(who)
+  compare_plants(client, @model, who)
+  compare_crosses(client, @model, who)
+}
+
+fn compare_plants(client: TestClient, model: PlainGarden, who: Person) {
+  rows = client.send(Server.plants.list())
+  expect rows.map(row => row.id) == model.plants.map(plant => plant.id)
+  for row in rows {
+    plant = model.plant(row.id)
+    expect row.is_living == plant.is_living and row.is_mine == (plant.curator == who)
+    expect row.limit == plant.limit and row.planned == places_taken(model.plan(), row.id)
+    expect (row.obstacle is none) == model.has_room(model.plan(), row.id)
+    expect row.planned <= row.limit
+  }
+}
+
+fn compare_crosses(client: TestClient, model: PlainGarden, who: Person) {
+  (rows, crosses) = (client.send(Server.board.list()), model.crosses_in(model.season))
+  expect rows.size == crosses.size
+  for i, cross in crosses {
+    row = rows[i]
+    status: Status = match cross.progress {
+      :proposed => if model.awaited(cross).has(who) { :awaiting_you } else { :awaiting_others }
+      :planned | :pollinated => :planned
+      :called_off => :called_off
+    }
+
+    expect (row.seed.id, row.pollen.id, row.status) == (cross.seed, cross.pollen, status)
+    expect row.is_pollinated == (cross.progress is :pollinated)
+  }
+}

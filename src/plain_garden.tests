@@ -1,0 +1,184 @@
+// A slow, plain model of the garden, written from NOTES.md. It calls none of the server's code.
+import ./records { Limit, Parents, PlantId }
+import ./test_garden { ada, bea, cai, p1, q }
+
+pub type Person = ann | bo | geneticist
+pub type Progress = proposed | planned | pollinated | called_off
+
+pub data PlainPlant {
+  id: PlantId,
+  parents: Parents? = none,
+  curator: Person,
+  limit: Limit = 3,
+  is_living: Bool = true,
+}
+
+// Each agreement is one person's, for one plant.
+pub data PlainCross {
+  season: Int,
+  seed: PlantId,
+  pollen: PlantId,
+  agreements: List<(PlantId, Person)> = [],
+  progress: Progress = :proposed,
+}
+
+pub fn PlainCross.plants(self) -> List<PlantId> { [@seed, @pollen] }
+pub fn PlainCross.is_in_plan(self) -> Bool { @progress is :planned | :pollinated }
+
+pub data PlainGarden { plants: List<PlainPlant>, crosses: List<PlainCross> = [], season: Int = 1 }
+
+// The same collection as test_garden's.
+pub fn PlainGarden.planted() -> PlainGarden {
+  PlainGarden {
+    plants: [
+      PlainPlant { id: 1, curator: :ann },
+      PlainPlant { id: 2, curator: :ann },
+      PlainPlant { id: 3, curator: :bo },
+      PlainPlant { id: 4, curator: :bo },
+      PlainPlant { id: 5, parents: Parents { seed: ada, pollen: bea }, curator: :ann },
+      PlainPlant { id: 6, parents: Parents { seed: ada, pollen: bea }, curator: :bo },
+      PlainPlant { id: 7, parents: Parents { seed: p1, pollen: cai }, curator: :ann },
+    ],
+  }
+}
+
+pub fn PlainGarden.plant(self, id: PlantId) -> PlainPlant { @plants[id - 1] }
+
+pub fn PlainGarden.crosses_in(self, season: Int) -> List<PlainCross> {
+  @crosses.filter(cross => cross.season == season)
+}
+
+pub fn PlainGarden.plan(self) -> List<PlainCross> {
+  @crosses_in(@season).filter(cross => cross.is_in_plan())
+}
+
+pub fn places_taken(plan: [PlainCross], id: PlantId) -> Int {
+  plan.count(cross => cross.plants().has(id))
+}
+
+pub fn PlainGarden.has_room(self, plan: [PlainCross], id: PlantId) -> Bool {
+  @plant(id).is_living and places_taken(plan, id) < @plant(id).limit
+}
+
+// ## Steps
+
+pub type AnyPlant = Int where ada <= it <= q
+pub type SmallLimit = Int where 0 <= it <= 3
+
+// Picks a cross of any season, counting back from the newest.
+pub type Recent = Int where 0 <= it <= 5
+
+pub type Step =
+  | propose(AnyPlant, AnyPlant)
+  | agree(Recent)
+  | call_off(Recent)
+  | tick(Recent, Bool)
+  | set_limit(AnyPlant, SmallLimit)
+  | mark_dead(AnyPlant)
+  | mark_living(AnyPlant)
+  | give(AnyPlant, Person)
+  | start_season(keeps_limits: Bool)
+
+pub type Refusal = forbidden | invalid
+
+pub fn PlainGarden.position(self, recent: Recent) -> Int {
+  @crosses.size - 1 - recent % @crosses.size
+}
+
+// A step that's refused changes nothing.
+pub fn PlainGarden.apply(edit self, who: Person, step: Step) {
+  match step {
+    :propose(seed, pollen) => {
+      @check_looks_after(who, [seed, pollen])
+      is_repeat = @crosses_in(@season).any(cross => {
+        cross.seed == seed and cross.pollen == pollen and cross.progress is not :called_off
+      })
+
+      check_valid(seed != pollen and not is_repeat)
+      @crosses.push(@agreed(PlainCross { season: @season, seed, pollen }, who))
+    }
+    :agree(recent) => {
+      cross = @open_cross(who, recent)
+      @check_looks_after(who, cross.plants())
+      if cross.progress is :proposed { @crosses[@position(recent)] = @agreed(cross, who) }
+    }
+    :call_off(recent) => {
+      check_valid(@open_cross(who, recent).progress is not :pollinated)
+      @crosses[@position(recent)].progress = :called_off
+    }
+    :tick(recent, is_ticked) => {
+      cross = @open_cross(who, recent)
+      check_valid(cross.is_in_plan())
+      check_valid(is_ticked or cross.plants().all(id => @plant(id).is_living))
+      @crosses[@position(recent)].progress = if is_ticked { :pollinated } else { :planned }
+    }
+    :set_limit(id, limit) => {
+      @check_may_tend(who, [id])
+      check_valid(places_taken(@plan(), id) <= limit)
+      @plants[id - 1].limit = limit
+    }
+    :mark_dead(id) => {
+      @check_may_tend(who, [id])
+      @plants[id - 1].is_living = false
+      for edit cross in @crosses {
+        if cross.season == @season
+            and cross.plants().has(id)
+            and cross.progress is not :pollinated {
+          cross.progress = :called_off
+        }
+      }
+    }
+    :mark_living(id) => {
+      @check_may_tend(who, [id])
+      @plants[id - 1].is_living = true
+    }
+    :give(id, curator) => {
+      check_allowed(who is :geneticist)
+      @plants[id - 1].curator = curator
+    }
+    :start_season(keeps_limits) => {
+      check_allowed(who is :geneticist)
+      @season += 1
+      if not keeps_limits {
+        for edit plant in @plants { plant.limit = 0 }
+      }
+    }
+  }
+}
+
+fn PlainGarden.agreed(self, take cross: PlainCross, who: Person) -> PlainCross {
+  check_valid(cross.plants().all(id => @has_room(@plan(), id)))
+  cross.agreements.extend(cross.plants().map(id => (id, who)))
+  cross.agreements.retain(((id, person)) => @plant(id).curator == person)
+  if @awaited(cross).is_empty() { cross.progress = :planned }
+  cross
+}
+
+pub fn PlainGarden.awaited(self, cross: PlainCross) -> List<Person> {
+  cross.plants()
+    .filter(id => not cross.agreements.has((id, @plant(id).curator)))
+    .map(id => @plant(id).curator)
+}
+
+fn PlainGarden.open_cross(self, who: Person, recent: Recent) -> PlainCross {
+  cross = @crosses[@position(recent)]
+  @check_may_tend(who, cross.plants())
+  check_valid(cross.season == @season and cross.progress is not :called_off)
+  cross
+}
+
+fn PlainGarden.check_looks_after(self, who: Person, ids: [PlantId]) {
+  check_allowed(ids.any(id => @plant(id).curator == who))
+}
+
+fn PlainGarden.check_may_tend(self, who: Person, ids: [PlantId]) {
+  if who is not :geneticist { @check_looks_after(who, ids) }
+}
+
+fn check_allowed(is_allowed: Bool) {
+  if not is_allowed { fail Refusal.forbidden }
+}
+
+fn check_valid(is_valid: Bool) {
+  if not is_valid { fail Refusal.invalid }
+}
