@@ -3,17 +3,23 @@
 import calls { Edit, Seen }
 import random
 import server/scenarios { TestClient }
-import ./board { Status }
+import ./board { Kin, Status }
 import ./crosses { Terms }
+import ./genetics/balance { Standing }
+import ./genetics/kinship { flag_by_paths }
 import ./main { play }
+import ./matchmaking { Partner }
 import ./plain_garden {
-  AnyPlant, Person, PlainCross, PlainGarden, Recent, Refusal, SmallLimit, Step, places_taken,
+  AnyPlant, Person, PlainCross, PlainGarden, Recent, Refusal, SmallLimit, Step, is_near,
+  places_taken, ratio,
 }
+import ./plan { Chart }
 import ./plants
-import ./seasons
+import ./records { Closeness, PlantId }
+import ./seasons { Choices }
 import ./studbook { Entry }
 import ./test_garden {
-  Team, ada, agreement, bea, cai, dov, p1, p2, planted, proposal, q, withdrawal,
+  Team, ada, agreement, bea, bred, cai, dov, founder, p1, p2, planted, proposal, q, withdrawal,
 }
 
 with scenarios
@@ -61,10 +67,12 @@ test "the server follows the plain model through a long walk" (seed: u32) {
   })
 }
 
+fn random_plant(edit rng: random.Rng) -> AnyPlant { AnyPlant(1 + rng.below(7)) }
+
 fn random_step(edit rng: random.Rng) -> Step {
-  (plant, recent) = (AnyPlant(1 + rng.below(7)), Recent(rng.below(4)))
-  match rng.below(24) {
-    0..=6 => :propose(plant, AnyPlant(1 + rng.below(7)))
+  (plant, other, recent) = (random_plant(edit rng), random_plant(edit rng), Recent(rng.below(4)))
+  match rng.below(27) {
+    0..=6 => :propose(plant, other)
     7..=11 => :agree(recent)
     12 => :call_off(recent)
     13..=15 => :tick(recent, rng.below(3) > 0)
@@ -72,6 +80,9 @@ fn random_step(edit rng: random.Rng) -> Step {
     18 => :mark_dead(plant)
     19 | 20 => :mark_living(plant)
     21 | 22 => :give(plant, Person.all[rng.below(3)])
+    23 | 24 =>
+      :correct(plant, if rng.below(4) > 0 { (other, random_plant(edit rng)) } else { none })
+    25 => :set_closeness(Closeness(1 + rng.below(4)))
     else => :start_season(rng.below(4) > 0)
   }
 }
@@ -120,6 +131,19 @@ fn Both.send(edit self, who: Person, step: Step) {
       given = Entry { ..seen, curator_id: @id_of(curator) }
       _ = client.send(Server.studbook.update(id, Edit.of(seen, given)))
     }
+    :correct(id, parents) => {
+      seen = @team.geneticist.send(Server.studbook.entry(id))
+      corrected = match parents {
+        some((seed, pollen)) => bred(seen.name, seed, pollen, seen.curator_id)
+        none => founder(seen.name, seen.curator_id)
+      }
+
+      _ = client.send(Server.studbook.update(id, Edit.of(seen, corrected)))
+    }
+    :set_closeness(closeness) => {
+      seen = client.send(Server.seasons.settings())
+      _ = client.send(Server.seasons.change_settings(Edit.of(seen, Choices { ..seen, closeness })))
+    }
     :start_season(keeps_limits) =>
       client.send(Server.seasons.start_next(Seen.of(@model.season), "Next", keeps_limits))
   }
@@ -142,6 +166,8 @@ fn Both.compare(self, who: Person) {
   client = @client(who)
   compare_plants(client, @model, who)
   compare_crosses(client, @model, who)
+  compare_charts(client, @model)
+  compare_partners(client, @model, who, id: 1 + @model.crosses.size % @model.plants.size)
 }
 
 fn compare_plants(client: TestClient, model: PlainGarden, who: Person) {
@@ -169,5 +195,86 @@ fn compare_crosses(client: TestClient, model: PlainGarden, who: Person) {
 
     expect (row.seed.id, row.pollen.id, row.status) == (cross.seed, cross.pollen, status)
     expect row.is_pollinated == (cross.progress is :pollinated)
+    compare_flag(row.kin, model, cross)
   }
+}
+
+fn compare_flag(kin: Kin, model: PlainGarden, cross: PlainCross) {
+  parentage = Map.of(model.plants, plant => (plant.id, plant.parents))
+  flag = flag_by_paths(parentage, cross.seed, cross.pollen, model.closeness)
+  expect (kin.warning?.relation else "") == (flag?.relation.label else "")
+}
+
+fn compare_charts(client: TestClient, model: PlainGarden) {
+  overview = client.send(Server.plan.overview())
+  compare_chart(overview.planned, model, model.plan())
+
+  var preview = model.plan()
+  for cross in model.crosses_in(model.season).filter(it => it.progress is :proposed) {
+    if cross.plants().all(id => model.has_room(preview, id)) { preview.push(cross) }
+  }
+
+  compare_chart(overview.with_proposals, model, preview)
+
+  history = client.send(Server.seasons.history())
+  expect history.size == model.season
+  for i, season in history {
+    compare_chart(season.chart, model, model.crosses_in(i + 1).filter(it => it.is_in_plan()))
+  }
+}
+
+fn compare_chart(chart: Chart, model: PlainGarden, plan: [PlainCross]) {
+  expect chart.bars.map(bar => bar.founder.id) == model.founders()
+  expect chart.cross_count == plan.size
+  expect is_near(chart.even_percent, ratio(100.0, model.surviving_count(plan)))
+  expect is_near(chart.effective_founders, model.effective_founders(plan))
+  for bar in chart.bars {
+    id = bar.founder.id
+    even_shares = model.even_shares(plan, id)
+    standing: Standing = if even_shares == 0.0 {
+      if model.in_living(id) > 0.0 { :missing } else { :lost }
+    } else if even_shares < 0.5 {
+      :fading
+    } else if even_shares > 2.0 {
+      :dominant
+    } else {
+      :kept
+    }
+
+    expect is_near(bar.percent, 100.0 * ratio(model.in_plan(plan, id), F64(plan.size)))
+    expect bar.standing == standing
+  }
+}
+
+fn compare_partners(client: TestClient, model: PlainGarden, who: Person, id: PlantId) {
+  partners = client.send(Server.matchmaking.partners(id))
+  offered = model.plants.filter(plant => {
+    plant.is_living and plant.id != id and (plant.curator == who or model.plant(id).curator == who)
+  })
+
+  expect partners.map(partner => partner.id).sorted() == offered.map(plant => plant.id)
+  plan = model.plan()
+  for i, partner in partners {
+    cross = PlainCross { season: model.season, seed: id, pollen: partner.id }
+    with_cross = plan + [copy cross]
+    expect is_near(
+      partner.gain,
+      model.effective_founders(with_cross) - model.effective_founders(plan),
+    )
+    expect (partner.obstacle is none) == model.has_room(plan, partner.id)
+    compare_flag(partner.kin, model, cross)
+    if i == 0 {
+      preview = client.send(Server.matchmaking.preview(id, partner.id))
+      compare_chart(preview.before, model, plan)
+      compare_chart(preview.after, model, with_cross)
+    } else {
+      expect may_precede(partners[i - 1], partner)
+    }
+  }
+}
+
+fn may_precede(a: Partner, b: Partner) -> Bool {
+  if (a.obstacle is none) != (b.obstacle is none) { return a.obstacle is none }
+  if (a.kin.warning is none) != (b.kin.warning is none) { return a.kin.warning is none }
+  a.gain >= b.gain
 }

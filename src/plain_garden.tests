@@ -1,5 +1,5 @@
 // A slow, plain model of the garden, written from NOTES.md. It calls none of the server's code.
-import ./records { Limit, Parents, PlantId }
+import ./records { Closeness, Limit, Parents, PlantId }
 import ./test_garden { ada, bea, cai, p1, q }
 
 pub type Person = ann | bo | geneticist
@@ -25,7 +25,12 @@ pub data PlainCross {
 pub fn PlainCross.plants(self) -> List<PlantId> { [@seed, @pollen] }
 pub fn PlainCross.is_in_plan(self) -> Bool { @progress is :planned | :pollinated }
 
-pub data PlainGarden { plants: List<PlainPlant>, crosses: List<PlainCross> = [], season: Int = 1 }
+pub data PlainGarden {
+  plants: List<PlainPlant>,
+  crosses: List<PlainCross> = [],
+  season: Int = 1,
+  closeness: Int = 2,
+}
 
 // The same collection as test_garden's.
 pub fn PlainGarden.planted() -> PlainGarden {
@@ -60,6 +65,49 @@ pub fn PlainGarden.has_room(self, plan: [PlainCross], id: PlantId) -> Bool {
   @plant(id).is_living and places_taken(plan, id) < @plant(id).limit
 }
 
+// ## Shares
+
+// A small pedigree's shares are sums of a few halvings, so these floats are exact.
+pub fn PlainGarden.share(self, id: PlantId, founder: PlantId) -> F64 {
+  parents = @plant(id).parents else return if id == founder { 1.0 } else { 0.0 }
+  (@share(parents.seed, founder) + @share(parents.pollen, founder)) / 2.0
+}
+
+pub fn PlainGarden.founders(self) -> List<PlantId> {
+  @plants.filter(plant => plant.parents is none).map(plant => plant.id)
+}
+
+// How many whole plants' worth of a founder there are among the living.
+pub fn PlainGarden.in_living(self, founder: PlantId) -> F64 {
+  @plants.filter(plant => plant.is_living).sum(plant => @share(plant.id, founder))
+}
+
+// How many whole crosses' worth of a founder there are in a plan.
+pub fn PlainGarden.in_plan(self, plan: [PlainCross], founder: PlantId) -> F64 {
+  plan.sum(cross => @share(cross.seed, founder) + @share(cross.pollen, founder)) / 2.0
+}
+
+pub fn PlainGarden.surviving_count(self, plan: [PlainCross]) -> F64 {
+  F64(@founders().count(founder => @in_living(founder) + @in_plan(plan, founder) > 0.0))
+}
+
+// A founder's share of a plan, as a multiple of an even share.
+pub fn PlainGarden.even_shares(self, plan: [PlainCross], founder: PlantId) -> F64 {
+  ratio(@in_plan(plan, founder) * @surviving_count(plan), F64(plan.size))
+}
+
+pub fn PlainGarden.effective_founders(self, plan: [PlainCross]) -> F64 {
+  shares = @founders().map(founder => ratio(@in_plan(plan, founder), F64(plan.size)))
+  ratio(1.0, shares.sum(share => share * share))
+}
+
+// The screens show 0 where there's nothing to divide among.
+pub fn ratio(part: F64, total: F64) -> F64 {
+  if total == 0.0 { 0.0 } else { part / total }
+}
+
+pub fn is_near(a: F64, b: F64) -> Bool { (a - b).abs() < 1e-9 }
+
 // ## Steps
 
 pub type AnyPlant = Int where ada <= it <= q
@@ -77,6 +125,8 @@ pub type Step =
   | mark_dead(AnyPlant)
   | mark_living(AnyPlant)
   | give(AnyPlant, Person)
+  | correct(AnyPlant, parents: (AnyPlant, AnyPlant)?)
+  | set_closeness(Closeness)
   | start_season(keeps_limits: Bool)
 
 pub type Refusal = forbidden | invalid
@@ -136,6 +186,18 @@ pub fn PlainGarden.apply(edit self, who: Person, step: Step) {
       check_allowed(who is :geneticist)
       @plants[id - 1].curator = curator
     }
+    :correct(id, parents) => {
+      check_allowed(who is :geneticist)
+      if parents is some((seed, pollen)) {
+        check_valid(not @descends_from(seed, id) and not @descends_from(pollen, id))
+      }
+
+      @plants[id - 1].parents = parents.map(((seed, pollen)) => Parents { seed, pollen })
+    }
+    :set_closeness(closeness) => {
+      check_allowed(who is :geneticist)
+      @closeness = closeness
+    }
     :start_season(keeps_limits) => {
       check_allowed(who is :geneticist)
       @season += 1
@@ -144,6 +206,12 @@ pub fn PlainGarden.apply(edit self, who: Person, step: Step) {
       }
     }
   }
+}
+
+fn PlainGarden.descends_from(self, id: PlantId, ancestor: PlantId) -> Bool {
+  if id == ancestor { return true }
+  parents = @plant(id).parents else return false
+  @descends_from(parents.seed, ancestor) or @descends_from(parents.pollen, ancestor)
 }
 
 fn PlainGarden.agreed(self, take cross: PlainCross, who: Person) -> PlainCross {
