@@ -21,6 +21,7 @@ import ./studbook { Entry }
 import ./test_garden {
   Team, ada, agreement, bea, bred, cai, dov, founder, p1, p2, planted, proposal, q, withdrawal,
 }
+import ./unused { compare_unused }
 
 with scenarios
 
@@ -167,6 +168,7 @@ fn Both.compare(self, who: Person) {
   compare_plants(client, @model, who)
   compare_crosses(client, @model, who)
   compare_charts(client, @model)
+  compare_unused(client, @model)
   compare_partners(client, @model, who, id: 1 + @model.crosses.size % @model.plants.size)
 }
 

@@ -22,23 +22,28 @@ pub UnusedPlant is fields.Fields
 // Everyone's first screen reloads this list after each change, so it has to stay small.
 const most_listed = 50
 
-// The most needed come first. In a tie, as when the plan is empty, the rarest come first.
 export query list(user: User, db: State) -> List<UnusedPlant> {
   garden = Garden(db, user)
   balance = garden.balance(garden.planned_pairs())
-  var ranked = garden.living()
-    .filter(id => garden.planned_count(id) == 0)
-    .sorted_by(id => sort_key(balance.commonness(garden.pedigree.ancestry(id))))
-    .map(id => UnusedPlant(garden, balance, id))
-    .filter(plant => not plant.carries.is_empty())
-    .sorted_by(plant => -sort_key(plant.need))
-  ranked.truncate(most_listed)
-  ranked
+  most_needed(garden, balance).map(id => UnusedPlant(garden, balance, id))
 }
 
-// Two sums that differ only by the order of their terms have to tie.
-fn sort_key(score: F64) -> Int {
-  (score * 1e9).round().to_int() else panic("a score is small")
+// The most needed come first. In a tie, as when the plan is empty, the rarest come first.
+fn most_needed(garden: Garden, balance: Balance) -> List<PlantId> {
+  var ranked = garden.living()
+    .filter(id => garden.planned_count(id) == 0)
+    .map(id => Score(garden, balance, id))
+    .filter(score => score.need > 0)
+  ranked.sort_by(score => (-score.need, score.commonness))
+  ranked.truncate(most_listed)
+  ranked.map(score => score.id)
+}
+
+data Score { id: PlantId, need: i128, commonness: i128 }
+
+fn Score.new(garden: Garden, balance: Balance, id: PlantId) -> Score {
+  ancestry = garden.pedigree.ancestry(id)
+  Score { id, need: balance.exact_need(ancestry), commonness: balance.commonness(ancestry) }
 }
 
 fn UnusedPlant.new(garden: Garden, balance: Balance, id: PlantId) -> UnusedPlant {
@@ -48,7 +53,7 @@ fn UnusedPlant.new(garden: Garden, balance: Balance, id: PlantId) -> UnusedPlant
     id,
     name: plant.name,
     curator: garden.person(plant.curator_id),
-    carries: garden.shares(ancestry).filter(share => balance.neglect(share.founder.id) > 0.0),
+    carries: garden.shares(ancestry).filter(share => balance.lack(share.founder.id) > 0),
     need: balance.need_for(ancestry),
     is_proposed: garden.crosses.any(
       (_, cross) => cross.stage is :proposed and cross.parents.has(id)

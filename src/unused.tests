@@ -1,7 +1,13 @@
+import calls { Seen }
+import random
 import test_tabs { css }
-import server/scenarios
+import server/scenarios { TestClient }
+import ./account { signed_in }
+import ./importing
 import ./main { play }
+import ./plain_garden { PlainCross, PlainGarden, PlainPlant, is_near, places_taken }
 import ./plan { lopsided }
+import ./records { Parents }
 import ./test_garden { cai, dov, p1, p2, planted, proposal, q }
 
 with scenarios
@@ -50,4 +56,113 @@ test "a plant that's in the plan isn't listed, though its founders are neglected
     _ = team.plan(q, dov)
     expect team.ann.send(Server.unused.list()).map(it => copy it.name) == ["Ada", "Bea", "P1", "P2"]
   })
+}
+
+test "a slightly greater need still comes first, however deep the pedigree" {
+  play(() => {
+    // Each generation has half as much of G0 as the one before. Only the last two are living.
+    var rows: List<Text> = ["Ada,,,yes", "Bea,,,yes", "G0,,,no"]
+    for n in 1..=38 { rows.push("G{n},G{n - 1},Ada,no") }
+    rows += ["G39,G38,Ada,yes", "G40,G39,Bea,yes"]
+    geneticist = importer_of(rows)
+    _ = geneticist.send(proposal(1, 2))
+    expect geneticist.send(Server.unused.list()).map(it => copy it.name) == ["G39", "G40"]
+  })
+}
+
+fn importer_of(rows: [Text]) -> TestClient {
+  geneticist = signed_in("admin")
+  sheet = "name,seed parent,pollen parent,living,limit\n" + rows.map(row => "{row},99").join("\n")
+  _ = geneticist.send(Server.importing.add_sheet(sheet))
+  geneticist
+}
+
+// ## Against the plain model
+
+type PlantCount = Int where 2 <= it <= 90
+
+test "the list agrees with the plain model, in any garden" (size: PlantCount, seed: u32) {
+  set_time_limit(5m)
+  play(() => compare_in(random_garden(size, seed)))
+}
+
+test "the list keeps the 50 that are needed most" {
+  play(() => {
+    model = random_garden(120, 1)
+    expect ranked_plainly(model).size > 50
+    compare_in(model)
+  })
+}
+
+fn random_garden(size: Int, seed: Int) -> PlainGarden {
+  var rng = random.new(seed), model = PlainGarden { plants: [] }
+  founder_count = 2 + rng.below(7)
+  for id in 1..=size {
+    var plant = PlainPlant { id, curator: :geneticist, limit: 99, is_living: rng.below(6) > 0 }
+    if id > founder_count {
+      plant.parents = Parents { seed: 1 + rng.below(id - 1), pollen: 1 + rng.below(id - 1) }
+    }
+
+    model.plants.push(plant)
+  }
+
+  var living = model.plants.filter(plant => plant.is_living).map(plant => plant.id)
+  rng.shuffle(edit living)
+  for i in 1..min(living.size, rng.below(9)) {
+    model.crosses.push(PlainCross {
+      season: 1,
+      seed: living[i],
+      pollen: living[rng.below(i)],
+      progress: :planned,
+    })
+  }
+
+  model
+}
+
+fn compare_in(model: PlainGarden) {
+  geneticist = importer_of(model.plants.map(plant => {
+    parents = plant.parents.map(it => "P{it.seed},P{it.pollen}") else ","
+    "P{plant.id},{parents},{if plant.is_living { "yes" } else { "no" }}"
+  }))
+
+  for cross in model.crosses { _ = geneticist.send(proposal(cross.seed, cross.pollen)) }
+  compare_unused(geneticist, model)
+}
+
+pub fn compare_unused(client: TestClient, model: PlainGarden) {
+  (listed, ranked) = (client.send(Server.unused.list()), ranked_plainly(model))
+  expect listed.map(plant => plant.id) == ranked[..min(ranked.size, 50)].map(plant => plant.id)
+  proposals = model.crosses_in(model.season).filter(cross => cross.progress is :proposed)
+  for i, plant in listed {
+    expect is_near(plant.need, ranked[i].need)
+    expect plant.carries.map(share => share.founder.id).sorted() == ranked[i].carries
+    expect plant.is_proposed == proposals.any(cross => cross.plants().has(plant.id))
+    expect plant.has_room == (model.plant(plant.id).limit > 0)
+  }
+}
+
+data Ranked { id: PlantId, carries: List<PlantId>, need: F64, commonness: F64 }
+
+fn ranked_plainly(model: PlainGarden) -> List<Ranked> {
+  (plan, founders) = (model.plan(), model.founders())
+  (even, surviving) = (F64(max(plan.size, 1)), model.surviving_count(plan))
+  lacks = founders.map(founder => (founder, even - model.in_plan(plan, founder) * surviving))
+  in_living = founders.map(founder => (founder, model.in_living(founder)))
+  var ranked = List<Ranked>()
+  for plant in model.plants {
+    id = plant.id
+    neglected = lacks.filter(((founder, lack)) => lack > 0.0 and model.share(id, founder) > 0.0)
+    if not plant.is_living or places_taken(plan, id) > 0 or neglected.is_empty() { continue }
+    ranked.push(Ranked {
+      id,
+      carries: neglected.map(it => it.0),
+      // Nothing is rounded before the division, so equal needs stay equal.
+      need: 100.0 * neglected.sum(((founder, lack)) => model.share(id, founder) * lack) / even,
+      commonness: in_living.sum(((founder, total)) => model.share(id, founder) * total),
+    })
+  }
+
+  ranked.sort_with((a, b) => a.need > b.need or (a.need == b.need and a.commonness < b.commonness))
+  ranked
 }

@@ -58,20 +58,26 @@ pub fn gain(planned: Pool, offspring: Ancestry) -> F64 {
   effective_founders(planned.plus(offspring)) - effective_founders(planned)
 }
 
-// How much of its even share a founder lacks, from 0 to 1.
-pub fn Balance.neglect(self, founder: PlantId) -> F64 {
-  if @planned.size == 0 { return 1.0 }
-  (share, even) = @share_and_even(founder)
-  F64(max(0, even - share)) / F64(even)
+// How much of its even share a founder lacks, where all of it would be `full_lack`.
+pub fn Balance.lack(self, founder: PlantId) -> i128 {
+  max(0, @full_lack() - i128(@planned.part(founder)) * @surviving.size)
 }
 
-// How much the plan needs a plant, from 0 to 100. It's 100 if all its founders are missing.
+// In an empty plan, every founder lacks all of its share.
+fn Balance.full_lack(self) -> i128 { i128(max(@planned.size, 1)) * whole }
+
+// How much the plan needs a plant. It's a whole number, so that needs compare exactly.
+pub fn Balance.exact_need(self, plant: Ancestry) -> i128 {
+  plant.parts.keys().sum(founder => i128(plant.part(founder)) * @lack(founder))
+}
+
+// The same from 0 to 100. It's 100 if all the plant's founders are missing.
 pub fn Balance.need_for(self, plant: Ancestry) -> F64 {
-  plant.parts.keys().sum(founder => plant.percent(founder) * @neglect(founder))
+  100.0 * F64(@exact_need(plant)) / F64(whole) / F64(@full_lack())
 }
 
 // How much of the living collection has this plant's founders. Of two plants that are needed
 // equally, the one with less is harder to replace.
-pub fn Balance.commonness(self, plant: Ancestry) -> F64 {
-  plant.parts.keys().sum(founder => plant.percent(founder) * @living.percent(founder))
+pub fn Balance.commonness(self, plant: Ancestry) -> i128 {
+  plant.parts.keys().sum(founder => i128(plant.part(founder)) * @living.part(founder))
 }
