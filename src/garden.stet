@@ -35,7 +35,9 @@ pub spec fn Garden.mirrors(self, db: State) -> Bool {
     @crosses.get(id) == if saved?.season == db.season { saved } else { none }
   }
 
-  has_plants and has_crosses and @closeness == db.settings.closeness
+  has_counts = every id, _ in @plants { @planned_count(id) == db.counted_from_rows(id) }
+
+  has_plants and has_crosses and has_counts and @closeness == db.settings.closeness
 }
 
 // Refuses anyone who hasn't been let in.
@@ -54,14 +56,13 @@ pub fn Garden.new(db: State, user: User) -> Garden {
     founders.push(Founder { id, name: access.plant(db, id).name, hue })
   }
 
-  planned_counts = Map.of(plants.keys(), id => (id, db.planned_count(id)))
   Garden {
     viewer,
     plants,
     pedigree,
     founders,
     crosses: db.crosses_in(db.season),
-    planned_counts,
+    planned_counts: db.planned_counts(),
     closeness: db.settings.closeness,
     names: db.names.all().to_map(),
   }
@@ -135,6 +136,11 @@ pub fn Garden.balance(self, pairs: [Parents]) -> Balance {
   claim every founder: PlantId {
     (result.living.part(founder) > 0) == @is_carried_by_the_living(founder)
   }
+
+  // An even share is divided among these.
+  claim result.surviving == @pedigree.founders().filter(founder => {
+    @is_carried_by_the_living(founder) or result.planned.part(founder) > 0
+  })
 
   living = Pool.of(@living().map(id => copy @pedigree.ancestry(id)))
   Balance(@pedigree.founders(), living, Pool.of(pairs.map(pair => @pedigree.offspring(pair))))

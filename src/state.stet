@@ -81,18 +81,36 @@ pub fn State.crosses_in(self, season: Int) -> Map<Text, Cross> {
 
 // The number of this season's planned crosses that a plant is in, as either parent.
 pub fn State.planned_count(self, id: PlantId) -> Int {
-  claim result == min(@planned_crosses_of(id).size(), 1 << 50)  // The store stops counting there.
+  claim result == @counted_from_rows(id)
 
   @crosses.count_by(it => it.planned, (@season, id))
 }
 
+pub fn State.planned_counts(self) -> Map<PlantId, Int> {
+  claim every id: PlantId {
+    if @plants.row(id) is not none { (result.get(id) else 0) == @counted_from_rows(id) }
+  }
+
+  ids = @plants.all().keys()
+  var counts = Map<PlantId, Int>()
+  for done, id in ids {
+    invariant every other in ids[..done] { (counts.get(other) else 0) == @counted_from_rows(other) }
+
+    counts[id] = @planned_count(id)
+  }
+
+  counts
+}
+
 // This reads the rows themselves, so it doesn't share a mistake in the index.
-pub spec fn State.planned_crosses_of(self, id: PlantId) -> SpecMap<Text, Cross> {
-  @crosses.contents().filter((_, cross) => {
+pub spec fn State.counted_from_rows(self, id: PlantId) -> Int {
+  planned = @crosses.contents().filter((_, cross) => {
     cross.season == @season
       and cross.stage is :planned
       and (cross.parents.seed == id or cross.parents.pollen == id)
   })
+
+  min(planned.size(), 1 << 50)  // The store stops counting there.
 }
 
 pub fn State.has_open_cross(self, parents: Parents) -> Bool {

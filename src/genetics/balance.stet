@@ -60,6 +60,8 @@ pub fn gain(planned: Pool, offspring: Ancestry) -> F64 {
 
 // How much of its even share a founder lacks, where all of it would be `full_lack`.
 pub fn Balance.lack(self, founder: PlantId) -> i128 {
+  claim result >= 0 and (result > 0) == @is_neglected(founder)
+
   max(0, @full_lack() - i128(@planned.part(founder)) * @surviving.size)
 }
 
@@ -68,6 +70,9 @@ fn Balance.full_lack(self) -> i128 { i128(max(@planned.size, 1)) * whole }
 
 // How much the plan needs a plant. It's a whole number, so that needs compare exactly.
 pub fn Balance.exact_need(self, plant: Ancestry) -> i128 {
+  claim result == @need_of(plant)
+  claim (result > 0) == any founder: PlantId { plant.part(founder) > 0 and @is_neglected(founder) }
+
   plant.parts.keys().sum(founder => i128(plant.part(founder)) * @lack(founder))
 }
 
@@ -79,5 +84,24 @@ pub fn Balance.need_for(self, plant: Ancestry) -> F64 {
 // How much of the living collection has this plant's founders. Of two plants that are needed
 // equally, the one with less is harder to replace.
 pub fn Balance.commonness(self, plant: Ancestry) -> i128 {
+  claim result == @commonness_of(plant)
+
   plant.parts.keys().sum(founder => i128(plant.part(founder)) * @living.part(founder))
+}
+
+// ## What NOTES.md means by these
+
+pub spec fn Balance.is_neglected(self, founder: PlantId) -> Bool {
+  @planned.part(founder) * @surviving.size < max(@planned.size, 1) * whole
+}
+
+pub spec fn Balance.need_of(self, plant: Ancestry) -> Int {
+  plant.parts.keys().sum(founder => {
+    shortfall = max(@planned.size, 1) * whole - @planned.part(founder) * @surviving.size
+    plant.part(founder) * max(0, shortfall)
+  })
+}
+
+pub spec fn Balance.commonness_of(self, plant: Ancestry) -> Int {
+  plant.parts.keys().sum(founder => plant.part(founder) * @living.part(founder))
 }

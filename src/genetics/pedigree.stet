@@ -8,7 +8,10 @@ pub type Parentage = Map<PlantId, Parents?>
 // Why some plant can't be traced back to founders.
 pub type Flaw = missing_parent | own_ancestor | too_many_generations
 
-pub type Pedigree { pub readonly parentage: Parentage, ancestries: Map<PlantId, Ancestry> = Map() }
+pub type Pedigree {
+  pub readonly parentage: Parentage,
+  pub readonly ancestries: Map<PlantId, Ancestry> = Map(),
+}
   claim every id, ancestry in @ancestries { is_inherited(@parentage, @ancestries, id, ancestry) }
   // No part of a plant is put down to anything but a founder, where the chart wouldn't show it.
   claim every _, ancestry in @ancestries {
