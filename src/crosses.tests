@@ -123,6 +123,20 @@ test "when a plant changes hands, its new curator has to agree" {
   })
 }
 
+test "a curator who is put back to waiting can't act for their plants, or see them" {
+  play(() => {
+    team = planted()
+    terms = team.ann.send(proposal(ada, cai))
+    team.geneticist.send(Server.people.set_role(team.bo_id, :waiting))
+    for call in [agreement(terms), withdrawal(terms), Server.plants.mark_dead(cai, Seen.of(0))] {
+      expect team.bo.send(call) fails e and e.kind is :forbidden
+    }
+
+    expect team.bo.send(proposal(cai, dov)) fails e and e.kind is :forbidden
+    expect team.bo.send(Server.plants.one(cai)) fails e and e.kind is :forbidden
+  })
+}
+
 test "a curator is asked again if a pair has become close kin since they saw it" {
   play(() => {
     team = planted()

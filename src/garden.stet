@@ -9,6 +9,7 @@ import ./genetics/balance { Balance }
 import ./genetics/kinship { Flag }
 import ./genetics/pedigree { Pedigree }
 import ./records { Closeness, Cross, Parents, Plant, PlantId, UserName }
+import ./roles { Role }
 import ./state { State }
 
 pub type Garden {
@@ -42,6 +43,7 @@ pub spec fn Garden.mirrors(self, db: State) -> Bool {
 
 // Refuses anyone who hasn't been let in.
 pub fn Garden.new(db: State, user: User) -> Garden {
+  claim if succeeds { user.role >= Role.curator.rank }
   claim if succeeds { result.mirrors(db) }
 
   viewer = access.viewer(user)

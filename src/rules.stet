@@ -2,14 +2,25 @@
 part of state
 
 // Whoever is making a change.
-type Caller { id: Text, is_geneticist: Bool }
+type Caller { id: Text, is_let_in: Bool, is_geneticist: Bool }
 
 fn Caller.new(tx: saved_state.Tx) -> Caller {
-  Caller { id: tx.user_id, is_geneticist: tx.role >= Role.geneticist.rank }
+  Caller {
+    id: tx.user_id,
+    is_let_in: tx.role >= Role.curator.rank,
+    is_geneticist: tx.role >= Role.geneticist.rank,
+  }
 }
 
 fn sets_only_own_name(before: State, after: State, caller: Caller) -> Bool {
   caller.is_geneticist or after.names.all_changes(before.names, (id, _, _) => id == caller.id)
+}
+
+// A curator who is put back to waiting keeps their plants, so the other rules wouldn't stop them.
+fn changes_only_if_let_in(before: State, after: State, caller: Caller) -> Bool {
+  if caller.is_let_in { return true }
+  after.plants.all_changes(before.plants, (_, _, _) => false)
+    and after.crosses.all_changes(before.crosses, (_, _, _) => false)
 }
 
 // ## Plants

@@ -160,6 +160,12 @@ pub State is saved_state.Stored {
       sets_only_own_name(before, after, caller),
     )
 
+    kept_out = tx.keeps_rule(
+      "nobody changes a plant or a cross until they're let in",
+      changes_only_if_let_in(before, after, caller),
+    )
+    proved require kept_out
+
     kept_studbook =
       tx.keeps_rule("only a geneticist keeps the studbook", keeps_studbook(before, after, caller))
     proved require kept_studbook

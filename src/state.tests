@@ -14,7 +14,12 @@ fn sample_state() -> State {
 
 // Returns the name of the rule that this edit breaks, if there is one.
 fn broken_by(user_id: Str, before: State = sample_state(), make_edit: fn(edit State)) -> Text? {
-  role = if user_id == "gwen" { Role.geneticist } else { Role.curator }
+  role: Role = match user_id {
+    "gwen" => :geneticist
+    "wes" => :waiting
+    else => :curator
+  }
+
   var after = copy before, tx = saved_state.fake_tx(user_id, Moment.epoch(), role.rank)
   make_edit(edit after)
   saved_state.run_rules(before, after, edit tx)
@@ -206,6 +211,15 @@ test "other people's crosses" {
     ..proposal(1, 2),
     seed_agreed_by: none,
   })) == rule
+}
+
+test "someone who is waiting" {
+  rule = "nobody changes a plant or a cross until they're let in"
+  var db = with_proposals()
+  db.change_plant(2, it => { it.curator_id = "wes" })
+  expect broken_by("wes", db, it => it.names.put("wes", "Wes")) is none
+  expect broken_by("wes", db, it => it.change_plant(2, plant => { plant.limit = 5 })) == rule
+  expect broken_by("wes", db, it => it.force_into_plan("first", "ann", "wes")) == rule
 }
 
 test "history" {
