@@ -90,6 +90,33 @@ test "when a limit is lowered just as a cross is agreed, one of the two is refus
   })
 }
 
+test "when a plant dies just as its cross is agreed or unticked, nothing is left to pollinate" {
+  play(() => {
+    team = planted()
+    terms = team.ann.send(proposal(ada, cai))
+    var racing = agreement(terms)
+    if each(true, false) {
+      team.bo.send(racing)
+      team.bo.send(Server.crosses.set_pollinated(terms.id, true))
+      racing = Server.crosses.set_pollinated(terms.id, false)
+    }
+
+    death = Server.plants.mark_dead(ada, Seen.of(team.planned_counts()[0]))
+    simulate(only: [], () => {
+      replies = tasks.map_index(2, i => {
+        if i == 0 { team.bo.post_call(racing) } else { team.ann.post_call(death) }
+      })
+
+      expect replies.any(reply => reply.status() == 200)
+      expect replies.all(reply => reply.status() < 500)
+    })
+
+    cross = team.ann.send(Server.board.list())[0]
+    is_pending = cross.status is not :called_off and not cross.is_pollinated
+    expect is_pending == team.ann.send(Server.plants.one(ada)).is_living
+  })
+}
+
 test "calling a cross off frees its places, and an outsider can't do it" {
   play(() => {
     team = planted()
