@@ -24,7 +24,7 @@ pub type Garden {
 }
   claim @founders.map(founder => founder.id) == @pedigree.founders()
 
-// Whether it has the saved plants and their parents, and just this season's crosses.
+// Whether it has the saved plants, parents and depth, and just this season's crosses and counts.
 pub spec fn Garden.mirrors(self, db: State) -> Bool {
   has_plants = every id: PlantId {
     @plants.get(id) == db.plants.row(id)

@@ -32,14 +32,8 @@ export query list(user: User, db: State) -> List<UnusedPlant> {
 
   garden = Garden(db, user)
   balance = garden.balance(garden.planned_pairs())
-  ids = most_needed(garden, balance)
   var rows = List<UnusedPlant>()
-  for done, id in ids {
-    invariant rows.map(row => row.id) == ids[..done]
-
-    rows.push(UnusedPlant(garden, balance, id))
-  }
-
+  for id in most_needed(garden, balance) { rows.push(UnusedPlant(garden, balance, id)) }
   rows
 }
 

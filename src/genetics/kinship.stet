@@ -78,8 +78,6 @@ pub proof fn closest_kin_are_always_flagged(
   claim flag(pedigree, child, other, depth) is not none
   claim flag(pedigree, other, child, depth) is not none
 
-  prove is_within(pedigree, child, child, depth - 1)
-    and is_within(pedigree, other, other, depth - 1)
   prove is_within(pedigree, parent, child, depth) and is_within(pedigree, parent, other, depth)
 }
 
@@ -129,22 +127,11 @@ fn ancestors_within(pedigree: Pedigree, id: PlantId, generations: Int) -> Map<Pl
       parents.has(other) == level.any(child => is_parent(pedigree, other, child))
     }
 
-    proof reaches_further(pedigree, id, steps)
     prove every other: PlantId { found.has(other) == is_within(pedigree, other, id, steps) }
-    prove every child in level { is_within(pedigree, child, id, steps) }
-    prove every other in parents { is_within(pedigree, other, id, steps + 1) }
     level = parents
   }
 
   found
-}
-
-proof fn reaches_further(pedigree: Pedigree, id: PlantId, steps: Int) {
-  claim every other: PlantId {
-    if is_within(pedigree, other, id, steps) { is_within(pedigree, other, id, steps + 1) }
-  }
-
-  if steps >= 0 { reaches_further(pedigree, id, steps - 1) }
 }
 
 // Remembers the pairs that it has worked out, since lines of descent meet again and again.

@@ -65,7 +65,6 @@ pub fn Pedigree.trace(parentage: Parentage) -> Pedigree {
 
     var still_waiting = List<PlantId>()
     for done, id in waiting {
-      invariant identical(pedigree.parentage, parentage)
       invariant (still_waiting + waiting[done..]).all_distinct(other => other)
       invariant every other: PlantId {
         (still_waiting.has(other) or waiting[done..].has(other))
