@@ -43,14 +43,14 @@ The brief leaves these open. Each says what the app does today.
 - Proposing a cross is agreeing to it, so one between a curator's own plants is planned at once.
 - A proposal doesn't hold a place. It's refused if either plant is already full, and waits if one fills up later.
 - A seed parent and a pollen parent have one cross a season, unless it's called off. The reverse cross is a different one.
-- When a plant changes hands, its old curator's agreement to a proposal stops counting. Its planned crosses stay.
+- When a plant changes hands, its old curator's agreement to a proposal stops counting. It counts again if they get the plant back before anyone next agrees to that proposal. Its planned crosses stay.
 - If a cross has been planned, or its flag has changed, since someone saw it, they're asked to decide again.
 - A plant's death calls off its proposals and its unpollinated crosses. Undoing the death doesn't bring them back.
 
 ### The chart and the suggestions
 - A founder is fading below half of an even share, and dominant above twice an even share. With no share it's missing, or lost if no living plant carries it.
 - Effective founders is 1 divided by the sum of the squared shares.
-- A plant is unused if it's living and in no planned cross. The 50 most needed are listed. Its need is the sum of its founders' percentages, each weighted by how much of an even share that founder lacks. In a tie, the plant whose founders are rarest among the living comes first.
+- A plant is unused if it's living and in no planned cross. The 50 most needed are listed. Its need is the sum of its founders' percentages, each weighted by how much of an even share that founder lacks. In a tie, the plant whose founders are rarest among the living comes first, and then the one that was recorded first.
 - Partners with room come first, then those that aren't flagged, and then those that add the most effective founders.
 - The preview of proposals takes the oldest first, and skips those that wouldn't fit.
 - Founders are taken to be unrelated and not inbred.
