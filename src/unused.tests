@@ -70,6 +70,18 @@ test "a slightly greater need still comes first, however deep the pedigree" {
   })
 }
 
+test "a missing founder's last carrier is listed, however many seedlings outrank it" {
+  play(() => {
+    var rows: List<Text> = ["Ada,,,yes", "Bea,,,yes", "Cai,,,no", "Zed,,,no"]
+    rows += ["Z1,Zed,Ada,no", "Last,Z1,Ada,yes"]
+    for n in 1..=60 { rows.push("S{n},Cai,Bea,yes") }
+    geneticist = importer_of(rows)
+    _ = geneticist.send(proposal(1, 2))
+    names = geneticist.send(Server.unused.list()).map(it => copy it.name)
+    expect names[48..] == ["S49", "S50", "Last"]
+  })
+}
+
 fn importer_of(rows: [Text]) -> TestClient {
   geneticist = signed_in("admin")
   sheet = "name,seed parent,pollen parent,living,limit\n" + rows.map(row => "{row},99").join("\n")
