@@ -52,6 +52,16 @@ fn most_needed(garden: Garden, balance: Balance) -> List<PlantId> {
     }
   }
 
+  // No neglected founder's best unused carrier is crowded out by other founders' plants.
+  claim every founder: PlantId {
+    every id: PlantId {
+      if balance.is_neglected(founder) and is_worth_listing(garden, balance, id) {
+        part = garden.pedigree.part(id, founder)
+        result.any(listed => garden.pedigree.part(listed, founder) >= part)
+      }
+    }
+  }
+
   unused = garden.living().filter(id => garden.planned_count(id) == 0)
   scores = unused.map(id => Score(garden, balance, id))
   prove scores.all_distinct(score => score.id)
