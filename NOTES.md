@@ -50,7 +50,7 @@ The brief leaves these open. Each says what the app does today.
 ### The chart and the suggestions
 - A founder is fading below half of an even share, and dominant above twice an even share. With no share it's missing, or lost if no living plant carries it.
 - Effective founders is 1 divided by the sum of the squared shares.
-- A plant is unused if it's living and in no planned cross. The 50 most needed are listed. Its need is the sum of its founders' percentages, each weighted by how much of an even share that founder lacks. In a tie, the plant whose founders are rarest among the living comes first, and then the one that was recorded first.
+- A plant is unused if it's living and in no planned cross. The 50 most needed are listed, and so is the unused plant that has most of each neglected founder, however low it ranks. A plant's need is the sum of its founders' percentages, each weighted by how much of an even share that founder lacks. In a tie, the plant whose founders are rarest among the living comes first, and then the one that was recorded first.
 - Partners with room come first, then those that aren't flagged, and then those that add the most effective founders.
 - The preview of proposals takes the oldest first, and skips those that wouldn't fit.
 - Founders are taken to be unrelated and not inbred.

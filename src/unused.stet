@@ -20,7 +20,7 @@ pub data UnusedPlant {
 pub UnusedPlant is fields.Fields
 
 // Everyone's first screen reloads this list after each change, so it has to stay small.
-const most_listed = 50
+const always_listed = 50
 
 export query list(user: User, db: State) -> List<UnusedPlant> {
   // Nobody is sent to a plant that has died, or that the plan already uses.
@@ -37,18 +37,14 @@ export query list(user: User, db: State) -> List<UnusedPlant> {
   rows
 }
 
-// The most needed come first. In a tie, as when the plan is empty, the rarest come first.
+// The top of the ranking, and then any neglected founder's best carrier that comes lower in it.
 fn most_needed(garden: Garden, balance: Balance) -> List<PlantId> {
-  claim result.size <= 50 and result.all_distinct(id => id)
-  claim every id in result { is_worth_listing(garden, balance, id) }
-  claim every later in 0..result.size {
-    every earlier in 0..later { may_precede(garden, balance, result[earlier], result[later]) }
-  }
+  claim is_ranked(garden, balance, result)
 
   // No plant that could help is left out, unless 50 that rank at least as high are listed.
   claim every id: PlantId {
     if is_worth_listing(garden, balance, id) and not result.has(id) {
-      result.size == 50 and every listed in result { may_precede(garden, balance, listed, id) }
+      result.size >= 50 and every i in 0..50 { may_precede(garden, balance, result[i], id) }
     }
   }
 
@@ -56,10 +52,61 @@ fn most_needed(garden: Garden, balance: Balance) -> List<PlantId> {
   claim every founder: PlantId {
     every id: PlantId {
       if balance.is_neglected(founder) and is_worth_listing(garden, balance, id) {
-        part = garden.pedigree.part(id, founder)
-        result.any(listed => garden.pedigree.part(listed, founder) >= part)
+        has_as_good_a_carrier(garden, result, founder, id)
       }
     }
+  }
+
+  ranked = ranking(garden, balance)
+  carriers = best_carriers(garden, balance, ranked)
+  cut = min(ranked.size, always_listed)
+  listed = ranked[..cut] + ranked[cut..].filter(id => carriers.has(id))
+  prove every best in carriers { listed.has(best) }
+  listed
+}
+
+// For each neglected founder, the plant that has most of it. In a tie, it's the first.
+fn best_carriers(garden: Garden, balance: Balance, ids: [PlantId]) -> List<PlantId> {
+  claim every best in result { ids.has(best) }
+  claim every founder: PlantId {
+    every id in ids {
+      if balance.is_neglected(founder) { has_as_good_a_carrier(garden, result, founder, id) }
+    }
+  }
+
+  neglected = garden.pedigree.founders().filter(founder => balance.lack(founder) > 0)
+  carriers = neglected.filter_map(founder => best_carrier(garden, ids, founder))
+  prove every founder in neglected {
+    every id in ids { has_as_good_a_carrier(garden, carriers, founder, id) }
+  }
+
+  prove every founder: PlantId {
+    every id in ids {
+      if balance.is_neglected(founder) and garden.pedigree.part(id, founder) != 0 {
+        neglected.has(founder)
+      }
+    }
+  }
+
+  carriers
+}
+
+fn best_carrier(garden: Garden, ids: [PlantId], founder: PlantId) -> PlantId? {
+  claim (result is none) == ids.is_empty()
+  claim if result is some(best) {
+    ids.has(best) and every id in ids {
+      garden.pedigree.part(best, founder) >= garden.pedigree.part(id, founder)
+    }
+  }
+
+  ids.max_by(id => garden.pedigree.ancestry(id).part(founder))
+}
+
+// The most needed come first. In a tie, as when the plan is empty, the rarest come first.
+fn ranking(garden: Garden, balance: Balance) -> List<PlantId> {
+  claim is_ranked(garden, balance, result)
+  claim every id: PlantId {
+    if is_worth_listing(garden, balance, id) { result.has(id) }
   }
 
   unused = garden.living().filter(id => garden.planned_count(id) == 0)
@@ -74,27 +121,39 @@ fn most_needed(garden: Garden, balance: Balance) -> List<PlantId> {
     if is_worth_listing(garden, balance, id) { needed.any(score => score.id == id) }
   }
 
-  best = highest(needed)
-  prove every score in best { score.is_right(garden, balance) }
-  best.map(score => score.id)
+  ranked = highest_first(needed)
+  prove every score in ranked { score.is_right(garden, balance) }
+  ranked.map(score => score.id)
 }
 
-fn highest(scores: [Score]) -> List<Score> {
+fn highest_first(scores: [Score]) -> List<Score> {
   proved require scores.all_distinct(score => score.id)
-  claim result.size <= most_listed and result.all_distinct(score => score.id)
+  claim result.all_distinct(score => score.id)
   claim every score in result { scores.has(score) }
+  claim every score in scores { result.has(score) }
   claim every later in 0..result.size {
     every earlier in 0..later { result[earlier].is_at_least(result[later]) }
   }
 
-  claim every score in scores {
-    result.has(score)
-      or (result.size == most_listed and every kept in result { kept.is_at_least(score) })
-  }
+  scores.sorted_by(score => (-score.need, score.commonness))
+}
 
-  var ranked = scores.sorted_by(score => (-score.need, score.commonness))
-  ranked.truncate(most_listed)
-  ranked
+spec fn is_ranked(garden: Garden, balance: Balance, ids: [PlantId]) -> Bool {
+  ids.all_distinct(id => id)
+    and every id in ids { is_worth_listing(garden, balance, id) }
+    and every later in 0..ids.size {
+      every earlier in 0..later { may_precede(garden, balance, ids[earlier], ids[later]) }
+    }
+}
+
+spec fn has_as_good_a_carrier(
+  garden: Garden,
+  ids: [PlantId],
+  founder: PlantId,
+  rival: PlantId,
+) -> Bool {
+  part = garden.pedigree.part(rival, founder)
+  part == 0 or any id in ids { garden.pedigree.part(id, founder) >= part }
 }
 
 spec fn is_worth_listing(garden: Garden, balance: Balance, id: PlantId) -> Bool {

@@ -98,10 +98,10 @@ test "the list agrees with the plain model, in any garden" (size: PlantCount, se
   play(() => compare_in(random_garden(size, seed)))
 }
 
-test "the list keeps the 50 that are needed most" {
+test "the list keeps the 50 that are needed most, and the best carriers below them" {
   play(() => {
     model = random_garden(120, 1)
-    expect ranked_plainly(model).size > 50
+    expect ranked_plainly(model).size > listed_plainly(model).size > 50
     compare_in(model)
   })
 }
@@ -143,8 +143,8 @@ fn compare_in(model: PlainGarden) {
 }
 
 pub fn compare_unused(client: TestClient, model: PlainGarden) {
-  (listed, ranked) = (client.send(Server.unused.list()), ranked_plainly(model))
-  expect listed.map(plant => plant.id) == ranked[..min(ranked.size, 50)].map(plant => plant.id)
+  (listed, ranked) = (client.send(Server.unused.list()), listed_plainly(model))
+  expect listed.map(plant => plant.id) == ranked.map(plant => plant.id)
   proposals = model.crosses_in(model.season).filter(cross => cross.progress is :proposed)
   for i, plant in listed {
     expect is_near(plant.need, ranked[i].need)
@@ -155,6 +155,24 @@ pub fn compare_unused(client: TestClient, model: PlainGarden) {
 }
 
 data Ranked { id: PlantId, carries: List<PlantId>, need: F64, commonness: F64 }
+
+// Past the 50th, a plant needs a neglected founder of which it has more than any plant above it,
+// and no less than any below.
+fn listed_plainly(model: PlainGarden) -> List<Ranked> {
+  ranked = ranked_plainly(model)
+  var listed = List<Ranked>()
+  for i, plant in ranked {
+    is_listed = i < 50 or plant.carries.any(founder => {
+      share = model.share(plant.id, founder)
+      ranked[..i].all(above => model.share(above.id, founder) < share)
+        and ranked[i..].all(below => model.share(below.id, founder) <= share)
+    })
+
+    if is_listed { listed.push(plant) }
+  }
+
+  listed
+}
 
 fn ranked_plainly(model: PlainGarden) -> List<Ranked> {
   (plan, founders) = (model.plan(), model.founders())

@@ -57,7 +57,16 @@ async function check() {
     assert(Math.abs(bar.percent - total / 2 / pairs.length) < 1e-9, bar.founder.name);
   });
 
-  assert.equal((await call("unused/list")).length, 50);
+  // Each neglected founder's best unused carrier is listed, and only those come after the first 50.
+  const listed = (await call("unused/list")).map((plant) => shares[plant.id - 1]);
+  const unused = shares.filter((_, i) => !pairs.flat().includes(i + 1));
+  const carriers = bars.flatMap((bar, founder) => {
+    const most = Math.max(...unused.map((plant) => plant[founder]));
+    if (bar.percent >= 100 / width || most === 0) return [];
+    return listed.findIndex((plant) => plant[founder] === most);
+  });
+  assert(!carriers.includes(-1));
+  assert.equal(listed.length, 50 + new Set(carriers.filter((place) => place >= 50)).size);
 
   const youngest = { id: shares.length };
   for (const [name, args] of [
