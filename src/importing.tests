@@ -1,3 +1,4 @@
+import calls { Edit }
 import test_tabs
 import server/scenarios
 import ./account { signed_in }
@@ -49,6 +50,16 @@ test "one bad row is explained, and nothing is imported" {
     expect team.geneticist.send(Server.importing.add_sheet("name,mother,father\nR,Ada,Bea")) fails e
       and e.message == "The first line needs a heading called “seed parent”."
     expect team.ann.send(Server.plants.list()).size == 7
+  })
+}
+
+test "a curator who takes an email address as their name doesn't get that person's plants" {
+  play(() => {
+    team = planted()
+    _ = team.ann.send(Server.account.rename(Edit.of("ann", "cy@example.com")))
+    sheet = "name,seed parent,pollen parent,curator\nEli,,,cy@example.com"
+    expect team.geneticist.send(Server.importing.add_sheet(sheet)) fails e
+      and e.message.starts_with("On line 2, there's no curator called cy@example.com.")
   })
 }
 

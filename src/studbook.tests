@@ -115,3 +115,12 @@ test "a plant whose curator has left can still be corrected, and deleted" with t
     expect tab.is_visible("6 recorded, 6 living")
   })
 }
+
+test "two curators with the same name can be told apart" with test_tabs {
+  play(() => {
+    team = planted()
+    _ = team.ann.send(Server.account.rename(Edit.of("ann", "bo")))
+    options = team.geneticist.open_tab("/plants/new").texts(css("select option"))
+    expect options[2..] == ["bo (ann@example.com)", "bo (bo@example.com)"]
+  })
+}
