@@ -1,7 +1,7 @@
 import calls { Edit }
 import test_tabs
-import server/scenarios
-import ./account { signed_in }
+import server/scenarios { TestClient }
+import ./account { UserName, signed_in }
 import ./main { play }
 import ./plants
 import ./test_garden { planted }
@@ -61,6 +61,25 @@ test "a curator who takes an email address as their name doesn't get that person
     expect team.geneticist.send(Server.importing.add_sheet(sheet)) fails e
       and e.message.starts_with("On line 2, there's no curator called cy@example.com.")
   })
+}
+
+test "an email address only ever means its owner, whatever people call themselves" {
+  play(() => {
+    team = planted()
+    names: List<UserName> = ["ann", "bo", "ann@example.com", "BO@example.com", "cy@example.com"]
+    _ = team.ann.send(Server.account.rename(Edit.of("ann", names[each(0..5)])))
+    _ = team.bo.send(Server.account.rename(Edit.of("bo", names[each(0..5)])))
+    for who in ["ann", "bo", "cy"] {
+      sheet = "name,seed parent,pollen parent,curator\nFor {who},,,{who}@example.com"
+      _ = team.geneticist.post_call(Server.importing.add_sheet(sheet))
+    }
+
+    expect imported_for(team.ann) == ["For ann"] and imported_for(team.bo) == ["For bo"]
+  })
+}
+
+fn imported_for(curator: TestClient) -> List<Text> {
+  curator.send(Server.plants.list())[7..].filter(plant => plant.is_mine).map(it => copy it.name)
 }
 
 test "a geneticist who is alone can try the example" with test_tabs {
