@@ -59,7 +59,7 @@ The brief leaves these open. Each says what the app does today.
 - No two plants have the same name, whatever its case. A pedigree is at most 40 generations deep.
 - A new plant's limit is 0 until someone sets it, and a limit is at most 999.
 - A plant can only be deleted if it has no offspring and has never been in a proposal.
-- An import only adds plants, and adds none if any row is refused.
+- An import only adds plants, and adds none if any row is refused. A curator written with an @ is found by their email address alone, since people choose their own names.
 - Someone who is disabled keeps their plants until a geneticist gives them to someone else.
 
 ### Seasons

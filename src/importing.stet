@@ -112,7 +112,9 @@ fn Row.curator_id(self, db: State, tx: Tx) -> Text {
   if written.is_empty() { return tx.user_id }
   wanted = unicode.name_key(written)
   matches = tx.members.list().items.filter(studbook.can_keep_plants).filter(member => {
-    [copy member.name, account.name_of(db, member.id)].any(name => unicode.name_key(name) == wanted)
+    // People choose their own names, so an address is never looked for among those.
+    known_as = if written.has('@') { copy member.name } else { account.name_of(db, member.id) }
+    unicode.name_key(known_as) == wanted
   })
 
   match matches {

@@ -79,7 +79,7 @@ test "a geneticist records a founder and its offspring, and corrects a parent" w
     tab = planted().geneticist.open_tab("/plants/new")
     tab.type("Name or accession number", "Eli")
     tab.click("It's a founder, collected in the wild")
-    tab.type("Curator", "bo")
+    tab.type("Curator", "bo (bo@example.com)")
     tab.click("Add to the studbook")
     expect tab.address() == "/plants/8" and tab.is_visible("Founder")
 
@@ -87,7 +87,7 @@ test "a geneticist records a founder and its offspring, and corrects a parent" w
     tab.type("Name or accession number", "R")
     tab.type("Seed parent", "Eli")
     tab.type("Pollen parent", "P1")
-    tab.type("Curator", "ann")
+    tab.type("Curator", "ann (ann@example.com)")
     tab.click("Add to the studbook")
     expect tab.texts(css(".share-list a")) == ["Eli", "Ada", "Bea"]
 

@@ -108,7 +108,9 @@ view CuratorField(edit curator_id: Draft<Text>, curators: [Curator]) {
           if @chosen.is_empty() { "Choose someone" } else { "Someone who has left" }
         </option>
       }
-      for curator in curators { <option value={curator.id}>{curator.name}</option> }
+      for curator in curators {
+        <option value={curator.id}>"{curator.name} ({curator.email})"</option>
+      }
     </select>
   </label>
 }
