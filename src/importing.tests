@@ -26,6 +26,15 @@ test "rows may come in any order, and may name plants that are already recorded"
   })
 }
 
+test "a no-break space after the heading “living” doesn't bring a dead plant to life" {
+  play(() => {
+    geneticist = signed_in("admin")
+    sheet = "name,seed parent,pollen parent,living\u{a0}\nEli,,,no"
+    _ = geneticist.send(Server.importing.add_sheet(sheet))
+    expect not geneticist.send(Server.plants.one(1)).is_living
+  })
+}
+
 const bad_rows: List<(Text, Text)> = [
   ("eli,,,,,", "On line 3, another plant is already called eli."),
   (",Ada,Bea,,,", "On line 3, the name needs 1 to 40 characters."),
