@@ -55,7 +55,7 @@ const required_columns: List<Text> = ["name", "seed parent", "pollen parent"]
 
 fn read_rows(sheet: Str) -> List<Row> {
   var reader = csv.named_reader(sheet, csv.guess_separator(sheet))
-  reader.rename_columns(name => name.trim().lower_ascii().replace("_", " "))
+  reader.rename_columns(name => unicode.trim(name).lower_ascii().replace("_", " "))
   if required_columns.first_where(column => not reader.names.has(column)) is some(missing) {
     fail calls.invalid("The first line needs a heading called “{missing}”.")
   }
