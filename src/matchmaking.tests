@@ -1,7 +1,7 @@
 import test_tabs { css }
-import server/scenarios
+import server/scenarios { wait }
 import ./main { play }
-import ./test_garden { ada, bea, cai, dov, p1, planted }
+import ./test_garden { ada, bea, bred, cai, dov, p1, planted }
 
 with scenarios
 
@@ -53,5 +53,25 @@ test "a cross between a curator's own plants goes straight into the plan" with t
     tab.visit("/crosses/new/{bea}")
     expect tab.has_text(css(".alert"), "Bea is at its limit of 1") and tab.is_disabled("Try Dov")
     expect tab.is_visible("Already paired") and tab.texts(css(".gain")).last() == "−0.12"
+  })
+}
+
+test "a pair that was shown as unrelated isn't planned once it's a parent and its offspring"
+    with test_tabs {
+  play(() => {
+    team = planted()
+    tab = team.ann.open_tab("/crosses/new/{bea}")
+    tab.click("Try Ada")
+    expect tab.texts(css("dialog .kin")) == ["Unrelated"]
+    tab.set_network(:late_request(5s))
+    tab.click("Add to the plan")
+    team.correct(bea, bred("Bea", ada, dov, team.ann_id))
+    wait(20s)
+    expect team.planned_counts() == [0, 0, 0, 0, 0, 0, 0]
+    expect tab.texts(css("dialog .kin .badge")) == ["Parent and offspring"]
+
+    tab.set_network(:ok)
+    tab.click("Add to the plan")
+    expect team.planned_counts() == [1, 1, 0, 0, 0, 0, 0]
   })
 }
