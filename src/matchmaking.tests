@@ -1,7 +1,10 @@
+import calls { Edit }
 import test_tabs { css }
 import server/scenarios { wait }
+import ./board
 import ./main { play }
-import ./test_garden { ada, bea, bred, cai, dov, p1, planted }
+import ./seasons { Choices }
+import ./test_garden { ada, bea, bred, cai, dov, p1, p2, planted, proposal, q }
 
 with scenarios
 
@@ -73,5 +76,50 @@ test "a pair that was shown as unrelated isn't planned once it's a parent and it
     tab.set_network(:ok)
     tab.click("Add to the plan")
     expect team.planned_counts() == [1, 1, 0, 0, 0, 0, 0]
+  })
+}
+
+// Q and P2 are close relatives, through Ada and Bea.
+table Meanwhile      | changes_flag: Bool {
+  closer             | true
+  unrelated          | true
+  one_ancestor_fewer | true
+  less_depth         | true
+  other_plant        | false
+}
+
+test "each way to agree asks again just when the flag has changed" with test_tabs {
+  set_time_limit(5m)
+  play(() => {
+    (is_proposing, is_late, change) =
+      (each(true, false), each(true, false), Meanwhile.all[each(0..5)])
+    team = planted()
+    if not is_proposing { _ = team.bo.send(proposal(q, p2)) }
+    tab = team.ann.open_tab(if is_proposing { "/crosses/new/{q}" } else { "/crosses" })
+    if is_proposing { tab.click("Try P2") }
+    button = if is_proposing { "Propose to bo" } else { "Agree to Q × P2" }
+    if is_late {
+      tab.set_network(:late_request(5s))
+      tab.click(button)
+    }
+
+    match change {
+      :closer => team.correct(q, bred("Q", p2, cai, team.ann_id))
+      :unrelated => team.correct(q, bred("Q", dov, cai, team.ann_id))
+      :one_ancestor_fewer => team.correct(p1, bred("P1", ada, dov, team.ann_id))
+      :other_plant => team.correct(dov, bred("Dov", ada, cai, team.bo_id))
+      :less_depth => {
+        seen = team.geneticist.send(Server.seasons.settings())
+        _ = team.geneticist.send(Server.seasons.change_settings(Edit.of(seen, Choices {
+          ..seen,
+          closeness: 1,
+        })))
+      }
+    }
+
+    wait(20s)
+    if not is_late { tab.click(button) }
+    has_agreed = team.ann.send(Server.board.list()).any(cross => cross.status is not :awaiting_you)
+    expect has_agreed != change.changes_flag
   })
 }
