@@ -4,12 +4,13 @@ import server/scenarios { anonymous }
 import server/two_worlds
 import ./account { joined, signed_in }
 import ./crosses
+import ./genetics/kinship { Flag }
 import ./importing
 import ./main { play }
 import ./people { invited }
 import ./plants
 import ./studbook
-import ./test_garden { agreement, bred, founder, proposal, withdrawal }
+import ./test_garden { agreement, bred, founder, proposal_seeing, withdrawal }
 
 // This finds each export by itself. The curators share one studbook and one plan, so it mostly
 // shows that visitors, newcomers and leavers are kept out, and that curators can't act as
@@ -69,8 +70,9 @@ fn set_up_users(name: Str) -> Customer {
   selfed = admin.send(Server.studbook.add(bred("{name}-selfed", wild, wild, leaver_id)))
   _ = curator.send(Server.plants.set_limit(wild, Edit.of(0, 9)))
   _ = leaver.send(Server.plants.set_limit(selfed, Edit.of(0, 9)))
-  curator.send(withdrawal(leaver.send(proposal(selfed, wild))))
-  terms = leaver.send(proposal(wild, selfed))
+  flag = Flag { relation: :parent, ancestors: [wild] }
+  curator.send(withdrawal(leaver.send(proposal_seeing(flag, selfed, wild))))
+  terms = leaver.send(proposal_seeing(flag, wild, selfed))
   curator.send(agreement(terms))
   curator.send(Server.crosses.set_pollinated(terms.id, false))
   spare = admin.send(Server.studbook.add(founder("{name}-spare", curator_id)))

@@ -6,7 +6,6 @@ import server/scenarios { TestClient }
 import ./board { Kin, Status }
 import ./crosses { Terms }
 import ./genetics/balance { Standing }
-import ./genetics/kinship { flag_by_paths }
 import ./main { play }
 import ./matchmaking { Partner }
 import ./plain_garden {
@@ -19,7 +18,8 @@ import ./records { Closeness, PlantId }
 import ./seasons { Choices }
 import ./studbook { Entry }
 import ./test_garden {
-  Team, ada, agreement, bea, bred, cai, dov, founder, p1, p2, planted, proposal, q, withdrawal,
+  Team, ada, agreement, bea, bred, cai, dov, founder, p1, p2, planted, proposal_seeing, q,
+  withdrawal,
 }
 import ./unused { compare_unused }
 
@@ -117,7 +117,8 @@ fn Both.take_step(edit self, who: Person, step: Step) -> Bool {
 fn Both.send(edit self, who: Person, step: Step) {
   client = @client(who)
   match step {
-    :propose(seed, pollen) => @proposed.push(client.send(proposal(seed, pollen)))
+    :propose(seed, pollen) =>
+      @proposed.push(client.send(proposal_seeing(@model.flag(seed, pollen), seed, pollen)))
     :agree(recent) => client.send(agreement(@terms(recent)))
     :call_off(recent) => client.send(withdrawal(@terms(recent)))
     :tick(recent, is_ticked) =>
@@ -202,8 +203,8 @@ fn compare_crosses(client: TestClient, model: PlainGarden, who: Person) {
 }
 
 fn compare_flag(kin: Kin, model: PlainGarden, cross: PlainCross) {
-  parentage = Map.of(model.plants, plant => (plant.id, plant.parents))
-  flag = flag_by_paths(parentage, cross.seed, cross.pollen, model.closeness)
+  flag = model.flag(cross.seed, cross.pollen)
+  expect kin.warning?.flag == flag
   expect (kin.warning?.relation else "") == (flag?.relation.label else "")
 }
 

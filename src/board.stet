@@ -5,7 +5,7 @@ import ./crosses { Terms }
 import ./garden { Garden, Named, Share }
 import ./genetics/ancestry { Pool }
 import ./genetics/balance
-import ./genetics/kinship { Kinships }
+import ./genetics/kinship { Flag, Kinships }
 import ./records { Cross, Parents }
 import ./state { State }
 
@@ -38,7 +38,7 @@ pub CrossRow is fields.Fields
 
 // How a pair is related. `warning` is there if they have a close ancestor in common.
 pub data Kin { inbreeding_percent: F64, warning: Warning? }
-pub data Warning { relation: Text, ancestors: Text }
+pub data Warning { flag: Flag, relation: Text, ancestors: Text }
 
 pub fn Kin.new(garden: Garden, edit kinships: Kinships, pair: Parents) -> Kin {
   claim if succeeds {
@@ -46,6 +46,7 @@ pub fn Kin.new(garden: Garden, edit kinships: Kinships, pair: Parents) -> Kin {
   }
 
   warning = garden.flag(pair).map(flag => Warning {
+    flag,
     relation: flag.relation.label,
     ancestors: flag.ancestors.map(id => garden.named(id).name).join(" and "),
   })

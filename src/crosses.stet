@@ -21,6 +21,7 @@ export mutation propose(
   edit db: State,
   edit tx: Tx,
   parents: Parents,
+  seen_flag: Seen<Flag?>,
   note: Note,
 ) -> Terms {
   access.check_may_agree(db, user, parents)
@@ -29,11 +30,14 @@ export mutation propose(
     fail calls.invalid("That cross has already been proposed this season.")
   }
 
+  garden = Garden(db, user)
+  seen_flag.check_unchanged(garden.flag(parents))
+
   id = tx.new_id()
   proposal = Cross { season: db.season, parents, proposer_id: user.id, proposed_at: tx.now, note }
   cross = with_agreement(db, proposal, user.id)
   db.crosses.insert(id, cross)
-  Terms(Garden(db, user), id, cross)
+  Terms(garden, id, cross)
 }
 
 export mutation agree(user: User, edit db: State, seen: Seen<Terms>) {

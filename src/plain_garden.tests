@@ -1,4 +1,5 @@
 // A slow, plain model of the garden, written from NOTES.md. It calls none of the server's code.
+import ./genetics/kinship { Flag, flag_by_paths }
 import ./records { Closeness, Limit, Parents, PlantId }
 import ./test_garden { ada, bea, cai, p1, q }
 
@@ -63,6 +64,10 @@ pub fn places_taken(plan: [PlainCross], id: PlantId) -> Int {
 
 pub fn PlainGarden.has_room(self, plan: [PlainCross], id: PlantId) -> Bool {
   @plant(id).is_living and places_taken(plan, id) < @plant(id).limit
+}
+
+pub fn PlainGarden.flag(self, a: PlantId, b: PlantId) -> Flag? {
+  flag_by_paths(Map.of(@plants, plant => (plant.id, plant.parents)), a, b, @closeness)
 }
 
 // ## Shares

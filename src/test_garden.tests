@@ -6,6 +6,8 @@ import calls { Edit, ExportCall, Seen }
 import server/scenarios { TestClient }
 import ./account { signed_in }
 import ./crosses { Terms }
+import ./genetics/kinship { Flag, flag_by_paths }
+import ./genetics/pedigree { parentage_of }
 import ./people { invited }
 import ./plants
 import ./records { Limit, Note, Parents, PlantId, PlantName }
@@ -63,8 +65,19 @@ pub fn Team.planned_counts(self) -> List<Int> {
   @geneticist.send(Server.plants.list()).map(plant => plant.planned)
 }
 
+// The proposer has seen the flag that the pair has in the collection above.
 pub fn proposal(seed: PlantId, pollen: PlantId, note: Note = "") -> ExportCall<Terms> {
-  Server.crosses.propose(Parents { seed, pollen }, note)
+  parentage = parentage_of(4, [(ada, bea), (ada, bea), (p1, cai)])
+  proposal_seeing(flag_by_paths(parentage, seed, pollen, 2), seed, pollen, note)
+}
+
+pub fn proposal_seeing(
+  flag: Flag?,
+  seed: PlantId,
+  pollen: PlantId,
+  note: Note = "",
+) -> ExportCall<Terms> {
+  Server.crosses.propose(Parents { seed, pollen }, Seen.of(flag), note)
 }
 
 pub fn agreement(terms: Terms) -> ExportCall<()> { Server.crosses.agree(Seen.of(terms)) }

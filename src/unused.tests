@@ -8,7 +8,7 @@ import ./main { play }
 import ./plain_garden { PlainCross, PlainGarden, PlainPlant, is_near, places_taken }
 import ./plan { lopsided }
 import ./records { Parents }
-import ./test_garden { cai, dov, p1, p2, planted, proposal, q }
+import ./test_garden { cai, dov, p1, p2, planted, proposal, proposal_seeing, q }
 
 with scenarios
 
@@ -138,7 +138,12 @@ fn compare_in(model: PlainGarden) {
     "P{plant.id},{parents},{if plant.is_living { "yes" } else { "no" }}"
   }))
 
-  for cross in model.crosses { _ = geneticist.send(proposal(cross.seed, cross.pollen)) }
+  for cross in model.crosses {
+    _ = geneticist.send(
+      proposal_seeing(model.flag(cross.seed, cross.pollen), cross.seed, cross.pollen)
+    )
+  }
+
   compare_unused(geneticist, model)
 }
 

@@ -47,7 +47,7 @@ async function check() {
 
   const pairs = Array.from({ length: 100 }, (_, i) => [1 + 9 * i, shares.length - 7 * i]);
   for (const [seed, pollen] of pairs) {
-    await call("crosses/propose", { parents: { seed, pollen }, note: "" });
+    await call("crosses/propose", { parents: { seed, pollen }, seen_flag: null, note: "" });
   }
 
   const { bars } = (await call("plan/overview")).planned;

@@ -1,4 +1,5 @@
 // Shows what a cross would do to the plan, and then proposes it.
+import calls
 import router
 import widgets/dialog
 import widgets/toasts
@@ -11,11 +12,12 @@ import ./pairs { KinNote }
 
 pub view ProposalDialog(plant: PlantRow, partner: Partner, on.close) {
   live preview = Server.matchmaking.preview(plant.id, partner.id)
+  live decision = calls.deciding_on(partner.kin.warning?.flag)
   live other_curator = if plant.is_mine { partner.curator } else { plant.curator }
 
   fn send(seed: Int, note: Note) {
     pollen = if seed == plant.id { partner.id } else { plant.id }
-    terms = await Server.crosses.propose(Parents { seed, pollen }, note)
+    terms = await Server.crosses.propose(Parents { seed, pollen }, @decision.seen, note)
     outcome = if terms.is_planned {
       "It's in the plan."
     } else {
