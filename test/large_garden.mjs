@@ -79,12 +79,39 @@ async function check() {
   }
 }
 
+// Adds 6,010 plants whose lines of descent all mingle, so that millions of pairs are related. The
+// last generation's kinships are worked out here, from each generation's table in turn.
+async function checkKinships() {
+  let state = 1;
+  const below = (limit) => (state = (state * 48271) % 2147483647) % limit;
+  const founders = [...Array(10).keys()];
+  const rows = ["name,seed parent,pollen parent", ...founders.map((i) => `M0-${i},,`)];
+  let table = founders.map((a) => founders.map((b) => (a === b ? 0.5 : 0)));
+  for (let n = 1; n <= generations; n++) {
+    const brood = Array.from({ length: 150 }, () => [below(table.length), below(table.length)]);
+    rows.push(...brood.map(([a, b], i) => `M${n}-${i},M${n - 1}-${a},M${n - 1}-${b}`));
+    table = brood.map(([a, b], i) => brood.map(([c, d], j) => {
+      if (i === j) return (1 + table[a][b]) / 2;
+      return (table[a][c] + table[a][d] + table[b][c] + table[b][d]) / 4;
+    }));
+  }
+  await call("importing/add_sheet", { sheet: rows.join("\n") });
+
+  const { id } = (await call("plants/list")).at(-1);
+  const partners = await call("matchmaking/partners", { id });
+  table.at(-1).slice(0, -1).forEach((kinship, i) => {
+    const { name, kin } = partners.find((partner) => partner.name === `M${generations}-${i}`);
+    assert(Math.abs(kin.inbreeding_percent - 100 * kinship) < 1e-9, name);
+  });
+}
+
 const env = { ...process.env, ADMIN_EMAIL: login.email, ADMIN_PASSWORD: login.password };
 const server = spawn(PROGRAM, { env, stdio: "ignore", timeout: 180_000 });
 try {
   const isUp = () => fetch(`${origin}/healthz`).then((reply) => reply.ok, () => false);
   for (let tries = 0; tries < 300 && !(await isUp()); tries++) await sleep(100);
   await check();
+  await checkKinships();
 } finally {
   server.kill();
 }
