@@ -1,3 +1,5 @@
+import random
+import tasks
 import ../records { Parents }
 import ./pedigree { Parentage, generated_parentage, parentage_of }
 
@@ -127,4 +129,26 @@ test "kinship agrees with the tabular method, and only kin are flagged" (picks: 
     expect (flag(pedigree, a, youngest, 9) is none) == (expected[a][youngest] == 0.0)
     expect flag(pedigree, a, youngest, 2) == flag(pedigree, youngest, a, 2)
   }
+}
+
+test "a plant's kinship with every other takes under 1 KB for each, whatever the pedigree's shape" {
+  (width, generations) = (each(2, 20, 50), each(3, 12, 40))
+  var rng = random.new(1), parentage = parentage_of(width, [])
+  for generation in 0..generations {
+    for _ in 0..width {
+      first = 1 + generation * width
+      parentage[parentage.size + 1] = Parents {
+        seed: first + rng.below(width),
+        pollen: first + rng.below(width),
+      }
+    }
+  }
+
+  pedigree = Pedigree.trace(parentage)
+  total = tasks.isolated(limits: tasks.Limits { memory: 1024 * (100 + parentage.size) }, () => {
+    var kinships = Kinships()
+    parentage.keys().sum(id => kinships.between(pedigree, parentage.size, id))
+  })
+
+  expect total > 0.5
 }
