@@ -40,7 +40,7 @@ pub CrossRow is fields.Fields
 pub data Kin { inbreeding_percent: F64, warning: Warning? }
 pub data Warning { flag: Flag, relation: Text, ancestors: Text }
 
-pub fn Kin.new(garden: Garden, edit kinships: Kinships, pair: Parents) -> Kin {
+pub fn Kin.new(garden: Garden, kinships: Kinships, pair: Parents) -> Kin {
   claim if succeeds {
     (result.warning is not none) == garden.are_close(pair.seed, pair.pollen)
   }
@@ -51,18 +51,16 @@ pub fn Kin.new(garden: Garden, edit kinships: Kinships, pair: Parents) -> Kin {
     ancestors: flag.ancestors.map(id => garden.named(id).name).join(" and "),
   })
 
-  Kin {
-    inbreeding_percent: 100.0 * kinships.between(garden.pedigree, pair.seed, pair.pollen),
-    warning,
-  }
+  Kin { inbreeding_percent: 100.0 * kinships.between(pair.seed, pair.pollen), warning }
 }
 
 export query list(user: User, db: State) -> List<CrossRow> {
   garden = Garden(db, user)
   planned = garden.balance(garden.planned_pairs()).planned
-  var kinships = Kinships(), rows = List<CrossRow>()
+  kinships = Kinships(garden.pedigree)
+  var rows = List<CrossRow>()
   for id, cross in garden.crosses {
-    rows.push(CrossRow(garden, id, cross, Kin(garden, edit kinships, cross.parents), planned))
+    rows.push(CrossRow(garden, id, cross, Kin(garden, kinships, cross.parents), planned))
   }
 
   rows

@@ -28,8 +28,7 @@ const last_slot = 15
 export query of_plant(user: User, db: State, id: PlantId) -> Lineage {
   garden = Garden(db, user)
   plant = garden.plant(id)
-  var kinships = Kinships()
-  inbreeding = plant.parents.map(it => kinships.between(garden.pedigree, it.seed, it.pollen))
+  inbreeding = plant.parents.map(it => Kinships(garden.pedigree).between(it.seed, it.pollen))
   children = garden.plants.filter((_, other) => other.is_child_of(id))
   Lineage {
     plant: PlantRow(garden, id),

@@ -31,7 +31,8 @@ export query partners(user: User, db: State, id: PlantId) -> List<Partner> {
   garden = Garden(db, user)
   is_own_plant = garden.viewer.looks_after(garden.plant(id))
   planned = garden.balance(garden.planned_pairs()).planned
-  var kinships = Kinships(), found = List<Partner>()
+  kinships = Kinships(garden.pedigree)
+  var found = List<Partner>()
   for other in garden.living() {
     plant = garden.plant(other)
     is_mine = garden.viewer.looks_after(plant)
@@ -43,7 +44,7 @@ export query partners(user: User, db: State, id: PlantId) -> List<Partner> {
       curator: garden.person(plant.curator_id),
       is_mine,
       shares: garden.shares(garden.pedigree.ancestry(other)),
-      kin: Kin(garden, edit kinships, pair),
+      kin: Kin(garden, kinships, pair),
       gain: balance.gain(planned, garden.pedigree.offspring(pair)),
       obstacle: garden.obstacle(other),
       is_already_paired: db.has_open_cross(pair)

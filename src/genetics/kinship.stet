@@ -1,5 +1,5 @@
 // How two plants are related.
-import ../records { Closeness, PlantId }
+import ../records { Closeness, Parents, PlantId }
 import ./pedigree { Pedigree }
 
 pub table Relation | label: Str {
@@ -134,29 +134,58 @@ fn ancestors_within(pedigree: Pedigree, id: PlantId, generations: Int) -> Map<Pl
   found
 }
 
-// Remembers the pairs that it has worked out, since lines of descent meet again and again.
-pub type Kinships { known: Map<(PlantId, PlantId), F64> = Map() }
+// Works out kinship by Meuwissen and Luo's method, which keeps a row for each plant. Keeping one
+// for each pair wouldn't fit in memory. A plant's row comes after those of its parents.
+pub type Kinships { rows: List<Row> = [], positions: Map<PlantId, Int> = Map() }
 
-pub fn Kinships.new() -> Kinships { Kinships {} }
+// `own_kinship` is the plant's kinship with itself, and `novelty` is the part of that which doesn't
+// follow from its parents' kinships.
+data Row { parent_positions: (Int, Int)?, own_kinship: F64, novelty: F64 }
+
+pub fn Kinships.new(pedigree: Pedigree) -> Kinships {
+  var kinships = Kinships {}
+  for id in pedigree.parentage.keys().sorted_by(it => pedigree.ancestry(it).generation) {
+    row = kinships.row_for(pedigree.parents(id))
+    kinships.positions[id] = kinships.rows.size
+    kinships.rows.push(row)
+  }
+
+  kinships
+}
+
+// Founders are taken to be unrelated, and not inbred.
+const founder_row = Row { parent_positions: none, own_kinship: 0.5, novelty: 0.5 }
+
+fn Kinships.row_for(self, recorded: Parents?) -> Row {
+  parents = recorded else return founder_row
+  (seed, pollen) = (@position(parents.seed), @position(parents.pollen))
+  Row {
+    parent_positions: (seed, pollen),
+    own_kinship: (1.0 + @between(parents.seed, parents.pollen)) / 2.0,
+    novelty: 0.5 - (@rows[seed].own_kinship + @rows[pollen].own_kinship) / 4.0,
+  }
+}
+
+fn Kinships.position(self, id: PlantId) -> Int {
+  @positions.get(id) else panic("that plant isn't in the pedigree")
+}
 
 // The coefficient of kinship, from 0 to 1, which is also how inbred the pair's offspring would be.
-// Founders are taken to be unrelated, and not inbred.
-pub fn Kinships.between(edit self, pedigree: Pedigree, a: PlantId, b: PlantId) -> F64 {
-  // Only the later plant may be replaced by its parents, since it can't be the other's ancestor.
-  if pedigree.ancestry(a).generation < pedigree.ancestry(b).generation {
-    // allow(may-not-terminate): a swap is followed by a step up the pedigree, which has no circles.
-    return @between(pedigree, b, a)
+// It adds up each ancestor's novelty, weighted by how much of that ancestor is in both plants.
+pub fn Kinships.between(self, a: PlantId, b: PlantId) -> F64 {
+  size = max(@position(a), @position(b)) + 1
+  var in_a = List.filled(size, 0.0), in_b = List.filled(size, 0.0), kinship = 0.0
+  in_a[@position(a)] = 1.0
+  in_b[@position(b)] = 1.0
+  for at in reverse 0..size {
+    if in_a[at] + in_b[at] == 0.0 { continue }
+    kinship += in_a[at] * in_b[at] * @rows[at].novelty
+    (seed, pollen) = @rows[at].parent_positions else continue
+    for parent in [seed, pollen] {
+      in_a[parent] += in_a[at] / 2.0
+      in_b[parent] += in_b[at] / 2.0
+    }
   }
 
-  parents = pedigree.parents(a) else return if a == b { 0.5 } else { 0.0 }
-  if @known.get((a, b)) is some(known) { return known }
-  kinship = if a == b {
-    (1.0 + @between(pedigree, parents.seed, parents.pollen)) / 2.0
-  } else {
-    through_seed = @between(pedigree, parents.seed, b)
-    (through_seed + @between(pedigree, parents.pollen, b)) / 2.0
-  }
-
-  @known[(a, b)] = kinship
   kinship
 }

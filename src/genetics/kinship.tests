@@ -96,10 +96,10 @@ test "every pair's flag agrees with following every path, at each depth" (picks:
 }
 
 test "kinship has its textbook values" {
-  var kinships = Kinships()
+  kinships = Kinships(family())
   pairs = [(1, 2), (1, 1), (1, 5), (5, 6), (5, 7), (8, 9), (3, 11), (11, 11)]
   expected = [0.0, 0.5, 0.25, 0.25, 0.125, 0.0625, 0.5, 0.75]
-  for i, (a, b) in pairs { expect kinships.between(family(), a, b) == expected[i] }
+  for i, (a, b) in pairs { expect kinships.between(a, b) == expected[i] }
 }
 
 // The tabular method fills in every pair, from the oldest plant to the youngest.
@@ -120,11 +120,12 @@ fn kinship_table(pedigree: Pedigree, size: Size) -> List<List<F64>> {
 
 test "kinship agrees with the tabular method, and only kin are flagged" (picks: List<(u8, u8)>) {
   parentage = generated_parentage(picks)
-  pedigree = Pedigree.trace(parentage)
+  youngest_first = Map.of(parentage.keys().reversed(), id => (id, parentage.get(id) else none))
+  pedigree = Pedigree.trace(each(copy parentage, youngest_first))
   expected = kinship_table(pedigree, parentage.size)
-  var kinships = Kinships()
+  kinships = Kinships(pedigree)
   for a in parentage.keys() {
-    for b in parentage.keys() { expect kinships.between(pedigree, a, b) == expected[a][b] }
+    for b in parentage.keys() { expect kinships.between(a, b) == expected[a][b] }
     youngest = parentage.size
     expect (flag(pedigree, a, youngest, 9) is none) == (expected[a][youngest] == 0.0)
     expect flag(pedigree, a, youngest, 2) == flag(pedigree, youngest, a, 2)
@@ -146,8 +147,8 @@ test "a plant's kinship with every other takes under 1 KB for each, whatever the
 
   pedigree = Pedigree.trace(parentage)
   total = tasks.isolated(limits: tasks.Limits { memory: 1024 * (100 + parentage.size) }, () => {
-    var kinships = Kinships()
-    parentage.keys().sum(id => kinships.between(pedigree, parentage.size, id))
+    kinships = Kinships(pedigree)
+    parentage.keys().sum(id => kinships.between(parentage.size, id))
   })
 
   expect total > 0.5
