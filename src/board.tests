@@ -114,3 +114,14 @@ test "a proposal says what it would do for the plan" with test_tabs {
     expect tab.texts(css(".gain")) == ["+0.67", "−0.12"]
   })
 }
+
+test "a planned cross's founders can be read with only a keyboard" with test_tabs {
+  play(() => {
+    team = planted()
+    _ = team.plan(p1, dov)
+    tab = team.bo.open_tab("/crosses")
+    tab.press_in("Dov", "tab")
+    wait(1s)
+    expect tab.texts(css("[role=tooltip]")) == ["Dov 50%, Ada 25%, Bea 25%"]
+  })
+}
