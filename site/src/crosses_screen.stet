@@ -95,7 +95,7 @@ view Planned(planned: List<CrossRow>) {
       view cell(cross, field) {
         match field {
           "title" => <PairLinks cross={cross}/>
-          "offspring" => <Strip shares={cross.shares}/>
+          "offspring" => <Strip shares={cross.shares} tabindex="0"/>
           "kinship" => <KinNote kin={cross.kin}/>
           "is_pollinated" => <PollinatedBox cross={cross}/>
           "actions" => if cross.may_change and not cross.is_pollinated {

@@ -15,9 +15,10 @@ pub fn in_words(shares: [Share]) -> Text {
   shares.map(share => "{share.founder.name} {percent(share.percent)}").join(", ")
 }
 
-// A bar that's divided among the founders.
-pub view Strip(shares: [Share]) {
-  <span class="strip" role="img" aria-label={in_words(shares)} data-tip={in_words(shares)}>
+// A bar that's divided among the founders. If no screen has its shares in words, give it a
+// `tabindex`, so that a keyboard can open its tooltip.
+pub view Strip(shares: [Share], ...span) {
+  <span class="strip" role="img" aria-label={in_words(shares)} data-tip={in_words(shares)} ...>
     for share in shares key share.founder.id {
       <span class="tinted" style.--hue="{share.founder.hue}" style.width="{share.percent}%"></span>
     }
