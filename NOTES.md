@@ -3,6 +3,11 @@
 ## Open questions
 The brief leaves these open. Each says what the app does today.
 
+- **Should an agreement outlast its curator's account?** It does. If someone proposes a cross and is then disabled, the other curator's agreement still puts it in the plan, even if the account had been stolen. To prevent that, a geneticist calls off their proposals or gives away their plants. Disabling could cancel their agreements instead.
+- **Should a planned cross need agreeing again when a plant changes hands?** It doesn't. So a geneticist can take two plants, plan their cross and hand them back, and it's then listed under two curators who never agreed. Either can call it off. Asking again would stop that, but every ordinary handover would unsettle the plan.
+- **Should an agreement count again when a plant comes back to its curator?** It does, unless someone has agreed to that proposal in between, though they couldn't withdraw it while the plant was away. Erasing it at the handover would be safer, but a mistaken handover would then cost them every agreement.
+- **Should the first curator be asked again if a proposal is flagged after they agreed?** They aren't. The second curator sees the flag, and their agreement plans the cross. The alternative is for a changed flag to cancel the first agreement.
+- **Should the unused list prefer plants that can bear a cross?** It doesn't, since every limit may be 0 when a season begins. So seedlings with a limit of 0 can take the places of plants that are ready to use.
 - **Does giving pollen count against a plant's limit?** Yes. A planned cross takes one place on each of its two plants.
 - **How close is a close ancestor?** A parent or a grandparent of both plants, unless the geneticist chooses another depth. A plant and its own parent or grandparent are flagged too. A flag warns, and doesn't forbid.
 - **When is a founder neglected?** When it has less than an even share of the planned offspring. The even share is divided among the founders that a living plant or a planned cross still carries.
@@ -36,6 +41,7 @@ The brief leaves these open. Each says what the app does today.
 - Each cross takes exactly half its ancestry from each parent.
 - Every planned cross counts equally, and a proposal doesn't count at all.
 - The chart has every founder, including those with no share.
+- If an unused plant carries a neglected founder, the unused list has a plant with at least as much of that founder.
 
 ## Other rules that you'd notice
 
@@ -43,8 +49,8 @@ The brief leaves these open. Each says what the app does today.
 - Proposing a cross is agreeing to it, so one between a curator's own plants is planned at once.
 - A proposal doesn't hold a place. It's refused if either plant is already full, and waits if one fills up later.
 - A seed parent and a pollen parent have one cross a season, unless it's called off. The reverse cross is a different one.
-- When a plant changes hands, its old curator's agreement to a proposal stops counting. It counts again if they get the plant back before anyone next agrees to that proposal. Its planned crosses stay.
-- If a cross has been planned, or its flag has changed, since someone saw it, they're asked to decide again.
+- When a plant changes hands, its old curator's agreement to a proposal stops counting. Its planned crosses stay.
+- Someone who proposes, agrees to or calls off a cross is asked to decide again if it has been planned, or its flag has changed, since they saw it.
 - A plant's death calls off its proposals and its unpollinated crosses. Undoing the death doesn't bring them back.
 
 ### The chart and the suggestions
