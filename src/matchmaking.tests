@@ -79,7 +79,7 @@ test "a pair that was shown as unrelated isn't planned once it's a parent and it
   })
 }
 
-// Q and P2 are close relatives, through Ada and Bea.
+// What can happen while Ann looks at Q and P2, who begin as close relatives through Ada and Bea.
 table Meanwhile      | changes_flag: Bool {
   closer             | true
   unrelated          | true

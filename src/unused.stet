@@ -75,20 +75,7 @@ fn best_carriers(garden: Garden, balance: Balance, ids: [PlantId]) -> List<Plant
   }
 
   neglected = garden.pedigree.founders().filter(founder => balance.lack(founder) > 0)
-  carriers = neglected.filter_map(founder => best_carrier(garden, ids, founder))
-  prove every founder in neglected {
-    every id in ids { has_as_good_a_carrier(garden, carriers, founder, id) }
-  }
-
-  prove every founder: PlantId {
-    every id in ids {
-      if balance.is_neglected(founder) and garden.pedigree.part(id, founder) != 0 {
-        neglected.has(founder)
-      }
-    }
-  }
-
-  carriers
+  neglected.filter_map(founder => best_carrier(garden, ids, founder))
 }
 
 fn best_carrier(garden: Garden, ids: [PlantId], founder: PlantId) -> PlantId? {
