@@ -1,8 +1,10 @@
+import calls { Seen }
 import test_tabs { css }
 import server/scenarios { becomes_true, wait }
 import ./main { play }
 import ./people { invited }
-import ./test_garden { ada, bea, cai, dov, p1, p2, planted, proposal, withdrawal }
+import ./plants
+import ./test_garden { ada, agreement, bea, cai, dov, p1, p2, planted, proposal, withdrawal }
 
 with scenarios
 
@@ -87,6 +89,24 @@ test "a cross that has been ticked as pollinated can't be called off" with test_
     bo.click("Call off Ada × Cai")
     bo.click("Call off the cross")
     expect bo.is_visible("No cross has been agreed yet.") and bo.is_visible("Called off by bo")
+  })
+}
+
+test "a cross keeps its proposer and its note, and names whoever recorded a death" with test_tabs {
+  play(() => {
+    team = planted()
+    terms = team.ann.send(proposal(ada, cai, "In May"))
+    proposed_at = team.ann.send(Server.board.list())[0].proposed_at
+    wait(1m)
+    team.bo.send(agreement(terms))
+    for is_ticked in [true, false] {
+      team.bo.send(Server.crosses.set_pollinated(terms.id, is_ticked))
+      row = team.ann.send(Server.board.list())[0]
+      expect row.proposer == "ann" and row.note == "In May" and row.proposed_at == proposed_at
+    }
+
+    team.geneticist.send(Server.plants.mark_dead(cai, Seen.of(1)))
+    expect team.ann.open_tab("/crosses").is_visible("Called off by Geneticist: Cai has died.")
   })
 }
 

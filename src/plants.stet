@@ -86,7 +86,8 @@ export mutation mark_dead(user: User, edit db: State, id: PlantId, seen_planned:
           and db.crosses.row(other) is some(now)
           and was.season == db.season
           and was.parents.has(id)
-          and is_only_called_off(was, now))
+          and not (was.is_called_off() or was.is_pollinated)
+          and now == Cross { ..was, stage: :called_off(ending) })
     }
 
     cross = db.crosses.get(cross_id) else continue
@@ -94,14 +95,6 @@ export mutation mark_dead(user: User, edit db: State, id: PlantId, seen_planned:
       db.crosses.put(cross_id, Cross { ..cross, stage: :called_off(ending) })
     }
   }
-}
-
-spec fn is_only_called_off(was: Cross, now: Cross) -> Bool {
-  now.is_called_off()
-    and not (was.is_called_off() or was.is_pollinated)
-    and (now.season, now.parents) == (was.season, was.parents)
-    and now.seed_agreed_by == was.seed_agreed_by
-    and now.pollen_agreed_by == was.pollen_agreed_by
 }
 
 // Its crosses aren't brought back, since their places may have gone to others.

@@ -136,6 +136,28 @@ fn moves_only_forward(before: State, after: State) -> Bool {
   })
 }
 
+fn keeps_records(before: State, after: State) -> Bool {
+  after.crosses.all_changes(before.crosses, (_, old_cross, new_cross) => {
+    (some(was), some(cross)) = (old_cross, new_cross) else return true
+    has_same_agreements =
+      cross.seed_agreed_by == was.seed_agreed_by and cross.pollen_agreed_by == was.pollen_agreed_by
+    cross.note == was.note
+      and cross.proposer_id == was.proposer_id
+      and cross.proposed_at == was.proposed_at
+      and (was.stage is :proposed or has_same_agreements)
+  })
+}
+
+// Other rules keep both names from changing afterward.
+fn names_only_the_caller(before: State, after: State, caller: Caller) -> Bool {
+  after.crosses.all_changes(before.crosses, (_, was, new_cross) => {
+    cross = new_cross else return true
+    if was is none and cross.proposer_id != caller.id { return false }
+    :called_off(ending) = cross.stage else return true
+    ending.by == caller.id
+  })
+}
+
 fn keeps_pollinated_crosses(before: State, after: State) -> Bool {
   after.crosses.all_changes(before.crosses, (_, was, cross) => {
     was?.is_pollinated != true or cross?.stage == :planned

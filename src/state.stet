@@ -209,6 +209,18 @@ pub State is saved_state.Stored {
     )
     proved require kept_stages
 
+    kept_records = tx.keeps_rule(
+      "a cross keeps its note, its proposer and its time, and who agreed once it's planned",
+      keeps_records(before, after),
+    )
+    proved require kept_records
+
+    kept_true_names = tx.keeps_rule(
+      "nobody else is named as proposing a cross or calling it off",
+      names_only_the_caller(before, after, caller),
+    )
+    proved require kept_true_names
+
     kept_pollinated =
       tx.keeps_rule("a pollinated cross stays in the plan", keeps_pollinated_crosses(before, after))
     proved require kept_pollinated

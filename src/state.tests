@@ -167,6 +167,42 @@ test "a called-off cross's agreements can't be copied to a new one" {
     == "nobody agrees for someone else's plant"
 }
 
+const record_rule =
+  "a cross keeps its note, its proposer and its time, and who agreed once it's planned"
+
+test "a cross's note, proposer and time" {
+  (user, id, db) = (each("ann", "bo", "gwen"), each("first", "second"), with_planned_cross())
+  later = Moment.epoch() + 1s
+  expect broken_by(user, db, it => it.change_cross(id, cross => { cross.note = "No" }))
+    == record_rule
+  expect broken_by(user, db, it => it.change_cross(id, cross => { cross.proposer_id = "bo" }))
+    == record_rule
+  expect broken_by(user, db, it => it.change_cross(id, cross => { cross.proposed_at = later }))
+    == record_rule
+}
+
+test "who agreed to a planned cross" {
+  var db = with_planned_cross()
+  db.change_plant(1, it => { it.curator_id = "bo" })
+  expect broken_by("bo", db, it => it.force_into_plan("first", each("bo", none), "bo"))
+    == record_rule
+  expect broken_by("bo", db, it => {
+    it.change_cross("first", cross => { cross.pollen_agreed_by = none })
+    it.call_off("first", "bo")
+  }) == record_rule
+}
+
+test "who proposed a cross or called it off" {
+  rule = "nobody else is named as proposing a cross or calling it off"
+  for_bo = Cross { ..proposal(1, 2), proposer_id: "bo" }
+  expect broken_by("ann", it => it.crosses.put("new", for_bo)) == rule
+  expect broken_by(
+    each("bo", "gwen"),
+    with_planned_cross(),
+    it => it.call_off(each("first", "second"), "ann"),
+  ) == rule
+}
+
 test "pollinated crosses" {
   user = each("ann", "bo", "gwen")
   var db = with_planned_cross()
@@ -198,7 +234,7 @@ test "a dead plant's crosses" {
   db.tick("first", true)
   db.call_off("second", "bo")
   db.mark_dead(each(1, 2))
-  reverse = Cross { ..proposal(2, 1), seed_agreed_by: "bo" }
+  reverse = Cross { ..proposal(2, 1), proposer_id: "bo", seed_agreed_by: "bo" }
   expect broken_by("bo", db, it => it.tick("first", false)) == deaths_rule
   expect broken_by("bo", db, it => it.crosses.put("new", reverse)) == deaths_rule
 }
