@@ -109,7 +109,7 @@ fn with_agreement(db: State, take cross: Cross, curator_id: Str) -> Cross {
   cross
 }
 
-// An earlier agreement lapses if the plant has since been given to someone else.
+// An earlier version may have left an agreement saved after its plant went to someone else.
 fn agreement_for(plant: Plant, earlier: Text?, agreeing: Str) -> Text? {
   if plant.curator_id == agreeing or earlier == plant.curator_id { plant.curator_id } else { none }
 }

@@ -142,6 +142,15 @@ pub fn PlainGarden.position(self, recent: Recent) -> Int {
 
 // A step that's refused changes nothing.
 pub fn PlainGarden.apply(edit self, who: Person, step: Step) {
+  @take_step(who, step)
+  for i in 0..@crosses.size {
+    cross = copy @crosses[i]
+    if cross.season != @season or cross.progress is not :proposed { continue }
+    @crosses[i].agreements = cross.agreements.filter(((id, person)) => @plant(id).curator == person)
+  }
+}
+
+fn PlainGarden.take_step(edit self, who: Person, step: Step) {
   match step {
     :propose(seed, pollen) => {
       @check_looks_after(who, [seed, pollen])

@@ -96,6 +96,28 @@ fn State.is_agreed(self, id: PlantId, agreed_by: Text?) -> Bool {
   @plants.get(id) is some(plant) and plant.is_living and agreed_by == plant.curator_id
 }
 
+fn ends_agreements_at_handovers(before: State, after: State) -> Bool {
+  after.plants.all_changes(before.plants, (id, old_plant, new_plant) => {
+    (some(was), some(plant)) = (old_plant, new_plant) else return true
+    plant.curator_id == was.curator_id or not after.has_open_agreement_for(id)
+  })
+}
+
+fn State.has_open_agreement_for(self, id: PlantId) -> Bool {
+  claim result == any key: Text {
+    @crosses.row(key) is some(cross) and cross.season == @season and is_proposed_for(cross, id)
+  }
+
+  @crosses_in(@season).any((_, cross) => is_proposed_for(cross, id))
+}
+
+// Whether it's a proposal that someone has agreed to for this plant.
+fn is_proposed_for(cross: Cross, id: PlantId) -> Bool {
+  for_seed = cross.parents.seed == id and cross.seed_agreed_by is not none
+  for_pollen = cross.parents.pollen == id and cross.pollen_agreed_by is not none
+  cross.stage is :proposed and (for_seed or for_pollen)
+}
+
 // A plant could go over its limit by gaining a cross, or by having the limit lowered.
 fn stays_within_limits(before: State, after: State) -> Bool {
   new_crosses_fit = after.crosses.all_changes(before.crosses, (_, was, new_cross) => {

@@ -194,6 +194,12 @@ pub State is saved_state.Stored {
     )
     proved require kept_both_agree
 
+    kept_handovers = tx.keeps_rule(
+      "an agreement ends when its plant goes to another curator",
+      ends_agreements_at_handovers(before, after),
+    )
+    proved require kept_handovers
+
     kept_limits = tx.keeps_rule("no plant goes over its limit", stays_within_limits(before, after))
     proved require kept_limits
 

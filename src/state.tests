@@ -116,6 +116,27 @@ test "entering the plan" {
   expect broken_by("bo", db, it => it.force_into_plan("first", "ann", "bo")) == rule
 }
 
+fn State.erase_agreements(edit self, id: Str) {
+  @change_cross(id, it => {
+    it = Cross { ..it, seed_agreed_by: none, pollen_agreed_by: none }
+  })
+}
+
+test "a handover" {
+  (one, other) = each(("first", "second"), ("second", "first"))
+  var db = with_proposals()
+  expect broken_by("gwen", db, it => it.change_plant(2, plant => { plant.curator_id = "cy" }))
+    is none
+
+  db.erase_agreements(one)
+  expect broken_by("gwen", db, it => it.change_plant(1, plant => { plant.curator_id = "cy" }))
+    == "an agreement ends when its plant goes to another curator"
+  expect broken_by("gwen", db, it => {
+    it.change_plant(1, plant => { plant.curator_id = "cy" })
+    it.erase_agreements(other)
+  }) is none
+}
+
 test "limits" {
   rule = "no plant goes over its limit"
   var db = with_proposals()

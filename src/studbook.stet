@@ -5,6 +5,7 @@ import server/backend { Staff, Tx }
 import server/members { Member }
 import ./access
 import ./account
+import ./agreements
 import ./genetics/ancestry { max_generation }
 import ./genetics/pedigree { Flaw }
 import ./records { Note, Parents, Place, Plant, PlantId, PlantName }
@@ -88,6 +89,7 @@ export mutation update(
 
   db.plants.put(id, Plant { ..typed, is_living: saved.is_living, limit: saved.limit })
   check_pedigree(db)
+  if typed.curator_id != saved.curator_id { agreements.end(edit db, :handover(id)) }
   Entry(typed)
 }
 

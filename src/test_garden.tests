@@ -56,6 +56,10 @@ pub fn Team.correct(self, id: PlantId, corrected: Entry) {
   _ = @geneticist.send(Server.studbook.update(id, Edit.of(seen, corrected)))
 }
 
+pub fn Team.give(self, id: PlantId, curator_id: Str) {
+  @correct(id, Entry { ..@geneticist.send(Server.studbook.entry(id)), curator_id })
+}
+
 pub fn Team.set_limit(self, id: PlantId, limit: Limit) {
   _ = @geneticist.send(Server.plants.set_limit(id, Edit.of(3, limit)))
 }
