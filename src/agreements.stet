@@ -1,13 +1,26 @@
 // Ends the agreements that no longer stand. They're erased, so undoing the change that ended one
 // can't bring it back.
-import ./records { Cross, Parents, PlantId }
+import server/members { Members }
+import ./records { Cross, Parents, Plant, PlantId }
 import ./state { State }
+import ./studbook
 
-pub type Cause = handover(PlantId)
+// Whether someone is neither disabled nor waiting.
+pub fn may_count(accounts: Members, person_id: Str) -> Bool {
+  accounts.get(person_id) is some(member) and studbook.can_keep_plants(member)
+}
 
-// Whether it ends an agreement that was given for this plant.
-fn Cause.ends(self, plant: PlantId) -> Bool {
+// Earlier versions erased nothing, so a saved agreement may have ended all the same.
+pub fn stands(accounts: Members, plant: Plant, agreed_by: Text?) -> Bool {
+  agreed_by == plant.curator_id and may_count(accounts, plant.curator_id)
+}
+
+pub type Cause = shut_out(person_id: Text) | handover(PlantId)
+
+// Whether it ends the agreement that was given for this plant.
+fn Cause.ends(self, plant: PlantId, agreed_by: Text?) -> Bool {
   match self {
+    :shut_out(person_id) => agreed_by == person_id
     :handover(given) => plant == given
   }
 }
@@ -23,7 +36,7 @@ pub fn end(edit db: State, cause: Cause) {
 
 fn without_ended(take cross: Cross, cause: Cause) -> Cross {
   Parents { seed, pollen } = cross.parents
-  if cause.ends(seed) { cross.seed_agreed_by = none }
-  if cause.ends(pollen) { cross.pollen_agreed_by = none }
+  if cause.ends(seed, cross.seed_agreed_by) { cross.seed_agreed_by = none }
+  if cause.ends(pollen, cross.pollen_agreed_by) { cross.pollen_agreed_by = none }
   cross
 }

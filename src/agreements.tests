@@ -1,10 +1,12 @@
-import calls { Seen }
+import calls { ExportCall, Seen }
 import tasks
 import server/scenarios { TestClient }
+import ./account { signed_in }
 import ./board
 import ./crosses { Terms }
 import ./main { play }
 import ./people { invited }
+import ./plan
 import ./seasons
 import ./studbook { Entry }
 import ./test_garden { Team, ada, agreement, cai, dov, founder, planted, proposal }
@@ -27,6 +29,68 @@ fn propose_either_way(team: Team) -> Text {
   (seed, pollen, both) = each((ada, cai, "ann and bo"), (cai, ada, "bo and ann"))
   _ = team.ann.send(proposal(seed, pollen))
   "Waiting for {both}"
+}
+
+// ## Accounts
+
+type Absence = disabled | waiting
+
+fn leaving(id: Str, absence: Absence) -> ExportCall<()> {
+  match absence {
+    :disabled => Server.people.set_disabled(id, true)
+    :waiting => Server.people.set_role(id, :waiting)
+  }
+}
+
+fn returning(id: Str, absence: Absence) -> ExportCall<()> {
+  match absence {
+    :disabled => Server.people.set_disabled(id, false)
+    :waiting => Server.people.set_role(id, :curator)
+  }
+}
+
+fn percents(team: Team) -> List<F64> {
+  team.geneticist.send(Server.plan.overview()).planned.bars.map(bar => bar.percent)
+}
+
+test "a proposal waits for a curator who has been shut out, even once they're back" {
+  play(() => {
+    (team, absence) = (planted(), each(Absence.all))
+    waiting_for_both = propose_either_way(team)
+    team.geneticist.send(leaving(team.ann_id, absence))
+    expect shown(team) == [waiting_for_both]
+    agree(team.bo)
+    expect shown(team) == ["Waiting for ann"] and percents(team) == [0.0, 0.0, 0.0, 0.0]
+
+    team.geneticist.send(returning(team.ann_id, absence))
+    expect shown(team) == ["Waiting for ann"]
+    agree(signed_in("ann"))
+    expect percents(team) == [50.0, 0.0, 50.0, 0.0]
+    team.geneticist.send(leaving(team.ann_id, absence))
+    expect shown(team) == ["Agreed"] and percents(team) == [50.0, 0.0, 50.0, 0.0]
+  })
+}
+
+test "an agreement doesn't come back with its curator" {
+  play(() => {
+    (team, absence) = (planted(), each(Absence.all))
+    _ = propose_either_way(team)
+    team.geneticist.send(leaving(team.ann_id, absence))
+    team.geneticist.send(returning(team.ann_id, absence))
+    agree(team.bo)
+    expect shown(team) == ["Waiting for ann"]
+  })
+}
+
+test "an agreement stands through other changes to accounts" {
+  play(() => {
+    (team, absence) = (planted(), each(Absence.all))
+    _ = propose_either_way(team)
+    team.geneticist.send(Server.people.set_role(team.ann_id, :geneticist))
+    team.geneticist.send(returning(team.ann_id, absence))
+    team.geneticist.send(leaving(team.bo_id, absence))
+    expect shown(team) == ["Waiting for bo"]
+  })
 }
 
 // ## Handovers

@@ -3,11 +3,13 @@
 import calls { Edit, Seen }
 import random
 import server/scenarios { TestClient }
+import ./account { signed_in }
 import ./board { Kin, Status }
 import ./crosses { Terms }
 import ./genetics/balance { Standing }
 import ./main { play }
 import ./matchmaking { Partner }
+import ./people
 import ./plain_garden {
   AnyPlant, Person, PlainCross, PlainGarden, Recent, Refusal, SmallLimit, Step, is_near,
   places_taken, ratio,
@@ -72,7 +74,7 @@ fn random_plant(edit rng: random.Rng) -> AnyPlant { AnyPlant(1 + rng.below(7)) }
 
 fn random_step(edit rng: random.Rng) -> Step {
   (plant, other, recent) = (random_plant(edit rng), random_plant(edit rng), Recent(rng.below(4)))
-  match rng.below(27) {
+  match rng.below(31) {
     0..=6 => :propose(plant, other)
     7..=11 => :agree(recent)
     12 => :call_off(recent)
@@ -84,6 +86,8 @@ fn random_step(edit rng: random.Rng) -> Step {
     23 | 24 =>
       :correct(plant, if rng.below(4) > 0 { (other, random_plant(edit rng)) } else { none })
     25 => :set_closeness(Closeness(1 + rng.below(4)))
+    26 | 27 => :set_disabled(Person.all[rng.below(2)], rng.below(3) == 0)
+    28 | 29 => :set_waiting(Person.all[rng.below(2)], rng.below(3) == 0)
     else => :start_season(rng.below(4) > 0)
   }
 }
@@ -148,23 +152,34 @@ fn Both.send(edit self, who: Person, step: Step) {
     }
     :start_season(keeps_limits) =>
       client.send(Server.seasons.start_next(Seen.of(@model.season), "Next", keeps_limits))
+    :set_disabled(person, is_disabled) => {
+      client.send(Server.people.set_disabled(@id_of(person), is_disabled))
+      if @model.disabled.has(person) and not is_disabled {
+        if person is :ann { @team.ann = signed_in("ann") } else { @team.bo = signed_in("bo") }
+      }
+    }
+    :set_waiting(person, is_waiting) => client.send(
+      Server.people.set_role(@id_of(person), if is_waiting { :waiting } else { :curator })
+    )
   }
 }
 
 fn Both.id_of(self, who: Person) -> Text {
-  curators = @team.geneticist.send(Server.studbook.curators())
-  curators.first_where(it => it.name.lower_ascii() == who.name)?.id else panic("they've all joined")
+  everyone = @team.geneticist.send(Server.people.list())
+  everyone.first_where(it => it.name.lower_ascii() == who.name)?.id else panic("they've all joined")
 }
 
 // A cross's terms as they're shown now, or as they were proposed if its season has ended.
 fn Both.terms(self, recent: Recent) -> Terms {
   proposed = @proposed[@model.position(recent)]
-  @team.ann.send(Server.board.list()).first_where(row => row.id == proposed.id)?.terms else proposed
+  rows = @team.geneticist.send(Server.board.list())
+  rows.first_where(row => row.id == proposed.id)?.terms else proposed
 }
 
 // ## What's shown
 
-fn Both.compare(self, who: Person) {
+fn Both.compare(self, asked: Person) {
+  who: Person = if @model.is_out(asked) { :geneticist } else { asked }
   client = @client(who)
   compare_plants(client, @model, who)
   compare_crosses(client, @model, who)
@@ -198,8 +213,17 @@ fn compare_crosses(client: TestClient, model: PlainGarden, who: Person) {
 
     expect (row.seed.id, row.pollen.id, row.status) == (cross.seed, cross.pollen, status)
     expect row.is_pollinated == (cross.progress is :pollinated)
+    if cross.progress is :proposed {
+      expect row.explanation == "Waiting for {names(model.awaited(cross))}"
+    }
+
     compare_flag(row.kin, model, cross)
   }
+}
+
+fn names(pair: [Person]) -> Text {
+  distinct = if pair.first() == pair.last() { pair[..1] } else { pair }
+  distinct.map(who => if who is :geneticist { "Geneticist" } else { who.name }).join(" and ")
 }
 
 fn compare_flag(kin: Kin, model: PlainGarden, cross: PlainCross) {

@@ -1,13 +1,15 @@
 // This season's crosses, as one person sees them.
 import fields
 import server/backend { User }
+import server/members { Members }
+import ./agreements
 import ./crosses { Terms }
 import ./garden { Garden, Named, Share }
 import ./genetics/ancestry { Pool }
 import ./genetics/balance
 import ./genetics/kinship { Flag, Kinships }
 import ./records { Cross, Parents }
-import ./state { State }
+import ./state { database }
 
 pub type Status = awaiting_you | awaiting_others | planned | called_off
 
@@ -54,21 +56,33 @@ pub fn Kin.new(garden: Garden, kinships: Kinships, pair: Parents) -> Kin {
   Kin { inbreeding_percent: 100.0 * kinships.between(pair.seed, pair.pollen), warning }
 }
 
-export query list(user: User, db: State) -> List<CrossRow> {
-  garden = Garden(db, user)
+export query list(user: User) -> List<CrossRow> {
+  // The accounts are read first, so that nobody is seen to be back before their agreements are
+  // gone.
+  accounts = database.members()
+  garden = Garden(database.state(), user)
   planned = garden.balance(garden.planned_pairs()).planned
   kinships = Kinships(garden.pedigree)
   var rows = List<CrossRow>()
   for id, cross in garden.crosses {
-    rows.push(CrossRow(garden, id, cross, Kin(garden, kinships, cross.parents), planned))
+    kin = Kin(garden, kinships, cross.parents)
+    rows.push(CrossRow(garden, accounts, id, cross, kin, planned))
   }
 
   rows
 }
 
-fn CrossRow.new(garden: Garden, id: Str, cross: Cross, kin: Kin, planned: Pool) -> CrossRow {
+fn CrossRow.new(
+  garden: Garden,
+  accounts: Members,
+  id: Str,
+  cross: Cross,
+  kin: Kin,
+  planned: Pool,
+) -> CrossRow {
   offspring = garden.pedigree.offspring(cross.parents)
   pair = cross.parents.both()
+  awaited = yet_to_agree(garden, accounts, cross)
   CrossRow {
     id,
     terms: Terms(garden, id, cross),
@@ -81,42 +95,41 @@ fn CrossRow.new(garden: Garden, id: Str, cross: Cross, kin: Kin, planned: Pool) 
     proposer: garden.person(cross.proposer_id),
     proposed_at: cross.proposed_at,
     note: cross.note,
-    status: status_of(garden, cross),
+    status: status_of(garden, cross, awaited),
     is_pollinated: cross.is_pollinated,
-    explanation: explain(garden, cross),
+    explanation: explain(garden, cross, awaited),
     obstacle: pair.filter_map(plant => garden.obstacle(plant)).first(),
     gain: balance.gain(planned, offspring),
     may_change: pair.any(plant => garden.viewer.may_tend(garden.plant(plant))),
   }
 }
 
-fn status_of(garden: Garden, cross: Cross) -> Status {
+fn status_of(garden: Garden, cross: Cross, awaited: [Text]) -> Status {
   match cross.stage {
-    :proposed if awaited(garden, cross).has(garden.viewer.id) => :awaiting_you
+    :proposed if awaited.has(garden.viewer.id) => :awaiting_you
     :proposed => :awaiting_others
     :planned => :planned
     :called_off(_) => :called_off
   }
 }
 
-fn explain(garden: Garden, cross: Cross) -> Text {
+fn explain(garden: Garden, cross: Cross, awaited: [Text]) -> Text {
   match cross.stage {
-    :proposed => "Waiting for {people(garden, awaited(garden, cross))}"
+    :proposed => "Waiting for {people(garden, awaited)}"
     :planned => "Agreed"
     :called_off(ending) if ending.reason.is_blank() => "Called off by {garden.person(ending.by)}"
     :called_off(ending) => "Called off by {garden.person(ending.by)}: {ending.reason}"
   }
 }
 
-// The curators who have yet to agree.
-fn awaited(garden: Garden, cross: Cross) -> List<Text> {
+fn yet_to_agree(garden: Garden, accounts: Members, cross: Cross) -> List<Text> {
   sides = [
     (cross.parents.seed, cross.seed_agreed_by),
     (cross.parents.pollen, cross.pollen_agreed_by),
   ]
-  sides.filter_map(((plant, agreed_by)) => {
-    curator_id = garden.plant(plant).curator_id
-    if agreed_by == curator_id { none } else { some(copy curator_id) }
+  sides.filter_map(((id, agreed_by)) => {
+    plant = garden.plant(id)
+    if agreements.stands(accounts, plant, agreed_by) { none } else { some(copy plant.curator_id) }
   })
 }
 

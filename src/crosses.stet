@@ -1,8 +1,10 @@
 // Proposing a cross, agreeing to it, and calling it off.
 import calls { Seen }
 import server/backend { Tx, User }
+import server/members { Members }
 import ./access
 import ./account
+import ./agreements
 import ./garden { Garden }
 import ./genetics/kinship { Flag }
 import ./records { Cross, Ending, Note, Parents, Plant, PlantId }
@@ -35,16 +37,16 @@ export mutation propose(
 
   id = tx.new_id()
   proposal = Cross { season: db.season, parents, proposer_id: user.id, proposed_at: tx.now, note }
-  cross = with_agreement(db, proposal, user.id)
+  cross = with_agreement(db, tx.members, proposal, user.id)
   db.crosses.insert(id, cross)
   Terms(garden, id, cross)
 }
 
-export mutation agree(user: User, edit db: State, seen: Seen<Terms>) {
+export mutation agree(user: User, edit db: State, edit tx: Tx, seen: Seen<Terms>) {
   id = seen.value.id
   cross = cross_to_decide(db, user, seen)
   access.check_may_agree(db, user, cross.parents)
-  if not cross.is_planned() { db.crosses.put(id, with_agreement(db, cross, user.id)) }
+  if not cross.is_planned() { db.crosses.put(id, with_agreement(db, tx.members, cross, user.id)) }
 }
 
 // Declines a proposal, withdraws one, or takes a cross out of the plan.
@@ -97,11 +99,11 @@ fn open_cross(db: State, user: User, id: Str) -> Cross {
 }
 
 // Changes are made one at a time, so the places that this finds are still free when it's saved.
-fn with_agreement(db: State, take cross: Cross, curator_id: Str) -> Cross {
+fn with_agreement(db: State, accounts: Members, take cross: Cross, curator_id: Str) -> Cross {
   seed = plant_with_room(db, cross.parents.seed)
   pollen = plant_with_room(db, cross.parents.pollen)
-  cross.seed_agreed_by = agreement_for(seed, cross.seed_agreed_by, curator_id)
-  cross.pollen_agreed_by = agreement_for(pollen, cross.pollen_agreed_by, curator_id)
+  cross.seed_agreed_by = agreement_for(accounts, seed, cross.seed_agreed_by, curator_id)
+  cross.pollen_agreed_by = agreement_for(accounts, pollen, cross.pollen_agreed_by, curator_id)
   if cross.seed_agreed_by is not none and cross.pollen_agreed_by is not none {
     cross.stage = :planned
   }
@@ -109,9 +111,9 @@ fn with_agreement(db: State, take cross: Cross, curator_id: Str) -> Cross {
   cross
 }
 
-// An earlier version may have left an agreement saved after its plant went to someone else.
-fn agreement_for(plant: Plant, earlier: Text?, agreeing: Str) -> Text? {
-  if plant.curator_id == agreeing or earlier == plant.curator_id { plant.curator_id } else { none }
+fn agreement_for(accounts: Members, plant: Plant, earlier: Text?, agreeing: Str) -> Text? {
+  latest: Text? = if plant.curator_id == agreeing { plant.curator_id } else { earlier }
+  if agreements.stands(accounts, plant, latest) { latest } else { none }
 }
 
 fn plant_with_room(db: State, id: PlantId) -> Plant {

@@ -9,6 +9,7 @@ import server/password_reset
 import ./account
 import ./account { UserName }
 import ./account_mail
+import ./agreements
 import ./roles
 import ./roles { Role }
 import ./state { database, State }
@@ -71,21 +72,31 @@ export mutation withdraw(staff: Staff, edit db: State, edit tx: Tx, id: Text) {
   db.names.remove(id)
 }
 
-export mutation set_role(staff: Staff, edit _db: State, edit tx: Tx, id: Text, role: Role) {
+export mutation set_role(staff: Staff, edit db: State, edit tx: Tx, id: Text, role: Role) {
+  end_agreements_if_out(edit db, tx, id, is_leaving: role is :waiting)
   members.set_role(edit tx, id, role.rank, members.as_staff(staff), database)
 }
 
 // For someone who has left. They're signed out and can't sign in, and their rows stay.
 export mutation set_disabled(
   staff: Staff,
-  edit _db: State,
+  edit db: State,
   edit tx: Tx,
   id: Text,
   is_disabled: Bool,
 ) {
+  end_agreements_if_out(edit db, tx, id, is_leaving: is_disabled)
   if is_disabled {
     members.disable(edit tx, id, members.as_staff(staff), database)
   } else {
     members.enable(edit tx, id, members.as_staff(staff), database)
+  }
+}
+
+// This comes before the account changes. Someone whom an earlier version shut out may still have
+// agreements saved, which mustn't count again as they come back.
+fn end_agreements_if_out(edit db: State, tx: Tx, id: Str, is_leaving: Bool) {
+  if is_leaving or not agreements.may_count(tx.members, id) {
+    agreements.end(edit db, :shut_out(id))
   }
 }

@@ -31,7 +31,11 @@ pub data PlainGarden {
   crosses: List<PlainCross> = [],
   season: Int = 1,
   closeness: Int = 2,
+  disabled: List<Person> = [],
+  waiting: List<Person> = [],
 }
+
+pub fn PlainGarden.is_out(self, who: Person) -> Bool { @disabled.has(who) or @waiting.has(who) }
 
 // The same collection as test_garden's.
 pub fn PlainGarden.planted() -> PlainGarden {
@@ -133,8 +137,10 @@ pub type Step =
   | correct(AnyPlant, parents: (AnyPlant, AnyPlant)?)
   | set_closeness(Closeness)
   | start_season(keeps_limits: Bool)
+  | set_disabled(Person, Bool)
+  | set_waiting(Person, Bool)
 
-pub type Refusal = forbidden | invalid
+pub type Refusal = signed_out | forbidden | invalid
 
 pub fn PlainGarden.position(self, recent: Recent) -> Int {
   @crosses.size - 1 - recent % @crosses.size
@@ -142,11 +148,15 @@ pub fn PlainGarden.position(self, recent: Recent) -> Int {
 
 // A step that's refused changes nothing.
 pub fn PlainGarden.apply(edit self, who: Person, step: Step) {
+  if @disabled.has(who) { fail Refusal.signed_out }
+  check_allowed(not @waiting.has(who))
   @take_step(who, step)
   for i in 0..@crosses.size {
     cross = copy @crosses[i]
     if cross.season != @season or cross.progress is not :proposed { continue }
-    @crosses[i].agreements = cross.agreements.filter(((id, person)) => @plant(id).curator == person)
+    @crosses[i].agreements = cross.agreements.filter(((id, person)) => {
+      @plant(id).curator == person and not @is_out(person)
+    })
   }
 }
 
@@ -198,6 +208,7 @@ fn PlainGarden.take_step(edit self, who: Person, step: Step) {
     }
     :give(id, curator) => {
       check_allowed(who is :geneticist)
+      check_valid(curator == @plant(id).curator or not @is_out(curator))
       @plants[id - 1].curator = curator
     }
     :correct(id, parents) => {
@@ -218,6 +229,14 @@ fn PlainGarden.take_step(edit self, who: Person, step: Step) {
       if not keeps_limits {
         for edit plant in @plants { plant.limit = 0 }
       }
+    }
+    :set_disabled(person, is_disabled) => {
+      check_allowed(who is :geneticist and person != who)
+      if is_disabled { @disabled.push(person) } else { @disabled.retain(it => it != person) }
+    }
+    :set_waiting(person, is_waiting) => {
+      check_allowed(who is :geneticist and person != who)
+      if is_waiting { @waiting.push(person) } else { @waiting.retain(it => it != person) }
     }
   }
 }

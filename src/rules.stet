@@ -96,6 +96,19 @@ fn State.is_agreed(self, id: PlantId, agreed_by: Text?) -> Bool {
   @plants.get(id) is some(plant) and plant.is_living and agreed_by == plant.curator_id
 }
 
+fn plans_nothing_for_the_shut_out(before: State, after: State, accounts: members.Members) -> Bool {
+  after.crosses.all_changes(before.crosses, (_, was, new_cross) => {
+    cross = entering_plan(was, new_cross) else return true
+    not (is_shut_out(accounts, cross.seed_agreed_by)
+      or is_shut_out(accounts, cross.pollen_agreed_by))
+  })
+}
+
+fn is_shut_out(accounts: members.Members, person_id: Text?) -> Bool {
+  id = person_id else return false
+  accounts.get(id) is some(member) and (member.disabled or member.role < Role.curator.rank)
+}
+
 fn ends_agreements_at_handovers(before: State, after: State) -> Bool {
   after.plants.all_changes(before.plants, (id, old_plant, new_plant) => {
     (some(was), some(plant)) = (old_plant, new_plant) else return true

@@ -194,6 +194,12 @@ pub State is saved_state.Stored {
     )
     proved require kept_both_agree
 
+    kept_shut_out = tx.keeps_rule(
+      "a disabled or waiting person's agreement plans nothing",
+      plans_nothing_for_the_shut_out(before, after, tx.members),
+    )
+    proved require kept_shut_out
+
     kept_handovers = tx.keeps_rule(
       "an agreement ends when its plant goes to another curator",
       ends_agreements_at_handovers(before, after),

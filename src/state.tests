@@ -116,6 +116,34 @@ test "entering the plan" {
   expect broken_by("bo", db, it => it.force_into_plan("first", "ann", "bo")) == rule
 }
 
+test "an agreement from someone who is disabled or waiting" {
+  var tx = saved_state.fake_tx("bo", Moment.epoch(), Role.curator.rank)
+  cy = members.add_account(edit tx, "cy@example.com", members.no_password(), database).id
+  (role, is_disabled) = (each(Role.waiting, :curator), each(false, true))
+  members.set_role(edit tx, cy, role.rank, members.allowed_by_app(), database)
+  if is_disabled {
+    members.disable(edit tx, cy, members.allowed_by_app(), database)
+  }
+
+  var before = sample_state()
+  before.change_plant(1, it => { it.curator_id = cy })
+  (agreed, for_seed, for_pollen) = each(
+    (Cross { ..proposal(1, 2), seed_agreed_by: cy }, copy cy, Text("bo")),
+    (Cross { ..proposal(2, 1), seed_agreed_by: none, pollen_agreed_by: cy }, Text("bo"), copy cy),
+  )
+
+  before.crosses.insert("first", agreed)
+  var after = copy before
+  after.force_into_plan("first", for_seed, for_pollen)
+  saved_state.run_rules(before, after, edit tx)
+  broken = tx.broken_rule.map(rule => "{rule.text()}")
+  if role is :curator and not is_disabled {
+    expect broken is none
+  } else {
+    expect broken == "a disabled or waiting person's agreement plans nothing"
+  }
+}
+
 fn State.erase_agreements(edit self, id: Str) {
   @change_cross(id, it => {
     it = Cross { ..it, seed_agreed_by: none, pollen_agreed_by: none }
