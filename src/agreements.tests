@@ -1,13 +1,17 @@
 import calls { ExportCall, Seen }
 import tasks
-import server/scenarios { TestClient }
+import server/rules
+import server/saved_state
+import server/scenarios { TestClient, kill, main_host, start }
 import ./account { signed_in }
 import ./board
 import ./crosses { Terms }
 import ./main { play }
 import ./people { invited }
 import ./plan
+import ./roles { Role }
 import ./seasons
+import ./state { database, store_options }
 import ./studbook { Entry }
 import ./test_garden { Team, ada, agreement, cai, dov, founder, planted, proposal }
 
@@ -90,6 +94,34 @@ test "an agreement stands through other changes to accounts" {
     team.geneticist.send(returning(team.ann_id, absence))
     team.geneticist.send(leaving(team.bo_id, absence))
     expect shown(team) == ["Waiting for bo"]
+  })
+}
+
+// Saves what earlier versions did, which was to change the account and leave its agreements.
+fn shut_out_the_old_way(id: Str, absence: Absence) {
+  kill()
+  main_host().run_function(() => {
+    with saved_state.Store = database.open(store_options) {
+      database.change(rules.no_caller(), (_, tx) => match absence {
+        :disabled => members.disable(edit tx, id, members.allowed_by_app(), database)
+        :waiting =>
+          members.set_role(edit tx, id, Role.waiting.rank, members.allowed_by_app(), database)
+      })
+    }
+  })
+
+  start([])
+}
+
+test "in a garden that an earlier version saved, a shut-out curator's agreement plans nothing" {
+  play(() => {
+    (team, absence) = (planted(), each(Absence.all))
+    waiting_for_both = propose_either_way(team)
+    shut_out_the_old_way(team.ann_id, absence)
+    expect shown(team) == [waiting_for_both]
+    if each(false, true) { team.geneticist.send(returning(team.ann_id, absence)) }
+    agree(team.bo)
+    expect shown(team) == ["Waiting for ann"]
   })
 }
 
