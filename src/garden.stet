@@ -117,11 +117,11 @@ pub fn Garden.obstacle(self, id: PlantId, more: Int = 0) -> Text? {
 pub fn Garden.flag(self, parents: Parents) -> Flag? {
   claim (result is not none) == @are_close(parents.seed, parents.pollen)
 
-  kinship.flag(@pedigree, parents.seed, parents.pollen, generations: @closeness)
+  kinship.flag(@pedigree.parentage, parents.seed, parents.pollen, generations: @closeness)
 }
 
 pub spec fn Garden.are_close(self, a: PlantId, b: PlantId) -> Bool {
-  kinship.are_close(@pedigree, a, b, @closeness)
+  kinship.are_close(@pedigree.parentage, a, b, @closeness)
 }
 
 pub fn Garden.planned_pairs(self) -> List<Parents> {

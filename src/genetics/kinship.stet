@@ -1,6 +1,6 @@
 // How two plants are related.
 import ../records { Closeness, Parents, PlantId }
-import ./pedigree { Pedigree }
+import ./pedigree { Parentage, Pedigree }
 
 pub table Relation | label: Str {
   parent           | "Parent and offspring"
@@ -15,17 +15,17 @@ pub data Flag { relation: Relation, ancestors: List<PlantId> }
 
 // An ancestor is close if it's at most `generations` above both plants. A plant counts as its own
 // ancestor, so that a cross with its own parent is flagged. The flag names only the nearest.
-pub fn flag(pedigree: Pedigree, a: PlantId, b: PlantId, generations: Int) -> Flag? {
-  claim (result is not none) == are_close(pedigree, a, b, generations)
+pub fn flag(parentage: Parentage, a: PlantId, b: PlantId, generations: Int) -> Flag? {
+  claim (result is not none) == are_close(parentage, a, b, generations)
   claim if result is some(warning) {
     not warning.ancestors.is_empty() and every ancestor in warning.ancestors {
-      is_within(pedigree, ancestor, a, generations)
-        and is_within(pedigree, ancestor, b, generations)
+      is_within(parentage, ancestor, a, generations)
+        and is_within(parentage, ancestor, b, generations)
     }
   }
 
-  above_a = ancestors_within(pedigree, a, generations)
-  above_b = ancestors_within(pedigree, b, generations)
+  above_a = ancestors_within(parentage, a, generations)
+  above_b = ancestors_within(parentage, b, generations)
   var shared = Map<PlantId, Int>()
   for ancestor, steps in above_a {
     invariant every id: PlantId {
@@ -40,45 +40,46 @@ pub fn flag(pedigree: Pedigree, a: PlantId, b: PlantId, generations: Int) -> Fla
   relation = relation_of(
     distance,
     is_direct: ancestors.has(a) or ancestors.has(b),
-    has_same_parents: parents_of(pedigree, a) == parents_of(pedigree, b),
+    has_same_parents: parents_of(parentage, a) == parents_of(parentage, b),
   )
 
   Flag { relation, ancestors }
 }
 
-pub spec fn are_close(pedigree: Pedigree, a: PlantId, b: PlantId, generations: Int) -> Bool {
+pub spec fn are_close(parentage: Parentage, a: PlantId, b: PlantId, generations: Int) -> Bool {
   any ancestor: PlantId {
-    is_within(pedigree, ancestor, a, generations) and is_within(pedigree, ancestor, b, generations)
+    is_within(parentage, ancestor, a, generations)
+      and is_within(parentage, ancestor, b, generations)
   }
 }
 
 // Whether `ancestor` is the plant itself, or is at most `steps` generations above it.
-spec fn is_within(pedigree: Pedigree, ancestor: PlantId, id: PlantId, steps: Int) -> Bool {
+spec fn is_within(parentage: Parentage, ancestor: PlantId, id: PlantId, steps: Int) -> Bool {
   if steps < 0 { return false }
   ancestor == id or any child: PlantId {
-    is_within(pedigree, child, id, steps - 1) and is_parent(pedigree, ancestor, child)
+    is_within(parentage, child, id, steps - 1) and is_parent(parentage, ancestor, child)
   }
 }
 
-spec fn is_parent(pedigree: Pedigree, parent: PlantId, child: PlantId) -> Bool {
-  pedigree.parentage.get(child) is some(some(parents))
+spec fn is_parent(parentage: Parentage, parent: PlantId, child: PlantId) -> Bool {
+  parentage.get(child) is some(some(parents))
     and (parents.seed == parent or parents.pollen == parent)
 }
 
 // Whatever depth the geneticist chooses, nobody crosses the closest kin without a warning.
 pub proof fn closest_kin_are_always_flagged(
-  pedigree: Pedigree,
+  parentage: Parentage,
   parent: PlantId,
   child: PlantId,
   other: PlantId,
   depth: Closeness,
 ) {
-  require is_parent(pedigree, parent, child)
-  require other == parent or is_parent(pedigree, parent, other)
-  claim flag(pedigree, child, other, depth) is not none
-  claim flag(pedigree, other, child, depth) is not none
+  require is_parent(parentage, parent, child)
+  require other == parent or is_parent(parentage, parent, other)
+  claim flag(parentage, child, other, depth) is not none
+  claim flag(parentage, other, child, depth) is not none
 
-  prove is_within(pedigree, parent, child, depth) and is_within(pedigree, parent, other, depth)
+  prove is_within(parentage, parent, child, depth) and is_within(parentage, parent, other, depth)
 }
 
 // `distance` is the number of steps from one plant up to the ancestor and down to the other.
@@ -90,44 +91,44 @@ table relation_of(distance: Int, is_direct: Bool, has_same_parents: Bool) -> Rel
   _ | _    | _    => :shared_ancestor
 }
 
-fn parents_of(pedigree: Pedigree, id: PlantId) -> List<PlantId> {
-  claim every parent: PlantId { result.has(parent) == is_parent(pedigree, parent, id) }
+fn parents_of(parentage: Parentage, id: PlantId) -> List<PlantId> {
+  claim every parent: PlantId { result.has(parent) == is_parent(parentage, parent, id) }
 
-  parents = pedigree.parents(id) else return []
+  some(some(parents)) = parentage.get(id) else return []
   parents.both().sorted()
 }
 
 // The plant and its ancestors, each with the fewest steps that lead up to it.
-fn ancestors_within(pedigree: Pedigree, id: PlantId, generations: Int) -> Map<PlantId, Int> {
+fn ancestors_within(parentage: Parentage, id: PlantId, generations: Int) -> Map<PlantId, Int> {
   claim every other: PlantId {
-    result.has(other) == is_within(pedigree, other, id, generations)
+    result.has(other) == is_within(parentage, other, id, generations)
   }
 
   var found = Map<PlantId, Int>(), level: List<PlantId> = [id]
   for steps in 0..=generations {
     invariant every other: PlantId {
-      found.has(other) == is_within(pedigree, other, id, steps - 1)
+      found.has(other) == is_within(parentage, other, id, steps - 1)
     }
 
     invariant every other: PlantId {
-      (found.has(other) or level.has(other)) == is_within(pedigree, other, id, steps)
+      (found.has(other) or level.has(other)) == is_within(parentage, other, id, steps)
     }
 
     level.retain(ancestor => not found.has(ancestor))
     for done, ancestor in level {
       invariant every other: PlantId {
-        found.has(other) == (is_within(pedigree, other, id, steps - 1) or level[..done].has(other))
+        found.has(other) == (is_within(parentage, other, id, steps - 1) or level[..done].has(other))
       }
 
       found[ancestor] = steps
     }
 
-    parents = level.flat_map(ancestor => parents_of(pedigree, ancestor))
+    parents = level.flat_map(ancestor => parents_of(parentage, ancestor))
     prove every other: PlantId {
-      parents.has(other) == level.any(child => is_parent(pedigree, other, child))
+      parents.has(other) == level.any(child => is_parent(parentage, other, child))
     }
 
-    prove every other: PlantId { found.has(other) == is_within(pedigree, other, id, steps) }
+    prove every other: PlantId { found.has(other) == is_within(parentage, other, id, steps) }
     level = parents
   }
 

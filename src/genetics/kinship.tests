@@ -5,8 +5,8 @@ import ./pedigree { Parentage, generated_parentage, parentage_of }
 
 // 1 to 4 are founders. 5 and 6 are full siblings, and 7 is their half sibling. 8 and 9 are first
 // cousins, 10 is a great-grandchild of 1 and 2, and 11 and 12 came from selfing 3.
-fn family() -> Pedigree {
-  Pedigree.trace(parentage_of(4, [(1, 2), (2, 1), (1, 3), (5, 3), (6, 4), (8, 4), (3, 3), (3, 3)]))
+fn family() -> Parentage {
+  parentage_of(4, [(1, 2), (2, 1), (1, 3), (5, 3), (6, 4), (8, 4), (3, 3), (3, 3)])
 }
 
 test "each kind of close pair is flagged, with its nearest common ancestors" {
@@ -47,7 +47,7 @@ test "each depth flags the pairs whose one common ancestor is that near, and no 
   var parentage = parentage_of(1, [])
   a = descend(edit parentage, 1, up, is_by_seed: true)
   b = descend(edit parentage, 1, down, is_by_seed: false)
-  found = flag(Pedigree.trace(parentage), a, b, depth)
+  found = flag(parentage, a, b, depth)
   if up <= depth and down <= depth { expect found?.ancestors == [1] } else { expect found is none }
 }
 
@@ -85,18 +85,17 @@ pub fn flag_by_paths(parentage: Parentage, a: PlantId, b: PlantId, depth: Int) -
 
 test "every pair's flag agrees with following every path, at each depth" (picks: List<(u8, u8)>) {
   parentage = generated_parentage(picks)
-  pedigree = Pedigree.trace(parentage)
   for depth in 1..=4 {
     for a in parentage.keys() {
       for b in parentage.keys().filter(b => b != a) {
-        expect flag(pedigree, a, b, depth) == flag_by_paths(parentage, a, b, depth)
+        expect flag(parentage, a, b, depth) == flag_by_paths(parentage, a, b, depth)
       }
     }
   }
 }
 
 test "kinship has its textbook values" {
-  kinships = Kinships(family())
+  kinships = Kinships(Pedigree.trace(family()))
   pairs = [(1, 2), (1, 1), (1, 5), (5, 6), (5, 7), (8, 9), (3, 11), (11, 11)]
   expected = [0.0, 0.5, 0.25, 0.25, 0.125, 0.0625, 0.5, 0.75]
   for i, (a, b) in pairs { expect kinships.between(a, b) == expected[i] }
@@ -127,8 +126,8 @@ test "kinship agrees with the tabular method, and only kin are flagged" (picks: 
   for a in parentage.keys() {
     for b in parentage.keys() { expect kinships.between(a, b) == expected[a][b] }
     youngest = parentage.size
-    expect (flag(pedigree, a, youngest, 9) is none) == (expected[a][youngest] == 0.0)
-    expect flag(pedigree, a, youngest, 2) == flag(pedigree, youngest, a, 2)
+    expect (flag(parentage, a, youngest, 9) is none) == (expected[a][youngest] == 0.0)
+    expect flag(parentage, a, youngest, 2) == flag(parentage, youngest, a, 2)
   }
 }
 
