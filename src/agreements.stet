@@ -2,7 +2,7 @@
 // can't bring it back.
 import server/members { Members }
 import ./records { Cross, Parents, Plant, PlantId }
-import ./state { State }
+import ./state { Flags, State }
 import ./studbook
 
 // Whether someone is neither disabled nor waiting.
@@ -15,13 +15,17 @@ pub fn stands(accounts: Members, plant: Plant, agreed_by: Text?) -> Bool {
   agreed_by == plant.curator_id and may_count(accounts, plant.curator_id)
 }
 
-pub type Cause = shut_out(person_id: Text) | handover(PlantId)
+pub type Cause =
+  | shut_out(person_id: Text)
+  | handover(PlantId)
+  | new_flags(before: Flags, after: Flags)
 
-// Whether it ends the agreement that was given for this plant.
-fn Cause.ends(self, plant: PlantId, agreed_by: Text?) -> Bool {
+// Whether it ends the agreement that was given for one plant of this pair.
+fn Cause.ends(self, pair: Parents, plant: PlantId, agreed_by: Text?) -> Bool {
   match self {
     :shut_out(person_id) => agreed_by == person_id
     :handover(given) => plant == given
+    :new_flags(before, after) => after.of(pair) is some(flag) and before.of(pair) != flag
   }
 }
 
@@ -35,8 +39,8 @@ pub fn end(edit db: State, cause: Cause) {
 }
 
 fn without_ended(take cross: Cross, cause: Cause) -> Cross {
-  Parents { seed, pollen } = cross.parents
-  if cause.ends(seed, cross.seed_agreed_by) { cross.seed_agreed_by = none }
-  if cause.ends(pollen, cross.pollen_agreed_by) { cross.pollen_agreed_by = none }
+  pair = cross.parents
+  if cause.ends(pair, pair.seed, cross.seed_agreed_by) { cross.seed_agreed_by = none }
+  if cause.ends(pair, pair.pollen, cross.pollen_agreed_by) { cross.pollen_agreed_by = none }
   cross
 }

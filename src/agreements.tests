@@ -1,4 +1,4 @@
-import calls { ExportCall, Seen }
+import calls { Edit, ExportCall, Seen }
 import tasks
 import server/rules
 import server/saved_state
@@ -9,11 +9,14 @@ import ./crosses { Terms }
 import ./main { play }
 import ./people { invited }
 import ./plan
+import ./records { Closeness }
 import ./roles { Role }
-import ./seasons
+import ./seasons { Choices }
 import ./state { database, store_options }
 import ./studbook { Entry }
-import ./test_garden { Team, ada, agreement, cai, dov, founder, planted, proposal }
+import ./test_garden {
+  Team, ada, agreement, bea, bred, cai, dov, founder, p1, p2, planted, proposal, proposal_seeing, q,
+}
 
 with scenarios
 
@@ -149,5 +152,72 @@ test "an agreement stands when the other plant changes hands" {
     expect shown(team) == ["Waiting for cy"]
     agree(cy)
     expect shown(team) == ["Agreed"]
+  })
+}
+
+// ## Flags
+
+fn relation(team: Team) -> Text {
+  team.geneticist.send(Server.board.list())[0].kin.warning?.relation else "No flag"
+}
+
+fn set_depth(team: Team, closeness: Closeness) {
+  seen = team.geneticist.send(Server.seasons.settings())
+  change = Edit.of(seen, Choices { ..seen, closeness })
+  _ = team.geneticist.send(Server.seasons.change_settings(change))
+}
+
+test "a corrected parent that flags a pair ends its agreement, even if it's undone" {
+  play(() => {
+    team = planted()
+    waiting_for_both = propose_either_way(team)
+    team.correct(cai, bred("Cai", ada, dov, team.bo_id))
+    expect relation(team) == "Parent and offspring" and shown(team) == [waiting_for_both]
+    team.correct(cai, founder("Cai", team.bo_id))
+    expect relation(team) == "No flag" and shown(team) == [waiting_for_both]
+    agree(team.bo)
+    agree(team.ann)
+    expect shown(team) == ["Agreed"]
+  })
+}
+
+test "a depth that flags a pair ends its agreement, but renaming or losing the flag doesn't" {
+  play(() => {
+    team = planted()
+    team.give(q, team.bo_id)
+    set_depth(team, 1)
+    _ = team.ann.send(proposal_seeing(none, ada, q))
+    set_depth(team, 2)
+    expect relation(team) == "Ancestor and descendant" and shown(team) == ["Waiting for ann and bo"]
+
+    agree(team.ann)
+    team.correct(ada, founder("Adela", team.ann_id))
+    set_depth(team, 3)
+    set_depth(team, 1)
+    expect relation(team) == "No flag" and shown(team) == ["Waiting for bo"]
+    agree(team.bo)
+    expect shown(team) == ["Agreed"]
+  })
+}
+
+test "correcting a plant that's in neither side of a pair ends its agreement if the flag changes" {
+  play(() => {
+    // Q and P2 are related through Ada and Bea, who are the parents of Q's parent P1.
+    team = planted()
+    _ = team.ann.send(proposal(q, p2))
+    team.correct(p1, bred("P1", bea, ada, team.ann_id))
+    expect relation(team) == "Close relatives" and shown(team) == ["Waiting for bo"]
+    team.correct(p1, bred("P1", ada, dov, team.ann_id))
+    expect relation(team) == "Close relatives" and shown(team) == ["Waiting for ann and bo"]
+  })
+}
+
+test "a flag that keeps its ancestors and changes its relation ends an agreement" {
+  play(() => {
+    team = planted()
+    team.give(q, team.bo_id)
+    _ = team.ann.send(proposal(ada, q))
+    team.correct(q, bred("Q", ada, cai, team.bo_id))
+    expect relation(team) == "Parent and offspring" and shown(team) == ["Waiting for ann and bo"]
   })
 }

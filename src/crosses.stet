@@ -46,7 +46,9 @@ export mutation agree(user: User, edit db: State, edit tx: Tx, seen: Seen<Terms>
   id = seen.value.id
   cross = cross_to_decide(db, user, seen)
   access.check_may_agree(db, user, cross.parents)
-  if not cross.is_planned() { db.crosses.put(id, with_agreement(db, tx.members, cross, user.id)) }
+  if not cross.is_planned() {
+    db.crosses.put(id, with_agreement(db, tx.members, cross, user.id))
+  }
 }
 
 // Declines a proposal, withdraws one, or takes a cross out of the plan.

@@ -150,12 +150,15 @@ pub fn PlainGarden.position(self, recent: Recent) -> Int {
 pub fn PlainGarden.apply(edit self, who: Person, step: Step) {
   if @disabled.has(who) { fail Refusal.signed_out }
   check_allowed(not @waiting.has(who))
+  old_flags = @crosses.map(cross => @flag(cross.seed, cross.pollen))
   @take_step(who, step)
-  for i in 0..@crosses.size {
+  for i, old_flag in old_flags {
     cross = copy @crosses[i]
     if cross.season != @season or cross.progress is not :proposed { continue }
+    flag = @flag(cross.seed, cross.pollen)
+    is_newly_flagged = flag is not none and flag != old_flag
     @crosses[i].agreements = cross.agreements.filter(((id, person)) => {
-      @plant(id).curator == person and not @is_out(person)
+      @plant(id).curator == person and not @is_out(person) and not is_newly_flagged
     })
   }
 }

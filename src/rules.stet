@@ -131,6 +131,22 @@ fn is_proposed_for(cross: Cross, id: PlantId) -> Bool {
   cross.stage is :proposed and (for_seed or for_pollen)
 }
 
+fn ends_agreements_at_new_flags(before: State, after: State) -> Bool {
+  has_same_parents = after.plants.all_changes(before.plants, (_, old_plant, new_plant) => {
+    (some(was), some(plant)) = (old_plant, new_plant) else return true
+    plant.parents == was.parents
+  })
+
+  if has_same_parents and after.settings.closeness == before.settings.closeness { return true }
+  (old_flags, new_flags) = (before.flags(), after.flags())
+  after.crosses_in(after.season).all((_, cross) => {
+    if cross.stage is not :proposed { return true }
+    if cross.seed_agreed_by is none and cross.pollen_agreed_by is none { return true }
+    flag = new_flags.of(cross.parents)
+    flag is none or flag == old_flags.of(cross.parents)
+  })
+}
+
 // A plant could go over its limit by gaining a cross, or by having the limit lowered.
 fn stays_within_limits(before: State, after: State) -> Bool {
   new_crosses_fit = after.crosses.all_changes(before.crosses, (_, was, new_cross) => {

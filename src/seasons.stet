@@ -2,6 +2,7 @@
 import calls { Edit, Seen }
 import server/backend { Staff, User }
 import ./access
+import ./agreements
 import ./garden { Garden }
 import ./plan { Chart }
 import ./records { Closeness, PlantId, SeasonName, Settings, Species }
@@ -21,7 +22,9 @@ export query settings(user: User, db: State) -> Choices {
 
 export mutation change_settings(_: Staff, edit db: State, change: Edit<Choices>) -> Choices {
   Choices { species, season_name, closeness } = change.over(Choices(db.settings))
+  (old_flags, old_closeness) = (db.flags(), db.settings.closeness)
   db.settings = Settings { species, season_name, closeness }
+  if closeness != old_closeness { agreements.end(edit db, :new_flags(old_flags, db.flags())) }
   Choices(db.settings)
 }
 

@@ -7,8 +7,11 @@ import server/members
 import server/private_rows { Private }
 import server/saved_state
 import server/store
+import ./genetics/kinship { Flag }
 import ./genetics/pedigree { Parentage }
-import ./records { Cross, Parents, Plant, PlantId, SeasonName, Settings, UserName, WildSite }
+import ./records {
+  Closeness, Cross, Parents, Plant, PlantId, SeasonName, Settings, UserName, WildSite,
+}
 import ./roles { Role }
 
 pub type State {
@@ -43,6 +46,17 @@ pub fn State.parentage(self) -> Parentage {
   }
 
   Map.of(@plants.all().to_list(), ((id, plant)) => (id, plant.parents))
+}
+
+// Every pair's flag, as it was at one moment.
+pub type Flags { parentage: Parentage, closeness: Closeness }
+
+pub fn State.flags(self) -> Flags {
+  Flags { parentage: @parentage(), closeness: @settings.closeness }
+}
+
+pub fn Flags.of(self, pair: Parents) -> Flag? {
+  kinship.flag(@parentage, pair.seed, pair.pollen, generations: @closeness)
 }
 
 pub fn State.new_plant_id(edit self) -> PlantId {
@@ -205,6 +219,12 @@ pub State is saved_state.Stored {
       ends_agreements_at_handovers(before, after),
     )
     proved require kept_handovers
+
+    kept_flags = tx.keeps_rule(
+      "an agreement ends when its pair gets a new flag",
+      ends_agreements_at_new_flags(before, after),
+    )
+    proved require kept_flags
 
     kept_limits = tx.keeps_rule("no plant goes over its limit", stays_within_limits(before, after))
     proved require kept_limits

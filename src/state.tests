@@ -165,6 +165,27 @@ test "a handover" {
   }) is none
 }
 
+test "a new flag" {
+  // Plant 3 is plant 1's offspring. It becomes the offspring of plant 4, and so its grandchild.
+  rule = "an agreement ends when its pair gets a new flag"
+  (of_first, of_fourth) = (Parents { seed: 1, pollen: 2 }, Parents { seed: 4, pollen: 2 })
+  var db = with_proposals()
+  db.plants.insert(4, Plant { name: "P2", parents: of_first, curator_id: "bo" })
+  expect broken_by("gwen", db, it => it.change_plant(3, plant => { plant.parents = none })) is none
+  expect broken_by("gwen", db, it => it.change_plant(3, plant => { plant.parents = of_fourth }))
+    == rule
+  expect broken_by("gwen", db, it => {
+    it.change_plant(3, plant => { plant.parents = of_fourth })
+    it.erase_agreements("second")
+  }) is none
+
+  db.crosses.put("second", proposal(1, 3))
+  db.change_plant(3, plant => { plant.parents = of_fourth })
+  expect broken_by("gwen", db, it => { it.settings.closeness = each(1, 3) }) is none
+  db.settings.closeness = 1
+  expect broken_by("gwen", db, it => { it.settings.closeness = 2 }) == rule
+}
+
 test "limits" {
   rule = "no plant goes over its limit"
   var db = with_proposals()

@@ -87,8 +87,10 @@ export mutation update(
   check_name_is_free(db, typed.name, id)
   if typed.curator_id != saved.curator_id { check_curator(tx, typed.curator_id) }
 
+  old_flags = db.flags()
   db.plants.put(id, Plant { ..typed, is_living: saved.is_living, limit: saved.limit })
   check_pedigree(db)
+  if typed.parents != saved.parents { agreements.end(edit db, :new_flags(old_flags, db.flags())) }
   if typed.curator_id != saved.curator_id { agreements.end(edit db, :handover(id)) }
   Entry(typed)
 }
