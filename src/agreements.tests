@@ -2,12 +2,12 @@ import calls { Edit, ExportCall, Seen }
 import tasks
 import server/rules
 import server/saved_state
-import server/scenarios { TestClient, kill, main_host, start }
+import server/scenarios { TestClient, kill, main_host, start, stored_rows }
 import ./account { signed_in }
 import ./board
 import ./crosses { Terms }
 import ./main { play }
-import ./people { invited }
+import ./people { id_of, invited }
 import ./plan
 import ./records { Closeness }
 import ./roles { Role }
@@ -219,5 +219,69 @@ test "a flag that keeps its ancestors and changes its relation ends an agreement
     _ = team.ann.send(proposal(ada, q))
     team.correct(q, bred("Q", ada, cai, team.bo_id))
     expect relation(team) == "Parent and offspring" and shown(team) == ["Waiting for ann and bo"]
+  })
+}
+
+// ## Every ending
+
+type Change = absence(Absence) | handover | correction | depth
+
+const changes: List<Change> = [
+  :absence(:disabled), :absence(:waiting), :handover, :correction, :depth,
+]
+
+// Ann proposes to cross Ada with Bo's Q, which is Ada's grandchild but isn't flagged at this depth.
+fn with_proposal() -> (Team, Terms) {
+  team = planted()
+  team.give(q, team.bo_id)
+  set_depth(team, 1)
+  terms = team.ann.send(proposal_seeing(none, ada, q))
+  (team, terms)
+}
+
+fn end_anns_agreement(team: Team, change: Change) {
+  match change {
+    :absence(absence) => team.geneticist.send(leaving(team.ann_id, absence))
+    :handover => team.give(ada, id_of(team.geneticist, "admin"))
+    :correction => team.correct(q, bred("Q", ada, cai, team.bo_id))
+    :depth => set_depth(team, 2)
+  }
+}
+
+test "no ending touches a planned cross, or an earlier season" {
+  play(() => {
+    (team, terms) = with_proposal()
+    if each(true, false) {
+      team.bo.send(agreement(terms))
+    } else {
+      team.geneticist.send(Server.seasons.start_next(Seen.of(1), "Next", true))
+    }
+
+    saved = stored_rows("crosses")
+    end_anns_agreement(team, each(changes))
+    expect saved.size == 1 and stored_rows("crosses") == saved
+  })
+}
+
+test "when an agreement ends just as the last one arrives, the cross isn't planned after it" {
+  play(() => {
+    ((team, terms), change) = (with_proposal(), each(changes))
+    simulate(only: [], () => {
+      seen_planned = tasks.map_index(3, i => {
+        if i == 0 {
+          end_anns_agreement(team, change)
+        } else {
+          // It takes the geneticist a few calls to make some changes, so Bo also tries a bit later.
+          if i == 2 { _ = shown(team) }
+          team.bo.send(agreement(terms)) catch refusal {
+            expect refusal.code == "changed_elsewhere"
+          }
+        }
+
+        shown(team) == ["Agreed"]
+      })
+
+      expect (shown(team) == ["Agreed"]) == seen_planned[0]
+    })
   })
 }
