@@ -4,7 +4,7 @@ import calls { Edit, Seen }
 import random
 import server/scenarios { TestClient }
 import ./account { signed_in }
-import ./board { Kin, Status }
+import ./board { CrossRow, Kin, Status }
 import ./crosses { Terms }
 import ./genetics/balance { Standing }
 import ./main { play }
@@ -217,8 +217,16 @@ fn compare_crosses(client: TestClient, model: PlainGarden, who: Person) {
       expect row.explanation == "Waiting for {names(model.awaited(cross))}"
     }
 
+    if cross.is_in_plan() { compare_agreed(row, model, cross) }
     compare_flag(row.kin, model, cross)
   }
+}
+
+fn compare_agreed(row: CrossRow, model: PlainGarden, cross: PlainCross) {
+  agreed = cross.plants().filter_map(id => cross.agreements.first_where(it => it.0 == id)?.1)
+  curators = cross.plants().map(id => model.plant(id).curator)
+  expect row.agreed_by == names(agreed) and row.curators == names(curators)
+  expect row.has_changed_hands == Person.all.any(who => agreed.has(who) != curators.has(who))
 }
 
 fn names(pair: [Person]) -> Text {

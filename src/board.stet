@@ -20,6 +20,9 @@ pub data CrossRow {
   seed: Named,
   pollen: Named,
   curators: Text,
+  // Who agreed to a planned cross, and whether its plants now have other curators than those.
+  agreed_by: Text,
+  has_changed_hands: Bool,
   shares: List<Share>,
   kin: Kin,
   proposer: Text,
@@ -82,6 +85,8 @@ fn CrossRow.new(
 ) -> CrossRow {
   offspring = garden.pedigree.offspring(cross.parents)
   pair = cross.parents.both()
+  curator_ids = pair.map(plant => copy garden.plant(plant).curator_id)
+  agreed_ids = cross.planned_by()
   awaited = yet_to_agree(garden, accounts, cross)
   CrossRow {
     id,
@@ -89,7 +94,9 @@ fn CrossRow.new(
     title: garden.title(cross.parents),
     seed: garden.named(cross.parents.seed),
     pollen: garden.named(cross.parents.pollen),
-    curators: people(garden, pair.map(plant => copy garden.plant(plant).curator_id)),
+    curators: people(garden, curator_ids),
+    agreed_by: people(garden, agreed_ids),
+    has_changed_hands: cross.is_planned() and Set.of(agreed_ids) != Set.of(curator_ids),
     shares: garden.shares(offspring),
     kin,
     proposer: garden.person(cross.proposer_id),

@@ -1,10 +1,12 @@
-import calls { Seen }
+import calls { Edit, Seen }
 import test_tabs { css }
 import server/scenarios { becomes_true, wait }
+import ./account
 import ./main { play }
-import ./people { invited }
+import ./people { id_of, invited }
 import ./plants
-import ./test_garden { ada, agreement, bea, cai, dov, p1, p2, planted, proposal, withdrawal }
+import ./records { PlantId }
+import ./test_garden { Team, ada, agreement, bea, cai, dov, p1, p2, planted, proposal, withdrawal }
 
 with scenarios
 
@@ -121,7 +123,49 @@ test "the download has the planned crosses, and no proposals" with test_tabs {
     tab = team.bo.open_tab("/crosses")
     tab.click("Download")
     expect tab.downloads()[0].text().lines()[1..]
-      == ["P2,P1,bo and ann,Full siblings,no,", "Ada,Bea,ann,,no,In May"]
+      == ["P2,P1,bo and ann,Full siblings,no,,bo and ann", "Ada,Bea,ann,,no,In May,ann"]
+  })
+}
+
+test "a cross that a geneticist planned with borrowed plants says who agreed" with test_tabs {
+  play(() => {
+    (team, (cy, cy_id)) = (planted(), invited("cy"))
+    for id in [p1, p2] { team.give(id, id_of(team.geneticist, "admin")) }
+    _ = team.geneticist.send(proposal(p1, p2))
+    for (id, curator_id) in [(p1, team.ann_id), (p2, team.bo_id), (dov, cy_id)] {
+      team.give(id, curator_id)
+    }
+
+    team.bo.send(agreement(cy.send(proposal(dov, p2))))
+    tab = team.ann.open_tab("/crosses")
+    expect tab.is_visible("ann and bo") and tab.is_visible("cy and bo")
+    expect tab.texts(css(".agreed-by")) == ["Agreed by Geneticist"]
+    expect tab.has_text(css("tbody tr:first-child"), "Agreed by Geneticist")
+    tab.click("Download")
+    sheet = tab.downloads()[0].text().lines()
+    expect sheet[0].ends_with(",Note,Agreed by")
+    expect sheet[1..]
+      == ["P1,P2,ann and bo,Full siblings,no,,Geneticist", "Dov,P2,cy and bo,,no,,cy and bo"]
+
+    tab.visit("/")
+    expect tab.texts(css(".flagged small"))[..2] == ["ann and bo", "Agreed by Geneticist"]
+  })
+}
+
+fn shown_after_giving(team: Team, id: PlantId, curator_id: Str) -> List<Text> {
+  team.give(id, curator_id)
+  team.ann.open_tab("/crosses").texts(css(".agreed-by"))
+}
+
+test "who agreed is shown just when they aren't the curators, whatever their names" with test_tabs {
+  play(() => {
+    (team, (namesake, namesake_id)) = (planted(), invited("cy"))
+    _ = namesake.send(Server.account.rename(Edit.of("cy", "bo")))
+    _ = (team.plan(cai, ada), team.plan(bea, p1))
+    expect shown_after_giving(team, cai, namesake_id) == ["Agreed by bo and ann"]
+    expect shown_after_giving(team, cai, team.ann_id) == ["Agreed by bo and ann"]
+    expect shown_after_giving(team, ada, team.bo_id).is_empty()  // They've now swapped plants.
+    expect shown_after_giving(team, p1, team.bo_id) == ["Agreed by ann"]
   })
 }
 

@@ -57,6 +57,12 @@ pub data Cross {
 pub fn Cross.is_planned(self) -> Bool { @stage is :planned }
 pub fn Cross.is_called_off(self) -> Bool { @stage is :called_off(_) }
 
+// Whose agreements put it in the plan, beginning with the seed parent's side.
+pub fn Cross.planned_by(self) -> List<Text> {
+  if not @is_planned() { return [] }
+  [@seed_agreed_by, @pollen_agreed_by].filter_map(id => copy id)
+}
+
 // ## Seasons
 
 pub type Species = Text where it.char_count() <= 80, "Keep the species to 80 characters."

@@ -6,7 +6,7 @@ import ../../src/board { CrossRow }
 import ../../src/crosses
 import ./call_off { CallOffButton }
 import ./layout { Shell }
-import ./pairs { Gain, KinNote, PairLinks }
+import ./pairs { AgreedBy, Gain, KinNote, PairLinks }
 import ./shares { ShareList, Strip }
 import ./work_list
 
@@ -97,6 +97,7 @@ view Planned(planned: List<CrossRow>) {
           "title" => <PairLinks cross={cross}/>
           "offspring" => <Strip shares={cross.shares} tabindex="0"/>
           "kinship" => <KinNote kin={cross.kin}/>
+          "curators" => { <span>{cross.curators}</span><AgreedBy cross={cross}/> }
           "is_pollinated" => <PollinatedBox cross={cross}/>
           "actions" => if cross.may_change and not cross.is_pollinated {
             <CallOffButton cross={cross} class="small ghost"/>

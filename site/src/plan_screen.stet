@@ -7,7 +7,7 @@ import ../../src/unused
 import ./flower { Flower }
 import ./founder_bars { FounderBars }
 import ./layout { Shell }
-import ./pairs { KinNote, PairLinks }
+import ./pairs { AgreedBy, KinNote, PairLinks }
 import ./unused_plants { UnusedPlants }
 
 view PlanScreen() at "/" in Shell {
@@ -128,7 +128,7 @@ view Flagged(flagged: [CrossRow]) {
     <ul class="list flagged">
       for cross in flagged {
         <li>
-          <div><PairLinks cross={cross}/><small>{cross.curators}</small></div>
+          <div><PairLinks cross={cross}/><small>{cross.curators}</small><AgreedBy cross={cross}/></div>
           <KinNote kin={cross.kin}/>
         </li>
       }

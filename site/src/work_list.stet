@@ -4,7 +4,7 @@ import ../../src/board { CrossRow }
 
 pub fn download(crosses: [CrossRow]) {
   var sheet = csv.Writer.for_people(',', [:words, :words])
-  sheet.write_row(["Seed parent", "Pollen parent", "Curators", "Flag", "Pollinated", "Note"])
+  sheet.write_row(["Seed parent", "Pollen parent", "Curators", "Flag", "Pollinated", "Note", "Agreed by"])
   for cross in crosses {
     sheet.write_row([
       cross.seed.name,
@@ -13,6 +13,7 @@ pub fn download(crosses: [CrossRow]) {
       cross.kin.warning?.relation else "",
       if cross.is_pollinated { "yes" } else { "no" },
       cross.note,
+      cross.agreed_by,
     ])
   }
 
