@@ -37,7 +37,7 @@ export query list(user: User, db: State) -> List<UnusedPlant> {
   rows
 }
 
-// The top of the ranking, and then any neglected founder's best carrier that comes lower in it.
+// The top of the ranking, and then any neglected founder's best carriers that come lower in it.
 fn most_needed(garden: Garden, balance: Balance) -> List<PlantId> {
   claim is_ranked(garden, balance, result)
 
@@ -57,8 +57,23 @@ fn most_needed(garden: Garden, balance: Balance) -> List<PlantId> {
     }
   }
 
+  // Nor is its best usable carrier crowded out by seedlings that can't be crossed yet.
+  claim every founder: PlantId {
+    every id: PlantId {
+      if balance.is_neglected(founder)
+          and is_worth_listing(garden, balance, id)
+          and can_bear(garden, id) {
+        part = garden.pedigree.part(id, founder)
+        part == 0 or any listed in result {
+          can_bear(garden, listed) and garden.pedigree.part(listed, founder) >= part
+        }
+      }
+    }
+  }
+
   ranked = ranking(garden, balance)
-  carriers = best_carriers(garden, balance, ranked)
+  usable = ranked.filter(id => is_usable(garden, id))
+  carriers = best_carriers(garden, balance, ranked) + best_carriers(garden, balance, usable)
   cut = min(ranked.size, always_listed)
   listed = ranked[..cut] + ranked[cut..].filter(id => carriers.has(id))
   prove every best in carriers { listed.has(best) }
@@ -89,7 +104,13 @@ fn best_carrier(garden: Garden, ids: [PlantId], founder: PlantId) -> PlantId? {
   ids.max_by(id => garden.pedigree.ancestry(id).part(founder))
 }
 
-// The most needed come first. In a tie, as when the plan is empty, the rarest come first.
+fn is_usable(garden: Garden, id: PlantId) -> Bool {
+  plant = garden.plants.get(id) else panic("that plant isn't in the garden")
+  plant.limit > 0
+}
+
+// The usable plants come first, and in each group the most needed. In a tie, as when the plan is
+// empty, the rarest come first.
 fn ranking(garden: Garden, balance: Balance) -> List<PlantId> {
   claim is_ranked(garden, balance, result)
   claim every id: PlantId {
@@ -122,7 +143,7 @@ fn highest_first(scores: [Score]) -> List<Score> {
     every earlier in 0..later { result[earlier].is_at_least(result[later]) }
   }
 
-  scores.sorted_by(score => (-score.need, score.commonness))
+  scores.sorted_by(score => (not score.is_usable, -score.need, score.commonness))
 }
 
 spec fn is_ranked(garden: Garden, balance: Balance, ids: [PlantId]) -> Bool {
@@ -151,29 +172,41 @@ spec fn is_worth_listing(garden: Garden, balance: Balance, id: PlantId) -> Bool 
     }
 }
 
+spec fn can_bear(garden: Garden, id: PlantId) -> Bool {
+  garden.plants.get(id) is some(plant) and plant.limit > 0
+}
+
 spec fn may_precede(garden: Garden, balance: Balance, first: PlantId, second: PlantId) -> Bool {
   a = garden.pedigree.ancestries.get(first) else return false
   b = garden.pedigree.ancestries.get(second) else return false
+  if can_bear(garden, first) != can_bear(garden, second) { return can_bear(garden, first) }
   if balance.need_of(a) != balance.need_of(b) { return balance.need_of(a) > balance.need_of(b) }
   balance.commonness_of(a) <= balance.commonness_of(b)
 }
 
-data Score { id: PlantId, need: i128, commonness: i128 }
+data Score { id: PlantId, is_usable: Bool, need: i128, commonness: i128 }
 
 fn Score.new(garden: Garden, balance: Balance, id: PlantId) -> Score {
   claim result.id == id and result.is_right(garden, balance)
 
   ancestry = garden.pedigree.ancestry(id)
-  Score { id, need: balance.exact_need(ancestry), commonness: balance.commonness(ancestry) }
+  Score {
+    id,
+    is_usable: is_usable(garden, id),
+    need: balance.exact_need(ancestry),
+    commonness: balance.commonness(ancestry),
+  }
 }
 
 spec fn Score.is_right(self, garden: Garden, balance: Balance) -> Bool {
   garden.pedigree.ancestries.get(@id) is some(ancestry)
+    and @is_usable == can_bear(garden, @id)
     and @need == balance.need_of(ancestry)
     and @commonness == balance.commonness_of(ancestry)
 }
 
 spec fn Score.is_at_least(self, other: Score) -> Bool {
+  if @is_usable != other.is_usable { return @is_usable }
   @need > other.need or (@need == other.need and @commonness <= other.commonness)
 }
 

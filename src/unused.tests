@@ -1,4 +1,4 @@
-import calls { Seen }
+import calls { Edit, Seen }
 import random
 import test_tabs { css }
 import server/scenarios { TestClient }
@@ -7,6 +7,7 @@ import ./importing
 import ./main { play }
 import ./plain_garden { PlainCross, PlainGarden, PlainPlant, is_near, places_taken }
 import ./plan { lopsided }
+import ./plants
 import ./records { Parents }
 import ./test_garden { cai, dov, p1, p2, planted, proposal, proposal_seeing, q }
 
@@ -27,14 +28,15 @@ test "unused plants are ranked by need, and one with no neglected founder is lef
   })
 }
 
-test "an unused plant shows only its neglected founders" with test_tabs {
+test "an unused plant shows only its neglected founders, and the usable come first" with test_tabs {
   play(() => {
     team = planted()
     _ = team.plan(p1, p2)
     team.set_limit(dov, 0)
     tab = team.ann.open_tab("/")
-    expect tab.texts(css(".unused-name")) == ["Dov", "Cai", "Q"]
-    expect tab.texts(css("td .share-list")) == ["Dov 100%", "Cai 100%", "Cai 50%"]
+    expect tab.texts(css(".unused-name")) == ["Cai", "Q", "Dov"]
+    expect tab.texts(css("td .share-list")) == ["Cai 100%", "Cai 50%", "Dov 100%"]
+    expect tab.screen().contains("Usable plants, whose limit is above 0, come first.")
     expect tab.is_visible("Its limit is 0")
   })
 }
@@ -82,9 +84,43 @@ test "a missing founder's last carrier is listed, however many seedlings outrank
   })
 }
 
-fn importer_of(rows: [Text]) -> TestClient {
+fn seedlings(last: Int) -> List<Text> { List.filled_by(last, i => "S{i + 1}") }
+
+test "60 seedlings don't hide the one plant that's ready" {
+  play(() => {
+    var rows: List<Text> = ["A,,,yes,0", "B,,,yes,0", "C,,,yes,2", "D,,,yes,2", "R,A,C,yes,2"]
+    rows += seedlings(60).map(name => "{name},A,B,yes,0")
+    geneticist = importer_with_limits(rows)
+    _ = geneticist.send(proposal(3, 4))
+    listed = geneticist.send(Server.unused.list())
+    expect listed.map(it => copy it.name).join(" ") == "R B {seedlings(48).join(" ")} A"
+    expect listed[0].need == 50.0 and listed[1..].all(it => it.need == 100.0)
+
+    _ = geneticist.send(Server.plants.set_limit(5, Edit.of(2, 0)))
+    names = geneticist.send(Server.unused.list()).map(it => copy it.name)
+    expect names.join(" ") == "B {seedlings(49).join(" ")} A"
+  })
+}
+
+test "a founder's best usable carrier is listed beside its best, and a tie goes to the usable" {
+  play(() => {
+    // Of Zed, Young has a half and the two Readys a quarter. Tied and Early have a quarter of Yan.
+    var rows: List<Text> = ["Ada,,,yes,9", "Bea,,,yes,9", "Cai,,,no,0", "Zed,,,no,0", "Yan,,,no,0"]
+    rows += ["Young,Zed,Ada,yes,0", "Ready,Young,Ada,yes,1", "Ready too,Young,Ada,yes,1"]
+    rows += ["Y1,Yan,Ada,no,0", "Early,Y1,Bea,yes,0", "Tied,Y1,Bea,yes,1"]
+    rows += seedlings(60).map(name => "{name},Cai,Bea,yes,1")
+    geneticist = importer_with_limits(rows)
+    _ = geneticist.send(proposal(1, 2))
+    names = geneticist.send(Server.unused.list()).map(it => copy it.name)
+    expect names[49..] == ["S50", "Ready", "Tied", "Young"]
+  })
+}
+
+fn importer_of(rows: [Text]) -> TestClient { importer_with_limits(rows.map(row => "{row},99")) }
+
+fn importer_with_limits(rows: [Text]) -> TestClient {
   geneticist = signed_in("admin")
-  sheet = "name,seed parent,pollen parent,living,limit\n" + rows.map(row => "{row},99").join("\n")
+  sheet = "name,seed parent,pollen parent,living,limit\n" + rows.join("\n")
   _ = geneticist.send(Server.importing.add_sheet(sheet))
   geneticist
 }
@@ -129,13 +165,19 @@ fn random_garden(size: Int, seed: Int) -> PlainGarden {
     })
   }
 
+  // Anything from none to all of the unused plants have a limit of 0.
+  (plan, tenths) = (model.plan(), rng.below(11))
+  for edit plant in model.plants {
+    if places_taken(plan, plant.id) == 0 and rng.below(10) < tenths { plant.limit = 0 }
+  }
+
   model
 }
 
 fn compare_in(model: PlainGarden) {
-  geneticist = importer_of(model.plants.map(plant => {
+  geneticist = importer_with_limits(model.plants.map(plant => {
     parents = plant.parents.map(it => "P{it.seed},P{it.pollen}") else ","
-    "P{plant.id},{parents},{if plant.is_living { "yes" } else { "no" }}"
+    "P{plant.id},{parents},{if plant.is_living { "yes" } else { "no" }},{plant.limit}"
   }))
 
   for cross in model.crosses {
@@ -159,24 +201,30 @@ pub fn compare_unused(client: TestClient, model: PlainGarden) {
   }
 }
 
-data Ranked { id: PlantId, carries: List<PlantId>, need: F64, commonness: F64 }
+data Ranked { id: PlantId, is_usable: Bool, carries: List<PlantId>, need: F64, commonness: F64 }
 
-// Past the 50th, a plant needs a neglected founder of which it has more than any plant above it,
-// and no less than any below.
 fn listed_plainly(model: PlainGarden) -> List<Ranked> {
   ranked = ranked_plainly(model)
+  usable = ranked.filter(plant => plant.is_usable)
   var listed = List<Ranked>()
   for i, plant in ranked {
-    is_listed = i < 50 or plant.carries.any(founder => {
-      share = model.share(plant.id, founder)
-      ranked[..i].all(above => model.share(above.id, founder) < share)
-        and ranked[i..].all(below => model.share(below.id, founder) <= share)
-    })
-
-    if is_listed { listed.push(plant) }
+    if i < 50 or is_best_of(model, ranked, plant) or is_best_of(model, usable, plant) {
+      listed.push(plant)
+    }
   }
 
   listed
+}
+
+// Whether it has more of some neglected founder than any plant above it, and no less than any
+// below.
+fn is_best_of(model: PlainGarden, group: [Ranked], plant: Ranked) -> Bool {
+  i = group.find_where(it => it.id == plant.id) else return false
+  plant.carries.any(founder => {
+    share = model.share(plant.id, founder)
+    group[..i].all(above => model.share(above.id, founder) < share)
+      and group[i..].all(below => model.share(below.id, founder) <= share)
+  })
 }
 
 fn ranked_plainly(model: PlainGarden) -> List<Ranked> {
@@ -191,6 +239,7 @@ fn ranked_plainly(model: PlainGarden) -> List<Ranked> {
     if not plant.is_living or places_taken(plan, id) > 0 or neglected.is_empty() { continue }
     ranked.push(Ranked {
       id,
+      is_usable: plant.limit > 0,
       carries: neglected.map(it => it.0),
       // Nothing is rounded before the division, so equal needs stay equal.
       need: 100.0 * neglected.sum(((founder, lack)) => model.share(id, founder) * lack) / even,
@@ -199,5 +248,5 @@ fn ranked_plainly(model: PlainGarden) -> List<Ranked> {
   }
 
   ranked.sort_with((a, b) => a.need > b.need or (a.need == b.need and a.commonness < b.commonness))
-  ranked
+  ranked.filter(plant => plant.is_usable) + ranked.filter(plant => not plant.is_usable)
 }
