@@ -15,27 +15,67 @@ pub fn stands(accounts: Members, plant: Plant, agreed_by: Text?) -> Bool {
   agreed_by == plant.curator_id and may_count(accounts, plant.curator_id)
 }
 
-pub type Cause =
-  | shut_out(person_id: Text)
-  | handover(PlantId)
-  | new_flags(before: Flags, after: Flags)
+pub type Cause = shut_out(person_id: Text) | handover(PlantId) | flagged(Set<Parents>)
 
 // Whether it ends the agreement that was given for one plant of this pair.
 fn Cause.ends(self, pair: Parents, plant: PlantId, agreed_by: Text?) -> Bool {
   match self {
     :shut_out(person_id) => agreed_by == person_id
     :handover(given) => plant == given
-    :new_flags(before, after) => after.of(pair) is some(flag) and before.of(pair) != flag
+    :flagged(pairs) => pairs.has(pair)
   }
+}
+
+// The proposed pairs that have a flag, and didn't have the same one before.
+pub fn newly_flagged(db: State, before: Flags) -> Set<Parents> {
+  claim every id: Text {
+    if db.crosses.row(id) is some(cross)
+        and cross.season == db.season
+        and cross.stage is :proposed {
+      flag = db.flags().of(cross.parents)
+      result.has(cross.parents) == (flag is not none and flag != before.of(cross.parents))
+    }
+  }
+
+  now = db.flags()
+  proposals = db.crosses_in(db.season).values().filter(cross => cross.stage is :proposed)
+  pairs = proposals.map(cross => cross.parents)
+  Set.of(pairs.filter(pair => now.of(pair) is some(flag) and before.of(pair) != flag))
 }
 
 // Only this season's proposals change, and they go on waiting for whoever has yet to agree.
 pub fn end(edit db: State, cause: Cause) {
-  for id, cross in db.crosses_in(db.season) {
+  claim every id: Text { is_left_right(old db, id, db.crosses.row(id), cause) }
+
+  crosses = db.crosses_in(db.season)
+  for id, cross in crosses {
+    invariant every other: Text {
+      now = db.crosses.row(other)
+      if _rest.has(other) {
+        now == (old db).crosses.row(other)
+      } else {
+        is_left_right(old db, other, now, cause)
+      }
+    }
+
     if cross.stage is not :proposed { continue }
     remaining = without_ended(cross, cause)
-    if remaining != cross { db.crosses.put(id, remaining) }
+    if remaining == cross { continue }
+    if not (db.is_living(cross.parents.seed) and db.is_living(cross.parents.pollen)) {
+      panic("a death calls off the plant's proposals")
+    }
+
+    db.crosses.put(id, remaining)
   }
+}
+
+// Whether `now` is what should become of a saved cross.
+spec fn is_left_right(before: State, id: Str, now: Cross?, cause: Cause) -> Bool {
+  was = before.crosses.row(id) else return now is none
+  if was.season != before.season or was.stage is not :proposed { return now == was }
+  now == without_ended(was, cause)
+    and (now == was
+      or (before.is_living(was.parents.seed) and before.is_living(was.parents.pollen)))
 }
 
 fn without_ended(take cross: Cross, cause: Cause) -> Cross {
@@ -43,4 +83,15 @@ fn without_ended(take cross: Cross, cause: Cause) -> Cross {
   if cause.ends(pair, pair.seed, cross.seed_agreed_by) { cross.seed_agreed_by = none }
   if cause.ends(pair, pair.pollen, cross.pollen_agreed_by) { cross.pollen_agreed_by = none }
   cross
+}
+
+// Whether none of this season's proposals has this person's agreement.
+pub spec fn has_none_open(db: State, person_id: Str) -> Bool {
+  every id: Text {
+    if db.crosses.row(id) is some(cross)
+        and cross.season == db.season
+        and cross.stage is :proposed {
+      cross.seed_agreed_by != person_id and cross.pollen_agreed_by != person_id
+    }
+  }
 }

@@ -13,7 +13,6 @@ import ./records { Closeness }
 import ./roles { Role }
 import ./seasons { Choices }
 import ./state { database, store_options }
-import ./studbook { Entry }
 import ./test_garden {
   Team, ada, agreement, bea, bred, cai, dov, founder, p1, p2, planted, proposal, proposal_seeing, q,
 }

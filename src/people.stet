@@ -73,6 +73,10 @@ export mutation withdraw(staff: Staff, edit db: State, edit tx: Tx, id: Text) {
 }
 
 export mutation set_role(staff: Staff, edit db: State, edit tx: Tx, id: Text, role: Role) {
+  claim if succeeds and (role is :waiting or state.is_shut_out((old tx).members, id)) {
+    agreements.has_none_open(db, id)
+  }
+
   end_agreements_if_out(edit db, tx, id, is_leaving: role is :waiting)
   members.set_role(edit tx, id, role.rank, members.as_staff(staff), database)
 }
@@ -85,6 +89,10 @@ export mutation set_disabled(
   id: Text,
   is_disabled: Bool,
 ) {
+  claim if succeeds and (is_disabled or state.is_shut_out((old tx).members, id)) {
+    agreements.has_none_open(db, id)
+  }
+
   end_agreements_if_out(edit db, tx, id, is_leaving: is_disabled)
   if is_disabled {
     members.disable(edit tx, id, members.as_staff(staff), database)

@@ -104,7 +104,7 @@ fn plans_nothing_for_the_shut_out(before: State, after: State, accounts: members
   })
 }
 
-fn is_shut_out(accounts: members.Members, person_id: Text?) -> Bool {
+pub fn is_shut_out(accounts: members.Members, person_id: Text?) -> Bool {
   id = person_id else return false
   accounts.get(id) is some(member) and (member.disabled or member.role < Role.curator.rank)
 }
@@ -235,7 +235,7 @@ fn is_pending(cross: Cross) -> Bool {
   cross.stage is :proposed or (cross.stage is :planned and not cross.is_pollinated)
 }
 
-fn State.is_living(self, id: PlantId) -> Bool { @plants.get(id)?.is_living == true }
+pub fn State.is_living(self, id: PlantId) -> Bool { @plants.get(id)?.is_living == true }
 
 fn State.has_pending_cross(self, id: PlantId) -> Bool {
   claim result == any key: Text {

@@ -24,7 +24,10 @@ export mutation change_settings(_: Staff, edit db: State, change: Edit<Choices>)
   Choices { species, season_name, closeness } = change.over(Choices(db.settings))
   (old_flags, old_closeness) = (db.flags(), db.settings.closeness)
   db.settings = Settings { species, season_name, closeness }
-  if closeness != old_closeness { agreements.end(edit db, :new_flags(old_flags, db.flags())) }
+  if closeness != old_closeness {
+    agreements.end(edit db, :flagged(agreements.newly_flagged(db, old_flags)))
+  }
+
   Choices(db.settings)
 }
 
@@ -43,7 +46,9 @@ export mutation start_next(
   if keeps_limits { return }
   for id in db.plants.all().keys() {
     invariant every other: PlantId {
-      db.plants.row(other)?.is_living == (old db).plants.row(other)?.is_living
+      db.plants.row(other).map(plant => (plant.is_living, plant.curator_id, plant.parents))
+        == (old db).plants.row(other)
+          .map(plant => (plant.is_living, plant.curator_id, plant.parents))
     }
 
     if db.planned_count(id) > 0 { panic("a new season has no crosses") }

@@ -90,7 +90,10 @@ export mutation update(
   old_flags = db.flags()
   db.plants.put(id, Plant { ..typed, is_living: saved.is_living, limit: saved.limit })
   check_pedigree(db)
-  if typed.parents != saved.parents { agreements.end(edit db, :new_flags(old_flags, db.flags())) }
+  if typed.parents != saved.parents {
+    agreements.end(edit db, :flagged(agreements.newly_flagged(db, old_flags)))
+  }
+
   if typed.curator_id != saved.curator_id { agreements.end(edit db, :handover(id)) }
   Entry(typed)
 }

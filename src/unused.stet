@@ -30,10 +30,20 @@ export query list(user: User, db: State) -> List<UnusedPlant> {
     }
   }
 
+  claim if succeeds {
+    any most_needed(_, _) returned ids { result.map(listed => listed.id) == ids }
+  }
+
   garden = Garden(db, user)
   balance = garden.balance(garden.planned_pairs())
+  ids = most_needed(garden, balance)
   var rows = List<UnusedPlant>()
-  for id in most_needed(garden, balance) { rows.push(UnusedPlant(garden, balance, id)) }
+  for done, id in ids {
+    invariant rows.map(row => row.id) == ids[..done]
+
+    rows.push(UnusedPlant(garden, balance, id))
+  }
+
   rows
 }
 
@@ -63,26 +73,98 @@ fn most_needed(garden: Garden, balance: Balance) -> List<PlantId> {
       if balance.is_neglected(founder)
           and is_worth_listing(garden, balance, id)
           and can_bear(garden, id) {
-        part = garden.pedigree.part(id, founder)
-        part == 0 or any listed in result {
-          can_bear(garden, listed) and garden.pedigree.part(listed, founder) >= part
-        }
+        has_as_good_a_usable_carrier(garden, result, founder, id)
       }
     }
   }
 
+  // The list is short: nothing follows the first 50 but those best carriers.
+  claim result.size <= 50 + 2 * garden.pedigree.founders().count(it => balance.is_neglected(it))
+  claim every i in 50..result.size { is_a_best_carrier(garden, balance, result, result[i]) }
+
   ranked = ranking(garden, balance)
-  usable = ranked.filter(id => is_usable(garden, id))
-  carriers = best_carriers(garden, balance, ranked) + best_carriers(garden, balance, usable)
+  carriers = carriers_to_keep(garden, balance, ranked)
   cut = min(ranked.size, always_listed)
-  listed = ranked[..cut] + ranked[cut..].filter(id => carriers.has(id))
+  lower = ranked[cut..].filter(id => carriers.has(id))
+  proof pigeonhole(lower, id => id, carriers)
+  listed = ranked[..cut] + lower
   prove every best in carriers { listed.has(best) }
+  prove every best in carriers { is_a_best_carrier(garden, balance, listed, best) } by {
+    stays_best(garden, balance, ranked, cut, carriers, best)
+  }
+
   listed
+}
+
+proof fn stays_best(
+  garden: Garden,
+  balance: Balance,
+  ranked: [PlantId],
+  cut: Int,
+  kept: [PlantId],
+  best: PlantId,
+) {
+  require 0 <= cut <= ranked.size and is_a_best_carrier(garden, balance, ranked, best)
+  claim is_a_best_carrier(
+    garden,
+    balance,
+    ranked[..cut] + ranked[cut..].filter(id => kept.has(id)),
+    best,
+  )
+}
+
+// Each neglected founder's best carrier, and its best usable one.
+fn carriers_to_keep(garden: Garden, balance: Balance, ranked: [PlantId]) -> List<PlantId> {
+  proved require is_ranked(garden, balance, ranked)
+  proved require every id: PlantId {
+    if is_worth_listing(garden, balance, id) { ranked.has(id) }
+  }
+
+  claim result.size <= 2 * garden.pedigree.founders().count(it => balance.is_neglected(it))
+  claim every best in result {
+    ranked.has(best) and is_a_best_carrier(garden, balance, ranked, best)
+  }
+
+  claim every founder: PlantId {
+    every id in ranked {
+      if balance.is_neglected(founder) { has_as_good_a_carrier(garden, result, founder, id) }
+    }
+  }
+
+  claim every founder: PlantId {
+    every id in ranked {
+      if balance.is_neglected(founder) and can_bear(garden, id) {
+        has_as_good_a_usable_carrier(garden, result, founder, id)
+      }
+    }
+  }
+
+  usable = ranked[..ranked.find_where(id => not is_usable(garden, id)) else ranked.size]
+  prove every i in 0..ranked.size { can_bear(garden, ranked[i]) == (i < usable.size) }
+  prove every id: PlantId {
+    usable.has(id) == (is_worth_listing(garden, balance, id) and can_bear(garden, id))
+  }
+
+  of_all = best_carriers(garden, balance, ranked)
+  of_usable = best_carriers(garden, balance, usable)
+  prove every best in of_all { is_a_best_carrier(garden, balance, ranked, best) }
+  prove every best in of_usable {
+    can_bear(garden, best) and is_a_best_carrier(garden, balance, ranked, best)
+  }
+
+  of_all + of_usable
 }
 
 // For each neglected founder, the plant that has most of it. In a tie, it's the first.
 fn best_carriers(garden: Garden, balance: Balance, ids: [PlantId]) -> List<PlantId> {
-  claim every best in result { ids.has(best) }
+  proved require ids.all_distinct(id => id)
+  claim result.size <= garden.pedigree.founders().count(it => balance.is_neglected(it))
+  claim every best in result {
+    ids.has(best) and any founder: PlantId {
+      balance.is_neglected(founder) and is_first_with_most(garden, ids, founder, best)
+    }
+  }
+
   claim every founder: PlantId {
     every id in ids {
       if balance.is_neglected(founder) { has_as_good_a_carrier(garden, result, founder, id) }
@@ -90,15 +172,27 @@ fn best_carriers(garden: Garden, balance: Balance, ids: [PlantId]) -> List<Plant
   }
 
   neglected = garden.pedigree.founders().filter(founder => balance.lack(founder) > 0)
-  neglected.filter_map(founder => best_carrier(garden, ids, founder))
+  prove every founder: PlantId {
+    every id in ids {
+      if balance.is_neglected(founder) and garden.pedigree.part(id, founder) != 0 {
+        neglected.has(founder)
+      }
+    }
+  }
+
+  found = neglected.filter_map(founder => best_carrier(garden, ids, founder))
+  prove every founder in neglected {
+    every id in ids { has_as_good_a_carrier(garden, found, founder, id) }
+  }
+
+  found
 }
 
 fn best_carrier(garden: Garden, ids: [PlantId], founder: PlantId) -> PlantId? {
+  proved require ids.all_distinct(id => id)
   claim (result is none) == ids.is_empty()
   claim if result is some(best) {
-    ids.has(best) and every id in ids {
-      garden.pedigree.part(best, founder) >= garden.pedigree.part(id, founder)
-    }
+    ids.has(best) and is_first_with_most(garden, ids, founder, best)
   }
 
   ids.max_by(id => garden.pedigree.ancestry(id).part(founder))
@@ -162,6 +256,58 @@ spec fn has_as_good_a_carrier(
 ) -> Bool {
   part = garden.pedigree.part(rival, founder)
   part == 0 or any id in ids { garden.pedigree.part(id, founder) >= part }
+}
+
+spec fn has_as_good_a_usable_carrier(
+  garden: Garden,
+  ids: [PlantId],
+  founder: PlantId,
+  rival: PlantId,
+) -> Bool {
+  part = garden.pedigree.part(rival, founder)
+  part == 0 or any id in ids {
+    can_bear(garden, id) and garden.pedigree.part(id, founder) >= part
+  }
+}
+
+// Whether it has most of some neglected founder, and more than any plant above it in `ids`.
+spec fn is_a_best_carrier(garden: Garden, balance: Balance, ids: [PlantId], id: PlantId) -> Bool {
+  any founder: PlantId {
+    balance.is_neglected(founder)
+      and is_unbeaten(garden, balance, founder, id)
+      and beats_those_above(garden, ids, founder, id)
+  }
+}
+
+// A usable plant only has to match the other usable ones.
+spec fn is_unbeaten(garden: Garden, balance: Balance, founder: PlantId, id: PlantId) -> Bool {
+  every rival: PlantId {
+    if is_worth_listing(garden, balance, rival)
+        and (can_bear(garden, rival) or not can_bear(garden, id)) {
+      garden.pedigree.part(id, founder) >= garden.pedigree.part(rival, founder)
+    }
+  }
+}
+
+spec fn beats_those_above(garden: Garden, ids: [PlantId], founder: PlantId, id: PlantId) -> Bool {
+  every later in 0..ids.size {
+    every earlier in 0..later {
+      if ids[later] == id {
+        garden.pedigree.part(id, founder) > garden.pedigree.part(ids[earlier], founder)
+      }
+    }
+  }
+}
+
+spec fn is_first_with_most(
+  garden: Garden,
+  ids: [PlantId],
+  founder: PlantId,
+  best: PlantId,
+) -> Bool {
+  beats_those_above(garden, ids, founder, best) and every id in ids {
+    garden.pedigree.part(best, founder) >= garden.pedigree.part(id, founder)
+  }
 }
 
 spec fn is_worth_listing(garden: Garden, balance: Balance, id: PlantId) -> Bool {

@@ -13,7 +13,9 @@ pub view PairLinks(cross: CrossRow) {
 
 // A planned cross mustn't pass for the decision of someone who was given its plant afterward.
 pub view AgreedBy(cross: CrossRow) {
-  if cross.has_changed_hands { <small class="agreed-by">"Agreed by {cross.agreed_by}"</small> }
+  if cross.has_changed_hands {
+    <small class="agreed-by">"Agreed by {cross.agreed_by}"</small>
+  }
 }
 
 pub view KinNote(kin: Kin) {

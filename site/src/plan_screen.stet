@@ -128,7 +128,9 @@ view Flagged(flagged: [CrossRow]) {
     <ul class="list flagged">
       for cross in flagged {
         <li>
-          <div><PairLinks cross={cross}/><small>{cross.curators}</small><AgreedBy cross={cross}/></div>
+          <div>
+            <PairLinks cross={cross}/><small>{cross.curators}</small><AgreedBy cross={cross}/>
+          </div>
           <KinNote kin={cross.kin}/>
         </li>
       }

@@ -4,7 +4,9 @@ import ../../src/board { CrossRow }
 
 pub fn download(crosses: [CrossRow]) {
   var sheet = csv.Writer.for_people(',', [:words, :words])
-  sheet.write_row(["Seed parent", "Pollen parent", "Curators", "Flag", "Pollinated", "Note", "Agreed by"])
+  sheet.write_row([
+    "Seed parent", "Pollen parent", "Curators", "Flag", "Pollinated", "Note", "Agreed by",
+  ])
   for cross in crosses {
     sheet.write_row([
       cross.seed.name,
