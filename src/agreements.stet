@@ -45,7 +45,7 @@ pub fn newly_flagged(db: State, before: Flags) -> Set<Parents> {
 
 // Only this season's proposals change, and they go on waiting for whoever has yet to agree.
 pub fn end(edit db: State, cause: Cause) {
-  claim every id: Text { is_left_right(old db, id, db.crosses.row(id), cause) }
+  claim every id: Text { is_outcome(old db, id, db.crosses.row(id), cause) }
 
   crosses = db.crosses_in(db.season)
   for id, cross in crosses {
@@ -54,7 +54,7 @@ pub fn end(edit db: State, cause: Cause) {
       if _rest.has(other) {
         now == (old db).crosses.row(other)
       } else {
-        is_left_right(old db, other, now, cause)
+        is_outcome(old db, other, now, cause)
       }
     }
 
@@ -70,7 +70,7 @@ pub fn end(edit db: State, cause: Cause) {
 }
 
 // Whether `now` is what should become of a saved cross.
-spec fn is_left_right(before: State, id: Str, now: Cross?, cause: Cause) -> Bool {
+spec fn is_outcome(before: State, id: Str, now: Cross?, cause: Cause) -> Bool {
   was = before.crosses.row(id) else return now is none
   if was.season != before.season or was.stage is not :proposed { return now == was }
   now == without_ended(was, cause)

@@ -3,12 +3,18 @@
 // against shares that are worked out here. It prints how long each screen's query takes.
 import assert from "node:assert/strict";
 import { spawn } from "node:child_process";
+import { once } from "node:events";
 import { setTimeout as sleep } from "node:timers/promises";
 
 const { PROGRAM, URL: origin } = process.env;
 const [width, generations] = [50, 40];
 const login = { email: "gwen@example.com", password: "a-long-password" };
+const colleague = { email: "hal@example.com", password: "a-long-password" };
 let cookie = "";
+
+// The planned crosses. Of the other plants, a third have a limit above 0.
+const pairs = Array.from({ length: 100 }, (_, i) => [1 + 9 * i, width * (generations + 1) - 7 * i]);
+const limitOf = (id) => (id % 3 === 0 || pairs.flat().includes(id) ? 4 : 0);
 
 async function call(name, args = {}) {
   const reply = await fetch(`${origin}/_calls/${name}`, {
@@ -28,13 +34,13 @@ function breed() {
   const rows = ["name,seed parent,pollen parent,limit"];
   const shares = [];
   for (let i = 0; i < width; i++) {
-    rows.push(`P${i},,,4`);
+    rows.push(`P${i},,,${limitOf(i + 1)}`);
     shares.push(Array.from({ length: width }, (_, founder) => (founder === i ? 100 : 0)));
   }
   for (let i = width; i < width * (generations + 1); i++) {
     const previous = i - (i % width) - width;
     const [seed, pollen] = [i - width, previous + (Math.floor((i * i) / 7) % width)];
-    rows.push(`P${i},P${seed},P${pollen},4`);
+    rows.push(`P${i},P${seed},P${pollen},${limitOf(i + 1)}`);
     shares.push(shares[seed].map((share, founder) => (share + shares[pollen][founder]) / 2));
   }
   return { sheet: rows.join("\n"), shares };
@@ -45,7 +51,6 @@ async function check() {
   await call("account/sign_in", login);
   assert.equal(await call("importing/add_sheet", { sheet }), shares.length);
 
-  const pairs = Array.from({ length: 100 }, (_, i) => [1 + 9 * i, shares.length - 7 * i]);
   for (const [seed, pollen] of pairs) {
     await call("crosses/propose", { parents: { seed, pollen }, seen_flag: null, note: "" });
   }
@@ -57,16 +62,18 @@ async function check() {
     assert(Math.abs(bar.percent - total / 2 / pairs.length) < 1e-9, bar.founder.name);
   });
 
-  // Each neglected founder's best unused carrier is listed, and only those come after the first 50.
-  const listed = (await call("unused/list")).map((plant) => shares[plant.id - 1]);
-  const unused = shares.filter((_, i) => !pairs.flat().includes(i + 1));
-  const carriers = bars.flatMap((bar, founder) => {
-    const most = Math.max(...unused.map((plant) => plant[founder]));
+  // Each neglected founder's best unused carrier is listed, and so is its best usable one. Only
+  // those come after the first 50.
+  const listed = (await call("unused/list")).map((plant) => plant.id);
+  const unused = shares.map((_, i) => i + 1).filter((id) => !pairs.flat().includes(id));
+  const carriers = [unused, unused.filter(limitOf)].flatMap((group) => bars.flatMap((bar, founder) => {
+    const most = Math.max(...group.map((id) => shares[id - 1][founder]));
     if (bar.percent >= 100 / width || most === 0) return [];
-    return listed.findIndex((plant) => plant[founder] === most);
-  });
+    return listed.findIndex((id) => group.includes(id) && shares[id - 1][founder] === most);
+  }));
   assert(!carriers.includes(-1));
   assert.equal(listed.length, 50 + new Set(carriers.filter((place) => place >= 50)).size);
+  assert.deepEqual(listed, [...listed.filter(limitOf), ...listed.filter((id) => !limitOf(id))]);
 
   const youngest = { id: shares.length };
   for (const [name, args] of [
@@ -105,13 +112,58 @@ async function checkKinships() {
   });
 }
 
-const env = { ...process.env, ADMIN_EMAIL: login.email, ADMIN_PASSWORD: login.password };
-const server = spawn(PROGRAM, { env, stdio: "ignore", timeout: 180_000 });
-try {
-  const isUp = () => fetch(`${origin}/healthz`).then((reply) => reply.ok, () => false);
-  for (let tries = 0; tries < 300 && !(await isUp()); tries++) await sleep(100);
+// Among all those plants, Gwen proposes to cross one with 20 of Hal's. A corrected parent, a new
+// depth and a handover then each end just the agreements that they should.
+async function checkEndings() {
+  const hal = (await call("people/list")).find((person) => person.email === colleague.email);
+  const mine = (await call("plants/list")).at(-1).id + 1;
+  const [child, ...his] = Array.from({ length: 21 }, (_, i) => mine + 1 + i);
+  const rows = ["name,seed parent,pollen parent,limit,curator", "Mine,,,9,", "Child,Mine,P0,9,"];
+  rows.push(...his.map((id) => `H${id},,,9,${hal.email}`));
+  await call("importing/add_sheet", { sheet: rows.join("\n") });
+  for (const pollen of his) {
+    await call("crosses/propose", { parents: { seed: mine, pollen }, seen_flag: null, note: "" });
+  }
+
+  const edit = async (query, mutation, args, fields) => {
+    const was = await call(query, args);
+    await call(mutation, { ...args, change: { was, now: { ...was, ...fields } } });
+  };
+  const correct = (id, fields) => edit("studbook/entry", "studbook/update", { id }, fields);
+  const bredFrom = (id) => ({ is_founder: false, seed_parent: `${id}`, pollen_parent: "2" });
+  const ended = async () => (await call("board/list"))
+    .filter((row) => row.status === "awaiting_you")
+    .map((row) => row.pollen.id);
+
+  await correct(his[0], bredFrom(child));
+  await correct(his[1], bredFrom(his[0]));
+  assert.deepEqual(await ended(), his.slice(0, 1));
+  await edit("seasons/settings", "seasons/change_settings", {}, { closeness: 3 });
+  assert.deepEqual(await ended(), his.slice(0, 2));
+  const { curator_id } = await call("studbook/entry", { id: mine });
+  await correct(mine, { curator_id: hal.id });
+  await correct(mine, { curator_id });
+  assert.deepEqual(await ended(), his);
+}
+
+// Each start with a new address adds that geneticist.
+async function withServer({ email, password }, work) {
+  const env = { ...process.env, ADMIN_EMAIL: email, ADMIN_PASSWORD: password };
+  const server = spawn(PROGRAM, { env, stdio: "ignore", timeout: 180_000 });
+  const stopped = once(server, "exit");
+  try {
+    const isUp = () => fetch(`${origin}/healthz`).then((reply) => reply.ok, () => false);
+    for (let tries = 0; tries < 300 && !(await isUp()); tries++) await sleep(100);
+    await work();
+  } finally {
+    server.kill();
+    await stopped;
+  }
+}
+
+await withServer(colleague, async () => {});
+await withServer(login, async () => {
   await check();
   await checkKinships();
-} finally {
-  server.kill();
-}
+  await checkEndings();
+});
