@@ -3,8 +3,8 @@
 ## Open questions
 Each says what the app does today.
 
-- **Should a planned cross say "Agreed by" if its two curators swap plants?** It doesn't, since both of today's curators agreed to it, though each for the other plant. The download still names them by the sides that they agreed for.
-- **Should upgrading end every agreement to a proposal?** It doesn't. Earlier versions didn't record when a flag changed, or that a curator or a plant had been away and come back. So an agreement still stands if that was all over before the upgrade. Ending them all would be safer, but everyone would have to agree again.
+- **Should a partly unknown plant win a tie in the unused list?** It usually does. Rarity adds up how much of the living collection has each of a plant's founders, and Unknown adds nothing to that sum. So of C × unknown and C × A, with the same need, the first counts as rarer. Judging only its known half would put it first only if C were rarer than A.
+- **Should the unused list show a plant's unknown share?** It doesn't. Its column has only the neglected founders, and Unknown is never neglected.
 
 ## Rules that always hold
 
@@ -23,7 +23,7 @@ Each says what the app does today.
 - An agreement to one of this season's proposals ends for good when:
   - its curator is disabled or put back to waiting, even if that was saved by an earlier version;
   - the plant that it was given for goes to another curator; or
-  - a corrected parent, anywhere in the pedigree, or a changed depth gives the pair a flag, or changes its flag's relation or ancestors.
+  - a corrected parent, anywhere in the pedigree, or a changed depth gives the pair a flag, or changes its flag's relation or ancestors. Correcting a plant to or from a cutting, or a parent to or from unknown, is a corrected parent.
 - A cross never names someone as proposing it, agreeing to it or calling it off who didn't.
 - A cross's note, its proposer and when it was proposed never change, nor does who agreed once it's planned.
 - No plant is in more planned crosses than it can bear this season, even if agreements arrive at the same moment or its limit is lowered.
@@ -34,8 +34,12 @@ Each says what the app does today.
 - Once a season has ended, its crosses don't change.
 
 ### Ancestry
-- Every plant traces back to founders, and none is its own ancestor.
+- Every plant traces back to founders or unknown parents, and none descends from itself, by any mix of cuttings and parents.
 - Each cross takes exactly half its ancestry from each parent.
+- A cutting has the shares, generation and inbreeding of its original, which is the plant that begins its chain of cuttings. It's never a founder.
+- Putting a cutting in its original's place, in a cross or as a parent, changes no share, flag or inbreeding figure.
+- No founder is credited with unknown ancestry. In every plant, and every chart that has a cross, the founders' shares and the unknown share add up to exactly the whole.
+- A garden that an earlier version saved still opens. One with no cuttings or unknown parents has the figures, flags and lists that it had before those could be recorded.
 - Every planned cross counts equally, and a proposal doesn't count at all.
 - The chart has every founder, including those with no share.
 - If an unused plant carries a neglected founder, the unused list has a plant with at least as much of that founder.
@@ -52,17 +56,22 @@ Each says what the app does today.
 - A seed parent and a pollen parent have one cross a season, unless it's called off. The reverse cross is a different one.
 - When an agreement ends, the proposal stays, and waits for whoever has yet to agree, its proposer included. A planned cross stays in the plan.
 - Losing a flag, or renaming a plant, ends no agreement. Getting a lost flag back does.
-- If those who agreed to a planned cross aren't its plants' curators today, it says "Agreed by" and their names wherever it's listed with its curators. The download's last column names them for every cross. The seed parent's side comes first, and a person is named once.
+- Upgrading ends no agreement. Earlier versions didn't record when a flag changed, or that a curator or a plant had been away and come back, so an agreement still stands if that was all over before the upgrade.
+- If those who agreed to a planned cross aren't its plants' curators today, it says "Agreed by" and their names wherever it's listed with its curators. It doesn't if its two curators have only swapped plants. The download's last column names them for every cross. The seed parent's side comes first, and a person is named once.
 - A pair is flagged if a parent or a grandparent of one plant is also one of the other's, unless the geneticist chooses another depth. A plant and its own parent or grandparent are flagged too. A flag warns, and doesn't forbid.
+- Flags and inbreeding treat every cutting as its original, and flags name originals. Two plants with one original are flagged "Same clone" at every depth, with the inbreeding of a selfing, and can still be planned.
+- Each unknown parent is taken to be a different plant, of generation 0, unrelated and not inbred. So it's never an ancestor in common, and never makes full siblings.
+- An inbreeding figure says "at least" if its plant or pair has any unknown ancestry. Such a pair says "No known ancestor in common" in place of "Unrelated".
 - Someone who proposes, agrees to or calls off a cross is asked to decide again if it has been planned, or its flag has changed, since they saw it.
 - A plant's death calls off its proposals and its unpollinated crosses. Undoing the death doesn't bring them back.
 - A cross's tick can't be removed while either plant is dead. If it was a mistake, the plant's curator or a geneticist undoes the death, removes the tick and records the death again, which calls the cross off.
 - Nothing caps proposing and calling off.
 
 ### The chart and the suggestions
-- A founder is neglected when it has less than an even share of the planned offspring. The even share is divided among the founders that a living plant or a planned cross still carries.
+- A founder is neglected when it has less than an even share of the planned offspring. An even share is the known part of the charted crosses, or 100% if nothing of them is known, divided among the founders that a living plant or a planned cross still carries.
 - A founder is fading below half of an even share, and dominant above twice an even share. With no share it's missing, or lost if no living plant carries it.
-- Effective founders is 1 divided by the sum of the squared shares.
+- Effective founders is the square of the founders' summed shares, divided by the sum of their squares, or 0 if nothing is known.
+- Wherever shares are shown, an unknown share above 0 comes last, as "Unknown", and the founders' percentages aren't scaled up to hide it. Unknown isn't a founder. It has no petal or standing, is never neglected, and adds nothing to need or rarity.
 - A plant is unused if it's living and in no planned cross. Those that carry a neglected founder are ranked: first the usable ones, whose limit is above 0, and then the rest, each group by need. A plant's need is the sum of its founders' percentages, each weighted by how much of an even share that founder lacks. In a tie, the plant whose founders are rarest among the living comes first, and then the one that was recorded first.
 - The unused list has the first 50 of that ranking. After them, in the same order, come the unused plant that has most of each neglected founder and the usable one that has most of it, unless they're already listed. In a tie, it's the earlier in the ranking.
 - Partners with room come first, then those that aren't flagged, and then those that add the most effective founders.
@@ -71,10 +80,15 @@ Each says what the app does today.
 
 ### The studbook
 - No two plants have the same name, whatever its case. A pedigree is at most 40 generations deep.
-- A plant is either a founder or has both parents in the studbook, so one with a single known parent can't be recorded that way. One that came from selfing has the same plant as both.
+- A plant is a founder, a seedling or a cutting. Each of a seedling's parents is either in the studbook or unknown, and one that came from selfing has the same plant as both.
+- A cutting can be of any other plant, living or dead, even another cutting, and divisions and grafts count as cuttings. Its curator, limit, life and crosses are its own, and so is whether it's unused.
+- A cutting says "Cutting of" and its source where other plants show their parents. In a family tree it stands for its original, so that plant's parents come next.
+- A plant's page lists the cuttings and the offspring that were recorded as its own, and not those of its cuttings.
 - A new plant's limit is 0 until someone sets it, and a limit is at most 999.
-- A plant can only be deleted if it has no offspring and has never been in a proposal.
+- A plant can only be deleted if it has no offspring and no cuttings, and has never been in a proposal.
 - An import only adds plants, and adds none if any row is refused. A curator written with an @ is found by their email address alone, since people choose their own names.
+- In an import, "cutting of" names a source, which may come later in the sheet, and that row's parents must be blank. A parent written "unknown", in any case, is unknown, unless a plant in the studbook or the sheet has that name. One blank parent is refused.
+- A sheet with a circle is refused with the line of a plant that's in the circle, and one with too many generations with the line of a plant in generation 41.
 - Someone who is disabled keeps their plants until a geneticist gives them to someone else.
 
 ### Seasons
