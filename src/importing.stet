@@ -4,7 +4,7 @@ import csv
 import unicode
 import server/backend { Staff, Tx }
 import ./account
-import ./records { Limit, Note, Parents, Place, Plant, PlantId, PlantName }
+import ./records { Limit, Note, Origin, Place, Plant, PlantId, PlantName }
 import ./state { State }
 import ./studbook
 
@@ -36,7 +36,7 @@ export mutation add_sheet(_: Staff, edit db: State, edit tx: Tx, sheet: Text) ->
     }
 
     row = rows[i]
-    db.plants.insert(id, row.plant(row.parents(db, new_ids), row.curator_id(db, tx)))
+    db.plants.insert(id, row.plant(row.origin(db, new_ids), row.curator_id(db, tx)))
   }
 
   studbook.check_pedigree(db)
@@ -82,10 +82,10 @@ fn Row.name(self) -> PlantName {
   PlantName.of(@cell("name")) else fail @refusal("the name needs 1 to 40 characters")
 }
 
-fn Row.plant(self, parents: Parents?, curator_id: Str) -> Plant {
+fn Row.plant(self, origin: Origin, curator_id: Str) -> Plant {
   Plant {
     name: @name(),
-    parents,
+    origin,
     curator_id,
     place: Place.of(@cell("place")) else fail @refusal("the place is over 60 characters"),
     note: Note.of(@cell("note")) else fail @refusal("the note is over 500 characters"),
@@ -124,12 +124,9 @@ fn Row.curator_id(self, db: State, tx: Tx) -> Text {
   }
 }
 
-fn Row.parents(self, db: State, new_ids: NewIds) -> Parents? {
-  if @cell("seed parent").is_empty() and @cell("pollen parent").is_empty() { return none }
-  Parents {
-    seed: @parent(db, new_ids, "seed parent"),
-    pollen: @parent(db, new_ids, "pollen parent"),
-  }
+fn Row.origin(self, db: State, new_ids: NewIds) -> Origin {
+  if @cell("seed parent").is_empty() and @cell("pollen parent").is_empty() { return :founder }
+  :seedling(@parent(db, new_ids, "seed parent"), @parent(db, new_ids, "pollen parent"))
 }
 
 fn Row.parent(self, db: State, new_ids: NewIds, column: Str) -> PlantId {

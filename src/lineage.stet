@@ -28,12 +28,11 @@ const last_slot = 15
 export query of_plant(user: User, db: State, id: PlantId) -> Lineage {
   garden = Garden(db, user)
   plant = garden.plant(id)
-  inbreeding = plant.parents.map(it => Kinships(garden.pedigree).between(it.seed, it.pollen))
   children = garden.plants.filter((_, other) => other.is_child_of(id))
   Lineage {
     plant: PlantRow(garden, id),
     note: plant.note,
-    inbreeding_percent: 100.0 * (inbreeding else 0.0),
+    inbreeding_percent: 100.0 * inbreeding(garden, id),
     tree: forebears(garden, id),
     offspring: children.keys().map(child => PlantRow(garden, child)),
     carriers: carriers(garden, id),
@@ -41,17 +40,22 @@ export query of_plant(user: User, db: State, id: PlantId) -> Lineage {
   }
 }
 
+fn inbreeding(garden: Garden, id: PlantId) -> F64 {
+  :seedling(seed, pollen) = garden.pedigree.origin(id) else return 0.0
+  Kinships(garden.pedigree).between(seed, pollen)
+}
+
 fn forebears(garden: Garden, root: PlantId) -> List<Forebear> {
   var in_slot = Map<Int, PlantId>(), tree = List<Forebear>()
   in_slot[1] = root
   for slot in 1..=last_slot {
     id = in_slot.get(slot) else continue
-    parents = garden.pedigree.parents(id)
+    origin = garden.pedigree.origin(id)
     shares = garden.shares(garden.pedigree.ancestry(id))
-    tree.push(Forebear { slot, plant: garden.named(id), shares, is_founder: parents is none })
-    if parents is some(known) {
-      in_slot[2 * slot] = known.seed
-      in_slot[2 * slot + 1] = known.pollen
+    tree.push(Forebear { slot, plant: garden.named(id), shares, is_founder: origin is :founder })
+    if origin is :seedling(seed, pollen) {
+      in_slot[2 * slot] = seed
+      in_slot[2 * slot + 1] = pollen
     }
   }
 

@@ -1,6 +1,6 @@
 // A slow, plain model of the garden, written from NOTES.md. It calls none of the server's code.
 import ./genetics/kinship { Flag, flag_by_paths }
-import ./records { Closeness, Limit, Parents, PlantId }
+import ./records { Closeness, Limit, Origin, PlantId }
 import ./test_garden { ada, bea, cai, p1, q }
 
 pub type Person = ann | bo | geneticist
@@ -8,7 +8,7 @@ pub type Progress = proposed | planned | pollinated | called_off
 
 pub data PlainPlant {
   id: PlantId,
-  parents: Parents? = none,
+  origin: Origin = :founder,
   curator: Person,
   limit: Limit = 3,
   is_living: Bool = true,
@@ -45,9 +45,9 @@ pub fn PlainGarden.planted() -> PlainGarden {
       PlainPlant { id: 2, curator: :ann },
       PlainPlant { id: 3, curator: :bo },
       PlainPlant { id: 4, curator: :bo },
-      PlainPlant { id: 5, parents: Parents { seed: ada, pollen: bea }, curator: :ann },
-      PlainPlant { id: 6, parents: Parents { seed: ada, pollen: bea }, curator: :bo },
-      PlainPlant { id: 7, parents: Parents { seed: p1, pollen: cai }, curator: :ann },
+      PlainPlant { id: 5, origin: :seedling(ada, bea), curator: :ann },
+      PlainPlant { id: 6, origin: :seedling(ada, bea), curator: :bo },
+      PlainPlant { id: 7, origin: :seedling(p1, cai), curator: :ann },
     ],
   }
 }
@@ -71,19 +71,21 @@ pub fn PlainGarden.has_room(self, plan: [PlainCross], id: PlantId) -> Bool {
 }
 
 pub fn PlainGarden.flag(self, a: PlantId, b: PlantId) -> Flag? {
-  flag_by_paths(Map.of(@plants, plant => (plant.id, plant.parents)), a, b, @closeness)
+  flag_by_paths(Map.of(@plants, plant => (plant.id, plant.origin)), a, b, @closeness)
 }
 
 // ## Shares
 
 // A small pedigree's shares are sums of a few halvings, so these floats are exact.
 pub fn PlainGarden.share(self, id: PlantId, founder: PlantId) -> F64 {
-  parents = @plant(id).parents else return if id == founder { 1.0 } else { 0.0 }
-  (@share(parents.seed, founder) + @share(parents.pollen, founder)) / 2.0
+  match @plant(id).origin {
+    :founder => if id == founder { 1.0 } else { 0.0 }
+    :seedling(seed, pollen) => (@share(seed, founder) + @share(pollen, founder)) / 2.0
+  }
 }
 
 pub fn PlainGarden.founders(self) -> List<PlantId> {
-  @plants.filter(plant => plant.parents is none).map(plant => plant.id)
+  @plants.filter(plant => plant.origin is :founder).map(plant => plant.id)
 }
 
 // How many whole plants' worth of a founder there are among the living.
@@ -220,7 +222,8 @@ fn PlainGarden.take_step(edit self, who: Person, step: Step) {
         check_valid(not @descends_from(seed, id) and not @descends_from(pollen, id))
       }
 
-      @plants[id - 1].parents = parents.map(((seed, pollen)) => Parents { seed, pollen })
+      @plants[id - 1].origin =
+        parents.map(((seed, pollen)) => Origin.seedling(seed, pollen)) else :founder
     }
     :set_closeness(closeness) => {
       check_allowed(who is :geneticist)
@@ -246,8 +249,8 @@ fn PlainGarden.take_step(edit self, who: Person, step: Step) {
 
 fn PlainGarden.descends_from(self, id: PlantId, ancestor: PlantId) -> Bool {
   if id == ancestor { return true }
-  parents = @plant(id).parents else return false
-  @descends_from(parents.seed, ancestor) or @descends_from(parents.pollen, ancestor)
+  :seedling(seed, pollen) = @plant(id).origin else return false
+  @descends_from(seed, ancestor) or @descends_from(pollen, ancestor)
 }
 
 fn PlainGarden.agreed(self, take cross: PlainCross, who: Person) -> PlainCross {

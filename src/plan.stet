@@ -36,10 +36,10 @@ pub fn Chart.new(garden: Garden, pairs: [Parents]) -> Chart {
   }
 }
 
-// Each plant that has no recorded parents has one bar, and there are no others.
+// Each plant that's recorded as a founder has one bar, and there are no others.
 spec fn Chart.has_every_founder(self, garden: Garden) -> Bool {
   @bars.all_distinct(bar => bar.founder.id) and every id: PlantId {
-    @bars.any(bar => bar.founder.id == id) == (garden.pedigree.parentage.get(id) is some(none))
+    @bars.any(bar => bar.founder.id == id) == (garden.pedigree.parentage.get(id) is some(:founder))
   }
 }
 

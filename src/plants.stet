@@ -4,7 +4,7 @@ import fields
 import server/backend { User }
 import ./access
 import ./garden { Garden, Share }
-import ./records { Cross, Ending, Limit, Plant, PlantId }
+import ./records { Cross, Ending, Limit, Origin, Parents, Plant, PlantId }
 import ./state { State }
 
 pub data PlantRow {
@@ -31,7 +31,7 @@ pub fn PlantRow.new(garden: Garden, id: PlantId) -> PlantRow {
   PlantRow {
     id,
     name: plant.name,
-    parentage: plant.parents.map(parents => garden.title(parents)) else "Founder",
+    parentage: describe(garden, plant.origin),
     generation: ancestry.generation,
     shares: garden.shares(ancestry),
     curator: garden.person(plant.curator_id),
@@ -42,6 +42,13 @@ pub fn PlantRow.new(garden: Garden, id: PlantId) -> PlantRow {
     obstacle: garden.obstacle(id),
     is_mine: garden.viewer.looks_after(plant),
     may_tend: garden.viewer.may_tend(plant),
+  }
+}
+
+fn describe(garden: Garden, origin: Origin) -> Text {
+  match origin {
+    :founder => "Founder"
+    :seedling(seed, pollen) => garden.title(Parents { seed, pollen })
   }
 }
 

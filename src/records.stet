@@ -1,4 +1,5 @@
 // The rows that the server saves. A form shows the message that follows each `where`.
+import server/store
 
 pub type UserName = Text
   where not it.is_blank() and it.char_count() <= 100, "Enter a name of up to 100 characters."
@@ -21,9 +22,17 @@ pub data Parents { seed: PlantId, pollen: PlantId }
 pub fn Parents.both(self) -> List<PlantId> { [@seed, @pollen] }
 pub fn Parents.has(self, id: PlantId) -> Bool { @seed == id or @pollen == id }
 
+// Where a plant came from.
+pub type Origin = founder | seedling(seed: PlantId, pollen: PlantId)
+
+pub fn Origin.parents(self) -> List<PlantId> {
+  :seedling(seed, pollen) = self else return []
+  [seed, pollen]
+}
+
 pub data Plant {
   name: PlantName,
-  parents: Parents? = none,  // A founder has none.
+  origin: Origin = :founder,
   curator_id: Text,
   place: Place = "",
   note: Note = "",
@@ -31,9 +40,36 @@ pub data Plant {
   limit: Limit = 0,  // The number of crosses that it can bear this season.
 }
 
-pub fn Plant.is_child_of(self, id: PlantId) -> Bool {
-  @parents is some(parents) and parents.has(id)
+pub fn Plant.is_child_of(self, id: PlantId) -> Bool { @origin.parents().has(id) }
+
+pub Plant is store.Row {
+  version = 2
+
+  fn upgrade(take old: PlantV1) -> Plant {
+    Plant {
+      name: old.name,
+      origin: if old.parents is some(pair) { :seedling(pair.seed, pair.pollen) } else { :founder },
+      curator_id: old.curator_id,
+      place: old.place,
+      note: old.note,
+      is_living: old.is_living,
+      limit: old.limit,
+    }
+  }
 }
+
+// A plant as it was saved when each was a founder or had two known parents.
+data PlantV1 {
+  name: PlantName,
+  parents: Parents? = none,
+  curator_id: Text,
+  place: Place = "",
+  note: Note = "",
+  is_living: Bool = true,
+  limit: Limit = 0,
+}
+
+pub PlantV1 is store.Row
 
 pub data WildSite { description: Note }
 

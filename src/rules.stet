@@ -40,7 +40,7 @@ fn keeps_wild_sites(before: State, after: State, caller: Caller) -> Bool {
 
 fn traces_to_founders(before: State, after: State) -> Bool {
   has_same_parentage = after.plants.all_changes(before.plants, (_, old_plant, new_plant) => {
-    old_plant is some(was) and new_plant is some(plant) and was.parents == plant.parents
+    old_plant is some(was) and new_plant is some(plant) and was.origin == plant.origin
   })
 
   has_same_parentage or pedigree.flaw_in(after.parentage()) is none
@@ -134,7 +134,7 @@ fn is_proposed_for(cross: Cross, id: PlantId) -> Bool {
 fn ends_agreements_at_new_flags(before: State, after: State) -> Bool {
   has_same_parents = after.plants.all_changes(before.plants, (_, old_plant, new_plant) => {
     (some(was), some(plant)) = (old_plant, new_plant) else return true
-    plant.parents == was.parents
+    plant.origin == was.origin
   })
 
   if has_same_parents and after.settings.closeness == before.settings.closeness { return true }

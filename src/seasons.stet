@@ -46,9 +46,9 @@ export mutation start_next(
   if keeps_limits { return }
   for id in db.plants.all().keys() {
     invariant every other: PlantId {
-      db.plants.row(other).map(plant => (plant.is_living, plant.curator_id, plant.parents))
+      db.plants.row(other).map(plant => (plant.is_living, plant.curator_id, plant.origin))
         == (old db).plants.row(other)
-          .map(plant => (plant.is_living, plant.curator_id, plant.parents))
+          .map(plant => (plant.is_living, plant.curator_id, plant.origin))
     }
 
     if db.planned_count(id) > 0 { panic("a new season has no crosses") }

@@ -41,11 +41,9 @@ pub fn State.plant_named(self, name: Str) -> PlantId? {
 }
 
 pub fn State.parentage(self) -> Parentage {
-  claim every id: PlantId {
-    result.get(id) == @plants.row(id).map(plant => plant.parents)
-  }
+  claim every id: PlantId { result.get(id) == @plants.row(id).map(plant => plant.origin) }
 
-  Map.of(@plants.all().to_list(), ((id, plant)) => (id, plant.parents))
+  Map.of(@plants.all().to_list(), ((id, plant)) => (id, plant.origin))
 }
 
 // Every pair's flag, as it was at one moment.

@@ -1,13 +1,13 @@
 // These tests break each rule on purpose. The mutations never do, so nothing else would notice if a
 // rule were weakened or removed.
-import ./records { Ending }
+import ./records { Ending, Origin }
 
 // Ann looks after plant 1, and Bo after plants 2 and 3. Gwen is the geneticist.
 fn sample_state() -> State {
   var sample = State {}
   sample.plants.insert(1, Plant { name: "Ada", curator_id: "ann", limit: 1 })
   sample.plants.insert(2, Plant { name: "Bea", curator_id: "bo", limit: 1 })
-  child = Plant { name: "P1", parents: Parents { seed: 1, pollen: 2 }, curator_id: "bo", limit: 1 }
+  child = Plant { name: "P1", origin: :seedling(1, 2), curator_id: "bo", limit: 1 }
   sample.plants.insert(3, child)
   sample
 }
@@ -41,17 +41,17 @@ test "the studbook" {
   expect broken_by(each("ann", "gwen"), db => db.change_plant(1, it => { it.limit = 5 })) is none
   expect broken_by("bo", db => db.change_plant(1, it => { it.limit = 5 })) == rule
   expect broken_by("bo", db => db.change_plant(1, it => { it.curator_id = "bo" })) == rule
-  expect broken_by("bo", db => db.change_plant(3, it => { it.parents = none })) == rule
+  expect broken_by("bo", db => db.change_plant(3, it => { it.origin = :founder })) == rule
   expect broken_by("bo", db => db.plants.remove(3)) == rule
   expect broken_by("bo", db => db.plants.put(4, Plant { name: "Cai", curator_id: "bo" })) == rule
 }
 
 test "the pedigree" {
   rule = "every plant traces back to founders"
-  circle = Parents { seed: 3, pollen: 2 }
+  circle = Origin.seedling(3, 2)
   expect broken_by("gwen", db => db.plants.remove(3)) is none
   expect broken_by("gwen", db => db.plants.remove(1)) == rule
-  expect broken_by("gwen", db => db.change_plant(1, it => { it.parents = circle })) == rule
+  expect broken_by("gwen", db => db.change_plant(1, it => { it.origin = circle })) == rule
 }
 
 // ## Crosses
@@ -168,19 +168,20 @@ test "a handover" {
 test "a new flag" {
   // Plant 3 is plant 1's offspring. It becomes the offspring of plant 4, and so its grandchild.
   rule = "an agreement ends when its pair gets a new flag"
-  (of_first, of_fourth) = (Parents { seed: 1, pollen: 2 }, Parents { seed: 4, pollen: 2 })
+  (of_first, of_fourth) = (Origin.seedling(1, 2), Origin.seedling(4, 2))
   var db = with_proposals()
-  db.plants.insert(4, Plant { name: "P2", parents: of_first, curator_id: "bo" })
-  expect broken_by("gwen", db, it => it.change_plant(3, plant => { plant.parents = none })) is none
-  expect broken_by("gwen", db, it => it.change_plant(3, plant => { plant.parents = of_fourth }))
+  db.plants.insert(4, Plant { name: "P2", origin: of_first, curator_id: "bo" })
+  expect broken_by("gwen", db, it => it.change_plant(3, plant => { plant.origin = :founder }))
+    is none
+  expect broken_by("gwen", db, it => it.change_plant(3, plant => { plant.origin = of_fourth }))
     == rule
   expect broken_by("gwen", db, it => {
-    it.change_plant(3, plant => { plant.parents = of_fourth })
+    it.change_plant(3, plant => { plant.origin = of_fourth })
     it.erase_agreements("second")
   }) is none
 
   db.crosses.put("second", proposal(1, 3))
-  db.change_plant(3, plant => { plant.parents = of_fourth })
+  db.change_plant(3, plant => { plant.origin = of_fourth })
   expect broken_by("gwen", db, it => { it.settings.closeness = each(1, 3) }) is none
   db.settings.closeness = 1
   expect broken_by("gwen", db, it => { it.settings.closeness = 2 }) == rule

@@ -8,7 +8,7 @@ import ./account
 import ./agreements
 import ./genetics/ancestry { max_generation }
 import ./genetics/pedigree { Flaw }
-import ./records { Note, Parents, Place, Plant, PlantId, PlantName }
+import ./records { Note, Origin, Place, Plant, PlantId, PlantName }
 import ./roles { Role }
 import ./state { database, State }
 
@@ -24,27 +24,29 @@ pub data Entry {
 }
 
 fn Entry.new(plant: Plant) -> Entry {
-  Entry {
+  rest = Entry {
     name: plant.name,
-    is_founder: plant.parents is none,
-    seed_parent: plant.parents.map(parents => "{parents.seed}"),
-    pollen_parent: plant.parents.map(parents => "{parents.pollen}"),
     curator_id: plant.curator_id,
     place: plant.place,
     note: plant.note,
+  }
+
+  match plant.origin {
+    :founder => Entry { ..rest, is_founder: true }
+    :seedling(seed, pollen) => Entry { ..rest, seed_parent: "{seed}", pollen_parent: "{pollen}" }
   }
 }
 
 fn Entry.plant(self) -> Plant {
   name = PlantName.of(unicode.trim(@name)) else fail calls.invalid("Enter a name.", field: "name")
-  Plant { name, parents: @parents(), curator_id: @curator_id, place: @place, note: @note }
+  Plant { name, origin: @origin(), curator_id: @curator_id, place: @place, note: @note }
 }
 
-fn Entry.parents(self) -> Parents? {
-  if @is_founder { return none }
+fn Entry.origin(self) -> Origin {
+  if @is_founder { return :founder }
   (some(seed), some(pollen)) = (@seed_parent?.to_int(), @pollen_parent?.to_int())
     else fail calls.invalid("Choose both parents, or say that it was collected in the wild.")
-  Parents { seed, pollen }
+  :seedling(seed, pollen)
 }
 
 pub data Curator { key id: Text, name: Text, email: Text }
@@ -90,7 +92,7 @@ export mutation update(
   old_flags = db.flags()
   db.plants.put(id, Plant { ..typed, is_living: saved.is_living, limit: saved.limit })
   check_pedigree(db)
-  if typed.parents != saved.parents {
+  if typed.origin != saved.origin {
     agreements.end(edit db, :flagged(agreements.newly_flagged(db, old_flags)))
   }
 

@@ -8,7 +8,6 @@ import ./main { play }
 import ./plain_garden { PlainCross, PlainGarden, PlainPlant, is_near, places_taken }
 import ./plan { lopsided }
 import ./plants
-import ./records { Parents }
 import ./test_garden { cai, dov, p1, p2, planted, proposal, proposal_seeing, q }
 
 with scenarios
@@ -148,7 +147,7 @@ fn random_garden(size: Int, seed: Int) -> PlainGarden {
   for id in 1..=size {
     var plant = PlainPlant { id, curator: :geneticist, limit: 99, is_living: rng.below(6) > 0 }
     if id > founder_count {
-      plant.parents = Parents { seed: 1 + rng.below(id - 1), pollen: 1 + rng.below(id - 1) }
+      plant.origin = :seedling(1 + rng.below(id - 1), 1 + rng.below(id - 1))
     }
 
     model.plants.push(plant)
@@ -176,7 +175,11 @@ fn random_garden(size: Int, seed: Int) -> PlainGarden {
 
 fn compare_in(model: PlainGarden) {
   geneticist = importer_with_limits(model.plants.map(plant => {
-    parents = plant.parents.map(it => "P{it.seed},P{it.pollen}") else ","
+    parents = match plant.origin {
+      :founder => ","
+      :seedling(seed, pollen) => "P{seed},P{pollen}"
+    }
+
     "P{plant.id},{parents},{if plant.is_living { "yes" } else { "no" }},{plant.limit}"
   }))
 

@@ -1,5 +1,5 @@
 // How two plants are related.
-import ../records { Closeness, Parents, PlantId }
+import ../records { Closeness, Origin, PlantId }
 import ./pedigree { Parentage, Pedigree }
 
 pub table Relation | label: Str {
@@ -62,8 +62,7 @@ spec fn is_within(parentage: Parentage, ancestor: PlantId, id: PlantId, steps: I
 }
 
 spec fn is_parent(parentage: Parentage, parent: PlantId, child: PlantId) -> Bool {
-  parentage.get(child) is some(some(parents))
-    and (parents.seed == parent or parents.pollen == parent)
+  parentage.get(child) is some(:seedling(seed, pollen)) and (seed == parent or pollen == parent)
 }
 
 // Whatever depth the geneticist chooses, nobody crosses the closest kin without a warning.
@@ -94,8 +93,8 @@ table relation_of(distance: Int, is_direct: Bool, has_same_parents: Bool) -> Rel
 fn parents_of(parentage: Parentage, id: PlantId) -> List<PlantId> {
   claim every parent: PlantId { result.has(parent) == is_parent(parentage, parent, id) }
 
-  some(some(parents)) = parentage.get(id) else return []
-  parents.both().sorted()
+  origin = parentage.get(id) else return []
+  origin.parents().sorted()
 }
 
 // The plant and its ancestors, each with the fewest steps that lead up to it.
@@ -146,7 +145,7 @@ data Row { parent_positions: (Int, Int)?, own_kinship: F64, novelty: F64 }
 pub fn Kinships.new(pedigree: Pedigree) -> Kinships {
   var kinships = Kinships {}
   for id in pedigree.parentage.keys().sorted_by(it => pedigree.ancestry(it).generation) {
-    row = kinships.row_for(pedigree.parents(id))
+    row = kinships.row_for(pedigree.origin(id))
     kinships.positions[id] = kinships.rows.size
     kinships.rows.push(row)
   }
@@ -157,12 +156,12 @@ pub fn Kinships.new(pedigree: Pedigree) -> Kinships {
 // Founders are taken to be unrelated, and not inbred.
 const founder_row = Row { parent_positions: none, own_kinship: 0.5, novelty: 0.5 }
 
-fn Kinships.row_for(self, recorded: Parents?) -> Row {
-  parents = recorded else return founder_row
-  (seed, pollen) = (@position(parents.seed), @position(parents.pollen))
+fn Kinships.row_for(self, origin: Origin) -> Row {
+  :seedling(seed_id, pollen_id) = origin else return founder_row
+  (seed, pollen) = (@position(seed_id), @position(pollen_id))
   Row {
     parent_positions: (seed, pollen),
-    own_kinship: (1.0 + @between(parents.seed, parents.pollen)) / 2.0,
+    own_kinship: (1.0 + @between(seed_id, pollen_id)) / 2.0,
     novelty: 0.5 - (@rows[seed].own_kinship + @rows[pollen].own_kinship) / 4.0,
   }
 }

@@ -1,6 +1,5 @@
 import random
 import tasks
-import ../records { Parents }
 import ./pedigree { Parentage, generated_parentage, parentage_of }
 
 // 1 to 4 are founders. 5 and 6 are full siblings, and 7 is their half sibling. 8 and 9 are first
@@ -34,8 +33,8 @@ fn descend(edit parentage: Parentage, from: PlantId, steps: Int, is_by_seed: Boo
   for _ in 0..steps {
     (stranger, child) = (parentage.size + 1, parentage.size + 2)
     (seed, pollen) = if is_by_seed { (last, stranger) } else { (stranger, last) }
-    parentage[stranger] = none
-    parentage[child] = Parents { seed, pollen }
+    parentage[stranger] = :founder
+    parentage[child] = :seedling(seed, pollen)
     last = child
   }
 
@@ -54,8 +53,8 @@ test "each depth flags the pairs whose one common ancestor is that near, and no 
 // Where each path of up to `depth` steps leads from a plant, and how long it is.
 fn paths_up(parentage: Parentage, id: PlantId, depth: Int) -> List<(PlantId, Int)> {
   if depth < 0 { return [] }
-  some(some(parents)) = parentage.get(id) else return [(id, 0)]
-  above = [parents.seed, parents.pollen].flat_map(parent => paths_up(parentage, parent, depth - 1))
+  some(:seedling(seed, pollen)) = parentage.get(id) else return [(id, 0)]
+  above = [seed, pollen].flat_map(parent => paths_up(parentage, parent, depth - 1))
   above.map(((ancestor, steps)) => (ancestor, steps + 1)) + [(id, 0)]
 }
 
@@ -106,10 +105,10 @@ fn kinship_table(pedigree: Pedigree, size: Size) -> List<List<F64>> {
   var rows = List.filled(size + 1, List.filled(size + 1, 0.0))
   for id in 1..=size {
     rows[id][id] = 0.5
-    parents = pedigree.parents(id) else continue
-    rows[id][id] += rows[parents.seed][parents.pollen] / 2.0
+    :seedling(seed, pollen) = pedigree.origin(id) else continue
+    rows[id][id] += rows[seed][pollen] / 2.0
     for older in 1..id {
-      rows[id][older] = (rows[parents.seed][older] + rows[parents.pollen][older]) / 2.0
+      rows[id][older] = (rows[seed][older] + rows[pollen][older]) / 2.0
       rows[older][id] = rows[id][older]
     }
   }
@@ -119,7 +118,7 @@ fn kinship_table(pedigree: Pedigree, size: Size) -> List<List<F64>> {
 
 test "kinship agrees with the tabular method, and only kin are flagged" (picks: List<(u8, u8)>) {
   parentage = generated_parentage(picks)
-  youngest_first = Map.of(parentage.keys().reversed(), id => (id, parentage.get(id) else none))
+  youngest_first = Map.of(parentage.keys().reversed(), id => (id, parentage.get(id) else :founder))
   pedigree = Pedigree.trace(each(copy parentage, youngest_first))
   expected = kinship_table(pedigree, parentage.size)
   kinships = Kinships(pedigree)
@@ -137,10 +136,7 @@ test "a plant's kinship with every other takes under 1 KB for each, whatever the
   for generation in 0..generations {
     for _ in 0..width {
       first = 1 + generation * width
-      parentage[parentage.size + 1] = Parents {
-        seed: first + rng.below(width),
-        pollen: first + rng.below(width),
-      }
+      parentage[parentage.size + 1] = :seedling(first + rng.below(width), first + rng.below(width))
     }
   }
 

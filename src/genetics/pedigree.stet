@@ -1,9 +1,8 @@
 // The family tree of a collection, traced back to its founders.
-import ../records { Parents, PlantId }
+import ../records { Origin, Parents, PlantId }
 import ./ancestry { Ancestry, max_generation, whole }
 
-// Each plant's parents. A founder has none.
-pub type Parentage = Map<PlantId, Parents?>
+pub type Parentage = Map<PlantId, Origin>
 
 // Why some plant can't be traced back to founders.
 pub type Flaw = missing_parent | own_ancestor | too_many_generations
@@ -15,7 +14,9 @@ pub type Pedigree {
   claim every id, ancestry in @ancestries { is_inherited(@parentage, @ancestries, id, ancestry) }
   // No part of a plant is put down to anything but a founder, where the chart wouldn't show it.
   claim every _, ancestry in @ancestries {
-    every id: PlantId { ancestry.part(id) == 0 or @parentage.get(id) is some(none) }
+    every id: PlantId {
+      ancestry.part(id) == 0 or @parentage.get(id) is some(:founder)
+    }
   }
 
 // A founder is wholly itself, and any other plant has half of each of its recorded parents.
@@ -27,11 +28,11 @@ spec fn is_inherited(
 ) -> Bool {
   match parentage.get(id) {
     none => false
-    some(none) => every founder: PlantId {
+    some(:founder) => every founder: PlantId {
       ancestry.part(founder) == if founder == id { whole } else { 0 }
     }
-    some(some(parents)) => ancestries.get(parents.seed) is some(seed)
-      and ancestries.get(parents.pollen) is some(pollen)
+    some(:seedling(seed_id, pollen_id)) => ancestries.get(seed_id) is some(seed)
+      and ancestries.get(pollen_id) is some(pollen)
       and every founder: PlantId {
         2 * ancestry.part(founder) == seed.part(founder) + pollen.part(founder)
       }
@@ -88,12 +89,10 @@ fn Pedigree.ancestry_if_ready(self, id: PlantId) -> Ancestry? {
   proved require @parentage.has(id)
   claim if succeeds and result is some(found) { is_inherited(@parentage, @ancestries, id, found) }
 
-  parents = @parents(id) else return Ancestry.of_founder(id)
-  if not (@parentage.has(parents.seed) and @parentage.has(parents.pollen)) {
-    fail Flaw.missing_parent
-  }
+  :seedling(seed, pollen) = @origin(id) else return Ancestry.of_founder(id)
+  if not (@parentage.has(seed) and @parentage.has(pollen)) { fail Flaw.missing_parent }
 
-  child = Ancestry.of_cross(try @ancestries.get(parents.seed), try @ancestries.get(parents.pollen))
+  child = Ancestry.of_cross(try @ancestries.get(seed), try @ancestries.get(pollen))
   if child.generation > max_generation { fail Flaw.too_many_generations }
   child
 }
@@ -103,13 +102,15 @@ pub fn flaw_in(parentage: Parentage) -> Flaw? {
   none
 }
 
-pub fn Pedigree.parents(self, id: PlantId) -> Parents? { try @parentage.get(id) }
+pub fn Pedigree.origin(self, id: PlantId) -> Origin {
+  @parentage.get(id) else panic("that plant isn't in the pedigree")
+}
 
 pub fn Pedigree.founders(self) -> List<PlantId> {
-  claim every id: PlantId { result.has(id) == (@parentage.get(id) is some(none)) }
+  claim every id: PlantId { result.has(id) == (@parentage.get(id) is some(:founder)) }
   claim result.all_distinct(id => id)
 
-  @parentage.keys().filter(id => @parents(id) is none)
+  @parentage.keys().filter(id => @origin(id) is :founder)
 }
 
 pub fn Pedigree.ancestry(self, id: PlantId) -> read Ancestry {

@@ -1,8 +1,8 @@
 // The founders are numbered from 1, and each pair of parents then adds the next plant.
 pub fn parentage_of(founder_count: Int, crosses: [(Int, Int)]) -> Parentage {
   var parentage = Parentage()
-  for id in 1..=founder_count { parentage[id] = none }
-  for i, (seed, pollen) in crosses { parentage[founder_count + i + 1] = Parents { seed, pollen } }
+  for id in 1..=founder_count { parentage[id] = :founder }
+  for i, (seed, pollen) in crosses { parentage[founder_count + i + 1] = :seedling(seed, pollen) }
   parentage
 }
 
@@ -16,13 +16,14 @@ pub fn generated_parentage(picks: [(u8, u8)]) -> Parentage {
 }
 
 fn percent_by_paths(parentage: Parentage, id: PlantId, founder: PlantId) -> F64 {
-  some(some(parents)) = parentage.get(id) else return if id == founder { 100.0 } else { 0.0 }
-  [parents.seed, parents.pollen].sum(parent => percent_by_paths(parentage, parent, founder)) / 2.0
+  some(:seedling(seed, pollen)) = parentage.get(id)
+    else return if id == founder { 100.0 } else { 0.0 }
+  [seed, pollen].sum(parent => percent_by_paths(parentage, parent, founder)) / 2.0
 }
 
 test "ancestry agrees with following every path, in any order of plants" (picks: List<(u8, u8)>) {
   parentage = generated_parentage(picks)
-  youngest_first = Map.of(parentage.keys().reversed(), id => (id, parentage.get(id) else none))
+  youngest_first = Map.of(parentage.keys().reversed(), id => (id, parentage.get(id) else :founder))
   pedigree = Pedigree.trace(each(copy parentage, youngest_first))
   for id in parentage.keys() {
     for founder in 1..=3 {
