@@ -10,7 +10,7 @@ import ./main { play }
 import ./people { invited }
 import ./plants
 import ./studbook
-import ./test_garden { agreement, bred, founder, proposal_seeing, withdrawal }
+import ./test_garden { agreement, bred, cutting, founder, proposal_seeing, withdrawal }
 
 // This finds each export by itself. The curators share one studbook and one plan, so it mostly
 // shows that visitors, newcomers and leavers are kept out, and that curators can't act as
@@ -77,6 +77,7 @@ fn set_up_users(name: Str) -> Customer {
   curator.send(Server.crosses.set_pollinated(terms.id, false))
   spare = admin.send(Server.studbook.add(founder("{name}-spare", curator_id)))
   curator.send(Server.plants.mark_dead(spare, Seen.of(0)))
+  _ = admin.send(Server.studbook.add(cutting("{name}-cutting", wild, curator_id)))
   Customer {
     people: [curator],
     staff: [copy admin],

@@ -20,7 +20,7 @@ import ./records { Closeness, PlantId }
 import ./seasons { Choices }
 import ./studbook { Entry }
 import ./test_garden {
-  Team, ada, agreement, bea, bred, cai, dov, founder, p1, p2, planted, proposal_seeing, q,
+  Team, ada, agreement, bea, bred, cai, cutting, dov, founder, p1, p2, planted, proposal_seeing, q,
   withdrawal,
 }
 import ./unused { compare_unused }
@@ -74,7 +74,7 @@ fn random_plant(edit rng: random.Rng) -> AnyPlant { AnyPlant(1 + rng.below(7)) }
 
 fn random_step(edit rng: random.Rng) -> Step {
   (plant, other, recent) = (random_plant(edit rng), random_plant(edit rng), Recent(rng.below(4)))
-  match rng.below(31) {
+  match rng.below(33) {
     0..=6 => :propose(plant, other)
     7..=11 => :agree(recent)
     12 => :call_off(recent)
@@ -83,11 +83,14 @@ fn random_step(edit rng: random.Rng) -> Step {
     18 => :mark_dead(plant)
     19 | 20 => :mark_living(plant)
     21 | 22 => :give(plant, Person.all[rng.below(3)])
-    23 | 24 =>
-      :correct(plant, if rng.below(4) > 0 { (other, random_plant(edit rng)) } else { none })
+    23 | 24 => :correct(
+      plant,
+      if rng.below(4) > 0 { :seedling(other, random_plant(edit rng)) } else { :founder },
+    )
     25 => :set_closeness(Closeness(1 + rng.below(4)))
     26 | 27 => :set_disabled(Person.all[rng.below(2)], rng.below(3) == 0)
     28 | 29 => :set_waiting(Person.all[rng.below(2)], rng.below(3) == 0)
+    30 | 31 => :correct(plant, :cutting(other))
     else => :start_season(rng.below(4) > 0)
   }
 }
@@ -137,11 +140,12 @@ fn Both.send(edit self, who: Person, step: Step) {
       given = Entry { ..seen, curator_id: @id_of(curator) }
       _ = client.send(Server.studbook.update(id, Edit.of(seen, given)))
     }
-    :correct(id, parents) => {
+    :correct(id, origin) => {
       seen = @team.geneticist.send(Server.studbook.entry(id))
-      corrected = match parents {
-        some((seed, pollen)) => bred(seen.name, seed, pollen, seen.curator_id)
-        none => founder(seen.name, seen.curator_id)
+      corrected = match origin {
+        :seedling(seed, pollen) => bred(seen.name, seed, pollen, seen.curator_id)
+        :cutting(source) => cutting(seen.name, source, seen.curator_id)
+        :founder => founder(seen.name, seen.curator_id)
       }
 
       _ = client.send(Server.studbook.update(id, Edit.of(seen, corrected)))

@@ -28,7 +28,7 @@ pub type Garden {
 pub spec fn Garden.mirrors(self, db: State) -> Bool {
   has_plants = every id: PlantId {
     @plants.get(id) == db.plants.row(id)
-      and @pedigree.parentage.get(id) == db.plants.row(id).map(plant => plant.origin)
+      and @pedigree.parentage.origins.get(id) == db.plants.row(id).map(plant => plant.origin)
   }
 
   has_crosses = every id: Text {

@@ -41,7 +41,7 @@ export query of_plant(user: User, db: State, id: PlantId) -> Lineage {
 }
 
 fn inbreeding(garden: Garden, id: PlantId) -> F64 {
-  :seedling(seed, pollen) = garden.pedigree.origin(id) else return 0.0
+  :seedling(seed, pollen) = garden.pedigree.origin(garden.pedigree.original(id)) else return 0.0
   Kinships(garden.pedigree).between(seed, pollen)
 }
 

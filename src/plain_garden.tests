@@ -81,6 +81,7 @@ pub fn PlainGarden.share(self, id: PlantId, founder: PlantId) -> F64 {
   match @plant(id).origin {
     :founder => if id == founder { 1.0 } else { 0.0 }
     :seedling(seed, pollen) => (@share(seed, founder) + @share(pollen, founder)) / 2.0
+    :cutting(source) => @share(source, founder)
   }
 }
 
@@ -122,6 +123,7 @@ pub fn is_near(a: F64, b: F64) -> Bool { (a - b).abs() < 1e-9 }
 // ## Steps
 
 pub type AnyPlant = Int where ada <= it <= q
+pub type AnyOrigin = founder | seedling(AnyPlant, AnyPlant) | cutting(AnyPlant)
 pub type SmallLimit = Int where 0 <= it <= 3
 
 // Picks a cross of any season, counting back from the newest.
@@ -136,7 +138,7 @@ pub type Step =
   | mark_dead(AnyPlant)
   | mark_living(AnyPlant)
   | give(AnyPlant, Person)
-  | correct(AnyPlant, parents: (AnyPlant, AnyPlant)?)
+  | correct(AnyPlant, AnyOrigin)
   | set_closeness(Closeness)
   | start_season(keeps_limits: Bool)
   | set_disabled(Person, Bool)
@@ -216,14 +218,19 @@ fn PlainGarden.take_step(edit self, who: Person, step: Step) {
       check_valid(curator == @plant(id).curator or not @is_out(curator))
       @plants[id - 1].curator = curator
     }
-    :correct(id, parents) => {
+    :correct(id, recorded) => {
       check_allowed(who is :geneticist)
-      if parents is some((seed, pollen)) {
-        check_valid(not @descends_from(seed, id) and not @descends_from(pollen, id))
+      @plants[id - 1].origin = match recorded {
+        :founder => :founder
+        :seedling(seed, pollen) => {
+          check_valid(not @descends_from(seed, id) and not @descends_from(pollen, id))
+          :seedling(seed, pollen)
+        }
+        :cutting(source) => {
+          check_valid(not @descends_from(source, id))
+          :cutting(source)
+        }
       }
-
-      @plants[id - 1].origin =
-        parents.map(((seed, pollen)) => Origin.seedling(seed, pollen)) else :founder
     }
     :set_closeness(closeness) => {
       check_allowed(who is :geneticist)
@@ -249,6 +256,7 @@ fn PlainGarden.take_step(edit self, who: Person, step: Step) {
 
 fn PlainGarden.descends_from(self, id: PlantId, ancestor: PlantId) -> Bool {
   if id == ancestor { return true }
+  if @plant(id).origin is :cutting(source) { return @descends_from(source, ancestor) }
   :seedling(seed, pollen) = @plant(id).origin else return false
   @descends_from(seed, ancestor) or @descends_from(pollen, ancestor)
 }

@@ -39,7 +39,8 @@ pub fn Chart.new(garden: Garden, pairs: [Parents]) -> Chart {
 // Each plant that's recorded as a founder has one bar, and there are no others.
 spec fn Chart.has_every_founder(self, garden: Garden) -> Bool {
   @bars.all_distinct(bar => bar.founder.id) and every id: PlantId {
-    @bars.any(bar => bar.founder.id == id) == (garden.pedigree.parentage.get(id) is some(:founder))
+    @bars.any(bar => bar.founder.id == id)
+      == (garden.pedigree.parentage.origins.get(id) is some(:founder))
   }
 }
 

@@ -49,6 +49,7 @@ fn describe(garden: Garden, origin: Origin) -> Text {
   match origin {
     :founder => "Founder"
     :seedling(seed, pollen) => garden.title(Parents { seed, pollen })
+    :cutting(source) => "Cutting of {garden.plant(source).name}"
   }
 }
 

@@ -22,8 +22,8 @@ pub data Parents { seed: PlantId, pollen: PlantId }
 pub fn Parents.both(self) -> List<PlantId> { [@seed, @pollen] }
 pub fn Parents.has(self, id: PlantId) -> Bool { @seed == id or @pollen == id }
 
-// Where a plant came from.
-pub type Origin = founder | seedling(seed: PlantId, pollen: PlantId)
+// Where a plant came from. Divisions and grafts count as cuttings.
+pub type Origin = founder | seedling(seed: PlantId, pollen: PlantId) | cutting(source: PlantId)
 
 pub fn Origin.parents(self) -> List<PlantId> {
   :seedling(seed, pollen) = self else return []
@@ -41,6 +41,7 @@ pub data Plant {
 }
 
 pub fn Plant.is_child_of(self, id: PlantId) -> Bool { @origin.parents().has(id) }
+pub fn Plant.is_cutting_of(self, id: PlantId) -> Bool { @origin == :cutting(id) }
 
 pub Plant is store.Row {
   version = 2

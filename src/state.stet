@@ -8,7 +8,8 @@ import server/private_rows { Private }
 import server/saved_state
 import server/store
 import ./genetics/kinship { Flag }
-import ./genetics/pedigree { Parentage }
+import ./genetics/parentage { Parentage }
+import ./genetics/pedigree
 import ./records {
   Closeness, Cross, Parents, Plant, PlantId, SeasonName, Settings, UserName, WildSite,
 }
@@ -41,9 +42,11 @@ pub fn State.plant_named(self, name: Str) -> PlantId? {
 }
 
 pub fn State.parentage(self) -> Parentage {
-  claim every id: PlantId { result.get(id) == @plants.row(id).map(plant => plant.origin) }
+  claim every id: PlantId {
+    result.origins.get(id) == @plants.row(id).map(plant => plant.origin)
+  }
 
-  Map.of(@plants.all().to_list(), ((id, plant)) => (id, plant.origin))
+  Parentage(Map.of(@plants.all().to_list(), ((id, plant)) => (id, plant.origin)))
 }
 
 // Every pair's flag, as it was at one moment.

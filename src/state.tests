@@ -48,7 +48,7 @@ test "the studbook" {
 
 test "the pedigree" {
   rule = "every plant traces back to founders"
-  circle = Origin.seedling(3, 2)
+  circle = each(Origin.seedling(3, 2), :cutting(3), :cutting(1))
   expect broken_by("gwen", db => db.plants.remove(3)) is none
   expect broken_by("gwen", db => db.plants.remove(1)) == rule
   expect broken_by("gwen", db => db.change_plant(1, it => { it.origin = circle })) == rule
@@ -179,6 +179,9 @@ test "a new flag" {
     it.change_plant(3, plant => { plant.origin = of_fourth })
     it.erase_agreements("second")
   }) is none
+
+  expect broken_by("gwen", db, it => it.change_plant(3, plant => { plant.origin = :cutting(1) }))
+    == rule
 
   db.crosses.put("second", proposal(1, 3))
   db.change_plant(3, plant => { plant.origin = of_fourth })

@@ -12,10 +12,12 @@ import ./records { Note, Origin, Place, Plant, PlantId, PlantName }
 import ./roles { Role }
 import ./state { database, State }
 
-// A plant as its form has it. The parents are ignored for a founder.
+// A plant as its form has it. A founder ignores the rest of its origin, and a cutting its parents.
 pub data Entry {
   name: PlantName,
   is_founder: Bool = false,
+  is_cutting: Bool = false,
+  source: Text? = none,
   seed_parent: Text? = none,
   pollen_parent: Text? = none,
   curator_id: Text,
@@ -34,6 +36,7 @@ fn Entry.new(plant: Plant) -> Entry {
   match plant.origin {
     :founder => Entry { ..rest, is_founder: true }
     :seedling(seed, pollen) => Entry { ..rest, seed_parent: "{seed}", pollen_parent: "{pollen}" }
+    :cutting(source) => Entry { ..rest, is_cutting: true, source: "{source}" }
   }
 }
 
@@ -44,6 +47,11 @@ fn Entry.plant(self) -> Plant {
 
 fn Entry.origin(self) -> Origin {
   if @is_founder { return :founder }
+  if @is_cutting {
+    source = @source?.to_int() else fail calls.invalid("Choose the plant that it's a cutting of.")
+    return :cutting(source)
+  }
+
   (some(seed), some(pollen)) = (@seed_parent?.to_int(), @pollen_parent?.to_int())
     else fail calls.invalid("Choose both parents, or say that it was collected in the wild.")
   :seedling(seed, pollen)
@@ -104,8 +112,13 @@ export mutation update(
 export mutation remove(_: Staff, edit db: State, id: PlantId, seen: Seen<Entry>) {
   plant = access.plant(db, id)
   seen.check_unchanged(Entry(plant))
-  if db.plants.all().values().first_where(other => other.is_child_of(id)) is some(child) {
+  others = db.plants.all().values()
+  if others.first_where(other => other.is_child_of(id)) is some(child) {
     fail calls.invalid("{plant.name} can't be deleted, since it's a parent of {child.name}.")
+  }
+
+  if others.first_where(other => other.is_cutting_of(id)) is some(cutting) {
+    fail calls.invalid("{plant.name} can't be deleted, since {cutting.name} is a cutting of it.")
   }
 
   if db.was_ever_proposed(id) {
@@ -134,6 +147,7 @@ pub fn check_pedigree(db: State) {
 
 table explain(flaw: Flaw) -> Text {
   :missing_parent       => "One of those parents isn't in the studbook."
+  :missing_source       => "The plant that it's a cutting of isn't in the studbook."
   :own_ancestor         => "That would make a plant its own ancestor."
   :too_many_generations => "A pedigree can be at most {max_generation} generations deep."
 }

@@ -2,7 +2,7 @@ import test_tabs { css }
 import server/scenarios
 import ./main { play }
 import ./people
-import ./test_garden { ada, bea, bred, dov, founder, p1, planted, q }
+import ./test_garden { ada, bea, bred, cutting, dov, founder, p1, planted, q }
 
 with scenarios
 
@@ -14,6 +14,12 @@ test "an entry that would spoil the studbook is refused, with the reason" {
       (founder("Eli", "nobody"), "Choose a curator who has been let in."),
       (bred("R", ada, 99, team.ann_id), "One of those parents isn't in the studbook."),
       (bred("R", ada, 8, team.ann_id), "That would make a plant its own ancestor."),
+      (cutting("R", 99, team.ann_id), "The plant that it's a cutting of isn't in the studbook."),
+      (cutting("R", 8, team.ann_id), "That would make a plant its own ancestor."),
+      (
+        Entry { ..cutting("R", ada, team.ann_id), source: none },
+        "Choose the plant that it's a cutting of.",
+      ),
       (
         Entry { ..bred("R", ada, bea, team.ann_id), pollen_parent: none },
         "Choose both parents, or say that it was collected in the wild.",

@@ -7,7 +7,7 @@ import server/scenarios { TestClient }
 import ./account { signed_in }
 import ./crosses { Terms }
 import ./genetics/kinship { Flag, flag_by_paths }
-import ./genetics/pedigree { parentage_of }
+import ./genetics/pedigree { origins_of }
 import ./people { invited }
 import ./plants
 import ./records { Limit, Note, Parents, PlantId, PlantName }
@@ -51,6 +51,10 @@ pub fn bred(name: PlantName, seed: PlantId, pollen: PlantId, curator_id: Str) ->
   Entry { name, seed_parent: "{seed}", pollen_parent: "{pollen}", curator_id }
 }
 
+pub fn cutting(name: PlantName, source: PlantId, curator_id: Str) -> Entry {
+  Entry { name, is_cutting: true, source: "{source}", curator_id }
+}
+
 pub fn Team.correct(self, id: PlantId, corrected: Entry) {
   seen = @geneticist.send(Server.studbook.entry(id))
   _ = @geneticist.send(Server.studbook.update(id, Edit.of(seen, corrected)))
@@ -71,8 +75,8 @@ pub fn Team.planned_counts(self) -> List<Int> {
 
 // The proposer has seen the flag that the pair has in the collection above.
 pub fn proposal(seed: PlantId, pollen: PlantId, note: Note = "") -> ExportCall<Terms> {
-  parentage = parentage_of(4, [(ada, bea), (ada, bea), (p1, cai)])
-  proposal_seeing(flag_by_paths(parentage, seed, pollen, 2), seed, pollen, note)
+  origins = origins_of(4, [(ada, bea), (ada, bea), (p1, cai)])
+  proposal_seeing(flag_by_paths(origins, seed, pollen, 2), seed, pollen, note)
 }
 
 pub fn proposal_seeing(

@@ -178,6 +178,7 @@ fn compare_in(model: PlainGarden) {
     parents = match plant.origin {
       :founder => ","
       :seedling(seed, pollen) => "P{seed},P{pollen}"
+      :cutting(_) => panic("these gardens have no cuttings")
     }
 
     "P{plant.id},{parents},{if plant.is_living { "yes" } else { "no" }},{plant.limit}"

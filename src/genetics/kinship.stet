@@ -1,8 +1,10 @@
 // How two plants are related.
 import ../records { Closeness, Origin, PlantId }
-import ./pedigree { Parentage, Pedigree }
+import ./parentage { Parentage }
+import ./pedigree { Pedigree }
 
 pub table Relation | label: Str {
+  same_clone       | "Same clone"
   parent           | "Parent and offspring"
   full_siblings    | "Full siblings"
   half_siblings    | "Half siblings"
@@ -15,14 +17,17 @@ pub data Flag { relation: Relation, ancestors: List<PlantId> }
 
 // An ancestor is close if it's at most `generations` above both plants. A plant counts as its own
 // ancestor, so that a cross with its own parent is flagged. The flag names only the nearest.
-pub fn flag(parentage: Parentage, a: PlantId, b: PlantId, generations: Int) -> Flag? {
-  claim (result is not none) == are_close(parentage, a, b, generations)
+// Every cutting counts as its original, in the pair and among its ancestors.
+pub fn flag(parentage: Parentage, first: PlantId, second: PlantId, generations: Size) -> Flag? {
+  claim (result is not none) == are_close(parentage, first, second, generations)
   claim if result is some(warning) {
     not warning.ancestors.is_empty() and every ancestor in warning.ancestors {
-      is_within(parentage, ancestor, a, generations)
-        and is_within(parentage, ancestor, b, generations)
+      is_close_to_both(parentage, ancestor, first, second, generations)
     }
   }
+
+  (a, b) = (parentage.original(first), parentage.original(second))
+  if a == b { return Flag { relation: :same_clone, ancestors: [a] } }
 
   above_a = ancestors_within(parentage, a, generations)
   above_b = ancestors_within(parentage, b, generations)
@@ -47,10 +52,18 @@ pub fn flag(parentage: Parentage, a: PlantId, b: PlantId, generations: Int) -> F
 }
 
 pub spec fn are_close(parentage: Parentage, a: PlantId, b: PlantId, generations: Int) -> Bool {
-  any ancestor: PlantId {
-    is_within(parentage, ancestor, a, generations)
-      and is_within(parentage, ancestor, b, generations)
-  }
+  any ancestor: PlantId { is_close_to_both(parentage, ancestor, a, b, generations) }
+}
+
+spec fn is_close_to_both(
+  parentage: Parentage,
+  ancestor: PlantId,
+  a: PlantId,
+  b: PlantId,
+  generations: Int,
+) -> Bool {
+  is_within(parentage, ancestor, parentage.original(a), generations)
+    and is_within(parentage, ancestor, parentage.original(b), generations)
 }
 
 // Whether `ancestor` is the plant itself, or is at most `steps` generations above it.
@@ -61,8 +74,10 @@ spec fn is_within(parentage: Parentage, ancestor: PlantId, id: PlantId, steps: I
   }
 }
 
+// Whether `parent` is the original of one of the child's recorded parents.
 spec fn is_parent(parentage: Parentage, parent: PlantId, child: PlantId) -> Bool {
-  parentage.get(child) is some(:seedling(seed, pollen)) and (seed == parent or pollen == parent)
+  parentage.origins.get(child) is some(:seedling(seed, pollen))
+    and (parentage.original(seed) == parent or parentage.original(pollen) == parent)
 }
 
 // Whatever depth the geneticist chooses, nobody crosses the closest kin without a warning.
@@ -73,12 +88,13 @@ pub proof fn closest_kin_are_always_flagged(
   other: PlantId,
   depth: Closeness,
 ) {
-  require is_parent(parentage, parent, child)
-  require other == parent or is_parent(parentage, parent, other)
+  require is_parent(parentage, parent, parentage.original(child))
+  require parentage.original(other) == parent
+    or is_parent(parentage, parent, parentage.original(other))
   claim flag(parentage, child, other, depth) is not none
   claim flag(parentage, other, child, depth) is not none
 
-  prove is_within(parentage, parent, child, depth) and is_within(parentage, parent, other, depth)
+  prove is_close_to_both(parentage, parent, child, other, depth)
 }
 
 // `distance` is the number of steps from one plant up to the ancestor and down to the other.
@@ -93,8 +109,8 @@ table relation_of(distance: Int, is_direct: Bool, has_same_parents: Bool) -> Rel
 fn parents_of(parentage: Parentage, id: PlantId) -> List<PlantId> {
   claim every parent: PlantId { result.has(parent) == is_parent(parentage, parent, id) }
 
-  origin = parentage.get(id) else return []
-  origin.parents().sorted()
+  origin = parentage.origins.get(id) else return []
+  origin.parents().map(parent => parentage.original(parent)).sorted()
 }
 
 // The plant and its ancestors, each with the fewest steps that lead up to it.
@@ -135,7 +151,8 @@ fn ancestors_within(parentage: Parentage, id: PlantId, generations: Int) -> Map<
 }
 
 // Works out kinship by Meuwissen and Luo's method, which keeps a row for each plant. Keeping one
-// for each pair wouldn't fit in memory. A plant's row comes after those of its parents.
+// for each pair wouldn't fit in memory. A plant's row comes after those of its parents, and a
+// cutting shares its original's.
 pub type Kinships { rows: List<Row> = [], positions: Map<PlantId, Int> = Map() }
 
 // `own_kinship` is the plant's kinship with itself, and `novelty` is the part of that which doesn't
@@ -144,7 +161,13 @@ data Row { parent_positions: (Int, Int)?, own_kinship: F64, novelty: F64 }
 
 pub fn Kinships.new(pedigree: Pedigree) -> Kinships {
   var kinships = Kinships {}
-  for id in pedigree.parentage.keys().sorted_by(it => pedigree.ancestry(it).generation) {
+  ids = pedigree.parentage.origins.keys()
+  for id in ids.sorted_by(it => (pedigree.ancestry(it).generation, pedigree.original(it) != it)) {
+    if pedigree.origin(id) is :cutting(_) {
+      kinships.positions[id] = kinships.position(pedigree.original(id))
+      continue
+    }
+
     row = kinships.row_for(pedigree.origin(id))
     kinships.positions[id] = kinships.rows.size
     kinships.rows.push(row)

@@ -1,11 +1,12 @@
 import random
 import tasks
-import ./pedigree { Parentage, generated_parentage, parentage_of }
+import ./parentage { Origins }
+import ./pedigree { Pick, generated_origins, origins_of, youngest_first }
 
 // 1 to 4 are founders. 5 and 6 are full siblings, and 7 is their half sibling. 8 and 9 are first
 // cousins, 10 is a great-grandchild of 1 and 2, and 11 and 12 came from selfing 3.
 fn family() -> Parentage {
-  parentage_of(4, [(1, 2), (2, 1), (1, 3), (5, 3), (6, 4), (8, 4), (3, 3), (3, 3)])
+  Parentage(origins_of(4, [(1, 2), (2, 1), (1, 3), (5, 3), (6, 4), (8, 4), (3, 3), (3, 3)]))
 }
 
 test "each kind of close pair is flagged, with its nearest common ancestors" {
@@ -28,13 +29,13 @@ test "an ancestor is only close if it's near enough to both plants" {
 
 // Adds a line of descent from a plant, with a new founder in each cross, and returns its last
 // plant.
-fn descend(edit parentage: Parentage, from: PlantId, steps: Int, is_by_seed: Bool) -> PlantId {
+fn descend(edit origins: Origins, from: PlantId, steps: Int, is_by_seed: Bool) -> PlantId {
   var last = from
   for _ in 0..steps {
-    (stranger, child) = (parentage.size + 1, parentage.size + 2)
+    (stranger, child) = (origins.size + 1, origins.size + 2)
     (seed, pollen) = if is_by_seed { (last, stranger) } else { (stranger, last) }
-    parentage[stranger] = :founder
-    parentage[child] = :seedling(seed, pollen)
+    origins[stranger] = :founder
+    origins[child] = :seedling(seed, pollen)
     last = child
   }
 
@@ -43,31 +44,35 @@ fn descend(edit parentage: Parentage, from: PlantId, steps: Int, is_by_seed: Boo
 
 test "each depth flags the pairs whose one common ancestor is that near, and no others" {
   (up, down, depth) = (each(1..=5), each(0..=5), each(1..=4))
-  var parentage = parentage_of(1, [])
-  a = descend(edit parentage, 1, up, is_by_seed: true)
-  b = descend(edit parentage, 1, down, is_by_seed: false)
-  found = flag(parentage, a, b, depth)
+  var origins = origins_of(1, [])
+  a = descend(edit origins, 1, up, is_by_seed: true)
+  b = descend(edit origins, 1, down, is_by_seed: false)
+  found = flag(Parentage(origins), a, b, depth)
   if up <= depth and down <= depth { expect found?.ancestors == [1] } else { expect found is none }
 }
 
 // Where each path of up to `depth` steps leads from a plant, and how long it is.
-fn paths_up(parentage: Parentage, id: PlantId, depth: Int) -> List<(PlantId, Int)> {
+fn paths_up(origins: Origins, id: PlantId, depth: Int) -> List<(PlantId, Int)> {
   if depth < 0 { return [] }
-  some(:seedling(seed, pollen)) = parentage.get(id) else return [(id, 0)]
-  above = [seed, pollen].flat_map(parent => paths_up(parentage, parent, depth - 1))
+  if origins.get(id) is some(:cutting(source)) { return paths_up(origins, source, depth) }
+  some(:seedling(seed, pollen)) = origins.get(id) else return [(id, 0)]
+  above = [seed, pollen].flat_map(parent => paths_up(origins, parent, depth - 1))
   above.map(((ancestor, steps)) => (ancestor, steps + 1)) + [(id, 0)]
 }
 
-pub fn flag_by_paths(parentage: Parentage, a: PlantId, b: PlantId, depth: Int) -> Flag? {
-  (from_a, from_b) = (paths_up(parentage, a, depth), paths_up(parentage, b, depth))
+pub fn flag_by_paths(origins: Origins, first: PlantId, second: PlantId, depth: Int) -> Flag? {
+  (a, b) = (paths_up(origins, first, 0)[0].0, paths_up(origins, second, 0)[0].0)
+  (from_a, from_b) = (paths_up(origins, a, depth), paths_up(origins, b, depth))
   meetings = from_a.flat_map(((ancestor, up)) => {
     from_b.filter(path => path.0 == ancestor).map(((_, down)) => (ancestor, up + down))
   })
 
   shortest = try meetings.map(meeting => meeting.1).min()
-  ancestors = parentage.keys().filter(id => meetings.has((id, shortest)))
+  ancestors = origins.keys().filter(id => meetings.has((id, shortest)))
   (a_parents, b_parents) = (from_a.filter(path => path.1 == 1), from_b.filter(path => path.1 == 1))
-  relation: Relation = if a_parents.has((b, 1)) or b_parents.has((a, 1)) {
+  relation: Relation = if shortest == 0 {
+    :same_clone
+  } else if a_parents.has((b, 1)) or b_parents.has((a, 1)) {
     :parent
   } else if a_parents.sorted() == b_parents.sorted() {
     :full_siblings
@@ -82,12 +87,13 @@ pub fn flag_by_paths(parentage: Parentage, a: PlantId, b: PlantId, depth: Int) -
   Flag { relation, ancestors }
 }
 
-test "every pair's flag agrees with following every path, at each depth" (picks: List<(u8, u8)>) {
-  parentage = generated_parentage(picks)
+test "every pair's flag agrees with following every path, at each depth" (picks: List<Pick>) {
+  origins = generated_origins(picks)
+  parentage = Parentage(origins)
   for depth in 1..=4 {
-    for a in parentage.keys() {
-      for b in parentage.keys().filter(b => b != a) {
-        expect flag(parentage, a, b, depth) == flag_by_paths(parentage, a, b, depth)
+    for a in origins.keys() {
+      for b in origins.keys().filter(b => b != a) {
+        expect flag(parentage, a, b, depth) == flag_by_paths(origins, a, b, depth)
       }
     }
   }
@@ -101,12 +107,22 @@ test "kinship has its textbook values" {
 }
 
 // The tabular method fills in every pair, from the oldest plant to the youngest.
-fn kinship_table(pedigree: Pedigree, size: Size) -> List<List<F64>> {
+fn kinship_table(origins: Origins) -> List<List<F64>> {
+  size = origins.size
   var rows = List.filled(size + 1, List.filled(size + 1, 0.0))
-  for id in 1..=size {
-    rows[id][id] = 0.5
-    :seedling(seed, pollen) = pedigree.origin(id) else continue
-    rows[id][id] += rows[seed][pollen] / 2.0
+  for id, origin in origins {
+    (seed, pollen) = match origin {
+      :founder => (0, 0)  // Row 0 is related to nobody.
+      :seedling(mother, father) => (mother, father)
+      :cutting(source) => (source, source)
+    }
+
+    rows[id][id] = if origin is :cutting(_) {
+      rows[seed][seed]
+    } else {
+      0.5 + rows[seed][pollen] / 2.0
+    }
+
     for older in 1..id {
       rows[id][older] = (rows[seed][older] + rows[pollen][older]) / 2.0
       rows[older][id] = rows[id][older]
@@ -116,34 +132,60 @@ fn kinship_table(pedigree: Pedigree, size: Size) -> List<List<F64>> {
   rows
 }
 
-test "kinship agrees with the tabular method, and only kin are flagged" (picks: List<(u8, u8)>) {
-  parentage = generated_parentage(picks)
-  youngest_first = Map.of(parentage.keys().reversed(), id => (id, parentage.get(id) else :founder))
-  pedigree = Pedigree.trace(each(copy parentage, youngest_first))
-  expected = kinship_table(pedigree, parentage.size)
-  kinships = Kinships(pedigree)
-  for a in parentage.keys() {
-    for b in parentage.keys() { expect kinships.between(a, b) == expected[a][b] }
-    youngest = parentage.size
-    expect (flag(parentage, a, youngest, 9) is none) == (expected[a][youngest] == 0.0)
+test "kinship agrees with the tabular method, and only kin are flagged" (picks: List<Pick>) {
+  origins = generated_origins(picks)
+  parentage = Parentage(each(copy origins, youngest_first(origins)))
+  (kinships, expected) = (Kinships(Pedigree.trace(parentage)), kinship_table(origins))
+  for a in origins.keys() {
+    for b in origins.keys() { expect kinships.between(a, b) == expected[a][b] }
+    youngest = origins.size
+    expect (flag(parentage, a, youngest, 12) is none) == (expected[a][youngest] == 0.0)
     expect flag(parentage, a, youngest, 2) == flag(parentage, youngest, a, 2)
+  }
+}
+
+test "a cutting in its original's place changes no share, flag or inbreeding" (picks: List<Pick>) {
+  // A new cutting of each plant in turn takes its place, as a parent and in every pair.
+  origins = generated_origins(picks)
+  (cutting, before) = (origins.size + 1, Pedigree.trace(Parentage(origins)))
+  for source in origins.keys() {
+    var swapped = Origins()
+    for id, origin in origins {
+      swapped[id] = match origin {
+        :seedling(seed, pollen) if seed == source => :seedling(cutting, pollen)
+        :seedling(seed, pollen) if pollen == source => :seedling(seed, cutting)
+        else => origin
+      }
+    }
+
+    swapped[cutting] = :cutting(source)
+    after = Pedigree.trace(Parentage(swapped))
+    (was, now) = (Kinships(before), Kinships(after))
+    for a in origins.keys() {
+      stand_in = if a == source { cutting } else { a }
+      expect after.ancestry(stand_in) == before.ancestry(a)
+      for b in origins.keys() {
+        expect flag(after.parentage, stand_in, b, 3) == flag(before.parentage, a, b, 3)
+        expect now.between(stand_in, b) == was.between(a, b)
+      }
+    }
   }
 }
 
 test "a plant's kinship with every other takes under 1 KB for each, whatever the pedigree's shape" {
   (width, generations) = (each(2, 20, 50), each(3, 12, 40))
-  var rng = random.new(1), parentage = parentage_of(width, [])
+  var rng = random.new(1), origins = origins_of(width, [])
   for generation in 0..generations {
     for _ in 0..width {
       first = 1 + generation * width
-      parentage[parentage.size + 1] = :seedling(first + rng.below(width), first + rng.below(width))
+      origins[origins.size + 1] = :seedling(first + rng.below(width), first + rng.below(width))
     }
   }
 
-  pedigree = Pedigree.trace(parentage)
-  total = tasks.isolated(limits: tasks.Limits { memory: 1024 * (100 + parentage.size) }, () => {
+  pedigree = Pedigree.trace(Parentage(origins))
+  total = tasks.isolated(limits: tasks.Limits { memory: 1024 * (100 + origins.size) }, () => {
     kinships = Kinships(pedigree)
-    parentage.keys().sum(id => kinships.between(parentage.size, id))
+    origins.keys().sum(id => kinships.between(origins.size, id))
   })
 
   expect total > 0.5

@@ -1,11 +1,10 @@
 // The family tree of a collection, traced back to its founders.
 import ../records { Origin, Parents, PlantId }
 import ./ancestry { Ancestry, max_generation, whole }
-
-pub type Parentage = Map<PlantId, Origin>
+import ./parentage { Parentage }
 
 // Why some plant can't be traced back to founders.
-pub type Flaw = missing_parent | own_ancestor | too_many_generations
+pub type Flaw = missing_parent | missing_source | own_ancestor | too_many_generations
 
 pub type Pedigree {
   pub readonly parentage: Parentage,
@@ -15,18 +14,19 @@ pub type Pedigree {
   // No part of a plant is put down to anything but a founder, where the chart wouldn't show it.
   claim every _, ancestry in @ancestries {
     every id: PlantId {
-      ancestry.part(id) == 0 or @parentage.get(id) is some(:founder)
+      ancestry.part(id) == 0 or @parentage.origins.get(id) is some(:founder)
     }
   }
 
-// A founder is wholly itself, and any other plant has half of each of its recorded parents.
+// A founder is wholly itself, a seedling has half of each of its recorded parents, and a cutting is
+// the same as its original.
 spec fn is_inherited(
   parentage: Parentage,
   ancestries: Map<PlantId, Ancestry>,
   id: PlantId,
   ancestry: Ancestry,
 ) -> Bool {
-  match parentage.get(id) {
+  match parentage.origins.get(id) {
     none => false
     some(:founder) => every founder: PlantId {
       ancestry.part(founder) == if founder == id { whole } else { 0 }
@@ -36,6 +36,8 @@ spec fn is_inherited(
       and every founder: PlantId {
         2 * ancestry.part(founder) == seed.part(founder) + pollen.part(founder)
       }
+    some(:cutting(_)) =>
+      ancestries.get(parentage.original(id)) is some(original) and identical(ancestry, original)
   }
 }
 
@@ -54,14 +56,14 @@ pub fn Pedigree.trace(parentage: Parentage) -> Pedigree {
   // Every plant is traced, and from the parents that it was given.
   claim if succeeds {
     identical(result.parentage, parentage)
-      and every id, _ in parentage { result.ancestries.has(id) }
+      and every id, _ in parentage.origins { result.ancestries.has(id) }
   }
 
-  var pedigree = Pedigree { parentage }, waiting = parentage.keys()
+  var pedigree = Pedigree { parentage }, waiting = parentage.origins.keys()
   while not waiting.is_empty() {
     invariant identical(pedigree.parentage, parentage) and waiting.all_distinct(id => id)
     invariant every id: PlantId {
-      waiting.has(id) == (parentage.has(id) and not pedigree.ancestries.has(id))
+      waiting.has(id) == (parentage.origins.has(id) and not pedigree.ancestries.has(id))
     }
 
     var still_waiting = List<PlantId>()
@@ -69,7 +71,7 @@ pub fn Pedigree.trace(parentage: Parentage) -> Pedigree {
       invariant (still_waiting + waiting[done..]).all_distinct(other => other)
       invariant every other: PlantId {
         (still_waiting.has(other) or waiting[done..].has(other))
-          == (parentage.has(other) and not pedigree.ancestries.has(other))
+          == (parentage.origins.has(other) and not pedigree.ancestries.has(other))
       }
 
       match pedigree.ancestry_if_ready(id) {
@@ -86,11 +88,23 @@ pub fn Pedigree.trace(parentage: Parentage) -> Pedigree {
 }
 
 fn Pedigree.ancestry_if_ready(self, id: PlantId) -> Ancestry? {
-  proved require @parentage.has(id)
+  proved require @parentage.origins.has(id)
   claim if succeeds and result is some(found) { is_inherited(@parentage, @ancestries, id, found) }
 
-  :seedling(seed, pollen) = @origin(id) else return Ancestry.of_founder(id)
-  if not (@parentage.has(seed) and @parentage.has(pollen)) { fail Flaw.missing_parent }
+  match @origin(id) {
+    :founder => Ancestry.of_founder(id)
+    :seedling(seed, pollen) => @seedling_if_ready(seed, pollen)
+    :cutting(source) => {
+      if not @parentage.origins.has(source) { fail Flaw.missing_source }
+      copy try @ancestries.get(@parentage.original(id))
+    }
+  }
+}
+
+fn Pedigree.seedling_if_ready(self, seed: PlantId, pollen: PlantId) -> Ancestry? {
+  if not (@parentage.origins.has(seed) and @parentage.origins.has(pollen)) {
+    fail Flaw.missing_parent
+  }
 
   child = Ancestry.of_cross(try @ancestries.get(seed), try @ancestries.get(pollen))
   if child.generation > max_generation { fail Flaw.too_many_generations }
@@ -103,14 +117,19 @@ pub fn flaw_in(parentage: Parentage) -> Flaw? {
 }
 
 pub fn Pedigree.origin(self, id: PlantId) -> Origin {
-  @parentage.get(id) else panic("that plant isn't in the pedigree")
+  @parentage.origins.get(id) else panic("that plant isn't in the pedigree")
 }
 
+pub fn Pedigree.original(self, id: PlantId) -> PlantId { @parentage.original(id) }
+
 pub fn Pedigree.founders(self) -> List<PlantId> {
-  claim every id: PlantId { result.has(id) == (@parentage.get(id) is some(:founder)) }
+  claim every id: PlantId {
+    result.has(id) == (@parentage.origins.get(id) is some(:founder))
+  }
+
   claim result.all_distinct(id => id)
 
-  @parentage.keys().filter(id => @origin(id) is :founder)
+  @parentage.origins.keys().filter(id => @origin(id) is :founder)
 }
 
 pub fn Pedigree.ancestry(self, id: PlantId) -> read Ancestry {

@@ -1,45 +1,92 @@
+import ./parentage { Origins }
+
 // The founders are numbered from 1, and each pair of parents then adds the next plant.
-pub fn parentage_of(founder_count: Int, crosses: [(Int, Int)]) -> Parentage {
-  var parentage = Parentage()
-  for id in 1..=founder_count { parentage[id] = :founder }
-  for i, (seed, pollen) in crosses { parentage[founder_count + i + 1] = :seedling(seed, pollen) }
-  parentage
+pub fn origins_of(founder_count: Int, crosses: [(Int, Int)]) -> Origins {
+  var origins = Origins()
+  for id in 1..=founder_count { origins[id] = :founder }
+  for i, (seed, pollen) in crosses { origins[founder_count + i + 1] = :seedling(seed, pollen) }
+  origins
 }
 
-// Three founders and up to nine plants, whose parents are any earlier plants.
-pub fn generated_parentage(picks: [(u8, u8)]) -> Parentage {
-  crosses = List.filled_by(min(picks.size, 9), i => {
-    (Int(picks[i].0) % (3 + i) + 1, Int(picks[i].1) % (3 + i) + 1)
-  })
-
-  parentage_of(3, crosses)
+// The plants are numbered from 1.
+pub fn numbered(plants: [Origin]) -> Origins {
+  var origins = Origins()
+  for i, origin in plants { origins[i + 1] = origin }
+  origins
 }
 
-fn percent_by_paths(parentage: Parentage, id: PlantId, founder: PlantId) -> F64 {
-  some(:seedling(seed, pollen)) = parentage.get(id)
-    else return if id == founder { 100.0 } else { 0.0 }
-  [seed, pollen].sum(parent => percent_by_paths(parentage, parent, founder)) / 2.0
+pub type Pick = seedling(u8, u8) | cutting(u8)
+
+// Three founders and up to twelve plants, whose parents or sources are any earlier plants.
+pub fn generated_origins(picks: [Pick]) -> Origins {
+  var origins = origins_of(3, [])
+  for pick in picks[..min(picks.size, 12)] {
+    count = origins.size
+    origins[count + 1] = match pick {
+      :seedling(seed, pollen) => :seedling(Int(seed) % count + 1, Int(pollen) % count + 1)
+      :cutting(source) => :cutting(Int(source) % count + 1)
+    }
+  }
+
+  origins
 }
 
-test "ancestry agrees with following every path, in any order of plants" (picks: List<(u8, u8)>) {
-  parentage = generated_parentage(picks)
-  youngest_first = Map.of(parentage.keys().reversed(), id => (id, parentage.get(id) else :founder))
-  pedigree = Pedigree.trace(each(copy parentage, youngest_first))
-  for id in parentage.keys() {
+pub fn youngest_first(origins: Origins) -> Origins {
+  Map.of(origins.keys().reversed(), id => (id, origins.get(id) else :founder))
+}
+
+fn percent_by_paths(origins: Origins, id: PlantId, founder: PlantId) -> F64 {
+  match origins.get(id) else :founder {
+    :founder => if id == founder { 100.0 } else { 0.0 }
+    :seedling(seed, pollen) =>
+      [seed, pollen].sum(parent => percent_by_paths(origins, parent, founder)) / 2.0
+    :cutting(source) => percent_by_paths(origins, source, founder)
+  }
+}
+
+fn generation_by_paths(origins: Origins, id: PlantId) -> Int {
+  match origins.get(id) else :founder {
+    :founder => 0
+    :seedling(seed, pollen) =>
+      1 + max(generation_by_paths(origins, seed), generation_by_paths(origins, pollen))
+    :cutting(source) => generation_by_paths(origins, source)
+  }
+}
+
+test "ancestry agrees with following every path, in any order of plants" (picks: List<Pick>) {
+  origins = generated_origins(picks)
+  pedigree = Pedigree.trace(Parentage(each(copy origins, youngest_first(origins))))
+  expect pedigree.founders().sorted() == [1, 2, 3]
+  for id in origins.keys() {
+    expect pedigree.ancestry(id).generation == generation_by_paths(origins, id)
     for founder in 1..=3 {
-      expect pedigree.ancestry(id).percent(founder) == percent_by_paths(parentage, id, founder)
+      expect pedigree.ancestry(id).percent(founder) == percent_by_paths(origins, id, founder)
     }
   }
 }
 
+fn flaw_of(origins: Origins) -> Flaw? { flaw_in(Parentage(origins)) }
+
 test "a plant that doesn't trace back to founders is found" {
-  expect flaw_in(Parentage()) is none
-  expect flaw_in(parentage_of(1, [(1, 9)])) == :missing_parent
-  expect flaw_in(parentage_of(1, [(1, 2)])) == :own_ancestor
-  expect flaw_in(parentage_of(1, [(4, 1), (2, 1), (1, 3)])) == :own_ancestor
+  expect flaw_of(Origins()) is none
+  expect flaw_of(origins_of(1, [(1, 9)])) == :missing_parent
+  expect flaw_of(origins_of(1, [(1, 2)])) == :own_ancestor
+  expect flaw_of(origins_of(1, [(4, 1), (2, 1), (1, 3)])) == :own_ancestor
+  expect flaw_of(numbered([:cutting(2), :cutting(9)])) == :missing_source
+  expect flaw_of(numbered([:cutting(1)])) == :own_ancestor
+  expect flaw_of(numbered([:cutting(2), :cutting(3), :cutting(2)])) == :own_ancestor
+  expect flaw_of(numbered([:founder, :cutting(3), :seedling(1, 2)])) == :own_ancestor
 }
 
 test "a pedigree can be forty generations deep, and no more" {
-  expect flaw_in(parentage_of(1, List.filled_by(40, i => (i + 1, 1)))) is none
-  expect flaw_in(parentage_of(1, List.filled_by(41, i => (i + 1, 1)))) == :too_many_generations
+  expect flaw_of(origins_of(1, List.filled_by(40, i => (i + 1, 1)))) is none
+  expect flaw_of(origins_of(1, List.filled_by(41, i => (i + 1, 1)))) == :too_many_generations
+}
+
+test "cuttings add no generations, however many there are" {
+  var origins = origins_of(1, List.filled_by(40, i => (i + 1, 1)))
+  for id in 42..=500 { origins[id] = :cutting(id - 1) }
+  expect Pedigree.trace(Parentage(youngest_first(origins))).ancestry(500).generation == 40
+  origins[501] = :seedling(500, 1)
+  expect flaw_of(origins) == :too_many_generations
 }
