@@ -1,4 +1,5 @@
 // A cutting is its original genetically, and a plant of its own in every other way.
+import test_tabs { css }
 import server/scenarios
 import ./board { Kin }
 import ./lineage
@@ -121,5 +122,71 @@ test "correcting a parent to one of its cuttings ends no agreement" {
     expect trio.last_cross().explanation == "Waiting for bo"
     trio.agree(trio.bo)
     expect trio.last_cross().status is :planned
+  })
+}
+
+// ## Through the page
+
+test "a geneticist records a cutting, and corrects a founder to one and back" with test_tabs {
+  play(() => {
+    trio = three_founders()
+    tab = trio.geneticist.open_tab("/plants/new")
+    tab.type("Name or accession number", "A1")
+    tab.click("It's a cutting, a division or a graft")
+    tab.type("Cutting of", "A")
+    tab.type("Curator", "cy (cy@example.com)")
+    tab.click("Add to the studbook")
+    expect tab.texts(css("hgroup p")) == ["Cutting of A, generation 0"]
+
+    tab.visit("/plants/{trio.id("B")}/edit")
+    tab.click("It's a founder, collected in the wild")
+    tab.click("It's a cutting, a division or a graft")
+    tab.type("Cutting of", "A1")
+    tab.click("Save")
+    expect tab.texts(css("hgroup p")) == ["Cutting of A1, generation 0"]
+
+    tab.click("Edit")
+    expect tab.value("Cutting of") == "A1"
+    tab.click("It's a founder, collected in the wild")
+    tab.click("Save")
+    expect tab.texts(css("hgroup p")) == ["Founder"]
+  })
+}
+
+test "a founder's cutting isn't shown as a founder, and is listed by its source" with test_tabs {
+  play(() => {
+    trio = three_founders()
+    trio.add("A1", "cutting of A", trio.ann)
+    trio.add("A2", "cutting of A1", trio.ann)
+    tab = trio.geneticist.open_tab("/plants")
+    expect tab.texts(css("a.founder")) == ["A", "B", "C"] and tab.is_visible("Cutting of A1")
+
+    tab.visit("/plants/{trio.id("A2")}")
+    expect tab.texts(css(".share-list")) == ["A 100%"] and tab.texts(css(".inbreeding")) == ["0%"]
+    expect not tab.is_visible("Where it was collected") and not tab.is_visible("Cuttings")
+    tab.click(css("hgroup a"))
+    expect tab.texts(css("h1")) == ["A1"] and tab.texts(css(".cuttings a")) == ["A2"]
+    expect tab.texts(css(".offspring a")).is_empty()
+    tab.click(css("hgroup a"))
+    expect tab.texts(css(".cuttings a")) == ["A1"]
+    expect tab.texts(css(".carriers a")) == ["A", "A1", "A2"]
+  })
+}
+
+test "in a family tree, a cutting names its source and stands for its original" with test_tabs {
+  play(() => {
+    trio = three_founders()
+    trio.add("A1", "cutting of A", trio.ann)
+    trio.add("P", "A1 × B", trio.ann)
+    trio.add("P1", "cutting of P", trio.ann)
+    trio.add("R", "P1 × A", trio.ann)
+    tab = trio.bo.client.open_tab("/plants/{trio.id("R")}")
+    expect tab.texts(css(".forebear strong")) == ["R", "P1", "A1", "B", "A"]
+    expect tab.texts(css(".forebear small")) == [
+      "This plant", "Seed", "Cutting of P", "Seed", "Cutting of A", "Pollen · founder",
+      "Pollen · founder",
+    ]
+    expect tab.texts(css(".repeated strong")) == ["A1", "A"]
+    expect tab.texts(css(".inbreeding")) == ["25%"]
   })
 }

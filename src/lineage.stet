@@ -8,16 +8,26 @@ import ./state { State }
 
 pub data Lineage {
   plant: PlantRow,
+  source: Named?,
   note: Text,
   inbreeding_percent: F64,
   tree: List<Forebear>,
   offspring: List<PlantRow>,
+  cuttings: List<PlantRow>,
   carriers: List<Carrier>,
   may_edit: Bool,
 }
 
 // The plant itself is in slot 1. The seed parent of slot n is in 2n, and its pollen parent follows.
-pub data Forebear { slot: Int, plant: Named, shares: List<Share>, is_founder: Bool }
+// A cutting stands for its original, and so has that plant's parents above it.
+pub data Forebear {
+  slot: Int,
+  plant: Named,
+  source: Named?,
+  original_id: PlantId,
+  shares: List<Share>,
+  is_founder: Bool,
+}
 
 // A living plant, and how much of it comes from the founder that's being shown.
 pub data Carrier { plant: Named, shares: List<Share>, percent: F64 }
@@ -29,15 +39,23 @@ export query of_plant(user: User, db: State, id: PlantId) -> Lineage {
   garden = Garden(db, user)
   plant = garden.plant(id)
   children = garden.plants.filter((_, other) => other.is_child_of(id))
+  cuttings = garden.plants.filter((_, other) => other.is_cutting_of(id))
   Lineage {
     plant: PlantRow(garden, id),
+    source: source(garden, id),
     note: plant.note,
     inbreeding_percent: 100.0 * inbreeding(garden, id),
     tree: forebears(garden, id),
     offspring: children.keys().map(child => PlantRow(garden, child)),
+    cuttings: cuttings.keys().map(cutting => PlantRow(garden, cutting)),
     carriers: carriers(garden, id),
     may_edit: garden.viewer.is_geneticist,
   }
+}
+
+fn source(garden: Garden, id: PlantId) -> Named? {
+  :cutting(source_id) = garden.pedigree.origin(id) else return none
+  garden.named(source_id)
 }
 
 fn inbreeding(garden: Garden, id: PlantId) -> F64 {
@@ -50,10 +68,17 @@ fn forebears(garden: Garden, root: PlantId) -> List<Forebear> {
   in_slot[1] = root
   for slot in 1..=last_slot {
     id = in_slot.get(slot) else continue
-    origin = garden.pedigree.origin(id)
-    shares = garden.shares(garden.pedigree.ancestry(id))
-    tree.push(Forebear { slot, plant: garden.named(id), shares, is_founder: origin is :founder })
-    if origin is :seedling(seed, pollen) {
+    original_id = garden.pedigree.original(id)
+    tree.push(Forebear {
+      slot,
+      plant: garden.named(id),
+      source: source(garden, id),
+      original_id,
+      shares: garden.shares(garden.pedigree.ancestry(id)),
+      is_founder: garden.pedigree.origin(id) is :founder,
+    })
+
+    if garden.pedigree.origin(original_id) is :seedling(seed, pollen) {
       in_slot[2 * slot] = seed
       in_slot[2 * slot + 1] = pollen
     }

@@ -11,6 +11,7 @@ pub data PlantRow {
   key id: PlantId,
   name: Text,
   parentage: Text,
+  is_founder: Bool,
   generation: Int,
   shares: List<Share>,
   curator: Text,
@@ -32,6 +33,7 @@ pub fn PlantRow.new(garden: Garden, id: PlantId) -> PlantRow {
     id,
     name: plant.name,
     parentage: describe(garden, plant.origin),
+    is_founder: plant.origin is :founder,
     generation: ancestry.generation,
     shares: garden.shares(ancestry),
     curator: garden.person(plant.curator_id),

@@ -26,7 +26,7 @@ view NewPlantScreen() at "/plants/new" in Shell {
     }
   >
     <h1>"Record a plant"</h1>
-    <EntryFields entry={edit @draft} curators={@curators} parents={@all_plants}/>
+    <EntryFields entry={edit @draft} curators={@curators} others={@all_plants}/>
     <footer>
       <button class="primary">"Add to the studbook"</button>
       <button type="button" on.click={router.push("/plants")}>"Cancel"</button>
@@ -68,7 +68,7 @@ view EditPlantScreen(id: Int) at "/plants/{id}/edit" in Shell {
     <EntryFields
       entry={edit @draft}
       curators={@curators}
-      parents={@all_plants.filter(plant => plant.id != id)}
+      others={@all_plants.filter(plant => plant.id != id)}
     />
     <footer>
       <button class="primary">"Save"</button>
@@ -78,16 +78,26 @@ view EditPlantScreen(id: Int) at "/plants/{id}/edit" in Shell {
   </form>
 }
 
-view EntryFields(edit entry: Draft<Entry>, curators: [Curator], parents: [PlantRow]) {
+view EntryFields(edit entry: Draft<Entry>, curators: [Curator], others: [PlantRow]) {
+  live plant_options = others.map(plant => Option { value: "{plant.id}", label: plant.name })
+
   <Field label="Name or accession number" value={edit @entry.name} required/>
   <label>
     <input type="checkbox" checked={edit @entry.is_founder}/>
     "It's a founder, collected in the wild"
   </label>
   if @entry.is_founder.value() != true {
+    <label>
+      <input type="checkbox" checked={edit @entry.is_cutting}/>
+      "It's a cutting, a division or a graft"
+    </label>
     <div class="columns parent-fields">
-      <ParentField label="Seed parent" parent={edit @entry.seed_parent} choices={parents}/>
-      <ParentField label="Pollen parent" parent={edit @entry.pollen_parent} choices={parents}/>
+      if @entry.is_cutting.value() == true {
+        <PlantField label="Cutting of" chosen={edit @entry.source} options={@plant_options}/>
+      } else {
+        <PlantField label="Seed parent" chosen={edit @entry.seed_parent} options={@plant_options}/>
+        <PlantField label="Pollen parent" chosen={edit @entry.pollen_parent} options={@plant_options}/>
+      }
     </div>
   }
   <CuratorField curator_id={edit @entry.curator_id} curators={curators}/>
@@ -117,21 +127,20 @@ view CuratorField(edit curator_id: Draft<Text>, curators: [Curator]) {
 
 const most_options = 50
 
-view ParentField(label: Str, edit parent: Draft<Text?>, choices: [PlantRow]) {
+view PlantField(label: Str, edit chosen: Draft<Text?>, options: [Option]) {
   var search = ""
-  live options = choices.map(plant => Option { value: "{plant.id}", label: plant.name })
 
   // The shortest come first, so that a name that's typed in full is never cut from the list.
   live matches =
-    @options.filter(it => text_search.contains(it.label, @search)).sorted_by(it => it.label.size)
+    options.filter(it => text_search.contains(it.label, @search)).sorted_by(it => it.label.size)
 
   <div>
     <label>
       {label}
       <combobox.SelectField
-        value={edit @parent}
+        value={edit @chosen}
         options={@matches[..min(@matches.size, most_options)]}
-        saved={@options.first_where(option => option.value == @parent.text())}
+        saved={options.first_where(option => option.value == @chosen.text())}
         on.search={@search = value}
       />
     </label>

@@ -6,12 +6,13 @@ pub view FamilyTree(tree: [Forebear]) { <div class="tree"><Branch tree={tree} sl
 
 view Branch(tree: [Forebear], slot: Int) {
   forebear = tree.first_where(it => it.slot == slot) else return
-  is_repeated = tree.count(it => it.plant.id == forebear.plant.id) > 1
+  is_repeated = tree.count(it => it.original_id == forebear.original_id) > 1
 
   <div class="branch">
     <a class="forebear" class.repeated={is_repeated} href="/plants/{forebear.plant.id}">
       <strong>{forebear.plant.name}</strong>
       <small>{caption(forebear)}</small>
+      if forebear.source is some(source) { <small>"Cutting of {source.name}"</small> }
       <Strip shares={forebear.shares}/>
     </a>
     if tree.any(it => it.slot == 2 * slot) {

@@ -18,8 +18,12 @@ view PlantScreen(id: Int) at "/plants/{id}" in Shell {
     <hgroup>
       <h1>{@plant.name}</h1>
       <p>
-        {@plant.parentage}
-        if @plant.generation > 0 { ", generation {@plant.generation}" }
+        if @shown.source is some(source) {
+          "Cutting of " <a href="/plants/{source.id}">{source.name}</a>
+        } else {
+          {@plant.parentage}
+        }
+        if not @plant.is_founder { ", generation {@plant.generation}" }
         if not @plant.is_living { ", no longer living" }
       </p>
     </hgroup>
@@ -33,15 +37,21 @@ view PlantScreen(id: Int) at "/plants/{id}" in Shell {
   if not @shown.note.is_blank() { <p class="note">{@shown.note}</p> }
   <div class="columns">
     <section class="wide stack">
-      if @plant.generation == 0 {
+      if @plant.is_founder {
         <Carriers carriers={@shown.carriers}/>
       } else {
         <Ancestors shown={@shown}/>
       }
     </section>
     <section class="stack">
-      <Offspring offspring={@shown.offspring}/>
-      if @shown.may_edit and @plant.generation == 0 { <WildSite founder_id={id}/> }
+      <h2>"Offspring"</h2>
+      if @shown.offspring.is_empty() { <p class="muted">"None have been recorded."</p> }
+      <PlantList plants={@shown.offspring} class="offspring"/>
+      if not @shown.cuttings.is_empty() {
+        <h2>"Cuttings"</h2>
+        <PlantList plants={@shown.cuttings} class="cuttings"/>
+      }
+      if @shown.may_edit and @plant.is_founder { <WildSite founder_id={id}/> }
     </section>
   </div>
 }
@@ -83,7 +93,7 @@ view Facts(shown: Lineage) {
       </div>
     }
     <div><dt>"Planned crosses"</dt><dd class="planned">"{plant.planned}"</dd></div>
-    if plant.generation > 0 {
+    if not plant.is_founder {
       <div>
         <dt>"Inbreeding"</dt><dd class="inbreeding">{percent(shown.inbreeding_percent)}</dd>
       </div>
@@ -95,7 +105,12 @@ view Ancestors(shown: Lineage) {
   <h2>"Ancestry"</h2>
   <ShareList shares={shown.plant.shares}/>
   <FamilyTree tree={shown.tree}/>
-  <small>"An ancestor that appears more than once is outlined. Open one to go further back."</small>
+  <small>
+    "An ancestor that appears more than once is outlined. Open one to go further back."
+    if shown.tree.any(it => it.source is not none) {
+      " A cutting counts as its original, and is drawn with that plant's parents."
+    }
+  </small>
 }
 
 view Carriers(carriers: [Carrier]) {
@@ -112,19 +127,17 @@ view Carriers(carriers: [Carrier]) {
   </ul>
 }
 
-view Offspring(offspring: [PlantRow]) {
-  <h2>"Offspring"</h2>
-  if offspring.is_empty() { <p class="muted">"None have been recorded."</p> }
-  <ul class="list offspring">
-    for child in offspring {
+view PlantList(plants: [PlantRow], ...ul) {
+  <ul class="list" ...>
+    for plant in plants {
       <li>
         <div>
-          <a href="/plants/{child.id}">{child.name}</a>
+          <a href="/plants/{plant.id}">{plant.name}</a>
           <small>
-            {child.parentage} if not child.is_living { " · dead" }
+            {plant.parentage} if not plant.is_living { " · dead" }
           </small>
         </div>
-        <Strip shares={child.shares}/>
+        <Strip shares={plant.shares}/>
       </li>
     }
   </ul>

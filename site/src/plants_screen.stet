@@ -21,7 +21,7 @@ table is_shown(showing: Showing, plant: PlantRow) -> Bool {
 view PlantsScreen(edit show: Showing = :every) at "/plants" in Shell {
   live me = await Server.account.me()
   live all_plants = await Server.plants.list()
-  live founders = @all_plants.filter(plant => plant.generation == 0)
+  live founders = @all_plants.filter(plant => plant.is_founder)
   live columns = [
     column("name", "Plant"),
     column("parentage", "Parents"),
