@@ -1,4 +1,5 @@
-// How much of a plant comes from each founder. It's counted in whole parts, so nothing is rounded.
+// How much of a plant comes from each founder, and how much is unknown. It's counted in whole
+// parts, so nothing is rounded.
 import ../records { PlantId }
 
 // Each generation halves the parts, so this many can be counted exactly, with one to spare for the
@@ -13,8 +14,13 @@ pub type Generation = Int where 0 <= it <= finest
 
 // `parts` is by founder. A founder's generation is 0, and a cross's is one more than its later
 // parent's.
-pub type Ancestry { pub readonly parts: Map<PlantId, Int>, pub readonly generation: Generation }
-  claim @parts.values().sum() == whole
+pub type Ancestry {
+  pub readonly parts: Map<PlantId, Int>,
+  pub readonly unknown: Int,
+  pub readonly generation: Generation,
+}
+  claim @parts.values().sum() + @unknown == whole
+  claim can_be_halved(@unknown, finest - @generation)
   claim every id: PlantId { can_be_halved(part_in(@parts, id), finest - @generation) }
 
 spec fn can_be_halved(part: Int, times: Int) -> Bool {
@@ -28,7 +34,11 @@ pub fn Ancestry.of_founder(founder: PlantId) -> Ancestry {
 
   var parts = Map<PlantId, Int>()
   parts[founder] = whole
-  Ancestry { parts, generation: 0 }
+  Ancestry { parts, unknown: 0, generation: 0 }
+}
+
+pub fn Ancestry.of_unknown_parent() -> Ancestry {
+  Ancestry { parts: Map(), unknown: whole, generation: 0 }
 }
 
 pub fn Ancestry.of_cross(seed: Ancestry, pollen: Ancestry) -> Ancestry {
@@ -36,6 +46,7 @@ pub fn Ancestry.of_cross(seed: Ancestry, pollen: Ancestry) -> Ancestry {
 
   // A cross takes exactly half its ancestry from each parent.
   claim every id: PlantId { 2 * result.part(id) == seed.part(id) + pollen.part(id) }
+  claim 2 * result.unknown == seed.unknown + pollen.unknown
 
   // No founder vanishes from a cross, however small its share, and none appears from nowhere.
   claim every id: PlantId {
@@ -54,13 +65,19 @@ pub fn Ancestry.of_cross(seed: Ancestry, pollen: Ancestry) -> Ancestry {
     )
   }
 
-  Ancestry { parts, generation }
+  proof halves_add_up(
+    seed.unknown,
+    finest - seed.generation,
+    pollen.unknown,
+    finest - pollen.generation,
+  )
+  Ancestry { parts, unknown: (seed.unknown + pollen.unknown) / 2, generation }
 }
 
-// What a parent passes on.
+// What a parent passes on of its founders.
 fn Ancestry.half(self) -> Map<PlantId, Int> {
   require @generation <= max_generation
-  claim 2 * result.values().sum() == whole
+  claim 2 * result.values().sum() == whole - @unknown
   claim every id: PlantId { result.get(id) == @parts.get(id).map(part => part / 2) }
 
   prove every id: PlantId { @part(id) % 2 == 0 } by {
@@ -69,7 +86,8 @@ fn Ancestry.half(self) -> Map<PlantId, Int> {
 
   var halves = Map<PlantId, Int>()
   for founder, part in @parts {
-    invariant 2 * halves.values().sum() + _rest.entry_list().sum(entry => entry.value) == whole
+    invariant 2 * halves.values().sum() + _rest.entry_list().sum(entry => entry.value)
+      == whole - @unknown
     invariant every id: PlantId {
       halves.get(id) == if _rest.has(id) { none } else { @parts.get(id).map(it => it / 2) }
     }
@@ -103,46 +121,60 @@ spec fn part_in(parts: Map<PlantId, Int>, founder: PlantId) -> Int { parts.get(f
 pub fn Ancestry.part(self, founder: PlantId) -> Int { @parts.get(founder) else 0 }
 
 pub fn Ancestry.percent(self, founder: PlantId) -> F64 { 100.0 * F64(@part(founder)) / F64(whole) }
+pub fn Ancestry.unknown_percent(self) -> F64 { 100.0 * F64(@unknown) / F64(whole) }
 
 // The ancestry of several plants or crosses taken together.
-pub type Pool { pub readonly parts: Map<PlantId, Int>, pub readonly size: Size }
-  // The founders' shares add up to everything in the pool.
-  claim @parts.values().sum() == @size * whole
+pub type Pool {
+  pub readonly parts: Map<PlantId, Int>,
+  pub readonly unknown: Int,
+  pub readonly size: Size,
+}
+  // The founders' shares and the unknown share add up to everything in the pool.
+  claim @parts.values().sum() + @unknown == @size * whole
 
 pub fn Pool.of(members: [Ancestry]) -> Pool {
   // Every member counts equally.
-  claim result.size == members.size
+  claim result.size == members.size and result.unknown == members.sum(member => member.unknown)
   claim every id: PlantId { result.part(id) == members.sum(member => member.part(id)) }
   claim every id: PlantId {
     (result.part(id) > 0) == members.any(member => member.part(id) > 0)
   }
 
-  var parts = Map<PlantId, Int>()
+  var parts = Map<PlantId, Int>(), unknown = 0
   for done, member in members {
-    invariant parts.values().sum() == done * whole
+    invariant parts.values().sum() + unknown == done * whole
+    invariant unknown == members[..done].sum(it => it.unknown)
     invariant every id: PlantId { part_in(parts, id) == members[..done].sum(it => it.part(id)) }
 
     add(edit parts, member.parts)
+    unknown += member.unknown
   }
 
-  Pool { parts, size: members.size }
+  Pool { parts, unknown, size: members.size }
 }
 
 pub fn Pool.plus(self, member: Ancestry) -> Pool {
   // The newcomer counts for as much as each earlier member.
-  claim result.size == @size + 1
+  claim result.size == @size + 1 and result.unknown == @unknown + member.unknown
   claim every id: PlantId { result.part(id) == @part(id) + member.part(id) }
 
   var parts = @parts
   add(edit parts, member.parts)
-  Pool { parts, size: @size + 1 }
+  Pool { parts, unknown: @unknown + member.unknown, size: @size + 1 }
 }
 
 pub fn Pool.part(self, founder: PlantId) -> Int { @parts.get(founder) else 0 }
 
-pub fn Pool.percent(self, founder: PlantId) -> F64 {
+// The parts that come from all the founders together.
+pub fn Pool.known(self) -> Int { @size * whole - @unknown }
+
+pub fn Pool.percent(self, founder: PlantId) -> F64 { @as_percent(@part(founder)) }
+pub fn Pool.unknown_percent(self) -> F64 { @as_percent(@unknown) }
+pub fn Pool.known_percent(self) -> F64 { @as_percent(@known()) }
+
+fn Pool.as_percent(self, parts: Int) -> F64 {
   if @size == 0 { return 0.0 }
-  100.0 * F64(@part(founder)) / F64(whole) / F64(@size)
+  100.0 * F64(parts) / F64(whole) / F64(@size)
 }
 
 // ## Lemmas

@@ -23,7 +23,8 @@ pub fn Balance.new(founders: [PlantId], take living: Pool, take planned: Pool) -
 }
 
 pub fn Balance.even_percent(self) -> F64 {
-  if @surviving.is_empty() { 0.0 } else { 100.0 / F64(@surviving.size) }
+  if @surviving.is_empty() { return 0.0 }
+  (if @planned.known() > 0 { @planned.known_percent() } else { 100.0 }) / F64(@surviving.size)
 }
 
 pub fn Balance.standing(self, founder: PlantId) -> Standing {
@@ -43,14 +44,15 @@ pub fn Balance.standing(self, founder: PlantId) -> Standing {
 
 // A founder's share and an even one, as whole numbers on one scale, so that they compare exactly.
 fn Balance.share_and_even(self, founder: PlantId) -> (i128, i128) {
-  (i128(@planned.part(founder)) * @surviving.size, i128(@planned.size) * whole)
+  (i128(@planned.part(founder)) * @surviving.size, @full_lack())
 }
 
 // The number of founders that would give the same diversity if their shares were equal.
 pub fn effective_founders(pool: Pool) -> F64 {
-  if pool.size == 0 { return 0.0 }
+  if pool.known() == 0 { return 0.0 }
   shares = pool.parts.keys().map(founder => pool.percent(founder) / 100.0)
-  1.0 / shares.sum(share => share * share)
+  known = pool.known_percent() / 100.0
+  known * known / shares.sum(share => share * share)
 }
 
 // How many effective founders one more cross would add. It may be negative.
@@ -65,8 +67,10 @@ pub fn Balance.lack(self, founder: PlantId) -> i128 {
   max(0, @full_lack() - i128(@planned.part(founder)) * @surviving.size)
 }
 
-// In an empty plan, every founder lacks all of its share.
-fn Balance.full_lack(self) -> i128 { i128(max(@planned.size, 1)) * whole }
+// If nothing of the plan is known, as in an empty one, every founder lacks all of its share.
+fn Balance.full_lack(self) -> i128 {
+  if @planned.known() > 0 { i128(@planned.known()) } else { i128(max(@planned.size, 1)) * whole }
+}
 
 // How much the plan needs a plant. It's a whole number, so that needs compare exactly.
 pub fn Balance.exact_need(self, plant: Ancestry) -> i128 {
@@ -76,7 +80,7 @@ pub fn Balance.exact_need(self, plant: Ancestry) -> i128 {
   plant.parts.keys().sum(founder => i128(plant.part(founder)) * @lack(founder))
 }
 
-// The same from 0 to 100. It's 100 if all the plant's founders are missing.
+// The same from 0 to 100. It's 100 if the plant is wholly from founders that are missing.
 pub fn Balance.need_for(self, plant: Ancestry) -> F64 {
   100.0 * F64(@exact_need(plant)) / F64(whole) / F64(@full_lack())
 }
@@ -91,13 +95,19 @@ pub fn Balance.commonness(self, plant: Ancestry) -> i128 {
 
 // ## What NOTES.md means by these
 
+// The parts that the even shares are divided from.
+spec fn Balance.to_divide(self) -> Int {
+  known = @planned.parts.values().sum()
+  if known > 0 { known } else { max(@planned.size, 1) * whole }
+}
+
 pub spec fn Balance.is_neglected(self, founder: PlantId) -> Bool {
-  @planned.part(founder) * @surviving.size < max(@planned.size, 1) * whole
+  @planned.part(founder) * @surviving.size < @to_divide()
 }
 
 pub spec fn Balance.need_of(self, plant: Ancestry) -> Int {
   plant.parts.keys().sum(founder => {
-    shortfall = max(@planned.size, 1) * whole - @planned.part(founder) * @surviving.size
+    shortfall = @to_divide() - @planned.part(founder) * @surviving.size
     plant.part(founder) * max(0, shortfall)
   })
 }
