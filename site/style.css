@@ -21,6 +21,9 @@
 /* An element that stands for a founder sets --hue, and then draws in --tint. */
 .tinted { --tint: oklch(68% 0.135 var(--hue)); print-color-adjust: exact }
 
+/* The unknown share is gray, which no founder is. */
+.unknown { --tint: oklch(68% 0 0); print-color-adjust: exact }
+
 .sign-in { width: 100%; max-width: 24rem; margin-inline: auto }
 .signed-out { visibility: hidden }
 .sign-in-again { width: 26rem; border: 0; background: none; box-shadow: none }

@@ -6,6 +6,7 @@ import server/scenarios { TestClient }
 import ./account { signed_in }
 import ./board { CrossRow, Kin, Status }
 import ./crosses { Terms }
+import ./garden { Share }
 import ./genetics/balance { Standing }
 import ./main { play }
 import ./matchmaking { Partner }
@@ -74,7 +75,7 @@ fn random_plant(edit rng: random.Rng) -> AnyPlant { AnyPlant(1 + rng.below(7)) }
 
 fn random_step(edit rng: random.Rng) -> Step {
   (plant, other, recent) = (random_plant(edit rng), random_plant(edit rng), Recent(rng.below(4)))
-  match rng.below(33) {
+  match rng.below(35) {
     0..=6 => :propose(plant, other)
     7..=11 => :agree(recent)
     12 => :call_off(recent)
@@ -91,6 +92,8 @@ fn random_step(edit rng: random.Rng) -> Step {
     26 | 27 => :set_disabled(Person.all[rng.below(2)], rng.below(3) == 0)
     28 | 29 => :set_waiting(Person.all[rng.below(2)], rng.below(3) == 0)
     30 | 31 => :correct(plant, :cutting(other))
+    32 => :correct(plant, :seedling(other, none))
+    33 => :correct(plant, :seedling(none, if rng.below(2) == 0 { other } else { none }))
     else => :start_season(rng.below(4) > 0)
   }
 }
@@ -201,7 +204,15 @@ fn compare_plants(client: TestClient, model: PlainGarden, who: Person) {
     expect row.limit == plant.limit and row.planned == places_taken(model.plan(), row.id)
     expect (row.obstacle is none) == model.has_room(model.plan(), row.id)
     expect row.planned <= row.limit
+    compare_shares(row.shares, model, row.id)
   }
+}
+
+fn compare_shares(shares: [Share], model: PlainGarden, id: PlantId) {
+  var expected = model.founders().map(founder => (some(founder), 100.0 * model.share(id, founder)))
+  expected.sort_with((a, b) => a.1 > b.1)
+  expected.push((none, 100.0 - expected.sum(it => it.1)))
+  expect shares.map(it => (it.founder?.id, it.percent)) == expected.filter(it => it.1 > 0.0)
 }
 
 fn compare_crosses(client: TestClient, model: PlainGarden, who: Person) {
@@ -242,6 +253,7 @@ fn compare_flag(kin: Kin, model: PlainGarden, cross: PlainCross) {
   flag = model.flag(cross.seed, cross.pollen)
   expect kin.warning?.flag == flag
   expect (kin.warning?.relation else "") == (flag?.relation.label else "")
+  expect kin.has_unknown_ancestry == (model.known([copy cross]) < 1.0)
 }
 
 fn compare_charts(client: TestClient, model: PlainGarden) {
@@ -265,7 +277,14 @@ fn compare_charts(client: TestClient, model: PlainGarden) {
 fn compare_chart(chart: Chart, model: PlainGarden, plan: [PlainCross]) {
   expect chart.bars.map(bar => bar.founder.id) == model.founders()
   expect chart.cross_count == plan.size
-  expect is_near(chart.even_percent, ratio(100.0, model.surviving_count(plan)))
+  expect is_near(
+    chart.even_percent,
+    ratio(model.percent_to_divide(plan), model.surviving_count(plan)),
+  )
+  expect is_near(
+    chart.unknown_percent,
+    100.0 * ratio(F64(plan.size) - model.known(plan), F64(plan.size)),
+  )
   expect is_near(chart.effective_founders, model.effective_founders(plan))
   for bar in chart.bars {
     id = bar.founder.id

@@ -41,8 +41,9 @@ pub data CrossRow {
 
 pub CrossRow is fields.Fields
 
-// How a pair is related. `warning` is there if they have a close ancestor in common.
-pub data Kin { inbreeding_percent: F64, warning: Warning? }
+// How a pair is related. `warning` is there if they have a close ancestor in common. With any
+// unknown ancestry, the inbreeding could be higher.
+pub data Kin { inbreeding_percent: F64, has_unknown_ancestry: Bool, warning: Warning? }
 pub data Warning { flag: Flag, relation: Text, ancestors: Text }
 
 pub fn Kin.new(garden: Garden, kinships: Kinships, pair: Parents) -> Kin {
@@ -56,7 +57,11 @@ pub fn Kin.new(garden: Garden, kinships: Kinships, pair: Parents) -> Kin {
     ancestors: flag.ancestors.map(id => garden.named(id).name).join(" and "),
   })
 
-  Kin { inbreeding_percent: 100.0 * kinships.between(pair.seed, pair.pollen), warning }
+  Kin {
+    inbreeding_percent: 100.0 * kinships.between(pair.seed, pair.pollen),
+    has_unknown_ancestry: pair.both().any(id => garden.pedigree.ancestry(id).unknown > 0),
+    warning,
+  }
 }
 
 export query list(user: User) -> List<CrossRow> {

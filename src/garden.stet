@@ -75,7 +75,7 @@ pub fn Garden.new(db: State, user: User) -> Garden {
 const first_hue = 25
 
 pub data Founder { key id: PlantId, name: Text, hue: Int }
-pub data Share { founder: Founder, percent: F64 }
+pub data Share { founder: Founder?, percent: F64 }  // The unknown share has no founder.
 pub data Named { key id: PlantId, name: Text }
 
 pub Founder is fields.Fields
@@ -99,12 +99,17 @@ pub fn Garden.title(self, parents: Parents) -> Text {
 
 pub fn Garden.person(self, id: Str) -> Text { @names.get(id) else "Someone who has left" }
 
-// The founders that an ancestry has, with the largest share first.
+// The founders that an ancestry has, with the largest share first, and then any unknown share.
 pub fn Garden.shares(self, ancestry: Ancestry) -> List<Share> {
-  @founders
+  var shares = @founders
     .filter(founder => ancestry.part(founder.id) > 0)
     .sorted_by(founder => -ancestry.part(founder.id))
     .map(founder => Share { founder, percent: ancestry.percent(founder.id) })
+  if ancestry.unknown > 0 {
+    shares.push(Share { founder: none, percent: ancestry.unknown_percent() })
+  }
+
+  shares
 }
 
 pub fn Garden.planned_count(self, id: PlantId) -> Int { @planned_counts.get(id) else 0 }
@@ -131,6 +136,7 @@ pub fn Garden.planned_pairs(self) -> List<Parents> {
 // Where the founders would stand if these were the planned crosses.
 pub fn Garden.balance(self, pairs: [Parents]) -> Balance {
   claim result.planned.size == pairs.size
+  claim 2 * result.planned.unknown == pairs.sum(pair => @pedigree.unknown_in_pair(pair))
   claim every founder: PlantId {
     2 * result.planned.part(founder) == pairs.sum(pair => @pedigree.in_pair(pair, founder))
   }

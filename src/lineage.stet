@@ -59,7 +59,8 @@ fn source(garden: Garden, id: PlantId) -> Named? {
 }
 
 fn inbreeding(garden: Garden, id: PlantId) -> F64 {
-  :seedling(seed, pollen) = garden.pedigree.origin(garden.pedigree.original(id)) else return 0.0
+  :seedling(some(seed), some(pollen)) =
+    garden.pedigree.origin(garden.pedigree.original(id)) else return 0.0
   Kinships(garden.pedigree).between(seed, pollen)
 }
 
@@ -79,8 +80,8 @@ fn forebears(garden: Garden, root: PlantId) -> List<Forebear> {
     })
 
     if garden.pedigree.origin(original_id) is :seedling(seed, pollen) {
-      in_slot[2 * slot] = seed
-      in_slot[2 * slot + 1] = pollen
+      if seed is some(known) { in_slot[2 * slot] = known }
+      if pollen is some(known) { in_slot[2 * slot + 1] = known }
     }
   }
 

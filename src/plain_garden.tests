@@ -77,7 +77,8 @@ pub fn PlainGarden.flag(self, a: PlantId, b: PlantId) -> Flag? {
 // ## Shares
 
 // A small pedigree's shares are sums of a few halvings, so these floats are exact.
-pub fn PlainGarden.share(self, id: PlantId, founder: PlantId) -> F64 {
+pub fn PlainGarden.share(self, plant: PlantId?, founder: PlantId) -> F64 {
+  id = plant else return 0.0  // An unknown parent has nothing of any founder.
   match @plant(id).origin {
     :founder => if id == founder { 1.0 } else { 0.0 }
     :seedling(seed, pollen) => (@share(seed, founder) + @share(pollen, founder)) / 2.0
@@ -103,14 +104,24 @@ pub fn PlainGarden.surviving_count(self, plan: [PlainCross]) -> F64 {
   F64(@founders().count(founder => @in_living(founder) + @in_plan(plan, founder) > 0.0))
 }
 
+// How many whole crosses' worth of a plan come from founders.
+pub fn PlainGarden.known(self, plan: [PlainCross]) -> F64 {
+  @founders().sum(founder => @in_plan(plan, founder))
+}
+
+// The percentage of a plan that's divided into even shares.
+pub fn PlainGarden.percent_to_divide(self, plan: [PlainCross]) -> F64 {
+  if @known(plan) == 0.0 { 100.0 } else { 100.0 * @known(plan) / F64(plan.size) }
+}
+
 // A founder's share of a plan, as a multiple of an even share.
 pub fn PlainGarden.even_shares(self, plan: [PlainCross], founder: PlantId) -> F64 {
-  ratio(@in_plan(plan, founder) * @surviving_count(plan), F64(plan.size))
+  ratio(@in_plan(plan, founder) * @surviving_count(plan), @known(plan))
 }
 
 pub fn PlainGarden.effective_founders(self, plan: [PlainCross]) -> F64 {
   shares = @founders().map(founder => ratio(@in_plan(plan, founder), F64(plan.size)))
-  ratio(1.0, shares.sum(share => share * share))
+  ratio(shares.sum() * shares.sum(), shares.sum(share => share * share))
 }
 
 // The screens show 0 where there's nothing to divide among.
@@ -123,7 +134,7 @@ pub fn is_near(a: F64, b: F64) -> Bool { (a - b).abs() < 1e-9 }
 // ## Steps
 
 pub type AnyPlant = Int where ada <= it <= q
-pub type AnyOrigin = founder | seedling(AnyPlant, AnyPlant) | cutting(AnyPlant)
+pub type AnyOrigin = founder | seedling(AnyPlant?, AnyPlant?) | cutting(AnyPlant)
 pub type SmallLimit = Int where 0 <= it <= 3
 
 // Picks a cross of any season, counting back from the newest.
@@ -224,7 +235,7 @@ fn PlainGarden.take_step(edit self, who: Person, step: Step) {
         :founder => :founder
         :seedling(seed, pollen) => {
           check_valid(not @descends_from(seed, id) and not @descends_from(pollen, id))
-          :seedling(seed, pollen)
+          :seedling(seed.map(it => Int(it)), pollen.map(it => Int(it)))
         }
         :cutting(source) => {
           check_valid(not @descends_from(source, id))
@@ -254,7 +265,8 @@ fn PlainGarden.take_step(edit self, who: Person, step: Step) {
   }
 }
 
-fn PlainGarden.descends_from(self, id: PlantId, ancestor: PlantId) -> Bool {
+fn PlainGarden.descends_from(self, plant: PlantId?, ancestor: PlantId) -> Bool {
+  id = plant else return false
   if id == ancestor { return true }
   if @plant(id).origin is :cutting(source) { return @descends_from(source, ancestor) }
   :seedling(seed, pollen) = @plant(id).origin else return false

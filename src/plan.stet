@@ -6,8 +6,15 @@ import ./genetics/balance { Balance, Standing, effective_founders }
 import ./records { Parents, PlantId }
 import ./state { State }
 
-// Every founder's share of the offspring of some crosses.
-pub data Chart { bars: List<Bar>, cross_count: Int, even_percent: F64, effective_founders: F64 }
+// Every founder's share of the offspring of some crosses, and the share that's unknown.
+pub data Chart {
+  bars: List<Bar>,
+  unknown_percent: F64,
+  cross_count: Int,
+  even_percent: F64,
+  effective_founders: F64,
+}
+
 pub data Bar { founder: Founder, percent: F64, standing: Standing }
 
 pub fn Chart.new(garden: Garden, pairs: [Parents]) -> Chart {
@@ -30,6 +37,7 @@ pub fn Chart.new(garden: Garden, pairs: [Parents]) -> Chart {
       percent: balance.planned.percent(founder.id),
       standing: balance.standing(founder.id),
     }),
+    unknown_percent: balance.planned.unknown_percent(),
     cross_count: pairs.size,
     even_percent: balance.even_percent(),
     effective_founders: effective_founders(balance.planned),

@@ -4,7 +4,7 @@ import fields
 import server/backend { User }
 import ./access
 import ./garden { Garden, Share }
-import ./records { Cross, Ending, Limit, Origin, Parents, Plant, PlantId }
+import ./records { Cross, Ending, Limit, Origin, Plant, PlantId }
 import ./state { State }
 
 pub data PlantRow {
@@ -50,9 +50,14 @@ pub fn PlantRow.new(garden: Garden, id: PlantId) -> PlantRow {
 fn describe(garden: Garden, origin: Origin) -> Text {
   match origin {
     :founder => "Founder"
-    :seedling(seed, pollen) => garden.title(Parents { seed, pollen })
+    :seedling(seed, pollen) => "{parent_name(garden, seed)} × {parent_name(garden, pollen)}"
     :cutting(source) => "Cutting of {garden.plant(source).name}"
   }
+}
+
+fn parent_name(garden: Garden, parent: PlantId?) -> Text {
+  id = parent else return "unknown"
+  garden.plant(id).name
 }
 
 export query list(user: User, db: State) -> List<PlantRow> {

@@ -22,12 +22,13 @@ pub data Parents { seed: PlantId, pollen: PlantId }
 pub fn Parents.both(self) -> List<PlantId> { [@seed, @pollen] }
 pub fn Parents.has(self, id: PlantId) -> Bool { @seed == id or @pollen == id }
 
-// Where a plant came from. Divisions and grafts count as cuttings.
-pub type Origin = founder | seedling(seed: PlantId, pollen: PlantId) | cutting(source: PlantId)
+// Where a plant came from. Divisions and grafts count as cuttings. A parent is none if it's
+// unknown.
+pub type Origin = founder | seedling(seed: PlantId?, pollen: PlantId?) | cutting(source: PlantId)
 
-pub fn Origin.parents(self) -> List<PlantId> {
+pub fn Origin.known_parents(self) -> List<PlantId> {
   :seedling(seed, pollen) = self else return []
-  [seed, pollen]
+  [seed, pollen].filter_map(id => id)
 }
 
 pub data Plant {
@@ -40,7 +41,7 @@ pub data Plant {
   limit: Limit = 0,  // The number of crosses that it can bear this season.
 }
 
-pub fn Plant.is_child_of(self, id: PlantId) -> Bool { @origin.parents().has(id) }
+pub fn Plant.is_child_of(self, id: PlantId) -> Bool { @origin.known_parents().has(id) }
 pub fn Plant.is_cutting_of(self, id: PlantId) -> Bool { @origin == :cutting(id) }
 
 pub Plant is store.Row {

@@ -2,8 +2,8 @@ test "a plant that an earlier version saved keeps its parents, and all else" (sa
   Plant { name, origin, curator_id, place, note, is_living, limit } = Plant.upgrade(saved)
   parents: Parents? = match origin {
     :founder => none
-    :cutting(_) => panic("no earlier version had cuttings")
-    :seedling(seed, pollen) => Parents { seed, pollen }
+    :seedling(some(seed), some(pollen)) => Parents { seed, pollen }
+    else => panic("no earlier version had cuttings or unknown parents")
   }
 
   expect PlantV1 { name, parents, curator_id, place, note, is_living, limit } == saved

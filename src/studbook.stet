@@ -3,6 +3,7 @@ import calls { Edit, Seen }
 import unicode
 import server/backend { Staff, Tx }
 import server/members { Member }
+import ../share/parent_choice { unknown_parent }
 import ./access
 import ./account
 import ./agreements
@@ -35,7 +36,11 @@ fn Entry.new(plant: Plant) -> Entry {
 
   match plant.origin {
     :founder => Entry { ..rest, is_founder: true }
-    :seedling(seed, pollen) => Entry { ..rest, seed_parent: "{seed}", pollen_parent: "{pollen}" }
+    :seedling(seed, pollen) => Entry {
+      ..rest,
+      seed_parent: choice_for(seed),
+      pollen_parent: choice_for(pollen),
+    }
     :cutting(source) => Entry { ..rest, is_cutting: true, source: "{source}" }
   }
 }
@@ -52,9 +57,17 @@ fn Entry.origin(self) -> Origin {
     return :cutting(source)
   }
 
-  (some(seed), some(pollen)) = (@seed_parent?.to_int(), @pollen_parent?.to_int())
+  :seedling(chosen_parent(@seed_parent), chosen_parent(@pollen_parent))
+}
+
+fn choice_for(parent: PlantId?) -> Text { parent.map(id => "{id}") else unknown_parent }
+
+// A field that's left blank is more likely forgotten than unknown.
+fn chosen_parent(choice: Text?) -> PlantId? {
+  if choice == unknown_parent { return none }
+  id = choice?.to_int()
     else fail calls.invalid("Choose both parents, or say that it was collected in the wild.")
-  :seedling(seed, pollen)
+  id
 }
 
 pub data Curator { key id: Text, name: Text, email: Text }

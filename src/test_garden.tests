@@ -47,9 +47,11 @@ pub fn founder(name: PlantName, curator_id: Str) -> Entry {
   Entry { name, is_founder: true, curator_id }
 }
 
-pub fn bred(name: PlantName, seed: PlantId, pollen: PlantId, curator_id: Str) -> Entry {
-  Entry { name, seed_parent: "{seed}", pollen_parent: "{pollen}", curator_id }
+pub fn bred(name: PlantName, seed: PlantId?, pollen: PlantId?, curator_id: Str) -> Entry {
+  Entry { name, seed_parent: as_typed(seed), pollen_parent: as_typed(pollen), curator_id }
 }
+
+fn as_typed(parent: PlantId?) -> Text { parent.map(id => "{id}") else "unknown" }
 
 pub fn cutting(name: PlantName, source: PlantId, curator_id: Str) -> Entry {
   Entry { name, is_cutting: true, source: "{source}", curator_id }

@@ -44,14 +44,18 @@ pub fn Trio.plant(self, name: Str) -> PlantRow {
 
 pub fn Trio.id(self, name: Str) -> PlantId { @plant(name).id }
 
-// An origin is written "founder", "cutting of A" or "A × B".
+// An origin is written "founder", "cutting of A", "A × B" or "A × unknown".
 fn Trio.entry(self, name: PlantName, origin: Str, curator_id: Str) -> Entry {
   if origin.strip_prefix("cutting of ") is some(source) {
     return cutting(name, @id(source), curator_id)
   }
 
   (seed, some(pollen)) = origin.cut_text(" × ") else return founder(name, curator_id)
-  bred(name, @id(seed), @id(pollen), curator_id)
+  bred(name, @parent(seed), @parent(pollen), curator_id)
+}
+
+fn Trio.parent(self, name: Str) -> PlantId? {
+  if name == "unknown" { none } else { @id(name) }
 }
 
 pub fn Trio.add(self, name: PlantName, origin: Str, curator: Keeper) {

@@ -363,7 +363,9 @@ fn UnusedPlant.new(garden: Garden, balance: Balance, id: PlantId) -> UnusedPlant
     id,
     name: plant.name,
     curator: garden.person(plant.curator_id),
-    carries: garden.shares(ancestry).filter(share => balance.lack(share.founder.id) > 0),
+    carries: garden.shares(ancestry).filter(share => {
+      share.founder is some(founder) and balance.lack(founder.id) > 0
+    }),
     need: balance.need_for(ancestry),
     is_proposed: garden.crosses.any(
       (_, cross) => cross.stage is :proposed and cross.parents.has(id)

@@ -177,8 +177,8 @@ fn compare_in(model: PlainGarden) {
   geneticist = importer_with_limits(model.plants.map(plant => {
     parents = match plant.origin {
       :founder => ","
-      :seedling(seed, pollen) => "P{seed},P{pollen}"
-      :cutting(_) => panic("these gardens have no cuttings")
+      :seedling(some(seed), some(pollen)) => "P{seed},P{pollen}"
+      else => panic("these gardens have no cuttings or unknown parents")
     }
 
     "P{plant.id},{parents},{if plant.is_living { "yes" } else { "no" }},{plant.limit}"
@@ -199,7 +199,7 @@ pub fn compare_unused(client: TestClient, model: PlainGarden) {
   proposals = model.crosses_in(model.season).filter(cross => cross.progress is :proposed)
   for i, plant in listed {
     expect is_near(plant.need, ranked[i].need)
-    expect plant.carries.map(share => share.founder.id).sorted() == ranked[i].carries
+    expect plant.carries.map(share => share.founder?.id else 0).sorted() == ranked[i].carries
     expect plant.is_proposed == proposals.any(cross => cross.plants().has(plant.id))
     expect plant.has_room == (model.plant(plant.id).limit > 0)
   }
@@ -233,7 +233,8 @@ fn is_best_of(model: PlainGarden, group: [Ranked], plant: Ranked) -> Bool {
 
 fn ranked_plainly(model: PlainGarden) -> List<Ranked> {
   (plan, founders) = (model.plan(), model.founders())
-  (even, surviving) = (F64(max(plan.size, 1)), model.surviving_count(plan))
+  (known, surviving) = (model.known(plan), model.surviving_count(plan))
+  even = if known == 0.0 { 1.0 } else { known }
   lacks = founders.map(founder => (founder, even - model.in_plan(plan, founder) * surviving))
   in_living = founders.map(founder => (founder, model.in_living(founder)))
   var ranked = List<Ranked>()

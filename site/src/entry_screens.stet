@@ -96,7 +96,11 @@ view EntryFields(edit entry: Draft<Entry>, curators: [Curator], others: [PlantRo
         <PlantField label="Cutting of" chosen={edit @entry.source} options={@plant_options}/>
       } else {
         <PlantField label="Seed parent" chosen={edit @entry.seed_parent} options={@plant_options}/>
-        <PlantField label="Pollen parent" chosen={edit @entry.pollen_parent} options={@plant_options}/>
+        <PlantField
+          label="Pollen parent"
+          chosen={edit @entry.pollen_parent}
+          options={@plant_options}
+        />
       }
     </div>
   }

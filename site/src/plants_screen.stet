@@ -21,7 +21,8 @@ table is_shown(showing: Showing, plant: PlantRow) -> Bool {
 view PlantsScreen(edit show: Showing = :every) at "/plants" in Shell {
   live me = await Server.account.me()
   live all_plants = await Server.plants.list()
-  live founders = @all_plants.filter(plant => plant.is_founder)
+  live founders =
+    @all_plants.filter(plant => plant.is_founder).filter_map(plant => copy plant.shares[0].founder)
   live columns = [
     column("name", "Plant"),
     column("parentage", "Parents"),
@@ -46,7 +47,7 @@ view PlantsScreen(edit show: Showing = :every) at "/plants" in Shell {
     }
   </header>
   <div class="row">
-    for founder in @founders { <FounderLink founder={founder.shares[0].founder}/> }
+    for founder in @founders { <FounderLink founder={founder}/> }
   </div>
   <DataTable
     table={@table}

@@ -12,15 +12,19 @@ pub fn percent(value: F64) -> Text {
 expect [0.0, 0.001, 6.25, 50.0, 99.99].map(percent) == ["0%", "<0.1%", "6.3%", "50%", ">99.9%"]
 
 pub fn in_words(shares: [Share]) -> Text {
-  shares.map(share => "{share.founder.name} {percent(share.percent)}").join(", ")
+  shares.map(share => "{share.founder?.name else "Unknown"} {percent(share.percent)}").join(", ")
 }
 
 // A bar that's divided among the founders. If no screen has its shares in words, give it a
 // `tabindex`, so that a keyboard can open its tooltip.
 pub view Strip(shares: [Share], ...span) {
   <span class="strip" role="img" aria-label={in_words(shares)} data-tip={in_words(shares)} ...>
-    for share in shares key share.founder.id {
-      <span class="tinted" style.--hue="{share.founder.hue}" style.width="{share.percent}%"></span>
+    for share in shares key share.founder?.id {
+      if share.founder is some(founder) {
+        <span class="tinted" style.--hue="{founder.hue}" style.width="{share.percent}%"></span>
+      } else {
+        <span class="unknown" style.width="{share.percent}%"></span>
+      }
     }
   </span>
 }
@@ -31,11 +35,18 @@ pub view FounderLink(founder: Founder) {
   </a>
 }
 
+pub view UnknownLabel() { <span class="unknown unknown-label">"Unknown"</span> }
+
 pub view ShareList(shares: [Share]) {
   <span class="share-list">
-    for share in shares key share.founder.id {
+    for share in shares key share.founder?.id {
       <span>
-        <FounderLink founder={share.founder}/> " "
+        if share.founder is some(founder) {
+          <FounderLink founder={founder}/>
+        } else {
+          <UnknownLabel/>
+        }
+        " "
         <span class="number muted">{percent(share.percent)}</span>
       </span>
     }

@@ -24,5 +24,5 @@ fn emblem() -> Chart {
     standing: if shares[i] < 6.0 { :fading } else { :kept },
   })
 
-  Chart { bars, cross_count: 0, even_percent: 12.5, effective_founders: 0.0 }
+  Chart { bars, unknown_percent: 0.0, cross_count: 0, even_percent: 12.5, effective_founders: 0.0 }
 }

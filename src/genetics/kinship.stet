@@ -42,10 +42,11 @@ pub fn flag(parentage: Parentage, first: PlantId, second: PlantId, generations: 
 
   distance = try shared.values().min()
   ancestors = shared.keys().filter(ancestor => shared.get(ancestor) == distance).sorted()
+  parents = parents_of(parentage, a)
   relation = relation_of(
     distance,
     is_direct: ancestors.has(a) or ancestors.has(b),
-    has_same_parents: parents_of(parentage, a) == parents_of(parentage, b),
+    has_same_parents: parents.size == 2 and parents == parents_of(parentage, b),
   )
 
   Flag { relation, ancestors }
@@ -77,7 +78,8 @@ spec fn is_within(parentage: Parentage, ancestor: PlantId, id: PlantId, steps: I
 // Whether `parent` is the original of one of the child's recorded parents.
 spec fn is_parent(parentage: Parentage, parent: PlantId, child: PlantId) -> Bool {
   parentage.origins.get(child) is some(:seedling(seed, pollen))
-    and (parentage.original(seed) == parent or parentage.original(pollen) == parent)
+    and (seed.map(id => parentage.original(id)) == parent
+      or pollen.map(id => parentage.original(id)) == parent)
 }
 
 // Whatever depth the geneticist chooses, nobody crosses the closest kin without a warning.
@@ -106,11 +108,12 @@ table relation_of(distance: Int, is_direct: Bool, has_same_parents: Bool) -> Rel
   _ | _    | _    => :shared_ancestor
 }
 
+// An unknown parent is left out, since it's taken to be no other plant's.
 fn parents_of(parentage: Parentage, id: PlantId) -> List<PlantId> {
   claim every parent: PlantId { result.has(parent) == is_parent(parentage, parent, id) }
 
   origin = parentage.origins.get(id) else return []
-  origin.parents().map(parent => parentage.original(parent)).sorted()
+  origin.known_parents().map(parent => parentage.original(parent)).sorted()
 }
 
 // The plant and its ancestors, each with the fewest steps that lead up to it.
@@ -157,7 +160,7 @@ pub type Kinships { rows: List<Row> = [], positions: Map<PlantId, Int> = Map() }
 
 // `own_kinship` is the plant's kinship with itself, and `novelty` is the part of that which doesn't
 // follow from its parents' kinships.
-data Row { parent_positions: (Int, Int)?, own_kinship: F64, novelty: F64 }
+data Row { parent_positions: (Int?, Int?), own_kinship: F64, novelty: F64 }
 
 pub fn Kinships.new(pedigree: Pedigree) -> Kinships {
   var kinships = Kinships {}
@@ -176,17 +179,28 @@ pub fn Kinships.new(pedigree: Pedigree) -> Kinships {
   kinships
 }
 
-// Founders are taken to be unrelated, and not inbred.
-const founder_row = Row { parent_positions: none, own_kinship: 0.5, novelty: 0.5 }
+// Founders are taken to be unrelated, and not inbred. So are unknown parents, which need no row:
+// each has only one offspring, and what it passes on is part of that plant's novelty.
+const founder_row = Row { parent_positions: (none, none), own_kinship: 0.5, novelty: 0.5 }
 
 fn Kinships.row_for(self, origin: Origin) -> Row {
   :seedling(seed_id, pollen_id) = origin else return founder_row
-  (seed, pollen) = (@position(seed_id), @position(pollen_id))
+  (seed, pollen) = (seed_id.map(id => @position(id)), pollen_id.map(id => @position(id)))
   Row {
     parent_positions: (seed, pollen),
-    own_kinship: (1.0 + @between(seed_id, pollen_id)) / 2.0,
-    novelty: 0.5 - (@rows[seed].own_kinship + @rows[pollen].own_kinship) / 4.0,
+    own_kinship: (1.0 + @of_parents(origin)) / 2.0,
+    novelty: 0.5 - (@known_kinship(seed) + @known_kinship(pollen)) / 4.0,
   }
+}
+
+fn Kinships.known_kinship(self, parent_position: Int?) -> F64 {
+  parent_position.map(at => @rows[at].own_kinship) else 0.0
+}
+
+// How inbred a seedling is.
+fn Kinships.of_parents(self, origin: Origin) -> F64 {
+  :seedling(some(seed), some(pollen)) = origin else return 0.0
+  @between(seed, pollen)
 }
 
 fn Kinships.position(self, id: PlantId) -> Int {
@@ -203,8 +217,9 @@ pub fn Kinships.between(self, a: PlantId, b: PlantId) -> F64 {
   for at in reverse 0..size {
     if in_a[at] + in_b[at] == 0.0 { continue }
     kinship += in_a[at] * in_b[at] * @rows[at].novelty
-    (seed, pollen) = @rows[at].parent_positions else continue
-    for parent in [seed, pollen] {
+    (seed, pollen) = @rows[at].parent_positions
+    for position in [seed, pollen] {
+      parent = position else continue
       in_a[parent] += in_a[at] / 2.0
       in_b[parent] += in_b[at] / 2.0
     }

@@ -56,7 +56,10 @@ fn paths_up(origins: Origins, id: PlantId, depth: Int) -> List<(PlantId, Int)> {
   if depth < 0 { return [] }
   if origins.get(id) is some(:cutting(source)) { return paths_up(origins, source, depth) }
   some(:seedling(seed, pollen)) = origins.get(id) else return [(id, 0)]
-  above = [seed, pollen].flat_map(parent => paths_up(origins, parent, depth - 1))
+
+  // Each unknown parent is a stranger, with a number of its own below 0.
+  parents = [seed else (-2 * id), pollen else (-2 * id - 1)]
+  above = parents.flat_map(parent => paths_up(origins, parent, depth - 1))
   above.map(((ancestor, steps)) => (ancestor, steps + 1)) + [(id, 0)]
 }
 
@@ -113,7 +116,7 @@ fn kinship_table(origins: Origins) -> List<List<F64>> {
   for id, origin in origins {
     (seed, pollen) = match origin {
       :founder => (0, 0)  // Row 0 is related to nobody.
-      :seedling(mother, father) => (mother, father)
+      :seedling(mother, father) => (mother else 0, father else 0)
       :cutting(source) => (source, source)
     }
 
@@ -152,8 +155,8 @@ test "a cutting in its original's place changes no share, flag or inbreeding" (p
     var swapped = Origins()
     for id, origin in origins {
       swapped[id] = match origin {
-        :seedling(seed, pollen) if seed == source => :seedling(cutting, pollen)
-        :seedling(seed, pollen) if pollen == source => :seedling(seed, cutting)
+        :seedling(seed, pollen) if seed == some(source) => :seedling(cutting, pollen)
+        :seedling(seed, pollen) if pollen == some(source) => :seedling(seed, cutting)
         else => origin
       }
     }

@@ -1,4 +1,4 @@
-// The family tree of a collection, traced back to its founders.
+// The family tree of a collection, traced back to its founders and its unknown parents.
 import ../records { Origin, Parents, PlantId }
 import ./ancestry { Ancestry, max_generation, whole }
 import ./parentage { Parentage }
@@ -31,14 +31,19 @@ spec fn is_inherited(
     some(:founder) => every founder: PlantId {
       ancestry.part(founder) == if founder == id { whole } else { 0 }
     }
-    some(:seedling(seed_id, pollen_id)) => ancestries.get(seed_id) is some(seed)
-      and ancestries.get(pollen_id) is some(pollen)
+    some(:seedling(seed_id, pollen_id)) => of_parent(ancestries, seed_id) is some(seed)
+      and of_parent(ancestries, pollen_id) is some(pollen)
+      and 2 * ancestry.unknown == seed.unknown + pollen.unknown
       and every founder: PlantId {
         2 * ancestry.part(founder) == seed.part(founder) + pollen.part(founder)
       }
     some(:cutting(_)) =>
       ancestries.get(parentage.original(id)) is some(original) and identical(ancestry, original)
   }
+}
+
+spec fn of_parent(ancestries: Map<PlantId, Ancestry>, parent: PlantId?) -> Ancestry? {
+  if parent is some(id) { ancestries.get(id) } else { Ancestry.of_unknown_parent() }
 }
 
 // How many of a plant's parts come from this founder.
@@ -49,6 +54,11 @@ pub spec fn Pedigree.part(self, id: PlantId, founder: PlantId) -> Int {
 // The same for two plants together, which is twice what their offspring gets.
 pub spec fn Pedigree.in_pair(self, pair: Parents, founder: PlantId) -> Int {
   @part(pair.seed, founder) + @part(pair.pollen, founder)
+}
+
+// The same for the parts that come from unknown parents.
+pub spec fn Pedigree.unknown_in_pair(self, pair: Parents) -> Int {
+  (@ancestries.get(pair.seed)?.unknown else 0) + (@ancestries.get(pair.pollen)?.unknown else 0)
 }
 
 // A plant may be listed before its parents, so each pass traces the plants that are ready.
@@ -101,14 +111,18 @@ fn Pedigree.ancestry_if_ready(self, id: PlantId) -> Ancestry? {
   }
 }
 
-fn Pedigree.seedling_if_ready(self, seed: PlantId, pollen: PlantId) -> Ancestry? {
-  if not (@parentage.origins.has(seed) and @parentage.origins.has(pollen)) {
-    fail Flaw.missing_parent
-  }
-
-  child = Ancestry.of_cross(try @ancestries.get(seed), try @ancestries.get(pollen))
+fn Pedigree.seedling_if_ready(self, seed: PlantId?, pollen: PlantId?) -> Ancestry? {
+  child = Ancestry.of_cross(try @parent_if_ready(seed), try @parent_if_ready(pollen))
   if child.generation > max_generation { fail Flaw.too_many_generations }
   child
+}
+
+const wholly_unknown = Ancestry.of_unknown_parent()
+
+fn Pedigree.parent_if_ready(self, parent: PlantId?) -> read Ancestry? {
+  id = parent else return wholly_unknown
+  if not @parentage.origins.has(id) { fail Flaw.missing_parent }
+  @ancestries.get(id)
 }
 
 pub fn flaw_in(parentage: Parentage) -> Flaw? {
@@ -140,6 +154,7 @@ pub fn Pedigree.ancestry(self, id: PlantId) -> read Ancestry {
 
 pub fn Pedigree.offspring(self, parents: Parents) -> Ancestry {
   claim every founder: PlantId { 2 * result.part(founder) == @in_pair(parents, founder) }
+  claim 2 * result.unknown == @unknown_in_pair(parents)
 
   Ancestry.of_cross(@ancestry(parents.seed), @ancestry(parents.pollen))
 }

@@ -15,9 +15,10 @@ pub fn numbered(plants: [Origin]) -> Origins {
   origins
 }
 
-pub type Pick = seedling(u8, u8) | cutting(u8)
+pub type Pick = seedling(u8, u8) | cutting(u8) | partly_known(u8?, u8?)
 
-// Three founders and up to twelve plants, whose parents or sources are any earlier plants.
+// Three founders and up to twelve plants, whose parents or sources are any earlier plants, or
+// unknown.
 pub fn generated_origins(picks: [Pick]) -> Origins {
   var origins = origins_of(3, [])
   for pick in picks[..min(picks.size, 12)] {
@@ -25,6 +26,8 @@ pub fn generated_origins(picks: [Pick]) -> Origins {
     origins[count + 1] = match pick {
       :seedling(seed, pollen) => :seedling(Int(seed) % count + 1, Int(pollen) % count + 1)
       :cutting(source) => :cutting(Int(source) % count + 1)
+      :partly_known(seed, pollen) =>
+        :seedling(seed.map(it => Int(it) % count + 1), pollen.map(it => Int(it) % count + 1))
     }
   }
 
@@ -35,16 +38,19 @@ pub fn youngest_first(origins: Origins) -> Origins {
   Map.of(origins.keys().reversed(), id => (id, origins.get(id) else :founder))
 }
 
-fn percent_by_paths(origins: Origins, id: PlantId, founder: PlantId) -> F64 {
+// With no founder, it's the unknown share.
+fn percent_by_paths(origins: Origins, plant: PlantId?, founder: PlantId?) -> F64 {
+  id = plant else return if founder is none { 100.0 } else { 0.0 }
   match origins.get(id) else :founder {
-    :founder => if id == founder { 100.0 } else { 0.0 }
+    :founder => if founder == id { 100.0 } else { 0.0 }
     :seedling(seed, pollen) =>
       [seed, pollen].sum(parent => percent_by_paths(origins, parent, founder)) / 2.0
     :cutting(source) => percent_by_paths(origins, source, founder)
   }
 }
 
-fn generation_by_paths(origins: Origins, id: PlantId) -> Int {
+fn generation_by_paths(origins: Origins, plant: PlantId?) -> Int {
+  id = plant else return 0
   match origins.get(id) else :founder {
     :founder => 0
     :seedling(seed, pollen) =>
@@ -59,6 +65,7 @@ test "ancestry agrees with following every path, in any order of plants" (picks:
   expect pedigree.founders().sorted() == [1, 2, 3]
   for id in origins.keys() {
     expect pedigree.ancestry(id).generation == generation_by_paths(origins, id)
+    expect pedigree.ancestry(id).unknown_percent() == percent_by_paths(origins, id, none)
     for founder in 1..=3 {
       expect pedigree.ancestry(id).percent(founder) == percent_by_paths(origins, id, founder)
     }
@@ -81,6 +88,14 @@ test "a plant that doesn't trace back to founders is found" {
 test "a pedigree can be forty generations deep, and no more" {
   expect flaw_of(origins_of(1, List.filled_by(40, i => (i + 1, 1)))) is none
   expect flaw_of(origins_of(1, List.filled_by(41, i => (i + 1, 1)))) == :too_many_generations
+}
+
+test "an unknown parent is of generation 0, and so adds one to a line that it begins" {
+  var origins = origins_of(1, List.filled_by(40, i => (i + 1, 1)))
+  origins[1] = :seedling(none, none)
+  expect flaw_of(origins) == :too_many_generations
+  origins.swap_remove(41)
+  expect flaw_of(origins) is none
 }
 
 test "cuttings add no generations, however many there are" {
