@@ -11,6 +11,7 @@ pub data Lineage {
   source: Named?,
   note: Text,
   inbreeding_percent: F64,
+  has_unknown_ancestry: Bool,
   tree: List<Forebear>,
   offspring: List<PlantRow>,
   cuttings: List<PlantRow>,
@@ -27,6 +28,7 @@ pub data Forebear {
   original_id: PlantId,
   shares: List<Share>,
   is_founder: Bool,
+  has_parents: Bool,  // Any parent that isn't in the tree is unknown.
 }
 
 // A living plant, and how much of it comes from the founder that's being shown.
@@ -45,6 +47,7 @@ export query of_plant(user: User, db: State, id: PlantId) -> Lineage {
     source: source(garden, id),
     note: plant.note,
     inbreeding_percent: 100.0 * inbreeding(garden, id),
+    has_unknown_ancestry: garden.pedigree.ancestry(id).unknown > 0,
     tree: forebears(garden, id),
     offspring: children.keys().map(child => PlantRow(garden, child)),
     cuttings: cuttings.keys().map(cutting => PlantRow(garden, cutting)),
@@ -70,6 +73,7 @@ fn forebears(garden: Garden, root: PlantId) -> List<Forebear> {
   for slot in 1..=last_slot {
     id = in_slot.get(slot) else continue
     original_id = garden.pedigree.original(id)
+    origin = garden.pedigree.origin(original_id)
     tree.push(Forebear {
       slot,
       plant: garden.named(id),
@@ -77,9 +81,10 @@ fn forebears(garden: Garden, root: PlantId) -> List<Forebear> {
       original_id,
       shares: garden.shares(garden.pedigree.ancestry(id)),
       is_founder: garden.pedigree.origin(id) is :founder,
+      has_parents: origin is :seedling(_, _) and 2 * slot <= last_slot,
     })
 
-    if garden.pedigree.origin(original_id) is :seedling(seed, pollen) {
+    if origin is :seedling(seed, pollen) {
       if seed is some(known) { in_slot[2 * slot] = known }
       if pollen is some(known) { in_slot[2 * slot + 1] = known }
     }

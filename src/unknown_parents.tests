@@ -1,7 +1,9 @@
 // An unknown parent's half is carried along, and is never credited to a founder.
+import test_tabs { css }
 import server/scenarios
 import ./board { Kin }
 import ./main { play }
+import ./records { PlantName }
 import ./three_founders { Trio, three_founders }
 
 with scenarios
@@ -93,5 +95,79 @@ test "a plan of wholly unknown plants misses every founder" {
     expect trio.bars() == ["A 0% missing", "B 0% missing", "C 0% missing"]
     expect figures(trio) == ["100.00", "33.33", "0.00"]
     expect trio.needs() == ["A 100", "B 100", "C 100"]
+  })
+}
+
+// ## Through the page
+
+test "a geneticist records an unknown parent, and the plant's page shows it" with test_tabs {
+  play(() => {
+    trio = three_founders()
+    tab = trio.geneticist.open_tab("/plants/new")
+    tab.type("Name or accession number", "O")
+    tab.type("Seed parent", "Unknown")
+    tab.type("Pollen parent", "A")
+    tab.type("Curator", "ann (ann@example.com)")
+    tab.click("Add to the studbook")
+    expect tab.texts(css("hgroup p")) == ["unknown × A, generation 1"]
+    expect tab.texts(css(".share-list > span")) == ["A 50%", "Unknown 50%"]
+    expect tab.attribute(css(".strip > .unknown"), "style") == "width: 50%;"
+    expect tab.texts(css(".inbreeding")) == ["at least 0%"]
+    expect tab.texts(css(".forebear strong")) == ["O", "Unknown", "A"]
+
+    tab.click("Edit")
+    expect tab.value("Seed parent") == "Unknown"
+    tab.type("Seed parent", "B")
+    tab.click("Save")
+    expect tab.texts(css(".inbreeding")) == ["0%"] and not tab.is_visible("Unknown")
+  })
+}
+
+test "a plant that's called Unknown can be told from an unknown parent" with test_tabs {
+  play(() => {
+    trio = three_founders()
+    trio.add("Unknown", "founder", trio.ann)
+    trio.add("O", "A × B", trio.ann)
+    tab = trio.geneticist.open_tab("/plants/{trio.id("O")}/edit")
+    tab.type("Seed parent", "Unknown")
+    tab.type("Pollen parent", "Unknown (and not the plant with that name)")
+    tab.click("Save")
+    expect shares_of(trio, "O") == ["Unknown 50%", "? 50%"]
+  })
+}
+
+test "a tree has unknown parents as far back as it goes, and they're never repeats" with test_tabs {
+  play(() => {
+    trio = three_founders()
+    trio.add("G1", "A × B", trio.ann)
+    for n in 2..=4 { trio.add(PlantName("G{n}"), "G{n - 1} × unknown", trio.ann) }
+    tab = trio.bo.client.open_tab("/plants/{trio.id("G4")}")
+    expect tab.texts(css(".forebear strong"))
+      == ["G4", "G3", "G2", "G1", "Unknown", "Unknown", "Unknown"]
+    expect tab.count(css(".repeated")) == 0
+  })
+}
+
+test "a pair with any unknown ancestry is never called unrelated" with test_tabs {
+  play(() => {
+    trio = three_founders()
+    trio.set_depth(1)
+    trio.add("O", "A × unknown", trio.ann)
+    trio.add("M", "A × unknown", trio.bo)
+    trio.add("N", "C × unknown", trio.cy)
+    trio.add("R", "M × B", trio.bo)
+    tab = trio.ann.client.open_tab("/crosses/new/{trio.id("O")}")
+    (names, notes) = (tab.texts(css("td a")), tab.texts(css(".kin")))
+    expect List.filled_by(names.size, i => "{names[i]}: {notes[i]}").sorted() == [
+      "A: Parent and offspring through A, at least 25% inbreeding",
+      "B: No known ancestor in common",
+      "C: No known ancestor in common",
+      "M: Half siblings through A, at least 12.5% inbreeding",
+      "N: No known ancestor in common",
+      "R: No close ancestor, at least 6.3% inbreeding",
+    ]
+
+    tab.visit("/crosses/new/{trio.id("A")}")
+    expect tab.count(css(".kin", text: "Unrelated")) == 2
   })
 }

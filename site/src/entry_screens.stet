@@ -5,6 +5,7 @@ import router
 import text_search
 import widgets/combobox { Option }
 import widgets/dialog
+import ../../share/parent_choice { unknown_parent }
 import ../../src/plants { PlantRow }
 import ../../src/studbook { Curator, Entry }
 import ./layout { Field, Shell }
@@ -80,6 +81,7 @@ view EditPlantScreen(id: Int) at "/plants/{id}/edit" in Shell {
 
 view EntryFields(edit entry: Draft<Entry>, curators: [Curator], others: [PlantRow]) {
   live plant_options = others.map(plant => Option { value: "{plant.id}", label: plant.name })
+  live parent_options = [unknown_option(others)] + @plant_options
 
   <Field label="Name or accession number" value={edit @entry.name} required/>
   <label>
@@ -95,20 +97,30 @@ view EntryFields(edit entry: Draft<Entry>, curators: [Curator], others: [PlantRo
       if @entry.is_cutting.value() == true {
         <PlantField label="Cutting of" chosen={edit @entry.source} options={@plant_options}/>
       } else {
-        <PlantField label="Seed parent" chosen={edit @entry.seed_parent} options={@plant_options}/>
+        <PlantField label="Seed parent" chosen={edit @entry.seed_parent} options={@parent_options}/>
         <PlantField
           label="Pollen parent"
           chosen={edit @entry.pollen_parent}
-          options={@plant_options}
+          options={@parent_options}
         />
       }
     </div>
+    if @entry.is_cutting.value() != true {
+      <small class="muted">"If nobody saw which plant a parent was, choose Unknown."</small>
+    }
   }
   <CuratorField curator_id={edit @entry.curator_id} curators={curators}/>
   <Field label="Place in the garden" value={edit @entry.place}/>
   <label>
     "Notes, which every curator can read" <textarea value={edit @entry.note}></textarea>
   </label>
+}
+
+// A field finds its option by the label, so this one mustn't have a plant's name.
+fn unknown_option(plants: [PlantRow]) -> Option {
+  is_taken = plants.any(plant => plant.name.lower_ascii() == "unknown")
+  label = if is_taken { "Unknown (and not the plant with that name)" } else { "Unknown" }
+  Option { value: unknown_parent, label }
 }
 
 view CuratorField(edit curator_id: Draft<Text>, curators: [Curator]) {
@@ -134,9 +146,11 @@ const most_options = 50
 view PlantField(label: Str, edit chosen: Draft<Text?>, options: [Option]) {
   var search = ""
 
-  // The shortest come first, so that a name that's typed in full is never cut from the list.
-  live matches =
-    options.filter(it => text_search.contains(it.label, @search)).sorted_by(it => it.label.size)
+  // After Unknown, the shortest come first, so that a name that's typed in full is never cut from
+  // the list.
+  live matches = options
+    .filter(it => text_search.contains(it.label, @search))
+    .sorted_by(it => (it.value != unknown_parent, it.label.size))
 
   <div>
     <label>

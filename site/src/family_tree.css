@@ -16,8 +16,9 @@
   text-decoration: none;
   overflow-wrap: anywhere;
 }
-.forebear:hover { background: var(--muted) }
+a.forebear:hover { background: var(--muted) }
 .forebear.repeated { border-color: var(--caution) }
+.forebear.nobody { border-style: dashed; color: var(--muted-foreground) }
 
 /* Each parent draws its half of the bracket that joins the two to their offspring. */
 .parents { position: relative; display: grid; grid-auto-rows: 1fr; padding-inline-start: var(--twig) }

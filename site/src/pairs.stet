@@ -1,7 +1,7 @@
 // What's shown for a pair of plants, wherever they appear.
 import icons { Icon }
 import ../../src/board { CrossRow, Kin }
-import ./shares { percent }
+import ./shares { inbreeding }
 
 pub view PairLinks(cross: CrossRow) {
   <span class="pair">
@@ -19,15 +19,17 @@ pub view AgreedBy(cross: CrossRow) {
 }
 
 pub view KinNote(kin: Kin) {
-  inbreeding = "{percent(kin.inbreeding_percent)} inbreeding"
+  figure = "{inbreeding(kin.inbreeding_percent, kin.has_unknown_ancestry)} inbreeding"
 
   <span class="kin">
     if kin.warning is some(warning) {
       <span class="badge warning"><Icon name={icons.flag}/>{warning.relation}</span>
       " "
-      <small>"through {warning.ancestors}, {inbreeding}"</small>
+      <small>"through {warning.ancestors}, {figure}"</small>
     } else if kin.inbreeding_percent > 0.0 {
-      <small>"No close ancestor, {inbreeding}"</small>
+      <small>"No close ancestor, {figure}"</small>
+    } else if kin.has_unknown_ancestry {
+      <small>"No known ancestor in common"</small>
     } else {
       <small>"Unrelated"</small>
     }

@@ -6,7 +6,7 @@ import ../../src/plants { PlantRow }
 import ./family_tree { FamilyTree }
 import ./layout { Shell }
 import ./limit_form { LimitForm }
-import ./shares { ShareList, Strip, percent }
+import ./shares { ShareList, Strip, inbreeding, percent }
 import ./wild_site { WildSite }
 
 view PlantScreen(id: Int) at "/plants/{id}" in Shell {
@@ -95,7 +95,10 @@ view Facts(shown: Lineage) {
     <div><dt>"Planned crosses"</dt><dd class="planned">"{plant.planned}"</dd></div>
     if not plant.is_founder {
       <div>
-        <dt>"Inbreeding"</dt><dd class="inbreeding">{percent(shown.inbreeding_percent)}</dd>
+        <dt>"Inbreeding"</dt>
+        <dd class="inbreeding">
+          {inbreeding(shown.inbreeding_percent, shown.has_unknown_ancestry)}
+        </dd>
       </div>
     }
   </dl>

@@ -11,6 +11,19 @@ pub fn percent(value: F64) -> Text {
 
 expect [0.0, 0.001, 6.25, 50.0, 99.99].map(percent) == ["0%", "<0.1%", "6.3%", "50%", ">99.9%"]
 
+// Unknown ancestry could only add to it. "At least <0.1%" would make no sense.
+pub fn inbreeding(value: F64, has_unknown_ancestry: Bool) -> Text {
+  if not has_unknown_ancestry { return percent(value) }
+  "at least {percent(if value < 0.1 { 0.0 } else { min(value, 99.9) })}"
+}
+
+test inbreeding {
+  0.01, false => "<0.1%"
+  0.01, true  => "at least 0%"
+  12.5, true  => "at least 12.5%"
+  99.99, true => "at least 99.9%"
+}
+
 pub fn in_words(shares: [Share]) -> Text {
   shares.map(share => "{share.founder?.name else "Unknown"} {percent(share.percent)}").join(", ")
 }
