@@ -68,7 +68,7 @@ spec fn Chart.is_of_plan(self, garden: Garden) -> Bool {
   }
 }
 
-pub data Overview { planned: Chart, with_proposals: Chart }
+pub data Overview { planned: Chart, with_proposals: Chart, has_plants: Bool }
 
 export query overview(user: User, db: State) -> Overview {
   claim if succeeds {
@@ -82,6 +82,7 @@ export query overview(user: User, db: State) -> Overview {
   Overview {
     planned: Chart(garden, planned),
     with_proposals: Chart(garden, planned + proposals_that_fit(garden)),
+    has_plants: not garden.plants.is_empty(),
   }
 }
 

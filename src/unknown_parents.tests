@@ -1,10 +1,17 @@
 // An unknown parent's half is carried along, and is never credited to a founder.
+import calls { Edit, Seen }
 import test_tabs { css }
 import server/scenarios
+import ./account { signed_in }
 import ./board { Kin }
 import ./main { play }
+import ./plants
 import ./records { PlantName }
+import ./seasons
 import ./three_founders { Trio, three_founders }
+import ./test_garden { bred, proposal_seeing }
+import ./people { id_of }
+import ./studbook
 
 with scenarios
 
@@ -169,5 +176,62 @@ test "a pair with any unknown ancestry is never called unrelated" with test_tabs
 
     tab.visit("/crosses/new/{trio.id("A")}")
     expect tab.count(css(".kin", text: "Unrelated")) == 2
+  })
+}
+
+test "the chart ends with Unknown, which has no petal and no standing" with test_tabs {
+  play(() => {
+    trio = partly_unknown()
+    tab = trio.ann.client.open_tab("/")
+    expect tab.texts(css(".bars li > :first-child")) == ["A", "B", "C", "Unknown"]
+    expect tab.texts(css(".bars .share")) == ["25%", "50%", "0%", "25%"]
+    expect tab.attribute(css(".bars li:last-child .fill"), "style") == "width: 50%;"
+    expect tab.texts(css(".standing")) == ["Kept", "Kept", "Missing"]
+    expect tab.count(css(".petal")) == 3 and tab.count(css(".bars .even")) == 3
+    expect tab.texts(css(".stats dt + dd")) == ["1", "2 of 3", "1.80", "0"]
+    expect tab.has_text(css(".legend"), "an even share, 25%.")
+    expect tab.texts(css("td .share-list")) == ["C 100%", "C 50%"]
+
+    tab.visit("/crosses/new/{trio.id("O")}")
+    tab.click("Try N")
+    expect tab.texts(css(".bars .share")) == ["25% → 25%", "50% → 25%", "0% → 12.5%", "25% → 37.5%"]
+    tab.click("Propose to cy")
+    expect tab.texts(css(".proposal .share-list > span")) == ["A 25%", "C 25%", "Unknown 50%"]
+    expect tab.count(css(`td [aria-label="B 50%, A 25%, Unknown 25%"]`)) == 1
+
+    trio.correct("O", "A × C")
+    tab.visit("/")
+    expect tab.texts(css(".bars li > :first-child")) == ["A", "B", "C"]
+  })
+}
+
+test "the seasons' table ends with Unknown, however it's sorted" with test_tabs {
+  play(() => {
+    trio = partly_unknown()
+    trio.geneticist.send(Server.seasons.start_next(Seen.of(1), "2028", true))
+    trio.propose(trio.ann, "A", "B")
+    trio.agree(trio.bo)
+    tab = trio.ann.client.open_tab("/seasons")
+    expect tab.texts(css(".trend")) == ["50%", "25%", "50%", "50%", "0%", "0%", "0%", "25%"]
+    expect tab.texts(css(".unknown-share")) == ["Unknown 25%"]
+    tab.click("Founder")
+    tab.click("Founder")
+    expect tab.texts(css("td:first-child")) == ["C", "B", "A", "Unknown"]
+  })
+}
+
+test "a garden with plants and no founders has a plan" with test_tabs {
+  play(() => {
+    geneticist = signed_in("admin")
+    for name in [PlantName("U"), "V"] {
+      id = geneticist.send(Server.studbook.add(bred(name, none, none, id_of(geneticist, "admin"))))
+      _ = geneticist.send(Server.plants.set_limit(id, Edit.of(0, 2)))
+    }
+
+    _ = geneticist.send(proposal_seeing(none, 1, 2))
+    tab = geneticist.open_tab("/")
+    expect tab.texts(css(".bars .share")) == ["100%"] and tab.is_visible("Unknown")
+    tab.visit("/seasons")
+    expect tab.texts(css(".trend")) == ["100%"]
   })
 }

@@ -21,7 +21,7 @@ view PlanScreen() at "/" in Shell {
     @crosses.filter(cross => cross.status is :planned and cross.kin.warning is not none)
 
   <title>"The plan"</title>
-  if @overview.planned.bars.is_empty() {
+  if not @overview.has_plants {
     <NoPlants is_geneticist={@me.role is :geneticist}/>
     return
   }

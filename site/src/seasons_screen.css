@@ -4,5 +4,6 @@
   display: block;
   padding: 0.15rem 0.5rem;
   border-radius: 0.25rem;
+  text-align: end;
   background: linear-gradient(to right, var(--tint) var(--share), var(--muted) var(--share));
 }

@@ -6,7 +6,7 @@ import ../../src/seasons { Season }
 import ./flower { Flower }
 import ./layout { Shell }
 import ./season_dialogs { NextSeasonDialog, SettingsDialog }
-import ./shares { FounderLink, percent }
+import ./shares { FounderLink, UnknownLabel, percent }
 
 view SeasonsScreen() at "/seasons" in Shell {
   live me = await Server.account.me()
@@ -44,6 +44,9 @@ view SeasonCard(season: Season, is_current: Bool) {
       if is_current { <span class="badge success">"Being planned"</span> }
     </div>
     <Flower chart={season.chart}/>
+    if season.chart.unknown_percent > 0.0 {
+      <small class="unknown-share"><UnknownLabel/> " {percent(season.chart.unknown_percent)}"</small>
+    }
     <details>
       <summary>
         "{season.crosses.size.with_noun("cross", "crosses")}, {season.chart.effective_founders.to_fixed(2)} effective founders"
@@ -83,18 +86,40 @@ view Trends(seasons: [Season]) {
       class="pin-first"
       style.max-height="80vh"
     >
-      view cell(founder, field) {
-        match share_in(seasons, field, founder) {
-          some(share) => <span
-            class="trend tinted"
-            style.--hue="{founder.hue}"
-            style.--share="{share}%"
-          >
-            {percent(share)}
-          </span>
-          none => <FounderLink founder={founder}/>
+      // Unknown isn't one of the table's own rows, so it stays last however those are sorted.
+      view body() {
+        <data_table.Rows table={@table}>
+          view row(index, row) {
+            <data_table.TableRow table={@table} index={index} row={row}>
+              view cell(founder, field) {
+                <TrendCell seasons={seasons} founder={founder} field={field}/>
+              }
+            </data_table.TableRow>
+          }
+        </data_table.Rows>
+        if seasons.any(season => season.chart.unknown_percent > 0.0) {
+          <UnknownTrend seasons={seasons}/>
         }
       }
     </data_table.Table>
   </section>
+}
+
+view TrendCell(seasons: [Season], founder: Founder, field: Str) {
+  match share_in(seasons, field, founder) {
+    some(share) => <span class="trend tinted" style.--hue="{founder.hue}" style.--share="{share}%">
+      {percent(share)}
+    </span>
+    none => <FounderLink founder={founder}/>
+  }
+}
+
+view UnknownTrend(seasons: [Season]) {
+  <tr>
+    <td><UnknownLabel/></td>
+    for season in seasons {
+      share = season.chart.unknown_percent
+      <td><span class="trend unknown" style.--share="{share}%">{percent(share)}</span></td>
+    }
+  </tr>
 }

@@ -20,7 +20,7 @@ pub view UnusedPlants(plants: List<UnusedPlant>) {
     <hgroup>
       <h2>"Unused plants that carry the most neglected founders"</h2>
       <p>
-        "Usable plants, whose limit is above 0, come first. Need is 100 if all of a plant's founders are missing from the plan, and falls to 0 as they reach an even share."
+        "Usable plants, whose limit is above 0, come first. Need is 100 if a plant comes wholly from founders that are missing from the plan, and falls to 0 as they reach an even share. Unknown ancestry adds nothing to it."
       </p>
     </hgroup>
     <data_table.Table
