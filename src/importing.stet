@@ -4,6 +4,8 @@ import csv
 import unicode
 import server/backend { Staff, Tx }
 import ./account
+import ./genetics/ancestry { max_generation }
+import ./genetics/pedigree { Flaw }
 import ./records { Limit, Note, Origin, Place, Plant, PlantId, PlantName }
 import ./state { State }
 import ./studbook
@@ -18,7 +20,7 @@ export mutation add_sheet(_: Staff, edit db: State, edit tx: Tx, sheet: Text) ->
     fail calls.invalid("There are no plants under the headings.")
   }
 
-  // A row may come before its parents' rows, so they all get their ids first.
+  // A row may come before those of its parents or its source, so they all get their ids first.
   var new_ids = NewIds()
   for row in rows {
     name = row.name()
@@ -39,8 +41,20 @@ export mutation add_sheet(_: Staff, edit db: State, edit tx: Tx, sheet: Text) ->
     db.plants.insert(id, row.plant(row.origin(db, new_ids), row.curator_id(db, tx)))
   }
 
-  studbook.check_pedigree(db)
+  if pedigree.flaw_in(db.parentage()) is some(flaw) { fail refusal_for(flaw, rows, new_ids) }
   rows.size
+}
+
+// No earlier plant descends from a new one, so the plant that's at fault is in the sheet.
+fn refusal_for(flaw: Flaw, rows: [Row], new_ids: NewIds) -> CallError {
+  (id, problem) = match flaw {
+    :own_ancestor(plant) => (plant, Text("would be its own ancestor"))
+    :too_many_generations(plant) => (plant, "would be more than {max_generation} generations deep")
+    :missing_parent | :missing_source => panic("each row's plants have been found")
+  }
+
+  row = rows[new_ids.values().find(id) else panic("the studbook had no flaw before")]
+  row.refusal("{row.cell("name")} {problem}")
 }
 
 // The ids of the plants that are being added, by their names' keys, in the order of their rows.
@@ -125,12 +139,26 @@ fn Row.curator_id(self, db: State, tx: Tx) -> Text {
 }
 
 fn Row.origin(self, db: State, new_ids: NewIds) -> Origin {
-  if @cell("seed parent").is_empty() and @cell("pollen parent").is_empty() { return :founder }
+  has_parents = not (@cell("seed parent").is_empty() and @cell("pollen parent").is_empty())
+  source = @cell("cutting of")
+  if not source.is_empty() {
+    if has_parents { fail @refusal("a cutting's parents have to be blank") }
+    return :cutting(find_plant(db, new_ids, source) else fail @no_such_plant(source))
+  }
+
+  if not has_parents { return :founder }
   :seedling(@parent(db, new_ids, "seed parent"), @parent(db, new_ids, "pollen parent"))
 }
 
-fn Row.parent(self, db: State, new_ids: NewIds, column: Str) -> PlantId {
+fn Row.parent(self, db: State, new_ids: NewIds, column: Str) -> PlantId? {
   name = @cell(column)
-  if name.is_empty() { fail @refusal("the {column} is missing") }
-  find_plant(db, new_ids, name) else fail @refusal("there's no plant called {name}")
+  if name.is_empty() {
+    fail @refusal("the {column} is missing. If nobody knows it, write “unknown”")
+  }
+
+  found = find_plant(db, new_ids, name)
+  if found is none and unicode.name_key(name) != "unknown" { fail @no_such_plant(name) }
+  found
 }
+
+fn Row.no_such_plant(self, name: Str) -> CallError { @refusal("there's no plant called {name}") }

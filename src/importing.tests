@@ -5,6 +5,7 @@ import ./account { UserName, signed_in }
 import ./main { play }
 import ./plants
 import ./test_garden { planted }
+import ./three_founders { three_founders }
 
 with scenarios
 
@@ -43,7 +44,7 @@ const bad_rows: List<(Text, Text)> = [
   ("R,,,cy,,", "On line 3, there's no curator called cy."),
   ("R,,,,maybe,", "On line 3, “living” has to be yes or no."),
   ("R,,,,,-1", "On line 3, the limit has to be a number from 0 to 999."),
-  ("R,R,Ada,,,", "That would make a plant its own ancestor."),
+  ("R,R,Ada,,,", "On line 3, R would be its own ancestor."),
   ("R,Ada", "That can't be read as a table"),
 ]
 
@@ -59,6 +60,66 @@ test "one bad row is explained, and nothing is imported" {
     expect team.geneticist.send(Server.importing.add_sheet("name,mother,father\nR,Ada,Bea")) fails e
       and e.message == "The first line needs a heading called “seed parent”."
     expect team.ann.send(Server.plants.list()).size == 7
+  })
+}
+
+fn with_headings(rows: [Text]) -> Text {
+  "name,seed parent,pollen parent,cutting of\n" + rows.join("\n")
+}
+
+test "a cutting may come before its source, and a parent may be unknown" {
+  play(() => {
+    trio = three_founders()
+    sheet = with_headings(["O1,,,O", "O,A,UNKNOWN,"])
+    expect trio.geneticist.send(Server.importing.add_sheet(sheet)) == 2
+    for name in ["O1", "O"] {
+      shares = trio.plant(name).shares.map(it => (it.founder?.id, it.percent))
+      expect shares == [(trio.id("A"), 50.0), (none, 50.0)]
+    }
+
+    expect trio.plant("O1").parentage == "Cutting of O" and trio.chart().bars.size == 3
+  })
+}
+
+test "“unknown” means the plant that has that name, in the studbook or later in the sheet" {
+  play(() => {
+    trio = three_founders()
+    for rows in [["O,A,unknown,", "Unknown,,,"], ["N,UNKNOWN,C,", "U1,,,unknown"]] {
+      _ = trio.geneticist.send(Server.importing.add_sheet(with_headings(rows.map(it => Text(it)))))
+    }
+
+    expect ["O", "N", "U1"].map(name => copy trio.plant(name).parentage)
+      == ["A × Unknown", "Unknown × C", "Cutting of Unknown"]
+  })
+}
+
+const bad_origins: List<(Text, Text)> = [
+  ("X,A,,", "On line 2, the pollen parent is missing. If nobody knows it, write “unknown”."),
+  ("X,,unknown,", "On line 2, the seed parent is missing. If nobody knows it, write “unknown”."),
+  ("X,A,B,C", "On line 2, a cutting's parents have to be blank."),
+  ("X,,unknown,C", "On line 2, a cutting's parents have to be blank."),
+  ("X,,,Nobody", "On line 2, there's no plant called Nobody."),
+  ("X,,,unknown", "On line 2, there's no plant called unknown."),
+  ("X,,,X", "On line 2, X would be its own ancestor."),
+  ("W,X,B,\nX,,,Y\nY,X,B,", "On line 3, X would be its own ancestor."),
+  ("W,,,X\n,,,\nX,,,Y\nY,,,X", "On line 4, X would be its own ancestor."),
+]
+
+test "an origin that can't be is refused with the line of a plant that's at fault" {
+  play(() => {
+    trio = three_founders()
+
+    // G41 is on line 4, after a cutting and an offspring of its own.
+    var deep: List<Text> = ["Cut,,,G41", "G42,G41,A,", "G41,G40,A,", "G0,,,A"]
+    for n in 1..=40 { deep.push("G{n},G{n - 1},unknown,") }
+    too_deep = (deep.join("\n"), Text("On line 4, G41 would be more than 40 generations deep."))
+    for (rows, reason) in bad_origins + [too_deep] {
+      expect trio.geneticist.send(Server.importing.add_sheet(with_headings([copy rows]))) fails e
+        and e.message == "{reason} Nothing was imported."
+    }
+
+    expect trio.geneticist.send(Server.plants.list()).size == 3
+    expect trio.geneticist.send(Server.importing.add_sheet(with_headings(deep[3..]))) == 41
   })
 }
 
@@ -94,6 +155,7 @@ fn imported_for(curator: TestClient) -> List<Text> {
 test "a geneticist who is alone can try the example" with test_tabs {
   play(() => {
     tab = signed_in("admin").open_tab("/plants/import")
+    expect tab.screen().contains("cutting of") and tab.screen().contains("Write “unknown”")
     tab.click("Fill in an example")
     tab.click("Import")
     expect tab.is_visible("26 recorded, 18 living")

@@ -154,13 +154,13 @@ fn check_name_is_free(db: State, name: Str, own_id: PlantId?) {
 }
 
 // This comes after an edit, which is undone if it fails.
-pub fn check_pedigree(db: State) {
+fn check_pedigree(db: State) {
   if pedigree.flaw_in(db.parentage()) is some(flaw) { fail calls.invalid(explain(flaw)) }
 }
 
 table explain(flaw: Flaw) -> Text {
-  :missing_parent       => "One of those parents isn't in the studbook."
-  :missing_source       => "The plant that it's a cutting of isn't in the studbook."
-  :own_ancestor         => "That would make a plant its own ancestor."
-  :too_many_generations => "A pedigree can be at most {max_generation} generations deep."
+  :missing_parent          => "One of those parents isn't in the studbook."
+  :missing_source          => "The plant that it's a cutting of isn't in the studbook."
+  :own_ancestor(_)         => "That would make a plant its own ancestor."
+  :too_many_generations(_) => "A pedigree can be at most {max_generation} generations deep."
 }

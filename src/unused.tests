@@ -133,6 +133,14 @@ test "the list agrees with the plain model, in any garden" (size: PlantCount, se
   play(() => compare_in(random_garden(size, seed)))
 }
 
+test "the list agrees with it among cuttings and unknown parents too" (
+  size: PlantCount,
+  seed: u32,
+) {
+  set_time_limit(5m)
+  play(() => compare_in(random_garden(size, seed, has_every_origin: true)))
+}
+
 test "the list keeps the 50 that are needed most, and the best carriers below them" {
   play(() => {
     model = random_garden(120, 1)
@@ -141,13 +149,21 @@ test "the list keeps the 50 that are needed most, and the best carriers below th
   })
 }
 
-fn random_garden(size: Int, seed: Int) -> PlainGarden {
+fn random_garden(size: Int, seed: Int, has_every_origin: Bool = false) -> PlainGarden {
   var rng = random.new(seed), model = PlainGarden { plants: [] }
   founder_count = 2 + rng.below(7)
   for id in 1..=size {
     var plant = PlainPlant { id, curator: :geneticist, limit: 99, is_living: rng.below(6) > 0 }
     if id > founder_count {
       plant.origin = :seedling(1 + rng.below(id - 1), 1 + rng.below(id - 1))
+      if has_every_origin {
+        match rng.below(8) {
+          0 | 1 => plant.origin = :cutting(1 + rng.below(id - 1))
+          2 => plant.origin = :seedling(1 + rng.below(id - 1), none)
+          3 => plant.origin = :seedling(none, if id % 2 == 0 { id - 1 } else { none })
+          else => {}
+        }
+      }
     }
 
     model.plants.push(plant)
@@ -173,17 +189,22 @@ fn random_garden(size: Int, seed: Int) -> PlainGarden {
   model
 }
 
+fn written(parent: PlantId?) -> Text { parent.map(id => "P{id}") else "unknown" }
+
 fn compare_in(model: PlainGarden) {
-  geneticist = importer_with_limits(model.plants.map(plant => {
-    parents = match plant.origin {
-      :founder => ","
-      :seedling(some(seed), some(pollen)) => "P{seed},P{pollen}"
-      else => panic("these gardens have no cuttings or unknown parents")
+  rows = model.plants.map(plant => {
+    origin = match plant.origin {
+      :founder => ",,"
+      :seedling(seed, pollen) => "{written(seed)},{written(pollen)},"
+      :cutting(source) => ",,P{source}"
     }
 
-    "P{plant.id},{parents},{if plant.is_living { "yes" } else { "no" }},{plant.limit}"
-  }))
+    "P{plant.id},{origin},{if plant.is_living { "yes" } else { "no" }},{plant.limit}"
+  })
 
+  geneticist = signed_in("admin")
+  sheet = "name,seed parent,pollen parent,cutting of,living,limit\n" + rows.join("\n")
+  _ = geneticist.send(Server.importing.add_sheet(sheet))
   for cross in model.crosses {
     _ = geneticist.send(
       proposal_seeing(model.flag(cross.seed, cross.pollen), cross.seed, cross.pollen)

@@ -59,7 +59,20 @@ view ColumnGuide() {
     <ul class="list">
       <li><div>"name" <small>"Each plant's is different."</small></div></li>
       <li>
-        <div>"seed parent, pollen parent" <small>"Leave both blank for a founder."</small></div>
+        <div>
+          "seed parent, pollen parent"
+          <small>
+            "Leave both blank for a founder. Write “unknown” for a parent that nobody knows. If a plant has that name, it means that plant."
+          </small>
+        </div>
+      </li>
+      <li>
+        <div>
+          "cutting of"
+          <small>
+            "Optional. For a cutting, a division or a graft, name the plant that it was taken from, which may come later in the sheet. Leave its parents blank."
+          </small>
+        </div>
       </li>
       <li>
         <div>"curator" <small>"A name or an email address. Without one, it's you."</small></div>

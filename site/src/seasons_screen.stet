@@ -45,7 +45,9 @@ view SeasonCard(season: Season, is_current: Bool) {
     </div>
     <Flower chart={season.chart}/>
     if season.chart.unknown_percent > 0.0 {
-      <small class="unknown-share"><UnknownLabel/> " {percent(season.chart.unknown_percent)}"</small>
+      <small class="unknown-share">
+        <UnknownLabel/> " {percent(season.chart.unknown_percent)}"
+      </small>
     }
     <details>
       <summary>

@@ -3,8 +3,13 @@ import ../records { Origin, Parents, PlantId }
 import ./ancestry { Ancestry, max_generation, whole }
 import ./parentage { Parentage }
 
-// Why some plant can't be traced back to founders.
-pub type Flaw = missing_parent | missing_source | own_ancestor | too_many_generations
+// Why some plant can't be traced back. Those that name a plant name one that's at fault, and not
+// one that only descends from it.
+pub type Flaw =
+  | missing_parent
+  | missing_source
+  | own_ancestor(PlantId)
+  | too_many_generations(PlantId)
 
 pub type Pedigree {
   pub readonly parentage: Parentage,
@@ -90,7 +95,10 @@ pub fn Pedigree.trace(parentage: Parentage) -> Pedigree {
       }
     }
 
-    if still_waiting.size == waiting.size { fail Flaw.own_ancestor }
+    if still_waiting.size == waiting.size {
+      fail Flaw.own_ancestor(pedigree.in_circle_above(waiting[0]))
+    }
+
     waiting = still_waiting
   }
 
@@ -103,18 +111,16 @@ fn Pedigree.ancestry_if_ready(self, id: PlantId) -> Ancestry? {
 
   match @origin(id) {
     :founder => Ancestry.of_founder(id)
-    :seedling(seed, pollen) => @seedling_if_ready(seed, pollen)
+    :seedling(seed, pollen) => {
+      child = Ancestry.of_cross(try @parent_if_ready(seed), try @parent_if_ready(pollen))
+      if child.generation > max_generation { fail Flaw.too_many_generations(id) }
+      child
+    }
     :cutting(source) => {
       if not @parentage.origins.has(source) { fail Flaw.missing_source }
       copy try @ancestries.get(@parentage.original(id))
     }
   }
-}
-
-fn Pedigree.seedling_if_ready(self, seed: PlantId?, pollen: PlantId?) -> Ancestry? {
-  child = Ancestry.of_cross(try @parent_if_ready(seed), try @parent_if_ready(pollen))
-  if child.generation > max_generation { fail Flaw.too_many_generations }
-  child
 }
 
 const wholly_unknown = Ancestry.of_unknown_parent()
@@ -123,6 +129,25 @@ fn Pedigree.parent_if_ready(self, parent: PlantId?) -> read Ancestry? {
   id = parent else return wholly_unknown
   if not @parentage.origins.has(id) { fail Flaw.missing_parent }
   @ancestries.get(id)
+}
+
+// When tracing is stuck, each plant that's left waits for another. Going from one to the next has
+// to come round to a plant that descends from itself.
+fn Pedigree.in_circle_above(self, start: PlantId) -> PlantId {
+  var seen = Set<PlantId>(), id = start
+  while not seen.has(id) {
+    seen.add(id)
+    origin = @origin(id)
+    above: List<PlantId> = if origin is :cutting(source) {
+      [source]
+    } else {
+      origin.known_parents()
+    }
+
+    id = above.first_where(it => not @ancestries.has(it)) else panic("that plant could be traced")
+  }
+
+  id
 }
 
 pub fn flaw_in(parentage: Parentage) -> Flaw? {

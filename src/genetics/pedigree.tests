@@ -77,23 +77,54 @@ fn flaw_of(origins: Origins) -> Flaw? { flaw_in(Parentage(origins)) }
 test "a plant that doesn't trace back to founders is found" {
   expect flaw_of(Origins()) is none
   expect flaw_of(origins_of(1, [(1, 9)])) == :missing_parent
-  expect flaw_of(origins_of(1, [(1, 2)])) == :own_ancestor
-  expect flaw_of(origins_of(1, [(4, 1), (2, 1), (1, 3)])) == :own_ancestor
+  expect flaw_of(origins_of(1, [(1, 2)])) == :own_ancestor(2)
+  expect flaw_of(origins_of(1, [(4, 1), (2, 1), (1, 3)])) == :own_ancestor(2)
   expect flaw_of(numbered([:cutting(2), :cutting(9)])) == :missing_source
-  expect flaw_of(numbered([:cutting(1)])) == :own_ancestor
-  expect flaw_of(numbered([:cutting(2), :cutting(3), :cutting(2)])) == :own_ancestor
-  expect flaw_of(numbered([:founder, :cutting(3), :seedling(1, 2)])) == :own_ancestor
+  expect flaw_of(numbered([:cutting(1)])) == :own_ancestor(1)
+  expect flaw_of(numbered([:cutting(2), :cutting(3), :cutting(2)])) == :own_ancestor(2)
+  expect flaw_of(numbered([:founder, :cutting(3), :seedling(1, 2)])) == :own_ancestor(2)
+}
+
+fn descends_from(origins: Origins, id: PlantId, ancestor: PlantId, steps: Int) -> Bool {
+  above: List<PlantId?> = match origins.get(id) else :founder {
+    :founder => []
+    :seedling(seed, pollen) => [seed, pollen]
+    :cutting(source) => [source]
+  }
+
+  steps > 0
+    and above
+      .filter_map(it => it)
+      .any(it => it == ancestor or descends_from(origins, it, ancestor, steps - 1))
+}
+
+test "every circle among three plants is found, and is blamed on a plant that's in it" {
+  ids: List<PlantId?> = [none, 1, 2, 3]
+  choices = [Origin.founder, :cutting(1), :cutting(2), :cutting(3)]
+    + ids.flat_map(seed => ids.map(pollen => Origin.seedling(seed, pollen)))
+  for first in choices {
+    for second in choices {
+      for third in choices {
+        origins = numbered([first, second, third])
+        in_circles = origins.keys().filter(id => descends_from(origins, id, id, 3))
+        match flaw_of(origins) {
+          some(:own_ancestor(id)) => expect in_circles.has(id)
+          flaw => expect flaw is none and in_circles.is_empty()
+        }
+      }
+    }
+  }
 }
 
 test "a pedigree can be forty generations deep, and no more" {
   expect flaw_of(origins_of(1, List.filled_by(40, i => (i + 1, 1)))) is none
-  expect flaw_of(origins_of(1, List.filled_by(41, i => (i + 1, 1)))) == :too_many_generations
+  expect flaw_of(origins_of(1, List.filled_by(41, i => (i + 1, 1)))) == :too_many_generations(42)
 }
 
 test "an unknown parent is of generation 0, and so adds one to a line that it begins" {
   var origins = origins_of(1, List.filled_by(40, i => (i + 1, 1)))
   origins[1] = :seedling(none, none)
-  expect flaw_of(origins) == :too_many_generations
+  expect flaw_of(origins) == :too_many_generations(41)
   origins.swap_remove(41)
   expect flaw_of(origins) is none
 }
@@ -103,5 +134,5 @@ test "cuttings add no generations, however many there are" {
   for id in 42..=500 { origins[id] = :cutting(id - 1) }
   expect Pedigree.trace(Parentage(youngest_first(origins))).ancestry(500).generation == 40
   origins[501] = :seedling(500, 1)
-  expect flaw_of(origins) == :too_many_generations
+  expect flaw_of(origins) == :too_many_generations(501)
 }
