@@ -160,7 +160,7 @@ pub type Kinships { rows: List<Row> = [], positions: Map<PlantId, Int> = Map() }
 
 // `own_kinship` is the plant's kinship with itself, and `novelty` is the part of that which doesn't
 // follow from its parents' kinships.
-data Row { parent_positions: (Int?, Int?), own_kinship: F64, novelty: F64 }
+data Row { parent_positions: List<Int>, own_kinship: F64, novelty: F64 }
 
 pub fn Kinships.new(pedigree: Pedigree) -> Kinships {
   var kinships = Kinships {}
@@ -181,20 +181,13 @@ pub fn Kinships.new(pedigree: Pedigree) -> Kinships {
 
 // Founders are taken to be unrelated, and not inbred. So are unknown parents, which need no row:
 // each has only one offspring, and what it passes on is part of that plant's novelty.
-const founder_row = Row { parent_positions: (none, none), own_kinship: 0.5, novelty: 0.5 }
-
 fn Kinships.row_for(self, origin: Origin) -> Row {
-  :seedling(seed_id, pollen_id) = origin else return founder_row
-  (seed, pollen) = (seed_id.map(id => @position(id)), pollen_id.map(id => @position(id)))
+  parent_positions = origin.known_parents().map(id => @position(id))
   Row {
-    parent_positions: (seed, pollen),
+    parent_positions,
     own_kinship: (1.0 + @of_parents(origin)) / 2.0,
-    novelty: 0.5 - (@known_kinship(seed) + @known_kinship(pollen)) / 4.0,
+    novelty: 0.5 - parent_positions.sum(at => @rows[at].own_kinship) / 4.0,
   }
-}
-
-fn Kinships.known_kinship(self, parent_position: Int?) -> F64 {
-  parent_position.map(at => @rows[at].own_kinship) else 0.0
 }
 
 // How inbred a seedling is.
@@ -217,9 +210,7 @@ pub fn Kinships.between(self, a: PlantId, b: PlantId) -> F64 {
   for at in reverse 0..size {
     if in_a[at] + in_b[at] == 0.0 { continue }
     kinship += in_a[at] * in_b[at] * @rows[at].novelty
-    (seed, pollen) = @rows[at].parent_positions
-    for position in [seed, pollen] {
-      parent = position else continue
+    for parent in @rows[at].parent_positions {
       in_a[parent] += in_a[at] / 2.0
       in_b[parent] += in_b[at] / 2.0
     }
