@@ -5,6 +5,7 @@ import assert from "node:assert/strict";
 import { spawn } from "node:child_process";
 import { once } from "node:events";
 import { setTimeout as sleep } from "node:timers/promises";
+import { isDeepStrictEqual } from "node:util";
 
 const { PROGRAM, URL: origin } = process.env;
 const [width, generations] = [50, 40];
@@ -146,6 +147,33 @@ async function checkEndings() {
   assert.deepEqual(await ended(), his);
 }
 
+// Cuttings add no generations, so a chain of them can be as long as a sheet allows. This one is
+// listed from its far end, and begins with a plant whose pollen parent is unknown.
+async function checkCuttings() {
+  const length = 10_000;
+  const sheet = (last) => [
+    "name,seed parent,pollen parent,cutting of,limit",
+    ...Array.from({ length }, (_, i) => `C${length - i},,,C${length - i - 1},1`),
+    last,
+  ].join("\n");
+  await assert.rejects(call("importing/add_sheet", { sheet: sheet("C0,P0,C1,,1") }), /On line 1000[12],/);
+  await call("importing/add_sheet", { sheet: sheet("C0,P0,unknown,,1") });
+
+  const plants = await call("plants/list");
+  const [last, original] = [plants.at(-length - 1), plants.at(-1)];
+  assert.deepEqual(last.shares.map((share) => [share.founder?.name, share.percent]), [["P0", 50], [undefined, 50]]);
+  const seen_flag = { relation: "same_clone", ancestors: [original.id] };
+  const partners = await call("matchmaking/partners", { id: last.id });
+  const clones = partners.filter(({ kin }) => isDeepStrictEqual(kin.warning?.flag, seen_flag));
+  assert.equal(clones.length, length);
+  assert(clones.every(({ kin }) => kin.inbreeding_percent === 50 && kin.has_unknown_ancestry));
+
+  await call("crosses/propose", { parents: { seed: last.id, pollen: original.id }, seen_flag, note: "" });
+  const { bars, unknown_percent } = (await call("plan/overview")).planned;
+  assert(Math.abs(unknown_percent - 50 / (pairs.length + 1)) < 1e-9);
+  assert(Math.abs(bars.reduce((sum, bar) => sum + bar.percent, unknown_percent) - 100) < 1e-9);
+}
+
 // Each start with a new address adds that geneticist.
 async function withServer({ email, password }, work) {
   const env = { ...process.env, ADMIN_EMAIL: email, ADMIN_PASSWORD: password };
@@ -166,4 +194,5 @@ await withServer(login, async () => {
   await check();
   await checkKinships();
   await checkEndings();
+  await checkCuttings();
 });
