@@ -49,6 +49,7 @@ pub data Warning { flag: Flag, relation: Text, ancestors: Text }
 pub fn Kin.new(garden: Garden, kinships: Kinships, pair: Parents) -> Kin {
   claim if succeeds {
     (result.warning is not none) == garden.are_close(pair.seed, pair.pollen)
+      and result.has_unknown_ancestry == (garden.pedigree.unknown_in_pair(pair) > 0)
   }
 
   warning = garden.flag(pair).map(flag => Warning {

@@ -24,6 +24,8 @@ pub fn Chart.new(garden: Garden, pairs: [Parents]) -> Chart {
     bar.shows(pairs.sum(pair => garden.pedigree.in_pair(pair, bar.founder.id)), pairs.size)
   }
 
+  claim result.shows_unknown(pairs.sum(pair => garden.pedigree.unknown_in_pair(pair)))
+
   // Nobody is told to give up on a founder that could still be saved, or to save one that's gone.
   claim every bar in result.bars {
     is_carried = garden.is_carried_by_the_living(bar.founder.id)
@@ -59,13 +61,22 @@ spec fn Bar.shows(self, in_parents: Int, cross_count: Int) -> Bool {
     and (@standing is :lost | :missing) == (in_parents == 0)
 }
 
+spec fn Chart.shows_unknown(self, in_parents: Int) -> Bool {
+  percent = 100.0 * F64(in_parents / 2) / F64(whole) / F64(@cross_count)
+  identical(@unknown_percent, if @cross_count == 0 { 0.0 } else { percent })
+}
+
 // Whether it charts the garden's planned crosses, each counted once, and no others.
 spec fn Chart.is_of_plan(self, garden: Garden) -> Bool {
   planned = garden.crosses.values().filter(cross => cross.stage is :planned)
-  @cross_count == planned.size and @has_every_founder(garden) and every bar in @bars {
-    in_parents = planned.sum(cross => garden.pedigree.in_pair(cross.parents, bar.founder.id))
-    bar.shows(in_parents, planned.size)
-  }
+  unknown = planned.sum(cross => garden.pedigree.unknown_in_pair(cross.parents))
+  @cross_count == planned.size
+    and @has_every_founder(garden)
+    and @shows_unknown(unknown)
+    and every bar in @bars {
+      in_parents = planned.sum(cross => garden.pedigree.in_pair(cross.parents, bar.founder.id))
+      bar.shows(in_parents, planned.size)
+    }
 }
 
 pub data Overview { planned: Chart, with_proposals: Chart, has_plants: Bool }
@@ -79,8 +90,18 @@ export query overview(user: User, db: State) -> Overview {
 
   garden = Garden(db, user)
   planned = garden.planned_pairs()
+  chart = Chart(garden, planned)
+  spec crosses = garden.crosses.values().filter(cross => cross.stage is :planned)
+  prove planned == crosses.map(cross => cross.parents)
+  prove crosses.sum(cross => garden.pedigree.unknown_in_pair(cross.parents))
+    == planned.sum(pair => garden.pedigree.unknown_in_pair(pair))
+  prove every founder: PlantId {
+    crosses.sum(cross => garden.pedigree.in_pair(cross.parents, founder))
+      == planned.sum(pair => garden.pedigree.in_pair(pair, founder))
+  }
+
   Overview {
-    planned: Chart(garden, planned),
+    planned: chart,
     with_proposals: Chart(garden, planned + proposals_that_fit(garden)),
     has_plants: not garden.plants.is_empty(),
   }

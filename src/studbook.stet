@@ -113,11 +113,15 @@ export mutation update(
   old_flags = db.flags()
   db.plants.put(id, Plant { ..typed, is_living: saved.is_living, limit: saved.limit })
   check_pedigree(db)
+  spec new_flags = db.flags()
   if typed.origin != saved.origin {
     agreements.end(edit db, :flagged(agreements.newly_flagged(db, old_flags)))
   }
 
   if typed.curator_id != saved.curator_id { agreements.end(edit db, :handover(id)) }
+
+  // The proof of the rule about new flags needs this: ending agreements changes no flag.
+  prove identical(db.flags(), new_flags)
   Entry(typed)
 }
 

@@ -38,6 +38,9 @@ pub fn Ancestry.of_founder(founder: PlantId) -> Ancestry {
 }
 
 pub fn Ancestry.of_unknown_parent() -> Ancestry {
+  claim result.unknown == whole and result.generation == 0
+  claim every id: PlantId { result.part(id) == 0 }
+
   Ancestry { parts: Map(), unknown: whole, generation: 0 }
 }
 

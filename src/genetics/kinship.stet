@@ -22,12 +22,45 @@ pub fn flag(parentage: Parentage, first: PlantId, second: PlantId, generations: 
   claim (result is not none) == are_close(parentage, first, second, generations)
   claim if result is some(warning) {
     not warning.ancestors.is_empty() and every ancestor in warning.ancestors {
-      is_close_to_both(parentage, ancestor, first, second, generations)
+      is_within_both(
+        parentage,
+        ancestor,
+        parentage.original(first),
+        parentage.original(second),
+        generations,
+      )
     }
   }
 
+  claim (result?.relation == :same_clone)
+    == (parentage.original(first) == parentage.original(second))
+
+  // An unknown parent never makes full siblings.
+  claim if result?.relation == :full_siblings {
+    has_both_parents(parentage, parentage.original(first))
+      and has_both_parents(parentage, parentage.original(second))
+  }
+
   (a, b) = (parentage.original(first), parentage.original(second))
-  if a == b { return Flag { relation: :same_clone, ancestors: [a] } }
+  if a != b { return nearest_in_common(parentage, a, b, generations) }
+  prove is_within_both(parentage, a, a, b, generations)
+  Flag { relation: :same_clone, ancestors: [a] }
+}
+
+// The flag of two different originals.
+fn nearest_in_common(parentage: Parentage, a: PlantId, b: PlantId, generations: Size) -> Flag? {
+  claim (result is not none)
+    == any ancestor: PlantId { is_within_both(parentage, ancestor, a, b, generations) }
+
+  claim if result is some(warning) {
+    warning.relation is not :same_clone
+      and not warning.ancestors.is_empty()
+      and every ancestor in warning.ancestors {
+        is_within_both(parentage, ancestor, a, b, generations)
+      }
+      and (warning.relation is not :full_siblings
+        or (has_both_parents(parentage, a) and has_both_parents(parentage, b)))
+  }
 
   above_a = ancestors_within(parentage, a, generations)
   above_b = ancestors_within(parentage, b, generations)
@@ -53,18 +86,23 @@ pub fn flag(parentage: Parentage, first: PlantId, second: PlantId, generations: 
 }
 
 pub spec fn are_close(parentage: Parentage, a: PlantId, b: PlantId, generations: Int) -> Bool {
-  any ancestor: PlantId { is_close_to_both(parentage, ancestor, a, b, generations) }
+  any ancestor: PlantId {
+    is_within_both(parentage, ancestor, parentage.original(a), parentage.original(b), generations)
+  }
 }
 
-spec fn is_close_to_both(
+spec fn has_both_parents(parentage: Parentage, id: PlantId) -> Bool {
+  parentage.origins.get(id) is some(:seedling(some(_), some(_)))
+}
+
+spec fn is_within_both(
   parentage: Parentage,
   ancestor: PlantId,
   a: PlantId,
   b: PlantId,
   generations: Int,
 ) -> Bool {
-  is_within(parentage, ancestor, parentage.original(a), generations)
-    and is_within(parentage, ancestor, parentage.original(b), generations)
+  is_within(parentage, ancestor, a, generations) and is_within(parentage, ancestor, b, generations)
 }
 
 // Whether `ancestor` is the plant itself, or is at most `steps` generations above it.
@@ -96,7 +134,27 @@ pub proof fn closest_kin_are_always_flagged(
   claim flag(parentage, child, other, depth) is not none
   claim flag(parentage, other, child, depth) is not none
 
-  prove is_close_to_both(parentage, parent, child, other, depth)
+  prove is_within_both(
+    parentage,
+    parent,
+    parentage.original(child),
+    parentage.original(other),
+    depth,
+  )
+}
+
+// Nobody gets round a flag by crossing a cutting in place of the plant that it was taken from.
+pub proof fn a_cutting_is_flagged_as_its_source(
+  parentage: Parentage,
+  cutting: PlantId,
+  source: PlantId,
+  other: PlantId,
+  depth: Closeness,
+) {
+  require parentage.origins.get(cutting) == some(Origin.cutting(source))
+  claim flag(parentage, cutting, other, depth) == flag(parentage, source, other, depth)
+  claim flag(parentage, other, cutting, depth) == flag(parentage, other, source, depth)
+  claim flag(parentage, cutting, source, depth)?.relation == :same_clone
 }
 
 // `distance` is the number of steps from one plant up to the ancestor and down to the other.

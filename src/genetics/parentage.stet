@@ -17,6 +17,11 @@ pub fn Parentage.new(take origins: Origins) -> Parentage {
 
   var originals = Map<PlantId, PlantId>()
   for id, origin in origins {
+    invariant is_consistent(origins, originals)
+    invariant every other: PlantId {
+      if source_of(origins, other) is not none and not _rest.has(other) { originals.has(other) }
+    }
+
     if origin is :cutting(_) { follow_chain(origins, edit originals, id) }
   }
 
@@ -25,15 +30,54 @@ pub fn Parentage.new(take origins: Origins) -> Parentage {
 
 // Finds the original of a cutting, and of each one above it that hasn't been followed yet.
 fn follow_chain(origins: Origins, edit originals: Map<PlantId, PlantId>, start: PlantId) {
+  proved require is_consistent(origins, originals)
+  claim is_consistent(origins, originals)
+  claim every id: PlantId {
+    if (old originals).has(id) { originals.has(id) }
+  }
+
+  claim if source_of(origins, start) is not none { originals.has(start) }
+
   var chain = Set<PlantId>(), top = start
   while not (originals.has(top) or chain.has(top)) {
+    invariant top == start or chain.has(start)
+    invariant every id: PlantId {
+      if chain.has(id) {
+        not originals.has(id)
+          and source_of(origins, id) is some(next)
+          and (next == top or chain.has(next))
+      }
+    }
+
     source = source_of(origins, top) else break
     chain.add(top)
     top = source
   }
 
   original = original_in(originals, top)
-  for cutting in chain { originals[cutting] = original }
+  for cutting in chain {
+    invariant every id: PlantId {
+      originals.get(id)
+        == if chain.has(id) and not _rest.has(id) {
+          some(original)
+        } else {
+          (old originals).get(id)
+        }
+    }
+
+    originals[cutting] = original
+  }
+}
+
+// Whether it has only cuttings, each with the original of its source, which has been followed too.
+spec fn is_consistent(origins: Origins, originals: Map<PlantId, PlantId>) -> Bool {
+  every id: PlantId {
+    if originals.has(id) {
+      source_of(origins, id) is some(source)
+        and original_in(originals, id) == original_in(originals, source)
+        and (originals.has(source) or source_of(origins, source) is none)
+    }
+  }
 }
 
 fn source_of(origins: Origins, id: PlantId) -> PlantId? {

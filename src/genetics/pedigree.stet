@@ -33,11 +33,14 @@ spec fn is_inherited(
 ) -> Bool {
   match parentage.origins.get(id) {
     none => false
-    some(:founder) => every founder: PlantId {
-      ancestry.part(founder) == if founder == id { whole } else { 0 }
-    }
+    some(:founder) => ancestry.unknown == 0
+      and ancestry.generation == 0
+      and every founder: PlantId {
+        ancestry.part(founder) == if founder == id { whole } else { 0 }
+      }
     some(:seedling(seed_id, pollen_id)) => of_parent(ancestries, seed_id) is some(seed)
       and of_parent(ancestries, pollen_id) is some(pollen)
+      and ancestry.generation == max(seed.generation, pollen.generation) + 1
       and 2 * ancestry.unknown == seed.unknown + pollen.unknown
       and every founder: PlantId {
         2 * ancestry.part(founder) == seed.part(founder) + pollen.part(founder)
@@ -103,6 +106,14 @@ pub fn Pedigree.trace(parentage: Parentage) -> Pedigree {
   }
 
   pedigree
+}
+
+// A cutting has the shares and the generation of the plant that it was taken from, so either gives
+// an offspring the same.
+pub proof fn a_cutting_is_as_its_source(pedigree: Pedigree, cutting: PlantId, source: PlantId) {
+  require pedigree.parentage.origins.get(cutting) == some(Origin.cutting(source))
+  require pedigree.ancestries.has(cutting) and pedigree.ancestries.has(source)
+  claim identical(pedigree.ancestries.get(cutting), pedigree.ancestries.get(source))
 }
 
 fn Pedigree.ancestry_if_ready(self, id: PlantId) -> Ancestry? {
