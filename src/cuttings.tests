@@ -1,9 +1,11 @@
 // A cutting is its original genetically, and a plant of its own in every other way.
+import tasks
 import test_tabs { css }
 import server/scenarios
 import ./board { Kin }
 import ./lineage
 import ./main { play }
+import ./records { PlantName }
 import ./three_founders { three_founders }
 
 with scenarios
@@ -122,6 +124,25 @@ test "correcting a parent to one of its cuttings ends no agreement" {
     expect trio.last_cross().explanation == "Waiting for bo"
     trio.agree(trio.bo)
     expect trio.last_cross().status is :planned
+  })
+}
+
+test "of two corrections that race to make a circle, just one is saved" {
+  play(() => {
+    trio = three_founders()
+    corrections: List<(PlantName, Text)> = [
+      ("A", "cutting of B"),
+      ("B", each("cutting of A", "A × unknown")),
+    ]
+    simulate(only: [], () => {
+      refusals = tasks.map(corrections, ((name, origin)) => {
+        trio.correct(name, origin) catch e { return e.message }
+        ""
+      })
+
+      expect refusals.sorted() == ["", "That would make a plant its own ancestor."]
+      expect trio.chart().bars.size == 2
+    })
   })
 }
 
