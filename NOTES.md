@@ -61,7 +61,7 @@ Each says what the app does today.
 - A pair is flagged if a parent or a grandparent of one plant is also one of the other's, unless the geneticist chooses another depth. A plant and its own parent or grandparent are flagged too. A flag warns, and doesn't forbid.
 - Flags and inbreeding treat every cutting as its original, and flags name originals. Two plants with one original are flagged "Same clone" at every depth, with the inbreeding of a selfing, and can still be planned.
 - Each unknown parent is taken to be a different plant, of generation 0, unrelated and not inbred. So it's never an ancestor in common, and never makes full siblings.
-- An inbreeding figure says "at least" if its plant or pair has any unknown ancestry. Such a pair says "No known ancestor in common" in place of "Unrelated".
+- An inbreeding figure says "at least" if its plant or pair has any unknown ancestry. Such a pair says "No known ancestor in common" in place of "Unrelated". A figure under 0.1% is then "at least 0%".
 - Someone who proposes, agrees to or calls off a cross is asked to decide again if it has been planned, or its flag has changed, since they saw it.
 - A plant's death calls off its proposals and its unpollinated crosses. Undoing the death doesn't bring them back.
 - A cross's tick can't be removed while either plant is dead. If it was a mistake, the plant's curator or a geneticist undoes the death, removes the tick and records the death again, which calls the cross off.
@@ -80,7 +80,7 @@ Each says what the app does today.
 
 ### The studbook
 - No two plants have the same name, whatever its case. A pedigree is at most 40 generations deep.
-- A plant is a founder, a seedling or a cutting. Each of a seedling's parents is either in the studbook or unknown, and one that came from selfing has the same plant as both.
+- A plant is a founder, a seedling or a cutting. Each of a seedling's parents is either in the studbook or unknown, and one that came from selfing has the same plant as both. In the form, Unknown has to be chosen, and a blank parent is refused.
 - A cutting can be of any other plant, living or dead, even another cutting, and divisions and grafts count as cuttings. Its curator, limit, life and crosses are its own, and so is whether it's unused.
 - A cutting says "Cutting of" and its source where other plants show their parents. In a family tree it stands for its original, so that plant's parents come next.
 - A plant's page lists the cuttings and the offspring that were recorded as its own, and not those of its cuttings.
