@@ -1,1 +1,2 @@
 .sheet { height: 24rem; field-sizing: fixed; font: 0.85rem/1.5 ui-monospace, monospace; white-space: pre }
+form { align-self: start }

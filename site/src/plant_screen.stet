@@ -111,7 +111,7 @@ view Ancestors(shown: Lineage) {
   <small>
     "An ancestor that appears more than once is outlined. Open one to go further back."
     if shown.tree.any(it => it.source is not none) {
-      " A cutting counts as its original, and is drawn with that plant's parents."
+      " A cutting counts as its original, and is drawn with any parents that plant has."
     }
   </small>
 }
