@@ -3,8 +3,8 @@
 ## Open questions
 Each says what the app does today.
 
-- **Should a partly unknown plant win a tie in the unused list?** It usually does. Rarity adds up how much of the living collection has each of a plant's founders, and Unknown adds nothing to that sum. So of C × unknown and C × A, with the same need, the first counts as rarer. Judging only its known half would put it first only if C were rarer than A.
-- **Should the unused list show a plant's unknown share?** It doesn't. Its column has only the neglected founders, and Unknown is never neglected.
+- **Should changing the inbreeding level end agreements?** It does, for the proposals that it flags, just as a changed depth does. Their curators agreed to a pair that had no flag, so they're asked again. Planned crosses stay in the plan.
+- **Should an agreement end if a correction makes a "High inbreeding" pair more inbred still?** It doesn't. The figure isn't part of any flag, so the flag hasn't changed.
 
 ## Rules that always hold
 
@@ -23,7 +23,7 @@ Each says what the app does today.
 - An agreement to one of this season's proposals ends for good when:
   - its curator is disabled or put back to waiting, even if that was saved by an earlier version;
   - the plant that it was given for goes to another curator; or
-  - a corrected parent, anywhere in the pedigree, or a changed depth gives the pair a flag, or changes its flag's relation or ancestors. Correcting a plant to or from a cutting, or a parent to or from unknown, is a corrected parent.
+  - a corrected parent, anywhere in the pedigree, or a changed depth or inbreeding level gives the pair a flag, or changes its flag's relation or ancestors. "High inbreeding" counts like any other flag. Correcting a plant to or from a cutting, or a parent to or from unknown, is a corrected parent.
 - A cross never names someone as proposing it, agreeing to it or calling it off who didn't.
 - A cross's note, its proposer and when it was proposed never change, nor does who agreed once it's planned.
 - No plant is in more planned crosses than it can bear this season, even if agreements arrive at the same moment or its limit is lowered.
@@ -32,6 +32,11 @@ Each says what the app does today.
 - A cross only leaves the plan by being called off, and it never changes after that. The pair can be proposed again, which takes two new agreements.
 - A pollinated cross can't be called off until its tick is removed.
 - Once a season has ended, its crosses don't change.
+
+### Flags
+- With an inbreeding level chosen, no pair at or above it is ever shown without a flag.
+- The level never removes or changes a flag that the depth gives.
+- With the level Off, only the depth flags a pair.
 
 ### Ancestry
 - Every plant traces back to founders or unknown parents, and none descends from itself, by any mix of cuttings and parents.
@@ -59,6 +64,9 @@ Each says what the app does today.
 - Upgrading ends no agreement. Earlier versions didn't record when a flag changed, or that a curator or a plant had been away and come back, so an agreement still stands if that was all over before the upgrade.
 - If those who agreed to a planned cross aren't its plants' curators today, it says "Agreed by" and their names wherever it's listed with its curators. It doesn't if its two curators have only swapped plants. The download's last column names them for every cross. The seed parent's side comes first, and a person is named once.
 - A pair is flagged if a parent or a grandparent of one plant is also one of the other's, unless the geneticist chooses another depth. A plant and its own parent or grandparent are flagged too. A flag warns, and doesn't forbid.
+- A pair that the depth doesn't flag is flagged "High inbreeding" if its inbreeding is at or above the level in Settings, which is Off, 3.125%, 6.25%, 12.5% or 25%. The level begins at Off, in new and saved gardens, and lasts from season to season. What's compared is the figure before it's rounded, or the "at least" figure for a pair with unknown ancestry.
+- "High inbreeding" names no ancestors, and is followed by just the figure. It's shown, counted and sorted wherever other flags are.
+- Three or more ancestors in a flag read "Okafor, Lindqvist and Marchetti".
 - Flags and inbreeding treat every cutting as its original, and flags name originals. Two plants with one original are flagged "Same clone" at every depth, with the inbreeding of a selfing, and can still be planned.
 - Each unknown parent is taken to be a different plant, of generation 0, unrelated and not inbred. So it's never an ancestor in common, and never makes full siblings.
 - An inbreeding figure says "at least" if its plant or pair has any unknown ancestry. Such a pair says "No known ancestor in common" in place of "Unrelated". A figure under 0.1% is then "at least 0%".
@@ -73,6 +81,8 @@ Each says what the app does today.
 - Effective founders is the square of the founders' summed shares, divided by the sum of their squares, or 0 if nothing is known.
 - Wherever shares are shown, an unknown share above 0 comes last, as "Unknown", and the founders' percentages aren't scaled up to hide it. Unknown isn't a founder. It has no petal or standing, is never neglected, and adds nothing to need or rarity.
 - A plant is unused if it's living and in no planned cross. Those that carry a neglected founder are ranked: first the usable ones, whose limit is above 0, and then the rest, each group by need. A plant's need is the sum of its founders' percentages, each weighted by how much of an even share that founder lacks. In a tie, the plant whose founders are rarest among the living comes first, and then the one that was recorded first.
+- Rarity adds up how much of the living collection has each of a plant's founders, so a partly unknown plant usually wins a tie. With the same need, C × unknown counts as rarer than C × A.
+- The unused list shows a plant's neglected founders, and not its unknown share.
 - The unused list has the first 50 of that ranking. After them, in the same order, come the unused plant that has most of each neglected founder and the usable one that has most of it, unless they're already listed. In a tie, it's the earlier in the ranking.
 - Partners with room come first, then those that aren't flagged, and then those that add the most effective founders.
 - The preview of proposals takes the oldest first, and skips those that wouldn't fit.
