@@ -2,6 +2,7 @@
 import fields
 import server/backend { User }
 import server/members { Members }
+import ../share/wording { listed }
 import ./agreements
 import ./crosses { Terms }
 import ./garden { Garden, Named, Share }
@@ -55,7 +56,7 @@ pub fn Kin.new(garden: Garden, kinships: Kinships, pair: Parents) -> Kin {
   warning = garden.flag(pair).map(flag => Warning {
     flag,
     relation: flag.relation.label,
-    ancestors: flag.ancestors.map(id => garden.named(id).name).join(" and "),
+    ancestors: listed(flag.ancestors.map(id => garden.named(id).name)),
   })
 
   Kin {

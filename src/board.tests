@@ -7,6 +7,7 @@ import ./people { id_of, invited }
 import ./plants
 import ./records { PlantId }
 import ./test_garden { Team, ada, agreement, bea, cai, dov, p1, p2, planted, proposal, withdrawal }
+import ./three_founders { three_founders }
 
 with scenarios
 
@@ -28,6 +29,21 @@ test "a proposal reaches the other curator's screen, flagged, and they agree" wi
     bo.click("Agree to P1 × P2")
     expect becomes_true(15s, () => ann.texts(css("td .pair")) == ["P1 × P2"])
     expect ann.is_visible("ann and bo") and ann.count(css(".proposal")) == 0
+  })
+}
+
+test "a flag lists three ancestors with a comma" with test_tabs {
+  play(() => {
+    trio = three_founders()
+    trio.add("P", "A × B", trio.ann)
+    trio.add("Q", "A × B", trio.ann)
+    trio.add("R", "A × C", trio.ann)
+    trio.add("S", "A × C", trio.ann)
+    trio.add("T", "P × R", trio.ann)
+    trio.add("U", "Q × S", trio.bo)
+    trio.propose(trio.ann, "T", "U")
+    expect trio.bo.client.open_tab("/crosses").texts(css(".kin"))
+      == ["Close relatives through A, B and C, 18.8% inbreeding"]
   })
 }
 

@@ -1,4 +1,5 @@
 // The first screen: which founders the plan keeps, and which are fading.
+import ../../share/wording { listed }
 import ../../src/account
 import ../../src/board { CrossRow }
 import ../../src/plan { Chart, Overview }
@@ -68,7 +69,7 @@ fn verdict(chart: Chart) -> Text {
     [] => "The plan keeps every surviving founder."
     [only] => "{only} is fading or missing."
     _ if at_risk.size > 5 => "{at_risk.size} founders are fading or missing."
-    else => "{at_risk[..at_risk.size - 1].join(", ")} and {at_risk[at_risk.size - 1]} are fading or missing."
+    else => "{listed(at_risk)} are fading or missing."
   }
 }
 
