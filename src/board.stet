@@ -60,7 +60,7 @@ pub fn Kin.new(garden: Garden, kinships: Kinships, pair: Parents) -> Kin {
   })
 
   Kin {
-    inbreeding_percent: 100.0 * kinships.between(pair.seed, pair.pollen),
+    inbreeding_percent: kinships.between(pair.seed, pair.pollen).percent(),
     has_unknown_ancestry: pair.both().any(id => garden.pedigree.ancestry(id).unknown > 0),
     warning,
   }

@@ -46,7 +46,7 @@ export query of_plant(user: User, db: State, id: PlantId) -> Lineage {
     plant: PlantRow(garden, id),
     source: source(garden, id),
     note: plant.note,
-    inbreeding_percent: 100.0 * inbreeding(garden, id),
+    inbreeding_percent: inbreeding_percent(garden, id),
     has_unknown_ancestry: garden.pedigree.ancestry(id).unknown > 0,
     tree: forebears(garden, id),
     offspring: children.keys().map(child => PlantRow(garden, child)),
@@ -61,10 +61,10 @@ fn source(garden: Garden, id: PlantId) -> Named? {
   garden.named(source_id)
 }
 
-fn inbreeding(garden: Garden, id: PlantId) -> F64 {
+fn inbreeding_percent(garden: Garden, id: PlantId) -> F64 {
   :seedling(some(seed), some(pollen)) =
     garden.pedigree.origin(garden.pedigree.original(id)) else return 0.0
-  Kinships(garden.pedigree).between(seed, pollen)
+  Kinships(garden.pedigree).between(seed, pollen).percent()
 }
 
 fn forebears(garden: Garden, root: PlantId) -> List<Forebear> {

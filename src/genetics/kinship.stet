@@ -1,5 +1,6 @@
 // How two plants are related.
 import ../records { Closeness, Origin, PlantId }
+import ./ancestry { Generation, max_generation }
 import ./parentage { Parentage }
 import ./pedigree { Pedigree }
 
@@ -211,14 +212,23 @@ fn ancestors_within(parentage: Parentage, id: PlantId, generations: Int) -> Map<
   found
 }
 
+// The coefficient of kinship, which is also how inbred the pair's offspring would be. It's counted
+// in whole parts, since a float would round a deep pedigree's.
+pub data Kinship { parts: i128 }
+
+// The number of parts in a kinship of 100%. Each generation above either plant halves them.
+const all_parts: i128 = 1 << (2 * max_generation + 1)
+
+pub fn Kinship.percent(self) -> F64 { 100.0 * F64(@parts) / F64(all_parts) }
+
 // Works out kinship by Meuwissen and Luo's method, which keeps a row for each plant. Keeping one
 // for each pair wouldn't fit in memory. A plant's row comes after those of its parents, and a
 // cutting shares its original's.
 pub type Kinships { rows: List<Row> = [], positions: Map<PlantId, Int> = Map() }
 
 // `own_kinship` is the plant's kinship with itself, and `novelty` is the part of that which doesn't
-// follow from its parents' kinships.
-data Row { parent_positions: List<Int>, own_kinship: F64, novelty: F64 }
+// follow from its parents' kinships. Both are in parts.
+data Row { parent_positions: List<Int>, generation: Generation, own_kinship: i128, novelty: i128 }
 
 pub fn Kinships.new(pedigree: Pedigree) -> Kinships {
   var kinships = Kinships {}
@@ -229,7 +239,7 @@ pub fn Kinships.new(pedigree: Pedigree) -> Kinships {
       continue
     }
 
-    row = kinships.row_for(pedigree.origin(id))
+    row = kinships.row_for(pedigree.origin(id), pedigree.ancestry(id).generation)
     kinships.positions[id] = kinships.rows.size
     kinships.rows.push(row)
   }
@@ -239,40 +249,48 @@ pub fn Kinships.new(pedigree: Pedigree) -> Kinships {
 
 // Founders are taken to be unrelated, and not inbred. So are unknown parents, which need no row:
 // each has only one offspring, and what it passes on is part of that plant's novelty.
-fn Kinships.row_for(self, origin: Origin) -> Row {
+fn Kinships.row_for(self, origin: Origin, generation: Generation) -> Row {
   parent_positions = origin.known_parents().map(id => @position(id))
   Row {
     parent_positions,
-    own_kinship: (1.0 + @of_parents(origin)) / 2.0,
-    novelty: 0.5 - parent_positions.sum(at => @rows[at].own_kinship) / 4.0,
+    generation,
+    own_kinship: (all_parts + @of_parents(origin)) / 2,
+    novelty: all_parts / 2 - parent_positions.sum(at => @rows[at].own_kinship) / 4,
   }
 }
 
-// How inbred a seedling is.
-fn Kinships.of_parents(self, origin: Origin) -> F64 {
-  :seedling(some(seed), some(pollen)) = origin else return 0.0
-  @between(seed, pollen)
+// How inbred a seedling is, in parts.
+fn Kinships.of_parents(self, origin: Origin) -> i128 {
+  :seedling(some(seed), some(pollen)) = origin else return 0
+  @between(seed, pollen).parts
 }
 
 fn Kinships.position(self, id: PlantId) -> Int {
   @positions.get(id) else panic("that plant isn't in the pedigree")
 }
 
-// The coefficient of kinship, from 0 to 1, which is also how inbred the pair's offspring would be.
-// It adds up each ancestor's novelty, weighted by how much of that ancestor is in both plants.
-pub fn Kinships.between(self, a: PlantId, b: PlantId) -> F64 {
+// Adds up each ancestor's novelty, weighted by how much of that ancestor is in both plants.
+pub fn Kinships.between(self, a: PlantId, b: PlantId) -> Kinship {
   size = max(@position(a), @position(b)) + 1
-  var in_a = List.filled(size, 0.0), in_b = List.filled(size, 0.0), kinship = 0.0
-  in_a[@position(a)] = 1.0
-  in_b[@position(b)] = 1.0
+  var in_a = List.filled(size, 0), in_b = List.filled(size, 0), parts: i128 = 0
+  in_a[@position(a)] = 1 << max_generation
+  in_b[@position(b)] = 1 << max_generation
   for at in reverse 0..size {
-    if in_a[at] + in_b[at] == 0.0 { continue }
-    kinship += in_a[at] * in_b[at] * @rows[at].novelty
+    if in_a[at] + in_b[at] == 0 { continue }
+    parts += @rows[at].weighted_novelty(in_a[at], in_b[at])
     for parent in @rows[at].parent_positions {
-      in_a[parent] += in_a[at] / 2.0
-      in_b[parent] += in_b[at] / 2.0
+      in_a[parent] += in_a[at] / 2
+      in_b[parent] += in_b[at] / 2
     }
   }
 
-  kinship
+  Kinship { parts }
+}
+
+// Each weight is out of `1 << max_generation`. The whole product wouldn't fit, so this divides
+// first, and drops only zeros: a weight has been halved at most once for each later generation, and
+// the novelty twice for each earlier one.
+fn Row.weighted_novelty(self, in_a: Int, in_b: Int) -> i128 {
+  weight = i128(in_a >> @generation) * (in_b >> @generation)
+  weight * (@novelty >> (2 * (max_generation - @generation)))
 }

@@ -105,14 +105,19 @@ test "every pair's flag agrees with following every path, at each depth" (picks:
 test "kinship has its textbook values" {
   kinships = Kinships(Pedigree.trace(family()))
   pairs = [(1, 2), (1, 1), (1, 5), (5, 6), (5, 7), (8, 9), (3, 11), (11, 11)]
-  expected = [0.0, 0.5, 0.25, 0.25, 0.125, 0.0625, 0.5, 0.75]
-  for i, (a, b) in pairs { expect kinships.between(a, b) == expected[i] }
+  expected = [0.0, 50.0, 25.0, 25.0, 12.5, 6.25, 50.0, 75.0]
+  for i, (a, b) in pairs { expect kinships.between(a, b).percent() == expected[i] }
+}
+
+fn exact_half(parts: i128) -> i128 {
+  expect parts % 2 == 0
+  parts / 2
 }
 
 // The tabular method fills in every pair, from the oldest plant to the youngest.
-fn kinship_table(origins: Origins) -> List<List<F64>> {
+fn kinship_table(origins: Origins) -> List<List<i128>> {
   size = origins.size
-  var rows = List.filled(size + 1, List.filled(size + 1, 0.0))
+  var rows = List.filled(size + 1, List.filled(size + 1, i128(0)))
   for id, origin in origins {
     (seed, pollen) = match origin {
       :founder => (0, 0)  // Row 0 is related to nobody.
@@ -123,11 +128,11 @@ fn kinship_table(origins: Origins) -> List<List<F64>> {
     rows[id][id] = if origin is :cutting(_) {
       rows[seed][seed]
     } else {
-      0.5 + rows[seed][pollen] / 2.0
+      exact_half(all_parts + rows[seed][pollen])
     }
 
     for older in 1..id {
-      rows[id][older] = (rows[seed][older] + rows[pollen][older]) / 2.0
+      rows[id][older] = exact_half(rows[seed][older] + rows[pollen][older])
       rows[older][id] = rows[id][older]
     }
   }
@@ -140,10 +145,27 @@ test "kinship agrees with the tabular method, and only kin are flagged" (picks: 
   parentage = Parentage(each(copy origins, youngest_first(origins)))
   (kinships, expected) = (Kinships(Pedigree.trace(parentage)), kinship_table(origins))
   for a in origins.keys() {
-    for b in origins.keys() { expect kinships.between(a, b) == expected[a][b] }
+    for b in origins.keys() { expect kinships.between(a, b).parts == expected[a][b] }
     youngest = origins.size
-    expect (flag(parentage, a, youngest, 12) is none) == (expected[a][youngest] == 0.0)
+    expect (flag(parentage, a, youngest, 12) is none) == (expected[a][youngest] == 0)
     expect flag(parentage, a, youngest, 2) == flag(parentage, youngest, a, 2)
+  }
+}
+
+test "no kinship is rounded, even in the deepest pedigree" (seed: u32) {
+  // Each generation has three plants. A pollen parent is from any earlier one, or is unknown.
+  var rng = random.new(seed), origins = origins_of(3, [])
+  for generation in 1..=max_generation {
+    earlier = 3 * generation
+    for _ in 0..3 {
+      pollen = if rng.below(10) == 0 { none } else { some(1 + rng.below(earlier)) }
+      origins[origins.size + 1] = :seedling(earlier - rng.below(3), pollen)
+    }
+  }
+
+  (kinships, expected) = (Kinships(Pedigree.trace(Parentage(origins))), kinship_table(origins))
+  for a in origins.size - 2..=origins.size {
+    for b in origins.keys() { expect kinships.between(a, b).parts == expected[a][b] }
   }
 }
 
@@ -188,8 +210,8 @@ test "a plant's kinship with every other takes under 1 KB for each, whatever the
   pedigree = Pedigree.trace(Parentage(origins))
   total = tasks.isolated(limits: tasks.Limits { memory: 1024 * (100 + origins.size) }, () => {
     kinships = Kinships(pedigree)
-    origins.keys().sum(id => kinships.between(origins.size, id))
+    origins.keys().sum(id => kinships.between(origins.size, id).percent())
   })
 
-  expect total > 0.5
+  expect total > 50.0
 }
