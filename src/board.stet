@@ -42,25 +42,27 @@ pub data CrossRow {
 
 pub CrossRow is fields.Fields
 
-// How a pair is related. `warning` is there if they have a close ancestor in common. With any
-// unknown ancestry, the inbreeding could be higher.
+// How a pair is related. `warning` is there if they have a close ancestor in common, or are highly
+// inbred. With any unknown ancestry, the inbreeding could be higher.
 pub data Kin { inbreeding_percent: F64, has_unknown_ancestry: Bool, warning: Warning? }
 pub data Warning { flag: Flag, relation: Text, ancestors: Text }
 
 pub fn Kin.new(garden: Garden, kinships: Kinships, pair: Parents) -> Kin {
   claim if succeeds {
-    (result.warning is not none) == garden.are_close(pair.seed, pair.pollen)
+    is_high = kinships.between(pair.seed, pair.pollen).reaches(garden.inbreeding_level)
+    (result.warning is not none) == (garden.are_close(pair.seed, pair.pollen) or is_high)
       and result.has_unknown_ancestry == (garden.pedigree.unknown_in_pair(pair) > 0)
   }
 
-  warning = garden.flag(pair).map(flag => Warning {
+  inbreeding = kinships.between(pair.seed, pair.pollen)
+  warning = garden.flag(pair, inbreeding).map(flag => Warning {
     flag,
     relation: flag.relation.label,
     ancestors: listed(flag.ancestors.map(id => garden.named(id).name)),
   })
 
   Kin {
-    inbreeding_percent: kinships.between(pair.seed, pair.pollen).percent(),
+    inbreeding_percent: inbreeding.percent(),
     has_unknown_ancestry: pair.both().any(id => garden.pedigree.ancestry(id).unknown > 0),
     warning,
   }
@@ -97,7 +99,7 @@ fn CrossRow.new(
   awaited = yet_to_agree(garden, accounts, cross)
   CrossRow {
     id,
-    terms: Terms(garden, id, cross),
+    terms: Terms(id, cross, kin.warning?.flag),
     title: garden.title(cross.parents),
     seed: garden.named(cross.parents.seed),
     pollen: garden.named(cross.parents.pollen),

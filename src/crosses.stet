@@ -5,7 +5,6 @@ import server/members { Members }
 import ./access
 import ./account
 import ./agreements
-import ./garden { Garden }
 import ./genetics/kinship { Flag }
 import ./records { Cross, Ending, Note, Parents, Plant, PlantId }
 import ./state { State }
@@ -13,8 +12,8 @@ import ./state { State }
 // What a curator's decision rests on. If it has changed since they saw it, they're asked again.
 pub data Terms { id: Text, is_planned: Bool, flag: Flag? }
 
-pub fn Terms.new(garden: Garden, id: Str, cross: Cross) -> Terms {
-  Terms { id, is_planned: cross.is_planned(), flag: garden.flag(cross.parents) }
+pub fn Terms.new(id: Str, cross: Cross, take flag: Flag?) -> Terms {
+  Terms { id, is_planned: cross.is_planned(), flag }
 }
 
 // Proposing a cross is agreeing to it, so one between a curator's own plants is planned at once.
@@ -32,14 +31,14 @@ export mutation propose(
     fail calls.invalid("That cross has already been proposed this season.")
   }
 
-  garden = Garden(db, user)
-  seen_flag.check_unchanged(garden.flag(parents))
+  flag = db.flags().of(parents)
+  seen_flag.check_unchanged(flag)
 
   id = tx.new_id()
   proposal = Cross { season: db.season, parents, proposer_id: user.id, proposed_at: tx.now, note }
   cross = with_agreement(db, tx.members, proposal, user.id)
   db.crosses.insert(id, cross)
-  Terms(garden, id, cross)
+  Terms(id, cross, flag)
 }
 
 export mutation agree(user: User, edit db: State, edit tx: Tx, seen: Seen<Terms>) {
@@ -83,7 +82,7 @@ fn check_may_untick(plant: Plant) {
 
 fn cross_to_decide(db: State, user: User, seen: Seen<Terms>) -> Cross {
   cross = open_cross(db, user, seen.value.id)
-  seen.check_unchanged(Terms(Garden(db, user), seen.value.id, cross))
+  seen.check_unchanged(Terms(seen.value.id, cross, db.flags().of(cross.parents)))
   cross
 }
 

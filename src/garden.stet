@@ -6,9 +6,9 @@ import ./access { Viewer }
 import ./crosses
 import ./genetics/ancestry { Ancestry, Pool }
 import ./genetics/balance { Balance }
-import ./genetics/kinship { Flag }
+import ./genetics/kinship { Flag, Kinship }
 import ./genetics/pedigree { Pedigree }
-import ./records { Closeness, Cross, Parents, Plant, PlantId, UserName }
+import ./records { Closeness, Cross, InbreedingLevel, Parents, Plant, PlantId, UserName }
 import ./roles { Role }
 import ./state { State }
 
@@ -20,11 +20,13 @@ pub type Garden {
   pub readonly crosses: Map<Text, Cross>,  // Only this season's.
   planned_counts: Map<PlantId, Int>,
   closeness: Closeness,
+  pub readonly inbreeding_level: InbreedingLevel,
   names: Map<Text, UserName>,
 }
   claim @founders.map(founder => founder.id) == @pedigree.founders()
 
-// Whether it has the saved plants, parents and depth, and just this season's crosses and counts.
+// Whether it has the saved plants, parents, depth and level, and just this season's crosses and
+// counts.
 pub spec fn Garden.mirrors(self, db: State) -> Bool {
   has_plants = every id: PlantId {
     @plants.get(id) == db.plants.row(id)
@@ -38,7 +40,9 @@ pub spec fn Garden.mirrors(self, db: State) -> Bool {
 
   has_counts = every id, _ in @plants { @planned_count(id) == db.counted_from_rows(id) }
 
-  has_plants and has_crosses and has_counts and @closeness == db.settings.closeness
+  has_settings =
+    @closeness == db.settings.closeness and @inbreeding_level == db.settings.inbreeding_level
+  has_plants and has_crosses and has_counts and has_settings
 }
 
 // Refuses anyone who hasn't been let in.
@@ -66,6 +70,7 @@ pub fn Garden.new(db: State, user: User) -> Garden {
     crosses: db.crosses_in(db.season),
     planned_counts: db.planned_counts(),
     closeness: db.settings.closeness,
+    inbreeding_level: db.settings.inbreeding_level,
     names: db.names.all().to_map(),
   }
 }
@@ -119,10 +124,13 @@ pub fn Garden.obstacle(self, id: PlantId, more: Int = 0) -> Text? {
   crosses.obstacle(@plant(id), @planned_count(id) + more)
 }
 
-pub fn Garden.flag(self, parents: Parents) -> Flag? {
-  claim (result is not none) == @are_close(parents.seed, parents.pollen)
+pub fn Garden.flag(self, parents: Parents, inbreeding: Kinship) -> Flag? {
+  claim (result is not none)
+    == (@are_close(parents.seed, parents.pollen) or inbreeding.reaches(@inbreeding_level))
 
-  kinship.flag(@pedigree.parentage, parents.seed, parents.pollen, generations: @closeness)
+  by_depth =
+    kinship.flag(@pedigree.parentage, parents.seed, parents.pollen, generations: @closeness)
+  kinship.with_level(by_depth, inbreeding, @inbreeding_level)
 }
 
 pub spec fn Garden.are_close(self, a: PlantId, b: PlantId) -> Bool {

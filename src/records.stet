@@ -111,8 +111,12 @@ pub type SeasonName = Text
 // How many generations back an ancestor still counts as close.
 pub type Closeness = Int where 1 <= it <= 4, "Choose from 1 to 4 generations."
 
+// How inbred a pair has to be for a flag, when it has no close ancestor.
+pub type InbreedingLevel = off | one_in_32 | one_in_16 | one_in_8 | one_in_4
+
 pub data Settings {
   species: Species = "",
   season_name: SeasonName = "First season",
   closeness: Closeness = 2,
+  inbreeding_level: InbreedingLevel = :off,
 }

@@ -137,7 +137,9 @@ fn ends_agreements_at_new_flags(before: State, after: State) -> Bool {
     plant.origin == was.origin
   })
 
-  if has_same_parents and after.settings.closeness == before.settings.closeness { return true }
+  has_same_settings = after.settings.closeness == before.settings.closeness
+    and after.settings.inbreeding_level == before.settings.inbreeding_level
+  if has_same_parents and has_same_settings { return true }
   (old_flags, new_flags) = (before.flags(), after.flags())
   after.crosses_in(after.season).all((_, cross) => {
     if cross.stage is not :proposed { return true }

@@ -5,14 +5,24 @@ import ./access
 import ./agreements
 import ./garden { Garden }
 import ./plan { Chart }
-import ./records { Closeness, PlantId, SeasonName, Settings, Species }
+import ./records { Closeness, InbreedingLevel, PlantId, SeasonName, Settings, Species }
 import ./state { State }
 
 // The settings as the page has them.
-pub data Choices { species: Species, season_name: SeasonName, closeness: Closeness }
+pub data Choices {
+  species: Species,
+  season_name: SeasonName,
+  closeness: Closeness,
+  inbreeding_level: InbreedingLevel,
+}
 
 fn Choices.new(saved: Settings) -> Choices {
-  Choices { species: saved.species, season_name: saved.season_name, closeness: saved.closeness }
+  Choices {
+    species: saved.species,
+    season_name: saved.season_name,
+    closeness: saved.closeness,
+    inbreeding_level: saved.inbreeding_level,
+  }
 }
 
 export query settings(user: User, db: State) -> Choices {
@@ -21,11 +31,13 @@ export query settings(user: User, db: State) -> Choices {
 }
 
 export mutation change_settings(_: Staff, edit db: State, change: Edit<Choices>) -> Choices {
-  Choices { species, season_name, closeness } = change.over(Choices(db.settings))
-  (old_flags, old_closeness) = (db.flags(), db.settings.closeness)
-  db.settings = Settings { species, season_name, closeness }
-  if closeness != old_closeness {
-    agreements.end(edit db, :flagged(agreements.newly_flagged(db, old_flags)))
+  Choices { species, season_name, closeness, inbreeding_level } = change.over(Choices(db.settings))
+  changes_flags =
+    closeness != db.settings.closeness or inbreeding_level != db.settings.inbreeding_level
+  old_flags = if changes_flags { some(db.flags()) } else { none }
+  db.settings = Settings { species, season_name, closeness, inbreeding_level }
+  if old_flags is some(before) {
+    agreements.end(edit db, :flagged(agreements.newly_flagged(db, before)))
   }
 
   Choices(db.settings)

@@ -190,6 +190,22 @@ test "a new flag" {
   expect broken_by("gwen", db, it => { it.settings.closeness = 2 }) == rule
 }
 
+test "a new flag for high inbreeding" {
+  // Plant 3 is the offspring of plant 4, and so plant 1's grandchild. A depth of 1 doesn't flag it.
+  rule = "an agreement ends when its pair gets a new flag"
+  var db = with_proposals()
+  db.plants.insert(4, Plant { name: "P2", origin: :seedling(1, 2), curator_id: "bo" })
+  db.change_plant(3, plant => { plant.origin = :seedling(4, 2) })
+  db.settings.closeness = 1
+  expect broken_by("gwen", db, it => { it.settings.inbreeding_level = :one_in_4 }) is none
+  expect broken_by("gwen", db, it => { it.settings.inbreeding_level = :one_in_8 }) == rule
+
+  db.settings.inbreeding_level = :one_in_4
+  expect broken_by("gwen", db, it => it.change_plant(3, plant => {
+    plant.origin = :seedling(4, 4)
+  })) == rule
+}
+
 test "limits" {
   rule = "no plant goes over its limit"
   var db = with_proposals()
@@ -348,6 +364,7 @@ test "seasons" {
   expect broken_by("gwen", db => { db.season = 2 }) is none
   expect broken_by("ann", db => { db.season = 2 }) == rule
   expect broken_by("ann", db => { db.settings.closeness = 1 }) == rule
+  expect broken_by("ann", db => { db.settings.inbreeding_level = :one_in_8 }) == rule
   expect broken_by("ann", db => db.past_seasons.put(1, "2026")) == rule
 }
 

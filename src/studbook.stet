@@ -110,12 +110,12 @@ export mutation update(
   check_name_is_free(db, typed.name, id)
   if typed.curator_id != saved.curator_id { check_curator(tx, typed.curator_id) }
 
-  old_flags = db.flags()
+  old_flags = if typed.origin != saved.origin { some(db.flags()) } else { none }
   db.plants.put(id, Plant { ..typed, is_living: saved.is_living, limit: saved.limit })
   check_pedigree(db)
   spec new_flags = db.flags()
-  if typed.origin != saved.origin {
-    agreements.end(edit db, :flagged(agreements.newly_flagged(db, old_flags)))
+  if old_flags is some(before) {
+    agreements.end(edit db, :flagged(agreements.newly_flagged(db, before)))
   }
 
   if typed.curator_id != saved.curator_id { agreements.end(edit db, :handover(id)) }

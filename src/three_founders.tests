@@ -7,7 +7,7 @@ import ./matchmaking
 import ./people { invited }
 import ./plan { Chart }
 import ./plants { PlantRow }
-import ./records { Closeness, Limit, PlantId, PlantName }
+import ./records { Closeness, InbreedingLevel, Limit, PlantId, PlantName }
 import ./seasons { Choices }
 import ./studbook { Entry }
 import ./test_garden { agreement, bred, cutting, founder, proposal_seeing }
@@ -69,6 +69,12 @@ pub fn Trio.correct(self, name: PlantName, origin: Str) {
   _ = @geneticist.send(Server.studbook.update(@id(name), Edit.of(seen, corrected)))
 }
 
+pub fn Trio.give(self, name: Str, curator: Keeper) {
+  seen = @geneticist.send(Server.studbook.entry(@id(name)))
+  given = Entry { ..seen, curator_id: curator.id }
+  _ = @geneticist.send(Server.studbook.update(@id(name), Edit.of(seen, given)))
+}
+
 pub fn Trio.delete(self, name: Str) {
   seen = @geneticist.send(Server.studbook.entry(@id(name)))
   @geneticist.send(Server.studbook.remove(@id(name), Seen.of(seen)))
@@ -86,6 +92,12 @@ pub fn Trio.mark_dead(self, name: Str) {
 pub fn Trio.set_depth(self, closeness: Closeness) {
   seen = @geneticist.send(Server.seasons.settings())
   _ = @geneticist.send(Server.seasons.change_settings(Edit.of(seen, Choices { ..seen, closeness })))
+}
+
+pub fn Trio.set_level(self, inbreeding_level: InbreedingLevel) {
+  seen = @geneticist.send(Server.seasons.settings())
+  change = Edit.of(seen, Choices { ..seen, inbreeding_level })
+  _ = @geneticist.send(Server.seasons.change_settings(change))
 }
 
 // ## Crosses

@@ -1,5 +1,5 @@
 // How two plants are related.
-import ../records { Closeness, Origin, PlantId }
+import ../records { Closeness, InbreedingLevel, Origin, PlantId }
 import ./ancestry { Generation, max_generation }
 import ./parentage { Parentage }
 import ./pedigree { Pedigree }
@@ -11,9 +11,10 @@ pub table Relation | label: Str {
   half_siblings    | "Half siblings"
   direct_line      | "Ancestor and descendant"
   shared_ancestor  | "Close relatives"
+  high_inbreeding  | "High inbreeding"
 }
 
-// A warning that two plants have these close ancestors in common.
+// A warning that two plants have these close ancestors in common. One for high inbreeding has none.
 pub data Flag { relation: Relation, ancestors: List<PlantId> }
 
 // An ancestor is close if it's at most `generations` above both plants. A plant counts as its own
@@ -220,6 +221,32 @@ pub data Kinship { parts: i128 }
 const all_parts: i128 = 1 << (2 * max_generation + 1)
 
 pub fn Kinship.percent(self) -> F64 { 100.0 * F64(@parts) / F64(all_parts) }
+
+// Whether it's at or above the level, which is given here in thousandths of a percent.
+pub spec fn Kinship.reaches(self, level: InbreedingLevel) -> Bool {
+  match level {
+    :off => false
+    :one_in_32 => 100_000 * @parts >= 3_125 * all_parts
+    :one_in_16 => 100_000 * @parts >= 6_250 * all_parts
+    :one_in_8 => 100_000 * @parts >= 12_500 * all_parts
+    :one_in_4 => 100_000 * @parts >= 25_000 * all_parts
+  }
+}
+
+table lowest_flagged(level: InbreedingLevel) -> i128? {
+  :off       => none
+  :one_in_32 => all_parts / 32
+  :one_in_16 => all_parts / 16
+  :one_in_8  => all_parts / 8
+  :one_in_4  => all_parts / 4
+}
+
+// A pair's whole flag: the one that the depth gives it, or else one for reaching the level.
+pub fn with_level(take by_depth: Flag?, inbreeding: Kinship, level: InbreedingLevel) -> Flag? {
+  if by_depth is not none { return by_depth }
+  if inbreeding.parts < try lowest_flagged(level) { return none }
+  Flag { relation: :high_inbreeding, ancestors: [] }
+}
 
 // Works out kinship by Meuwissen and Luo's method, which keeps a row for each plant. Keeping one
 // for each pair wouldn't fit in memory. A plant's row comes after those of its parents, and a

@@ -169,6 +169,31 @@ test "no kinship is rounded, even in the deepest pedigree" (seed: u32) {
   }
 }
 
+// Adds 30 generations that are each crossed back to `parent`, and returns the last.
+fn backcross(edit origins: Origins, start: PlantId, parent: PlantId) -> PlantId {
+  var last = start
+  for _ in 0..30 {
+    child = origins.size + 1
+    origins[child] = :seedling(last, parent)
+    last = child
+  }
+
+  last
+}
+
+test "a pair that's under the level by less than a float can tell isn't flagged" {
+  // One plant has a trace less than half of founder 1, and the other a trace more.
+  var origins = origins_of(2, [])
+  (mostly_1, mostly_2) = (backcross(edit origins, 2, 1), backcross(edit origins, 1, 2))
+  (a, b) = (origins.size + 1, origins.size + 2)
+  origins[a] = :seedling(mostly_1, 2)
+  origins[b] = :seedling(mostly_2, 1)
+  inbreeding = Kinships(Pedigree.trace(Parentage(origins))).between(a, b)
+  expect inbreeding.percent() == 25.0 and inbreeding.parts == all_parts / 4 - (all_parts >> 62)
+  expect with_level(none, inbreeding, :one_in_4) is none
+  expect with_level(none, inbreeding, :one_in_8)?.relation == :high_inbreeding
+}
+
 test "a cutting in its original's place changes no share, flag or inbreeding" (picks: List<Pick>) {
   // A new cutting of each plant in turn takes its place, as a parent and in every pair.
   origins = generated_origins(picks)
