@@ -9,7 +9,7 @@ import ./crosses { Terms }
 import ./main { play }
 import ./people { id_of, invited }
 import ./plan
-import ./records { Closeness }
+import ./records { Closeness, InbreedingLevel }
 import ./roles { Role }
 import ./seasons { Choices }
 import ./state { database, store_options }
@@ -166,6 +166,12 @@ fn set_depth(team: Team, closeness: Closeness) {
   _ = team.geneticist.send(Server.seasons.change_settings(change))
 }
 
+fn set_level(team: Team, inbreeding_level: InbreedingLevel) {
+  seen = team.geneticist.send(Server.seasons.settings())
+  change = Edit.of(seen, Choices { ..seen, inbreeding_level })
+  _ = team.geneticist.send(Server.seasons.change_settings(change))
+}
+
 test "a corrected parent that flags a pair ends its agreement, even if it's undone" {
   play(() => {
     team = planted()
@@ -221,12 +227,59 @@ test "a flag that keeps its ancestors and changes its relation ends an agreement
   })
 }
 
+test "a level that flags a pair ends its agreement, but one that keeps or lifts the flag doesn't" {
+  play(() => {
+    (team, unflagged) = with_proposal()
+    set_level(team, :one_in_4)
+    expect relation(team) == "No flag" and shown(team) == ["Waiting for bo"]
+    set_level(team, :one_in_8)
+    expect relation(team) == "High inbreeding" and shown(team) == ["Waiting for ann and bo"]
+    expect team.bo.send(agreement(unflagged)) fails e and e.code == "changed_elsewhere"
+    expect team.bo.send(proposal_seeing(none, q, ada)) fails e and e.code == "changed_elsewhere"
+
+    agree(team.ann)
+    set_level(team, :one_in_32)
+    expect relation(team) == "High inbreeding" and shown(team) == ["Waiting for bo"]
+    set_level(team, :off)
+    expect relation(team) == "No flag" and shown(team) == ["Waiting for bo"]
+    set_level(team, :one_in_8)
+    expect shown(team) == ["Waiting for ann and bo"]
+  })
+}
+
+test "a correction that takes a pair up to the level ends its agreement, and one beyond doesn't" {
+  play(() => {
+    (team, _) = with_proposal()
+    team.correct(p1, bred("P1", p2, bea, team.ann_id))
+    set_level(team, :one_in_8)
+    expect relation(team) == "No flag" and shown(team) == ["Waiting for bo"]
+    team.correct(p2, bred("P2", ada, ada, team.bo_id))
+    expect relation(team) == "High inbreeding" and shown(team) == ["Waiting for ann and bo"]
+
+    agree(team.ann)
+    team.correct(p1, bred("P1", p2, p2, team.ann_id))
+    expect team.ann.send(Server.board.list())[0].kin.inbreeding_percent == 25.0
+    expect relation(team) == "High inbreeding" and shown(team) == ["Waiting for bo"]
+  })
+}
+
+test "a depth that leaves a pair with high inbreeding in place of its flag ends its agreement" {
+  play(() => {
+    team = planted()
+    _ = team.ann.send(proposal(q, p2))
+    set_level(team, :one_in_8)
+    expect relation(team) == "Close relatives" and shown(team) == ["Waiting for bo"]
+    set_depth(team, 1)
+    expect relation(team) == "High inbreeding" and shown(team) == ["Waiting for ann and bo"]
+  })
+}
+
 // ## Every ending
 
-type Change = absence(Absence) | handover | correction | depth
+type Change = absence(Absence) | handover | correction | depth | level
 
 const changes: List<Change> = [
-  :absence(:disabled), :absence(:waiting), :handover, :correction, :depth,
+  :absence(:disabled), :absence(:waiting), :handover, :correction, :depth, :level,
 ]
 
 // Ann proposes to cross Ada with Bo's Q, which is Ada's grandchild but isn't flagged at this depth.
@@ -244,6 +297,7 @@ fn end_anns_agreement(team: Team, change: Change) {
     :handover => team.give(ada, id_of(team.geneticist, "admin"))
     :correction => team.correct(q, bred("Q", ada, cai, team.bo_id))
     :depth => set_depth(team, 2)
+    :level => set_level(team, :one_in_8)
   }
 }
 
