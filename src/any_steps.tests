@@ -17,7 +17,7 @@ import ./plain_garden {
 }
 import ./plan { Chart }
 import ./plants
-import ./records { Closeness, PlantId }
+import ./records { Closeness, InbreedingLevel, PlantId }
 import ./seasons { Choices }
 import ./studbook { Entry }
 import ./test_garden {
@@ -56,26 +56,39 @@ test "the server follows the plain model through any steps" (steps: List<(Person
 // Generated steps are few, and most are refused. Here each person tries a step until one may.
 test "the server follows the plain model through a long walk" (seed: u32) {
   set_time_limit(5m)
-  play(() => {
-    var both = Both.opened(), rng = random.new(seed)
-    for _ in 0..40 {
-      step = random_step(edit rng)
-      var people: List<Person> = [:ann, :bo, :geneticist]
-      rng.shuffle(edit people)
-      for who in people {
-        if both.take_step(who, step) { break }
-      }
+  play(() => walk(Both.opened(), seed))
+}
 
-      both.compare(people[0])
-    }
+// At a greater depth, so few generations leave little for the level to flag.
+test "the server follows the plain model through a walk that begins with a level" (seed: u32) {
+  set_time_limit(5m)
+  play(() => {
+    var both = Both.opened()
+    expect both.take_step(:geneticist, :set_closeness(1))
+    expect both.take_step(:geneticist, :set_level(InbreedingLevel.all[1 + seed % 4]))
+    walk(both, seed)
   })
+}
+
+fn walk(take both: Both, seed: u32) {
+  var rng = random.new(seed)
+  for _ in 0..40 {
+    step = random_step(edit rng)
+    var people: List<Person> = [:ann, :bo, :geneticist]
+    rng.shuffle(edit people)
+    for who in people {
+      if both.take_step(who, step) { break }
+    }
+
+    both.compare(people[0])
+  }
 }
 
 fn random_plant(edit rng: random.Rng) -> AnyPlant { AnyPlant(1 + rng.below(7)) }
 
 fn random_step(edit rng: random.Rng) -> Step {
   (plant, other, recent) = (random_plant(edit rng), random_plant(edit rng), Recent(rng.below(4)))
-  match rng.below(35) {
+  match rng.below(37) {
     0..=6 => :propose(plant, other)
     7..=11 => :agree(recent)
     12 => :call_off(recent)
@@ -94,6 +107,7 @@ fn random_step(edit rng: random.Rng) -> Step {
     30 | 31 => :correct(plant, :cutting(other))
     32 => :correct(plant, :seedling(other, none))
     33 => :correct(plant, :seedling(none, if rng.below(2) == 0 { other } else { none }))
+    34 | 35 => :set_level(InbreedingLevel.all[rng.below(5)])
     else => :start_season(rng.below(4) > 0)
   }
 }
@@ -156,6 +170,11 @@ fn Both.send(edit self, who: Person, step: Step) {
     :set_closeness(closeness) => {
       seen = client.send(Server.seasons.settings())
       _ = client.send(Server.seasons.change_settings(Edit.of(seen, Choices { ..seen, closeness })))
+    }
+    :set_level(inbreeding_level) => {
+      seen = client.send(Server.seasons.settings())
+      change = Edit.of(seen, Choices { ..seen, inbreeding_level })
+      _ = client.send(Server.seasons.change_settings(change))
     }
     :start_season(keeps_limits) =>
       client.send(Server.seasons.start_next(Seen.of(@model.season), "Next", keeps_limits))
@@ -253,6 +272,7 @@ fn compare_flag(kin: Kin, model: PlainGarden, cross: PlainCross) {
   flag = model.flag(cross.seed, cross.pollen)
   expect kin.warning?.flag == flag
   expect (kin.warning?.relation else "") == (flag?.relation.label else "")
+  expect kin.inbreeding_percent == 100.0 * model.kinship(cross.seed, cross.pollen)
   expect kin.has_unknown_ancestry == (model.known([copy cross]) < 1.0)
 }
 

@@ -1,6 +1,6 @@
 // A slow, plain model of the garden, written from NOTES.md. It calls none of the server's code.
 import ./genetics/kinship { Flag, flag_by_paths }
-import ./records { Closeness, Limit, Origin, PlantId }
+import ./records { Closeness, InbreedingLevel, Limit, Origin, PlantId }
 import ./test_garden { ada, bea, cai, p1, q }
 
 pub type Person = ann | bo | geneticist
@@ -31,6 +31,7 @@ pub data PlainGarden {
   crosses: List<PlainCross> = [],
   season: Int = 1,
   closeness: Int = 2,
+  level: InbreedingLevel = :off,
   disabled: List<Person> = [],
   waiting: List<Person> = [],
 }
@@ -71,7 +72,30 @@ pub fn PlainGarden.has_room(self, plan: [PlainCross], id: PlantId) -> Bool {
 }
 
 pub fn PlainGarden.flag(self, a: PlantId, b: PlantId) -> Flag? {
-  flag_by_paths(Map.of(@plants, plant => (plant.id, plant.origin)), a, b, @closeness)
+  origins = Map.of(@plants, plant => (plant.id, plant.origin))
+  if flag_by_paths(origins, a, b, @closeness) is some(flag) { return flag }
+  if @level is :off or 100.0 * @kinship(a, b) < percent_of(@level) { return none }
+  Flag { relation: :high_inbreeding, ancestors: [] }
+}
+
+table percent_of(level: InbreedingLevel) -> F64 {
+  :off       => 0.0
+  :one_in_32 => 3.125
+  :one_in_16 => 6.25
+  :one_in_8  => 12.5
+  :one_in_4  => 25.0
+}
+
+// The chance that a gene from each plant is a copy of the same ancestor's.
+pub fn PlainGarden.kinship(self, first: PlantId?, second: PlantId?) -> F64 {
+  (some(a), some(b)) = (first, second) else return 0.0
+  if a != b and @descends_from(b, a) { return @kinship(b, a) }
+  match @plant(a).origin {
+    :cutting(source) => @kinship(source, if a == b { source } else { b })
+    :founder => if a == b { 0.5 } else { 0.0 }
+    :seedling(seed, pollen) if a == b => (1.0 + @kinship(seed, pollen)) / 2.0
+    :seedling(seed, pollen) => (@kinship(seed, b) + @kinship(pollen, b)) / 2.0
+  }
 }
 
 // ## Shares
@@ -151,6 +175,7 @@ pub type Step =
   | give(AnyPlant, Person)
   | correct(AnyPlant, AnyOrigin)
   | set_closeness(Closeness)
+  | set_level(InbreedingLevel)
   | start_season(keeps_limits: Bool)
   | set_disabled(Person, Bool)
   | set_waiting(Person, Bool)
@@ -246,6 +271,10 @@ fn PlainGarden.take_step(edit self, who: Person, step: Step) {
     :set_closeness(closeness) => {
       check_allowed(who is :geneticist)
       @closeness = closeness
+    }
+    :set_level(level) => {
+      check_allowed(who is :geneticist)
+      @level = level
     }
     :start_season(keeps_limits) => {
       check_allowed(who is :geneticist)
