@@ -1,10 +1,14 @@
 // A pair with no close ancestor is flagged all the same if it reaches the geneticist's level.
 import calls { Edit, Seen }
-import server/scenarios { kill, start }
+import test_tabs { css }
+import server/scenarios { TestClient, kill, start }
+import ./account { signed_in }
 import ./main { play }
-import ./records { InbreedingLevel, PlantName }
+import ./records { InbreedingLevel, PlantId, PlantName }
 import ./seasons { Choices }
 import ./three_founders { Trio, three_founders }
+import ./plants
+import ./matchmaking
 
 with scenarios
 
@@ -120,5 +124,134 @@ test "only a geneticist sets the level, to one that's offered, and it outlasts a
     start([])
     expect ann.send(Server.seasons.settings()).inbreeding_level is :one_in_16
     expect flag_of(trio, "A", "W") == (high, "", 6.25)
+  })
+}
+
+// ## The page
+
+// Chooses a level in Settings, by the words that it's offered with.
+fn choose_level(geneticist: TestClient, choice: Str) {
+  tab = geneticist.open_tab("/seasons")
+  tab.click("Settings")
+  tab.type("Also flag inbreeding from", choice)
+  tab.click("Save")
+  tab.close()
+}
+
+const half_siblings = "12.5%, as for half siblings"
+
+test "each choice in Settings saves its own level" with test_tabs {
+  play(() => {
+    geneticist = signed_in("admin")
+    for (choice, level) in [
+      ("3.125%", InbreedingLevel.one_in_32),
+      ("6.25%, as for first cousins", InbreedingLevel.one_in_16),
+      (half_siblings, InbreedingLevel.one_in_8),
+      ("25%, as for full siblings", InbreedingLevel.one_in_4),
+      ("Off", InbreedingLevel.off),
+    ] {
+      choose_level(geneticist, choice)
+      expect geneticist.send(Server.seasons.settings()).inbreeding_level == level
+    }
+  })
+}
+
+// Each of a plant's partners, in their order, with what's said of the pair.
+fn partners_shown(client: TestClient, id: PlantId) -> List<Text> {
+  tab = client.open_tab("/crosses/new/{id}")
+  (names, notes) = (tab.texts(css("td a")), tab.texts(css(".kin")))
+  tab.close()
+  List.filled_by(names.size, i => "{names[i]}: {notes[i]}")
+}
+
+test "the flag is followed by just the figure" with test_tabs {
+  play(() => {
+    trio = inbred_line()
+    trio.add("V", "T × unknown", trio.bo)
+    add_backcrosses(trio)
+    expect partners_shown(trio.ann.client, trio.id("A"))
+      .has("U: No close ancestor, 12.5% inbreeding")
+
+    trio.set_level(:one_in_8)
+    shown = partners_shown(trio.ann.client, trio.id("A"))
+    expect shown.has("U: High inbreeding 12.5% inbreeding")
+    expect shown.has("V: High inbreeding at least 12.5% inbreeding")
+    expect shown.has("Z: No close ancestor, 12.5% inbreeding")
+    expect shown.has("D: Unrelated")
+  })
+}
+
+test "the flag follows a cross from its proposal to the download, and forbids nothing"
+    with test_tabs {
+  play(() => {
+    trio = inbred_line()
+    trio.set_level(:one_in_8)
+    note = "High inbreeding 12.5% inbreeding"
+    ann = trio.ann.client.open_tab("/crosses/new/{trio.id("A")}")
+    ann.click("Try U")
+    expect ann.texts(css("dialog .kin")) == [note]
+    ann.click("Propose to bo")
+
+    bo = trio.bo.client.open_tab("/crosses")
+    expect bo.texts(css(".proposal .kin")) == [note]
+    bo.click("Agree to A × U")
+    expect bo.texts(css("td .kin")) == [note]
+    bo.click("Download")
+    expect bo.downloads()[0].text().lines()[1..]
+      == ["A,U,ann and bo,High inbreeding,no,,ann and bo"]
+    bo.click("Plan")
+    expect bo.texts(css(".stats > :last-child > *"))
+      == ["Flagged pairs", "1", "Close ancestor or high inbreeding"]
+    expect bo.is_visible("Planned pairs with a close ancestor in common or high inbreeding")
+    expect bo.texts(css(".flagged .pair")) == ["A × U"] and bo.texts(css(".flagged .kin")) == [note]
+
+    trio.set_level(:off)
+    bo.reload()
+    expect bo.texts(css(".stats dt + dd")).last() == "0" and bo.count(css(".flagged")) == 0
+    bo.click("Crosses")
+    bo.click("Download")
+    expect bo.downloads().last()?.text().lines()[1..] == ["A,U,ann and bo,,no,,ann and bo"]
+  })
+}
+
+// How many pairs of living plants there are, and how many of them are flagged.
+fn count_pairs(curator: TestClient) -> (Int, Int) {
+  living = curator.send(Server.plants.list()).filter(plant => plant.is_living)
+  pairs = living.flat_map(plant => {
+    curator.send(Server.matchmaking.partners(plant.id)).filter(other => other.id > plant.id)
+  })
+
+  (pairs.size, pairs.count(pair => pair.kin.warning is not none))
+}
+
+test "in the example garden, a level puts Okafor's inbred partners after the others"
+    with test_tabs {
+  play(() => {
+    geneticist = signed_in("admin")
+    tab = geneticist.open_tab("/plants/import")
+    tab.click("Fill in an example")
+    tab.click("Import")
+    ids = Map.of(geneticist.send(Server.plants.list()), plant => (plant.name, plant.id))
+    (some(okafor), some(cousin)) = (ids.get("Okafor"), ids.get("15-021")) else panic("no example")
+    through_three = "16-063: Close relatives through Okafor, Lindqvist and Marchetti, "
+    expect partners_shown(geneticist, okafor)[..2]
+      == ["11-040: Unrelated", "22-019: No close ancestor, 12.5% inbreeding"]
+    expect partners_shown(geneticist, cousin).any(it => it.starts_with(through_three))
+    expect count_pairs(geneticist) == (153, 96)
+
+    choose_level(geneticist, half_siblings)
+    shown = partners_shown(geneticist, okafor)
+    expect shown[..5] == [
+      "11-040: Unrelated",
+      "Marchetti: Unrelated",
+      "Quispe: Unrelated",
+      "Novak: Unrelated",
+      "22-019: High inbreeding 12.5% inbreeding",
+    ]
+    expect shown.has("21-031: High inbreeding 18.8% inbreeding")
+    expect geneticist.send(Server.matchmaking.partners(okafor))[4..]
+      .all(it => it.kin.warning is not none)
+    expect partners_shown(geneticist, cousin).any(it => it.starts_with(through_three))
+    expect count_pairs(geneticist) == (153, 107)
   })
 }

@@ -25,7 +25,11 @@ pub view KinNote(kin: Kin) {
     if kin.warning is some(warning) {
       <span class="badge warning"><Icon name={icons.flag}/>{warning.relation}</span>
       " "
-      <small>"through {warning.ancestors}, {figure}"</small>
+      if warning.ancestors.is_empty() {
+        <small>{figure}</small>
+      } else {
+        <small>"through {warning.ancestors}, {figure}"</small>
+      }
     } else if kin.inbreeding_percent > 0.0 {
       <small>"No close ancestor, {figure}"</small>
     } else if kin.has_unknown_ancestry {

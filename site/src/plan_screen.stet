@@ -91,7 +91,7 @@ view Figures(chart: Chart, flagged_count: Int) {
       <dd>"{chart.bars.size - lost} if shares were even"</dd>
     </div>
     <div>
-      <dt>"Flagged pairs"</dt><dd>"{flagged_count}"</dd><dd>"With a close ancestor in common"</dd>
+      <dt>"Flagged pairs"</dt><dd>"{flagged_count}"</dd><dd>"Close ancestor or high inbreeding"</dd>
     </div>
   </dl>
 }
@@ -125,7 +125,7 @@ view Shares(overview: Overview) {
 view Flagged(flagged: [CrossRow]) {
   if flagged.is_empty() { return }
   <section class="stack">
-    <h2>"Planned pairs with a close ancestor in common"</h2>
+    <h2>"Planned pairs with a close ancestor in common or high inbreeding"</h2>
     <ul class="list flagged">
       for cross in flagged {
         <li>

@@ -29,6 +29,16 @@ pub view SettingsDialog(settings: Choices, on.close) {
           <option value="4">"Great-great-grandparents"</option>
         </select>
       </label>
+      <label>
+        "Also flag inbreeding from"
+        <select value={edit @draft.inbreeding_level}>
+          <option value="off">"Off"</option>
+          <option value="one_in_32">"3.125%"</option>
+          <option value="one_in_16">"6.25%, as for first cousins"</option>
+          <option value="one_in_8">"12.5%, as for half siblings"</option>
+          <option value="one_in_4">"25%, as for full siblings"</option>
+        </select>
+      </label>
       <footer>
         <button class="primary">"Save"</button>
         <button type="button" on.click={on.close()}>"Cancel"</button>
