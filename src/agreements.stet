@@ -95,3 +95,16 @@ pub spec fn has_none_open(db: State, person_id: Str) -> Bool {
     }
   }
 }
+
+// Whether each of this season's proposals that has an agreement has no flag, or the one that it
+// had.
+pub spec fn none_is_newly_flagged(db: State, before: Flags, now: Flags) -> Bool {
+  every id: Text {
+    if db.crosses.row(id) is some(cross)
+        and cross.season == db.season
+        and cross.stage is :proposed
+        and (cross.seed_agreed_by is not none or cross.pollen_agreed_by is not none) {
+      now.of(cross.parents) is none or now.of(cross.parents) == before.of(cross.parents)
+    }
+  }
+}

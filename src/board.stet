@@ -54,6 +54,11 @@ pub fn Kin.new(garden: Garden, kinships: Kinships, pair: Parents) -> Kin {
       and result.has_unknown_ancestry == (garden.pedigree.unknown_in_pair(pair) > 0)
   }
 
+  // The level never removes or changes a flag that the depth gives.
+  claim if succeeds and garden.are_close(pair.seed, pair.pollen) {
+    result.warning?.flag == garden.flag_by_depth(pair)
+  }
+
   inbreeding = kinships.between(pair.seed, pair.pollen)
   warning = garden.flag(pair, inbreeding).map(flag => Warning {
     flag,

@@ -128,9 +128,13 @@ pub fn Garden.flag(self, parents: Parents, inbreeding: Kinship) -> Flag? {
   claim (result is not none)
     == (@are_close(parents.seed, parents.pollen) or inbreeding.reaches(@inbreeding_level))
 
-  by_depth =
-    kinship.flag(@pedigree.parentage, parents.seed, parents.pollen, generations: @closeness)
-  kinship.with_level(by_depth, inbreeding, @inbreeding_level)
+  kinship.with_level(@flag_by_depth(parents), inbreeding, @inbreeding_level)
+}
+
+pub fn Garden.flag_by_depth(self, parents: Parents) -> Flag? {
+  claim (result is not none) == @are_close(parents.seed, parents.pollen)
+
+  kinship.flag(@pedigree.parentage, parents.seed, parents.pollen, generations: @closeness)
 }
 
 pub spec fn Garden.are_close(self, a: PlantId, b: PlantId) -> Bool {

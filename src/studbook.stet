@@ -120,8 +120,10 @@ export mutation update(
 
   if typed.curator_id != saved.curator_id { agreements.end(edit db, :handover(id)) }
 
-  // The proof of the rule about new flags needs this: ending agreements changes no flag.
+  // The proof of the rule about new flags needs these: ending agreements changes no flag, and
+  // leaves none under a new one.
   prove identical(db.flags(), new_flags)
+  prove if old_flags is some(before) { agreements.none_is_newly_flagged(db, before, new_flags) }
   Entry(typed)
 }
 

@@ -243,9 +243,32 @@ table lowest_flagged(level: InbreedingLevel) -> i128? {
 
 // A pair's whole flag: the one that the depth gives it, or else one for reaching the level.
 pub fn with_level(take by_depth: Flag?, inbreeding: Kinship, level: InbreedingLevel) -> Flag? {
+  claim (result is not none) == (old by_depth is not none or inbreeding.reaches(level))
+  claim if old by_depth is not none or level is :off { result == old by_depth }
+  claim if old by_depth is none and result is some(warning) {
+    warning.relation is :high_inbreeding and warning.ancestors.is_empty()
+  }
+
   if by_depth is not none { return by_depth }
   if inbreeding.parts < try lowest_flagged(level) { return none }
   Flag { relation: :high_inbreeding, ancestors: [] }
+}
+
+// Once the level flags a pair, no pair that's more inbred can look safer. And whichever level is
+// chosen, nobody crosses a pair that's as inbred as full siblings without a warning.
+pub proof fn worse_pairs_are_flagged(
+  by_depth: Flag?,
+  milder: Kinship,
+  worse: Kinship,
+  level: InbreedingLevel,
+) {
+  claim if with_level(none, milder, level) is not none and worse.parts >= milder.parts {
+    with_level(by_depth, worse, level) is not none
+  }
+
+  claim if level is not :off and 4 * worse.parts >= all_parts {
+    with_level(by_depth, worse, level) is not none
+  }
 }
 
 // Works out kinship by Meuwissen and Luo's method, which keeps a row for each plant. Keeping one
