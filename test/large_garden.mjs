@@ -113,6 +113,18 @@ async function checkKinships() {
   });
 }
 
+async function edit(query, mutation, args, fields) {
+  const was = await call(query, args);
+  await call(mutation, { ...args, change: { was, now: { ...was, ...fields } } });
+}
+
+const correct = (id, fields) => edit("studbook/entry", "studbook/update", { id }, fields);
+
+// The pollen parent of each proposal that's waiting for Gwen.
+const ended = async () => (await call("board/list"))
+  .filter((row) => row.status === "awaiting_you")
+  .map((row) => row.pollen.id);
+
 // Among all those plants, Gwen proposes to cross one with 20 of Hal's. A corrected parent, a new
 // depth and a handover then each end just the agreements that they should.
 async function checkEndings() {
@@ -126,15 +138,7 @@ async function checkEndings() {
     await call("crosses/propose", { parents: { seed: mine, pollen }, seen_flag: null, note: "" });
   }
 
-  const edit = async (query, mutation, args, fields) => {
-    const was = await call(query, args);
-    await call(mutation, { ...args, change: { was, now: { ...was, ...fields } } });
-  };
-  const correct = (id, fields) => edit("studbook/entry", "studbook/update", { id }, fields);
   const bredFrom = (id) => ({ is_founder: false, seed_parent: `${id}`, pollen_parent: "2" });
-  const ended = async () => (await call("board/list"))
-    .filter((row) => row.status === "awaiting_you")
-    .map((row) => row.pollen.id);
 
   await correct(his[0], bredFrom(child));
   await correct(his[1], bredFrom(his[0]));
@@ -145,6 +149,46 @@ async function checkEndings() {
   await correct(mine, { curator_id: hal.id });
   await correct(mine, { curator_id });
   assert.deepEqual(await ended(), his);
+}
+
+// A level flags just the partners that reach it and had no flag. Choosing it ends the agreement to
+// a pair that it flags, and so does a correction that takes a pair up to it.
+async function checkLevel() {
+  const plants = await call("plants/list");
+  const idOf = (name) => plants.find((plant) => plant.name === name).id;
+  const partners = async () => {
+    const found = await call("matchmaking/partners", { id: idOf(`M${generations}-0`) });
+    return new Map(found.map(({ id, kin }) => [id, kin]));
+  };
+
+  // Mine's line is crossed back to it, and then out until it's beyond the depth.
+  const hal = (await call("people/list")).find((person) => person.email === colleague.email);
+  const [near, far] = [plants.at(-1).id + 4, plants.at(-1).id + 5];
+  const sheet = [
+    "name,seed parent,pollen parent,limit,curator",
+    "L1,Child,Mine,,", "L2,L1,P1,,", "L3,L2,P2,,", `L4,L3,P3,9,${hal.email}`, `L5,L4,P4,9,${hal.email}`,
+  ].join("\n");
+  await call("importing/add_sheet", { sheet });
+  const mine = idOf("Mine");
+  for (const pollen of [near, far]) {
+    await call("crosses/propose", { parents: { seed: mine, pollen }, seen_flag: null, note: "" });
+  }
+
+  const before = await partners();
+  await edit("seasons/settings", "seasons/change_settings", {}, { inbreeding_level: "one_in_32" });
+  const high = { relation: "high_inbreeding", ancestors: [] };
+  const after = await partners();
+  for (const [id, kin] of before) {
+    const expected = kin.warning?.flag ?? (kin.inbreeding_percent >= 3.125 ? high : undefined);
+    assert.deepEqual(after.get(id).warning?.flag, expected);
+  }
+  assert([...after.values()].some((kin) => isDeepStrictEqual(kin.warning?.flag, high)));
+
+  // The two pairs are 3/64 and 3/128 inbred, until L2 is corrected to a selfing.
+  assert.deepEqual((await ended()).filter((id) => id >= near), [near]);
+  const l1 = `${near - 3}`;
+  await correct(near - 2, { seed_parent: l1, pollen_parent: l1 });
+  assert.deepEqual((await ended()).filter((id) => id >= near), [near, far]);
 }
 
 // Cuttings add no generations, so a chain of them can be as long as a sheet allows. This one is
@@ -194,5 +238,6 @@ await withServer(login, async () => {
   await check();
   await checkKinships();
   await checkEndings();
+  await checkLevel();
   await checkCuttings();
 });
