@@ -361,5 +361,6 @@ pub fn Kinships.between(self, a: PlantId, b: PlantId) -> Kinship {
 // Each weight is out of `1 << max_generation`, and the answer is in parts. A weight has been halved
 // at most once for each later generation, so these shifts drop only zeros.
 fn Row.weighted_novelty(self, in_a: Int, in_b: Int) -> i128 {
-  i128(in_a >> @generation) * (in_b >> @generation) * @novelty
+  weight = i128(in_a >> @generation) * (in_b >> @generation)
+  weight * @novelty
 }
