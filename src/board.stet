@@ -59,6 +59,12 @@ pub fn Kin.new(garden: Garden, kinships: Kinships, pair: Parents) -> Kin {
     result.warning?.flag == garden.flag_by_depth(pair)
   }
 
+  claim if succeeds
+      and not garden.are_close(pair.seed, pair.pollen)
+      and result.warning is some(shown) {
+    shown.flag.relation is :high_inbreeding and shown.flag.ancestors.is_empty()
+  }
+
   inbreeding = kinships.between(pair.seed, pair.pollen)
   warning = garden.flag(pair, inbreeding).map(flag => Warning {
     flag,
