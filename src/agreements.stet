@@ -40,6 +40,14 @@ pub fn newly_flagged(db: State, before: Flags) -> Set<Parents> {
   now = db.flags()
   proposals = db.crosses_in(db.season).values().filter(cross => cross.stage is :proposed)
   pairs = proposals.map(cross => cross.parents)
+  prove every id: Text {
+    if db.crosses.row(id) is some(cross)
+        and cross.season == db.season
+        and cross.stage is :proposed {
+      pairs.has(cross.parents)
+    }
+  }
+
   Set.of(pairs.filter(pair => now.of(pair) is some(flag) and before.of(pair) != flag))
 }
 
