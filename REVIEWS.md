@@ -28,3 +28,23 @@ Each of these was seen, and could hurt a user, but is documented or could be del
 4. **Should the level always be able to go back to Off?** With 12.5% chosen, import 10 founders and 40 generations of 1,000 plants, each with random parents from the generation before. A corrected parent is refused at the 10-second limit, and so is turning the level Off, even after a restart. A proposal takes 6.5 seconds. With generations of 800, the correction is refused too, but the level can be turned Off, in 9 seconds.
 5. **Should an import be refused if the screens couldn't show it?** 1,000 founders and 13 generations of 846 plants are accepted. The queries for the plan, the crosses, the plants and the partners then all run out of memory. With 500 founders and 14 generations of 800, the last two do. The form that deletes a plant needs the list of plants, so the page has no way to undo it.
 6. **Should proposing and calling off be capped?** One curator did both 3,000 times in 8 seconds, with the longest notes and reasons. The list of crosses that everyone's first screen loads was then 5 MB.
+
+## 2027-01-08, a second look at the same code (a9db327)
+
+**No new bug was found.** The code hasn't changed, so the bug and the questions above are still open.
+
+### What was tried
+- **Upgrades.** Four earlier versions (5b9c688, 2827d01, d4b4a42 and 2ff90f0) each filled three gardens by random steps. Today's server opened all 12 with the same plants, crosses, charts, people and wild sites. Tabs left open across an upgrade overwrote nothing.
+- **Suggestions and previews.** Through more random steps in those gardens, separate arithmetic agreed with 240 unused lists (208 of them longer than 50), the gains and order of 14,894 partners, and 1,684 charts, with the previews and earlier seasons.
+- **Accounts.** Repeated, withdrawn and disabled invitations, a mail relay that's down across a restart, a changed password, a reused ADMIN_EMAIL, and 60 races in which two geneticists demote each other. A wild site left the screen at a demotion or a sign-out.
+- **The page, in Chromium.** Parents with look-alike names, a parent renamed under the form, reloading mid-edit, dialogs and limits left open while the plan or the season changes, a tick while offline, and pressing buttons twice.
+- **Files.** Imports in other encodings, cut short or too large, and formulas and accession numbers in the download. Each file of the data folder was cut, damaged and removed, and the server either had every plant or refused to start. It was also killed during imports, given a link, and started twice. out/backup wasn't tried.
+
+### For the owner to decide
+Each of these was seen, and could hurt a user, but breaks no written rule. The numbers go on from those above.
+
+7. **Should "Make geneticist" ask first?** On People, it appears just where "Let in" was. Pressing "Let in" twice, 0.6 seconds apart, made a newcomer a geneticist with no question or notice, and they could then read a wild site. So did one press, just after another geneticist had let them in. A quick double click is ignored.
+8. **Should "Agree" be held back when its card has just moved?** Bo was about to agree to A × D when Ann withdrew it. The next card slid into its place, and his press planned Q × C, with no notice. Pressing "Agree" twice, 0.6 seconds apart, planned two crosses. He can call the wrong one off, if he notices.
+9. **Should disabling a geneticist end the invitations that they sent?** Hal invited a second address as a geneticist, and was then disabled. The link still worked, and that account became a geneticist. People lists the invitation, but doesn't say who sent it.
+10. **Should deleting an invitation be refused while that person has plants?** Plants were imported for Cy and Di before they'd accepted. "Delete" removed each invitation with no question, and both people's plants then said "Someone who has left", so the screens no longer show whose each was. Inviting Cy again didn't give hers back, so each has to be edited by hand.
+11. **Should a founder's page and "Propose a cross" show their plants a page at a time?** With 50 founders and 2,050 intermingled plants, a founder's page took 9 seconds to open in Chromium, and with 8,050 it took 30. "Propose a cross" took as long for someone who looks after them all, as the geneticist does after an import with no curators. The six other screens that were timed took about a second or less, and at 8,050 under 5.
