@@ -18,6 +18,9 @@ Each says what the app does today.
 - Nobody agrees for a plant that they don't look after, not even a geneticist.
 - Only the curators of its plants, or a geneticist, call a cross off or mark it as pollinated.
 
+### Presses
+- No press on a button that has just moved agrees to a cross without a question that names the pair.
+
 ### The plan
 - A cross enters the plan only when both plants' curators have agreed and neither agreement has ended, even if the ending and the last agreement arrive at the same moment.
 - An agreement to one of this season's proposals ends for good when:
@@ -55,6 +58,7 @@ Each says what the app does today.
 
 ### Crosses
 - Proposing a cross is agreeing to it, so one between a curator's own plants is planned at once.
+- "Agree" asks first, showing the pair, its inbreeding and any flag. The question stays about that proposal, and cancelling changes nothing. If the proposal is called off, lapses, loses its room or stops waiting for that curator, the question says so and can't be agreed to. So it does if its flag changes, even if the page then sees it change back.
 - A plant can't be crossed with itself in the plan.
 - A planned cross takes one place on each of its two plants, so giving pollen counts against a limit.
 - A proposal doesn't hold a place. It's refused if either plant is already full, and waits if one fills up later.

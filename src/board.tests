@@ -27,6 +27,8 @@ test "a proposal reaches the other curator's screen, flagged, and they agree" wi
     expect outsider.is_visible("Waiting for bo") and outsider.count(css(".proposal button")) == 0
 
     bo.click("Agree to P1 × P2")
+    expect bo.texts(css("dialog .kin")) == ["Full siblings through Ada and Bea, 25% inbreeding"]
+    bo.click("Agree to the cross")
     expect becomes_true(15s, () => ann.texts(css("td .pair")) == ["P1 × P2"])
     expect ann.is_visible("ann and bo") and ann.count(css(".proposal")) == 0
   })
@@ -67,11 +69,15 @@ test "of two curators who agree to a plant's last place, the second is told" wit
     team.set_limit(ada, 1)
     _ = (team.ann.send(proposal(ada, cai)), team.bo.send(proposal(dov, ada)))
     (ann, bo) = (team.ann.open_tab("/crosses"), team.bo.open_tab("/crosses"))
-    ann.set_network(:late_request(2s))
     ann.click("Agree to Dov × Ada")
     bo.click("Agree to Ada × Cai")
+    ann.set_network(:late_request(2s))
+    ann.click("Agree to the cross")
+    bo.click("Agree to the cross")
     wait(10s)
-    expect ann.has_text(css("#notices"), "Ada is at its limit of 1 for this season.")
+    expect ann.has_text(css("dialog"), "Ada is at its limit of 1 for this season.")
+    expect ann.is_disabled("Agree to the cross")
+    ann.click("Cancel")
     expect ann.is_disabled("Agree to Dov × Ada") and ann.texts(css("td .pair")) == ["Ada × Cai"]
   })
 }
@@ -83,6 +89,7 @@ test "an agreement is saved once, whatever the network does" with test_tabs {
     bo = team.bo.open_tab("/crosses")
     bo.set_network(each(:lost_request(1), :lost_reply(1), :repeat(5s)))
     bo.click("Agree to Bea × Cai")
+    bo.click("Agree to the cross")
     wait(45s)
     expect bo.texts(css("td .pair")) == ["Bea × Cai"]
     expect team.planned_counts() == [0, 1, 1, 0, 0, 0, 0]

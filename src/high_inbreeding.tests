@@ -195,6 +195,8 @@ test "the flag follows a cross from its proposal to the download, and forbids no
     bo = trio.bo.client.open_tab("/crosses")
     expect bo.texts(css(".proposal .kin")) == [note]
     bo.click("Agree to A × U")
+    expect bo.texts(css("dialog .kin")) == [note]
+    bo.click("Agree to the cross")
     expect bo.texts(css("td .kin")) == [note]
     bo.click("Download")
     expect bo.downloads()[0].text().lines()[1..]

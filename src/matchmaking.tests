@@ -96,8 +96,8 @@ test "each way to agree asks again just when the flag has changed" with test_tab
     team = planted()
     if not is_proposing { _ = team.bo.send(proposal(q, p2)) }
     tab = team.ann.open_tab(if is_proposing { "/crosses/new/{q}" } else { "/crosses" })
-    if is_proposing { tab.click("Try P2") }
-    button = if is_proposing { "Propose to bo" } else { "Agree to Q × P2" }
+    tab.click(if is_proposing { "Try P2" } else { "Agree to Q × P2" })
+    button = if is_proposing { "Propose to bo" } else { "Agree to the cross" }
     if is_late {
       tab.set_network(:late_request(5s))
       tab.click(button)
@@ -118,7 +118,7 @@ test "each way to agree asks again just when the flag has changed" with test_tab
     }
 
     wait(20s)
-    if not is_late { tab.click(button) }
+    if not is_late and tab.is_enabled(button) { tab.click(button) }
     has_agreed = team.ann.send(Server.board.list()).any(cross => cross.status is not :awaiting_you)
     expect has_agreed != change.changes_flag
   })

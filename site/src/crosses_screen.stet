@@ -1,9 +1,9 @@
 // This season's crosses, beginning with those that are waiting for the person who is looking.
-import calls
 import extra/data_table { DataTable, column }
 import widgets/relative_time { RelativeTime }
 import ../../src/board { CrossRow }
 import ../../src/crosses
+import ./agreement_dialog { AgreementDialog }
 import ./call_off { CallOffButton }
 import ./layout { Shell }
 import ./pairs { AgreedBy, Gain, KinNote, PairLinks }
@@ -12,6 +12,9 @@ import ./work_list
 
 view CrossesScreen() at "/crosses" in Shell {
   live all_crosses = await Server.board.list()
+
+  // The screen keeps the question, since a proposal's card may move or go while it's being asked.
+  var asked: CrossRow? = none
 
   <title>"Crosses"</title>
   <header>
@@ -26,6 +29,7 @@ view CrossesScreen() at "/crosses" in Shell {
   <Proposals
     heading="Waiting for you"
     proposals={@all_crosses.filter(it => it.status is :awaiting_you)}
+    on.agree={@asked = value}
   />
   <Proposals
     heading="Waiting for others"
@@ -33,21 +37,27 @@ view CrossesScreen() at "/crosses" in Shell {
   />
   <Planned planned={@all_crosses.filter(it => it.status is :planned)}/>
   <CalledOff called_off={@all_crosses.filter(it => it.status is :called_off)}/>
+  if @asked is some(asked) {
+    <AgreementDialog
+      key={asked.id}
+      asked={asked}
+      all_crosses={@all_crosses}
+      on.close={@asked = none}
+    />
+  }
 }
 
-view Proposals(heading: Str, proposals: [CrossRow]) {
+view Proposals(heading: Str, proposals: [CrossRow], on.agree: CrossRow) {
   if proposals.is_empty() { return }
   <section class="stack">
     <h2>{heading}</h2>
     <div class="proposals">
-      for cross in proposals { <Proposal cross={cross}/> }
+      for cross in proposals { <Proposal cross={cross} on.agree={on.agree(cross)}/> }
     </div>
   </section>
 }
 
-view Proposal(cross: CrossRow) {
-  live decision = calls.deciding_on(cross.terms)
-
+view Proposal(cross: CrossRow, on.agree) {
   <article class="card stack proposal">
     <hgroup>
       <h3><PairLinks cross={cross}/></h3>
@@ -65,7 +75,7 @@ view Proposal(cross: CrossRow) {
           class="primary"
           aria-label="Agree to {cross.title}"
           disabled={cross.obstacle is not none}
-          on.click={await Server.crosses.agree(@decision.seen)}
+          on.click={on.agree()}
         >
           "Agree"
         </button>

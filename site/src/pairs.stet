@@ -18,7 +18,7 @@ pub view AgreedBy(cross: CrossRow) {
   }
 }
 
-pub view KinNote(kin: Kin) {
+pub view KinNote(kin: Kin, always_has_figure: Bool = false) {
   figure = "{inbreeding(kin.inbreeding_percent, kin.has_unknown_ancestry)} inbreeding"
 
   <span class="kin">
@@ -32,10 +32,11 @@ pub view KinNote(kin: Kin) {
       }
     } else if kin.inbreeding_percent > 0.0 {
       <small>"No close ancestor, {figure}"</small>
-    } else if kin.has_unknown_ancestry {
-      <small>"No known ancestor in common"</small>
     } else {
-      <small>"Unrelated"</small>
+      <small>
+        if kin.has_unknown_ancestry { "No known ancestor in common" } else { "Unrelated" }
+        if always_has_figure { ", {figure}" }
+      </small>
     }
   </span>
 }
