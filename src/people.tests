@@ -1,10 +1,13 @@
-import test_tabs { open_tab }
-import server/scenarios { TestClient, anonymous, becomes_true, checkpoint }
-import ./account { join_by_form, mailed_code, signed_in }
+import test_tabs { css, open_tab }
+import server/scenarios { TestClient, anonymous, becomes_true, checkpoint, wait }
+import ./account { join_by_form, joined, mailed_code, signed_in }
 import ./main { play }
 import ./people
 import ./reset
 import ./roles { Role }
+import ./studbook
+import ./test_garden { founder }
+import ./wild_sites
 
 // Returns someone whom the first geneticist has invited, and their account's id.
 pub fn invited(name: Str, role: Role = :curator) -> (TestClient, Text) {
@@ -26,6 +29,31 @@ test "a newcomer sees nothing until a geneticist lets them in" with scenarios, t
     expect tab.is_visible("You've joined. Now ask the garden's geneticist to let you in.")
     signed_in("admin").open_tab("/people").click("Let ann@example.com in")
     expect becomes_true(15s, () => tab.is_visible("No plants have been recorded yet."))
+  })
+}
+
+test "a second press after “Let in” only asks about making a geneticist" with scenarios, test_tabs {
+  play(() => {
+    (admin, nia) = (signed_in("admin"), joined("nia"))
+    a = admin.send(Server.studbook.add(founder("A", id_of(admin, "admin"))))
+    tab = admin.open_tab("/people")
+    first_button = css("li button:first-of-type")
+    tab.click(first_button)
+    wait(600ms)
+    tab.click(first_button)
+    expect nia.send(Server.account.me()).role is :curator
+    expect nia.send(Server.wild_sites.of_plant(a)) fails e and e.kind is :forbidden
+    expect tab.has_text(css("dialog"), "Make nia a geneticist?")
+    expect tab.has_text(
+      css("dialog"),
+      "nia@example.com will see the wild sites, and can disable other geneticists, including you.",
+    )
+
+    tab.click("Cancel")
+    expect nia.send(Server.account.me()).role is :curator
+    tab.click("Make nia@example.com geneticist")
+    tab.click("Make them a geneticist")
+    expect nia.send(Server.account.me()).role is :geneticist
   })
 }
 
