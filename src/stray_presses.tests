@@ -1,9 +1,12 @@
 // The screens follow other people's changes, so a press may meet any button at all. These tests
 // press each in turn, without knowing what it's for.
 import test_tabs { BrowserTab, css }
-import server/scenarios
+import server/scenarios { TestClient }
+import ./account { joined, signed_in }
 import ./four_founders { four_founders, standings }
 import ./main { play }
+import ./people { id_of }
+import ./roles { Role }
 
 with scenarios
 
@@ -32,5 +35,32 @@ test "no one press, on any of a curator's screens, agrees to a cross" with test_
       tab.click(button)
       expect standings(trio) == ["A × D: Waiting for bo", "B × C: Waiting for bo"]
     }
+  })
+}
+
+fn geneticists(staff: TestClient) -> List<Text> {
+  staff.send(Server.people.list()).filter(it => it.role is :geneticist).map(it => copy it.email)
+}
+
+test "no one press on People makes a geneticist, whatever the person's standing" with test_tabs {
+  set_time_limit(5m)
+  play(() => {
+    (role, is_invited, is_disabled) = (Role.all[each(0..3)], each(false, true), each(false, true))
+    admin = signed_in("admin")
+    if is_invited {
+      admin.send(Server.people.invite("nia", "nia@example.com", :curator))
+    } else {
+      _ = joined("nia")
+    }
+
+    admin.send(Server.people.set_role(id_of(admin, "nia"), role))
+    if is_disabled {
+      admin.send(Server.people.set_disabled(id_of(admin, "nia"), true))
+    }
+
+    (before, tab) = (geneticists(admin), admin.open_tab("/people"))
+    buttons = buttons_in(tab, "main")
+    tab.click(buttons[each(0..buttons.size)])
+    expect geneticists(admin).all(email => before.has(email))
   })
 }
