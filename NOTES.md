@@ -19,7 +19,7 @@ Each says what the app does today.
 - Only the curators of its plants, or a geneticist, call a cross off or mark it as pollinated.
 
 ### Presses
-- No press on a button that has just moved agrees to a cross without a question that names the pair.
+- No press on a button that has just moved agrees to a cross, or makes a geneticist, without a question that names the pair or the person.
 
 ### The plan
 - A cross enters the plan only when both plants' curators have agreed and neither agreement has ended, even if the ending and the last agreement arrive at the same moment.
@@ -55,6 +55,9 @@ Each says what the app does today.
 - Nothing follows the unused list's first 50 but the neglected founders' best carriers.
 
 ## Other rules that you'd notice
+
+### People
+- "Make geneticist" asks first. It gives the person's name and address, and says that they'll see the wild sites and can disable other geneticists. "Let in" takes one press.
 
 ### Crosses
 - Proposing a cross is agreeing to it, so one between a curator's own plants is planned at once.

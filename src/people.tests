@@ -57,6 +57,25 @@ test "a second press after “Let in” only asks about making a geneticist" wit
   })
 }
 
+test "the question about a geneticist stays with its person while the rows move"
+    with scenarios, test_tabs {
+  play(() => {
+    admin = signed_in("admin")
+    for name in ["al", "bo", "cy"] {
+      admin.send(Server.people.invite(name, "{name}@example.com", :curator))
+    }
+
+    tab = admin.open_tab("/people")
+    tab.click("Make bo@example.com geneticist")
+    expect tab.is_focused("Cancel")
+    admin.send(Server.people.withdraw(id_of(admin, "al")))
+    wait(5s)
+    tab.click("Make them a geneticist")
+    expect admin.send(Server.people.list()).map(it => "{it.name} {it.role.name}")
+      == ["Geneticist geneticist", "bo geneticist", "cy curator"]
+  })
+}
+
 test "a geneticist invites another, demotes them, and disables them" with scenarios, test_tabs {
   play(() => {
     (office, since) = (signed_in("admin").open_tab("/account"), checkpoint())

@@ -1,5 +1,6 @@
 // The geneticist's list of accounts. Anyone else is refused, and gets the error page.
 import avatar { Avatar }
+import widgets/dialog
 import ../../src/people { Person }
 import ../../src/roles { Role }
 import ./layout { Field, Shell }
@@ -57,6 +58,11 @@ view PersonRow(person: Person) {
 }
 
 view PersonButtons(person: Person) {
+  fn give(role: Role) {
+    if role is :geneticist and not await is_sure_of_geneticist(person) { return }
+    await Server.people.set_role(person.id, role)
+  }
+
   if person.role is :waiting {
     <button
       class="small primary"
@@ -70,7 +76,7 @@ view PersonButtons(person: Person) {
       <button
         class="small"
         aria-label="Make {person.email} {role.name}"
-        on.click={await Server.people.set_role(person.id, role)}
+        on.click={await give(role)}
       >
         "Make {role.name}"
       </button>
@@ -95,4 +101,14 @@ view PersonButtons(person: Person) {
       "Delete"
     </button>
   }
+}
+
+// Two people may share a name, so this gives the address too.
+fn is_sure_of_geneticist(person: Person) -> Bool {
+  await dialog.confirm(
+    "Make {person.name} a geneticist?",
+    "{person.email} will see the wild sites, and can disable other geneticists, including you.",
+    accept: "Make them a geneticist",
+    is_destructive: true,
+  )
 }
