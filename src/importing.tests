@@ -2,6 +2,7 @@ import calls { Edit }
 import test_tabs
 import server/scenarios { TestClient }
 import ./account { UserName, signed_in }
+import ./four_founders { four_founders }
 import ./main { play }
 import ./plants
 import ./test_garden { planted }
@@ -33,6 +34,32 @@ test "a no-break space after the heading “living” doesn't bring a dead plant
     sheet = "name,seed parent,pollen parent,living\u{a0}\nEli,,,no"
     _ = geneticist.send(Server.importing.add_sheet(sheet))
     expect not geneticist.send(Server.plants.one(1)).is_living
+  })
+}
+
+test "a cutting isn't taken for a founder because of the spaces in a heading" {
+  play(() => {
+    trio = four_founders()
+    headings = each(
+      "seed parent,pollen parent,\"cutting\nof\"",
+      "seed parent,pollen parent,cutting\u{a0}of",
+      "seed parent,pollen parent,cutting  of",
+      "\"seed\nparent\",pollen parent,cutting of",
+    )
+    expect trio.geneticist.send(Server.importing.add_sheet("name,{headings},limit\nA1,,,A,2")) == 1
+    expect trio.plant("A1").parentage == "Cutting of A" and trio.chart().bars.size == 4
+    kin = trio.kin(trio.ann, "A", "A1")
+    expect kin.warning?.relation == "Same clone" and kin.inbreeding_percent == 50.0
+  })
+}
+
+test "two headings that differ only in their spaces are refused, as two of one name are" {
+  play(() => {
+    trio = four_founders()
+    second = each("cutting of", "\"cutting\nof\"")
+    sheet = "name,seed parent,pollen parent,cutting of,{second}\nA1,,,A,B"
+    expect trio.geneticist.send(Server.importing.add_sheet(sheet)) fails e
+      and e.message == "That can't be read as a table: two columns have the same name, on line 1."
   })
 }
 
