@@ -1,4 +1,5 @@
 import calls { Edit }
+import sim
 import test_tabs
 import server/scenarios { TestClient }
 import ./account { UserName, signed_in }
@@ -61,6 +62,51 @@ test "two headings that differ only in their spaces are refused, as two of one n
     expect trio.geneticist.send(Server.importing.add_sheet(sheet)) fails e
       and e.message == "That can't be read as a table: two columns have the same name, on line 1."
   })
+}
+
+const separators: List<Text> = [",", ";", "\t", "|"]
+
+// Unicode's spaces and line breaks, the spaces that have no width, and the underscore.
+const spaces: List<Text> = [
+  " ", "_", "\t", "\n", "\r\n", "\r", "\u{b}", "\u{c}", "\u{85}", "\u{a0}", "\u{1680}", "\u{2000}",
+  "\u{2003}", "\u{2007}", "\u{2009}", "\u{200a}", "\u{200b}", "\u{2028}", "\u{2029}", "\u{202f}",
+  "\u{205f}", "\u{2060}", "\u{3000}", "\u{feff}",
+]
+
+fn drawn_spaces(least: Int) -> Text {
+  List.filled_by(least + Sim.below(3), _ => copy spaces[Sim.below(spaces.size)]).join("")
+}
+
+// A cell as a spreadsheet would write it.
+fn written(cell: Str, separator: Str, is_always_quoted: Bool) -> Text {
+  needs_quotes = ["\"", "\n", "\r", separator].any(special => cell.contains(special))
+  if needs_quotes or is_always_quoted { "\"{cell.replace("\"", "\"\"")}\"" } else { cell }
+}
+
+// Every heading in the guide, and one that isn't, each with a cell to go under it.
+const columns: List<(Text, Text)> = [
+  ("name", "R"), ("seed parent", "A"), ("pollen parent", "B"), ("cutting of", "C"),
+  ("curator", "ann"), ("living", "no"), ("limit", "3"), ("place", "Bed 1, north"),
+  ("note", "Tall;\tlate"), ("bed number", "7"),
+]
+
+test "however the headings are spaced, every cell is read from its own column" (
+  first: u8,
+  is_always_quoted: Bool,
+) {
+  separator = separators[each(0..4)]
+  start = Int(first) % columns.size
+  ordered = columns[start..] + columns[..start]
+  headings = ordered.map(((heading, _)) => {
+    drawn_spaces(0) + heading.replace(" ", drawn_spaces(1)) + drawn_spaces(0)
+  })
+
+  sheet = [headings, ordered.map(((_, cell)) => copy cell)]
+    .map(line => line.map(cell => written(cell, separator, is_always_quoted)).join(separator))
+    .join("\n")
+  rows = read_rows(sheet)
+  expect rows.size == 1
+  for (heading, cell) in columns { expect rows[0].cell(heading) == cell }
 }
 
 const bad_rows: List<(Text, Text)> = [
