@@ -54,6 +54,9 @@ Each says what the app does today.
 - If an unused plant with a limit above 0 carries a neglected founder, the list has such a plant with at least as much of that founder.
 - Nothing follows the unused list's first 50 but the neglected founders' best carriers.
 
+### Imports
+- How a heading's words are spaced never changes what's imported.
+
 ## Other rules that you'd notice
 
 ### People
@@ -104,6 +107,7 @@ Each says what the app does today.
 - A new plant's limit is 0 until someone sets it, and a limit is at most 999.
 - A plant can only be deleted if it has no offspring and no cuttings, and has never been in a proposal.
 - An import only adds plants, and adds none if any row is refused. A curator written with an @ is found by their email address alone, since people choose their own names.
+- In a heading, any run of spaces of any kind, line breaks or underscores counts as one space, and as nothing at either end. Headings that still aren't in the guide are ignored, but two that come to the same name get the sheet refused.
 - In an import, "cutting of" names a source, which may come later in the sheet, and that row's parents must be blank. A parent written "unknown", in any case, is unknown, unless a plant in the studbook or the sheet has that name. One blank parent is refused.
 - A sheet with a circle is refused with the line of a plant that's in the circle, and one with too many generations with the line of a plant in generation 41.
 - Someone who is disabled keeps their plants until a geneticist gives them to someone else.

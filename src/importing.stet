@@ -68,8 +68,8 @@ fn find_plant(db: State, new_ids: NewIds, name: Str) -> PlantId? {
 const required_columns: List<Text> = ["name", "seed parent", "pollen parent"]
 
 fn read_rows(sheet: Str) -> List<Row> {
-  var reader = csv.named_reader(sheet, csv.guess_separator(sheet))
-  reader.rename_columns(name => unicode.trim(name).lower_ascii().replace("_", " "))
+  var reader = csv.named_reader(sheet, separator_of(sheet))
+  reader.rename_columns(column_name)
   if required_columns.first_where(column => not reader.names.has(column)) is some(missing) {
     fail calls.invalid("The first line needs a heading called “{missing}”.")
   }
@@ -82,6 +82,27 @@ fn read_rows(sheet: Str) -> List<Row> {
   }
 
   rows
+}
+
+// The tab comes last, since it may only be a space in a heading.
+const separators: List<csv.Separator> = [',', ';', '|', '\t']
+
+// It's the one that gives the required headings. Without those, a guess will do for the refusal.
+fn separator_of(sheet: Str) -> csv.Separator {
+  for separator in separators {
+    var reader = csv.reader(sheet, separator)
+    _ = reader.next() catch _ { continue }
+    names = reader.row.map(heading => column_name(heading))
+    if required_columns.all(column => names.has(column)) { return separator }
+  }
+
+  csv.guess_separator(sheet)
+}
+
+// Any run of spaces, line breaks or underscores counts as one space, even if they have no width.
+fn column_name(heading: Str) -> Text {
+  words = unicode.split_where(heading, c => c == '_' or "{c}".is_blank())
+  words.filter(word => not word.is_empty()).join(" ").lower_ascii()
 }
 
 type Row { line: Int, cells: Map<Text, Text> }

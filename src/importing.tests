@@ -64,7 +64,7 @@ test "two headings that differ only in their spaces are refused, as two of one n
   })
 }
 
-const separators: List<Text> = [",", ";", "\t", "|"]
+const written_separators: List<Text> = [",", ";", "\t", "|"]
 
 // Unicode's spaces and line breaks, the spaces that have no width, and the underscore.
 const spaces: List<Text> = [
@@ -94,7 +94,7 @@ test "however the headings are spaced, every cell is read from its own column" (
   first: u8,
   is_always_quoted: Bool,
 ) {
-  separator = separators[each(0..4)]
+  separator = written_separators[each(0..4)]
   start = Int(first) % columns.size
   ordered = columns[start..] + columns[..start]
   headings = ordered.map(((heading, _)) => {
@@ -107,6 +107,11 @@ test "however the headings are spaced, every cell is read from its own column" (
   rows = read_rows(sheet)
   expect rows.size == 1
   for (heading, cell) in columns { expect rows[0].cell(heading) == cell }
+}
+
+test "tabs in a heading aren't taken for the separator" {
+  sheet = "name,seed\t\t\t\tparent,pollen parent,note\nR,A,B,Tall\tlate"
+  expect read_rows(sheet).map(row => row.cell("seed parent")) == ["A"]
 }
 
 const bad_rows: List<(Text, Text)> = [
