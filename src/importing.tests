@@ -6,6 +6,7 @@ import ./account { UserName, signed_in }
 import ./four_founders { four_founders }
 import ./main { play }
 import ./plants
+import ./studbook
 import ./test_garden { planted }
 import ./three_founders { three_founders }
 
@@ -112,6 +113,46 @@ test "however the headings are spaced, every cell is read from its own column" (
 test "tabs in a heading aren't taken for the separator" {
   sheet = "name,seed\t\t\t\tparent,pollen parent,note\nR,A,B,Tall\tlate"
   expect read_rows(sheet).map(row => row.cell("seed parent")) == ["A"]
+}
+
+fn ditto_refusal(line: Int) -> Text {
+  "On line {line}, a lone \" opens a cell that runs onto the next line. Write ditto marks out in full. Nothing was imported."
+}
+
+test "ditto marks don't swallow the plant between them" {
+  play(() => {
+    trio = four_founders()
+    for separator in [",", "\t"] {
+      for heading in ["place", "note", "bed"] {
+        for (last_heading, last_cell) in [("", ""), (",limit", ",1")] {
+          rows = ["F1,,,Bed 1", "F2,,,\"", "F3,,,\"", "F4,,,Bed 2"].map(row => "{row}{last_cell}")
+          sheet = "name,seed parent,pollen parent,{heading}{last_heading}\n{rows.join("\n")}"
+          expect trio.geneticist.send(
+            Server.importing.add_sheet(sheet.replace(",", separator))
+          ) fails e and e.message == ditto_refusal(3)
+        }
+      }
+    }
+
+    expect trio.geneticist.send(Server.plants.list()).size == 4
+  })
+}
+
+const name_refusal = "On line 2, the name has a line break in it. Nothing was imported."
+
+test "a note may have a line break, but a name may not" {
+  play(() => {
+    trio = four_founders()
+    headings = "name,seed parent,pollen parent,note\n"
+    expect trio.geneticist.send(Server.importing.add_sheet(headings + "\"Two\nlines\",,,")) fails e
+      and e.message == name_refusal
+    for row in ["N,,,\"Tall.\nFlowers late.\"", "M,,,\"\""] {
+      expect trio.geneticist.send(Server.importing.add_sheet(headings + row)) == 1
+    }
+
+    expect ["N", "M"].map(name => trio.geneticist.send(Server.studbook.entry(trio.id(name))).note)
+      == ["Tall.\nFlowers late.", ""]
+  })
 }
 
 const bad_rows: List<(Text, Text)> = [
