@@ -138,6 +138,55 @@ test "ditto marks don't swallow the plant between them" {
   })
 }
 
+// What a person may have in a cell. A ditto mark is typed bare, and the rest are written properly.
+table Typed    | text: Str {
+  blank        | ""
+  word         | "Bed 1"
+  inches       | "5\" pot"
+  only_a_quote | "\""
+  punctuated   | ",;\t| "
+  two_lines    | "Tall,\nlate"
+  quoted_lines | "\"\n\"\n"
+  ditto        | "\""
+  padded_ditto | "\" \u{a0}"
+}
+
+fn Typed.is_ditto(self) -> Bool { self is :ditto | :padded_ditto }
+
+test "a sheet is read just as it was meant, unless it has a ditto mark, and then it's refused" (
+  typed: List<(Typed, Typed, Typed)>,
+  is_always_quoted: Bool,
+  has_crlf: Bool,
+) {
+  (separator, line_end) = (written_separators[each(0..4)], if has_crlf { "\r\n" } else { "\n" })
+  var sheet = "place,name,seed parent,pollen parent,bed,note".replace(",", separator) + line_end
+  var meant = List<List<Text>>(), first_ditto: Int? = none
+  for i, (place, bed, note) in typed {
+    for column, cell in [place, :blank, :blank, :blank, bed, note] {
+      if cell.is_ditto() and first_ditto is none { first_ditto = sheet.size }
+      text = if column == 1 { "F{i}" } else { cell.text }
+      sheet += if cell.is_ditto() { text } else { written(text, separator, is_always_quoted) }
+      sheet += if column == 5 { line_end } else { separator }
+    }
+
+    meant.push([place.text, "F{i}", bed.text, note.text].map(text => Text(text.trim())))
+  }
+
+  at = first_ditto else {
+    shown = ["place", "name", "bed", "note"]
+    expect read_rows(sheet).map(row => shown.map(column => row.cell(column))) == meant
+    return
+  }
+
+  // Another quote may close it on its own line, which leaves a row that can't be read.
+  if sheet[at + 1..].lines()[0].has('"') {
+    expect read_rows(sheet) fails _
+  } else {
+    expect read_rows(sheet) fails CallError { message, .. }
+      and message == ditto_refusal(sheet[..at + 1].lines().size)
+  }
+}
+
 const name_refusal = "On line 2, the name has a line break in it. Nothing was imported."
 
 test "a note may have a line break, but a name may not" {
@@ -153,6 +202,16 @@ test "a note may have a line break, but a name may not" {
     expect ["N", "M"].map(name => trio.geneticist.send(Server.studbook.entry(trio.id(name))).note)
       == ["Tall.\nFlowers late.", ""]
   })
+}
+
+test "a name may have any space in it but a line break" {
+  space = spaces[each(0..spaces.size)]
+  row = read_rows("name,seed parent,pollen parent\n\"Two{space}lines\",,")[0]
+  if ["\n", "\r\n", "\r", "\u{b}", "\u{c}", "\u{85}", "\u{2028}", "\u{2029}"].has(space) {
+    expect row.name() fails e and e.message == name_refusal
+  } else {
+    expect row.name() == "Two{space}lines"
+  }
 }
 
 const bad_rows: List<(Text, Text)> = [
