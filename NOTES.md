@@ -108,6 +108,8 @@ Each says what the app does today.
 - A plant can only be deleted if it has no offspring and no cuttings, and has never been in a proposal.
 - An import only adds plants, and adds none if any row is refused. A curator written with an @ is found by their email address alone, since people choose their own names.
 - In a heading, any run of spaces of any kind, line breaks or underscores counts as one space, and as nothing at either end. Headings that still aren't in the guide are ignored, but two that come to the same name get the sheet refused.
+- A sheet is refused for a ditto mark if a quoted cell, in any column, runs onto another line and has nothing but spaces between its opening quote and the next separator or the line's end. The refusal names the line where it opens. README.md has the rule's limits.
+- An imported name can't have a line break inside it, though one after it is trimmed like a space. Other cells may hold line breaks, and a plant that's already saved with one in its name stays usable.
 - In an import, "cutting of" names a source, which may come later in the sheet, and that row's parents must be blank. A parent written "unknown", in any case, is unknown, unless a plant in the studbook or the sheet has that name. One blank parent is refused.
 - A sheet with a circle is refused with the line of a plant that's in the circle, and one with too many generations with the line of a plant in generation 41.
 - Someone who is disabled keeps their plants until a geneticist gives them to someone else.

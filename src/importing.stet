@@ -4,6 +4,7 @@ import csv
 import unicode
 import server/backend { Staff, Tx }
 import ./account
+import ./ditto_marks
 import ./genetics/ancestry { max_generation }
 import ./genetics/pedigree { Flaw }
 import ./records { Limit, Note, Origin, Place, Plant, PlantId, PlantName }
@@ -68,7 +69,15 @@ fn find_plant(db: State, new_ids: NewIds, name: Str) -> PlantId? {
 const required_columns: List<Text> = ["name", "seed parent", "pollen parent"]
 
 fn read_rows(sheet: Str) -> List<Row> {
-  var reader = csv.named_reader(sheet, separator_of(sheet))
+  separator = separator_of(sheet)
+  if ditto_marks.first_line(sheet, separator, column_names(sheet, separator).size) is some(line) {
+    fail refusal_at(
+      line,
+      "a lone \" opens a cell that runs onto the next line. Write ditto marks out in full",
+    )
+  }
+
+  var reader = csv.named_reader(sheet, separator)
   reader.rename_columns(column_name)
   if required_columns.first_where(column => not reader.names.has(column)) is some(missing) {
     fail calls.invalid("The first line needs a heading called “{missing}”.")
@@ -90,13 +99,18 @@ const separators: List<csv.Separator> = [',', ';', '|', '\t']
 // It's the one that gives the required headings. Without those, a guess will do for the refusal.
 fn separator_of(sheet: Str) -> csv.Separator {
   for separator in separators {
-    var reader = csv.reader(sheet, separator)
-    _ = reader.next() catch _ { continue }
-    names = reader.row.map(heading => column_name(heading))
+    names = column_names(sheet, separator)
     if required_columns.all(column => names.has(column)) { return separator }
   }
 
   csv.guess_separator(sheet)
+}
+
+// There are none if the headings can't be read with this separator.
+fn column_names(sheet: Str, separator: csv.Separator) -> List<Text> {
+  var reader = csv.reader(sheet, separator)
+  _ = reader.next() catch _ { return [] }
+  reader.row.map(heading => column_name(heading))
 }
 
 // Any run of spaces, line breaks or underscores counts as one space, even if they have no width.
@@ -109,11 +123,20 @@ type Row { line: Int, cells: Map<Text, Text> }
 
 fn Row.cell(self, column: Str) -> Text { @cells.get(column) else "" }
 
-fn Row.refusal(self, reason: Str) -> CallError {
-  calls.invalid("On line {@line}, {reason}. Nothing was imported.")
+fn refusal_at(line: Int, reason: Str) -> CallError {
+  calls.invalid("On line {line}, {reason}. Nothing was imported.")
 }
 
+fn Row.refusal(self, reason: Str) -> CallError { refusal_at(@line, reason) }
+
+const line_breaks: List<Text> = ["\n", "\r", "\u{b}", "\u{c}", "\u{85}", "\u{2028}", "\u{2029}"]
+
+// PlantName allows a line break, since a plant that's already saved may have one.
 fn Row.name(self) -> PlantName {
+  if line_breaks.any(it => @cell("name").contains(it)) {
+    fail @refusal("the name has a line break in it")
+  }
+
   PlantName.of(@cell("name")) else fail @refusal("the name needs 1 to 40 characters")
 }
 

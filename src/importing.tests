@@ -187,6 +187,26 @@ test "a sheet is read just as it was meant, unless it has a ditto mark, and then
   }
 }
 
+test "a ditto mark is named by its own line, even among the headings" {
+  headings = "name,seed parent,pollen parent"
+  sheets = [
+    (1, "{headings},\"\nF1,,,\"\nF2,,,Bed 1"),
+    (1, "\u{feff}\",{headings}\n\",F1,,\nx,F2,,"),
+    (4, "\n\r\n\"\nname\",seed parent,pollen parent,\"\nF1,,,\""),
+    (2, "{headings},note\nF1,,,\"\nA note that begins with a line break\""),
+    (3, "{headings},note,place\nF1,,,\"Tall.\nLate.\",\"\nF2,,,,\"Bed 1\""),
+  ]
+  (line, sheet) = sheets[each(0..sheets.size)]
+  expect read_rows(sheet) fails CallError { message, .. } and message == ditto_refusal(line)
+}
+
+test "an inch mark isn't taken for a ditto mark" {
+  expect read_rows("name,seed parent,pollen parent,note\nF1,,,5\"\nF2,,,6\"") fails csv.ParseError {
+    line: 2,
+    kind: :bare_quote,
+  }
+}
+
 const name_refusal = "On line 2, the name has a line break in it. Nothing was imported."
 
 test "a note may have a line break, but a name may not" {
@@ -212,6 +232,22 @@ test "a name may have any space in it but a line break" {
   } else {
     expect row.name() == "Two{space}lines"
   }
+}
+
+test "a plant that was saved with a line break in its name is still usable" with test_tabs {
+  play(() => {
+    trio = three_founders()
+    trio.add("Two\nlines", "founder", trio.ann)
+    sheet = with_headings(["O,\"Two\nlines\",A,"])
+    expect trio.geneticist.send(Server.importing.add_sheet(sheet)) == 1
+    trio.propose(trio.ann, "Two\nlines", "A")
+    id = trio.id("Two\nlines")
+    tab = trio.geneticist.open_tab("/plants/{id}/edit")
+    tab.type("Place in the garden", "Bed 1")
+    tab.click("Save")
+    expect trio.geneticist.send(Server.plants.one(id)).place == "Bed 1"
+    expect trio.plant("O").parentage == "Two\nlines × A" and trio.last_cross().status is :planned
+  })
 }
 
 const bad_rows: List<(Text, Text)> = [

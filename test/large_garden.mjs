@@ -218,6 +218,13 @@ async function checkCuttings() {
   assert(Math.abs(bars.reduce((sum, bar) => sum + bar.percent, unknown_percent) - 100) < 1e-9);
 }
 
+// A ditto mark is found after 10,000 rows that each have a quoted note of two lines.
+async function checkDittoMarks() {
+  const rows = Array.from({ length: 10_000 }, (_, i) => `"D${i}","","","5"" pot,\nlate"`);
+  const sheet = ["name,seed parent,pollen parent,note", ...rows, 'X,,,"', 'Y,,,"'].join("\n");
+  await assert.rejects(call("importing/add_sheet", { sheet }), /On line 20002, .* ditto marks/);
+}
+
 // Each start with a new address adds that geneticist.
 async function withServer({ email, password }, work) {
   const env = { ...process.env, ADMIN_EMAIL: email, ADMIN_PASSWORD: password };
@@ -240,4 +247,5 @@ await withServer(login, async () => {
   await checkEndings();
   await checkLevel();
   await checkCuttings();
+  await checkDittoMarks();
 });
