@@ -1,0 +1,70 @@
+// A screen's lists of plants come a page at a time, so that it opens as fast in a large garden.
+import test_tabs { BrowserTab, css }
+import server/scenarios { wait }
+import ./four_founders { four_founders }
+import ./importing
+import ./main { play }
+import ./three_founders { Trio }
+
+with scenarios
+
+// Gives Ann some seedlings, such as S01, and returns their names.
+fn sow(trio: Trio, prefix: Str, count: Int, seed: Str, pollen: Str) -> List<Text> {
+  names = List.filled_by(count, i => "{prefix}{(i + 1).zero_pad(2)}")
+  rows = names.map(name => "{name},{seed},{pollen},ann,1")
+  sheet = "name,seed parent,pollen parent,curator,limit\n{rows.join("\n")}"
+  _ = trio.geneticist.send(Server.importing.add_sheet(sheet))
+  names
+}
+
+fn on_every_page(tab: BrowserTab, target: Str) -> List<Text> {
+  var shown = tab.texts(target)
+  while tab.is_enabled("Next page") {
+    tab.click("Next page")
+    shown.append(tab.texts(target))
+  }
+
+  shown
+}
+
+fn search(tab: BrowserTab, typed: Str) {
+  tab.type("Search by name", typed)
+  wait(1s)
+}
+
+test "a founder's carriers come a page at a time, and the search covers them all" with test_tabs {
+  play(() => {
+    trio = four_founders()
+    seedlings = sow(trio, "S", 60, "B", "C")
+    tab = trio.ann.client.open_tab("/plants/{trio.id("B")}")
+    (names, percents) = (css(".carriers a"), css(".carriers .number"))
+    expect tab.count(names) == 25
+    expect tab.is_visible("61 living plants carry this founder.")
+    expect tab.texts(percents)[..3] == ["100%", "50%", "50%"]
+    expect on_every_page(tab, names) == [Text("B")] + seedlings
+
+    tab.reload()
+    search(tab, "S60")
+    expect tab.texts(names) == ["S60"] and tab.texts(percents) == ["50%"]
+    tab.click(names)
+    expect tab.texts(css("h1")) == ["S60"]
+  })
+}
+
+test "the plants to begin a cross with come a page at a time, and can be searched" with test_tabs {
+  play(() => {
+    trio = four_founders()
+    seedlings = sow(trio, "S", 60, "B", "C")
+    tab = trio.ann.client.open_tab("/crosses/new")
+    names = css(".choice strong")
+    expect tab.count(names) == 25
+    expect tab.is_visible("You have 62 plants. Begin with one of them.")
+    expect on_every_page(tab, names) == [Text("A"), "B"] + seedlings
+
+    tab.reload()
+    search(tab, "S60")
+    expect tab.texts(names) == ["S60"]
+    tab.click("Cross S60")
+    expect tab.texts(css("h1")) == ["A partner for S60"]
+  })
+}
