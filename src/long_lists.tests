@@ -68,3 +68,35 @@ test "the plants to begin a cross with come a page at a time, and can be searche
     expect tab.texts(css("h1")) == ["A partner for S60"]
   })
 }
+
+fn elements_on(tab: BrowserTab, address: Str) -> Int {
+  tab.visit(address)
+  tab.count(css("main *"))
+}
+
+// The plants all descend from B, through P, and are all Ann's. The only list that has them whole is
+// P's own offspring.
+test "no screen draws something for each plant in the garden" with test_tabs {
+  set_time_limit(5m)
+  play(() => {
+    trio = four_founders()
+    trio.add("P", "B × C", trio.ann)
+    _ = sow(trio, "S", 60, "P", "P")
+    (b, last) = (trio.id("B"), trio.id("S60"))
+    (ann, geneticist) = (trio.ann.client.open_tab("/"), trio.geneticist.open_tab("/"))
+    screens: List<(BrowserTab, Text)> = [
+      (ann, "/"), (ann, "/crosses"), (ann, "/crosses/new"), (ann, "/crosses/new/{b}"),
+      (ann, "/plants"), (ann, "/plants/{b}"), (ann, "/plants/{last}"), (ann, "/seasons"),
+      (geneticist, "/plants/new"), (geneticist, "/plants/{last}/edit"),
+    ]
+
+    before = screens.map(((tab, address)) => elements_on(tab, address))
+    added = sow(trio, "T", 60, "P", "P").size
+    var growing = List<Text>()
+    for i, (tab, address) in screens {
+      if elements_on(tab, address) - before[i] >= added { growing.push(address) }
+    }
+
+    expect growing == []
+  })
+}
