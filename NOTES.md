@@ -57,6 +57,9 @@ Each says what the app does today.
 ### Imports
 - How a heading's words are spaced never changes what's imported.
 
+### Lists
+- Every living plant that carries a founder can be reached from that founder's page, and each of a curator's living plants from their "Propose a cross".
+
 ## Other rules that you'd notice
 
 ### People
@@ -103,6 +106,7 @@ Each says what the app does today.
 - A plant is a founder, a seedling or a cutting. Each of a seedling's parents is either in the studbook or unknown, and one that came from selfing has the same plant as both. In the form, Unknown has to be chosen, and a blank parent is refused.
 - A cutting can be of any other plant, living or dead, even another cutting, and divisions and grafts count as cuttings. Its curator, limit, life and crosses are its own, and so is whether it's unused.
 - A cutting says "Cutting of" and its source where other plants show their parents. In a family tree it stands for its original, so that plant's parents come next.
+- A founder's carriers, and the plants to begin a cross with, come 25 to a page unless another size is chosen, with their total and a search by name that covers every page. The carriers with most of the founder come first, and otherwise plants are in the order they were recorded.
 - A plant's page lists the cuttings and the offspring that were recorded as its own, and not those of its cuttings.
 - A new plant's limit is 0 until someone sets it, and a limit is at most 999.
 - A plant can only be deleted if it has no offspring and no cuttings, and has never been in a proposal.

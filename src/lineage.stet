@@ -1,4 +1,5 @@
 // One plant's place in the pedigree.
+import fields
 import server/backend { User }
 import ./garden { Garden, Named, Share }
 import ./genetics/kinship { Kinships }
@@ -33,6 +34,8 @@ pub data Forebear {
 
 // A living plant, and how much of it comes from the founder that's being shown.
 pub data Carrier { plant: Named, shares: List<Share>, percent: F64 }
+
+pub Carrier is fields.Fields
 
 // The tree goes back to the great-grandparents.
 const last_slot = 15

@@ -58,8 +58,12 @@ test "the plants to begin a cross with come a page at a time, and can be searche
     tab = trio.ann.client.open_tab("/crosses/new")
     names = css(".choice strong")
     expect tab.count(names) == 25
-    expect tab.is_visible("You have 62 plants. Begin with one of them.")
+    expect tab.is_visible("You have 62 plants to choose from.")
     expect on_every_page(tab, names) == [Text("A"), "B"] + seedlings
+    search(tab, "s01")
+    expect tab.texts(names) == ["S01"]
+    search(tab, "ann")
+    expect tab.is_visible("None of them has that name.") and tab.count(names) == 0
 
     tab.reload()
     search(tab, "S60")

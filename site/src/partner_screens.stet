@@ -3,6 +3,7 @@ import extra/data_table { DataTable, column }
 import ../../src/matchmaking { Partner }
 import ../../src/plants { PlantRow }
 import ./layout { Shell }
+import ./paged_plants { PagedPlants }
 import ./pairs { Gain, KinNote }
 import ./proposal_dialog { ProposalDialog }
 import ./shares { ShareList, Strip }
@@ -10,21 +11,28 @@ import ./shares { ShareList, Strip }
 view ChoosePlantScreen() at "/crosses/new" in Shell {
   live all_plants = await Server.plants.list()
   live mine = @all_plants.filter(plant => plant.is_mine and plant.is_living)
+  live table = data_table.table(@mine, plant => "{plant.id}", [column("name", "Plant")])
 
   <title>"Propose a cross"</title>
   <hgroup><h1>"Propose a cross"</h1><p>"Begin with one of your plants."</p></hgroup>
   if @mine.is_empty() {
     <p class="empty">"You don't look after any living plants. A geneticist can give you some."</p>
+    return
   }
-  <div class="choices">
-    for plant in @mine {
-      <a class="card stack choice" href="/crosses/new/{plant.id}" aria-label="Cross {plant.name}">
-        <strong>{plant.name}</strong>
-        <Strip shares={plant.shares}/>
-        <small class="muted">{plant.obstacle else room_left(plant)}</small>
-      </a>
-    }
-  </div>
+  <p class="muted">"You have {@mine.size.with_noun("plant", "plants")} to choose from."</p>
+  <PagedPlants table={@table}>
+    <div class="choices">
+      for row in @table.page key row.id {
+        plant = row.record
+
+        <a class="card stack choice" href="/crosses/new/{plant.id}" aria-label="Cross {plant.name}">
+          <strong>{plant.name}</strong>
+          <Strip shares={plant.shares}/>
+          <small class="muted">{plant.obstacle else room_left(plant)}</small>
+        </a>
+      }
+    </div>
+  </PagedPlants>
 }
 
 fn room_left(plant: PlantRow) -> Text {

@@ -1,11 +1,13 @@
 // One plant: where it came from, and what has come from it.
 import calls
+import extra/data_table { column }
 import widgets/dialog
 import ../../src/lineage { Carrier, Lineage }
 import ../../src/plants { PlantRow }
 import ./family_tree { FamilyTree }
 import ./layout { Shell }
 import ./limit_form { LimitForm }
+import ./paged_plants { PagedPlants }
 import ./shares { ShareList, Strip, inbreeding, percent }
 import ./wild_site { WildSite }
 
@@ -116,18 +118,30 @@ view Ancestors(shown: Lineage) {
   </small>
 }
 
-view Carriers(carriers: [Carrier]) {
+view Carriers(carriers: List<Carrier>) {
+  live table = data_table.table(carriers, it => "{it.plant.id}", [column("plant.name", "Plant")])
+
   <h2>"Living plants that carry this founder"</h2>
-  if carriers.is_empty() { <p class="empty">"No living plant carries this founder."</p> }
-  <ul class="list carriers">
-    for carrier in carriers key carrier.plant.id {
-      <li>
-        <div><a href="/plants/{carrier.plant.id}">{carrier.plant.name}</a></div>
-        <Strip shares={carrier.shares}/>
-        <span class="number" style.width="3.5rem">{percent(carrier.percent)}</span>
-      </li>
-    }
-  </ul>
+  if carriers.is_empty() {
+    <p class="empty">"No living plant carries this founder."</p>
+    return
+  }
+  <p class="muted">
+    "{carriers.size.with_noun("living plant carries", "living plants carry")} this founder."
+  </p>
+  <PagedPlants table={@table}>
+    <ul class="list carriers">
+      for row in @table.page key row.id {
+        carrier = row.record
+
+        <li>
+          <div><a href="/plants/{carrier.plant.id}">{carrier.plant.name}</a></div>
+          <Strip shares={carrier.shares}/>
+          <span class="number" style.width="3.5rem">{percent(carrier.percent)}</span>
+        </li>
+      }
+    </ul>
+  </PagedPlants>
 }
 
 view PlantList(plants: [PlantRow], ...ul) {
