@@ -3,8 +3,8 @@
 ## Open questions
 Each says what the app does today.
 
-- **Should changing the inbreeding level end agreements?** It does, for the proposals that it flags, just as a changed depth does. Their curators agreed to a pair that had no flag, so they're asked again. Planned crosses stay in the plan.
-- **Should an agreement end if a correction makes a "High inbreeding" pair more inbred still?** It doesn't. The figure isn't part of any flag, so the flag hasn't changed.
+- **Should "Enable" ask first, for a disabled geneticist?** It doesn't, since it gives nobody a new role. But it appears just where "Disable" was, so a second press lets that geneticist back in. Nor does "Invite" ask, whose form already has the name, the address and the role.
+- **Should a plant's own offspring and cuttings come a page at a time too?** They're listed whole, beside a founder's carriers. That's only slow for a plant with hundreds of offspring.
 
 ## Rules that always hold
 
@@ -64,16 +64,19 @@ Each says what the app does today.
 
 ### People
 - "Make geneticist" asks first. It gives the person's name and address, and says that they'll see the wild sites and can disable other geneticists. "Let in" takes one press.
+- Two people may share a name.
+- An invitation still works after its sender is disabled or demoted.
+- Deleting an invitation leaves that person's plants with "Someone who has left", until a geneticist gives them out again. Inviting the same address doesn't give them back.
 
 ### Crosses
 - Proposing a cross is agreeing to it, so one between a curator's own plants is planned at once.
-- "Agree" asks first, showing the pair, its inbreeding and any flag. The question stays about that proposal, and cancelling changes nothing. If the proposal is called off, lapses, loses its room or stops waiting for that curator, the question says so and can't be agreed to. So it does if its flag changes, even if the page then sees it change back.
+- "Agree" asks first, showing the pair, its inbreeding and any flag. The question stays about that proposal, and cancelling changes nothing. If the proposal is called off, lapses, loses its room or stops waiting for that curator, the question says so, and can't be agreed to. A changed flag does the same, and once the question has shown that, changing it back doesn't revive it.
 - A plant can't be crossed with itself in the plan.
 - A planned cross takes one place on each of its two plants, so giving pollen counts against a limit.
 - A proposal doesn't hold a place. It's refused if either plant is already full, and waits if one fills up later.
 - A seed parent and a pollen parent have one cross a season, unless it's called off. The reverse cross is a different one.
 - When an agreement ends, the proposal stays, and waits for whoever has yet to agree, its proposer included. A planned cross stays in the plan.
-- Losing a flag, or renaming a plant, ends no agreement. Getting a lost flag back does.
+- Losing a flag, a worse figure under the same flag, or renaming a plant ends no agreement. Getting a lost flag back does.
 - Upgrading ends no agreement. Earlier versions didn't record when a flag changed, or that a curator or a plant had been away and come back, so an agreement still stands if that was all over before the upgrade.
 - If those who agreed to a planned cross aren't its plants' curators today, it says "Agreed by" and their names wherever it's listed with its curators. It doesn't if its two curators have only swapped plants. The download's last column names them for every cross. The seed parent's side comes first, and a person is named once.
 - A pair is flagged if a parent or a grandparent of one plant is also one of the other's, unless the geneticist chooses another depth. A plant and its own parent or grandparent are flagged too. A flag warns, and doesn't forbid.

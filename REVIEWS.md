@@ -1,5 +1,7 @@
 # Reviews
 
+Nothing below is still open. The bug is fixed, and so are 2, 7, 8 and 11. The owner chose to keep the rest as they are, which NOTES.md and README.md record.
+
 ## 2027-01-08, after "High inbreeding" was added (6b8c650)
 
 ### What was tried
