@@ -10,7 +10,7 @@ import ./main { play }
 import ./people { invited }
 import ./plants
 import ./studbook
-import ./test_garden { agreement, bred, cutting, founder, proposal_seeing, withdrawal }
+import ./test_calls { agreement, bred, cutting, founder, proposal_seeing, withdrawal }
 
 // This finds each export by itself. The curators share one studbook and one plan, so it mostly
 // shows that visitors, newcomers and leavers are kept out, and that curators can't act as

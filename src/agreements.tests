@@ -13,9 +13,8 @@ import ./records { Closeness, InbreedingLevel }
 import ./roles { Role }
 import ./seasons { Choices }
 import ./state { database, store_options }
-import ./test_garden {
-  Team, ada, agreement, bea, bred, cai, dov, founder, p1, p2, planted, proposal, proposal_seeing, q,
-}
+import ./team { Team, ada, bea, cai, dov, p1, p2, planted, proposal, q }
+import ./test_calls { agreement, bred, founder, proposal_seeing }
 
 with scenarios
 

@@ -20,10 +20,8 @@ import ./plants
 import ./records { Closeness, InbreedingLevel, PlantId }
 import ./seasons { Choices }
 import ./studbook { Entry }
-import ./test_garden {
-  Team, ada, agreement, bea, bred, cai, cutting, dov, founder, p1, p2, planted, proposal_seeing, q,
-  withdrawal,
-}
+import ./team { Team, ada, bea, cai, dov, p1, p2, planted, q }
+import ./test_calls { agreement, bred, cutting, founder, proposal_seeing, withdrawal }
 import ./unused { compare_unused }
 
 with scenarios

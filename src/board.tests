@@ -6,8 +6,9 @@ import ./main { play }
 import ./people { id_of, invited }
 import ./plants
 import ./records { PlantId }
-import ./test_garden { Team, ada, agreement, bea, cai, dov, p1, p2, planted, proposal, withdrawal }
-import ./three_founders { three_founders }
+import ./team { Team, ada, bea, cai, dov, p1, p2, planted, proposal }
+import ./test_calls { agreement, withdrawal }
+import ./test_garden { three_founders }
 
 with scenarios
 
@@ -36,15 +37,15 @@ test "a proposal reaches the other curator's screen, flagged, and they agree" wi
 
 test "a flag lists three ancestors with a comma" with test_tabs {
   play(() => {
-    trio = three_founders()
-    trio.add("P", "A × B", trio.ann)
-    trio.add("Q", "A × B", trio.ann)
-    trio.add("R", "A × C", trio.ann)
-    trio.add("S", "A × C", trio.ann)
-    trio.add("T", "P × R", trio.ann)
-    trio.add("U", "Q × S", trio.bo)
-    trio.propose(trio.ann, "T", "U")
-    expect trio.bo.client.open_tab("/crosses").texts(css(".kin"))
+    garden = three_founders()
+    garden.add("P", "A × B", garden.ann)
+    garden.add("Q", "A × B", garden.ann)
+    garden.add("R", "A × C", garden.ann)
+    garden.add("S", "A × C", garden.ann)
+    garden.add("T", "P × R", garden.ann)
+    garden.add("U", "Q × S", garden.bo)
+    _ = garden.propose(garden.ann, "T", "U")
+    expect garden.bo.open_tab("/crosses").texts(css(".kin"))
       == ["Close relatives through A, B and C, 18.8% inbreeding"]
   })
 }

@@ -8,9 +8,8 @@ import ./main { play }
 import ./people { invited }
 import ./plants
 import ./studbook
-import ./test_garden {
-  ada, agreement, bea, bred, cai, dov, founder, p1, p2, planted, proposal, withdrawal,
-}
+import ./team { ada, bea, cai, dov, p1, p2, planted, proposal }
+import ./test_calls { agreement, bred, founder, withdrawal }
 
 with scenarios
 

@@ -6,29 +6,29 @@ import ./account { signed_in }
 import ./main { play }
 import ./records { InbreedingLevel, PlantId, PlantName }
 import ./seasons { Choices }
-import ./three_founders { Trio, three_founders }
 import ./plants
 import ./matchmaking
+import ./test_garden { TestGarden, three_founders }
 
 with scenarios
 
 // Ann has A, and Bo has the rest. At a depth of 2, neither U nor W is close to A.
-fn inbred_line() -> Trio {
-  trio = three_founders()
-  trio.give("C", trio.bo)
-  trio.add("D", "founder", trio.bo)
-  trio.add("P", "A × B", trio.bo)
-  trio.add("Q", "A × B", trio.bo)
-  trio.add("T", "P × Q", trio.bo)
-  trio.add("U", "T × C", trio.bo)
-  trio.add("R", "P × C", trio.bo)
-  trio.add("W", "R × D", trio.bo)
-  trio
+fn inbred_line() -> TestGarden {
+  garden = three_founders()
+  garden.give("C", garden.bo)
+  garden.add("D", "founder", garden.bo)
+  garden.add("P", "A × B", garden.bo)
+  garden.add("Q", "A × B", garden.bo)
+  garden.add("T", "P × Q", garden.bo)
+  garden.add("U", "T × C", garden.bo)
+  garden.add("R", "P × C", garden.bo)
+  garden.add("W", "R × D", garden.bo)
+  garden
 }
 
 // The flag's relation and ancestors, and the inbreeding.
-fn flag_of(trio: Trio, seed: Str, pollen: Str) -> (Text, Text, F64) {
-  kin = trio.kin(if seed == "A" { trio.ann } else { trio.bo }, seed, pollen)
+fn flag_of(garden: TestGarden, seed: Str, pollen: Str) -> (Text, Text, F64) {
+  kin = garden.kin(if seed == "A" { garden.ann } else { garden.bo }, seed, pollen)
   (kin.warning?.relation else "", kin.warning?.ancestors else "", kin.inbreeding_percent)
 }
 
@@ -36,8 +36,8 @@ const high = "High inbreeding"
 
 test "a pair is flagged at or above the level, which begins at Off" {
   play(() => {
-    trio = inbred_line()
-    expect trio.ann.client.send(Server.seasons.settings()).inbreeding_level is :off
+    garden = inbred_line()
+    expect garden.ann.send(Server.seasons.settings()).inbreeding_level is :off
     for (level, with_u, with_w) in [
       (InbreedingLevel.off, "", ""),
       (InbreedingLevel.one_in_8, high, ""),
@@ -45,57 +45,57 @@ test "a pair is flagged at or above the level, which begins at Off" {
       (InbreedingLevel.one_in_32, high, high),
       (InbreedingLevel.one_in_4, "", ""),
     ] {
-      trio.set_level(level)
-      expect flag_of(trio, "A", "U") == (with_u, "", 12.5)
-      expect flag_of(trio, "U", "A") == (with_u, "", 12.5)
-      expect flag_of(trio, "A", "W") == (with_w, "", 6.25)
-      expect flag_of(trio, "C", "D") == ("", "", 0.0)
+      garden.set_level(level)
+      expect flag_of(garden, "A", "U") == (with_u, "", 12.5)
+      expect flag_of(garden, "U", "A") == (with_u, "", 12.5)
+      expect flag_of(garden, "A", "W") == (with_w, "", 6.25)
+      expect flag_of(garden, "C", "D") == ("", "", 0.0)
     }
   })
 }
 
 test "a pair that the depth flags keeps that flag alone" {
   play(() => {
-    trio = inbred_line()
-    trio.set_level(:one_in_16)
-    expect flag_of(trio, "P", "Q") == ("Full siblings", "A and B", 25.0)
-    expect flag_of(trio, "A", "R") == ("Ancestor and descendant", "A", 12.5)
-    trio.set_depth(1)
-    expect flag_of(trio, "P", "Q") == ("Full siblings", "A and B", 25.0)
-    expect flag_of(trio, "A", "R") == (high, "", 12.5)
+    garden = inbred_line()
+    garden.set_level(:one_in_16)
+    expect flag_of(garden, "P", "Q") == ("Full siblings", "A and B", 25.0)
+    expect flag_of(garden, "A", "R") == ("Ancestor and descendant", "A", 12.5)
+    garden.set_depth(1)
+    expect flag_of(garden, "P", "Q") == ("Full siblings", "A and B", 25.0)
+    expect flag_of(garden, "A", "R") == (high, "", 12.5)
   })
 }
 
 test "the level goes by a cutting's original, and by what's known of a pair" {
   play(() => {
-    trio = inbred_line()
-    trio.set_level(:one_in_8)
-    trio.add("V", "T × unknown", trio.bo)
-    trio.add("A1", "cutting of A", trio.bo)
-    trio.add("U1", "cutting of U", trio.bo)
-    expect flag_of(trio, "A", "V") == (high, "", 12.5)
-    expect trio.kin(trio.ann, "A", "V").has_unknown_ancestry
-    expect flag_of(trio, "A1", "U1") == (high, "", 12.5)
-    expect flag_of(trio, "A", "A1") == ("Same clone", "A", 50.0)
+    garden = inbred_line()
+    garden.set_level(:one_in_8)
+    garden.add("V", "T × unknown", garden.bo)
+    garden.add("A1", "cutting of A", garden.bo)
+    garden.add("U1", "cutting of U", garden.bo)
+    expect flag_of(garden, "A", "V") == (high, "", 12.5)
+    expect garden.kin(garden.ann, "A", "V").has_unknown_ancestry
+    expect flag_of(garden, "A1", "U1") == (high, "", 12.5)
+    expect flag_of(garden, "A", "A1") == ("Same clone", "A", 50.0)
   })
 }
 
 // A × Z is then 255/2048 inbred, which is shown as 12.5%.
-fn add_backcrosses(trio: Trio) {
-  trio.add("X1", "A × B", trio.bo)
-  for n in 2..=8 { trio.add(PlantName("X{n}"), "X{n - 1} × A", trio.bo) }
-  trio.add("Y", "X8 × C", trio.bo)
-  trio.add("Z", "Y × D", trio.bo)
+fn add_backcrosses(garden: TestGarden) {
+  garden.add("X1", "A × B", garden.bo)
+  for n in 2..=8 { garden.add(PlantName("X{n}"), "X{n - 1} × A", garden.bo) }
+  garden.add("Y", "X8 × C", garden.bo)
+  garden.add("Z", "Y × D", garden.bo)
 }
 
 test "the figure is compared before it's rounded" {
   play(() => {
-    trio = inbred_line()
-    add_backcrosses(trio)
-    trio.set_level(:one_in_8)
-    expect flag_of(trio, "A", "Z") == ("", "", 100.0 * 255.0 / 2048.0)
-    trio.set_level(:one_in_16)
-    expect flag_of(trio, "A", "Z") == (high, "", 100.0 * 255.0 / 2048.0)
+    garden = inbred_line()
+    add_backcrosses(garden)
+    garden.set_level(:one_in_8)
+    expect flag_of(garden, "A", "Z") == ("", "", 100.0 * 255.0 / 2048.0)
+    garden.set_level(:one_in_16)
+    expect flag_of(garden, "A", "Z") == (high, "", 100.0 * 255.0 / 2048.0)
   })
 }
 
@@ -107,8 +107,8 @@ fn request_for(level: Str) -> Text {
 
 test "only a geneticist sets the level, to one that's offered, and it outlasts a season" {
   play(() => {
-    trio = inbred_line()
-    (geneticist, ann) = (trio.geneticist, trio.ann.client)
+    garden = inbred_line()
+    (geneticist, ann) = (garden.geneticist, garden.ann)
     seen = ann.send(Server.seasons.settings())
     change = Edit.of(seen, Choices { ..seen, inbreeding_level: :one_in_16 })
     expect ann.send(Server.seasons.change_settings(change)) fails e and e.kind is :forbidden
@@ -123,7 +123,7 @@ test "only a geneticist sets the level, to one that's offered, and it outlasts a
     kill()
     start([])
     expect ann.send(Server.seasons.settings()).inbreeding_level is :one_in_16
-    expect flag_of(trio, "A", "W") == (high, "", 6.25)
+    expect flag_of(garden, "A", "W") == (high, "", 6.25)
   })
 }
 
@@ -166,14 +166,13 @@ fn partners_shown(client: TestClient, id: PlantId) -> List<Text> {
 
 test "the flag is followed by just the figure" with test_tabs {
   play(() => {
-    trio = inbred_line()
-    trio.add("V", "T × unknown", trio.bo)
-    add_backcrosses(trio)
-    expect partners_shown(trio.ann.client, trio.id("A"))
-      .has("U: No close ancestor, 12.5% inbreeding")
+    garden = inbred_line()
+    garden.add("V", "T × unknown", garden.bo)
+    add_backcrosses(garden)
+    expect partners_shown(garden.ann, garden.id("A")).has("U: No close ancestor, 12.5% inbreeding")
 
-    trio.set_level(:one_in_8)
-    shown = partners_shown(trio.ann.client, trio.id("A"))
+    garden.set_level(:one_in_8)
+    shown = partners_shown(garden.ann, garden.id("A"))
     expect shown.has("U: High inbreeding 12.5% inbreeding")
     expect shown.has("V: High inbreeding at least 12.5% inbreeding")
     expect shown.has("Z: No close ancestor, 12.5% inbreeding")
@@ -184,15 +183,15 @@ test "the flag is followed by just the figure" with test_tabs {
 test "the flag follows a cross from its proposal to the download, and forbids nothing"
     with test_tabs {
   play(() => {
-    trio = inbred_line()
-    trio.set_level(:one_in_8)
+    garden = inbred_line()
+    garden.set_level(:one_in_8)
     note = "High inbreeding 12.5% inbreeding"
-    ann = trio.ann.client.open_tab("/crosses/new/{trio.id("A")}")
+    ann = garden.ann.open_tab("/crosses/new/{garden.id("A")}")
     ann.click("Try U")
     expect ann.texts(css("dialog .kin")) == [note]
     ann.click("Propose to bo")
 
-    bo = trio.bo.client.open_tab("/crosses")
+    bo = garden.bo.open_tab("/crosses")
     expect bo.texts(css(".proposal .kin")) == [note]
     bo.click("Agree to A × U")
     expect bo.texts(css("dialog .kin")) == [note]
@@ -207,7 +206,7 @@ test "the flag follows a cross from its proposal to the download, and forbids no
     expect bo.is_visible("Planned pairs with a close ancestor in common or high inbreeding")
     expect bo.texts(css(".flagged .pair")) == ["A × U"] and bo.texts(css(".flagged .kin")) == [note]
 
-    trio.set_level(:off)
+    garden.set_level(:off)
     bo.reload()
     expect bo.texts(css(".stats dt + dd")).last() == "0" and bo.count(css(".flagged")) == 0
     bo.click("Crosses")

@@ -3,12 +3,11 @@ import sim
 import test_tabs
 import server/scenarios { TestClient }
 import ./account { UserName, signed_in }
-import ./four_founders { four_founders }
 import ./main { play }
 import ./plants
 import ./studbook
-import ./test_garden { planted }
-import ./three_founders { three_founders }
+import ./team { planted }
+import ./test_garden { four_founders, three_founders }
 
 with scenarios
 
@@ -41,26 +40,26 @@ test "a no-break space after the heading “living” doesn't bring a dead plant
 
 test "a cutting isn't taken for a founder because of the spaces in a heading" {
   play(() => {
-    trio = four_founders()
+    garden = four_founders()
     headings = each(
       "seed parent,pollen parent,\"cutting\nof\"",
       "seed parent,pollen parent,cutting\u{a0}of",
       "seed parent,pollen parent,cutting  of",
       "\"seed\nparent\",pollen parent,cutting of",
     )
-    expect trio.geneticist.send(Server.importing.add_sheet("name,{headings},limit\nA1,,,A,2")) == 1
-    expect trio.plant("A1").parentage == "Cutting of A" and trio.chart().bars.size == 4
-    kin = trio.kin(trio.ann, "A", "A1")
+    expect garden.import_sheet("name,{headings},limit\nA1,,,A,2") == 1
+    expect garden.plant("A1").parentage == "Cutting of A" and garden.chart().bars.size == 4
+    kin = garden.kin(garden.ann, "A", "A1")
     expect kin.warning?.relation == "Same clone" and kin.inbreeding_percent == 50.0
   })
 }
 
 test "two headings that differ only in their spaces are refused, as two of one name are" {
   play(() => {
-    trio = four_founders()
+    garden = four_founders()
     second = each("cutting of", "\"cutting\nof\"")
     sheet = "name,seed parent,pollen parent,cutting of,{second}\nA1,,,A,B"
-    expect trio.geneticist.send(Server.importing.add_sheet(sheet)) fails e
+    expect garden.import_sheet(sheet) fails e
       and e.message == "That can't be read as a table: two columns have the same name, on line 1."
   })
 }
@@ -121,20 +120,19 @@ fn ditto_refusal(line: Int) -> Text {
 
 test "ditto marks don't swallow the plant between them" {
   play(() => {
-    trio = four_founders()
+    garden = four_founders()
     for separator in [",", "\t"] {
       for heading in ["place", "note", "bed"] {
         for (last_heading, last_cell) in [("", ""), (",limit", ",1")] {
           rows = ["F1,,,Bed 1", "F2,,,\"", "F3,,,\"", "F4,,,Bed 2"].map(row => "{row}{last_cell}")
           sheet = "name,seed parent,pollen parent,{heading}{last_heading}\n{rows.join("\n")}"
-          expect trio.geneticist.send(
-            Server.importing.add_sheet(sheet.replace(",", separator))
-          ) fails e and e.message == ditto_refusal(3)
+          expect garden.import_sheet(sheet.replace(",", separator)) fails e
+            and e.message == ditto_refusal(3)
         }
       }
     }
 
-    expect trio.geneticist.send(Server.plants.list()).size == 4
+    expect garden.geneticist.send(Server.plants.list()).size == 4
   })
 }
 
@@ -211,16 +209,16 @@ const name_refusal = "On line 2, the name has a line break in it. Nothing was im
 
 test "a note may have a line break, but a name may not" {
   play(() => {
-    trio = four_founders()
+    garden = four_founders()
     headings = "name,seed parent,pollen parent,note\n"
-    expect trio.geneticist.send(Server.importing.add_sheet(headings + "\"Two\nlines\",,,")) fails e
-      and e.message == name_refusal
+    expect garden.import_sheet(headings + "\"Two\nlines\",,,") fails e and e.message == name_refusal
     for row in ["N,,,\"Tall.\nFlowers late.\"", "M,,,\"\""] {
-      expect trio.geneticist.send(Server.importing.add_sheet(headings + row)) == 1
+      expect garden.import_sheet(headings + row) == 1
     }
 
-    expect ["N", "M"].map(name => trio.geneticist.send(Server.studbook.entry(trio.id(name))).note)
-      == ["Tall.\nFlowers late.", ""]
+    expect ["N", "M"].map(
+      name => garden.geneticist.send(Server.studbook.entry(garden.id(name))).note
+    ) == ["Tall.\nFlowers late.", ""]
   })
 }
 
@@ -236,17 +234,18 @@ test "a name may have any space in it but a line break" {
 
 test "a plant that was saved with a line break in its name is still usable" with test_tabs {
   play(() => {
-    trio = three_founders()
-    trio.add("Two\nlines", "founder", trio.ann)
+    garden = three_founders()
+    garden.add("Two\nlines", "founder", garden.ann)
     sheet = with_headings(["O,\"Two\nlines\",A,"])
-    expect trio.geneticist.send(Server.importing.add_sheet(sheet)) == 1
-    trio.propose(trio.ann, "Two\nlines", "A")
-    id = trio.id("Two\nlines")
-    tab = trio.geneticist.open_tab("/plants/{id}/edit")
+    expect garden.import_sheet(sheet) == 1
+    _ = garden.propose(garden.ann, "Two\nlines", "A")
+    id = garden.id("Two\nlines")
+    tab = garden.geneticist.open_tab("/plants/{id}/edit")
     tab.type("Place in the garden", "Bed 1")
     tab.click("Save")
-    expect trio.geneticist.send(Server.plants.one(id)).place == "Bed 1"
-    expect trio.plant("O").parentage == "Two\nlines × A" and trio.last_cross().status is :planned
+    expect garden.geneticist.send(Server.plants.one(id)).place == "Bed 1"
+    expect garden.plant("O").parentage == "Two\nlines × A"
+      and garden.last_cross().status is :planned
   })
 }
 
@@ -283,26 +282,26 @@ fn with_headings(rows: [Text]) -> Text {
 
 test "a cutting may come before its source, and a parent may be unknown" {
   play(() => {
-    trio = three_founders()
+    garden = three_founders()
     sheet = with_headings(["O1,,,O", "O,A,UNKNOWN,"])
-    expect trio.geneticist.send(Server.importing.add_sheet(sheet)) == 2
+    expect garden.import_sheet(sheet) == 2
     for name in ["O1", "O"] {
-      shares = trio.plant(name).shares.map(it => (it.founder?.id, it.percent))
-      expect shares == [(trio.id("A"), 50.0), (none, 50.0)]
+      shares = garden.plant(name).shares.map(it => (it.founder?.id, it.percent))
+      expect shares == [(garden.id("A"), 50.0), (none, 50.0)]
     }
 
-    expect trio.plant("O1").parentage == "Cutting of O" and trio.chart().bars.size == 3
+    expect garden.plant("O1").parentage == "Cutting of O" and garden.chart().bars.size == 3
   })
 }
 
 test "“unknown” means the plant that has that name, in the studbook or later in the sheet" {
   play(() => {
-    trio = three_founders()
+    garden = three_founders()
     for rows in [["O,A,unknown,", "Unknown,,,"], ["N,UNKNOWN,C,", "U1,,,unknown"]] {
-      _ = trio.geneticist.send(Server.importing.add_sheet(with_headings(rows.map(it => Text(it)))))
+      _ = garden.import_sheet(with_headings(rows.map(it => Text(it))))
     }
 
-    expect ["O", "N", "U1"].map(name => copy trio.plant(name).parentage)
+    expect ["O", "N", "U1"].map(name => copy garden.plant(name).parentage)
       == ["A × Unknown", "Unknown × C", "Cutting of Unknown"]
   })
 }
@@ -321,19 +320,19 @@ const bad_origins: List<(Text, Text)> = [
 
 test "an origin that can't be is refused with the line of a plant that's at fault" {
   play(() => {
-    trio = three_founders()
+    garden = three_founders()
 
     // G41 is on line 4, after a cutting and an offspring of its own.
     var deep: List<Text> = ["Cut,,,G41", "G42,G41,A,", "G41,G40,A,", "G0,,,A"]
     for n in 1..=40 { deep.push("G{n},G{n - 1},unknown,") }
     too_deep = (deep.join("\n"), Text("On line 4, G41 would be more than 40 generations deep."))
     for (rows, reason) in bad_origins + [too_deep] {
-      expect trio.geneticist.send(Server.importing.add_sheet(with_headings([copy rows]))) fails e
+      expect garden.import_sheet(with_headings([copy rows])) fails e
         and e.message == "{reason} Nothing was imported."
     }
 
-    expect trio.geneticist.send(Server.plants.list()).size == 3
-    expect trio.geneticist.send(Server.importing.add_sheet(with_headings(deep[3..]))) == 41
+    expect garden.geneticist.send(Server.plants.list()).size == 3
+    expect garden.import_sheet(with_headings(deep[3..])) == 41
   })
 }
 

@@ -2,7 +2,8 @@ import test_tabs { css }
 import server/scenarios
 import ./main { play }
 import ./studbook
-import ./test_garden { ada, bred, p2, planted, q }
+import ./team { ada, p2, planted, q }
+import ./test_calls { bred }
 
 with scenarios
 

@@ -1,19 +1,17 @@
 // A screen's lists of plants come a page at a time, so that it opens as fast in a large garden.
 import test_tabs { BrowserTab, css }
 import server/scenarios { wait }
-import ./four_founders { four_founders }
-import ./importing
 import ./main { play }
-import ./three_founders { Trio }
+import ./test_garden { TestGarden, two_proposals }
 
 with scenarios
 
 // Gives Ann some seedlings, such as S01, and returns their names.
-fn sow(trio: Trio, prefix: Str, count: Int, seed: Str, pollen: Str) -> List<Text> {
+fn sow(garden: TestGarden, prefix: Str, count: Int, seed: Str, pollen: Str) -> List<Text> {
   names = List.filled_by(count, i => "{prefix}{(i + 1).zero_pad(2)}")
   rows = names.map(name => "{name},{seed},{pollen},ann,1")
   sheet = "name,seed parent,pollen parent,curator,limit\n{rows.join("\n")}"
-  _ = trio.geneticist.send(Server.importing.add_sheet(sheet))
+  _ = garden.import_sheet(sheet)
   names
 }
 
@@ -34,9 +32,9 @@ fn search(tab: BrowserTab, typed: Str) {
 
 test "a founder's carriers come a page at a time, and the search covers them all" with test_tabs {
   play(() => {
-    trio = four_founders()
-    seedlings = sow(trio, "S", 60, "B", "C")
-    tab = trio.ann.client.open_tab("/plants/{trio.id("B")}")
+    garden = two_proposals()
+    seedlings = sow(garden, "S", 60, "B", "C")
+    tab = garden.ann.open_tab("/plants/{garden.id("B")}")
     (names, percents) = (css(".carriers a"), css(".carriers .number"))
     expect tab.count(names) == 25
     expect tab.is_visible("61 living plants carry this founder.")
@@ -53,9 +51,9 @@ test "a founder's carriers come a page at a time, and the search covers them all
 
 test "the plants to begin a cross with come a page at a time, and can be searched" with test_tabs {
   play(() => {
-    trio = four_founders()
-    seedlings = sow(trio, "S", 60, "B", "C")
-    tab = trio.ann.client.open_tab("/crosses/new")
+    garden = two_proposals()
+    seedlings = sow(garden, "S", 60, "B", "C")
+    tab = garden.ann.open_tab("/crosses/new")
     names = css(".choice strong")
     expect tab.count(names) == 25
     expect tab.is_visible("You have 62 plants to choose from.")
@@ -83,11 +81,11 @@ fn elements_on(tab: BrowserTab, address: Str) -> Int {
 test "no screen draws something for each plant in the garden" with test_tabs {
   set_time_limit(5m)
   play(() => {
-    trio = four_founders()
-    trio.add("P", "B × C", trio.ann)
-    _ = sow(trio, "S", 60, "P", "P")
-    (b, last) = (trio.id("B"), trio.id("S60"))
-    (ann, geneticist) = (trio.ann.client.open_tab("/"), trio.geneticist.open_tab("/"))
+    garden = two_proposals()
+    garden.add("P", "B × C", garden.ann)
+    _ = sow(garden, "S", 60, "P", "P")
+    (b, last) = (garden.id("B"), garden.id("S60"))
+    (ann, geneticist) = (garden.ann.open_tab("/"), garden.geneticist.open_tab("/"))
     screens: List<(BrowserTab, Text)> = [
       (ann, "/"), (ann, "/crosses"), (ann, "/crosses/new"), (ann, "/crosses/new/{b}"),
       (ann, "/plants"), (ann, "/plants/{b}"), (ann, "/plants/{last}"), (ann, "/seasons"),
@@ -95,7 +93,7 @@ test "no screen draws something for each plant in the garden" with test_tabs {
     ]
 
     before = screens.map(((tab, address)) => elements_on(tab, address))
-    added = sow(trio, "T", 60, "P", "P").size
+    added = sow(garden, "T", 60, "P", "P").size
     var growing = List<Text>()
     for i, (tab, address) in screens {
       if elements_on(tab, address) - before[i] >= added { growing.push(address) }

@@ -4,7 +4,8 @@ import server/scenarios { wait }
 import ./board
 import ./main { play }
 import ./seasons { Choices }
-import ./test_garden { ada, bea, bred, cai, dov, p1, p2, planted, proposal, q }
+import ./team { ada, bea, cai, dov, p1, p2, planted, proposal, q }
+import ./test_calls { bred }
 
 with scenarios
 

@@ -6,7 +6,7 @@ import ./people
 import ./reset
 import ./roles { Role }
 import ./studbook
-import ./test_garden { founder }
+import ./test_calls { founder }
 import ./wild_sites
 
 // Returns someone whom the first geneticist has invited, and their account's id.

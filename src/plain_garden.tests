@@ -1,7 +1,7 @@
 // A slow, plain model of the garden, written from NOTES.md. It calls none of the server's code.
 import ./genetics/kinship { Flag, flag_by_paths }
 import ./records { Closeness, InbreedingLevel, Limit, Origin, PlantId }
-import ./test_garden { ada, bea, cai, p1, q }
+import ./team { ada, bea, cai, p1, q }
 
 pub type Person = ann | bo | geneticist
 pub type Progress = proposed | planned | pollinated | called_off

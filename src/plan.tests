@@ -1,9 +1,8 @@
 import test_tabs { css }
 import server/scenarios { becomes_true }
 import ./main { play }
-import ./test_garden {
-  Team, ada, agreement, bea, bred, cai, dov, p1, p2, planted, proposal, q, withdrawal,
-}
+import ./team { Team, ada, bea, cai, dov, p1, p2, planted, proposal, q }
+import ./test_calls { agreement, bred, withdrawal }
 
 with scenarios
 

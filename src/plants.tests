@@ -5,7 +5,7 @@ import ./board
 import ./crosses
 import ./main { play }
 import ./people { invited }
-import ./test_garden { ada, bea, cai, dov, p1, planted, proposal }
+import ./team { ada, bea, cai, dov, p1, planted, proposal }
 
 test "a new studbook is empty, and signing out clears every tab" with scenarios, test_tabs {
   play(() => {

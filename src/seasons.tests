@@ -4,7 +4,8 @@ import ./board
 import ./crosses
 import ./main { play }
 import ./plants
-import ./test_garden { ada, agreement, bea, cai, dov, p2, planted, proposal, q, withdrawal }
+import ./team { ada, bea, cai, dov, p2, planted, proposal, q }
+import ./test_calls { agreement, withdrawal }
 
 with scenarios
 

@@ -3,10 +3,10 @@
 import test_tabs { BrowserTab, css }
 import server/scenarios { TestClient }
 import ./account { joined, signed_in }
-import ./four_founders { four_founders, standings }
 import ./main { play }
 import ./people { id_of }
 import ./roles { Role }
+import ./test_garden { two_proposals }
 
 with scenarios
 
@@ -27,13 +27,13 @@ fn buttons_in(tab: BrowserTab, selector: Str) -> List<Text> {
 test "no one press, on any of a curator's screens, agrees to a cross" with test_tabs {
   set_time_limit(5m)
   play(() => {
-    trio = four_founders()
+    garden = two_proposals()
     address = each("/", "/crosses", "/crosses/new", "/crosses/new/3", "/plants", "/plants/3")
-    tab = trio.bo.client.open_tab(address)
+    tab = garden.bo.open_tab(address)
     for button in buttons_in(tab, "main") {
       tab.visit(address)
       tab.click(button)
-      expect standings(trio) == ["A × D: Waiting for bo", "B × C: Waiting for bo"]
+      expect garden.crosses() == ["A × D: Waiting for bo", "B × C: Waiting for bo"]
     }
   })
 }

@@ -2,7 +2,8 @@ import test_tabs { css }
 import server/scenarios
 import ./main { play }
 import ./people
-import ./test_garden { ada, bea, bred, cutting, dov, founder, p1, planted, q }
+import ./team { ada, bea, dov, p1, planted, q }
+import ./test_calls { bred, cutting, founder }
 
 with scenarios
 

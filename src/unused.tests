@@ -8,7 +8,8 @@ import ./main { play }
 import ./plain_garden { PlainCross, PlainGarden, PlainPlant, is_near, places_taken }
 import ./plan { lopsided }
 import ./plants
-import ./test_garden { cai, dov, p1, p2, planted, proposal, proposal_seeing, q }
+import ./team { cai, dov, p1, p2, planted, proposal, q }
+import ./test_calls { proposal_seeing }
 
 with scenarios
 

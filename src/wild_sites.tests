@@ -3,7 +3,7 @@ import server/scenarios { anonymous }
 import server/two_worlds
 import ./importing
 import ./main { play }
-import ./test_garden { ada, planted }
+import ./team { ada, planted }
 
 with scenarios
 
