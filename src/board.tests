@@ -1,22 +1,18 @@
 import calls { Edit, Seen }
 import test_tabs { css }
-import server/scenarios { becomes_true, wait }
+import server/scenarios { TestClient, becomes_true, wait }
 import ./account
 import ./main { play }
-import ./people { id_of, invited }
-import ./plants
-import ./records { PlantId }
-import ./team { Team, ada, bea, cai, dov, p1, p2, planted, proposal }
 import ./test_calls { agreement, withdrawal }
-import ./test_garden { three_founders }
+import ./test_garden { TestGarden, small_family, three_founders }
 
 with scenarios
 
 test "a proposal reaches the other curator's screen, flagged, and they agree" with test_tabs {
   play(() => {
-    team = planted()
-    (ann, bo) = (team.ann.open_tab("/crosses"), team.bo.open_tab("/crosses"))
-    _ = team.ann.send(proposal(p1, p2, "Both flower in May."))
+    garden = small_family()
+    (ann, bo) = (garden.ann.open_tab("/crosses"), garden.bo.open_tab("/crosses"))
+    _ = garden.propose(garden.ann, "P1", "P2", "Both flower in May.")
     expect becomes_true(
       15s,
       () => bo.is_visible("Waiting for you") and ann.is_visible("Waiting for bo"),
@@ -24,7 +20,7 @@ test "a proposal reaches the other curator's screen, flagged, and they agree" wi
     expect bo.is_visible("“Both flower in May.”") and not ann.is_visible("Agree to P1 × P2")
     expect bo.texts(css(".kin")) == ["Full siblings through Ada and Bea, 25% inbreeding"]
 
-    outsider = invited("cy").0.open_tab("/crosses")
+    outsider = garden.cy.open_tab("/crosses")
     expect outsider.is_visible("Waiting for bo") and outsider.count(css(".proposal button")) == 0
 
     bo.click("Agree to P1 × P2")
@@ -52,24 +48,24 @@ test "a flag lists three ancestors with a comma" with test_tabs {
 
 test "a curator declines a proposal, and the proposer reads why" with test_tabs {
   play(() => {
-    team = planted()
-    _ = team.ann.send(proposal(ada, dov))
-    bo = team.bo.open_tab("/crosses")
+    garden = small_family()
+    _ = garden.propose(garden.ann, "Ada", "Dov")
+    bo = garden.bo.open_tab("/crosses")
     expect bo.texts(css(".kin")) == ["Unrelated"]
     bo.click("Decline Ada × Dov")
     bo.type("Reason (optional)", "Dov flowers too late.")
     bo.click("Decline the cross")
-    expect team.ann.open_tab("/crosses").is_visible("Called off by bo: Dov flowers too late.")
-    expect not team.ann.send(proposal(ada, dov)).is_planned
+    expect garden.ann.open_tab("/crosses").is_visible("Called off by bo: Dov flowers too late.")
+    expect not garden.propose(garden.ann, "Ada", "Dov").is_planned
   })
 }
 
 test "of two curators who agree to a plant's last place, the second is told" with test_tabs {
   play(() => {
-    team = planted()
-    team.set_limit(ada, 1)
-    _ = (team.ann.send(proposal(ada, cai)), team.bo.send(proposal(dov, ada)))
-    (ann, bo) = (team.ann.open_tab("/crosses"), team.bo.open_tab("/crosses"))
+    garden = small_family()
+    garden.set_limit("Ada", 1)
+    _ = (garden.propose(garden.ann, "Ada", "Cai"), garden.propose(garden.bo, "Dov", "Ada"))
+    (ann, bo) = (garden.ann.open_tab("/crosses"), garden.bo.open_tab("/crosses"))
     ann.click("Agree to Dov × Ada")
     bo.click("Agree to Ada × Cai")
     ann.set_network(:late_request(2s))
@@ -85,30 +81,30 @@ test "of two curators who agree to a plant's last place, the second is told" wit
 
 test "an agreement is saved once, whatever the network does" with test_tabs {
   play(() => {
-    team = planted()
-    _ = team.ann.send(proposal(bea, cai))
-    bo = team.bo.open_tab("/crosses")
+    garden = small_family()
+    _ = garden.propose(garden.ann, "Bea", "Cai")
+    bo = garden.bo.open_tab("/crosses")
     bo.set_network(each(:lost_request(1), :lost_reply(1), :repeat(5s)))
     bo.click("Agree to Bea × Cai")
     bo.click("Agree to the cross")
     wait(45s)
     expect bo.texts(css("td .pair")) == ["Bea × Cai"]
-    expect team.planned_counts() == [0, 1, 1, 0, 0, 0, 0]
+    expect garden.planned_counts() == [0, 1, 1, 0, 0, 0, 0]
   })
 }
 
 test "a cross that has been ticked as pollinated can't be called off" with test_tabs {
   play(() => {
-    team = planted()
-    (terms, unagreed) = (team.plan(ada, cai), team.ann.send(proposal(ada, dov)))
-    bo = team.bo.open_tab("/crosses")
+    garden = small_family()
+    (terms, unagreed) = (garden.plan("Ada", "Cai"), garden.propose(garden.ann, "Ada", "Dov"))
+    bo = garden.bo.open_tab("/crosses")
     bo.click("Ada × Cai has been pollinated")
     expect not bo.is_visible("Call off Ada × Cai")
-    expect team.ann.send(withdrawal(terms)) fails e
+    expect garden.ann.send(withdrawal(terms)) fails e
       and e.message == "That cross has been pollinated, so it stays in the plan."
-    expect team.ann.send(Server.crosses.set_pollinated(unagreed.id, true)) fails e
+    expect garden.ann.send(Server.crosses.set_pollinated(unagreed.id, true)) fails e
       and e.message == "That cross hasn't been agreed yet."
-    expect invited("cy").0.send(Server.crosses.set_pollinated(terms.id, false)) fails e
+    expect garden.cy.send(Server.crosses.set_pollinated(terms.id, false)) fails e
       and e.kind is :forbidden
 
     bo.click("Ada × Cai has been pollinated")
@@ -120,31 +116,31 @@ test "a cross that has been ticked as pollinated can't be called off" with test_
 
 test "a cross keeps its proposer and its note, and names whoever recorded a death" with test_tabs {
   play(() => {
-    team = planted()
-    terms = team.ann.send(proposal(ada, cai, "In May"))
-    proposed_at = team.ann.send(Server.board.list())[0].proposed_at
+    garden = small_family()
+    terms = garden.propose(garden.ann, "Ada", "Cai", "In May")
+    proposed_at = garden.ann.send(Server.board.list())[0].proposed_at
     wait(1m)
-    team.bo.send(agreement(terms))
+    garden.bo.send(agreement(terms))
     for is_ticked in [true, false] {
-      team.bo.send(Server.crosses.set_pollinated(terms.id, is_ticked))
-      row = team.ann.send(Server.board.list())[0]
+      garden.bo.send(Server.crosses.set_pollinated(terms.id, is_ticked))
+      row = garden.ann.send(Server.board.list())[0]
       expect row.proposer == "ann" and row.note == "In May" and row.proposed_at == proposed_at
     }
 
-    team.geneticist.send(Server.plants.mark_dead(cai, Seen.of(1)))
-    expect team.ann.open_tab("/crosses").is_visible("Called off by Geneticist: Cai has died.")
+    garden.mark_dead("Cai")
+    expect garden.ann.open_tab("/crosses").is_visible("Called off by Geneticist: Cai has died.")
   })
 }
 
 test "the download has the planned crosses, and no proposals" with test_tabs {
   play(() => {
-    team = planted()
+    garden = small_family()
     _ = (
-      team.plan(p2, p1),
-      team.ann.send(proposal(ada, bea, "In May")),
-      team.ann.send(proposal(ada, dov)),
+      garden.plan("P2", "P1"),
+      garden.propose(garden.ann, "Ada", "Bea", "In May"),
+      garden.propose(garden.ann, "Ada", "Dov"),
     )
-    tab = team.bo.open_tab("/crosses")
+    tab = garden.bo.open_tab("/crosses")
     tab.click("Download")
     expect tab.downloads()[0].text().lines()[1..]
       == ["P2,P1,bo and ann,Full siblings,no,,bo and ann", "Ada,Bea,ann,,no,In May,ann"]
@@ -153,15 +149,14 @@ test "the download has the planned crosses, and no proposals" with test_tabs {
 
 test "a cross that a geneticist planned with borrowed plants says who agreed" with test_tabs {
   play(() => {
-    (team, (cy, cy_id)) = (planted(), invited("cy"))
-    for id in [p1, p2] { team.give(id, id_of(team.geneticist, "admin")) }
-    _ = team.geneticist.send(proposal(p1, p2))
-    for (id, curator_id) in [(p1, team.ann_id), (p2, team.bo_id), (dov, cy_id)] {
-      team.give(id, curator_id)
-    }
-
-    team.bo.send(agreement(cy.send(proposal(dov, p2))))
-    tab = team.ann.open_tab("/crosses")
+    garden = small_family()
+    for name in ["P1", "P2"] { garden.give(name, garden.geneticist) }
+    _ = garden.propose(garden.geneticist, "P1", "P2")
+    garden.give("P1", garden.ann)
+    garden.give("P2", garden.bo)
+    garden.give("Dov", garden.cy)
+    garden.bo.send(agreement(garden.propose(garden.cy, "Dov", "P2")))
+    tab = garden.ann.open_tab("/crosses")
     expect tab.is_visible("ann and bo") and tab.is_visible("cy and bo")
     expect tab.texts(css(".agreed-by")) == ["Agreed by Geneticist"]
     expect tab.has_text(css("tbody tr:first-child"), "Agreed by Geneticist")
@@ -176,28 +171,32 @@ test "a cross that a geneticist planned with borrowed plants says who agreed" wi
   })
 }
 
-fn shown_after_giving(team: Team, id: PlantId, curator_id: Str) -> List<Text> {
-  team.give(id, curator_id)
-  team.ann.open_tab("/crosses").texts(css(".agreed-by"))
+fn shown_after_giving(garden: TestGarden, name: Str, curator: TestClient) -> List<Text> {
+  garden.give(name, curator)
+  garden.ann.open_tab("/crosses").texts(css(".agreed-by"))
 }
 
 test "who agreed is shown just when they aren't the curators, whatever their names" with test_tabs {
   play(() => {
-    (team, (namesake, namesake_id)) = (planted(), invited("cy"))
-    _ = namesake.send(Server.account.rename(Edit.of("cy", "bo")))
-    _ = (team.plan(cai, ada), team.plan(bea, p1))
-    expect shown_after_giving(team, cai, namesake_id) == ["Agreed by bo and ann"]
-    expect shown_after_giving(team, cai, team.ann_id) == ["Agreed by bo and ann"]
-    expect shown_after_giving(team, ada, team.bo_id).is_empty()  // They've now swapped plants.
-    expect shown_after_giving(team, p1, team.bo_id) == ["Agreed by ann"]
+    garden = small_family()
+    _ = garden.cy.send(Server.account.rename(Edit.of("cy", "bo")))
+    _ = (garden.plan("Cai", "Ada"), garden.plan("Bea", "P1"))
+    expect shown_after_giving(garden, "Cai", garden.cy) == ["Agreed by bo and ann"]
+    expect shown_after_giving(garden, "Cai", garden.ann) == ["Agreed by bo and ann"]
+    expect shown_after_giving(garden, "Ada", garden.bo).is_empty()  // They've now swapped plants.
+    expect shown_after_giving(garden, "P1", garden.bo) == ["Agreed by ann"]
   })
 }
 
 test "a proposal says what it would do for the plan" with test_tabs {
   play(() => {
-    team = planted()
-    _ = (team.plan(p1, p2), team.ann.send(proposal(ada, dov)), team.ann.send(proposal(ada, p2)))
-    tab = team.bo.open_tab("/crosses")
+    garden = small_family()
+    _ = (
+      garden.plan("P1", "P2"),
+      garden.propose(garden.ann, "Ada", "Dov"),
+      garden.propose(garden.ann, "Ada", "P2"),
+    )
+    tab = garden.bo.open_tab("/crosses")
     expect tab.texts(css(".proposal .number")) == ["50%", "50%", "75%", "25%"]
     expect tab.texts(css(".gain")) == ["+0.67", "−0.12"]
   })
@@ -205,9 +204,9 @@ test "a proposal says what it would do for the plan" with test_tabs {
 
 test "a planned cross's founders can be read with only a keyboard" with test_tabs {
   play(() => {
-    team = planted()
-    _ = team.plan(p1, dov)
-    tab = team.bo.open_tab("/crosses")
+    garden = small_family()
+    _ = garden.plan("P1", "Dov")
+    tab = garden.bo.open_tab("/crosses")
     tab.press_in("Dov", "tab")
     wait(1s)
     expect tab.texts(css("[role=tooltip]")) == ["Dov 50%, Ada 25%, Bea 25%"]

@@ -6,23 +6,22 @@ import ./account { UserName, signed_in }
 import ./main { play }
 import ./plants
 import ./studbook
-import ./team { planted }
-import ./test_garden { four_founders, three_founders }
+import ./test_garden { four_founders, small_family, three_founders }
 
 with scenarios
 
 test "rows may come in any order, and may name plants that are already recorded" {
   play(() => {
-    team = planted()
+    garden = small_family()
     sheet = """
       Name;Seed_parent; Pollen parent;Curator;Living;Limit;Height
       R; eli ;Q;BO;;4;12
       ;;;;;;
       Eli;;;;No;;30
       """
-    expect team.ann.send(Server.importing.add_sheet(sheet)) fails e and e.kind is :forbidden
-    expect team.geneticist.send(Server.importing.add_sheet(sheet)) == 2
-    rows = team.bo.send(Server.plants.list())
+    expect garden.ann.send(Server.importing.add_sheet(sheet)) fails e and e.kind is :forbidden
+    expect garden.import_sheet(sheet) == 2
+    rows = garden.bo.send(Server.plants.list())
     (r, eli) = (rows[7], rows[8])
     expect r.parentage == "Eli × Q" and r.is_mine and r.is_living and r.limit == 4
     expect eli.parentage == "Founder" and eli.curator == "Geneticist" and not eli.is_living
@@ -254,7 +253,7 @@ const bad_rows: List<(Text, Text)> = [
   (",Ada,Bea,,,", "On line 3, the name needs 1 to 40 characters."),
   ("R,Ada,,,,", "On line 3, the pollen parent is missing."),
   ("R,Ada,Zed,,,", "On line 3, there's no plant called Zed."),
-  ("R,,,cy,,", "On line 3, there's no curator called cy."),
+  ("R,,,di,,", "On line 3, there's no curator called di."),
   ("R,,,,maybe,", "On line 3, “living” has to be yes or no."),
   ("R,,,,,-1", "On line 3, the limit has to be a number from 0 to 999."),
   ("R,R,Ada,,,", "On line 3, R would be its own ancestor."),
@@ -263,16 +262,15 @@ const bad_rows: List<(Text, Text)> = [
 
 test "one bad row is explained, and nothing is imported" {
   play(() => {
-    team = planted()
+    garden = small_family()
     for (row, reason) in bad_rows {
       sheet = "name,seed parent,pollen parent,curator,living,limit\nEli,,,,,\n{row}"
-      expect team.geneticist.send(Server.importing.add_sheet(sheet)) fails e
-        and e.message.starts_with(reason)
+      expect garden.import_sheet(sheet) fails e and e.message.starts_with(reason)
     }
 
-    expect team.geneticist.send(Server.importing.add_sheet("name,mother,father\nR,Ada,Bea")) fails e
+    expect garden.import_sheet("name,mother,father\nR,Ada,Bea") fails e
       and e.message == "The first line needs a heading called “seed parent”."
-    expect team.ann.send(Server.plants.list()).size == 7
+    expect garden.ann.send(Server.plants.list()).size == 7
   })
 }
 
@@ -338,26 +336,26 @@ test "an origin that can't be is refused with the line of a plant that's at faul
 
 test "a curator who takes an email address as their name doesn't get that person's plants" {
   play(() => {
-    team = planted()
-    _ = team.ann.send(Server.account.rename(Edit.of("ann", "cy@example.com")))
-    sheet = "name,seed parent,pollen parent,curator\nEli,,,cy@example.com"
-    expect team.geneticist.send(Server.importing.add_sheet(sheet)) fails e
-      and e.message.starts_with("On line 2, there's no curator called cy@example.com.")
+    garden = small_family()
+    _ = garden.ann.send(Server.account.rename(Edit.of("ann", "di@example.com")))
+    sheet = "name,seed parent,pollen parent,curator\nEli,,,di@example.com"
+    expect garden.import_sheet(sheet) fails e
+      and e.message.starts_with("On line 2, there's no curator called di@example.com.")
   })
 }
 
 test "an email address only ever means its owner, whatever people call themselves" {
   play(() => {
-    team = planted()
-    names: List<UserName> = ["ann", "bo", "ann@example.com", "BO@example.com", "cy@example.com"]
-    _ = team.ann.send(Server.account.rename(Edit.of("ann", names[each(0..5)])))
-    _ = team.bo.send(Server.account.rename(Edit.of("bo", names[each(0..5)])))
-    for who in ["ann", "bo", "cy"] {
+    garden = small_family()
+    names: List<UserName> = ["ann", "bo", "ann@example.com", "BO@example.com", "di@example.com"]
+    _ = garden.ann.send(Server.account.rename(Edit.of("ann", names[each(0..5)])))
+    _ = garden.bo.send(Server.account.rename(Edit.of("bo", names[each(0..5)])))
+    for who in ["ann", "bo", "di"] {
       sheet = "name,seed parent,pollen parent,curator\nFor {who},,,{who}@example.com"
-      _ = team.geneticist.post_call(Server.importing.add_sheet(sheet))
+      _ = garden.geneticist.post_call(Server.importing.add_sheet(sheet))
     }
 
-    expect imported_for(team.ann) == ["For ann"] and imported_for(team.bo) == ["For bo"]
+    expect imported_for(garden.ann) == ["For ann"] and imported_for(garden.bo) == ["For bo"]
   })
 }
 

@@ -1,17 +1,15 @@
 import test_tabs { css }
 import server/scenarios
 import ./main { play }
-import ./studbook
-import ./team { ada, p2, planted, q }
-import ./test_calls { bred }
+import ./test_garden { small_family }
 
 with scenarios
 
 test "a plant's page has its founders, its inbreeding and its family tree" with test_tabs {
   play(() => {
-    team = planted()
-    inbred = team.geneticist.send(Server.studbook.add(bred("R", q, p2, team.ann_id)))
-    tab = team.bo.open_tab("/plants/{inbred}")
+    garden = small_family()
+    garden.add("R", "Q × P2", garden.ann)
+    tab = garden.bo.open_tab("/plants/{garden.id("R")}")
     expect tab.texts(css(".share-list a")) == ["Ada", "Bea", "Cai"]
     expect tab.texts(css(".share-list .number")) == ["37.5%", "37.5%", "25%"]
     cai_stripe = css(".tree > .branch > .forebear .strip > :nth-child(3)")
@@ -26,7 +24,8 @@ test "a plant's page has its founders, its inbreeding and its family tree" with 
 
 test "a founder's page has its offspring, and every living plant that carries it" with test_tabs {
   play(() => {
-    tab = planted().bo.open_tab("/plants/{ada}")
+    garden = small_family()
+    tab = garden.bo.open_tab("/plants/{garden.id("Ada")}")
     expect tab.texts(css(".offspring a")) == ["P1", "P2"]
     expect tab.texts(css(".carriers a")) == ["Ada", "P1", "P2", "Q"]
     expect tab.texts(css(".carriers .number")) == ["100%", "50%", "50%", "25%"]

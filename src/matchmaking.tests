@@ -3,17 +3,15 @@ import test_tabs { css }
 import server/scenarios { wait }
 import ./board
 import ./main { play }
-import ./seasons { Choices }
-import ./team { ada, bea, cai, dov, p1, p2, planted, proposal, q }
-import ./test_calls { bred }
+import ./test_garden { small_family }
 
 with scenarios
 
 test "a curator compares partners, previews a cross and proposes it" with test_tabs {
   play(() => {
-    team = planted()
-    _ = team.plan(ada, cai)
-    tab = team.ann.open_tab("/")
+    garden = small_family()
+    _ = garden.plan("Ada", "Cai")
+    tab = garden.ann.open_tab("/")
     tab.click("Propose a cross")
     expect tab.texts(css(".choice strong")) == ["Ada", "Bea", "P1", "Q"]
     expect tab.texts(css(".choice small"))[..2]
@@ -37,9 +35,9 @@ test "a curator compares partners, previews a cross and proposes it" with test_t
 test "for someone else's plant, only the curator's own are offered, and a full one is last"
     with test_tabs {
   play(() => {
-    team = planted()
-    team.set_limit(p1, 0)
-    tab = team.ann.open_tab("/crosses/new/{dov}")
+    garden = small_family()
+    garden.set_limit("P1", 0)
+    tab = garden.ann.open_tab("/crosses/new/{garden.id("Dov")}")
     expect tab.texts(css("td a")) == ["Q", "Ada", "Bea", "P1"]
     expect tab.is_visible("No room") and not tab.is_visible("Try P1")
   })
@@ -47,14 +45,14 @@ test "for someone else's plant, only the curator's own are offered, and a full o
 
 test "a cross between a curator's own plants goes straight into the plan" with test_tabs {
   play(() => {
-    team = planted()
-    team.set_limit(bea, 1)
-    tab = team.ann.open_tab("/crosses/new/{bea}")
+    garden = small_family()
+    garden.set_limit("Bea", 1)
+    tab = garden.ann.open_tab("/crosses/new/{garden.id("Bea")}")
     tab.click("Try Ada")
     tab.click("Add to the plan")
     expect tab.texts(css("td .pair")) == ["Bea × Ada"]
 
-    tab.visit("/crosses/new/{bea}")
+    tab.visit("/crosses/new/{garden.id("Bea")}")
     expect tab.has_text(css(".alert"), "Bea is at its limit of 1") and tab.is_disabled("Try Dov")
     expect tab.is_visible("Already paired") and tab.texts(css(".gain")).last() == "−0.12"
   })
@@ -63,20 +61,20 @@ test "a cross between a curator's own plants goes straight into the plan" with t
 test "a pair that was shown as unrelated isn't planned once it's a parent and its offspring"
     with test_tabs {
   play(() => {
-    team = planted()
-    tab = team.ann.open_tab("/crosses/new/{bea}")
+    garden = small_family()
+    tab = garden.ann.open_tab("/crosses/new/{garden.id("Bea")}")
     tab.click("Try Ada")
     expect tab.texts(css("dialog .kin")) == ["Unrelated"]
     tab.set_network(:late_request(5s))
     tab.click("Add to the plan")
-    team.correct(bea, bred("Bea", ada, dov, team.ann_id))
+    garden.correct("Bea", "Ada × Dov")
     wait(20s)
-    expect team.planned_counts() == [0, 0, 0, 0, 0, 0, 0]
+    expect garden.planned_counts() == [0, 0, 0, 0, 0, 0, 0]
     expect tab.texts(css("dialog .kin .badge")) == ["Parent and offspring"]
 
     tab.set_network(:ok)
     tab.click("Add to the plan")
-    expect team.planned_counts() == [1, 1, 0, 0, 0, 0, 0]
+    expect garden.planned_counts() == [1, 1, 0, 0, 0, 0, 0]
   })
 }
 
@@ -94,9 +92,10 @@ test "each way to agree asks again just when the flag has changed" with test_tab
   play(() => {
     (is_proposing, is_late, change) =
       (each(true, false), each(true, false), Meanwhile.all[each(0..5)])
-    team = planted()
-    if not is_proposing { _ = team.bo.send(proposal(q, p2)) }
-    tab = team.ann.open_tab(if is_proposing { "/crosses/new/{q}" } else { "/crosses" })
+    garden = small_family()
+    if not is_proposing { _ = garden.propose(garden.bo, "Q", "P2") }
+    address = if is_proposing { "/crosses/new/{garden.id("Q")}" } else { "/crosses" }
+    tab = garden.ann.open_tab(address)
     tab.click(if is_proposing { "Try P2" } else { "Agree to Q × P2" })
     button = if is_proposing { "Propose to bo" } else { "Agree to the cross" }
     if is_late {
@@ -105,22 +104,17 @@ test "each way to agree asks again just when the flag has changed" with test_tab
     }
 
     match change {
-      :closer => team.correct(q, bred("Q", p2, cai, team.ann_id))
-      :unrelated => team.correct(q, bred("Q", dov, cai, team.ann_id))
-      :one_ancestor_fewer => team.correct(p1, bred("P1", ada, dov, team.ann_id))
-      :other_plant => team.correct(dov, bred("Dov", ada, cai, team.bo_id))
-      :less_depth => {
-        seen = team.geneticist.send(Server.seasons.settings())
-        _ = team.geneticist.send(Server.seasons.change_settings(Edit.of(seen, Choices {
-          ..seen,
-          closeness: 1,
-        })))
-      }
+      :closer => garden.correct("Q", "P2 × Cai")
+      :unrelated => garden.correct("Q", "Dov × Cai")
+      :one_ancestor_fewer => garden.correct("P1", "Ada × Dov")
+      :other_plant => garden.correct("Dov", "Ada × Cai")
+      :less_depth => garden.set_depth(1)
     }
 
     wait(20s)
     if not is_late and tab.is_enabled(button) { tab.click(button) }
-    has_agreed = team.ann.send(Server.board.list()).any(cross => cross.status is not :awaiting_you)
+    has_agreed =
+      garden.ann.send(Server.board.list()).any(cross => cross.status is not :awaiting_you)
     expect has_agreed != change.changes_flag
   })
 }

@@ -1,24 +1,24 @@
 import test_tabs { css }
 import server/scenarios { becomes_true }
 import ./main { play }
-import ./team { Team, ada, bea, cai, dov, p1, p2, planted, proposal, q }
-import ./test_calls { agreement, bred, withdrawal }
+import ./test_calls { withdrawal }
+import ./test_garden { TestGarden, small_family }
 
 with scenarios
 
 // Of the three crosses, Ada has 4/8 + 3/8 + 6/8, Bea has 4/8 + 3/8 + 2/8, and Cai has 2/8.
-pub fn lopsided() -> Team {
-  team = planted()
-  _ = (team.plan(ada, bea), team.plan(q, p2), team.plan(ada, p2))
-  team
+pub fn lopsided() -> TestGarden {
+  garden = small_family()
+  _ = (garden.plan("Ada", "Bea"), garden.plan("Q", "P2"), garden.plan("Ada", "P2"))
+  garden
 }
 
 test "the chart has every founder's share of the agreed crosses, and of no others" with test_tabs {
   play(() => {
-    team = lopsided()
-    team.bo.send(withdrawal(team.plan(p1, p2)))
-    _ = team.ann.send(proposal(q, cai))
-    tab = team.bo.open_tab("/")
+    garden = lopsided()
+    garden.bo.send(withdrawal(garden.plan("P1", "P2")))
+    _ = garden.propose(garden.ann, "Q", "Cai")
+    tab = garden.bo.open_tab("/")
     expect tab.texts(css(".bars a")) == ["Ada", "Bea", "Cai", "Dov"]
     expect tab.texts(css(".bars .share")) == ["54.2%", "37.5%", "8.3%", "0%"]
     expect tab.texts(css(".standing")) == ["Dominant", "Kept", "Fading", "Missing"]
@@ -32,9 +32,9 @@ test "the chart has every founder's share of the agreed crosses, and of no other
 
 test "a bar's length and a petal's area are in proportion to the share" with test_tabs {
   play(() => {
-    team = planted()
-    _ = team.plan(q, dov)
-    tab = team.bo.open_tab("/")
+    garden = small_family()
+    _ = garden.plan("Q", "Dov")
+    tab = garden.bo.open_tab("/")
     expect tab.texts(css(".bars .share")) == ["12.5%", "12.5%", "25%", "50%"]
     expect tab.attribute(css(".bars li:nth-child(1) .fill"), "style") == "width: 25%;"
     expect tab.attribute(css(".bars li:nth-child(4) .fill"), "style") == "width: 100%;"
@@ -46,13 +46,13 @@ test "a bar's length and a petal's area are in proportion to the share" with tes
 
 test "the chart follows an agreement, and a corrected parent" with test_tabs {
   play(() => {
-    team = planted()
-    tab = team.ann.open_tab("/")
+    garden = small_family()
+    tab = garden.ann.open_tab("/")
     expect tab.is_visible("No cross has been agreed yet.")
     expect tab.texts(css(".bars .share")) == ["0%", "0%", "0%", "0%"]
-    _ = team.plan(q, dov)
+    _ = garden.plan("Q", "Dov")
     expect becomes_true(15s, () => tab.is_visible("The plan keeps every surviving founder."))
-    team.correct(p1, bred("P1", ada, ada, team.ann_id))
+    garden.correct("P1", "Ada × Ada")
     expect becomes_true(15s, () => tab.texts(css(".bars .share")) == ["25%", "0%", "25%", "50%"])
     expect tab.is_visible("Bea is fading or missing.")
   })
@@ -60,10 +60,14 @@ test "the chart follows an agreement, and a corrected parent" with test_tabs {
 
 test "the preview adds only the proposals that there's room for" with test_tabs {
   play(() => {
-    team = planted()
-    team.set_limit(ada, 2)
-    _ = (team.plan(ada, bea), team.ann.send(proposal(ada, dov)), team.ann.send(proposal(ada, cai)))
-    tab = team.ann.open_tab("/")
+    garden = small_family()
+    garden.set_limit("Ada", 2)
+    _ = (
+      garden.plan("Ada", "Bea"),
+      garden.propose(garden.ann, "Ada", "Dov"),
+      garden.propose(garden.ann, "Ada", "Cai"),
+    )
+    tab = garden.ann.open_tab("/")
     tab.click("Preview with 1 proposal")
     expect tab.texts(css(".bars .share")) == ["50% → 50%", "50% → 25%", "0% → 0%", "0% → 25%"]
   })

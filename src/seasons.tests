@@ -4,24 +4,24 @@ import ./board
 import ./crosses
 import ./main { play }
 import ./plants
-import ./team { ada, bea, cai, dov, p2, planted, proposal, q }
 import ./test_calls { agreement, withdrawal }
+import ./test_garden { small_family }
 
 with scenarios
 
 test "a new season starts empty, and the old plan is kept beside it" with test_tabs {
   play(() => {
-    team = planted()
-    team.set_limit(dov, 1)
-    _ = (team.plan(q, dov), team.ann.send(proposal(bea, cai)))
-    tab = team.geneticist.open_tab("/seasons")
+    garden = small_family()
+    garden.set_limit("Dov", 1)
+    _ = (garden.plan("Q", "Dov"), garden.propose(garden.ann, "Bea", "Cai"))
+    tab = garden.geneticist.open_tab("/seasons")
     tab.click("Start the next season")
     tab.type("The next season's name", "2028")
     tab.click("Keep each plant's limit")
     tab.click("End it and start the next")
-    expect team.bo.send(Server.board.list()).is_empty()
+    expect garden.bo.send(Server.board.list()).is_empty()
 
-    _ = team.plan(ada, dov)
+    _ = garden.plan("Ada", "Dov")
     tab.reload()
     expect tab.texts(css("article h2")) == ["2028", "First season"]
     expect tab.texts(css("summary"))
@@ -32,41 +32,42 @@ test "a new season starts empty, and the old plan is kept beside it" with test_t
 
 test "an ended season's crosses can't be changed, and its limits don't carry over unasked" {
   play(() => {
-    team = planted()
-    (planned, proposed) = (team.plan(q, dov), team.ann.send(proposal(bea, cai)))
-    team.geneticist.send(Server.seasons.start_next(Seen.of(1), "2028", false))
+    garden = small_family()
+    (planned, proposed) = (garden.plan("Q", "Dov"), garden.propose(garden.ann, "Bea", "Cai"))
+    garden.geneticist.send(Server.seasons.start_next(Seen.of(1), "2028", false))
     for late in [
       agreement(proposed),
       withdrawal(planned),
       Server.crosses.set_pollinated(planned.id, true),
     ] {
-      expect team.bo.send(late) fails e
+      expect garden.bo.send(late) fails e
         and e.message == "That cross belongs to a season that has ended."
     }
 
-    expect team.bo.send(Server.plants.list()).all(plant => plant.limit == 0 and plant.planned == 0)
+    expect garden.bo.send(Server.plants.list())
+      .all(plant => plant.limit == 0 and plant.planned == 0)
   })
 }
 
 test "two geneticists who both end a season only end one" with test_tabs {
   play(() => {
-    team = planted()
-    tab = team.geneticist.open_tab("/seasons")
+    garden = small_family()
+    tab = garden.geneticist.open_tab("/seasons")
     tab.click("Start the next season")
     tab.type("The next season's name", "Spring")
-    team.geneticist.send(Server.seasons.start_next(Seen.of(1), "2028", true))
+    garden.geneticist.send(Server.seasons.start_next(Seen.of(1), "2028", true))
     wait(20s)
     tab.click("End it and start the next")
     expect tab.is_visible("That season has already ended.")
-    expect team.ann.send(Server.seasons.history()).size == 2
+    expect garden.ann.send(Server.seasons.history()).size == 2
   })
 }
 
 test "a geneticist names the species and chooses how far back to flag" with test_tabs {
   play(() => {
-    team = planted()
-    _ = team.plan(q, p2)
-    tab = team.geneticist.open_tab("/seasons")
+    garden = small_family()
+    _ = garden.plan("Q", "P2")
+    tab = garden.geneticist.open_tab("/seasons")
     tab.click("Settings")
     tab.type("Species", "Cliff bellflower")
     tab.type("Flag a common ancestor as far back as", "Parents")
@@ -80,7 +81,7 @@ test "a geneticist names the species and chooses how far back to flag" with test
 
 test "a curator can't change the settings or end the season" with test_tabs {
   play(() => {
-    ann = planted().ann
+    ann = small_family().ann
     expect not ann.open_tab("/seasons").is_visible("Start the next season")
     seen = ann.send(Server.seasons.settings())
     change = Edit.of(seen, Choices { ..seen, closeness: 1 })
@@ -92,10 +93,10 @@ test "a curator can't change the settings or end the season" with test_tabs {
 
 test "a season's record says which crosses were pollinated" with test_tabs {
   play(() => {
-    team = planted()
-    team.ann.send(Server.crosses.set_pollinated(team.plan(q, dov).id, true))
-    _ = team.plan(ada, cai)
-    tab = team.bo.open_tab("/seasons")
+    garden = small_family()
+    garden.ann.send(Server.crosses.set_pollinated(garden.plan("Q", "Dov").id, true))
+    _ = garden.plan("Ada", "Cai")
+    tab = garden.bo.open_tab("/seasons")
     tab.click(css("summary"))
     expect tab.texts(css("details li > div")) == ["Q × Dov", "Ada × Cai"]
     expect tab.texts(css("details li")).map(it => it.contains("Pollinated")) == [true, false]

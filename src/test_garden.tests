@@ -56,6 +56,19 @@ pub fn two_proposals() -> TestGarden {
   garden
 }
 
+// Ann has Ada, Bea, P1 and Q, and Bo has Cai, Dov and P2. Each can bear three crosses.
+pub fn small_family() -> TestGarden {
+  garden = no_plants()
+  garden.add("Ada", "founder", garden.ann, limit: 3)
+  garden.add("Bea", "founder", garden.ann, limit: 3)
+  garden.add("Cai", "founder", garden.bo, limit: 3)
+  garden.add("Dov", "founder", garden.bo, limit: 3)
+  garden.add("P1", "Ada × Bea", garden.ann, limit: 3)
+  garden.add("P2", "Ada × Bea", garden.bo, limit: 3)
+  garden.add("Q", "P1 × Cai", garden.ann, limit: 3)
+  garden
+}
+
 // ## The geneticist's steps
 
 // An origin is written "founder", "cutting of A", "A × B" or "A × unknown".
@@ -163,6 +176,13 @@ pub fn TestGarden.propose(
 // They agree to the last cross that was proposed, as it's shown now.
 pub fn TestGarden.agree(self, curator: TestClient) { curator.send(agreement(@last_cross().terms)) }
 
+// Ann proposes a cross, and Bo agrees to it if he has to.
+pub fn TestGarden.plan(self, seed: Str, pollen: Str) -> Terms {
+  terms = @propose(@ann, seed, pollen)
+  if not terms.is_planned { @bo.send(agreement(terms)) }
+  Terms { ..terms, is_planned: true }
+}
+
 pub fn TestGarden.call_off(self, curator: TestClient, title: Str) {
   rows = curator.send(Server.board.list())
   cross = rows.last_where(row => row.title == title) else panic("{title} hasn't been proposed")
@@ -179,6 +199,11 @@ pub fn TestGarden.plant(self, name: Str) -> PlantRow {
 }
 
 pub fn TestGarden.id(self, name: Str) -> PlantId { @plant(name).id }
+
+// How many planned crosses each plant is in, in the order that they were recorded.
+pub fn TestGarden.planned_counts(self) -> List<Int> {
+  @geneticist.send(Server.plants.list()).map(plant => plant.planned)
+}
 
 // How a pair is related, as a curator of one of its plants is shown.
 pub fn TestGarden.kin(self, curator: TestClient, seed: Str, pollen: Str) -> Kin {

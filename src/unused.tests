@@ -8,8 +8,8 @@ import ./main { play }
 import ./plain_garden { PlainCross, PlainGarden, PlainPlant, is_near, places_taken }
 import ./plan { lopsided }
 import ./plants
-import ./team { cai, dov, p1, p2, planted, proposal, q }
 import ./test_calls { proposal_seeing }
+import ./test_garden { small_family }
 
 with scenarios
 
@@ -17,23 +17,23 @@ test "unused plants are ranked by need, and one with no neglected founder is lef
     with test_tabs {
   play(() => {
     // P1 is unused too. Cai has a third of an even share, and Dov has none.
-    team = lopsided()
-    _ = team.ann.send(proposal(p1, cai))
-    tab = team.ann.open_tab("/")
+    garden = lopsided()
+    _ = garden.propose(garden.ann, "P1", "Cai")
+    tab = garden.ann.open_tab("/")
     expect tab.texts(css(".unused-name")) == ["Dov", "Cai"]
     expect tab.texts(css(".need")) == ["100", "67"]
     expect tab.count(css("td .badge", text: "Proposed")) == 1
     tab.click("Find a partner for Dov")
-    expect tab.address() == "/crosses/new/{dov}"
+    expect tab.address() == "/crosses/new/{garden.id("Dov")}"
   })
 }
 
 test "an unused plant shows only its neglected founders, and the usable come first" with test_tabs {
   play(() => {
-    team = planted()
-    _ = team.plan(p1, p2)
-    team.set_limit(dov, 0)
-    tab = team.ann.open_tab("/")
+    garden = small_family()
+    _ = garden.plan("P1", "P2")
+    garden.set_limit("Dov", 0)
+    tab = garden.ann.open_tab("/")
     expect tab.texts(css(".unused-name")) == ["Cai", "Q", "Dov"]
     expect tab.texts(css("td .share-list")) == ["Cai 100%", "Cai 50%", "Dov 100%"]
     expect tab.screen().contains("Usable plants, whose limit is above 0, come first.")
@@ -43,10 +43,10 @@ test "an unused plant shows only its neglected founders, and the usable come fir
 
 test "the rarest come first in an empty plan, and none are listed in an even one" with test_tabs {
   play(() => {
-    team = planted()
-    tab = team.ann.open_tab("/")
+    garden = small_family()
+    tab = garden.ann.open_tab("/")
     expect tab.texts(css(".unused-name")) == ["Dov", "Cai", "Q", "Ada", "Bea", "P1", "P2"]
-    _ = (team.plan(p1, p2), team.bo.send(proposal(cai, dov)))
+    _ = (garden.plan("P1", "P2"), garden.propose(garden.bo, "Cai", "Dov"))
     tab.reload()
     expect tab.is_visible("No unused plant carries a neglected founder.")
   })
@@ -54,9 +54,10 @@ test "the rarest come first in an empty plan, and none are listed in an even one
 
 test "a plant that's in the plan isn't listed, though its founders are neglected" {
   play(() => {
-    team = planted()
-    _ = team.plan(q, dov)
-    expect team.ann.send(Server.unused.list()).map(it => copy it.name) == ["Ada", "Bea", "P1", "P2"]
+    garden = small_family()
+    _ = garden.plan("Q", "Dov")
+    expect garden.ann.send(Server.unused.list()).map(it => copy it.name)
+      == ["Ada", "Bea", "P1", "P2"]
   })
 }
 
@@ -67,7 +68,7 @@ test "a slightly greater need still comes first, however deep the pedigree" {
     for n in 1..=38 { rows.push("G{n},G{n - 1},Ada,no") }
     rows += ["G39,G38,Ada,yes", "G40,G39,Bea,yes"]
     geneticist = importer_of(rows)
-    _ = geneticist.send(proposal(1, 2))
+    _ = geneticist.send(proposal_seeing(none, 1, 2))
     expect geneticist.send(Server.unused.list()).map(it => copy it.name) == ["G39", "G40"]
   })
 }
@@ -78,7 +79,7 @@ test "a missing founder's last carrier is listed, however many seedlings outrank
     rows += ["Z1,Zed,Ada,no", "Last,Z1,Ada,yes"]
     for n in 1..=60 { rows.push("S{n},Cai,Bea,yes") }
     geneticist = importer_of(rows)
-    _ = geneticist.send(proposal(1, 2))
+    _ = geneticist.send(proposal_seeing(none, 1, 2))
     names = geneticist.send(Server.unused.list()).map(it => copy it.name)
     expect names[48..] == ["S49", "S50", "Last"]
   })
@@ -91,7 +92,7 @@ test "60 seedlings don't hide the one plant that's ready" {
     var rows: List<Text> = ["A,,,yes,0", "B,,,yes,0", "C,,,yes,2", "D,,,yes,2", "R,A,C,yes,2"]
     rows += seedlings(60).map(name => "{name},A,B,yes,0")
     geneticist = importer_with_limits(rows)
-    _ = geneticist.send(proposal(3, 4))
+    _ = geneticist.send(proposal_seeing(none, 3, 4))
     listed = geneticist.send(Server.unused.list())
     expect listed.map(it => copy it.name).join(" ") == "R B {seedlings(48).join(" ")} A"
     expect listed[0].need == 50.0 and listed[1..].all(it => it.need == 100.0)
@@ -110,7 +111,7 @@ test "a founder's best usable carrier is listed beside its best, and a tie goes 
     rows += ["Y1,Yan,Ada,no,0", "Early,Y1,Bea,yes,0", "Tied,Y1,Bea,yes,1"]
     rows += seedlings(60).map(name => "{name},Cai,Bea,yes,1")
     geneticist = importer_with_limits(rows)
-    _ = geneticist.send(proposal(1, 2))
+    _ = geneticist.send(proposal_seeing(none, 1, 2))
     names = geneticist.send(Server.unused.list()).map(it => copy it.name)
     expect names[49..] == ["S50", "Ready", "Tied", "Young"]
   })
