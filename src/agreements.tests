@@ -1,39 +1,27 @@
+// Which changes end an agreement, and which leave it standing.
 import calls { Edit, ExportCall, Seen }
 import tasks
 import server/rules
 import server/saved_state
-import server/scenarios { TestClient, kill, main_host, start, stored_rows }
+import server/scenarios { Call, TestClient, kill, main_host, start, stored_rows }
 import ./account { signed_in }
-import ./board
 import ./crosses { Terms }
 import ./main { play }
 import ./people { id_of, invited }
-import ./plan
-import ./records { Closeness, InbreedingLevel }
 import ./roles { Role }
 import ./seasons { Choices }
 import ./state { database, store_options }
-import ./team { Team, ada, bea, cai, dov, p1, p2, planted, proposal, q }
-import ./test_calls { agreement, bred, founder, proposal_seeing }
+import ./test_calls { agreement, proposal_seeing }
+import ./test_garden { TestGarden, small_family }
 
 with scenarios
 
-// What each of this season's crosses says about itself.
-fn shown(team: Team) -> List<Text> {
-  team.geneticist.send(Server.board.list()).map(row => copy row.explanation)
-}
-
-// Agrees to the first cross, as it's shown now.
-fn agree(curator: TestClient) {
-  curator.send(agreement(curator.send(Server.board.list())[0].terms))
-}
-
-// Ann proposes to cross Ada with Bo's Cai, from either side. Returns who is awaited once her
-// agreement has ended.
-fn propose_either_way(team: Team) -> Text {
-  (seed, pollen, both) = each((ada, cai, "ann and bo"), (cai, ada, "bo and ann"))
-  _ = team.ann.send(proposal(seed, pollen))
-  "Waiting for {both}"
+// Ann proposes to cross Ada with Bo's Cai, from either side. Returns the cross's title, and both
+// curators as it names them.
+fn propose_either_way(garden: TestGarden) -> (Text, Text) {
+  (seed, pollen, both) = each(("Ada", "Cai", "ann and bo"), ("Cai", "Ada", "bo and ann"))
+  _ = garden.propose(garden.ann, seed, pollen)
+  ("{seed} × {pollen}", both)
 }
 
 // ## Accounts
@@ -47,54 +35,58 @@ fn leaving(id: Str, absence: Absence) -> ExportCall<()> {
   }
 }
 
-fn returning(id: Str, absence: Absence) -> ExportCall<()> {
+fn shut_out(garden: TestGarden, person: TestClient, absence: Absence) {
+  garden.geneticist.send(leaving(garden.account_id(person), absence))
+}
+
+fn let_back_in(garden: TestGarden, person: TestClient, absence: Absence) {
+  id = garden.account_id(person)
   match absence {
-    :disabled => Server.people.set_disabled(id, false)
-    :waiting => Server.people.set_role(id, :curator)
+    :disabled => garden.geneticist.send(Server.people.set_disabled(id, false))
+    :waiting => garden.geneticist.send(Server.people.set_role(id, :curator))
   }
 }
 
-fn percents(team: Team) -> List<F64> {
-  team.geneticist.send(Server.plan.overview()).planned.bars.map(bar => bar.percent)
-}
+fn percents(garden: TestGarden) -> List<F64> { garden.chart().bars.map(bar => bar.percent) }
 
 test "a proposal waits for a curator who has been shut out, even once they're back" {
   play(() => {
-    (team, absence) = (planted(), each(Absence.all))
-    waiting_for_both = propose_either_way(team)
-    team.geneticist.send(leaving(team.ann_id, absence))
-    expect shown(team) == [waiting_for_both]
-    agree(team.bo)
-    expect shown(team) == ["Waiting for ann"] and percents(team) == [0.0, 0.0, 0.0, 0.0]
+    (garden, absence) = (small_family(), each(Absence.all))
+    (pair, both) = propose_either_way(garden)
+    shut_out(garden, garden.ann, absence)
+    expect garden.crosses() == ["{pair}: Waiting for {both}"]
+    garden.agree(garden.bo)
+    expect garden.crosses() == ["{pair}: Waiting for ann"]
+      and percents(garden) == [0.0, 0.0, 0.0, 0.0]
 
-    team.geneticist.send(returning(team.ann_id, absence))
-    expect shown(team) == ["Waiting for ann"]
-    agree(signed_in("ann"))
-    expect percents(team) == [50.0, 0.0, 50.0, 0.0]
-    team.geneticist.send(leaving(team.ann_id, absence))
-    expect shown(team) == ["Agreed"] and percents(team) == [50.0, 0.0, 50.0, 0.0]
+    let_back_in(garden, garden.ann, absence)
+    expect garden.crosses() == ["{pair}: Waiting for ann"]
+    garden.agree(signed_in("ann"))
+    expect percents(garden) == [50.0, 0.0, 50.0, 0.0]
+    shut_out(garden, garden.ann, absence)
+    expect garden.crosses() == ["{pair}: Agreed"] and percents(garden) == [50.0, 0.0, 50.0, 0.0]
   })
 }
 
 test "an agreement doesn't come back with its curator" {
   play(() => {
-    (team, absence) = (planted(), each(Absence.all))
-    _ = propose_either_way(team)
-    team.geneticist.send(leaving(team.ann_id, absence))
-    team.geneticist.send(returning(team.ann_id, absence))
-    agree(team.bo)
-    expect shown(team) == ["Waiting for ann"]
+    (garden, absence) = (small_family(), each(Absence.all))
+    (pair, _) = propose_either_way(garden)
+    shut_out(garden, garden.ann, absence)
+    let_back_in(garden, garden.ann, absence)
+    garden.agree(garden.bo)
+    expect garden.crosses() == ["{pair}: Waiting for ann"]
   })
 }
 
 test "an agreement stands through other changes to accounts" {
   play(() => {
-    (team, absence) = (planted(), each(Absence.all))
-    _ = propose_either_way(team)
-    team.geneticist.send(Server.people.set_role(team.ann_id, :geneticist))
-    team.geneticist.send(returning(team.ann_id, absence))
-    team.geneticist.send(leaving(team.bo_id, absence))
-    expect shown(team) == ["Waiting for bo"]
+    (garden, absence) = (small_family(), each(Absence.all))
+    (pair, _) = propose_either_way(garden)
+    garden.geneticist.send(Server.people.set_role(garden.account_id(garden.ann), :geneticist))
+    let_back_in(garden, garden.ann, absence)
+    shut_out(garden, garden.bo, absence)
+    expect garden.crosses() == ["{pair}: Waiting for bo"]
   })
 }
 
@@ -116,13 +108,13 @@ fn shut_out_the_old_way(id: Str, absence: Absence) {
 
 test "in a garden that an earlier version saved, a shut-out curator's agreement plans nothing" {
   play(() => {
-    (team, absence) = (planted(), each(Absence.all))
-    waiting_for_both = propose_either_way(team)
-    shut_out_the_old_way(team.ann_id, absence)
-    expect shown(team) == [waiting_for_both]
-    if each(false, true) { team.geneticist.send(returning(team.ann_id, absence)) }
-    agree(team.bo)
-    expect shown(team) == ["Waiting for ann"]
+    (garden, absence) = (small_family(), each(Absence.all))
+    (pair, both) = propose_either_way(garden)
+    shut_out_the_old_way(garden.account_id(garden.ann), absence)
+    expect garden.crosses() == ["{pair}: Waiting for {both}"]
+    if each(false, true) { let_back_in(garden, garden.ann, absence) }
+    garden.agree(garden.bo)
+    expect garden.crosses() == ["{pair}: Waiting for ann"]
   })
 }
 
@@ -130,146 +122,140 @@ test "in a garden that an earlier version saved, a shut-out curator's agreement 
 
 test "an agreement doesn't come back with its plant" {
   play(() => {
-    (team, (_, cy_id)) = (planted(), invited("cy"))
-    waiting_for_both = propose_either_way(team)
-    team.give(ada, cy_id)
-    team.give(ada, team.ann_id)
-    expect shown(team) == [waiting_for_both]
-    agree(team.bo)
-    expect shown(team) == ["Waiting for ann"]
-    agree(team.ann)
-    expect shown(team) == ["Agreed"]
+    garden = small_family()
+    (pair, both) = propose_either_way(garden)
+    garden.give("Ada", garden.cy)
+    garden.give("Ada", garden.ann)
+    expect garden.crosses() == ["{pair}: Waiting for {both}"]
+    garden.agree(garden.bo)
+    expect garden.crosses() == ["{pair}: Waiting for ann"]
+    garden.agree(garden.ann)
+    expect garden.crosses() == ["{pair}: Agreed"]
   })
 }
 
 test "an agreement stands when the other plant changes hands" {
   play(() => {
-    (team, (cy, cy_id)) = (planted(), invited("cy"))
-    _ = propose_either_way(team)
-    team.give(cai, cy_id)
-    expect shown(team) == ["Waiting for cy"]
-    agree(cy)
-    expect shown(team) == ["Agreed"]
+    garden = small_family()
+    (pair, _) = propose_either_way(garden)
+    garden.give("Cai", garden.cy)
+    expect garden.crosses() == ["{pair}: Waiting for cy"]
+    garden.agree(garden.cy)
+    expect garden.crosses() == ["{pair}: Agreed"]
   })
 }
 
 // ## Flags
 
-fn relation(team: Team) -> Text {
-  team.geneticist.send(Server.board.list())[0].kin.warning?.relation else "No flag"
-}
-
-fn set_depth(team: Team, closeness: Closeness) {
-  seen = team.geneticist.send(Server.seasons.settings())
-  change = Edit.of(seen, Choices { ..seen, closeness })
-  _ = team.geneticist.send(Server.seasons.change_settings(change))
-}
-
-fn set_level(team: Team, inbreeding_level: InbreedingLevel) {
-  seen = team.geneticist.send(Server.seasons.settings())
-  change = Edit.of(seen, Choices { ..seen, inbreeding_level })
-  _ = team.geneticist.send(Server.seasons.change_settings(change))
-}
+fn relation(garden: TestGarden) -> Text { garden.last_cross().kin.warning?.relation else "No flag" }
 
 test "a corrected parent that flags a pair ends its agreement, even if it's undone" {
   play(() => {
-    team = planted()
-    waiting_for_both = propose_either_way(team)
-    team.correct(cai, bred("Cai", ada, dov, team.bo_id))
-    expect relation(team) == "Parent and offspring" and shown(team) == [waiting_for_both]
-    team.correct(cai, founder("Cai", team.bo_id))
-    expect relation(team) == "No flag" and shown(team) == [waiting_for_both]
-    agree(team.bo)
-    agree(team.ann)
-    expect shown(team) == ["Agreed"]
+    garden = small_family()
+    (pair, both) = propose_either_way(garden)
+    garden.correct("Cai", "Ada × Dov")
+    expect relation(garden) == "Parent and offspring"
+      and garden.crosses() == ["{pair}: Waiting for {both}"]
+    garden.correct("Cai", "founder")
+    expect relation(garden) == "No flag" and garden.crosses() == ["{pair}: Waiting for {both}"]
+    garden.agree(garden.bo)
+    garden.agree(garden.ann)
+    expect garden.crosses() == ["{pair}: Agreed"]
   })
 }
 
 test "a depth that flags a pair ends its agreement, but renaming or losing the flag doesn't" {
   play(() => {
-    team = planted()
-    team.give(q, team.bo_id)
-    set_depth(team, 1)
-    _ = team.ann.send(proposal_seeing(none, ada, q))
-    set_depth(team, 2)
-    expect relation(team) == "Ancestor and descendant" and shown(team) == ["Waiting for ann and bo"]
+    garden = small_family()
+    garden.give("Q", garden.bo)
+    garden.set_depth(1)
+    expect garden.propose(garden.ann, "Ada", "Q").flag is none
+    garden.set_depth(2)
+    expect relation(garden) == "Ancestor and descendant"
+      and garden.crosses() == ["Ada × Q: Waiting for ann and bo"]
 
-    agree(team.ann)
-    team.correct(ada, founder("Adela", team.ann_id))
-    set_depth(team, 3)
-    set_depth(team, 1)
-    expect relation(team) == "No flag" and shown(team) == ["Waiting for bo"]
-    agree(team.bo)
-    expect shown(team) == ["Agreed"]
+    garden.agree(garden.ann)
+    _ = garden.geneticist.send(garden.plant_edit("Ada", new_name: "Adela"))
+    garden.set_depth(3)
+    garden.set_depth(1)
+    expect relation(garden) == "No flag" and garden.crosses() == ["Adela × Q: Waiting for bo"]
+    garden.agree(garden.bo)
+    expect garden.crosses() == ["Adela × Q: Agreed"]
   })
 }
 
 test "correcting a plant that's in neither side of a pair ends its agreement if the flag changes" {
   play(() => {
     // Q and P2 are related through Ada and Bea, who are the parents of Q's parent P1.
-    team = planted()
-    _ = team.ann.send(proposal(q, p2))
-    team.correct(p1, bred("P1", bea, ada, team.ann_id))
-    expect relation(team) == "Close relatives" and shown(team) == ["Waiting for bo"]
-    team.correct(p1, bred("P1", ada, dov, team.ann_id))
-    expect relation(team) == "Close relatives" and shown(team) == ["Waiting for ann and bo"]
+    garden = small_family()
+    _ = garden.propose(garden.ann, "Q", "P2")
+    garden.correct("P1", "Bea × Ada")
+    expect relation(garden) == "Close relatives" and garden.crosses() == ["Q × P2: Waiting for bo"]
+    garden.correct("P1", "Ada × Dov")
+    expect relation(garden) == "Close relatives"
+      and garden.crosses() == ["Q × P2: Waiting for ann and bo"]
   })
 }
 
 test "a flag that keeps its ancestors and changes its relation ends an agreement" {
   play(() => {
-    team = planted()
-    team.give(q, team.bo_id)
-    _ = team.ann.send(proposal(ada, q))
-    team.correct(q, bred("Q", ada, cai, team.bo_id))
-    expect relation(team) == "Parent and offspring" and shown(team) == ["Waiting for ann and bo"]
+    garden = small_family()
+    garden.give("Q", garden.bo)
+    _ = garden.propose(garden.ann, "Ada", "Q")
+    garden.correct("Q", "Ada × Cai")
+    expect relation(garden) == "Parent and offspring"
+      and garden.crosses() == ["Ada × Q: Waiting for ann and bo"]
   })
 }
 
 test "a level that flags a pair ends its agreement, but one that keeps or lifts the flag doesn't" {
   play(() => {
-    (team, unflagged) = with_proposal()
-    set_level(team, :one_in_4)
-    expect relation(team) == "No flag" and shown(team) == ["Waiting for bo"]
-    set_level(team, :one_in_8)
-    expect relation(team) == "High inbreeding" and shown(team) == ["Waiting for ann and bo"]
-    expect team.bo.send(agreement(unflagged)) fails e and e.code == "changed_elsewhere"
-    expect team.bo.send(proposal_seeing(none, q, ada)) fails e and e.code == "changed_elsewhere"
+    (garden, unflagged) = with_proposal()
+    garden.set_level(:one_in_4)
+    expect relation(garden) == "No flag" and garden.crosses() == ["Ada × Q: Waiting for bo"]
+    garden.set_level(:one_in_8)
+    expect relation(garden) == "High inbreeding"
+      and garden.crosses() == ["Ada × Q: Waiting for ann and bo"]
+    expect garden.bo.send(agreement(unflagged)) fails e and e.code == "changed_elsewhere"
+    reverse_cross = proposal_seeing(none, garden.id("Q"), garden.id("Ada"))
+    expect garden.bo.send(reverse_cross) fails e and e.code == "changed_elsewhere"
 
-    agree(team.ann)
-    set_level(team, :one_in_32)
-    expect relation(team) == "High inbreeding" and shown(team) == ["Waiting for bo"]
-    set_level(team, :off)
-    expect relation(team) == "No flag" and shown(team) == ["Waiting for bo"]
-    set_level(team, :one_in_8)
-    expect shown(team) == ["Waiting for ann and bo"]
+    garden.agree(garden.ann)
+    garden.set_level(:one_in_32)
+    expect relation(garden) == "High inbreeding" and garden.crosses() == ["Ada × Q: Waiting for bo"]
+    garden.set_level(:off)
+    expect relation(garden) == "No flag" and garden.crosses() == ["Ada × Q: Waiting for bo"]
+    garden.set_level(:one_in_8)
+    expect garden.crosses() == ["Ada × Q: Waiting for ann and bo"]
   })
 }
 
 test "a correction that takes a pair up to the level ends its agreement, and one beyond doesn't" {
   play(() => {
-    (team, _) = with_proposal()
-    team.correct(p1, bred("P1", p2, bea, team.ann_id))
-    set_level(team, :one_in_8)
-    expect relation(team) == "No flag" and shown(team) == ["Waiting for bo"]
-    team.correct(p2, bred("P2", ada, ada, team.bo_id))
-    expect relation(team) == "High inbreeding" and shown(team) == ["Waiting for ann and bo"]
+    (garden, _) = with_proposal()
+    garden.correct("P1", "P2 × Bea")
+    garden.set_level(:one_in_8)
+    expect relation(garden) == "No flag" and garden.crosses() == ["Ada × Q: Waiting for bo"]
+    garden.correct("P2", "Ada × Ada")
+    expect relation(garden) == "High inbreeding"
+      and garden.crosses() == ["Ada × Q: Waiting for ann and bo"]
 
-    agree(team.ann)
-    team.correct(p1, bred("P1", p2, p2, team.ann_id))
-    expect team.ann.send(Server.board.list())[0].kin.inbreeding_percent == 25.0
-    expect relation(team) == "High inbreeding" and shown(team) == ["Waiting for bo"]
+    garden.agree(garden.ann)
+    garden.correct("P1", "P2 × P2")
+    expect garden.last_cross().kin.inbreeding_percent == 25.0
+    expect relation(garden) == "High inbreeding" and garden.crosses() == ["Ada × Q: Waiting for bo"]
   })
 }
 
 test "a depth that leaves a pair with high inbreeding in place of its flag ends its agreement" {
   play(() => {
-    team = planted()
-    _ = team.ann.send(proposal(q, p2))
-    set_level(team, :one_in_8)
-    expect relation(team) == "Close relatives" and shown(team) == ["Waiting for bo"]
-    set_depth(team, 1)
-    expect relation(team) == "High inbreeding" and shown(team) == ["Waiting for ann and bo"]
+    garden = small_family()
+    _ = garden.propose(garden.ann, "Q", "P2")
+    garden.set_level(:one_in_8)
+    expect relation(garden) == "Close relatives" and garden.crosses() == ["Q × P2: Waiting for bo"]
+    garden.set_depth(1)
+    expect relation(garden) == "High inbreeding"
+      and garden.crosses() == ["Q × P2: Waiting for ann and bo"]
   })
 }
 
@@ -282,58 +268,62 @@ const changes: List<Change> = [
 ]
 
 // Ann proposes to cross Ada with Bo's Q, which is Ada's grandchild but isn't flagged at this depth.
-fn with_proposal() -> (Team, Terms) {
-  team = planted()
-  team.give(q, team.bo_id)
-  set_depth(team, 1)
-  terms = team.ann.send(proposal_seeing(none, ada, q))
-  (team, terms)
+fn with_proposal() -> (TestGarden, Terms) {
+  garden = small_family()
+  garden.give("Q", garden.bo)
+  garden.set_depth(1)
+  terms = garden.propose(garden.ann, "Ada", "Q")
+  expect terms.flag is none
+  (garden, terms)
 }
 
-fn end_anns_agreement(team: Team, change: Change) {
+// The geneticist's request, ready to send, so that it can race with an agreement.
+fn ending_anns_agreement(garden: TestGarden, change: Change) -> Call {
+  geneticist = garden.geneticist
   match change {
-    :absence(absence) => team.geneticist.send(leaving(team.ann_id, absence))
-    :handover => team.give(ada, id_of(team.geneticist, "admin"))
-    :correction => team.correct(q, bred("Q", ada, cai, team.bo_id))
-    :depth => set_depth(team, 2)
-    :level => set_level(team, :one_in_8)
+    :absence(absence) => geneticist.new_call(leaving(garden.account_id(garden.ann), absence))
+    :handover => geneticist.new_call(garden.plant_edit("Ada", curator: geneticist))
+    :correction => geneticist.new_call(garden.plant_edit("Q", origin: "Ada × Cai"))
+    :depth => geneticist.new_call(garden.settings_edit(depth: 2))
+    :level => geneticist.new_call(garden.settings_edit(level: :one_in_8))
   }
 }
 
 test "no ending touches a planned cross, or an earlier season" {
   play(() => {
-    (team, terms) = with_proposal()
+    (garden, terms) = with_proposal()
     if each(true, false) {
-      team.bo.send(agreement(terms))
+      garden.bo.send(agreement(terms))
     } else {
-      team.geneticist.send(Server.seasons.start_next(Seen.of(1), "Next", true))
+      garden.geneticist.send(Server.seasons.start_next(Seen.of(1), "Next", true))
     }
 
     saved = stored_rows("crosses")
-    end_anns_agreement(team, each(changes))
+    expect ending_anns_agreement(garden, each(changes)).send().status() == 200
     expect saved.size == 1 and stored_rows("crosses") == saved
   })
 }
 
 test "when an agreement ends just as the last one arrives, the cross isn't planned after it" {
   play(() => {
-    ((team, terms), change) = (with_proposal(), each(changes))
+    ((garden, terms), change) = (with_proposal(), each(changes))
+    ending = ending_anns_agreement(garden, change)
     simulate(only: [], () => {
       seen_planned = tasks.map_index(3, i => {
         if i == 0 {
-          end_anns_agreement(team, change)
+          expect ending.send().status() == 200
         } else {
-          // It takes the geneticist a few calls to make some changes, so Bo also tries a bit later.
-          if i == 2 { _ = shown(team) }
-          team.bo.send(agreement(terms)) catch refusal {
+          // Bo tries once at the same moment, and once a bit later.
+          if i == 2 { _ = garden.crosses() }
+          garden.bo.send(agreement(terms)) catch refusal {
             expect refusal.code == "changed_elsewhere"
           }
         }
 
-        shown(team) == ["Agreed"]
+        garden.crosses() == ["Ada × Q: Agreed"]
       })
 
-      expect (shown(team) == ["Agreed"]) == seen_planned[0]
+      expect (garden.crosses() == ["Ada × Q: Agreed"]) == seen_planned[0]
     })
   })
 }

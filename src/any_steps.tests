@@ -12,16 +12,16 @@ import ./main { play }
 import ./matchmaking { Partner }
 import ./people
 import ./plain_garden {
-  AnyPlant, Person, PlainCross, PlainGarden, Recent, Refusal, SmallLimit, Step, is_near,
-  places_taken, ratio,
+  AnyPlant, Person, PlainCross, PlainGarden, Recent, Refusal, SmallLimit, Step, ada, bea, cai, dov,
+  is_near, p1, p2, places_taken, q, ratio,
 }
 import ./plan { Chart }
 import ./plants
 import ./records { Closeness, InbreedingLevel, PlantId }
 import ./seasons { Choices }
 import ./studbook { Entry }
-import ./team { Team, ada, bea, cai, dov, p1, p2, planted, q }
 import ./test_calls { agreement, bred, cutting, founder, proposal_seeing, withdrawal }
+import ./test_garden { TestGarden, small_family }
 import ./unused { compare_unused }
 
 with scenarios
@@ -111,19 +111,19 @@ fn random_step(edit rng: random.Rng) -> Step {
 }
 
 // `proposed` has the server's reply for each of the model's crosses.
-type Both { team: Team, model: PlainGarden, proposed: List<Terms> = [] }
+type Both { garden: TestGarden, model: PlainGarden, proposed: List<Terms> = [] }
 
 fn Both.opened() -> Both {
-  var both = Both { team: planted(), model: PlainGarden.planted() }
+  var both = Both { garden: small_family(), model: PlainGarden.small_family() }
   for (who, step) in opening { expect both.take_step(who, step) }
   both
 }
 
 fn Both.client(self, who: Person) -> TestClient {
   match who {
-    :ann => @team.ann
-    :bo => @team.bo
-    :geneticist => @team.geneticist
+    :ann => @garden.ann
+    :bo => @garden.bo
+    :geneticist => @garden.geneticist
   }
 }
 
@@ -151,12 +151,11 @@ fn Both.send(edit self, who: Person, step: Step) {
       client.send(Server.plants.mark_dead(id, Seen.of(places_taken(@model.plan(), id))))
     :mark_living(id) => client.send(Server.plants.mark_living(id))
     :give(id, curator) => {
-      seen = @team.geneticist.send(Server.studbook.entry(id))
-      given = Entry { ..seen, curator_id: @id_of(curator) }
-      _ = client.send(Server.studbook.update(id, Edit.of(seen, given)))
+      name = @garden.geneticist.send(Server.studbook.entry(id)).name
+      _ = client.send(@garden.plant_edit(name, curator: @client(curator)))
     }
     :correct(id, origin) => {
-      seen = @team.geneticist.send(Server.studbook.entry(id))
+      seen = @garden.geneticist.send(Server.studbook.entry(id))
       corrected = match origin {
         :seedling(seed, pollen) => bred(seen.name, seed, pollen, seen.curator_id)
         :cutting(source) => cutting(seen.name, source, seen.curator_id)
@@ -165,21 +164,14 @@ fn Both.send(edit self, who: Person, step: Step) {
 
       _ = client.send(Server.studbook.update(id, Edit.of(seen, corrected)))
     }
-    :set_closeness(closeness) => {
-      seen = client.send(Server.seasons.settings())
-      _ = client.send(Server.seasons.change_settings(Edit.of(seen, Choices { ..seen, closeness })))
-    }
-    :set_level(inbreeding_level) => {
-      seen = client.send(Server.seasons.settings())
-      change = Edit.of(seen, Choices { ..seen, inbreeding_level })
-      _ = client.send(Server.seasons.change_settings(change))
-    }
+    :set_closeness(depth) => _ = client.send(@garden.settings_edit(depth: depth))
+    :set_level(level) => _ = client.send(@garden.settings_edit(level: level))
     :start_season(keeps_limits) =>
       client.send(Server.seasons.start_next(Seen.of(@model.season), "Next", keeps_limits))
     :set_disabled(person, is_disabled) => {
       client.send(Server.people.set_disabled(@id_of(person), is_disabled))
       if @model.disabled.has(person) and not is_disabled {
-        if person is :ann { @team.ann = signed_in("ann") } else { @team.bo = signed_in("bo") }
+        if person is :ann { @garden.ann = signed_in("ann") } else { @garden.bo = signed_in("bo") }
       }
     }
     :set_waiting(person, is_waiting) => client.send(
@@ -188,15 +180,12 @@ fn Both.send(edit self, who: Person, step: Step) {
   }
 }
 
-fn Both.id_of(self, who: Person) -> Text {
-  everyone = @team.geneticist.send(Server.people.list())
-  everyone.first_where(it => it.name.lower_ascii() == who.name)?.id else panic("they've all joined")
-}
+fn Both.id_of(self, who: Person) -> Text { @garden.account_id(@client(who)) }
 
 // A cross's terms as they're shown now, or as they were proposed if its season has ended.
 fn Both.terms(self, recent: Recent) -> Terms {
   proposed = @proposed[@model.position(recent)]
-  rows = @team.geneticist.send(Server.board.list())
+  rows = @garden.geneticist.send(Server.board.list())
   rows.first_where(row => row.id == proposed.id)?.terms else proposed
 }
 

@@ -4,38 +4,41 @@ import tasks
 import server/scenarios { TestClient, anonymous, kill, start }
 import ./account { joined }
 import ./board
+import ./genetics/kinship { flag_by_paths }
+import ./genetics/pedigree { origins_of }
 import ./main { play }
 import ./people { invited }
 import ./plants
-import ./studbook
-import ./team { ada, bea, cai, dov, p1, p2, planted, proposal }
-import ./test_calls { agreement, bred, founder, withdrawal }
+import ./test_calls { agreement, proposal_seeing, withdrawal }
+import ./test_garden { small_family }
 
 with scenarios
 
 test "a cross enters the plan only when the other plant's curator agrees" {
   play(() => {
-    team = planted()
-    terms = team.ann.send(proposal(ada, cai))
-    team.ann.send(agreement(terms))
-    for outsider in [copy team.geneticist, invited("cy").0, joined("mal")] {
+    garden = small_family()
+    (bea, dov) = (garden.id("Bea"), garden.id("Dov"))
+    terms = garden.propose(garden.ann, "Ada", "Cai")
+    garden.ann.send(agreement(terms))
+    for outsider in [copy garden.geneticist, garden.cy, joined("mal")] {
       expect outsider.send(agreement(terms)) fails e and e.kind is :forbidden
-      expect outsider.send(proposal(bea, dov)) fails e and e.kind is :forbidden
+      expect outsider.send(proposal_seeing(none, bea, dov)) fails e and e.kind is :forbidden
     }
 
     expect anonymous().send(agreement(terms)) fails e and e.kind is :signed_out
-    expect team.planned_counts() == [0, 0, 0, 0, 0, 0, 0]
-    team.bo.send(agreement(terms))
-    expect team.planned_counts() == [1, 0, 1, 0, 0, 0, 0]
+    expect garden.planned_counts() == [0, 0, 0, 0, 0, 0, 0]
+    garden.bo.send(agreement(terms))
+    expect garden.planned_counts() == [1, 0, 1, 0, 0, 0, 0]
   })
 }
 
 test "a proposal that can't work is refused, with the reason" {
   play(() => {
-    team = planted()
-    team.set_limit(dov, 0)
-    team.set_limit(bea, 1)
-    expect team.ann.send(proposal(ada, bea)).is_planned
+    garden = small_family()
+    (ada, bea, cai, dov) = (garden.id("Ada"), garden.id("Bea"), garden.id("Cai"), garden.id("Dov"))
+    garden.set_limit("Dov", 0)
+    garden.set_limit("Bea", 1)
+    expect garden.propose(garden.ann, "Ada", "Bea").is_planned
     mistakes = [
       (ada, ada, "Choose two different plants."),
       (ada, 99, "That plant isn't in the studbook."),
@@ -45,23 +48,38 @@ test "a proposal that can't work is refused, with the reason" {
     ]
 
     for (seed, pollen, reason) in mistakes {
-      expect team.ann.send(proposal(seed, pollen)) fails e and e.message == reason
+      expect garden.ann.send(proposal_seeing(none, seed, pollen)) fails e and e.message == reason
+    }
+  })
+}
+
+test "any pair can be proposed with the flag that following every path gives it" {
+  play(() => {
+    garden = small_family()
+    origins = origins_of(4, [(1, 2), (1, 2), (5, 3)])
+    rows = garden.ann.send(Server.plants.list())
+    for seed in rows {
+      curator = if seed.is_mine { garden.ann } else { garden.bo }
+      for pollen in rows.filter(other => other.id != seed.id) {
+        flag = flag_by_paths(origins, seed.id, pollen.id, 2)
+        curator.send(withdrawal(curator.send(proposal_seeing(flag, seed.id, pollen.id))))
+      }
     }
   })
 }
 
 test "five agreements race for a plant's two places, and exactly two get them" {
   play(() => {
-    team = planted()
-    team.set_limit(ada, 2)
-    for_bo = [cai, dov, p2].map(partner => team.ann.send(proposal(ada, partner)))
-    for_ann = [cai, dov].map(partner => team.bo.send(proposal(partner, ada)))
+    garden = small_family()
+    garden.set_limit("Ada", 2)
+    for_bo = ["Cai", "Dov", "P2"].map(partner => garden.propose(garden.ann, "Ada", partner))
+    for_ann = ["Cai", "Dov"].map(partner => garden.propose(garden.bo, partner, "Ada"))
     simulate(only: [], () => {
       replies = tasks.map_index(5, i => {
         if i < 3 {
-          team.bo.post_call(agreement(for_bo[i]))
+          garden.bo.post_call(agreement(for_bo[i]))
         } else {
-          team.ann.post_call(agreement(for_ann[i - 3]))
+          garden.ann.post_call(agreement(for_ann[i - 3]))
         }
       })
 
@@ -69,18 +87,18 @@ test "five agreements race for a plant's two places, and exactly two get them" {
       expect replies.count(reply => reply.contains("Ada is at its limit of 2")) == 3
     })
 
-    expect team.planned_counts()[0] == 2
+    expect garden.planned_counts()[0] == 2
   })
 }
 
 test "when a limit is lowered just as a cross is agreed, one of the two is refused" {
   play(() => {
-    team = planted()
-    terms = team.ann.send(proposal(ada, cai))
-    lowering = Server.plants.set_limit(ada, Edit.of(3, 0))
+    garden = small_family()
+    terms = garden.propose(garden.ann, "Ada", "Cai")
+    lowering = Server.plants.set_limit(garden.id("Ada"), Edit.of(3, 0))
     simulate(only: [], () => {
       replies = tasks.map_index(2, i => {
-        if i == 0 { team.bo.post_call(agreement(terms)) } else { team.ann.post_call(lowering) }
+        if i == 0 { garden.bo.post_call(agreement(terms)) } else { garden.ann.post_call(lowering) }
       })
 
       expect replies.count(reply => reply.status() == 200) == 1
@@ -91,114 +109,116 @@ test "when a limit is lowered just as a cross is agreed, one of the two is refus
 
 test "when a plant dies just as its cross is agreed or unticked, nothing is left to pollinate" {
   play(() => {
-    team = planted()
-    terms = team.ann.send(proposal(ada, cai))
+    garden = small_family()
+    ada = garden.id("Ada")
+    terms = garden.propose(garden.ann, "Ada", "Cai")
     var racing = agreement(terms)
     if each(true, false) {
-      team.bo.send(racing)
-      team.bo.send(Server.crosses.set_pollinated(terms.id, true))
+      garden.bo.send(racing)
+      garden.bo.send(Server.crosses.set_pollinated(terms.id, true))
       racing = Server.crosses.set_pollinated(terms.id, false)
     }
 
-    death = Server.plants.mark_dead(ada, Seen.of(team.planned_counts()[0]))
+    death = Server.plants.mark_dead(ada, Seen.of(garden.planned_counts()[0]))
     simulate(only: [], () => {
       replies = tasks.map_index(2, i => {
-        if i == 0 { team.bo.post_call(racing) } else { team.ann.post_call(death) }
+        if i == 0 { garden.bo.post_call(racing) } else { garden.ann.post_call(death) }
       })
 
       expect replies.any(reply => reply.status() == 200)
       expect replies.all(reply => reply.status() < 500)
     })
 
-    cross = team.ann.send(Server.board.list())[0]
+    cross = garden.ann.send(Server.board.list())[0]
     is_pending = cross.status is not :called_off and not cross.is_pollinated
-    expect is_pending == team.ann.send(Server.plants.one(ada)).is_living
+    expect is_pending == garden.ann.send(Server.plants.one(ada)).is_living
   })
 }
 
 test "calling a cross off frees its places, and an outsider can't do it" {
   play(() => {
-    team = planted()
-    team.set_limit(ada, 1)
-    (first, second) = (team.ann.send(proposal(ada, cai)), team.ann.send(proposal(ada, dov)))
-    team.bo.send(agreement(first))
-    expect team.ann.send(withdrawal(first)) fails e and e.code == "changed_elsewhere"
+    garden = small_family()
+    garden.set_limit("Ada", 1)
+    (first, second) =
+      (garden.propose(garden.ann, "Ada", "Cai"), garden.propose(garden.ann, "Ada", "Dov"))
+    garden.bo.send(agreement(first))
+    expect garden.ann.send(withdrawal(first)) fails e and e.code == "changed_elsewhere"
 
     planned = Terms { ..first, is_planned: true }
-    expect invited("cy").0.send(withdrawal(planned)) fails e and e.kind is :forbidden
-    each(copy team.ann, copy team.bo, copy team.geneticist).send(withdrawal(planned))
-    expect team.bo.send(agreement(first)) fails e
+    expect garden.cy.send(withdrawal(planned)) fails e and e.kind is :forbidden
+    each(copy garden.ann, copy garden.bo, copy garden.geneticist).send(withdrawal(planned))
+    expect garden.bo.send(agreement(first)) fails e
       and e.message.ends_with("has already called off that cross.")
-    team.bo.send(agreement(second))
-    expect team.planned_counts() == [1, 0, 0, 1, 0, 0, 0]
+    garden.bo.send(agreement(second))
+    expect garden.planned_counts() == [1, 0, 0, 1, 0, 0, 0]
   })
 }
 
 test "when a plant changes hands, its new curator has to agree" {
   play(() => {
-    (team, (cy, cy_id)) = (planted(), invited("cy"))
-    terms = team.ann.send(proposal(ada, cai))
-    team.correct(ada, founder("Ada", cy_id))
-    shown = cy.send(Server.board.list())
+    garden = small_family()
+    terms = garden.propose(garden.ann, "Ada", "Cai")
+    garden.give("Ada", garden.cy)
+    shown = garden.cy.send(Server.board.list())
     expect shown[0].status is :awaiting_you and shown[0].explanation == "Waiting for cy and bo"
-    team.bo.send(agreement(terms))
-    expect team.ann.send(agreement(terms)) fails e and e.kind is :forbidden
-    expect team.planned_counts()[0] == 0
-    cy.send(agreement(terms))
-    expect team.planned_counts()[0] == 1
+    garden.bo.send(agreement(terms))
+    expect garden.ann.send(agreement(terms)) fails e and e.kind is :forbidden
+    expect garden.planned_counts()[0] == 0
+    garden.cy.send(agreement(terms))
+    expect garden.planned_counts()[0] == 1
   })
 }
 
 test "a curator who is put back to waiting can't act for their plants, or see them" {
   play(() => {
-    team = planted()
-    terms = team.ann.send(proposal(ada, cai))
-    team.geneticist.send(Server.people.set_role(team.bo_id, :waiting))
+    garden = small_family()
+    (cai, dov) = (garden.id("Cai"), garden.id("Dov"))
+    terms = garden.propose(garden.ann, "Ada", "Cai")
+    garden.geneticist.send(Server.people.set_role(garden.account_id(garden.bo), :waiting))
     for call in [agreement(terms), withdrawal(terms), Server.plants.mark_dead(cai, Seen.of(0))] {
-      expect team.bo.send(call) fails e and e.kind is :forbidden
+      expect garden.bo.send(call) fails e and e.kind is :forbidden
     }
 
-    expect team.bo.send(proposal(cai, dov)) fails e and e.kind is :forbidden
-    expect team.bo.send(Server.plants.one(cai)) fails e and e.kind is :forbidden
+    expect garden.bo.send(proposal_seeing(none, cai, dov)) fails e and e.kind is :forbidden
+    expect garden.bo.send(Server.plants.one(cai)) fails e and e.kind is :forbidden
   })
 }
 
 test "a curator is asked again if a pair has become close kin since they saw it" {
   play(() => {
-    team = planted()
-    terms = team.ann.send(proposal(p1, dov))
-    team.correct(p1, bred("P1", ada, dov, team.ann_id))
-    expect team.bo.send(agreement(terms)) fails e and e.code == "changed_elsewhere"
+    garden = small_family()
+    terms = garden.propose(garden.ann, "P1", "Dov")
+    garden.correct("P1", "Ada × Dov")
+    expect garden.bo.send(agreement(terms)) fails e and e.code == "changed_elsewhere"
   })
 }
 
 test "a plant that has been in a proposal can't be deleted" {
   play(() => {
-    team = planted()
-    _ = team.ann.send(proposal(ada, dov))
-    expect team.geneticist.send(
-      Server.studbook.remove(dov, Seen.of(founder("Dov", team.bo_id)))
-    ) fails e and e.message == "Dov can't be deleted, since a cross has been proposed with it."
+    garden = small_family()
+    _ = garden.propose(garden.ann, "Ada", "Dov")
+    expect garden.delete("Dov") fails e
+      and e.message == "Dov can't be deleted, since a cross has been proposed with it."
   })
 }
 
 test "an agreement is saved once, through a crash, a failing disk and a restart" {
   play(() => {
-    team = planted()
-    terms = team.ann.send(proposal(ada, cai))
-    same_call = team.bo.with_header("idempotency-key", "agreement")
+    garden = small_family()
+    terms = garden.propose(garden.ann, "Ada", "Cai")
+    same_call = garden.bo.with_header("idempotency-key", "agreement")
     _ = simulate(() => same_call.post_call(agreement(terms)))
     same_call.send(agreement(terms))
     kill()
     start([])
-    expect team.planned_counts() == [1, 0, 1, 0, 0, 0, 0]
+    expect garden.planned_counts() == [1, 0, 1, 0, 0, 0, 0]
   })
 }
 
 // ## Any sequence of steps
 
-// Two founders are Ann's and two are Bo's.
-type FounderId = Int where ada <= it <= dov
+// The small family's founders were recorded first. Two are Ann's and two are Bo's.
+type FounderId = Int where 1 <= it <= 4
 type SmallLimit = Int where 0 <= it <= 2
 
 type Step =
@@ -212,7 +232,7 @@ fn take_step(curator: TestClient, step: Step) {
   rows = curator.send(Server.plants.list())
   open = curator.send(Server.board.list()).filter(cross => cross.status is not :called_off)
   match step {
-    :propose(seed, pollen) => _ = curator.send(proposal(seed, pollen))
+    :propose(seed, pollen) => _ = curator.send(proposal_seeing(none, seed, pollen))
     :agree_to_all => for cross in open.filter(it => it.status is :awaiting_you) {
       curator.send(agreement(cross.terms))
     }
@@ -227,16 +247,16 @@ fn take_step(curator: TestClient, step: Step) {
 test "no plant is ever shown in more crosses than it can bear" (steps: List<(Bool, Step)>) {
   set_time_limit(5m)
   play(() => {
-    team = planted()
-    for id in [ada, cai] { team.set_limit(id, 1) }
-    for partner in [cai, dov] { _ = team.ann.send(proposal(ada, partner)) }
+    garden = small_family()
+    for name in ["Ada", "Cai"] { garden.set_limit(name, 1) }
+    for partner in ["Cai", "Dov"] { _ = garden.propose(garden.ann, "Ada", partner) }
     for (is_ann, step) in steps {
-      take_step(if is_ann { team.ann } else { team.bo }, step) catch refusal {
+      take_step(if is_ann { garden.ann } else { garden.bo }, step) catch refusal {
         expect refusal.kind is :invalid | :forbidden
       }
 
-      planned = team.ann.send(Server.board.list()).filter(cross => cross.status is :planned)
-      for plant in team.ann.send(Server.plants.list()) {
+      planned = garden.ann.send(Server.board.list()).filter(cross => cross.status is :planned)
+      for plant in garden.ann.send(Server.plants.list()) {
         count = planned.count(cross => cross.seed.id == plant.id or cross.pollen.id == plant.id)
         expect count == plant.planned and count <= if plant.is_living { plant.limit } else { 0 }
       }

@@ -1,7 +1,15 @@
 // A slow, plain model of the garden, written from NOTES.md. It calls none of the server's code.
 import ./genetics/kinship { Flag, flag_by_paths }
 import ./records { Closeness, InbreedingLevel, Limit, Origin, PlantId }
-import ./team { ada, bea, cai, p1, q }
+
+// The small family's plants, by their ids.
+pub const ada = 1
+pub const bea = 2
+pub const cai = 3
+pub const dov = 4
+pub const p1 = 5
+pub const p2 = 6
+pub const q = 7
 
 pub type Person = ann | bo | geneticist
 pub type Progress = proposed | planned | pollinated | called_off
@@ -39,7 +47,7 @@ pub data PlainGarden {
 pub fn PlainGarden.is_out(self, who: Person) -> Bool { @disabled.has(who) or @waiting.has(who) }
 
 // The same collection as test_garden's.
-pub fn PlainGarden.planted() -> PlainGarden {
+pub fn PlainGarden.small_family() -> PlainGarden {
   PlainGarden {
     plants: [
       PlainPlant { id: 1, curator: :ann },
