@@ -2,11 +2,10 @@
 import tasks
 import test_tabs { css }
 import server/scenarios
-import ./board { Kin }
 import ./lineage
 import ./main { play }
 import ./records { PlantName }
-import ./test_garden { three_founders }
+import ./test_garden { in_words, three_founders }
 
 with scenarios
 
@@ -35,10 +34,6 @@ test "a dead founder isn't lost while a cutting of it is living" {
   })
 }
 
-fn flag_of(kin: Kin) -> (Text, F64) {
-  (kin.warning.map(it => "{it.relation} through {it.ancestors}") else "", kin.inbreeding_percent)
-}
-
 test "flags and inbreeding treat every cutting as its original" {
   play(() => {
     garden = three_founders()
@@ -58,11 +53,11 @@ test "flags and inbreeding treat every cutting as its original" {
       expect shown.inbreeding_percent == 50.0
     }
 
-    expect flag_of(garden.kin(ann, "A", "A2")) == ("Same clone through A", 50.0)
-    expect flag_of(garden.kin(ann, "S", "S1")) == ("Same clone through S", 75.0)
-    expect flag_of(garden.kin(ann, "P1", "Q")) == ("Full siblings through A and B", 25.0)
-    expect flag_of(garden.kin(ann, "P", "R")) == ("Half siblings through A", 12.5)
-    expect flag_of(garden.kin(ann, "A2", "P")) == ("Parent and offspring through A", 25.0)
+    expect in_words(garden.kin(ann, "A", "A2")) == "Same clone through A, 50%"
+    expect in_words(garden.kin(ann, "S", "S1")) == "Same clone through S, 75%"
+    expect in_words(garden.kin(ann, "P1", "Q")) == "Full siblings through A and B, 25%"
+    expect in_words(garden.kin(ann, "P", "R")) == "Half siblings through A, 12.5%"
+    expect in_words(garden.kin(ann, "A2", "P")) == "Parent and offspring through A, 25%"
 
     _ = garden.propose(ann, "A", "A2")
     expect garden.bars()[0] == "A 100% dominant"

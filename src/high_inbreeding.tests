@@ -8,7 +8,7 @@ import ./records { InbreedingLevel, PlantId, PlantName }
 import ./seasons { Choices }
 import ./plants
 import ./matchmaking
-import ./test_garden { TestGarden, three_founders }
+import ./test_garden { TestGarden, in_words, three_founders }
 
 with scenarios
 
@@ -26,30 +26,23 @@ fn inbred_line() -> TestGarden {
   garden
 }
 
-// The flag's relation and ancestors, and the inbreeding.
-fn flag_of(garden: TestGarden, seed: Str, pollen: Str) -> (Text, Text, F64) {
-  kin = garden.kin(if seed == "A" { garden.ann } else { garden.bo }, seed, pollen)
-  (kin.warning?.relation else "", kin.warning?.ancestors else "", kin.inbreeding_percent)
-}
-
-const high = "High inbreeding"
-
 test "a pair is flagged at or above the level, which begins at Off" {
   play(() => {
     garden = inbred_line()
     expect garden.ann.send(Server.seasons.settings()).inbreeding_level is :off
+    (unflagged, high) = ("No flag", "High inbreeding")
     for (level, with_u, with_w) in [
-      (InbreedingLevel.off, "", ""),
-      (InbreedingLevel.one_in_8, high, ""),
+      (InbreedingLevel.off, unflagged, unflagged),
+      (InbreedingLevel.one_in_8, high, unflagged),
       (InbreedingLevel.one_in_16, high, high),
       (InbreedingLevel.one_in_32, high, high),
-      (InbreedingLevel.one_in_4, "", ""),
+      (InbreedingLevel.one_in_4, unflagged, unflagged),
     ] {
       garden.set_level(level)
-      expect flag_of(garden, "A", "U") == (with_u, "", 12.5)
-      expect flag_of(garden, "U", "A") == (with_u, "", 12.5)
-      expect flag_of(garden, "A", "W") == (with_w, "", 6.25)
-      expect flag_of(garden, "C", "D") == ("", "", 0.0)
+      expect in_words(garden.kin(garden.ann, "A", "U")) == "{with_u}, 12.5%"
+      expect in_words(garden.kin(garden.bo, "U", "A")) == "{with_u}, 12.5%"
+      expect in_words(garden.kin(garden.ann, "A", "W")) == "{with_w}, 6.25%"
+      expect in_words(garden.kin(garden.bo, "C", "D")) == "No flag, 0%"
     }
   })
 }
@@ -58,11 +51,11 @@ test "a pair that the depth flags keeps that flag alone" {
   play(() => {
     garden = inbred_line()
     garden.set_level(:one_in_16)
-    expect flag_of(garden, "P", "Q") == ("Full siblings", "A and B", 25.0)
-    expect flag_of(garden, "A", "R") == ("Ancestor and descendant", "A", 12.5)
+    expect in_words(garden.kin(garden.bo, "P", "Q")) == "Full siblings through A and B, 25%"
+    expect in_words(garden.kin(garden.ann, "A", "R")) == "Ancestor and descendant through A, 12.5%"
     garden.set_depth(1)
-    expect flag_of(garden, "P", "Q") == ("Full siblings", "A and B", 25.0)
-    expect flag_of(garden, "A", "R") == (high, "", 12.5)
+    expect in_words(garden.kin(garden.bo, "P", "Q")) == "Full siblings through A and B, 25%"
+    expect in_words(garden.kin(garden.ann, "A", "R")) == "High inbreeding, 12.5%"
   })
 }
 
@@ -73,10 +66,9 @@ test "the level goes by a cutting's original, and by what's known of a pair" {
     garden.add("V", "T × unknown", garden.bo)
     garden.add("A1", "cutting of A", garden.bo)
     garden.add("U1", "cutting of U", garden.bo)
-    expect flag_of(garden, "A", "V") == (high, "", 12.5)
-    expect garden.kin(garden.ann, "A", "V").has_unknown_ancestry
-    expect flag_of(garden, "A1", "U1") == (high, "", 12.5)
-    expect flag_of(garden, "A", "A1") == ("Same clone", "A", 50.0)
+    expect in_words(garden.kin(garden.ann, "A", "V")) == "High inbreeding, at least 12.5%"
+    expect in_words(garden.kin(garden.bo, "A1", "U1")) == "High inbreeding, 12.5%"
+    expect in_words(garden.kin(garden.ann, "A", "A1")) == "Same clone through A, 50%"
   })
 }
 
@@ -93,9 +85,9 @@ test "the figure is compared before it's rounded" {
     garden = inbred_line()
     add_backcrosses(garden)
     garden.set_level(:one_in_8)
-    expect flag_of(garden, "A", "Z") == ("", "", 100.0 * 255.0 / 2048.0)
+    expect in_words(garden.kin(garden.ann, "A", "Z")) == "No flag, 12.451171875%"
     garden.set_level(:one_in_16)
-    expect flag_of(garden, "A", "Z") == (high, "", 100.0 * 255.0 / 2048.0)
+    expect in_words(garden.kin(garden.ann, "A", "Z")) == "High inbreeding, 12.451171875%"
   })
 }
 
@@ -123,7 +115,7 @@ test "only a geneticist sets the level, to one that's offered, and it outlasts a
     kill()
     start([])
     expect ann.send(Server.seasons.settings()).inbreeding_level is :one_in_16
-    expect flag_of(garden, "A", "W") == (high, "", 6.25)
+    expect in_words(garden.kin(garden.ann, "A", "W")) == "High inbreeding, 6.25%"
   })
 }
 

@@ -6,7 +6,7 @@ import ./account { UserName, signed_in }
 import ./main { play }
 import ./plants
 import ./studbook
-import ./test_garden { four_founders, small_family, three_founders }
+import ./test_garden { four_founders, in_words, small_family, three_founders }
 
 with scenarios
 
@@ -48,8 +48,7 @@ test "a cutting isn't taken for a founder because of the spaces in a heading" {
     )
     expect garden.import_sheet("name,{headings},limit\nA1,,,A,2") == 1
     expect garden.plant("A1").parentage == "Cutting of A" and garden.chart().bars.size == 4
-    kin = garden.kin(garden.ann, "A", "A1")
-    expect kin.warning?.relation == "Same clone" and kin.inbreeding_percent == 50.0
+    expect in_words(garden.kin(garden.ann, "A", "A1")) == "Same clone through A, 50%"
   })
 }
 

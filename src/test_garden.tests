@@ -211,6 +211,18 @@ pub fn TestGarden.kin(self, curator: TestClient, seed: Str, pollen: Str) -> Kin 
   partners.first_where(it => it.name == pollen)?.kin else panic("{pollen} isn't offered")
 }
 
+// A pair's flag and its unrounded inbreeding, as in "Half siblings through A, at least 12.5%" or
+// "No flag, 0%".
+pub fn in_words(kin: Kin) -> Text {
+  flag = match kin.warning {
+    none => Text("No flag")
+    some(warning) if warning.ancestors.is_empty() => warning.relation
+    some(warning) => "{warning.relation} through {warning.ancestors}"
+  }
+
+  "{flag}, {if kin.has_unknown_ancestry { "at least " } else { "" }}{kin.inbreeding_percent}%"
+}
+
 // This season's crosses, as in "A × D: Waiting for bo".
 pub fn TestGarden.crosses(self) -> List<Text> {
   @geneticist.send(Server.board.list()).map(cross => "{cross.title}: {cross.explanation}")

@@ -3,15 +3,14 @@ import calls { Edit, Seen }
 import test_tabs { css }
 import server/scenarios
 import ./account { signed_in }
-import ./board { Kin }
 import ./main { play }
 import ./plants
 import ./records { PlantName }
 import ./seasons
-import ./test_calls { bred, proposal_seeing }
 import ./people { id_of }
 import ./studbook
-import ./test_garden { TestGarden, three_founders }
+import ./test_calls { bred, proposal_seeing }
+import ./test_garden { TestGarden, in_words, three_founders }
 
 with scenarios
 
@@ -60,26 +59,21 @@ test "the unknown share comes last, even if it's the largest" {
   })
 }
 
-fn flag_of(kin: Kin) -> (Text, F64, Bool) {
-  flag = kin.warning.map(it => "{it.relation} through {it.ancestors}") else ""
-  (flag, kin.inbreeding_percent, kin.has_unknown_ancestry)
-}
-
 test "unknown parents aren't in common, and correcting one ends an agreement if the flag changes" {
   play(() => {
     garden = three_founders()
     garden.add("O", "A × unknown", garden.ann)
     garden.add("M", "A × unknown", garden.bo)
     garden.add("N", "C × unknown", garden.cy)
-    expect flag_of(garden.kin(garden.ann, "O", "N")) == ("", 0.0, true)
-    expect flag_of(garden.kin(garden.ann, "O", "M")) == ("Half siblings through A", 12.5, true)
+    expect in_words(garden.kin(garden.ann, "O", "N")) == "No flag, at least 0%"
+    expect in_words(garden.kin(garden.ann, "O", "M")) == "Half siblings through A, at least 12.5%"
 
     _ = garden.propose(garden.ann, "O", "M")
     garden.correct("O", "A × B")
-    expect flag_of(garden.last_cross().kin) == ("Half siblings through A", 12.5, true)
+    expect in_words(garden.last_cross().kin) == "Half siblings through A, at least 12.5%"
     expect garden.last_cross().explanation == "Waiting for bo"
     garden.correct("M", "A × B")
-    expect flag_of(garden.last_cross().kin) == ("Full siblings through A and B", 25.0, false)
+    expect in_words(garden.last_cross().kin) == "Full siblings through A and B, 25%"
     expect garden.last_cross().explanation == "Waiting for ann and bo"
 
     garden.agree(garden.ann)
@@ -95,8 +89,8 @@ test "a plan of wholly unknown plants misses every founder" {
     garden.add("V", "unknown × unknown", garden.ann)
     garden.add("U1", "cutting of U", garden.ann)
     for name in ["U", "V", "U1"] { expect shares_of(garden, name) == ["? 100%"] }
-    expect flag_of(garden.kin(garden.ann, "U", "V")) == ("", 0.0, true)
-    expect flag_of(garden.kin(garden.ann, "U", "U1")) == ("Same clone through U", 50.0, true)
+    expect in_words(garden.kin(garden.ann, "U", "V")) == "No flag, at least 0%"
+    expect in_words(garden.kin(garden.ann, "U", "U1")) == "Same clone through U, at least 50%"
 
     _ = garden.propose(garden.ann, "U", "V")
     expect garden.bars() == ["A 0% missing", "B 0% missing", "C 0% missing"]

@@ -1,4 +1,5 @@
-// A curator only agrees to a cross by answering a question that names it.
+// The question that "Agree" asks, in site/src/agreement_dialog.stet. A curator only agrees to a
+// cross by answering it.
 import calls { Seen }
 import test_tabs { css }
 import server/scenarios { wait }
