@@ -12,7 +12,7 @@ import ./roles { Role }
 import ./seasons { Choices }
 import ./state { database, store_options }
 import ./test_calls { agreement, proposal_seeing }
-import ./test_garden { TestGarden, small_family }
+import ./test_garden { TestGarden, four_founders, in_words, small_family }
 
 with scenarios
 
@@ -115,6 +115,25 @@ test "in a garden that an earlier version saved, a shut-out curator's agreement 
     if each(false, true) { let_back_in(garden, garden.ann, absence) }
     garden.agree(garden.bo)
     expect garden.crosses() == ["{pair}: Waiting for ann"]
+  })
+}
+
+test "a plant whose curator's invitation was deleted waits until it's given out again" {
+  play(() => {
+    garden = four_founders()
+    garden.geneticist.send(Server.people.invite("di", "di@example.com", :curator))
+    _ = garden.import_sheet("name,seed parent,pollen parent,curator,limit\nE,,,di,2")
+    _ = garden.propose(garden.ann, "A", "E")
+    garden.geneticist.send(Server.people.withdraw(id_of(garden.geneticist, "di")))
+    expect garden.plant("E").curator == "Someone who has left"
+    expect garden.crosses() == ["A × E: Waiting for Someone who has left"]
+
+    (di, _) = invited("di")
+    expect garden.agree(di) fails e and e.kind is :forbidden
+    garden.give("E", di)
+    expect garden.crosses() == ["A × E: Waiting for di"]
+    garden.agree(di)
+    expect garden.crosses() == ["A × E: Agreed"]
   })
 }
 
@@ -256,6 +275,43 @@ test "a depth that leaves a pair with high inbreeding in place of its flag ends 
     garden.set_depth(1)
     expect relation(garden) == "High inbreeding"
       and garden.crosses() == ["Q × P2: Waiting for ann and bo"]
+  })
+}
+
+// ## Two changes in one save
+
+test "a handover with a correction ends the other plant's agreement only if the pair is flagged" {
+  play(() => {
+    (origin, flag, awaited) = each(
+      ("B × D", "No flag, 0%", "cy"),
+      ("cutting of A", "Same clone through A, 50%", "ann and cy"),
+    )
+
+    garden = four_founders()
+    _ = garden.propose(garden.ann, "A", "C")
+    _ = garden.geneticist.send(garden.plant_edit("C", origin: origin, curator: garden.cy))
+    expect in_words(garden.last_cross().kin) == flag
+    expect garden.crosses() == ["A × C: Waiting for {awaited}"]
+  })
+}
+
+test "a depth and a level that are saved together give no flag on the way, as two saves do" {
+  play(() => {
+    garden = four_founders()
+    garden.add("P", "A × B", garden.ann)
+    garden.add("R", "P × C", garden.bo)
+    garden.set_level(:one_in_8)
+    _ = garden.propose(garden.ann, "A", "R")
+    expect relation(garden) == "Ancestor and descendant"
+    if each(true, false) {
+      _ = garden.geneticist.send(garden.settings_edit(depth: 1, level: :off))
+      expect relation(garden) == "No flag" and garden.crosses() == ["A × R: Waiting for bo"]
+    } else {
+      garden.set_depth(1)
+      expect relation(garden) == "High inbreeding"
+      garden.set_level(:off)
+      expect relation(garden) == "No flag" and garden.crosses() == ["A × R: Waiting for ann and bo"]
+    }
   })
 }
 

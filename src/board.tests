@@ -4,7 +4,7 @@ import server/scenarios { TestClient, becomes_true, wait }
 import ./account
 import ./main { play }
 import ./test_calls { agreement, withdrawal }
-import ./test_garden { TestGarden, small_family, three_founders }
+import ./test_garden { TestGarden, four_founders, small_family, three_founders }
 
 with scenarios
 
@@ -144,6 +144,20 @@ test "the download has the planned crosses, and no proposals" with test_tabs {
     tab.click("Download")
     expect tab.downloads()[0].text().lines()[1..]
       == ["P2,P1,bo and ann,Full siblings,no,,bo and ann", "Ada,Bea,ann,,no,In May,ann"]
+  })
+}
+
+test "the download has just the planned crosses that match the search" with test_tabs {
+  play(() => {
+    garden = four_founders()
+    _ = garden.bo.send(Server.account.rename(Edit.of("bo", "Bo")))
+    _ = (garden.propose(garden.ann, "A", "B"), garden.propose(garden.bo, "C", "D"))
+    tab = garden.ann.open_tab("/crosses")
+    tab.type(css("input[type=search]"), "Bo")
+    wait(1s)
+    expect tab.texts(css("td .pair")) == ["C × D"]
+    tab.click("Download")
+    expect tab.downloads()[0].text().lines()[1..] == ["C,D,Bo,,no,,Bo"]
   })
 }
 

@@ -6,7 +6,8 @@ import ./account { UserName, signed_in }
 import ./main { play }
 import ./plants
 import ./studbook
-import ./test_garden { four_founders, in_words, small_family, three_founders }
+import ./test_garden { TestGarden, four_founders, in_words, small_family, three_founders }
+import ./people
 
 with scenarios
 
@@ -369,5 +370,70 @@ test "a geneticist who is alone can try the example" with test_tabs {
     tab.click("Fill in an example")
     tab.click("Import")
     expect tab.is_visible("26 recorded, 18 living")
+  })
+}
+
+// Why a sheet is refused. A refusal that names a line has to end by saying that nothing was added.
+fn refusal_of(garden: TestGarden, lines: [Text]) -> Text {
+  _ = garden.import_sheet(lines.join("\n")) catch e {
+    if not e.message.starts_with("On line") { return e.message }
+    return e.message.strip_suffix(" Nothing was imported.") else panic("it ends otherwise")
+  }
+
+  panic("that sheet was imported")
+}
+
+test "a place, a note and a limit may be as large as the form allows, and no larger" {
+  play(() => {
+    garden = four_founders()
+    headings = "name,seed parent,pollen parent,place,note,limit"
+    (place, note) = ("é".repeat(60), "n".repeat(500))
+    expect refusal_of(garden, [headings]) == "There are no plants under the headings."
+    expect refusal_of(garden, [headings, "E,,,{place}é,{note},999"])
+      == "On line 2, the place is over 60 characters."
+    expect refusal_of(garden, [headings, "E,,,{place},{note}n,999"])
+      == "On line 2, the note is over 500 characters."
+    expect refusal_of(garden, [headings, "E,,,{place},{note},1000"])
+      == "On line 2, the limit has to be a number from 0 to 999."
+
+    expect garden.import_sheet("{headings}\nE,,,{place},{note},999") == 1
+    entry = garden.geneticist.send(Server.studbook.entry(garden.id("E")))
+    expect entry.place == place and entry.note == note and garden.plant("E").limit == 999
+  })
+}
+
+test "of several faults, a ditto mark comes first, then a name, another cell, and a circle" {
+  play(() => {
+    garden = four_founders()
+    lines: List<Text> = [
+      "name,seed parent,pollen parent,limit",
+      "E,F,A,1",
+      "F,E,A,x",
+      "a,,,1",
+      "G,,,\"",
+      "H,,,\"",
+    ]
+    expect refusal_of(garden, lines).starts_with("On line 5, a lone \" opens a cell")
+    expect refusal_of(garden, lines[..4]) == "On line 4, another plant is already called a."
+    expect refusal_of(garden, lines[..3])
+      == "On line 3, the limit has to be a number from 0 to 999."
+    expect refusal_of(garden, lines[..2] + ["F,E,A,1"]) == "On line 2, E would be its own ancestor."
+    expect garden.geneticist.send(Server.plants.list()).size == 4
+  })
+}
+
+test "a name that two curators share means neither, until one of them is disabled" {
+  play(() => {
+    garden = four_founders()
+    headings = "name,seed parent,pollen parent,curator"
+    _ = garden.cy.send(Server.account.rename(Edit.of("cy", "Bo")))
+    expect refusal_of(garden, [headings, "E,,,bo"])
+      == "On line 2, several curators are called bo, so give an email address."
+
+    garden.geneticist.send(Server.people.set_disabled(garden.account_id(garden.cy), true))
+    expect refusal_of(garden, [headings, "E,,,cy@example.com"])
+      == "On line 2, there's no curator called cy@example.com."
+    expect garden.import_sheet("{headings}\nE,,,bo") == 1
+    expect garden.bo.send(Server.plants.one(garden.id("E"))).is_mine
   })
 }

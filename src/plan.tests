@@ -2,7 +2,7 @@ import test_tabs { css }
 import server/scenarios { becomes_true }
 import ./main { play }
 import ./test_calls { withdrawal }
-import ./test_garden { TestGarden, small_family }
+import ./test_garden { TestGarden, four_founders, small_family }
 
 with scenarios
 
@@ -55,6 +55,19 @@ test "the chart follows an agreement, and a corrected parent" with test_tabs {
     garden.correct("P1", "Ada × Ada")
     expect becomes_true(15s, () => tab.texts(css(".bars .share")) == ["25%", "0%", "25%", "50%"])
     expect tab.is_visible("Bea is fading or missing.")
+  })
+}
+
+test "the first screen names up to five founders that are fading, and counts more" with test_tabs {
+  play(() => {
+    garden = four_founders()
+    _ = garden.plan("A", "B")
+    _ = garden.import_sheet("name,seed parent,pollen parent\nE,,\nF,,\nG,,")
+    tab = garden.ann.open_tab("/")
+    expect tab.texts(css(".verdict")) == ["C, D, E, F and G are fading or missing."]
+    garden.add("H", "founder", garden.ann)
+    tab.reload()
+    expect tab.texts(css(".verdict")) == ["6 founders are fading or missing."]
   })
 }
 
