@@ -4,7 +4,7 @@ import server/scenarios { anonymous }
 import server/two_worlds
 import ./account { joined, signed_in }
 import ./crosses
-import ./genetics/kinship { Flag }
+import ./genetics/flags { Flag }
 import ./importing
 import ./main { play }
 import ./people { invited }

@@ -17,7 +17,7 @@ import ./plain_garden {
 }
 import ./plan { Chart }
 import ./plants
-import ./records { Closeness, InbreedingLevel, PlantId }
+import ./records { Depth, InbreedingLevel, PlantId }
 import ./seasons { Choices }
 import ./studbook { Entry }
 import ./test_calls { agreement, bred, cutting, founder, proposal_seeing, withdrawal }
@@ -62,7 +62,7 @@ test "the server follows the plain model through a walk that begins with a level
   set_time_limit(5m)
   play(() => {
     var both = Both.opened()
-    expect both.take_step(:geneticist, :set_closeness(1))
+    expect both.take_step(:geneticist, :set_depth(1))
     expect both.take_step(:geneticist, :set_level(InbreedingLevel.all[1 + seed % 4]))
     walk(both, seed)
   })
@@ -99,7 +99,7 @@ fn random_step(edit rng: random.Rng) -> Step {
       plant,
       if rng.below(4) > 0 { :seedling(other, random_plant(edit rng)) } else { :founder },
     )
-    25 => :set_closeness(Closeness(1 + rng.below(4)))
+    25 => :set_depth(Depth(1 + rng.below(4)))
     26 | 27 => :set_disabled(Person.all[rng.below(2)], rng.below(3) == 0)
     28 | 29 => :set_waiting(Person.all[rng.below(2)], rng.below(3) == 0)
     30 | 31 => :correct(plant, :cutting(other))
@@ -164,7 +164,7 @@ fn Both.send(edit self, who: Person, step: Step) {
 
       _ = client.send(Server.studbook.update(id, Edit.of(seen, corrected)))
     }
-    :set_closeness(depth) => _ = client.send(@garden.settings_edit(depth: depth))
+    :set_depth(depth) => _ = client.send(@garden.settings_edit(depth: depth))
     :set_level(level) => _ = client.send(@garden.settings_edit(level: level))
     :start_season(keeps_limits) =>
       client.send(Server.seasons.start_next(Seen.of(@model.season), "Next", keeps_limits))

@@ -5,7 +5,7 @@ import server/members { Members }
 import ./access
 import ./account
 import ./agreements
-import ./genetics/kinship { Flag }
+import ./genetics/flags { Flag }
 import ./records { Cross, Ending, Note, Parents, Plant, PlantId }
 import ./state { State }
 

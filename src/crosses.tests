@@ -4,7 +4,7 @@ import tasks
 import server/scenarios { TestClient, anonymous, kill, start }
 import ./account { joined }
 import ./board
-import ./genetics/kinship { flag_by_paths }
+import ./genetics/flags { flag_by_paths }
 import ./genetics/pedigree { origins_of }
 import ./main { play }
 import ./people { invited }

@@ -6,9 +6,10 @@ import ./access { Viewer }
 import ./crosses
 import ./genetics/ancestry { Ancestry, Pool }
 import ./genetics/balance { Balance }
-import ./genetics/kinship { Flag, Kinship }
+import ./genetics/flags { Flag }
+import ./genetics/kinship { Kinship }
 import ./genetics/pedigree { Pedigree }
-import ./records { Closeness, Cross, InbreedingLevel, Parents, Plant, PlantId, UserName }
+import ./records { Cross, Depth, InbreedingLevel, Parents, Plant, PlantId, UserName }
 import ./roles { Role }
 import ./state { State }
 
@@ -19,7 +20,7 @@ pub type Garden {
   pub readonly founders: List<Founder>,
   pub readonly crosses: Map<Text, Cross>,  // Only this season's.
   planned_counts: Map<PlantId, Int>,
-  closeness: Closeness,
+  depth: Depth,
   pub readonly inbreeding_level: InbreedingLevel,
   names: Map<Text, UserName>,
 }
@@ -41,7 +42,7 @@ pub spec fn Garden.mirrors(self, db: State) -> Bool {
   has_counts = every id, _ in @plants { @planned_count(id) == db.counted_from_rows(id) }
 
   has_settings =
-    @closeness == db.settings.closeness and @inbreeding_level == db.settings.inbreeding_level
+    @depth == db.settings.closeness and @inbreeding_level == db.settings.inbreeding_level
   has_plants and has_crosses and has_counts and has_settings
 }
 
@@ -69,7 +70,7 @@ pub fn Garden.new(db: State, user: User) -> Garden {
     founders,
     crosses: db.crosses_in(db.season),
     planned_counts: db.planned_counts(),
-    closeness: db.settings.closeness,
+    depth: db.settings.closeness,
     inbreeding_level: db.settings.inbreeding_level,
     names: db.names.all().to_map(),
   }
@@ -126,19 +127,19 @@ pub fn Garden.obstacle(self, id: PlantId, more: Int = 0) -> Text? {
 
 pub fn Garden.flag(self, parents: Parents, inbreeding: Kinship) -> Flag? {
   claim (result is not none)
-    == (@are_close(parents.seed, parents.pollen) or inbreeding.reaches(@inbreeding_level))
+    == (@are_close(parents.seed, parents.pollen) or flags.reaches(inbreeding, @inbreeding_level))
 
-  kinship.with_level(@flag_by_depth(parents), inbreeding, @inbreeding_level)
+  flags.with_level(@flag_by_depth(parents), inbreeding, @inbreeding_level)
 }
 
 pub fn Garden.flag_by_depth(self, parents: Parents) -> Flag? {
   claim (result is not none) == @are_close(parents.seed, parents.pollen)
 
-  kinship.flag(@pedigree.parentage, parents.seed, parents.pollen, generations: @closeness)
+  flags.by_depth(@pedigree.parentage, parents.seed, parents.pollen, @depth)
 }
 
 pub spec fn Garden.are_close(self, a: PlantId, b: PlantId) -> Bool {
-  kinship.are_close(@pedigree.parentage, a, b, @closeness)
+  flags.are_close(@pedigree.parentage, a, b, @depth)
 }
 
 pub fn Garden.planned_pairs(self) -> List<Parents> {

@@ -1,6 +1,6 @@
 // A slow, plain model of the garden, written from NOTES.md. It calls none of the server's code.
-import ./genetics/kinship { Flag, flag_by_paths }
-import ./records { Closeness, InbreedingLevel, Limit, Origin, PlantId }
+import ./genetics/flags { Flag, flag_by_paths }
+import ./records { Depth, InbreedingLevel, Limit, Origin, PlantId }
 
 // The small family's plants, by their ids.
 pub const ada = 1
@@ -38,7 +38,7 @@ pub data PlainGarden {
   plants: List<PlainPlant>,
   crosses: List<PlainCross> = [],
   season: Int = 1,
-  closeness: Int = 2,
+  depth: Int = 2,
   level: InbreedingLevel = :off,
   disabled: List<Person> = [],
   waiting: List<Person> = [],
@@ -81,7 +81,7 @@ pub fn PlainGarden.has_room(self, plan: [PlainCross], id: PlantId) -> Bool {
 
 pub fn PlainGarden.flag(self, a: PlantId, b: PlantId) -> Flag? {
   origins = Map.of(@plants, plant => (plant.id, plant.origin))
-  if flag_by_paths(origins, a, b, @closeness) is some(flag) { return flag }
+  if flag_by_paths(origins, a, b, @depth) is some(flag) { return flag }
   if @level is :off or 100.0 * @kinship(a, b) < percent_of(@level) { return none }
   Flag { relation: :high_inbreeding, ancestors: [] }
 }
@@ -182,7 +182,7 @@ pub type Step =
   | mark_living(AnyPlant)
   | give(AnyPlant, Person)
   | correct(AnyPlant, AnyOrigin)
-  | set_closeness(Closeness)
+  | set_depth(Depth)
   | set_level(InbreedingLevel)
   | start_season(keeps_limits: Bool)
   | set_disabled(Person, Bool)
@@ -276,9 +276,9 @@ fn PlainGarden.take_step(edit self, who: Person, step: Step) {
         }
       }
     }
-    :set_closeness(closeness) => {
+    :set_depth(depth) => {
       check_allowed(who is :geneticist)
-      @closeness = closeness
+      @depth = depth
     }
     :set_level(level) => {
       check_allowed(who is :geneticist)

@@ -109,6 +109,9 @@ pub type SeasonName = Text
   where not it.is_blank() and it.char_count() <= 40, "Enter a name of up to 40 characters."
 
 // How many generations back an ancestor still counts as close.
+pub type Depth = Closeness
+
+// The depth is saved, and sent to the page, under this name.
 pub type Closeness = Int where 1 <= it <= 4, "Choose from 1 to 4 generations."
 
 // How inbred a pair has to be for a flag, when it has no close ancestor.

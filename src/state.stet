@@ -7,12 +7,12 @@ import server/members
 import server/private_rows { Private }
 import server/saved_state
 import server/store
-import ./genetics/kinship { Flag, Kinships }
+import ./genetics/flags { Flag }
+import ./genetics/kinship { Kinships }
 import ./genetics/parentage { Parentage }
 import ./genetics/pedigree { Pedigree }
 import ./records {
-  Closeness, Cross, InbreedingLevel, Parents, Plant, PlantId, SeasonName, Settings, UserName,
-  WildSite,
+  Cross, Depth, InbreedingLevel, Parents, Plant, PlantId, SeasonName, Settings, UserName, WildSite,
 }
 import ./roles { Role }
 
@@ -53,7 +53,7 @@ pub fn State.parentage(self) -> Parentage {
 // Every pair's flag, as it was at one moment.
 pub type Flags {
   parentage: Parentage,
-  closeness: Closeness,
+  depth: Depth,
   level: InbreedingLevel,
   kinships: Kinships?,  // These are slow to work out, so there are none while the level is off.
 }
@@ -62,16 +62,16 @@ pub fn State.flags(self) -> Flags {
   Flags(@parentage(), @settings.closeness, @settings.inbreeding_level)
 }
 
-fn Flags.new(take parentage: Parentage, closeness: Closeness, level: InbreedingLevel) -> Flags {
-  if level is :off { return Flags { parentage, closeness, level, kinships: none } }
+fn Flags.new(take parentage: Parentage, depth: Depth, level: InbreedingLevel) -> Flags {
+  if level is :off { return Flags { parentage, depth, level, kinships: none } }
   traced = Pedigree.trace(parentage) catch _ { panic("an invariant keeps it traceable") }
-  Flags { parentage, closeness, level, kinships: Kinships(traced) }
+  Flags { parentage, depth, level, kinships: Kinships(traced) }
 }
 
 pub fn Flags.of(self, pair: Parents) -> Flag? {
-  by_depth = kinship.flag(@parentage, pair.seed, pair.pollen, generations: @closeness)
+  by_depth = flags.by_depth(@parentage, pair.seed, pair.pollen, @depth)
   kinships = @kinships else return by_depth
-  kinship.with_level(by_depth, kinships.between(pair.seed, pair.pollen), @level)
+  flags.with_level(by_depth, kinships.between(pair.seed, pair.pollen), @level)
 }
 
 pub fn State.new_plant_id(edit self) -> PlantId {

@@ -2,7 +2,7 @@
 // Most tests only need the steps in test_garden.tests.
 import calls { ExportCall, Seen }
 import ./crosses { Terms }
-import ./genetics/kinship { Flag }
+import ./genetics/flags { Flag }
 import ./records { Note, Parents, PlantId, PlantName }
 import ./studbook { Entry }
 

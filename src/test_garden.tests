@@ -9,7 +9,7 @@ import ./matchmaking
 import ./people { id_of, invited }
 import ./plan { Chart }
 import ./plants { PlantRow }
-import ./records { Closeness, InbreedingLevel, Limit, Note, PlantId, PlantName }
+import ./records { Depth, InbreedingLevel, Limit, Note, PlantId, PlantName }
 import ./seasons { Choices }
 import ./studbook { Entry }
 import ./test_calls { agreement, bred, cutting, founder, proposal_seeing, withdrawal }
@@ -105,7 +105,7 @@ pub fn TestGarden.mark_dead(self, name: Str) {
   @geneticist.send(Server.plants.mark_dead(plant.id, Seen.of(plant.planned)))
 }
 
-pub fn TestGarden.set_depth(self, depth: Closeness) {
+pub fn TestGarden.set_depth(self, depth: Depth) {
   _ = @geneticist.send(@settings_edit(depth: depth))
 }
 
@@ -134,7 +134,7 @@ pub fn TestGarden.plant_edit(
 
 pub fn TestGarden.settings_edit(
   self,
-  depth: Closeness? = none,
+  depth: Depth? = none,
   level: InbreedingLevel? = none,
 ) -> ExportCall<Choices> {
   seen = @geneticist.send(Server.seasons.settings())
