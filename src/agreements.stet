@@ -1,8 +1,9 @@
 // Ends the agreements that no longer stand. They're erased, so undoing the change that ended one
 // can't bring it back.
 import server/members { Members }
+import ./genetics/flags { Flags }
 import ./records { Cross, Parents, Plant, PlantId }
-import ./state { Flags, State }
+import ./state { State }
 import ./studbook
 
 // Whether someone is neither disabled nor waiting.

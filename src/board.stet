@@ -50,7 +50,7 @@ pub data Warning { flag: Flag, relation: Text, ancestors: Text }
 
 pub fn Kin.new(garden: Garden, kinships: Kinships, pair: Parents) -> Kin {
   claim if succeeds {
-    is_high = flags.reaches(kinships.between(pair.seed, pair.pollen), garden.inbreeding_level)
+    is_high = flags.reaches(kinships.between(pair.seed, pair.pollen), garden.criteria.level)
     (result.warning is not none) == (garden.are_close(pair.seed, pair.pollen) or is_high)
       and result.has_unknown_ancestry == (garden.pedigree.unknown_in_pair(pair) > 0)
   }

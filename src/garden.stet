@@ -6,10 +6,10 @@ import ./access { Viewer }
 import ./crosses
 import ./genetics/ancestry { Ancestry, Pool }
 import ./genetics/balance { Balance }
-import ./genetics/flags { Flag }
-import ./genetics/kinship { Kinship }
+import ./genetics/flags { Criteria, Flag }
+import ./genetics/kinship { Kinship, Kinships }
 import ./genetics/pedigree { Pedigree }
-import ./records { Cross, Depth, InbreedingLevel, Parents, Plant, PlantId, UserName }
+import ./records { Cross, Parents, Plant, PlantId, UserName }
 import ./roles { Role }
 import ./state { State }
 
@@ -20,8 +20,7 @@ pub type Garden {
   pub readonly founders: List<Founder>,
   pub readonly crosses: Map<Text, Cross>,  // Only this season's.
   planned_counts: Map<PlantId, Int>,
-  depth: Depth,
-  pub readonly inbreeding_level: InbreedingLevel,
+  pub readonly criteria: Criteria,
   names: Map<Text, UserName>,
 }
   claim @founders.map(founder => founder.id) == @pedigree.founders()
@@ -42,7 +41,7 @@ pub spec fn Garden.mirrors(self, db: State) -> Bool {
   has_counts = every id, _ in @plants { @planned_count(id) == db.counted_from_rows(id) }
 
   has_settings =
-    @depth == db.settings.closeness and @inbreeding_level == db.settings.inbreeding_level
+    @criteria.depth == db.settings.closeness and @criteria.level == db.settings.inbreeding_level
   has_plants and has_crosses and has_counts and has_settings
 }
 
@@ -50,6 +49,17 @@ pub spec fn Garden.mirrors(self, db: State) -> Bool {
 pub fn Garden.new(db: State, user: User) -> Garden {
   claim if succeeds { user.role >= Role.curator.rank }
   claim if succeeds { result.mirrors(db) }
+
+  // The screens go by the same flags as the changes and their rules do.
+  claim if succeeds and db.flags() returns saved and Kinships(result.pedigree) returns kinships {
+    every pair: Parents {
+      if kinships.between(pair.seed, pair.pollen) returns inbreeding
+          and result.flag(pair, inbreeding) returns shown
+          and saved.of(pair) returns flag {
+        shown == flag
+      }
+    }
+  }
 
   viewer = access.viewer(user)
   plants = db.plants.all().to_map()
@@ -70,8 +80,7 @@ pub fn Garden.new(db: State, user: User) -> Garden {
     founders,
     crosses: db.crosses_in(db.season),
     planned_counts: db.planned_counts(),
-    depth: db.settings.closeness,
-    inbreeding_level: db.settings.inbreeding_level,
+    criteria: Criteria(db.settings),
     names: db.names.all().to_map(),
   }
 }
@@ -127,19 +136,19 @@ pub fn Garden.obstacle(self, id: PlantId, more: Int = 0) -> Text? {
 
 pub fn Garden.flag(self, parents: Parents, inbreeding: Kinship) -> Flag? {
   claim (result is not none)
-    == (@are_close(parents.seed, parents.pollen) or flags.reaches(inbreeding, @inbreeding_level))
+    == (@are_close(parents.seed, parents.pollen) or flags.reaches(inbreeding, @criteria.level))
 
-  flags.with_level(@flag_by_depth(parents), inbreeding, @inbreeding_level)
+  flags.of_pair(@pedigree.parentage, @criteria, parents, inbreeding)
 }
 
-pub fn Garden.flag_by_depth(self, parents: Parents) -> Flag? {
+pub spec fn Garden.flag_by_depth(self, parents: Parents) -> Flag? {
   claim (result is not none) == @are_close(parents.seed, parents.pollen)
 
-  flags.by_depth(@pedigree.parentage, parents.seed, parents.pollen, @depth)
+  flags.by_depth(@pedigree.parentage, parents.seed, parents.pollen, @criteria.depth)
 }
 
 pub spec fn Garden.are_close(self, a: PlantId, b: PlantId) -> Bool {
-  flags.are_close(@pedigree.parentage, a, b, @depth)
+  flags.are_close(@pedigree.parentage, a, b, @criteria.depth)
 }
 
 pub fn Garden.planned_pairs(self) -> List<Parents> {

@@ -4,6 +4,7 @@ import server/backend { Staff, User }
 import ./access
 import ./agreements
 import ./garden { Garden }
+import ./genetics/flags { Criteria }
 import ./plan { Chart }
 import ./records { Closeness, InbreedingLevel, PlantId, SeasonName, Settings, Species }
 import ./state { State }
@@ -32,10 +33,9 @@ export query settings(user: User, db: State) -> Choices {
 
 export mutation change_settings(_: Staff, edit db: State, change: Edit<Choices>) -> Choices {
   Choices { species, season_name, closeness, inbreeding_level } = change.over(Choices(db.settings))
-  changes_flags =
-    closeness != db.settings.closeness or inbreeding_level != db.settings.inbreeding_level
-  old_flags = if changes_flags { some(db.flags()) } else { none }
-  db.settings = Settings { species, season_name, closeness, inbreeding_level }
+  chosen = Settings { species, season_name, closeness, inbreeding_level }
+  old_flags = if Criteria(chosen) != Criteria(db.settings) { some(db.flags()) } else { none }
+  db.settings = chosen
   if old_flags is some(before) {
     agreements.end(edit db, :flagged(agreements.newly_flagged(db, before)))
   }

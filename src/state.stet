@@ -7,13 +7,10 @@ import server/members
 import server/private_rows { Private }
 import server/saved_state
 import server/store
-import ./genetics/flags { Flag }
-import ./genetics/kinship { Kinships }
+import ./genetics/flags { Criteria, Flags }
 import ./genetics/parentage { Parentage }
-import ./genetics/pedigree { Pedigree }
-import ./records {
-  Cross, Depth, InbreedingLevel, Parents, Plant, PlantId, SeasonName, Settings, UserName, WildSite,
-}
+import ./genetics/pedigree
+import ./records { Cross, Parents, Plant, PlantId, SeasonName, Settings, UserName, WildSite }
 import ./roles { Role }
 
 pub type State {
@@ -50,29 +47,8 @@ pub fn State.parentage(self) -> Parentage {
   Parentage(Map.of(@plants.all().to_list(), ((id, plant)) => (id, plant.origin)))
 }
 
-// Every pair's flag, as it was at one moment.
-pub type Flags {
-  parentage: Parentage,
-  depth: Depth,
-  level: InbreedingLevel,
-  kinships: Kinships?,  // These are slow to work out, so there are none while the level is off.
-}
-
-pub fn State.flags(self) -> Flags {
-  Flags(@parentage(), @settings.closeness, @settings.inbreeding_level)
-}
-
-fn Flags.new(take parentage: Parentage, depth: Depth, level: InbreedingLevel) -> Flags {
-  if level is :off { return Flags { parentage, depth, level, kinships: none } }
-  traced = Pedigree.trace(parentage) catch _ { panic("an invariant keeps it traceable") }
-  Flags { parentage, depth, level, kinships: Kinships(traced) }
-}
-
-pub fn Flags.of(self, pair: Parents) -> Flag? {
-  by_depth = flags.by_depth(@parentage, pair.seed, pair.pollen, @depth)
-  kinships = @kinships else return by_depth
-  flags.with_level(by_depth, kinships.between(pair.seed, pair.pollen), @level)
-}
+// This is slow while a level is chosen, since it works out every plant's inbreeding.
+pub fn State.flags(self) -> Flags { Flags(@parentage(), Criteria(@settings)) }
 
 pub fn State.new_plant_id(edit self) -> PlantId {
   @last_plant_id += 1
