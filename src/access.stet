@@ -1,6 +1,7 @@
 // Who may see and do what. Queries and mutations ask here, and don't test the user themselves.
 import calls
 import server/backend { User }
+import server/members { Member }
 import server/private_rows
 import ./records { Cross, Note, Parents, Plant, PlantId }
 import ./roles { Role }
@@ -15,6 +16,12 @@ pub fn viewer(user: User) -> Viewer {
   }
 
   Viewer { id: user.id, is_geneticist: user.role >= Role.geneticist.rank }
+}
+
+// Whether they have an account that's neither disabled nor waiting. Only such a person can be given
+// a plant, and only their agreements count.
+pub fn is_active(account: Member?) -> Bool {
+  account is some(member) and member.role >= Role.curator.rank and not member.disabled
 }
 
 // ## Plants

@@ -1,19 +1,14 @@
 // Ends the agreements that no longer stand. They're erased, so undoing the change that ended one
 // can't bring it back.
 import server/members { Members }
+import ./access
 import ./genetics/flags { Flags }
 import ./records { Cross, Parents, Plant, PlantId }
 import ./state { State }
-import ./studbook
-
-// Whether someone is neither disabled nor waiting.
-pub fn may_count(accounts: Members, person_id: Str) -> Bool {
-  accounts.get(person_id) is some(member) and studbook.can_keep_plants(member)
-}
 
 // Earlier versions erased nothing, so a saved agreement may have ended all the same.
 pub fn stands(accounts: Members, plant: Plant, agreed_by: Text?) -> Bool {
-  agreed_by == plant.curator_id and may_count(accounts, plant.curator_id)
+  agreed_by == plant.curator_id and access.is_active(accounts.get(plant.curator_id))
 }
 
 pub type Cause = shut_out(person_id: Text) | handover(PlantId) | flagged(Set<Parents>)

@@ -3,13 +3,13 @@ import calls { CallError }
 import csv
 import unicode
 import server/backend { Staff, Tx }
+import ./access
 import ./account
 import ./ditto_marks
 import ./genetics/ancestry { max_generation }
 import ./genetics/pedigree { Flaw }
 import ./records { Limit, Note, Origin, Place, Plant, PlantId, PlantName }
 import ./state { State }
-import ./studbook
 
 // Returns how many plants were added.
 export mutation add_sheet(_: Staff, edit db: State, edit tx: Tx, sheet: Text) -> Int {
@@ -169,7 +169,9 @@ fn Row.curator_id(self, db: State, tx: Tx) -> Text {
   written = @cell("curator")
   if written.is_empty() { return tx.user_id }
   wanted = unicode.name_key(written)
-  matches = tx.members.list().items.filter(studbook.can_keep_plants).filter(member => {
+  matches = tx.members.list().items.filter(member => {
+    if not access.is_active(member) { return false }
+
     // People choose their own names, so an address is never looked for among those.
     known_as = if written.has('@') { copy member.name } else { account.name_of(db, member.id) }
     unicode.name_key(known_as) == wanted

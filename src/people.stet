@@ -6,6 +6,7 @@
 import server/backend { After, Staff, Tx }
 import server/members
 import server/password_reset
+import ./access
 import ./account
 import ./account { UserName }
 import ./account_mail
@@ -104,7 +105,7 @@ export mutation set_disabled(
 // This comes before the account changes. Someone whom an earlier version shut out may still have
 // agreements saved, which mustn't count again as they come back.
 fn end_agreements_if_out(edit db: State, tx: Tx, id: Str, is_leaving: Bool) {
-  if is_leaving or not agreements.may_count(tx.members, id) {
+  if is_leaving or not access.is_active(tx.members.get(id)) {
     agreements.end(edit db, :shut_out(id))
   }
 }

@@ -104,6 +104,10 @@ fn plans_nothing_for_the_shut_out(before: State, after: State, accounts: members
   })
 }
 
+// This checks the code that calls `access.is_active`, so it doesn't call that. Nor is it quite the
+// opposite, since someone with no account is neither active nor shut out. Only an invitation that
+// was never accepted can be deleted, so such a person has agreed to nothing, and the rules have
+// nothing to say about them. They still mustn't be given a plant.
 pub fn is_shut_out(accounts: members.Members, person_id: Text?) -> Bool {
   id = person_id else return false
   accounts.get(id) is some(member) and (member.disabled or member.role < Role.curator.rank)

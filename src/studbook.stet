@@ -2,7 +2,6 @@
 import calls { Edit, Seen }
 import unicode
 import server/backend { Staff, Tx }
-import server/members { Member }
 import ../share/parent_choice { unknown_parent }
 import ./access
 import ./account
@@ -10,7 +9,6 @@ import ./agreements
 import ./genetics/ancestry { max_generation }
 import ./genetics/pedigree { Flaw }
 import ./records { Note, Origin, Place, Plant, PlantId, PlantName }
-import ./roles { Role }
 import ./state { database, State }
 
 // A plant as its form has it. A founder ignores the rest of its origin, and a cutting its parents.
@@ -73,17 +71,12 @@ fn chosen_parent(choice: Text?) -> PlantId? {
 pub data Curator { key id: Text, name: Text, email: Text }
 
 export query curators(_: Staff) -> List<Curator> {
-  database.members().list().items.filter(can_keep_plants).map(member => {
-    Curator {
-      id: member.id,
-      name: account.name_of(database.state(), member.id),
-      email: member.name,
-    }
+  active = database.members().list().items.filter(member => access.is_active(member))
+  active.map(member => Curator {
+    id: member.id,
+    name: account.name_of(database.state(), member.id),
+    email: member.name,
   })
-}
-
-pub fn can_keep_plants(member: Member) -> Bool {
-  member.role >= Role.curator.rank and not member.disabled
 }
 
 export query entry(_: Staff, db: State, id: PlantId) -> Entry { Entry(access.plant(db, id)) }
@@ -149,7 +142,7 @@ export mutation remove(_: Staff, edit db: State, id: PlantId, seen: Seen<Entry>)
 }
 
 fn check_curator(tx: Tx, id: Str) {
-  if tx.members.get(id) is some(member) and can_keep_plants(member) { return }
+  if access.is_active(tx.members.get(id)) { return }
   fail calls.invalid("Choose a curator who has been let in.", field: "curator_id")
 }
 
