@@ -11,19 +11,32 @@ pub fn stands(accounts: Members, plant: Plant, agreed_by: Text?) -> Bool {
   agreed_by == plant.curator_id and access.is_active(accounts.get(plant.curator_id))
 }
 
-pub type Cause = shut_out(person_id: Text) | handover(PlantId) | flagged(Set<Parents>)
+// ## The three ways that an agreement ends
 
-// Whether it ends the agreement that was given for one plant of this pair.
-fn Cause.ends(self, pair: Parents, plant: PlantId, agreed_by: Text?) -> Bool {
-  match self {
-    :shut_out(person_id) => agreed_by == person_id
-    :handover(given) => plant == given
-    :flagged(pairs) => pairs.has(pair)
-  }
+pub fn end_for_person(edit db: State, person_id: Str) { end(edit db, :shut_out(person_id)) }
+pub fn end_for_plant(edit db: State, id: PlantId) { end(edit db, :handover(id)) }
+
+// Makes a change, and ends the agreements to each pair that it gives a new flag. Flags are slow to
+// work out, so the caller says whether the change could touch them.
+pub fn end_if_flagged_by<E>(
+  edit db: State,
+  may_change_flags: Bool,
+  change: fn(edit State) fails E,
+) {
+  if not may_change_flags { return change(edit db) }
+  before = db.flags()
+  change(edit db)
+  spec after = db.flags()
+  end(edit db, :flagged(newly_flagged(db, before)))
+
+  // The proof of the rule about new flags needs these: ending agreements changes no flag, and
+  // leaves none under a new one.
+  prove identical(db.flags(), after)
+  prove none_is_newly_flagged(db, before, after)
 }
 
 // The proposed pairs that have a flag, and didn't have the same one before.
-pub fn newly_flagged(db: State, before: Flags) -> Set<Parents> {
+fn newly_flagged(db: State, before: Flags) -> Set<Parents> {
   claim every id: Text {
     if db.crosses.row(id) is some(cross)
         and cross.season == db.season
@@ -47,8 +60,21 @@ pub fn newly_flagged(db: State, before: Flags) -> Set<Parents> {
   Set.of(pairs.filter(pair => now.of(pair) is some(flag) and before.of(pair) != flag))
 }
 
+// ## Erasing them
+
+type Cause = shut_out(person_id: Text) | handover(PlantId) | flagged(Set<Parents>)
+
+// Whether it ends the agreement that was given for one plant of this pair.
+fn Cause.ends(self, pair: Parents, plant: PlantId, agreed_by: Text?) -> Bool {
+  match self {
+    :shut_out(person_id) => agreed_by == person_id
+    :handover(given) => plant == given
+    :flagged(pairs) => pairs.has(pair)
+  }
+}
+
 // Only this season's proposals change, and they go on waiting for whoever has yet to agree.
-pub fn end(edit db: State, cause: Cause) {
+fn end(edit db: State, cause: Cause) {
   claim every id: Text { is_outcome(old db, id, db.crosses.row(id), cause) }
 
   crosses = db.crosses_in(db.season)
@@ -73,6 +99,15 @@ pub fn end(edit db: State, cause: Cause) {
   }
 }
 
+fn without_ended(take cross: Cross, cause: Cause) -> Cross {
+  pair = cross.parents
+  if cause.ends(pair, pair.seed, cross.seed_agreed_by) { cross.seed_agreed_by = none }
+  if cause.ends(pair, pair.pollen, cross.pollen_agreed_by) { cross.pollen_agreed_by = none }
+  cross
+}
+
+// ## What the claims mean
+
 // Whether `now` is what should become of a saved cross.
 spec fn is_outcome(before: State, id: Str, now: Cross?, cause: Cause) -> Bool {
   was = before.crosses.row(id) else return now is none
@@ -80,13 +115,6 @@ spec fn is_outcome(before: State, id: Str, now: Cross?, cause: Cause) -> Bool {
   now == without_ended(was, cause)
     and (now == was
       or (before.is_living(was.parents.seed) and before.is_living(was.parents.pollen)))
-}
-
-fn without_ended(take cross: Cross, cause: Cause) -> Cross {
-  pair = cross.parents
-  if cause.ends(pair, pair.seed, cross.seed_agreed_by) { cross.seed_agreed_by = none }
-  if cause.ends(pair, pair.pollen, cross.pollen_agreed_by) { cross.pollen_agreed_by = none }
-  cross
 }
 
 // Whether none of this season's proposals has this person's agreement.
@@ -102,7 +130,7 @@ pub spec fn has_none_open(db: State, person_id: Str) -> Bool {
 
 // Whether each of this season's proposals that has an agreement has no flag, or the one that it
 // had.
-pub spec fn none_is_newly_flagged(db: State, before: Flags, now: Flags) -> Bool {
+spec fn none_is_newly_flagged(db: State, before: Flags, now: Flags) -> Bool {
   every id: Text {
     if db.crosses.row(id) is some(cross)
         and cross.season == db.season

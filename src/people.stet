@@ -106,6 +106,6 @@ export mutation set_disabled(
 // agreements saved, which mustn't count again as they come back.
 fn end_agreements_if_out(edit db: State, tx: Tx, id: Str, is_leaving: Bool) {
   if is_leaving or not access.is_active(tx.members.get(id)) {
-    agreements.end(edit db, :shut_out(id))
+    agreements.end_for_person(edit db, id)
   }
 }

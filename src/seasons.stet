@@ -34,12 +34,8 @@ export query settings(user: User, db: State) -> Choices {
 export mutation change_settings(_: Staff, edit db: State, change: Edit<Choices>) -> Choices {
   Choices { species, season_name, closeness, inbreeding_level } = change.over(Choices(db.settings))
   chosen = Settings { species, season_name, closeness, inbreeding_level }
-  old_flags = if Criteria(chosen) != Criteria(db.settings) { some(db.flags()) } else { none }
-  db.settings = chosen
-  if old_flags is some(before) {
-    agreements.end(edit db, :flagged(agreements.newly_flagged(db, before)))
-  }
-
+  may_change_flags = Criteria(chosen) != Criteria(db.settings)
+  agreements.end_if_flagged_by(edit db, may_change_flags, it => { it.settings = chosen })
   Choices(db.settings)
 }
 

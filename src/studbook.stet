@@ -101,22 +101,16 @@ export mutation update(
   saved = access.plant(db, id)
   typed = change.over(Entry(saved)).plant()
   check_name_is_free(db, typed.name, id)
-  if typed.curator_id != saved.curator_id { check_curator(tx, typed.curator_id) }
-
-  old_flags = if typed.origin != saved.origin { some(db.flags()) } else { none }
-  db.plants.put(id, Plant { ..typed, is_living: saved.is_living, limit: saved.limit })
-  check_pedigree(db)
-  spec new_flags = db.flags()
-  if old_flags is some(before) {
-    agreements.end(edit db, :flagged(agreements.newly_flagged(db, before)))
+  if typed.curator_id != saved.curator_id {
+    check_curator(tx, typed.curator_id)
+    agreements.end_for_plant(edit db, id)
   }
 
-  if typed.curator_id != saved.curator_id { agreements.end(edit db, :handover(id)) }
+  agreements.end_if_flagged_by(edit db, may_change_flags: typed.origin != saved.origin, it => {
+    it.plants.put(id, Plant { ..typed, is_living: saved.is_living, limit: saved.limit })
+    check_pedigree(it)
+  })
 
-  // The proof of the rule about new flags needs these: ending agreements changes no flag, and
-  // leaves none under a new one.
-  prove identical(db.flags(), new_flags)
-  prove if old_flags is some(before) { agreements.none_is_newly_flagged(db, before, new_flags) }
   Entry(typed)
 }
 
