@@ -1,4 +1,8 @@
-// The plants that the plan leaves out, and that would do most for its neglected founders.
+// The plants that the plan leaves out, and that would do most for its neglected founders. The
+// method is in `most_needed`: rank them, keep the first 50, and add the best carriers. The words
+// that the claims use are defined in unused_spec.stet.
+part unused_spec
+
 import fields
 import server/backend { User }
 import ./garden { Garden, Share }
@@ -18,9 +22,6 @@ pub data UnusedPlant {
 }
 
 pub UnusedPlant is fields.Fields
-
-// Everyone's first screen reloads this list after each change, so it has to stay small.
-const always_listed = 50
 
 export query list(user: User, db: State) -> List<UnusedPlant> {
   // Nobody is sent to a plant that has died, or that the plan already uses.
@@ -47,6 +48,29 @@ export query list(user: User, db: State) -> List<UnusedPlant> {
   rows
 }
 
+fn UnusedPlant.new(garden: Garden, balance: Balance, id: PlantId) -> UnusedPlant {
+  plant = garden.plant(id)
+  ancestry = garden.pedigree.ancestry(id)
+  UnusedPlant {
+    id,
+    name: plant.name,
+    curator: garden.person(plant.curator_id),
+    carries: garden.shares(ancestry).filter(share => {
+      share.founder is some(founder) and balance.lack(founder.id) > 0
+    }),
+    need: balance.need_for(ancestry),
+    is_proposed: garden.crosses.any(
+      (_, cross) => cross.stage is :proposed and cross.parents.has(id)
+    ),
+    has_room: garden.obstacle(id) is none,
+  }
+}
+
+// ## The method
+
+// Everyone's first screen reloads this list after each change, so it has to stay small.
+const always_listed = 50
+
 // The top of the ranking, and then any neglected founder's best carriers that come lower in it.
 fn most_needed(garden: Garden, balance: Balance) -> List<PlantId> {
   claim is_ranked(garden, balance, result)
@@ -54,7 +78,7 @@ fn most_needed(garden: Garden, balance: Balance) -> List<PlantId> {
   // No plant that could help is left out, unless 50 that rank at least as high are listed.
   claim every id: PlantId {
     if is_worth_listing(garden, balance, id) and not result.has(id) {
-      result.size >= 50 and every i in 0..50 { may_precede(garden, balance, result[i], id) }
+      result.size >= 50 and every i in 0..50 { ranks_no_lower(garden, balance, result[i], id) }
     }
   }
 
@@ -62,7 +86,7 @@ fn most_needed(garden: Garden, balance: Balance) -> List<PlantId> {
   claim every founder: PlantId {
     every id: PlantId {
       if balance.is_neglected(founder) and is_worth_listing(garden, balance, id) {
-        has_as_good_a_carrier(garden, result, founder, id)
+        one_has_as_much(garden, result, founder, id)
       }
     }
   }
@@ -72,15 +96,15 @@ fn most_needed(garden: Garden, balance: Balance) -> List<PlantId> {
     every id: PlantId {
       if balance.is_neglected(founder)
           and is_worth_listing(garden, balance, id)
-          and can_bear(garden, id) {
-        has_as_good_a_usable_carrier(garden, result, founder, id)
+          and has_limit_above_0(garden, id) {
+        usable_one_has_as_much(garden, result, founder, id)
       }
     }
   }
 
   // The list is short: nothing follows the first 50 but those best carriers.
   claim result.size <= 50 + 2 * garden.pedigree.founders().count(it => balance.is_neglected(it))
-  claim every i in 50..result.size { is_a_best_carrier(garden, balance, result, result[i]) }
+  claim every i in 50..result.size { earns_extra_place(garden, balance, result, result[i]) }
 
   ranked = ranking(garden, balance)
   carriers = carriers_to_keep(garden, balance, ranked)
@@ -89,122 +113,17 @@ fn most_needed(garden: Garden, balance: Balance) -> List<PlantId> {
   proof pigeonhole(lower, id => id, carriers)
   listed = ranked[..cut] + lower
   prove every best in carriers { listed.has(best) }
-  prove every best in carriers { is_a_best_carrier(garden, balance, listed, best) } by {
-    stays_best(garden, balance, ranked, cut, carriers, best)
+  prove every best in carriers { earns_extra_place(garden, balance, listed, best) } by {
+    keeps_extra_place(garden, balance, ranked, cut, carriers, best)
   }
 
   listed
 }
 
-proof fn stays_best(
-  garden: Garden,
-  balance: Balance,
-  ranked: [PlantId],
-  cut: Int,
-  kept: [PlantId],
-  best: PlantId,
-) {
-  require 0 <= cut <= ranked.size and is_a_best_carrier(garden, balance, ranked, best)
-  claim is_a_best_carrier(
-    garden,
-    balance,
-    ranked[..cut] + ranked[cut..].filter(id => kept.has(id)),
-    best,
-  )
-}
-
-// Each neglected founder's best carrier, and its best usable one.
-fn carriers_to_keep(garden: Garden, balance: Balance, ranked: [PlantId]) -> List<PlantId> {
-  proved require is_ranked(garden, balance, ranked)
-  proved require every id: PlantId {
-    if is_worth_listing(garden, balance, id) { ranked.has(id) }
-  }
-
-  claim result.size <= 2 * garden.pedigree.founders().count(it => balance.is_neglected(it))
-  claim every best in result {
-    ranked.has(best) and is_a_best_carrier(garden, balance, ranked, best)
-  }
-
-  claim every founder: PlantId {
-    every id in ranked {
-      if balance.is_neglected(founder) { has_as_good_a_carrier(garden, result, founder, id) }
-    }
-  }
-
-  claim every founder: PlantId {
-    every id in ranked {
-      if balance.is_neglected(founder) and can_bear(garden, id) {
-        has_as_good_a_usable_carrier(garden, result, founder, id)
-      }
-    }
-  }
-
-  usable = ranked[..ranked.find_where(id => not is_usable(garden, id)) else ranked.size]
-  prove every i in 0..ranked.size { can_bear(garden, ranked[i]) == (i < usable.size) }
-  prove every id: PlantId {
-    usable.has(id) == (is_worth_listing(garden, balance, id) and can_bear(garden, id))
-  }
-
-  of_all = best_carriers(garden, balance, ranked)
-  of_usable = best_carriers(garden, balance, usable)
-  prove every best in of_all { is_a_best_carrier(garden, balance, ranked, best) }
-  prove every best in of_usable {
-    can_bear(garden, best) and is_a_best_carrier(garden, balance, ranked, best)
-  }
-
-  of_all + of_usable
-}
-
-// For each neglected founder, the plant that has most of it. In a tie, it's the first.
-fn best_carriers(garden: Garden, balance: Balance, ids: [PlantId]) -> List<PlantId> {
-  proved require ids.all_distinct(id => id)
-  claim result.size <= garden.pedigree.founders().count(it => balance.is_neglected(it))
-  claim every best in result {
-    ids.has(best) and any founder: PlantId {
-      balance.is_neglected(founder) and is_first_with_most(garden, ids, founder, best)
-    }
-  }
-
-  claim every founder: PlantId {
-    every id in ids {
-      if balance.is_neglected(founder) { has_as_good_a_carrier(garden, result, founder, id) }
-    }
-  }
-
-  neglected = garden.pedigree.founders().filter(founder => balance.lack(founder) > 0)
-  prove every founder: PlantId {
-    every id in ids {
-      if balance.is_neglected(founder) and garden.pedigree.part(id, founder) != 0 {
-        neglected.has(founder)
-      }
-    }
-  }
-
-  found = neglected.filter_map(founder => best_carrier(garden, ids, founder))
-  prove every founder in neglected {
-    every id in ids { has_as_good_a_carrier(garden, found, founder, id) }
-  }
-
-  found
-}
-
-fn best_carrier(garden: Garden, ids: [PlantId], founder: PlantId) -> PlantId? {
-  proved require ids.all_distinct(id => id)
-  claim (result is none) == ids.is_empty()
-  claim if result is some(best) {
-    ids.has(best) and is_first_with_most(garden, ids, founder, best)
-  }
-
-  ids.max_by(id => garden.pedigree.ancestry(id).part(founder))
-}
-
-fn is_usable(garden: Garden, id: PlantId) -> Bool {
-  plant = garden.plants.get(id) else panic("that plant isn't in the garden")
-  plant.limit > 0
-}
+// ## The ranking
 
 // The usable plants come first, and in each group the most needed. In a tie, as when the plan is
-// empty, the rarest come first.
+// empty, the one with the lowest commonness comes first.
 fn ranking(garden: Garden, balance: Balance) -> List<PlantId> {
   claim is_ranked(garden, balance, result)
   claim every id: PlantId {
@@ -228,108 +147,6 @@ fn ranking(garden: Garden, balance: Balance) -> List<PlantId> {
   ranked.map(score => score.id)
 }
 
-fn highest_first(scores: [Score]) -> List<Score> {
-  proved require scores.all_distinct(score => score.id)
-  claim result.all_distinct(score => score.id)
-  claim every score in result { scores.has(score) }
-  claim every score in scores { result.has(score) }
-  claim every later in 0..result.size {
-    every earlier in 0..later { result[earlier].is_at_least(result[later]) }
-  }
-
-  scores.sorted_by(score => (not score.is_usable, -score.need, score.commonness))
-}
-
-spec fn is_ranked(garden: Garden, balance: Balance, ids: [PlantId]) -> Bool {
-  ids.all_distinct(id => id)
-    and every id in ids { is_worth_listing(garden, balance, id) }
-    and every later in 0..ids.size {
-      every earlier in 0..later { may_precede(garden, balance, ids[earlier], ids[later]) }
-    }
-}
-
-spec fn has_as_good_a_carrier(
-  garden: Garden,
-  ids: [PlantId],
-  founder: PlantId,
-  rival: PlantId,
-) -> Bool {
-  part = garden.pedigree.part(rival, founder)
-  part == 0 or any id in ids { garden.pedigree.part(id, founder) >= part }
-}
-
-spec fn has_as_good_a_usable_carrier(
-  garden: Garden,
-  ids: [PlantId],
-  founder: PlantId,
-  rival: PlantId,
-) -> Bool {
-  part = garden.pedigree.part(rival, founder)
-  part == 0 or any id in ids {
-    can_bear(garden, id) and garden.pedigree.part(id, founder) >= part
-  }
-}
-
-// Whether it has most of some neglected founder, and more than any plant above it in `ids`.
-spec fn is_a_best_carrier(garden: Garden, balance: Balance, ids: [PlantId], id: PlantId) -> Bool {
-  any founder: PlantId {
-    balance.is_neglected(founder)
-      and is_unbeaten(garden, balance, founder, id)
-      and beats_those_above(garden, ids, founder, id)
-  }
-}
-
-// A usable plant only has to match the other usable ones.
-spec fn is_unbeaten(garden: Garden, balance: Balance, founder: PlantId, id: PlantId) -> Bool {
-  every rival: PlantId {
-    if is_worth_listing(garden, balance, rival)
-        and (can_bear(garden, rival) or not can_bear(garden, id)) {
-      garden.pedigree.part(id, founder) >= garden.pedigree.part(rival, founder)
-    }
-  }
-}
-
-spec fn beats_those_above(garden: Garden, ids: [PlantId], founder: PlantId, id: PlantId) -> Bool {
-  every later in 0..ids.size {
-    every earlier in 0..later {
-      if ids[later] == id {
-        garden.pedigree.part(id, founder) > garden.pedigree.part(ids[earlier], founder)
-      }
-    }
-  }
-}
-
-spec fn is_first_with_most(
-  garden: Garden,
-  ids: [PlantId],
-  founder: PlantId,
-  best: PlantId,
-) -> Bool {
-  beats_those_above(garden, ids, founder, best) and every id in ids {
-    garden.pedigree.part(best, founder) >= garden.pedigree.part(id, founder)
-  }
-}
-
-spec fn is_worth_listing(garden: Garden, balance: Balance, id: PlantId) -> Bool {
-  garden.plants.get(id)?.is_living == true
-    and garden.planned_count(id) == 0
-    and any founder: PlantId {
-      garden.pedigree.part(id, founder) > 0 and balance.is_neglected(founder)
-    }
-}
-
-spec fn can_bear(garden: Garden, id: PlantId) -> Bool {
-  garden.plants.get(id) is some(plant) and plant.limit > 0
-}
-
-spec fn may_precede(garden: Garden, balance: Balance, first: PlantId, second: PlantId) -> Bool {
-  a = garden.pedigree.ancestries.get(first) else return false
-  b = garden.pedigree.ancestries.get(second) else return false
-  if can_bear(garden, first) != can_bear(garden, second) { return can_bear(garden, first) }
-  if balance.need_of(a) != balance.need_of(b) { return balance.need_of(a) > balance.need_of(b) }
-  balance.commonness_of(a) <= balance.commonness_of(b)
-}
-
 data Score { id: PlantId, is_usable: Bool, need: i128, commonness: i128 }
 
 fn Score.new(garden: Garden, balance: Balance, id: PlantId) -> Score {
@@ -344,32 +161,106 @@ fn Score.new(garden: Garden, balance: Balance, id: PlantId) -> Score {
   }
 }
 
-spec fn Score.is_right(self, garden: Garden, balance: Balance) -> Bool {
-  garden.pedigree.ancestries.get(@id) is some(ancestry)
-    and @is_usable == can_bear(garden, @id)
-    and @need == balance.need_of(ancestry)
-    and @commonness == balance.commonness_of(ancestry)
+fn is_usable(garden: Garden, id: PlantId) -> Bool {
+  plant = garden.plants.get(id) else panic("that plant isn't in the garden")
+  plant.limit > 0
 }
 
-spec fn Score.is_at_least(self, other: Score) -> Bool {
-  if @is_usable != other.is_usable { return @is_usable }
-  @need > other.need or (@need == other.need and @commonness <= other.commonness)
-}
-
-fn UnusedPlant.new(garden: Garden, balance: Balance, id: PlantId) -> UnusedPlant {
-  plant = garden.plant(id)
-  ancestry = garden.pedigree.ancestry(id)
-  UnusedPlant {
-    id,
-    name: plant.name,
-    curator: garden.person(plant.curator_id),
-    carries: garden.shares(ancestry).filter(share => {
-      share.founder is some(founder) and balance.lack(founder.id) > 0
-    }),
-    need: balance.need_for(ancestry),
-    is_proposed: garden.crosses.any(
-      (_, cross) => cross.stage is :proposed and cross.parents.has(id)
-    ),
-    has_room: garden.obstacle(id) is none,
+fn highest_first(scores: [Score]) -> List<Score> {
+  proved require scores.all_distinct(score => score.id)
+  claim result.all_distinct(score => score.id)
+  claim every score in result { scores.has(score) }
+  claim every score in scores { result.has(score) }
+  claim every later in 0..result.size {
+    every earlier in 0..later { result[earlier].is_at_least(result[later]) }
   }
+
+  scores.sorted_by(score => (not score.is_usable, -score.need, score.commonness))
+}
+
+// ## The best carriers
+
+// Each neglected founder's best carrier, and its best usable one.
+fn carriers_to_keep(garden: Garden, balance: Balance, ranked: [PlantId]) -> List<PlantId> {
+  proved require is_ranked(garden, balance, ranked)
+  proved require every id: PlantId {
+    if is_worth_listing(garden, balance, id) { ranked.has(id) }
+  }
+
+  claim result.size <= 2 * garden.pedigree.founders().count(it => balance.is_neglected(it))
+  claim every best in result {
+    ranked.has(best) and earns_extra_place(garden, balance, ranked, best)
+  }
+
+  claim every founder: PlantId {
+    every id in ranked {
+      if balance.is_neglected(founder) { one_has_as_much(garden, result, founder, id) }
+    }
+  }
+
+  claim every founder: PlantId {
+    every id in ranked {
+      if balance.is_neglected(founder) and has_limit_above_0(garden, id) {
+        usable_one_has_as_much(garden, result, founder, id)
+      }
+    }
+  }
+
+  usable = ranked[..ranked.find_where(id => not is_usable(garden, id)) else ranked.size]
+  prove every i in 0..ranked.size { has_limit_above_0(garden, ranked[i]) == (i < usable.size) }
+  prove every id: PlantId {
+    usable.has(id) == (is_worth_listing(garden, balance, id) and has_limit_above_0(garden, id))
+  }
+
+  of_all = best_carriers(garden, balance, ranked)
+  of_usable = best_carriers(garden, balance, usable)
+  prove every best in of_all { earns_extra_place(garden, balance, ranked, best) }
+  prove every best in of_usable {
+    has_limit_above_0(garden, best) and earns_extra_place(garden, balance, ranked, best)
+  }
+
+  of_all + of_usable
+}
+
+// For each neglected founder, the plant that has most of it. In a tie, it's the first.
+fn best_carriers(garden: Garden, balance: Balance, ids: [PlantId]) -> List<PlantId> {
+  proved require ids.all_distinct(id => id)
+  claim result.size <= garden.pedigree.founders().count(it => balance.is_neglected(it))
+  claim every best in result {
+    ids.has(best) and any founder: PlantId {
+      balance.is_neglected(founder) and is_first_with_most(garden, ids, founder, best)
+    }
+  }
+
+  claim every founder: PlantId {
+    every id in ids {
+      if balance.is_neglected(founder) { one_has_as_much(garden, result, founder, id) }
+    }
+  }
+
+  neglected = garden.pedigree.founders().filter(founder => balance.lack(founder) > 0)
+  prove every founder: PlantId {
+    every id in ids {
+      if balance.is_neglected(founder) and garden.pedigree.part(id, founder) != 0 {
+        neglected.has(founder)
+      }
+    }
+  }
+
+  found = neglected.filter_map(founder => best_carrier(garden, ids, founder))
+  prove every founder in neglected {
+    every id in ids { one_has_as_much(garden, found, founder, id) }
+  }
+
+  found
+}
+
+fn best_carrier(garden: Garden, ids: [PlantId], founder: PlantId) -> PlantId? {
+  proved require ids.all_distinct(id => id)
+  claim (result is none) == ids.is_empty()
+  claim if result is some(best) {
+    ids.has(best) and is_first_with_most(garden, ids, founder, best)
+  }
+
+  ids.max_by(id => garden.pedigree.ancestry(id).part(founder))
 }
