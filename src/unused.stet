@@ -58,7 +58,7 @@ fn UnusedPlant.new(garden: Garden, balance: Balance, id: PlantId) -> UnusedPlant
     carries: garden.shares(ancestry).filter(share => {
       share.founder is some(founder) and balance.lack(founder.id) > 0
     }),
-    need: balance.need_for(ancestry),
+    need: balance.need_percent(ancestry),
     is_proposed: garden.crosses.any(
       (_, cross) => cross.stage is :proposed and cross.parents.has(id)
     ),
@@ -156,7 +156,7 @@ fn Score.new(garden: Garden, balance: Balance, id: PlantId) -> Score {
   Score {
     id,
     is_usable: is_usable(garden, id),
-    need: balance.exact_need(ancestry),
+    need: balance.need(ancestry),
     commonness: balance.commonness(ancestry),
   }
 }

@@ -25,8 +25,11 @@ spec fn ranks_no_lower(garden: Garden, balance: Balance, first: PlantId, second:
     return has_limit_above_0(garden, first)
   }
 
-  if balance.need_of(a) != balance.need_of(b) { return balance.need_of(a) > balance.need_of(b) }
-  balance.commonness_of(a) <= balance.commonness_of(b)
+  if balance.need_by_definition(a) != balance.need_by_definition(b) {
+    return balance.need_by_definition(a) > balance.need_by_definition(b)
+  }
+
+  balance.commonness_by_definition(a) <= balance.commonness_by_definition(b)
 }
 
 // Whether these are different plants, all worth listing, and in order.
@@ -115,8 +118,8 @@ spec fn is_first_with_most(
 spec fn Score.is_right(self, garden: Garden, balance: Balance) -> Bool {
   garden.pedigree.ancestries.get(@id) is some(ancestry)
     and @is_usable == has_limit_above_0(garden, @id)
-    and @need == balance.need_of(ancestry)
-    and @commonness == balance.commonness_of(ancestry)
+    and @need == balance.need_by_definition(ancestry)
+    and @commonness == balance.commonness_by_definition(ancestry)
 }
 
 // What `ranks_no_lower` says of two plants, said of their scores.

@@ -38,13 +38,17 @@ pub fn Balance.standing(self, founder: PlantId) -> Standing {
     return if @living.part(founder) > 0 { :missing } else { :lost }
   }
 
-  (share, even) = @share_and_even(founder)
+  (share, even) = (@share(founder), @even_share())
   if 2 * share < even { :fading } else if share > 2 * even { :dominant } else { :kept }
 }
 
-// A founder's share and an even one, as whole numbers on one scale, so that they compare exactly.
-fn Balance.share_and_even(self, founder: PlantId) -> (i128, i128) {
-  (i128(@planned.part(founder)) * @surviving.size, @full_lack())
+// A founder's share of the plan. It's multiplied by the number of surviving founders, where
+// `even_share` would have been divided by it, so that the two compare exactly.
+fn Balance.share(self, founder: PlantId) -> i128 { i128(@planned.part(founder)) * @surviving.size }
+
+// If nothing of the plan is known, as in an empty one, the whole of it is shared out.
+fn Balance.even_share(self) -> i128 {
+  if @planned.known() > 0 { i128(@planned.known()) } else { i128(max(@planned.size, 1)) * whole }
 }
 
 // The number of founders that would give the same diversity if their shares were equal.
@@ -60,40 +64,36 @@ pub fn gain(planned: Pool, offspring: Ancestry) -> F64 {
   effective_founders(planned.plus(offspring)) - effective_founders(planned)
 }
 
-// How much of its even share a founder lacks, where all of it would be `full_lack`.
+// How far a founder's share falls short of `even_share`.
 pub fn Balance.lack(self, founder: PlantId) -> i128 {
   claim result >= 0 and (result > 0) == @is_neglected(founder)
 
-  max(0, @full_lack() - i128(@planned.part(founder)) * @surviving.size)
+  max(0, @even_share() - @share(founder))
 }
 
-// If nothing of the plan is known, as in an empty one, every founder lacks all of its share.
-fn Balance.full_lack(self) -> i128 {
-  if @planned.known() > 0 { i128(@planned.known()) } else { i128(max(@planned.size, 1)) * whole }
-}
-
-// How much the plan needs a plant. It's a whole number, so that needs compare exactly.
-pub fn Balance.exact_need(self, plant: Ancestry) -> i128 {
-  claim result == @need_of(plant)
+// How much the plan needs a plant, for ranking. It's a whole number, so that needs compare exactly.
+pub fn Balance.need(self, plant: Ancestry) -> i128 {
+  claim result == @need_by_definition(plant)
   claim (result > 0) == any founder: PlantId { plant.part(founder) > 0 and @is_neglected(founder) }
 
   plant.parts.keys().sum(founder => i128(plant.part(founder)) * @lack(founder))
 }
 
-// The same from 0 to 100. It's 100 if the plant is wholly from founders that are missing.
-pub fn Balance.need_for(self, plant: Ancestry) -> F64 {
-  100.0 * F64(@exact_need(plant)) / F64(whole) / F64(@full_lack())
+// The need as it's shown. It's 100 if the plant is wholly from founders that are missing.
+pub fn Balance.need_percent(self, plant: Ancestry) -> F64 {
+  100.0 * F64(@need(plant)) / F64(whole) / F64(@even_share())
 }
 
 // How much of the living collection has this plant's founders. Of two plants that are needed
 // equally, the one with less is harder to replace.
 pub fn Balance.commonness(self, plant: Ancestry) -> i128 {
-  claim result == @commonness_of(plant)
+  claim result == @commonness_by_definition(plant)
 
   plant.parts.keys().sum(founder => i128(plant.part(founder)) * @living.part(founder))
 }
 
 // ## What NOTES.md means by these
+// Only claims use them. They share no helper with the code above, which is proved to equal them.
 
 // The parts that the even shares are divided from.
 spec fn Balance.to_divide(self) -> Int {
@@ -105,13 +105,13 @@ pub spec fn Balance.is_neglected(self, founder: PlantId) -> Bool {
   @planned.part(founder) * @surviving.size < @to_divide()
 }
 
-pub spec fn Balance.need_of(self, plant: Ancestry) -> Int {
+pub spec fn Balance.need_by_definition(self, plant: Ancestry) -> Int {
   plant.parts.keys().sum(founder => {
     shortfall = @to_divide() - @planned.part(founder) * @surviving.size
     plant.part(founder) * max(0, shortfall)
   })
 }
 
-pub spec fn Balance.commonness_of(self, plant: Ancestry) -> Int {
+pub spec fn Balance.commonness_by_definition(self, plant: Ancestry) -> Int {
   plant.parts.keys().sum(founder => plant.part(founder) * @living.part(founder))
 }

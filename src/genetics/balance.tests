@@ -32,12 +32,13 @@ test "uneven shares count as fewer founders" {
 
 test "a plant is needed as far as its founders fall short" {
   balance = balance_of([1, 1, 1, 1, 2, 2, 2, 3])
-  expect [1, 2, 3, 4].map(id => balance.need_for(Ancestry.of_founder(id)))
+  expect [1, 2, 3, 4].map(id => balance.need_percent(Ancestry.of_founder(id)))
     == [0.0, 0.0, 50.0, 100.0]
-  expect balance.need_for(Ancestry.of_cross(Ancestry.of_founder(1), Ancestry.of_founder(3))) == 25.0
+  expect balance.need_percent(Ancestry.of_cross(Ancestry.of_founder(1), Ancestry.of_founder(3)))
+    == 25.0
 }
 
-test "only the known part of a plan is shared out, and unknown adds nothing to need or rarity" {
+test "only the known part of a plan is shared out, and unknown adds nothing to need or commonness" {
   unknown = Ancestry.of_unknown_parent()
   planned = Pool.of([Ancestry.of_cross(Ancestry.of_founder(1), unknown)])
     .plus(Ancestry.of_cross(Ancestry.of_founder(2), unknown))
@@ -45,8 +46,8 @@ test "only the known part of a plan is shared out, and unknown adds nothing to n
   expect balance.even_percent() == 12.5 and effective_founders(planned) == 2.0
   expect standings(balance) == [:kept, :kept, :missing, :missing, :lost]
   expect balance.lack(1) == 0 and gain(planned, unknown).abs() < 1e-12
-  expect balance.need_for(Ancestry.of_cross(Ancestry.of_founder(3), unknown)) == 50.0
-  expect balance.exact_need(unknown) == 0 and balance.commonness(unknown) == 0
+  expect balance.need_percent(Ancestry.of_cross(Ancestry.of_founder(3), unknown)) == 50.0
+  expect balance.need(unknown) == 0 and balance.commonness(unknown) == 0
 }
 
 test "a plan of which nothing is known is shared out as an empty one is" {
@@ -54,5 +55,5 @@ test "a plan of which nothing is known is shared out as an empty one is" {
   balance = Balance([1, 2, 3, 4, 5], pool_of([1, 2, 3, 4]), planned)
   expect balance.even_percent() == 25.0 and effective_founders(planned) == 0.0
   expect standings(balance) == [:missing, :missing, :missing, :missing, :lost]
-  expect balance.need_for(Ancestry.of_founder(1)) == 100.0
+  expect balance.need_percent(Ancestry.of_founder(1)) == 100.0
 }
