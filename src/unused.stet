@@ -239,6 +239,7 @@ fn best_carriers(garden: Garden, balance: Balance, ids: [PlantId]) -> List<Plant
   }
 
   neglected = garden.pedigree.founders().filter(founder => balance.lack(founder) > 0)
+  prove neglected.size == garden.pedigree.founders().count(it => balance.is_neglected(it))
   prove every founder: PlantId {
     every id in ids {
       if balance.is_neglected(founder) and garden.pedigree.part(id, founder) != 0 {
