@@ -10,7 +10,7 @@ import ./main { play }
 import ./people { invited }
 import ./plants
 import ./test_calls { agreement, proposal_seeing, withdrawal }
-import ./test_garden { small_family }
+import ./test_garden { four_founders, small_family }
 
 with scenarios
 
@@ -70,10 +70,10 @@ test "any pair can be proposed with the flag that following every path gives it"
 
 test "five agreements race for a plant's two places, and exactly two get them" {
   play(() => {
-    garden = small_family()
-    garden.set_limit("Ada", 2)
-    for_bo = ["Cai", "Dov", "P2"].map(partner => garden.propose(garden.ann, "Ada", partner))
-    for_ann = ["Cai", "Dov"].map(partner => garden.propose(garden.bo, partner, "Ada"))
+    garden = four_founders()
+    _ = garden.import_sheet("name,seed parent,pollen parent,curator,limit\nE,,,bo,2")
+    for_bo = ["C", "D", "E"].map(partner => garden.propose(garden.ann, "A", partner))
+    for_ann = ["C", "D"].map(partner => garden.propose(garden.bo, partner, "A"))
     simulate(only: [], () => {
       replies = tasks.map_index(5, i => {
         if i < 3 {
@@ -84,7 +84,7 @@ test "five agreements race for a plant's two places, and exactly two get them" {
       })
 
       expect replies.count(reply => reply.status() == 200) == 2
-      expect replies.count(reply => reply.contains("Ada is at its limit of 2")) == 3
+      expect replies.count(reply => reply.contains("A is at its limit of 2")) == 3
     })
 
     expect garden.planned_counts()[0] == 2
@@ -93,25 +93,25 @@ test "five agreements race for a plant's two places, and exactly two get them" {
 
 test "when a limit is lowered just as a cross is agreed, one of the two is refused" {
   play(() => {
-    garden = small_family()
-    terms = garden.propose(garden.ann, "Ada", "Cai")
-    lowering = Server.plants.set_limit(garden.id("Ada"), Edit.of(3, 0))
+    garden = four_founders()
+    terms = garden.propose(garden.ann, "A", "C")
+    lowering = Server.plants.set_limit(garden.id("A"), Edit.of(2, 0))
     simulate(only: [], () => {
       replies = tasks.map_index(2, i => {
         if i == 0 { garden.bo.post_call(agreement(terms)) } else { garden.ann.post_call(lowering) }
       })
 
       expect replies.count(reply => reply.status() == 200) == 1
-      expect replies.count(reply => reply.contains("Ada ")) == 1
+      expect replies.count(it => it.contains("A is already in") or it.contains("A can't bear")) == 1
     })
   })
 }
 
 test "when a plant dies just as its cross is agreed or unticked, nothing is left to pollinate" {
   play(() => {
-    garden = small_family()
-    ada = garden.id("Ada")
-    terms = garden.propose(garden.ann, "Ada", "Cai")
+    garden = four_founders()
+    a = garden.id("A")
+    terms = garden.propose(garden.ann, "A", "C")
     var racing = agreement(terms)
     if each(true, false) {
       garden.bo.send(racing)
@@ -119,7 +119,7 @@ test "when a plant dies just as its cross is agreed or unticked, nothing is left
       racing = Server.crosses.set_pollinated(terms.id, false)
     }
 
-    death = Server.plants.mark_dead(ada, Seen.of(garden.planned_counts()[0]))
+    death = Server.plants.mark_dead(a, Seen.of(garden.planned_counts()[0]))
     simulate(only: [], () => {
       replies = tasks.map_index(2, i => {
         if i == 0 { garden.bo.post_call(racing) } else { garden.ann.post_call(death) }
@@ -131,7 +131,7 @@ test "when a plant dies just as its cross is agreed or unticked, nothing is left
 
     cross = garden.ann.send(Server.board.list())[0]
     is_pending = cross.status is not :called_off and not cross.is_pollinated
-    expect is_pending == garden.ann.send(Server.plants.one(ada)).is_living
+    expect is_pending == garden.ann.send(Server.plants.one(a)).is_living
   })
 }
 

@@ -5,7 +5,7 @@ import ./account { signed_in }
 import ./board { CrossRow, Kin }
 import ./crosses { Terms }
 import ./importing
-import ./matchmaking
+import ./matchmaking { Partner }
 import ./people { id_of, invited }
 import ./plan { Chart }
 import ./plants { PlantRow }
@@ -38,13 +38,17 @@ pub fn three_founders() -> TestGarden {
   garden
 }
 
-// Ann has A and B, and Bo has C and D. Each can bear two crosses.
+// Ann has A and B, and Bo has C and D. Each can bear two crosses. This garden takes the fewest
+// calls, so a race that begins with it is tried in the most orders.
 pub fn four_founders() -> TestGarden {
   garden = no_plants()
-  garden.add("A", "founder", garden.ann)
-  garden.add("B", "founder", garden.ann)
-  garden.add("C", "founder", garden.bo)
-  garden.add("D", "founder", garden.bo)
+  _ = garden.import_sheet("""
+    name,seed parent,pollen parent,curator,limit
+    A,,,ann,2
+    B,,,ann,2
+    C,,,bo,2
+    D,,,bo,2
+    """)
   garden
 }
 
@@ -169,8 +173,9 @@ pub fn TestGarden.propose(
   pollen: Str,
   note: Note = "",
 ) -> Terms {
-  flag = @kin(curator, seed, pollen).warning?.flag
-  curator.send(proposal_seeing(flag, @id(seed), @id(pollen), note))
+  seed_id = @id(seed)
+  partner = offered_to(curator, seed_id, pollen)
+  curator.send(proposal_seeing(partner.kin.warning?.flag, seed_id, partner.id, note))
 }
 
 // They agree to the last cross that was proposed, as it's shown now.
@@ -207,8 +212,12 @@ pub fn TestGarden.planned_counts(self) -> List<Int> {
 
 // How a pair is related, as a curator of one of its plants is shown.
 pub fn TestGarden.kin(self, curator: TestClient, seed: Str, pollen: Str) -> Kin {
-  partners = curator.send(Server.matchmaking.partners(@id(seed)))
-  partners.first_where(it => it.name == pollen)?.kin else panic("{pollen} isn't offered")
+  offered_to(curator, @id(seed), pollen).kin
+}
+
+fn offered_to(curator: TestClient, seed_id: PlantId, pollen: Str) -> Partner {
+  partners = curator.send(Server.matchmaking.partners(seed_id))
+  partners.first_where(it => it.name == pollen) else panic("{pollen} isn't offered")
 }
 
 // A pair's flag and its unrounded inbreeding, as in "Half siblings through A, at least 12.5%" or
